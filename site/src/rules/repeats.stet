@@ -1,0 +1,81 @@
+// Reads a song's repeat marks, to find every place where the singers have to look back.
+import ./book { Block }
+
+pub table Reason | label: Str {
+  repeat         | "Repeat"
+  da_capo        | "Da capo"
+  dal_segno      | "Dal segno"
+  verse          | "Verse"
+}
+
+// The singers go from the block at `from` back to the one at `to`, which may be the same.
+pub data Repeat { reason: Reason, from: Size, to: Size } where to <= from
+
+pub fn sends_back(block: Block, reason: Reason) -> Bool {
+  match block.kind {
+    :music(line) => match reason {
+      :repeat => line.closes_repeat
+      :da_capo => line.leap == :da_capo
+      :dal_segno => line.leap == :dal_segno
+      :verse => false
+    }
+    :verse(needs_music) => needs_music and reason == :verse
+    :note => false
+  }
+}
+
+// Whether a block has the sign that such a repeat goes back to.
+pub fn has_sign(block: Block, reason: Reason) -> Bool {
+  :music(line) = block.kind else return false
+  (reason == :repeat and line.opens_repeat) or (reason == :dal_segno and line.has_segno)
+}
+
+// A repeat goes to the nearest sign for it. If there's none, it goes to the first line of music.
+pub spec fn is_called_for(blocks: [Block], repeat: Repeat) -> Bool {
+  repeat.from < blocks.size
+    and sends_back(blocks[repeat.from], repeat.reason)
+    and blocks[repeat.to].is_music()
+    and (every at in repeat.to + 1..repeat.from + 1 { not has_sign(blocks[at], repeat.reason) })
+    and (has_sign(blocks[repeat.to], repeat.reason)
+      or every at in 0..repeat.to { not blocks[at].is_music() })
+}
+
+fn repeat_from(blocks: [Block], from: Size, reason: Reason) -> Repeat? {
+  require from < blocks.size
+  claim every repeat: Repeat {
+    (result == repeat)
+      == (repeat.from == from and repeat.reason == reason and is_called_for(blocks, repeat))
+  }
+
+  if not sends_back(blocks[from], reason) { return none }
+  sung = blocks[..from + 1]
+  if sung.find_last_where(block => has_sign(block, reason)) is some(to) {
+    return Repeat { reason, from, to }
+  }
+
+  Repeat { reason, from, to: try sung.find_where(block => block.is_music()) }
+}
+
+fn repeats_from(blocks: [Block], from: Size) -> List<Repeat> {
+  require from < blocks.size
+  claim every repeat: Repeat {
+    result.has(repeat) == (repeat.from == from and is_called_for(blocks, repeat))
+  }
+
+  Reason.all.filter_map(reason => repeat_from(blocks, from, reason))
+}
+
+pub fn repeats_in(blocks: [Block]) -> List<Repeat> {
+  claim every repeat: Repeat { result.has(repeat) == is_called_for(blocks, repeat) }
+
+  var repeats = List<Repeat>()
+  for from in 0..blocks.size {
+    invariant every repeat: Repeat {
+      repeats.has(repeat) == (repeat.from < from and is_called_for(blocks, repeat))
+    }
+
+    repeats.append(repeats_from(blocks, from))
+  }
+
+  repeats
+}

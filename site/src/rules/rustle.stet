@@ -1,0 +1,81 @@
+// Judges how much the audience would hear of a page turn at each point in a song.
+import ./book { Beats, Block, Dynamic, Song, Tempo }
+
+// A whole choir needs about this long to turn a page.
+pub const turn_ms = 2000
+
+// A turn that rustles more than this is awkward.
+pub const tolerable_rustle = 20
+
+pub type Rustle = Int where 0 <= it <= 100
+
+pub table Verdict | label: Str          | is_trouble: Bool {
+  pause           | "Nobody is singing" | false
+  rest            | "In a rest"         | false
+  covered         | "Covered by sound"  | false
+  awkward         | "Awkward"           | true
+  forbidden       | "Forbidden"         | true
+}
+
+// How the line before a turn ends.
+pub data Ending { dynamic: Dynamic, rest: Beats, tempo: Tempo }
+
+// The point just before a block. It has no ending if it's before or after all of the music.
+pub data Point { ending: Ending?, is_forbidden: Bool }
+
+pub fn Ending.rest_ms(self) -> Int { @rest * 60_000 / @tempo }
+
+// The part of the turn that the rest is too short for is heard against the singing.
+pub fn Ending.rustle(self) -> Rustle {
+  claim if @rest * 60_000 >= turn_ms * @tempo { result == 0 }
+  claim if @dynamic is :f | :ff { result <= tolerable_rustle }
+  claim if @rest == 0 and @dynamic is :pp | :p | :mp | :mf { result > tolerable_rustle }
+
+  @dynamic.exposure * max(turn_ms - @rest_ms(), 0) / turn_ms
+}
+
+pub proof fn longer_rests_and_louder_singing_never_hurt(worse: Ending, better: Ending) {
+  require better.rest_ms() >= worse.rest_ms() and Int(better.dynamic) >= Int(worse.dynamic)
+  claim better.rustle() <= worse.rustle()
+}
+
+pub fn Point.rustle(self) -> Rustle {
+  if @ending is some(ending) { ending.rustle() } else { 0 }
+}
+
+pub fn Point.verdict(self) -> Verdict {
+  if @is_forbidden { return :forbidden }
+  ending = @ending else return :pause
+  if ending.rustle() > tolerable_rustle { return :awkward }
+  if ending.rustle() > 0 and ending.dynamic is :f | :ff { :covered } else { :rest }
+}
+
+// A note takes no time to sing, so the point after it is the same moment as the point before it.
+// A mark therefore reaches past the notes that follow it.
+pub fn is_forbidden_before(blocks: [Block], at: Size) -> Bool {
+  require at < blocks.size
+  claim result == any marked in 0..at {
+    blocks[marked].forbids_turn
+      and every between in marked + 1..at { blocks[between].kind is :note }
+  }
+
+  for before in reverse 0..at {
+    if blocks[before].forbids_turn { return true }
+    if blocks[before].kind is not :note { return false }
+  }
+
+  false
+}
+
+fn ending_before(song: Song, at: Size) -> Ending? {
+  if not song.blocks[at..].any(block => block.is_music()) { return none }
+  last = try song.blocks[..at].last_where(block => block.is_music())
+  line = try last.line()
+  Ending { dynamic: line.dynamic, rest: line.closing_rest, tempo: song.tempo }
+}
+
+pub fn point_before(song: Song, at: Size) -> Point {
+  require at < song.blocks.size
+
+  Point { ending: ending_before(song, at), is_forbidden: is_forbidden_before(song.blocks, at) }
+}
