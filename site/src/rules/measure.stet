@@ -36,6 +36,11 @@ pub fn height_of(block: Block, paper: Paper) -> Size {
 
 pub fn heights_in(song: Song, paper: Paper) -> List<Size> {
   claim result.size == song.blocks.size
+  claim every at, block in song.blocks {
+    if block.kind is :music(line) {
+      result[at] == line.height + (if at == 0 { heading_height } else { 0 })
+    }
+  }
 
   var heights = song.blocks.map(block => height_of(block, paper))
   heights[0] += heading_height

@@ -1,0 +1,117 @@
+// Lays out a whole book. The brief's rules about pages and turns are claimed here.
+import ./book { Book, Format, Song }
+import ./breaks { Breaks }
+import ./galley { Galley, Page, Sequel }
+import ./pricing { galley_of, is_galley_of }
+import ./rustle
+
+// Page 1 is the title page.
+pub const first_music_page = 2
+
+// A song and its pages. One can't be made unless its blocks are whole and in order.
+pub type Setting {
+  pub readonly song: Song,
+  pub readonly format: Format,
+  pub readonly galley: Galley,
+  pub readonly first_page: Size,
+  pub readonly pages: List<Page>,
+}
+  claim is_galley_of(@galley, @song, @format)
+  claim @galley.is_cut_into(@pages, @first_page)
+  claim @galley.has_nothing_cheaper(@pages, @first_page)
+
+// Each song is priced with what it would cost the rest of the book to follow it on either side, so
+// they're solved from the last to the first.
+fn solve(book: Book) -> List<Breaks> {
+  claim result.size == book.songs.size
+  claim every at, song in book.songs { is_galley_of(result[at].galley, song, book.format) }
+
+  var solved = List<Breaks>(), sequel = Sequel {}
+  for at in reverse 0..book.songs.size {
+    invariant solved.size == book.songs.size - at
+    invariant every done, breaks in solved {
+      is_galley_of(breaks.galley, book.songs[at + done], book.format)
+    }
+
+    breaks = Breaks(galley_of(book.songs[at], book.format, sequel))
+    sequel = Sequel { from_left: breaks.price_from(:left), from_right: breaks.price_from(:right) }
+    solved.insert(0, breaks)
+  }
+
+  solved
+}
+
+// Every song is there, in order, and each starts on the page after the one before it ends.
+pub fn lay_out(book: Book) -> List<Setting> {
+  claim result.size == book.songs.size
+  claim every at, setting in result {
+    setting.song == book.songs[at] and setting.format == book.format
+  }
+
+  claim if result.size > 0 { result[0].first_page == first_music_page }
+  claim every at in 1..result.size {
+    result[at].first_page == result[at - 1].first_page + result[at - 1].pages.size
+  }
+
+  var settings = List<Setting>(), first_page: Size = first_music_page
+  for at, breaks in solve(book) {
+    pages = breaks.pages(first_page)
+    next_page = first_page + pages.size
+    settings.push(Setting {
+      song: book.songs[at],
+      format: book.format,
+      galley: breaks.galley,
+      first_page,
+      pages,
+    })
+
+    first_page = next_page
+  }
+
+  settings
+}
+
+// The number of the page that has this block.
+pub fn Setting.page_of(self, block: Size) -> Size {
+  require block < @song.blocks.size
+  claim @first_page <= result < @first_page + @pages.size
+  claim every page in @pages { (page.from <= block < page.to) == (page.number == result) }
+
+  page = @pages.first_where(page => block < page.to) else panic("the last page ends the song")
+  page.number
+}
+
+pub fn Setting.is_too_tall(self, block: Size) -> Bool { @galley.slugs[block].height > @galley.room }
+
+pub fn Setting.has_forbidden_turn(self) -> Bool {
+  @pages.any(page => page.cost.forbidden_turns > 0)
+}
+
+// This is the flag that the brief speaks of.
+pub fn Setting.is_impossible(self) -> Bool {
+  @has_forbidden_turn() or @galley.slugs.any(slug => slug.height > @galley.room)
+}
+
+pub proof fn only_flagged_songs_turn_at_a_mark(setting: Setting, page: Page) {
+  require setting.pages.has(page) and not setting.is_impossible()
+  claim if page.number % 2 == 0 and page.from > 0 {
+    not setting.song.blocks[page.from - 1].forbids_turn
+      and not rustle.is_forbidden_before(setting.song.blocks, page.from)
+  }
+}
+
+pub proof fn only_flagged_songs_overflow(setting: Setting, page: Page) {
+  require setting.pages.has(page) and not setting.is_impossible()
+
+  spec galley = setting.galley
+  claim galley.height(page.from, page.to) + (page.to - page.from - 1) * galley.least_gap
+    <= galley.room
+}
+
+// Flagging every song would keep the brief's rule, so this says that the builder doesn't give up.
+pub proof fn no_forbidden_turn_could_be_avoided(setting: Setting, rival: List<Page>) {
+  require setting.has_forbidden_turn() and setting.galley.is_cut_into(rival, setting.first_page)
+  claim any page in rival {
+    page.number % 2 == 0 and rustle.is_forbidden_before(setting.song.blocks, page.from)
+  }
+}
