@@ -1,0 +1,114 @@
+// What an editor needs to know about a finished layout: its turns, the repeats that turn back, and
+// why a song is flagged.
+import ./galley { is_turned_to, side_of }
+import ./layout { Setting }
+import ./measure
+import ./repeats { Repeat, is_called_for, repeats_in }
+import ./rustle { Point, is_forbidden_before, point_before }
+
+// A turn in the middle of a song, which reaches the left page `to_page` and the block `before`.
+pub data Turn { key to_page: Size, before: Size, point: Point }
+
+pub data TurnBack { repeat: Repeat, from_page: Size, to_page: Size }
+
+// A passage is the blocks in `from..to`, with no turn allowed between them.
+pub type Misfit = too_tall(block: Size, height: Size) | too_long(from: Size, to: Size, height: Size)
+
+pub data Report { turns: List<Turn>, turn_backs: List<TurnBack>, misfits: List<Misfit> }
+
+pub fn Turn.is_trouble(self) -> Bool { @point.verdict().is_trouble }
+
+// Pages 2 and 3 are the first spread, and the title page is spread 0.
+pub fn spread_of(page_number: Size) -> Size { page_number / 2 }
+
+pub fn TurnBack.leaves(self) -> Int { spread_of(@from_page) - spread_of(@to_page) }
+
+fn turns_in(setting: Setting) -> List<Turn> {
+  claim every page in setting.pages {
+    if page.number % 2 == 0 and page.from > 0 {
+      any turn in result { turn.to_page == page.number and turn.before == page.from }
+    }
+  }
+
+  reached = setting.pages.filter(page => is_turned_to(side_of(page.number), page.from))
+  reached.map(page => Turn {
+    to_page: page.number,
+    before: page.from,
+    point: point_before(setting.song, page.from),
+  })
+}
+
+spec fn is_on_page(setting: Setting, block: Size, number: Size) -> Bool {
+  any page in setting.pages { page.number == number and page.from <= block < page.to }
+}
+
+// Facing pages have an even number and then the odd one after it.
+spec fn are_seen_together(earlier: Size, later: Size) -> Bool {
+  later == earlier or (earlier % 2 == 0 and later == earlier + 1)
+}
+
+fn pages_of(setting: Setting, repeat: Repeat) -> TurnBack {
+  require repeat.from < setting.song.blocks.size
+  claim result.repeat == repeat and result.to_page <= result.from_page
+  claim every number: Size {
+    is_on_page(setting, repeat.from, number) == (number == result.from_page)
+  }
+
+  claim every number: Size {
+    is_on_page(setting, repeat.to, number) == (number == result.to_page)
+  }
+
+  TurnBack { repeat, from_page: setting.page_of(repeat.from), to_page: setting.page_of(repeat.to) }
+}
+
+spec fn is_real(setting: Setting, turn_back: TurnBack) -> Bool {
+  is_called_for(setting.song.blocks, turn_back.repeat)
+    and is_on_page(setting, turn_back.repeat.from, turn_back.from_page)
+    and is_on_page(setting, turn_back.repeat.to, turn_back.to_page)
+    and not are_seen_together(turn_back.to_page, turn_back.from_page)
+}
+
+// Every repeat that needs a turn back is listed with its exact pages, and nothing else is.
+fn turn_backs_in(setting: Setting) -> List<TurnBack> {
+  claim every turn_back: TurnBack { result.has(turn_back) == is_real(setting, turn_back) }
+
+  placed = repeats_in(setting.song.blocks).map(repeat => pages_of(setting, repeat))
+  placed.filter(turn_back => turn_back.leaves() > 0)
+}
+
+// The whole run of tied blocks round a forbidden point.
+fn passage_round(setting: Setting, heights: [Size], point: Size) -> Misfit {
+  blocks = setting.song.blocks
+  var from = point, to = point
+  while is_forbidden_before(blocks, from) { from -= 1 }
+  while to < blocks.size and is_forbidden_before(blocks, to) { to += 1 }
+  :too_long(from, to, heights[from..to].sum() + (to - from - 1) * setting.format.least_gap)
+}
+
+fn misfits_in(setting: Setting, turns: [Turn]) -> List<Misfit> {
+  heights = measure.heights_in(setting.song, setting.format.paper)
+  var misfits = List<Misfit>()
+  for block, height in heights {
+    if setting.is_too_tall(block) { misfits.push(:too_tall(block, height)) }
+  }
+
+  for turn in turns {
+    if not turn.point.is_forbidden { continue }
+    passage = passage_round(setting, heights, turn.before)
+    if not misfits.has(passage) { misfits.push(passage) }
+  }
+
+  misfits
+}
+
+pub fn report_on(setting: Setting) -> Report {
+  claim every turn_back: TurnBack {
+    result.turn_backs.has(turn_back) == is_real(setting, turn_back)
+  }
+
+  turns = turns_in(setting)
+  Report { turns, turn_backs: turn_backs_in(setting), misfits: misfits_in(setting, turns) }
+}
+
+pub fn Report.awkward_turns(self) -> Size { @turns.count(turn => turn.is_trouble()) }
+pub fn Report.problems(self) -> Int { @awkward_turns() + @turn_backs.size + @misfits.size }
