@@ -69,3 +69,15 @@ pub fn Block.line(self) -> Line? {
 }
 
 pub fn Block.is_music(self) -> Bool { @kind is :music(_) }
+
+// Gives every song and block an id of its own, whatever a file said.
+pub fn Book.renumbered(take self) -> Book {
+  var next_id = 0
+  for edit song in @songs {
+    song.id = next_id
+    for at in 0..song.blocks.size { song.blocks[at].id = next_id + 1 + at }
+    next_id += 1 + song.blocks.size
+  }
+
+  self
+}
