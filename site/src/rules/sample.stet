@@ -16,15 +16,15 @@ fn beehive() -> Song {
     note("Altos begin, as quietly as so many people can."),
     sung("Ta lendab lillest lillesse", 40, :p),
     sung("ja lendab mesipuu poole;", 40, :p, rest: 1),
-    held(sung("ja tõuseb kõuepilv ülesse –", 40, :mp)),
+    held(sung("ja tõuseb kõuepilv ülesse,", 40, :mp)),
     sung("ta lendab mesipuu poole.", 40, :mp),
     sung("Ja langevad teele tuhanded;", 40, :mf),
     sung("veel koju jõuavad tuhanded", 40, :mf),
     held(sung("ja viivad vaeva ja hoole", 40, :mp)),
     sung("ja lendavad mesipuu poole!", 40, :p, rest: 4),
-    sung("Nii hing, oh hing, sa raskel a’al –", 40, :pp),
+    sung("Nii hing, oh hing, sa raskel a’al,", 40, :pp),
     sung("kuis õhkad isamaa poole;", 40, :p),
-    sung("kas kodu sa, kas võõral maal –", 40, :mp),
+    sung("kas kodu sa, kas võõral maal,", 40, :mp),
     sung("kuis ihkad isamaa poole!", 40, :mf, rest: 1),
     sung("Ja puhugu vastu sull’ surmatuul", 54, :f),
     sung("ja lennaku vastu sull’ surmakuul:", 54, :ff),

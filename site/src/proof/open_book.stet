@@ -1,0 +1,38 @@
+// The book as a singer holds it, with two facing pages.
+import icons { Icon }
+import ../desk
+import ./paper { PaperPage }
+
+pub view OpenBook() {
+  left = desk.spread * 2
+
+  <section class="open-book" aria-label="Layout proof">
+    <div class="spread" key={desk.spread}>
+      <div class="leaf left" class.absent={left == 0}>
+        if left > 0 { <PaperPage edition={desk.edition} number={left}/> }
+      </div>
+      <div class="leaf right"><PaperPage edition={desk.edition} number={left + 1}/></div>
+    </div>
+    <nav aria-label="Pages">
+      <button
+        class="icon ghost"
+        aria-label="Turn back"
+        disabled={desk.spread == 0}
+        on.click={desk.open_at(desk.spread - 1)}
+      >
+        <Icon name={icons.chevron_left}/>
+      </button>
+      <p class="place" aria-live="polite">
+        if left == 0 { "Title page" } else { "Pages {left}–{left + 1}" }
+      </p>
+      <button
+        class="icon ghost"
+        aria-label="Turn the page"
+        disabled={desk.spread == desk.edition.last_spread()}
+        on.click={desk.open_at(desk.spread + 1)}
+      >
+        <Icon name={icons.chevron_right}/>
+      </button>
+    </nav>
+  </section>
+}

@@ -1,0 +1,96 @@
+// Draws one page of the proof, to scale. One unit of the drawing is a millimeter.
+import ../rules/book { Block, Paper, Song }
+import ../rules/edition { Chapter, Edition }
+import ../rules/galley { Page }
+import ../rules/lettering { size_to_fit }
+import ../rules/measure { Style, heading_height, side_margin, top_margin, width_on }
+import ../rules/spacing { tops_on }
+import ../rules/wording
+import ./music { Music }
+import ./title_page { TitlePage }
+
+pub view PaperPage(edition: Edition, number: Size) {
+  paper = edition.book.format.paper
+
+  <svg
+    class="paper"
+    data-page={number}
+    viewBox="0 0 {paper.width} {paper.height}"
+    role="img"
+    aria-label="Page {number}"
+  >
+    if number == 1 {
+      <TitlePage edition={edition}/>
+    } else if edition.sheet(number) is some(sheet) {
+      <SongPage chapter={edition.chapters[sheet.chapter]} page={sheet.page}/>
+      <text class="folio" x={paper.width / 2} y={paper.height - 8}>"{number}"</text>
+    }
+  </svg>
+}
+
+view SongPage(chapter: Chapter, page: Page) {
+  setting = chapter.setting
+  paper = setting.format.paper
+
+  if page.from == page.to {
+    <text class="blank" x={paper.width / 2} y={paper.height / 2}>
+      "This page is blank to help the page turns."
+    </text>
+  }
+  for place, top in tops_on(setting.galley, page) key place {
+    at = page.from + place
+    if at == 0 { <Heading song={setting.song} paper={paper}/> }
+    y = top_margin + top + (if at == 0 { heading_height } else { 0 })
+    <g
+      class="block"
+      data-block={wording.block_name(setting.song.blocks, at)}
+      transform="translate({side_margin} {y})"
+    >
+      <Contents block={setting.song.blocks[at]} paper={paper}/>
+    </g>
+  }
+}
+
+view Heading(song: Song, paper: Paper) {
+  width = F64(width_on(paper))
+  title = wording.song_name(song)
+
+  <g class="heading" transform="translate({side_margin} {top_margin})">
+    <text class="title" x={width / 2.0} y="7" font-size={size_to_fit(title, width, 8.5)}>
+      {title}
+    </text>
+    <text y="16" font-size="3.8">"♩ = {song.tempo}"</text>
+    <text class="credit" x={width} y="16" font-size={size_to_fit(song.credit, width - 24.0, 3.8)}>
+      {song.credit}
+    </text>
+  </g>
+}
+
+view Contents(block: Block, paper: Paper) {
+  match block.kind {
+    :music(line) => <Music
+      line={line}
+      text={block.text}
+      width={F64(width_on(paper))}
+      seed={block.id}
+    />
+    :verse(_) => <Rows text={block.text} style={:verse} paper={paper}/>
+    :note => {
+      <rect
+        class="note-box"
+        width={width_on(paper)}
+        height={measure.height_of(block, paper)}
+        rx="1"
+      />
+      <Rows text={block.text} style={:note} paper={paper}/>
+    }
+  }
+}
+
+view Rows(text: Str, style: Style, paper: Paper) {
+  <g class="rows {style.name}" font-size={F64(style.font_tenths) / 10.0}>
+    for at, row in style.rows(text, paper) key at {
+      <text x={style.indent} y={F64(style.padding + (at + 1) * style.row_height) - 1.4}>{row}</text>
+    }
+  </g>
+}
