@@ -6,5 +6,8 @@
 :root {
   --font-heading: Georgia, "Times New Roman", "Liberation Serif", serif;
   --font-size: 14px;
+  --good: light-dark(#23733f, #6fcf8f);
+  --awkward: light-dark(#b45f06, #f2ac57);
+  --bad: light-dark(#b8321f, #ff8f7d);
   --desk: light-dark(#dcd8cf, #26282c);
 }

@@ -8,4 +8,4 @@
 .left::after { background: linear-gradient(to left, rgb(60 40 0 / 0.16), transparent 7%); }
 .right::after { background: linear-gradient(to right, rgb(60 40 0 / 0.1), transparent 5%); }
 
-nav { display: flex; align-items: center; justify-content: center; gap: 0.5rem; }
+nav { display: grid; grid-template-columns: auto minmax(0, 1fr) auto; align-items: center; }

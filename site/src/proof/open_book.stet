@@ -2,6 +2,7 @@
 import icons { Icon }
 import ../desk
 import ./paper { PaperPage }
+import ./strip { Strip }
 
 pub view OpenBook() {
   left = desk.spread * 2
@@ -22,9 +23,7 @@ pub view OpenBook() {
       >
         <Icon name={icons.chevron_left}/>
       </button>
-      <p class="place" aria-live="polite">
-        if left == 0 { "Title page" } else { "Pages {left}–{left + 1}" }
-      </p>
+      <Strip/>
       <button
         class="icon ghost"
         aria-label="Turn the page"

@@ -4,11 +4,35 @@ with test_tabs
 
 test "the book turns from its title page to its last, and no further" {
   tab = open_tab("/")
-  expect tab.texts(css(".place")) == ["Pages 2–3"]
+  expect tab.texts(css(".folio")) == ["2", "3"]
   tab.click("Turn back")
   expect tab.texts(css(".entry .number")) == ["2", "8", "10", "14"]
   expect tab.is_disabled("Turn back")
   for _ in 0..9 { tab.click("Turn the page") }
   expect tab.texts(css(".folio")) == ["18", "19"]
   expect tab.is_disabled("Turn the page")
+}
+
+test "the strip has a dot for each turn, and opens the book at a spread" {
+  tab = open_tab("/")
+  expect tab.count(css(".strip li")) == 10 and tab.count(css(".dot")) == 5
+  expect tab.attribute(css(".strip li:nth-child(6) .dot"), "aria-label") == "Turn: Awkward"
+  expect tab.texts(css(".corner")) == ["In a rest"]
+  tab.click("Pages 10–11")
+  expect tab.texts(css(".corner")) == ["Awkward"]
+  tab.click("Pages 12–13")
+  expect tab.texts(css(".corner")).is_empty()
+  expect tab.texts(css("[data-block='Line 8'] .turn-back")) == ["p. 10"]
+}
+
+test "the lines are drawn in order where the builder put them" {
+  tab = open_tab("/")
+  expect tab.texts(css("[data-page='2'] .line-number")) == ["1", "2", "3", "4"]
+  expect tab.texts(css("[data-page='3'] .line-number")) == ["5", "6", "7", "8"]
+
+  // The heading, the note and four lines take 189 of 216 mm, which leaves gaps of 6.
+  expect tab.attribute(css("[data-block='Note 1']"), "transform") == "translate(16 36)"
+  expect tab.attribute(css("[data-block='Line 1']"), "transform") == "translate(16 51)"
+  expect tab.attribute(css("[data-block='Line 4']"), "transform") == "translate(16 189)"
+  expect tab.count(css(".no-turn")) == 2 and tab.count(css("[data-block='Line 3'] .no-turn")) == 1
 }

@@ -4,6 +4,7 @@
   --faint-ink: #a9a499;
   --blue-pencil: #0a5fb4;
   --green-pencil: #23733f;
+  --orange-pencil: #b45f06;
   --red-pencil: #b8321f;
   display: block;
   width: 100%;

@@ -7,6 +7,7 @@ import ../rules/measure { Style, heading_height, side_margin, top_margin, width_
 import ../rules/spacing { tops_on }
 import ../rules/wording
 import ./music { Music }
+import ./pencil
 import ./title_page { TitlePage }
 
 pub view PaperPage(edition: Edition, number: Size) {
@@ -23,6 +24,7 @@ pub view PaperPage(edition: Edition, number: Size) {
       <TitlePage edition={edition}/>
     } else if edition.sheet(number) is some(sheet) {
       <SongPage chapter={edition.chapters[sheet.chapter]} page={sheet.page}/>
+      if edition.turn_after(number) is some(turn) { <pencil.Corner turn={turn} paper={paper}/> }
       <text class="folio" x={paper.width / 2} y={paper.height - 8}>"{number}"</text>
     }
   </svg>
@@ -32,6 +34,7 @@ view SongPage(chapter: Chapter, page: Page) {
   setting = chapter.setting
   paper = setting.format.paper
 
+  if setting.is_impossible() { <pencil.Flag paper={paper}/> }
   if page.from == page.to {
     <text class="blank" x={paper.width / 2} y={paper.height / 2}>
       "This page is blank to help the page turns."
@@ -47,6 +50,7 @@ view SongPage(chapter: Chapter, page: Page) {
       transform="translate({side_margin} {y})"
     >
       <Contents block={setting.song.blocks[at]} paper={paper}/>
+      <pencil.MarginMarks chapter={chapter} at={at}/>
     </g>
   }
 }

@@ -2,7 +2,7 @@
 import ./book { Book }
 import ./galley { Page }
 import ./layout { Setting, lay_out }
-import ./report { Report, report_on, spread_of }
+import ./report { Report, Turn, report_on, spread_of }
 
 pub data Chapter { setting: Setting, report: Report }
 pub data Edition { book: Book, chapters: List<Chapter> }
@@ -29,4 +29,10 @@ pub fn Edition.sheet(self, number: Size) -> Sheet? {
   chapter = try @chapters.find_where(it => it.setting.first_page <= number <= it.last_page())
   setting = @chapters[chapter].setting
   Sheet { chapter, page: setting.pages[number - setting.first_page] }
+}
+
+// The turn that follows a right page. It's none if no song goes on overleaf.
+pub fn Edition.turn_after(self, number: Size) -> Turn? {
+  sheet = try @sheet(number)
+  @chapters[sheet.chapter].report.turns.first_where(turn => turn.to_page == number + 1)
 }

@@ -1,5 +1,6 @@
 // The names and sentences that the page uses for the parts of a book.
 import ./book { Block, Kind, Song }
+import ./rustle { Point }
 
 pub fn noun_for(kind: Kind) -> Str {
   match kind {
@@ -25,4 +26,16 @@ pub fn song_name(song: Song) -> Text {
 
 pub fn page_range(first: Int, last: Int) -> Text {
   if first == last { "p. {first}" } else { "pp. {first}–{last}" }
+}
+
+// What the choir is doing at a point, as in "very soft, then 1 beat of rest (0.8 s)".
+pub fn circumstances(point: Point) -> Text {
+  ending = point.ending else return "outside the music"
+  if ending.rest == 0 { return "{ending.dynamic.word}, with no rest" }
+  seconds = (F64(ending.rest_ms()) / 1000.0).to_fixed(1)
+  "{ending.dynamic.word}, then {ending.rest.with_noun("beat", "beats")} of rest ({seconds} s)"
+}
+
+pub fn spread_name(spread: Size) -> Text {
+  if spread == 0 { "Title page" } else { "Pages {spread * 2}–{spread * 2 + 1}" }
 }

@@ -1,0 +1,43 @@
+// What a proofreader would add to a page in colored pencil.
+import ../rules/book { Paper }
+import ../rules/edition { Chapter }
+import ../rules/measure { height_of, width_on }
+import ../rules/report { Turn }
+import ../rules/rustle { is_forbidden_before }
+import ../rules/wording
+
+// These are drawn from the block's top left corner.
+pub view MarginMarks(chapter: Chapter, at: Size) {
+  blocks = chapter.setting.song.blocks
+  paper = chapter.setting.format.paper
+  margin = width_on(paper) + 8
+
+  if blocks[at].is_music() {
+    <text class="line-number" x="-4" y="10">"{wording.number_of(blocks, at)}"</text>
+  }
+  if at + 1 < blocks.size and is_forbidden_before(blocks, at + 1) {
+    <g class="no-turn" transform="translate({margin} {height_of(blocks[at], paper) + 2})">
+      <circle r="2.6"/>
+      <path d="M-1.8-1.8l3.6 3.6"/>
+    </g>
+  }
+  for place, turn_back in chapter.report.turn_backs.filter(it => it.repeat.from == at) key place {
+    <g class="turn-back" transform="translate({margin} {4 + place * 11})">
+      <path d="M-1.5 3h2.5a2 2 0 0 0 0-4h-4m2-2l-2 2l2 2"/>
+      <text y="7.5">"p. {turn_back.to_page}"</text>
+    </g>
+  }
+}
+
+pub view Corner(turn: Turn, paper: Paper) {
+  verdict = turn.point.verdict()
+
+  <g class="corner" data-verdict={verdict.name} transform="translate({paper.width} {paper.height})">
+    <path d="M0-15V0H-15z"/>
+    <text x="-17" y="-7">{verdict.label}</text>
+  </g>
+}
+
+pub view Flag(paper: Paper) {
+  <text class="flag" x={paper.width / 2} y="9">"IMPOSSIBLE TO FIT"</text>
+}
