@@ -1,6 +1,78 @@
 // A songbook builder that puts page turns where the audience won't hear them.
+import extra/panes { Pane, Panes }
+import widgets/shortcuts
+import widgets/tabs
+import widgets/tooltips
+import ./editor/contents { Contents }
+import ./editor/song_editor { SongEditor }
 import ./proof/open_book { OpenBook }
+import ./toolbar { Toolbar }
+
+// A wide window shows these side by side, and a narrow one shows one at a time.
+table Area | label: Str {
+  songs    | "Songs"
+  lines    | "Lines"
+  pages    | "Proof"
+}
+
+const side_by_side = [
+  Pane { label: "Songs", size: 236, least: 200, collapses: true },
+  Pane { label: "Lines", size: 384, least: 340, collapses: true },
+  Pane { label: "Proof", least: 360 },
+]
+
+const least_width_for_panes = 1000
+
+var window_width = Window.size().0
+var shown = Area.pages
+
+task follow_window {
+  loop {
+    await Window.wait_for(["resize"])
+    @window_width = Window.size().0
+  }
+}
 
 view Page() {
-  <main><OpenBook/></main>
+  var listener = shortcuts.Listener()
+
+  <div
+    class="app"
+    on.keydown={
+      if @listener.press(event, toolbar.commands) is some(chosen) { toolbar.perform(chosen) }
+    }
+  >
+    <Toolbar/>
+    if @window_width >= least_width_for_panes {
+      <main>
+        <Panes panes={side_by_side}>
+          view pane(index) { <Work area={Area.all[index]}/> }
+        </Panes>
+      </main>
+    } else {
+      <main class="tabbed">
+        <tabs.Tabs
+          id="areas"
+          aria-label="Views"
+          items={Area.all}
+          selected={@shown}
+          on.select={@shown = value}
+        >
+          view label(area) { {area.label} }
+        </tabs.Tabs>
+        <tabs.Panel id="areas" class="panel"><Work key={@shown} area={@shown}/></tabs.Panel>
+      </main>
+    }
+    <tooltips.Tooltips/>
+  </div>
+}
+
+view Work(area: Area) {
+  <div class="work">
+    match area {
+      :songs => <Contents on.choose={@shown = :lines}/>
+      :lines => <SongEditor/>
+      :pages => <OpenBook/>
+    }
+  </div>
 }

@@ -54,6 +54,7 @@ view Miniature(edition: Edition, number: Size) {
       galley = edition.chapters[sheet.chapter].setting.galley
       for place, top in tops_on(galley, sheet.page) key place {
         <rect
+          class.chosen={sheet.chapter == desk.song_at}
           x={side_margin}
           y={top_margin + top}
           width={width_on(paper)}

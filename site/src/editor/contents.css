@@ -1,0 +1,11 @@
+.contents { display: flex; flex-direction: column; gap: 0.6rem; min-height: 100%; padding: 1rem 0.75rem; }
+h2 { margin: 0; font-size: 1.1rem; }
+
+.song { display: grid; flex: 1; gap: 0.15rem; width: 100%; min-width: 0; padding: 0.3rem 0; text-align: start; }
+.name { font-weight: 600; overflow-wrap: anywhere; }
+.song[aria-current="true"] .name { color: var(--primary-text); }
+small { display: flex; flex-wrap: wrap; align-items: center; gap: 0.4rem; color: var(--muted-foreground); }
+
+.contents :global(li:has(.song[aria-current="true"])) { border-color: var(--primary); background: var(--chosen); }
+
+.format { display: grid; gap: 0.6rem; margin-top: auto; padding-top: 1rem; }
