@@ -1,6 +1,6 @@
 // What's on the editor's desk: the book, what's chosen in it, and the place at which it lies open.
 import extra/undo
-import ./rules/book { Book, Song }
+import ./rules/book { Block, Book, Kind, Line, Song }
 import ./rules/edition { Chapter, Edition }
 import ./rules/edits
 import ./rules/report { spread_of }
@@ -13,6 +13,7 @@ var history = undo.History<Book>.new(200)
 var typing_in: Text? = none
 
 var song_id: Int? = none
+pub var block_id: Int? = none
 var wanted_spread: Size = 1
 
 pub live edition = Edition(@book)
@@ -22,6 +23,7 @@ pub live can_redo = @history.can_redo()
 // The first song stands in if the chosen one has gone.
 pub live song_at = @book.songs.find_where(song => song.id == @song_id) else 0
 pub live chapter: Chapter? = @edition.chapters.get(@song_at)
+pub live block_at = @chapter?.setting.song.blocks.find_where(block => block.id == @block_id)
 
 // An edit can make the book shorter than the place that was open.
 pub live spread = min(@wanted_spread, @edition.last_spread())
@@ -30,11 +32,14 @@ fn is_in_sight(it: Chapter) -> Bool {
   spread_of(it.title_page()) <= @spread <= spread_of(it.last_page())
 }
 
-// The pages move under an edit, and the proof moves with them to keep the chosen song in sight.
+// The pages move under an edit, and the proof moves with them to keep what's chosen in sight.
 fn follow() {
   chosen = @chapter else return
-  if @spread == 0 or is_in_sight(chosen) { return }
-  @wanted_spread = @spread.clamp(spread_of(chosen.title_page()), spread_of(chosen.last_page()))
+  @wanted_spread = if @block_at is some(at) {
+    spread_of(chosen.setting.page_of(at))
+  } else {
+    @spread.clamp(spread_of(chosen.title_page()), spread_of(chosen.last_page()))
+  }
 }
 
 // Turning to another song's pages chooses that song.
@@ -47,8 +52,13 @@ pub fn open_at(target: Int) {
 }
 
 pub fn choose_song(id: Int) {
-  @song_id = id
+  (@song_id, @block_id) = (id, none)
   if @chapter is some(chosen) { @wanted_spread = spread_of(chosen.title_page()) }
+}
+
+pub fn choose_block(song: Int, block: Int?) {
+  (@song_id, @block_id) = (song, block)
+  follow()
 }
 
 // Every change to the book comes through here. `field` names the field that's being typed in.
@@ -90,4 +100,29 @@ pub fn remove_song(id: Int) {
   at = @song_at
   change(it => it.songs.retain(song => song.id != id))
   if (@book.songs.get(at) else @book.songs.last()) is some(next) { choose_song(next.id) }
+}
+
+pub fn retitle(title: Str) {
+  change(it => it.title = title, "book title")
+  @wanted_spread = 0
+}
+
+// The rest of these change the chosen song.
+pub fn change_block(id: Int, make_change: fn(edit Block), field: Str? = none) {
+  song = @song_at
+  at = @chapter?.setting.song.blocks.find_where(block => block.id == id) else return
+  change(it => make_change(edit it.songs[song].blocks[at]), field)
+}
+
+pub fn change_line(id: Int, make_change: fn(edit Line)) {
+  change_block(id, block => if edit block.kind is :music(line) { make_change(edit line) })
+}
+
+// The new block goes after the chosen one, and is chosen in its place.
+pub fn add_block(kind_after: fn([Block]) -> Kind) {
+  song = copy (@chapter?.setting.song else return)
+  at = edits.place_after(song, @block_id)
+  block = Block { id: edits.fresh_id(@book), kind: kind_after(song.blocks[..at]) }
+  change_song(song.id, it => it.blocks.insert(at, block))
+  choose_block(song.id, block.id)
 }

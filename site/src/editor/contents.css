@@ -1,7 +1,7 @@
 .contents { display: flex; flex-direction: column; gap: 0.6rem; min-height: 100%; padding: 1rem 0.75rem; }
 h2 { margin: 0; font-size: 1.1rem; }
 
-.song { display: grid; flex: 1; gap: 0.15rem; width: 100%; min-width: 0; padding: 0.3rem 0; text-align: start; }
+.song { display: grid; grid-template-columns: minmax(0, 1fr); flex: 1; gap: 0.15rem; width: 100%; min-width: 0; padding: 0.3rem 0; text-align: start; }
 .name { font-weight: 600; overflow-wrap: anywhere; }
 .song[aria-current="true"] .name { color: var(--primary-text); }
 small { display: flex; flex-wrap: wrap; align-items: center; gap: 0.4rem; color: var(--muted-foreground); }

@@ -60,10 +60,7 @@ view FormatFields() {
     <h2>"The book"</h2>
     <label>
       "Book title"
-      <input
-        value={desk.book.title}
-        on.input={desk.change(it => it.title = copy value, "book title")}
-      />
+      <input value={desk.book.title} on.input={desk.retitle(value)}/>
     </label>
     <label>
       "Paper"

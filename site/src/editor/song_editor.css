@@ -3,3 +3,22 @@
 header { display: grid; grid-template-columns: minmax(0, 1fr) 7rem; gap: 0.5rem; }
 .title-row { display: flex; grid-column: 1 / -1; align-items: center; gap: 0.25rem; }
 #song-title { flex: 1; min-width: 0; font: 1.3rem var(--font-heading); }
+
+footer {
+  position: sticky;
+  bottom: 0;
+  z-index: 1;
+  display: flex;
+  align-items: center;
+  gap: 0.35rem;
+  margin: auto -0.75rem 0;
+  padding: 0.5rem 0.75rem;
+  border-top: 1px solid var(--border);
+  background: var(--background);
+}
+footer small { flex: 1; color: var(--muted-foreground); }
+
+.blocks { gap: 0.2rem; }
+.blocks :global(li) { position: relative; align-items: start; padding-block: 0.1rem; }
+.blocks :global(li:has(.page-start)) { margin-top: 1.6rem; }
+.blocks :global(li:has(.chosen)) { border-color: var(--primary); background: var(--chosen); }

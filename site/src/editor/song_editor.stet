@@ -1,17 +1,72 @@
 // The chosen song: its heading, and its blocks.
 import icons { Icon }
+import extra/sortable { Sortable }
 import ../desk
-import ../rules/book { Song }
+import ../rules/book { Block, Kind, Song }
+import ../rules/edits
+import ../rules/wording
+import ./block_row { BlockRow }
 
 pub view SongEditor() {
   <section class="song-editor" aria-label="Song">
     if desk.chapter is some(chapter) {
       song = chapter.setting.song
       <HeadingFields key={song.id} song={song}/>
+      <Sortable
+        items={song.blocks}
+        id={block => block.id}
+        name={block => "{wording.noun_for(block.kind)} {block.text}"}
+        label="Lines and blocks"
+        class="blocks"
+        by_handle_only
+        on.move={desk.change_song(song.id, it => it.blocks = moved(it.blocks, value))}
+      >
+        view row(block) {
+          if song.blocks.find_where(other => other.id == block.id) is some(at) {
+            <BlockRow chapter={chapter} at={at}/>
+          }
+        }
+      </Sortable>
+      <AddButtons song={song}/>
     } else {
       <p class="empty">"This book has no songs yet. Add one, and enter its lines here."</p>
     }
   </section>
+}
+
+fn moved(take blocks: List<Block>, move: sortable.Move<Int>) -> List<Block> {
+  move.apply(edit blocks, block => block.id)
+  blocks
+}
+
+view AddButtons(song: Song) {
+  fn add(kind_after: fn([Block]) -> Kind) {
+    desk.add_block(kind_after)
+    Window.focus("block-text")
+  }
+
+  <footer>
+    <small>
+      if desk.block_at is some(at) {
+        "After {wording.block_name(song.blocks, at)}"
+      } else {
+        "At the end"
+      }
+    </small>
+    <button
+      class="primary"
+      aria-label="Add a line"
+      on.click={add(above => :music(edits.line_after(above)))}
+    >
+      <Icon name={icons.plus}/>"Line"
+    </button>
+    <button aria-label="Add lyrics" on.click={add(_ => :verse(true))}>
+      <Icon name={icons.plus}/>"Lyrics"
+    </button>
+    <button aria-label="Add a note" on.click={add(_ => :note)}>
+      <Icon name={icons.plus}/>"Note"
+    </button>
+  </footer>
 }
 
 view HeadingFields(song: Song) {

@@ -8,4 +8,4 @@
 .left::after { background: linear-gradient(to left, rgb(60 40 0 / 0.16), transparent 7%); }
 .right::after { background: linear-gradient(to right, rgb(60 40 0 / 0.1), transparent 5%); }
 
-nav { display: grid; grid-template-columns: auto minmax(0, 1fr) auto; align-items: center; }
+.turner { display: grid; grid-template-columns: auto minmax(0, 1fr) auto; align-items: center; }

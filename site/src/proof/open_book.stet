@@ -14,7 +14,7 @@ pub view OpenBook() {
       </div>
       <div class="leaf right"><PaperPage edition={desk.edition} number={left + 1}/></div>
     </div>
-    <nav aria-label="Pages">
+    <div class="turner" role="group" aria-label="Pages">
       <button
         class="icon ghost"
         aria-label="Turn back"
@@ -32,6 +32,6 @@ pub view OpenBook() {
       >
         <Icon name={icons.chevron_right}/>
       </button>
-    </nav>
+    </div>
   </section>
 }

@@ -21,7 +21,7 @@ pub fn Edition.new(book: Book) -> Edition {
 pub fn Chapter.title_page(self) -> Size { @setting.page_of(0) }
 pub fn Chapter.last_page(self) -> Size { @setting.first_page + @setting.pages.size - 1 }
 
-pub fn Edition.last_page(self) -> Size { @chapters.last().map(last => last.last_page()) else 1 }
+pub fn Edition.last_page(self) -> Size { @chapters.last()?.last_page() else 1 }
 pub fn Edition.last_spread(self) -> Size { spread_of(@last_page()) }
 
 // This is none for the title page, and past the end of the book.

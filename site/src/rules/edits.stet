@@ -14,3 +14,20 @@ pub fn new_song(id: Int) -> Song {
     blocks: List.filled_by(4, at => Block { id: id + 1 + at, kind: :music(Line {}) }),
   }
 }
+
+// A new line starts with the height and the dynamic of the one above it, which it usually shares.
+pub fn line_after(above: [Block]) -> Line {
+  model = above.last_where(block => block.is_music())?.line() else return Line {}
+  Line { height: model.height, dynamic: model.dynamic }
+}
+
+// The block goes after the one that has the id `after`, or at the end if there's no such block.
+pub fn place_after(song: Song, after: Int?) -> Size {
+  song.blocks.find_where(block => block.id == after).map(at => at + 1) else song.blocks.size
+}
+
+// A song keeps its last block, since a song of nothing would have no page.
+pub fn remove_block(edit song: Song, id: Int) {
+  at = song.blocks.find_where(block => block.id == id) else return
+  if song.blocks.size > 1 { _ = song.blocks.remove(at) }
+}

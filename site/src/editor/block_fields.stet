@@ -1,0 +1,89 @@
+// The fields of the chosen block. Each change takes effect at once, so there's nothing to save.
+import icons { Icon }
+import ../desk
+import ../rules/book { Block, Dynamic, Leap, Line, Song }
+import ../rules/edits
+
+pub view BlockFields(song: Song, block: Block, name: Str) {
+  fn set_text(text: Str) {
+    desk.change_block(block.id, it => it.text = text, "text {block.id}")
+  }
+
+  <div class="fields">
+    if block.kind is :music(line) {
+      <label class="across">
+        "Words" <input id="block-text" value={block.text} on.input={set_text(value)}/>
+      </label>
+      <LineFields id={block.id} line={line}/>
+    } else {
+      <label class="across">
+        "Text" <textarea id="block-text" value={block.text} on.input={set_text(value)}></textarea>
+      </label>
+    }
+    if block.kind is :verse(needs_music) {
+      <Tick
+        is_on={needs_music}
+        on.change={desk.change_block(block.id, it => it.kind = :verse(value))}
+      >
+        "Sung to the music above"
+      </Tick>
+    }
+    <button
+      class="ghost small delete"
+      disabled={song.blocks.size == 1}
+      on.click={desk.change_song(song.id, it => edits.remove_block(edit it, block.id))}
+    >
+      <Icon name={icons.trash}/>"Delete {name}"
+    </button>
+  </div>
+}
+
+view LineFields(id: Int, line: Line) {
+  <label>
+    "Height (mm)"
+    <input
+      type="number"
+      min="12"
+      max="200"
+      value={line.height}
+      on.change={desk.change_line(id, it => it.height = value)}
+    />
+  </label>
+  <label>
+    "Closing rest (beats)"
+    <input
+      type="number"
+      min="0"
+      max="32"
+      value={line.closing_rest}
+      on.change={desk.change_line(id, it => it.closing_rest = value)}
+    />
+  </label>
+  <label>
+    "Ends"
+    <select value={line.dynamic} on.change={desk.change_line(id, it => it.dynamic = value)}>
+      for dynamic in Dynamic.all {
+        <option value={dynamic.name}>"{dynamic.name}, {dynamic.word}"</option>
+      }
+    </select>
+  </label>
+  <label>
+    "Then"
+    <select value={line.leap} on.change={desk.change_line(id, it => it.leap = value)}>
+      for leap in Leap.all { <option value={leap.name}>{leap.label}</option> }
+    </select>
+  </label>
+  <Tick is_on={line.opens_repeat} on.change={desk.change_line(id, it => it.opens_repeat = value)}>
+    "Opens a repeat"
+  </Tick>
+  <Tick is_on={line.closes_repeat} on.change={desk.change_line(id, it => it.closes_repeat = value)}>
+    "Closes a repeat"
+  </Tick>
+  <Tick is_on={line.has_segno} on.change={desk.change_line(id, it => it.has_segno = value)}>
+    "Has the segno"
+  </Tick>
+}
+
+view Tick(is_on: Bool, on.change: Bool, children: view()) {
+  <label><input type="checkbox" checked={is_on} on.change={on.change(checked)}/>children()</label>
+}

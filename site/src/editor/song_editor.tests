@@ -1,0 +1,82 @@
+import test_tabs { css, open_tab }
+import ../helpers { enter, set_height, with_new_song }
+
+with test_tabs
+
+test "the turn moves to a rest as soon as one is entered" {
+  tab = with_new_song()
+  for line in 1..=4 { set_height(tab, line, 110) }
+  expect tab.texts(css(".page-start"))
+    == ["Page 20", "Page 21", "Turn to page 22 · Awkward", "Page 23"]
+  tab.click("Edit Line 2")
+  enter(tab, "Closing rest (beats)", "3")
+  expect tab.texts(css(".page-start[data-verdict]")) == ["Turn to page 22 · In a rest"]
+  expect tab.texts(css("[data-block='Line 2'] .closing-rest text")) == ["3 beats"]
+
+  // Three beats at 240 take only 0.75 s, and then loud singing is what hides the turn.
+  enter(tab, "Beats a minute", "240")
+  expect tab.texts(css(".corner")) == ["Awkward"]
+  tab.type("Ends", "ff")
+  expect tab.texts(css(".corner")) == ["Covered by sound"]
+}
+
+test "forbidding the point of a turn moves the turn" {
+  tab = open_tab("/")
+  expect tab.texts(css("[data-page='3'] .line-number")).last() == "8"
+  tab.click("No turn after Line 8")
+  expect tab.attribute("No turn after Line 8", "aria-pressed") == "true"
+  expect tab.texts(css("[data-page='3'] .line-number")).last() != "8"
+  expect not tab.is_visible("No turn after Line 16") and tab.is_visible("No turn after Line 15")
+}
+
+test "a height that's out of range or blank changes nothing" {
+  tab = with_new_song()
+  tab.click("Edit Line 1")
+  for wrong in ["250", "0", "", "40.5"] {
+    enter(tab, "Height (mm)", wrong)
+    expect tab.texts(css(".chosen .facts span")) == ["40 mm"]
+  }
+}
+
+test "a height that's still being typed goes to its own line when another is opened" {
+  tab = with_new_song()
+  tab.click("Edit Line 1")
+  tab.type("Height (mm)", "55")
+  tab.click("Edit Line 2")
+  expect tab.texts(css(".facts span")) == ["55 mm", "40 mm", "40 mm", "40 mm"]
+  expect tab.value("Height (mm)") == "40"
+}
+
+test "a new block goes after the chosen one, and a line takes the height above it" {
+  tab = with_new_song()
+  set_height(tab, 2, 25)
+  tab.click("Add a note")
+  expect tab.is_focused("Text")
+  tab.type("Text", "Breathe.\nWatch.")
+  tab.click("Add a line")
+  tab.type("Words", "la la")
+  expect tab.texts(css(".block-row .words"))
+    == ["Line 1", "Line 2", "Note 1 Breathe. Watch.", "Line 3 la la", "Line 4", "Line 5"]
+  expect tab.texts(css(".facts span")) == ["40 mm", "25 mm", "14 mm", "25 mm", "40 mm", "40 mm"]
+  expect tab.texts(css("[data-block='Note 1'] text")) == ["Breathe.", "Watch."]
+}
+
+test "a song keeps its last block" {
+  tab = with_new_song()
+  for _ in 0..3 {
+    tab.click("Edit Line 1")
+    tab.click("Delete Line 1")
+  }
+
+  tab.click("Edit Line 1")
+  expect tab.is_disabled("Delete Line 1") and tab.count(css(".block-row")) == 1
+}
+
+test "a line is moved with the keys, and the proof follows" {
+  tab = open_tab("/")
+  tab.focus(css(".blocks li:nth-child(2) > button"))
+  for key in ["space", "down", "space"] { tab.press(key) }
+  expect tab.texts(css(".block-row .words"))[1..3]
+    == ["Line 1 ja lendab mesipuu poole;", "Line 2 Ta lendab lillest lillesse"]
+  expect tab.texts(css("[data-block='Line 1'] .closing-rest text")) == ["1 beat"]
+}

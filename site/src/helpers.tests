@@ -1,0 +1,22 @@
+// Steps that the page tests share.
+import test_tabs { BrowserTab, css, open_tab }
+
+// Enters a number, which takes effect when it's confirmed.
+pub fn enter(tab: BrowserTab, field: Str, number: Str) {
+  tab.type(field, number)
+  tab.press("enter")
+}
+
+// The sample book with a fifth song, of four lines of 40 mm, which starts on page 20.
+pub fn with_new_song() -> BrowserTab {
+  tab = open_tab("/")
+  tab.click("Add a song")
+  tab
+}
+
+pub fn set_height(tab: BrowserTab, line: Int, height: Int) {
+  tab.click("Edit Line {line}")
+  enter(tab, "Height (mm)", "{height}")
+}
+
+pub fn choose_song(tab: BrowserTab, title: Str) { tab.click(css(".song .name", text: title)) }
