@@ -3,9 +3,12 @@ import extra/panes { Pane, Panes }
 import widgets/shortcuts
 import widgets/tabs
 import widgets/tooltips
+import ./desk
 import ./editor/contents { Contents }
 import ./editor/song_editor { SongEditor }
+import ./findings/summary { Findings }
 import ./proof/open_book { OpenBook }
+import ./rules/findings { Place }
 import ./toolbar { Toolbar }
 
 // A wide window shows these side by side, and a narrow one shows one at a time.
@@ -31,6 +34,11 @@ task follow_window {
     await Window.wait_for(["resize"])
     @window_width = Window.size().0
   }
+}
+
+fn show(place: Place) {
+  desk.choose_block(place.song_id, place.block_id)
+  Window.scroll_into_view("open-book")
 }
 
 view Page() {
@@ -72,7 +80,10 @@ view Work(area: Area) {
     match area {
       :songs => <Contents on.choose={@shown = :lines}/>
       :lines => <SongEditor/>
-      :pages => <OpenBook/>
+      :pages => {
+        <OpenBook/>
+        <Findings on.choose={show(value)}/>
+      }
     }
   </div>
 }

@@ -7,7 +7,7 @@ import ./strip { Strip }
 pub view OpenBook() {
   left = desk.spread * 2
 
-  <section class="open-book" aria-label="Layout proof">
+  <section id="open-book" class="open-book" aria-label="Layout proof">
     <div class="spread" key={desk.spread}>
       <div class="leaf left" class.absent={left == 0}>
         if left > 0 { <PaperPage edition={desk.edition} number={left}/> }

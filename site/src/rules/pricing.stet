@@ -5,7 +5,7 @@ import ./measure
 import ./repeats { Repeat, repeats_in }
 import ./rustle { tolerable_rustle, is_forbidden_before, point_before }
 
-const price_per_rustle = 10
+const price_per_rustle = 20
 const awkward_price = 1000
 
 // A repeat is paid for once for each leaf that the singers have to turn back.

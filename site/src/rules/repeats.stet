@@ -5,7 +5,7 @@ pub table Reason | label: Str {
   repeat         | "Repeat"
   da_capo        | "Da capo"
   dal_segno      | "Dal segno"
-  verse          | "Verse"
+  verse          | "Lyrics"
 }
 
 // The singers go from the block at `from` back to the one at `to`, which may be the same.

@@ -1,0 +1,84 @@
+import test_tabs { BrowserTab, css, open_tab }
+import ../helpers { set_height, with_new_song }
+
+with test_tabs
+
+fn figures(tab: BrowserTab) -> List<Text> { tab.texts(css(".stats dd:first-of-type")) }
+
+fn cells(tab: BrowserTab, table: Str) -> List<Text> {
+  tab.texts(css(".{table} tbody td")).filter(text => not text.is_empty())
+}
+
+test "the sample's one awkward turn and one turn back are listed" {
+  tab = open_tab("/")
+  expect figures(tab) == ["19", "5", "1", "1"]
+
+  // One beat at 84 is 714 ms, which leaves 64% of the turn to be heard at mp's 65%.
+  expect cells(tab, "turns") == [
+    "Sind surmani after Line 6",
+    "11 → 12",
+    "Awkward fairly soft, then 1 beat of rest (0.7 s)",
+    "41%",
+  ]
+  expect cells(tab, "turn-backs") == ["Sind surmani Repeat: Line 8 to Line 1", "13", "10", "1"]
+  tab.click("Show the quiet turns too")
+  expect tab.texts(css(".turns b"))
+    == ["In a rest", "Covered by sound", "Awkward", "Covered by sound", "In a rest"]
+}
+
+test "a row opens its line in the editor and in the proof" {
+  tab = open_tab("/")
+  tab.click(css(".turn-backs .link"))
+  expect tab.texts(css(".chosen .words")) == ["Line 8 ma surmatunnil veel!"]
+  expect tab.texts(css(".folio")) == ["12", "13"]
+}
+
+test "a da capo and a dal segno are listed with their own pages" {
+  tab = with_new_song()
+  for line in 1..=4 { set_height(tab, line, 110) }
+  tab.click("Add a line")
+  tab.type("Then", "da_capo")
+  expect cells(tab, "turn-backs")[4..]
+    == ["Untitled song Da capo: Line 5 to Line 1", "24", "20", "2"]
+  tab.type("Then", "dal_segno")
+  tab.click("Edit Line 2")
+  tab.click("Has the segno")
+
+  // Page 21 is now left blank, so that the singers turn back one leaf and not two.
+  expect cells(tab, "turn-backs")[4..]
+    == ["Untitled song Dal segno: Line 5 to Line 2", "25", "22", "1"]
+}
+
+test "a song is flagged everywhere while its marks can't be kept" {
+  tab = with_new_song()
+  for line in 1..=4 { set_height(tab, line, 110) }
+  tab.click("No turn after Line 2")
+  expect tab.count(css(".misfit, .flag, .badge.danger")) == 0
+  tab.click("No turn after Line 3")
+  expect tab.texts(css(".misfit")) == [
+    "Untitled song is impossible to fit. No turn is allowed from Line 2 to Line 4, but those 338 mm can't be divided between two pages of 216 mm. Lift a mark, or make them shorter.",
+  ]
+  expect tab.texts(css(".song .badge.danger")) == ["Impossible to fit"]
+    and tab.count(css(".flag")) > 0
+  expect tab.texts(css(".turns b")).count(text => text == "Forbidden") == 1
+  tab.click("Undo")
+  expect tab.count(css(".misfit, .flag, .badge.danger")) == 0
+}
+
+test "a line that's taller than its page is flagged" {
+  tab = with_new_song()
+  set_height(tab, 1, 200)
+  expect tab.texts(css(".misfit")) == [
+    "Untitled song is impossible to fit. Line 1 is 220 mm tall with the song's heading, and a page holds 216 mm. Make it shorter, or choose larger paper.",
+  ]
+}
+
+test "a book with nothing to report says so" {
+  tab = open_tab("/")
+  tab.type("Paper", "a4")
+  expect tab.is_visible("None. Every turn falls in a rest, a pause or loud singing.")
+  for _ in 0..4 { tab.click("Delete this song") }
+  expect figures(tab) == ["1", "0", "0", "0"]
+  expect tab.texts(css(".all-well"))
+    == ["No song has a turn in the middle.", "None. Every repeat stays in view."]
+}

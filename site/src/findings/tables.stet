@@ -1,0 +1,52 @@
+// The report's two tables. A song's name in either one opens the line that the row is about.
+import extra/data_table { column }
+import ../rules/findings { Place, TurnBackRow, TurnRow }
+
+pub view Turns(rows: List<TurnRow>, on.choose: Place) {
+  live columns = [
+    column("song", "Song", also_shows: ["after"]),
+    column("from_page", "Pages", width: 100),
+    column("verdict", "Turn", also_shows: ["choir"]),
+    column("rustle", "Rustle", width: 90, numeric: true),
+  ]
+  live table = data_table.table(rows, row => "{row.from_page}", @columns, is_paged: false)
+
+  <data_table.Table table={@table} label="Turns" class="turns">
+    view cell(row, field) {
+      match field {
+        "song" => {
+          <button class="link" on.click={on.choose(row.place)}>{row.song}</button>
+          <small>" after {row.after}"</small>
+        }
+        "from_page" => "{row.from_page} → {row.from_page + 1}"
+        "verdict" => {
+          <b data-verdict={row.verdict.name}>{row.verdict.label}</b>
+          <small>" {row.choir}"</small>
+        }
+        else => "{row.rustle}%"
+      }
+    }
+  </data_table.Table>
+}
+
+pub view TurnBacks(rows: List<TurnBackRow>, on.choose: Place) {
+  live columns = [
+    column("song", "Song", also_shows: ["repeat"]),
+    column("from_page", "From page", width: 120, numeric: true),
+    column("to_page", "Back to page", width: 130, numeric: true),
+    column("leaves", "Leaves", width: 90, numeric: true),
+  ]
+  live table =
+    data_table.table(rows, row => "{row.place.block_id} {row.repeat}", @columns, is_paged: false)
+
+  <data_table.Table table={@table} label="Repeats that turn back" class="turn-backs">
+    view cell(row, field) {
+      if field == "song" {
+        <button class="link" on.click={on.choose(row.place)}>{row.song}</button>
+        <small>" {row.repeat}"</small>
+      } else {
+        "{@table.cell_text(row, field)}"
+      }
+    }
+  </data_table.Table>
+}
