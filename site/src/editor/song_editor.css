@@ -8,15 +8,15 @@ footer {
   position: sticky;
   bottom: 0;
   z-index: 1;
-  display: flex;
-  align-items: center;
-  gap: 0.35rem;
+  display: grid;
+  gap: 0.5rem;
   margin: auto -0.75rem 0;
   padding: 0.5rem 0.75rem;
   border-top: 1px solid var(--border);
   background: var(--background);
 }
-footer small { flex: 1; color: var(--muted-foreground); }
+.add-buttons { display: flex; align-items: center; gap: 0.35rem; }
+.add-buttons small { flex: 1; color: var(--muted-foreground); }
 
 .blocks { gap: 0.2rem; }
 .blocks :global(li) { position: relative; align-items: start; padding-block: 0.1rem; }

@@ -6,6 +6,7 @@ import ../rules/book { Block, Kind, Song }
 import ../rules/edits
 import ../rules/wording
 import ./block_row { BlockRow }
+import ./tips { Tips }
 
 pub view SongEditor() {
   <section class="song-editor" aria-label="Song">
@@ -27,7 +28,10 @@ pub view SongEditor() {
           }
         }
       </Sortable>
-      <AddButtons song={song}/>
+      <footer>
+        <Tips song={song}/>
+        <AddButtons song={song}/>
+      </footer>
     } else {
       <p class="empty">"This book has no songs yet. Add one, and enter its lines here."</p>
     }
@@ -45,7 +49,7 @@ view AddButtons(song: Song) {
     Window.focus("block-text")
   }
 
-  <footer>
+  <div class="add-buttons">
     <small>
       if desk.block_at is some(at) {
         "After {wording.block_name(song.blocks, at)}"
@@ -66,7 +70,7 @@ view AddButtons(song: Song) {
     <button aria-label="Add a note" on.click={add(_ => :note)}>
       <Icon name={icons.plus}/>"Note"
     </button>
-  </footer>
+  </div>
 }
 
 view HeadingFields(song: Song) {

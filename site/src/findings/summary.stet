@@ -1,5 +1,6 @@
 // The list of what's still wrong with the book's turns.
 import ../desk
+import ../rules/brimful
 import ../rules/findings
 import ./tables { Turns, TurnBacks }
 
@@ -8,13 +9,14 @@ pub view Findings(on.choose: findings.Place) {
   live turns = findings.turn_rows(desk.edition)
   live awkward = @turns.filter(turn => turn.verdict.is_trouble)
   live turn_backs = findings.turn_back_rows(desk.edition)
+  live filled = brimful.tally(desk.edition)
 
   <section class="findings" aria-label="Report">
     <dl class="stats">
-      <div><dt>"Pages"</dt><dd>"{desk.edition.last_page()}"</dd></div>
-      <div><dt>"Turns in songs"</dt><dd>"{@turns.size}"</dd></div>
-      <div><dt>"Awkward turns"</dt><dd>"{@awkward.size}"</dd></div>
-      <div><dt>"Turns back"</dt><dd>"{@turn_backs.size}"</dd></div>
+      <Figure label="Pages" count={desk.edition.last_page()} if_filled={@filled.pages}/>
+      <Figure label="Turns in songs" count={@turns.size} if_filled={@filled.turns}/>
+      <Figure label="Awkward turns" count={@awkward.size} if_filled={@filled.awkward_turns}/>
+      <Figure label="Turns back" count={@turn_backs.size} if_filled={@filled.turn_backs}/>
     </dl>
     for at, misfit in findings.misfit_rows(desk.edition) key at {
       <div class="alert danger misfit">
@@ -50,4 +52,12 @@ pub view Findings(on.choose: findings.Place) {
       <TurnBacks rows={@turn_backs} on.choose={on.choose(value)}/>
     }
   </section>
+}
+
+view Figure(label: Str, count: Int, if_filled: Int) {
+  <div>
+    <dt>{label}</dt>
+    <dd>"{count}"</dd>
+    <dd class="muted if-filled">"{if_filled} if pages were just filled"</dd>
+  </div>
 }

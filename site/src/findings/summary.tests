@@ -13,6 +13,10 @@ test "the sample's one awkward turn and one turn back are listed" {
   tab = open_tab("/")
   expect figures(tab) == ["19", "5", "1", "1"]
 
+  // Filled pages would turn after Line 9, after the third song's 7, and the fourth's 4, 12 and 20.
+  expect tab.texts(css(".if-filled"))
+    == ["16", "5", "5", "1"].map(count => "{count} if pages were just filled")
+
   // One beat at 84 is 714 ms, which leaves 64% of the turn to be heard at mp's 65%.
   expect cells(tab, "turns") == [
     "Sind surmani after Line 6",

@@ -14,7 +14,7 @@ const turning_back_price = 1200
 fn turn_price(song: Song, repeats: [Repeat], at: Size) -> Size {
   heard = point_before(song, at).rustle()
   surcharge = if heard > tolerable_rustle { awkward_price } else { 0 }
-  repeats_cut = repeats.count(repeat => repeat.to < at <= repeat.from)
+  repeats_cut = repeats.count(repeat => repeat.is_cut_at(at))
   heard * price_per_rustle + surcharge + repeats_cut * turning_back_price
 }
 

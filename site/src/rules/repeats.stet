@@ -11,7 +11,10 @@ pub table Reason | label: Str {
 // The singers go from the block at `from` back to the one at `to`, which may be the same.
 pub data Repeat { reason: Reason, from: Size, to: Size } where to <= from
 
-pub fn sends_back(block: Block, reason: Reason) -> Bool {
+// Whether a turn just before this block would hide one end of the repeat from the other.
+pub fn Repeat.is_cut_at(self, block: Size) -> Bool { @to < block <= @from }
+
+fn sends_back(block: Block, reason: Reason) -> Bool {
   match block.kind {
     :music(line) => match reason {
       :repeat => line.closes_repeat

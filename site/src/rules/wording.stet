@@ -1,5 +1,6 @@
 // The names and sentences that the page uses for the parts of a book.
 import ./book { Block, Kind, Song }
+import ./repeats { has_sign, repeats_in }
 import ./rustle { Point }
 
 pub fn noun_for(kind: Kind) -> Str {
@@ -38,4 +39,25 @@ pub fn circumstances(point: Point) -> Text {
 
 pub fn spread_name(spread: Size) -> Text {
   if spread == 0 { "Title page" } else { "Pages {spread * 2}–{spread * 2 + 1}" }
+}
+
+// Repeat marks that are probably mistakes, and how they've been read.
+pub fn slips_in(blocks: [Block]) -> List<Text> {
+  repeats = repeats_in(blocks)
+  var slips = List<Text>()
+  for at, block in blocks {
+    if has_sign(block, :repeat) and not repeats.any(it => it.reason == :repeat and it.to == at) {
+      slips.push("{block_name(blocks, at)} opens a repeat that no line closes.")
+    }
+
+    if repeats.any(
+      it => it.reason == :dal_segno and it.from == at and not has_sign(blocks[it.to], :dal_segno)
+    ) {
+      slips.push(
+        "{block_name(blocks, at)} has no segno before it, so its D.S. goes back to Line 1."
+      )
+    }
+  }
+
+  slips
 }
