@@ -2,6 +2,7 @@
 import extra/panes { Pane, Panes }
 import widgets/shortcuts
 import widgets/tabs
+import widgets/toasts
 import widgets/tooltips
 import ./desk
 import ./editor/contents { Contents }
@@ -34,6 +35,12 @@ task follow_window {
     await Window.wait_for(["resize"])
     @window_width = Window.size().0
   }
+}
+
+task tell_of_damage {
+  run while desk.is_saved_book_unreadable
+
+  toasts.show("The book that this browser saved can't be read, so this is the sample.", kind: :error, duration: 0s)
 }
 
 fn show(place: Place) {
@@ -71,6 +78,7 @@ view Page() {
         <tabs.Panel id="areas" class="panel"><Work key={@shown} area={@shown}/></tabs.Panel>
       </main>
     }
+    <toasts.ToastList/>
     <tooltips.Tooltips/>
   </div>
 }

@@ -1,12 +1,16 @@
 // What's on the editor's desk: the book, what's chosen in it, and the place at which it lies open.
 import extra/undo
+import json
+import storage
 import ./rules/book { Block, Book, Kind, Line, Song }
 import ./rules/edition { Chapter, Edition }
 import ./rules/edits
 import ./rules/report { spread_of }
 import ./rules/sample { sample_book }
 
-pub var book = sample_book()
+live saved = storage.slot("songbook", sample_book(), from_text: read_saved, on.outside_change: take_over())
+
+pub var book = @saved.value
 var history = undo.History<Book>.new(200)
 
 // The field that the latest change was typed into. More typing there joins the same step of Undo.
@@ -17,6 +21,7 @@ pub var block_id: Int? = none
 var wanted_spread: Size = 1
 
 pub live edition = Edition(@book)
+pub live is_saved_book_unreadable = @saved.is_unreadable
 pub live can_undo = @history.can_undo()
 pub live can_redo = @history.can_redo()
 
@@ -27,6 +32,15 @@ pub live block_at = @chapter?.setting.song.blocks.find_where(block => block.id =
 
 // An edit can make the book shorter than the place that was open.
 pub live spread = min(@wanted_spread, @edition.last_spread())
+
+fn read_saved(text: Str) -> Book? { (try json.try_decode<Book>(text)).with_distinct_ids() }
+
+// Another tab has changed the book. Undo here would erase that work, so its history goes.
+fn take_over() {
+  @book = @saved.value
+  @history.clear()
+  @typing_in = none
+}
 
 fn is_in_sight(it: Chapter) -> Bool {
   spread_of(it.title_page()) <= @spread <= spread_of(it.last_page())
@@ -61,6 +75,12 @@ pub fn choose_block(song: Int, block: Int?) {
   follow()
 }
 
+fn settle(field: Str?) {
+  @typing_in = field
+  @saved.set(@book)
+  follow()
+}
+
 // Every change to the book comes through here. `field` names the field that's being typed in.
 pub fn change(make_change: fn(edit Book), field: Str? = none) {
   var changed = @book
@@ -69,20 +89,20 @@ pub fn change(make_change: fn(edit Book), field: Str? = none) {
   @song_id = @chapter?.setting.song.id
   before = replace(edit @book, changed)
   if field is none or @typing_in != field { @history.record(before) }
-  @typing_in = field
-  follow()
+  settle(field)
 }
 
 pub fn undo_change() {
-  @history.undo(edit @book)
-  @typing_in = none
-  follow()
+  if @history.undo(edit @book) { settle(none) }
 }
 
 pub fn redo_change() {
-  @history.redo(edit @book)
-  @typing_in = none
-  follow()
+  if @history.redo(edit @book) { settle(none) }
+}
+
+pub fn open_book(next: Book) {
+  change(it => it = next.with_distinct_ids())
+  (@song_id, @block_id, @wanted_spread) = (none, none, 1)
 }
 
 pub fn change_song(id: Int, make_change: fn(edit Song), field: Str? = none) {

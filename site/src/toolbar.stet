@@ -1,15 +1,21 @@
 // The bar along the top, and the keyboard's shortcuts for what's on it.
 import icons { Icon }
+import uploads
+import widgets/menus
 import widgets/shortcuts
 import ./desk
+import ./keeping
+import ./rules/edits
+import ./rules/sample { sample_book }
 
-pub type Action = undo | redo | turn_back | turn_on
+pub type Action = undo | redo | turn_back | turn_on | save
 
 pub const commands: List<shortcuts.Command<Action>> = [
   shortcuts.Command { id: Action.undo, label: "Undo", keys: "mod+z" },
   shortcuts.Command { id: Action.redo, label: "Redo", keys: "mod+shift+z" },
   shortcuts.Command { id: Action.turn_back, label: "Turn back", keys: "," },
   shortcuts.Command { id: Action.turn_on, label: "Turn the page", keys: "." },
+  shortcuts.Command { id: Action.save, label: "Save to a file", keys: "mod+s" },
 ]
 
 pub fn perform(chosen: Action) {
@@ -18,6 +24,7 @@ pub fn perform(chosen: Action) {
     :redo => desk.redo_change()
     :turn_back => desk.open_at(desk.spread - 1)
     :turn_on => desk.open_at(desk.spread + 1)
+    :save => keeping.download()
   }
 }
 
@@ -44,6 +51,21 @@ pub view Toolbar() {
       >
         <Icon name={icons.redo_2}/>
       </button>
+      <uploads.FileButton class="ghost" aria-label="Open a file" accept=".json" multiple={false} on.files={for file in value { keeping.open_file(file) }}>
+        <Icon name={icons.folder_open}/><span class="wide-only">"Open"</span>
+      </uploads.FileButton>
+      <button class="ghost" aria-label="Save to a file" on.click={perform(:save)}>
+        <Icon name={icons.download}/><span class="wide-only">"Save"</span>
+      </button>
+      <MoreMenu/>
     </div>
   </header>
+}
+
+view MoreMenu() {
+  <menus.Menu class="icon ghost" aria-label="More">
+    view label() { <Icon name={icons.ellipsis}/> }
+    <menus.MenuItem on.click={keeping.replace_book(edits.new_book(), "This is a new book.")}>"New book"</menus.MenuItem>
+    <menus.MenuItem on.click={keeping.replace_book(sample_book(), "This is the sample.")}>"Sample book"</menus.MenuItem>
+  </menus.Menu>
 }

@@ -70,8 +70,15 @@ pub fn Block.line(self) -> Line? {
 
 pub fn Block.is_music(self) -> Bool { @kind is :music(_) }
 
-// Gives every song and block an id of its own, whatever a file said.
-pub fn Book.renumbered(take self) -> Book {
+pub fn Book.ids(self) -> List<Int> {
+  @songs.flat_map(song => [song.id] + song.blocks.map(block => block.id))
+}
+
+// A file may have any ids at all. They're kept if they'll do, and otherwise all are replaced.
+pub fn Book.with_distinct_ids(take self) -> Book {
+  ids = @ids()
+  if Set.of(ids).size == ids.size and ids.all(id => 0 <= id < 1 << 32) { return self }
+
   var next_id = 0
   for edit song in @songs {
     song.id = next_id

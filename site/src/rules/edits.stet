@@ -1,10 +1,7 @@
 // The changes to a book that take more than an assignment.
 import ./book { Block, Book, Line, Song }
 
-pub fn fresh_id(book: Book) -> Int {
-  ids = book.songs.flat_map(song => [song.id] + song.blocks.map(block => block.id))
-  (ids.max() else 0) + 1
-}
+pub fn fresh_id(book: Book) -> Int { (book.ids().max() else 0) + 1 }
 
 // A new song has a few lines, so that there's something to see and to change.
 pub fn new_song(id: Int) -> Song {
@@ -14,6 +11,8 @@ pub fn new_song(id: Int) -> Song {
     blocks: List.filled_by(4, at => Block { id: id + 1 + at, kind: :music(Line {}) }),
   }
 }
+
+pub fn new_book() -> Book { Book { title: "Songbook", songs: [new_song(0)] } }
 
 // A new line starts with the height and the dynamic of the one above it, which it usually shares.
 pub fn line_after(above: [Block]) -> Line {

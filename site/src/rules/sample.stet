@@ -114,5 +114,5 @@ pub fn sample_book() -> Book {
   Book {
     title: "Laulupeo laulik",
     songs: [beehive(), anthem(), until_death(), my_love()],
-  }.renumbered()
+  }.with_distinct_ids()
 }

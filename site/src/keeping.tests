@@ -1,0 +1,77 @@
+import test_tabs { BrowserTab, css, open_tab }
+
+with test_tabs
+
+fn titles(tab: BrowserTab) -> List<Text> { tab.texts(css(".song .name")) }
+
+fn open(tab: BrowserTab, text: Str) {
+  tab.add_file("book.json", "application/json", text.bytes)
+  tab.type(css("input[type=file]"), "book.json")
+}
+
+fn one_song_with(blocks: Str) -> Text {
+  `{"title": "T", "songs": [{"id": 1, "title": "Koit", "blocks": [` + blocks + "]}]}"
+}
+
+test "changes, and the undoing of them, outlast a reload" {
+  tab = open_tab("/")
+  tab.type("Song title", "Koit")
+  tab.click("Delete this song")
+  tab.click("Undo")
+  tab.reload()
+  expect titles(tab).size == 4 and titles(tab)[0] == "Koit"
+}
+
+test "two tabs build on each other's changes, and neither can undo the other's" {
+  (one, two) = (open_tab("/"), open_tab("/"))
+  one.type("Song title", "Koit")
+  two.click("Add a song")
+  expect one.is_disabled("Undo")
+  one.type("Credit", "Kuhlbars")
+  for tab in [one, two] { expect titles(tab).size == 5 and titles(tab)[0] == "Koit" }
+  expect two.value("Song title") == "" and one.value("Song title") == "Koit"
+}
+
+test "a saved file opens as the same book, and Undo brings back what it replaced" {
+  tab = open_tab("/")
+  tab.click("No turn after Line 8")
+  pages = tab.texts(css(".page-start"))
+  tab.click("Save to a file")
+  saved = tab.downloads()[0]
+  expect saved.name == "Laulupeo laulik.json"
+  tab.click("More")
+  tab.click("New book")
+  expect titles(tab) == ["Untitled song"]
+  open(tab, saved.text())
+  expect titles(tab).size == 4 and tab.texts(css(".page-start")) == pages
+  tab.click("Undo")
+  expect titles(tab) == ["Untitled song"]
+}
+
+test "a file that isn't a book is refused, and changes nothing" {
+  tab = open_tab("/")
+  too_tall = `{"id": 2, "kind": {"music": {"height": 900}}}`
+  for count, text in ["hello", one_song_with(""), one_song_with(too_tall)] {
+    open(tab, text)
+    expect tab.count(css(".toast[data-kind=error]")) == count + 1
+  }
+
+  expect titles(tab).size == 4 and tab.is_disabled("Undo")
+}
+
+test "blocks that share an id in a file can be edited apart" {
+  tab = open_tab("/")
+  line = `{"id": 9223372036854775807, "kind": {"music": {}}}`
+  open(tab, one_song_with("{line}, {line}"))
+  tab.click("Edit Line 2")
+  tab.type("Words", "la")
+  tab.click("Add a note")
+  expect tab.texts(css(".block-row .words")) == ["Line 1", "Line 2 la", "Note 1"]
+}
+
+test "a damaged save is reported" {
+  tab = open_tab("/")
+  tab.store(:local, "songbook", "[")
+  tab.reload()
+  expect tab.is_visible("The book that this browser saved can't be read, so this is the sample.")
+}
