@@ -12,3 +12,9 @@
   --chosen: light-dark(#e9f2fc, #16283b);
   --desk: light-dark(#dcd8cf, #26282c);
 }
+
+/* The proof is printed on the paper that it was laid out for. */
+@page a4 { size: 210mm 297mm; margin: 0; }
+@page letter { size: 216mm 279mm; margin: 0; }
+@page b5 { size: 176mm 250mm; margin: 0; }
+@page a5 { size: 148mm 210mm; margin: 0; }

@@ -9,6 +9,7 @@ import ./editor/contents { Contents }
 import ./editor/song_editor { SongEditor }
 import ./findings/summary { Findings }
 import ./proof/open_book { OpenBook }
+import ./proof/printout { Printout }
 import ./rules/findings { Place }
 import ./toolbar { Toolbar }
 
@@ -52,35 +53,35 @@ view Page() {
   var listener = shortcuts.Listener()
 
   <div
-    class="app"
     on.keydown={
       if @listener.press(event, toolbar.commands) is some(chosen) { toolbar.perform(chosen) }
     }
   >
-    <Toolbar/>
-    if @window_width >= least_width_for_panes {
-      <main>
-        <Panes panes={side_by_side}>
-          view pane(index) { <Work area={Area.all[index]}/> }
-        </Panes>
-      </main>
-    } else {
-      <main class="tabbed">
-        <tabs.Tabs
-          id="areas"
-          aria-label="Views"
-          items={Area.all}
-          selected={@shown}
-          on.select={@shown = value}
-        >
-          view label(area) { {area.label} }
-        </tabs.Tabs>
-        <tabs.Panel id="areas" class="panel"><Work key={@shown} area={@shown}/></tabs.Panel>
-      </main>
-    }
-    <toasts.ToastList/>
-    <tooltips.Tooltips/>
+    <div class="screen">
+      <Toolbar/>
+      if @window_width >= least_width_for_panes { <SideBySide/> } else { <OneAtATime/> }
+      <toasts.ToastList/>
+      <tooltips.Tooltips/>
+    </div>
+    <Printout/>
   </div>
+}
+
+view SideBySide() {
+  <main>
+    <Panes panes={side_by_side}>
+      view pane(index) { <Work area={Area.all[index]}/> }
+    </Panes>
+  </main>
+}
+
+view OneAtATime() {
+  <main class="tabbed">
+    <tabs.Tabs id="areas" aria-label="Views" items={Area.all} selected={@shown} on.select={@shown = value}>
+      view label(area) { {area.label} }
+    </tabs.Tabs>
+    <tabs.Panel id="areas" class="panel"><Work key={@shown} area={@shown}/></tabs.Panel>
+  </main>
 }
 
 view Work(area: Area) {

@@ -57,6 +57,9 @@ pub view Toolbar() {
       <button class="ghost" aria-label="Save to a file" on.click={perform(:save)}>
         <Icon name={icons.download}/><span class="wide-only">"Save"</span>
       </button>
+      <button aria-label="Print the proof" on.click={Window.print()}>
+        <Icon name={icons.printer}/><span class="wide-only">"Print the proof"</span>
+      </button>
       <MoreMenu/>
     </div>
   </header>

@@ -1,0 +1,59 @@
+// The proof on paper: every page at its real size, and then the report.
+import ../desk
+import ../rules/findings
+import ./paper { PaperPage }
+
+// A whole book is a lot to draw, so it's only drawn while the browser is printing.
+var is_printing = false
+
+task follow_printing {
+  loop {
+    await Window.wait_for(["beforeprint"])
+    @is_printing = true
+    await Window.wait_for(["afterprint"])
+    @is_printing = false
+  }
+}
+
+pub view Printout() {
+  if not @is_printing { return }
+
+  <div class="printout" data-paper={desk.book.format.paper.name}>
+    for number in 1..=desk.edition.last_page() {
+      <div class="sheet"><PaperPage edition={desk.edition} number={number}/></div>
+    }
+    <section class="report">
+      <h1>"Page turns in {desk.book.title}"</h1>
+      <Listing
+        title="Impossible to fit"
+        items={findings.misfit_rows(desk.edition).map(row => "{row.song}. {row.why}")}
+      />
+      <Listing
+        title="Awkward turns"
+        items={findings.turn_rows(desk.edition)
+          .filter(row => row.verdict.is_trouble)
+          .map(turn_sentence)}
+      />
+      <Listing
+        title="Repeats that turn back"
+        items={findings.turn_back_rows(desk.edition).map(turn_back_sentence)}
+      />
+    </section>
+  </div>
+}
+
+fn turn_sentence(row: findings.TurnRow) -> Text {
+  "Page {row.from_page} to {row.from_page + 1}: {row.song}, after {row.after}. {row.verdict.label}: {row.choir}."
+}
+
+fn turn_back_sentence(row: findings.TurnBackRow) -> Text {
+  "Page {row.from_page} back to {row.to_page}: {row.song}. {row.repeat}."
+}
+
+view Listing(title: Str, items: List<Text>) {
+  <h2>{title}</h2>
+  <ul>
+    if items.is_empty() { <li>"None."</li> }
+    for at, item in items key at { <li>{item}</li> }
+  </ul>
+}
