@@ -41,12 +41,21 @@ task follow_window {
 task tell_of_damage {
   run while desk.is_saved_book_unreadable
 
-  toasts.show("The book that this browser saved can't be read, so this is the sample.", kind: :error, duration: 0s)
+  toasts.show(
+    "The book that this browser saved can't be read, so this is the sample.",
+    kind: :error,
+    duration: 0s,
+  )
 }
 
 fn show(place: Place) {
   desk.choose_block(place.song_id, place.block_id)
   Window.scroll_into_view("open-book")
+}
+
+fn edit_block(place: Place) {
+  desk.choose_block(place.song_id, place.block_id)
+  @shown = :lines
 }
 
 view Page() {
@@ -77,7 +86,13 @@ view SideBySide() {
 
 view OneAtATime() {
   <main class="tabbed">
-    <tabs.Tabs id="areas" aria-label="Views" items={Area.all} selected={@shown} on.select={@shown = value}>
+    <tabs.Tabs
+      id="areas"
+      aria-label="Views"
+      items={Area.all}
+      selected={@shown}
+      on.select={@shown = value}
+    >
       view label(area) { {area.label} }
     </tabs.Tabs>
     <tabs.Panel id="areas" class="panel"><Work key={@shown} area={@shown}/></tabs.Panel>
@@ -90,7 +105,7 @@ view Work(area: Area) {
       :songs => <Contents on.choose={@shown = :lines}/>
       :lines => <SongEditor/>
       :pages => {
-        <OpenBook/>
+        <OpenBook on.choose={edit_block(value)}/>
         <Findings on.choose={show(value)}/>
       }
     }

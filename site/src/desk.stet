@@ -1,14 +1,15 @@
 // What's on the editor's desk: the book, what's chosen in it, and the place at which it lies open.
-import extra/undo
 import json
 import storage
+import extra/undo
 import ./rules/book { Block, Book, Kind, Line, Song }
 import ./rules/edition { Chapter, Edition }
 import ./rules/edits
 import ./rules/report { spread_of }
 import ./rules/sample { sample_book }
 
-live saved = storage.slot("songbook", sample_book(), from_text: read_saved, on.outside_change: take_over())
+live saved =
+  storage.slot("songbook", sample_book(), from_text: read_saved, on.outside_change: take_over())
 
 pub var book = @saved.value
 var history = undo.History<Book>.new(200)
@@ -19,6 +20,10 @@ var typing_in: Text? = none
 var song_id: Int? = none
 pub var block_id: Int? = none
 var wanted_spread: Size = 1
+
+// Which way the book was last turned, so that the proof can show the leaf falling.
+pub type Turning = still | onward | back
+pub var turning = Turning.still
 
 pub live edition = Edition(@book)
 pub live is_saved_book_unreadable = @saved.is_unreadable
@@ -46,19 +51,24 @@ fn is_in_sight(it: Chapter) -> Bool {
   spread_of(it.title_page()) <= @spread <= spread_of(it.last_page())
 }
 
+fn turn_to(target: Size) {
+  if target != @spread {
+    @turning = if target > @spread { :onward } else { :back }
+  }
+
+  @wanted_spread = target
+}
+
 // The pages move under an edit, and the proof moves with them to keep what's chosen in sight.
 fn follow() {
   chosen = @chapter else return
-  @wanted_spread = if @block_at is some(at) {
-    spread_of(chosen.setting.page_of(at))
-  } else {
-    @spread.clamp(spread_of(chosen.title_page()), spread_of(chosen.last_page()))
-  }
+  if @block_at is some(at) { return turn_to(spread_of(chosen.setting.page_of(at))) }
+  turn_to(@spread.clamp(spread_of(chosen.title_page()), spread_of(chosen.last_page())))
 }
 
 // Turning to another song's pages chooses that song.
 pub fn open_at(target: Int) {
-  @wanted_spread = target.clamp(0, @edition.last_spread())
+  turn_to(target.clamp(0, @edition.last_spread()))
   if @chapter is some(chosen) and is_in_sight(chosen) { return }
   if @edition.chapters.first_where(it => is_in_sight(it)) is some(seen) {
     @song_id = seen.setting.song.id
@@ -67,7 +77,7 @@ pub fn open_at(target: Int) {
 
 pub fn choose_song(id: Int) {
   (@song_id, @block_id) = (id, none)
-  if @chapter is some(chosen) { @wanted_spread = spread_of(chosen.title_page()) }
+  if @chapter is some(chosen) { turn_to(spread_of(chosen.title_page())) }
 }
 
 pub fn choose_block(song: Int, block: Int?) {
@@ -124,7 +134,7 @@ pub fn remove_song(id: Int) {
 
 pub fn retitle(title: Str) {
   change(it => it.title = title, "book title")
-  @wanted_spread = 0
+  turn_to(0)
 }
 
 // The rest of these change the chosen song.

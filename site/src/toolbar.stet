@@ -51,7 +51,13 @@ pub view Toolbar() {
       >
         <Icon name={icons.redo_2}/>
       </button>
-      <uploads.FileButton class="ghost" aria-label="Open a file" accept=".json" multiple={false} on.files={for file in value { keeping.open_file(file) }}>
+      <uploads.FileButton
+        class="ghost"
+        aria-label="Open a file"
+        accept=".json"
+        multiple={false}
+        on.files={for file in value { keeping.open_file(file) }}
+      >
         <Icon name={icons.folder_open}/><span class="wide-only">"Open"</span>
       </uploads.FileButton>
       <button class="ghost" aria-label="Save to a file" on.click={perform(:save)}>
@@ -68,7 +74,11 @@ pub view Toolbar() {
 view MoreMenu() {
   <menus.Menu class="icon ghost" aria-label="More">
     view label() { <Icon name={icons.ellipsis}/> }
-    <menus.MenuItem on.click={keeping.replace_book(edits.new_book(), "This is a new book.")}>"New book"</menus.MenuItem>
-    <menus.MenuItem on.click={keeping.replace_book(sample_book(), "This is the sample.")}>"Sample book"</menus.MenuItem>
+    <menus.MenuItem on.click={keeping.replace_book(edits.new_book(), "This is a new book.")}>
+      "New book"
+    </menus.MenuItem>
+    <menus.MenuItem on.click={keeping.replace_book(sample_book(), "This is the sample.")}>
+      "Sample book"
+    </menus.MenuItem>
   </menus.Menu>
 }

@@ -1,11 +1,20 @@
-.open-book { display: grid; gap: 0.5rem; padding: 1.25rem 1.25rem 0.5rem; background: var(--desk); }
-.spread { display: grid; grid-template-columns: 1fr 1fr; }
-.leaf { position: relative; box-shadow: 0 6px 18px rgb(0 0 0 / 0.3); }
+.open-book { display: grid; grid-template-columns: minmax(0, 1fr); gap: 0.5rem; padding: min(1.25rem, 2.5vw) min(1.25rem, 2.5vw) 0.25rem; background: var(--desk); }
+.spread { display: grid; grid-template-columns: 1fr 1fr; width: 100%; margin-inline: auto; perspective: 2400px; }
+.leaf { position: relative; background: #efeadb; box-shadow: 0 6px 18px rgb(0 0 0 / 0.3); transform-style: preserve-3d; }
 .leaf.absent { visibility: hidden; }
 
 /* The paper darkens toward the spine. */
-.leaf::after { content: ""; position: absolute; inset: 0; pointer-events: none; }
-.left::after { background: linear-gradient(to left, rgb(60 40 0 / 0.16), transparent 7%); }
-.right::after { background: linear-gradient(to right, rgb(60 40 0 / 0.1), transparent 5%); }
+.face { position: relative; }
+.face::after { content: ""; position: absolute; inset: 0; pointer-events: none; }
+.left .face::after { background: linear-gradient(to left, rgb(60 40 0 / 0.16), transparent 7%); }
+.right .face::after { background: linear-gradient(to right, rgb(60 40 0 / 0.1), transparent 5%); }
+
+@media (prefers-reduced-motion: no-preference) {
+  [data-turning="onward"] .left .face { transform-origin: right; animation: fall-left 380ms ease-out; }
+  [data-turning="back"] .right .face { transform-origin: left; animation: fall-right 380ms ease-out; }
+}
+
+@keyframes fall-left { from { transform: rotateY(88deg); filter: brightness(0.8); } }
+@keyframes fall-right { from { transform: rotateY(-88deg); filter: brightness(0.8); } }
 
 .turner { display: grid; grid-template-columns: auto minmax(0, 1fr) auto; align-items: center; }

@@ -1,18 +1,44 @@
 // The book as a singer holds it, with two facing pages.
 import icons { Icon }
 import ../desk
+import ../rules/findings { Place }
 import ./paper { PaperPage }
 import ./strip { Strip }
 
-pub view OpenBook() {
+// The book takes at most this percentage of the window's height, so that the report shows below it.
+const tallest = 64
+
+pub view OpenBook(on.choose: Place) {
   left = desk.spread * 2
+  paper = desk.book.format.paper
+  widest = tallest * 2 * paper.width / paper.height
 
   <section id="open-book" class="open-book" aria-label="Layout proof">
-    <div class="spread" key={desk.spread}>
-      <div class="leaf left" class.absent={left == 0}>
-        if left > 0 { <PaperPage edition={desk.edition} number={left}/> }
-      </div>
-      <div class="leaf right"><PaperPage edition={desk.edition} number={left + 1}/></div>
+    <div
+      class="spread"
+      key={desk.spread}
+      data-turning={desk.turning.name}
+      style.max-width="{widest}dvh"
+    >
+      for number in left..=left + 1 {
+        <div
+          class="leaf"
+          class.left={number == left}
+          class.right={number > left}
+          class.absent={number == 0}
+        >
+          if number > 0 {
+            <div class="face">
+              <PaperPage
+                edition={desk.edition}
+                number={number}
+                chosen={desk.block_id}
+                on.choose={on.choose(value)}
+              />
+            </div>
+          }
+        </div>
+      }
     </div>
     <div class="turner" role="group" aria-label="Pages">
       <button

@@ -36,3 +36,21 @@ test "the lines are drawn in order where the builder put them" {
   expect tab.attribute(css("[data-block='Line 4']"), "transform") == "translate(16 189)"
   expect tab.count(css(".no-turn")) == 2 and tab.count(css("[data-block='Line 3'] .no-turn")) == 1
 }
+
+test "a click on a line of the proof opens it, and the proof follows it to another page" {
+  tab = open_tab("/")
+  tab.click(css("[data-block='Line 8'] .outline"))
+  expect tab.value("Words") == "ja lendavad mesipuu poole!"
+  tab.type("Height (mm)", "190")
+  tab.press("enter")
+  expect tab.attribute(css(".paper .chosen"), "data-block") == "Line 8"
+  expect tab.texts(css(".folio")) != ["2", "3"]
+}
+
+test "the keys turn pages, except while they're being typed into a field" {
+  tab = open_tab("/")
+  tab.press(".")
+  expect tab.texts(css(".folio")) == ["4", "5"]
+  tab.press_in("Credit", ",")
+  expect tab.texts(css(".folio")) == ["4", "5"]
+}

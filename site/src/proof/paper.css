@@ -19,3 +19,8 @@
 .blank { font-size: 4.4px; font-style: italic; fill: #77726a; }
 .note-box { fill: #f1ecdc; }
 .note { font-style: italic; }
+
+.block { cursor: pointer; }
+.outline { fill: transparent; }
+.block:hover .outline { fill: rgb(10 95 180 / 0.05); }
+.block.chosen .outline { fill: rgb(10 95 180 / 0.08); stroke: var(--blue-pencil); stroke-width: 0.5; }

@@ -1,6 +1,7 @@
 // Draws one page of the proof, to scale. One unit of the drawing is a millimeter.
 import ../rules/book { Block, Paper, Song }
 import ../rules/edition { Chapter, Edition }
+import ../rules/findings { Place }
 import ../rules/galley { Page }
 import ../rules/lettering { size_to_fit }
 import ../rules/measure { Style, heading_height, side_margin, top_margin, width_on }
@@ -10,7 +11,8 @@ import ./music { Music }
 import ./pencil
 import ./title_page { TitlePage }
 
-pub view PaperPage(edition: Edition, number: Size) {
+// `chosen` is the id of a block to highlight, and `on.choose` hears of a click on any block.
+pub view PaperPage(edition: Edition, number: Size, chosen: Int? = none, on.choose: Place) {
   paper = edition.book.format.paper
 
   <svg
@@ -23,14 +25,19 @@ pub view PaperPage(edition: Edition, number: Size) {
     if number == 1 {
       <TitlePage edition={edition}/>
     } else if edition.sheet(number) is some(sheet) {
-      <SongPage chapter={edition.chapters[sheet.chapter]} page={sheet.page}/>
+      <SongPage
+        chapter={edition.chapters[sheet.chapter]}
+        page={sheet.page}
+        chosen={chosen}
+        on.choose={on.choose(value)}
+      />
       if edition.turn_after(number) is some(turn) { <pencil.Corner turn={turn} paper={paper}/> }
       <text class="folio" x={paper.width / 2} y={paper.height - 8}>"{number}"</text>
     }
   </svg>
 }
 
-view SongPage(chapter: Chapter, page: Page) {
+view SongPage(chapter: Chapter, page: Page, chosen: Int?, on.choose: Place) {
   setting = chapter.setting
   paper = setting.format.paper
 
@@ -42,14 +49,25 @@ view SongPage(chapter: Chapter, page: Page) {
   }
   for place, top in tops_on(setting.galley, page) key place {
     at = page.from + place
+    block = setting.song.blocks[at]
     if at == 0 { <Heading song={setting.song} paper={paper}/> }
     y = top_margin + top + (if at == 0 { heading_height } else { 0 })
     <g
       class="block"
       data-block={wording.block_name(setting.song.blocks, at)}
       transform="translate({side_margin} {y})"
+      class.chosen={block.id == chosen}
+      on.click={on.choose(Place { song_id: setting.song.id, block_id: block.id })}
     >
-      <Contents block={setting.song.blocks[at]} paper={paper}/>
+      <rect
+        class="outline"
+        x="-10"
+        y="-1"
+        width={width_on(paper) + 13}
+        height={measure.height_of(block, paper) + 2}
+        rx="2"
+      />
+      <Contents block={block} paper={paper}/>
       <pencil.MarginMarks chapter={chapter} at={at}/>
     </g>
   }
