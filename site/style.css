@@ -6,12 +6,16 @@
 :root {
   --font-heading: Georgia, "Times New Roman", "Liberation Serif", serif;
   --font-size: 14px;
-  --good: light-dark(#23733f, #6fcf8f);
-  --awkward: light-dark(#b45f06, #f2ac57);
+  --good: light-dark(#1c6334, #6fcf8f);
+  --awkward: light-dark(#964b00, #f2ac57);
   --bad: light-dark(#b8321f, #ff8f7d);
   --chosen: light-dark(#e9f2fc, #16283b);
   --desk: light-dark(#dcd8cf, #26282c);
 }
+
+b[data-verdict] { color: var(--good); }
+b[data-verdict="awkward"] { color: var(--awkward); }
+b[data-verdict="forbidden"] { color: var(--bad); }
 
 /* The proof is printed on the paper that it was laid out for. */
 @page a4 { size: 210mm 297mm; margin: 0; }

@@ -1,4 +1,4 @@
-.open-book { display: grid; grid-template-columns: minmax(0, 1fr); gap: 0.5rem; padding: min(1.25rem, 2.5vw) min(1.25rem, 2.5vw) 0.25rem; background: var(--desk); }
+.open-book { display: grid; grid-template-columns: minmax(0, 1fr); gap: 0.25rem; padding: min(1.25rem, 2.5vw) min(1.25rem, 2.5vw) 0.25rem; background: var(--desk); }
 .spread { display: grid; grid-template-columns: 1fr 1fr; width: 100%; margin-inline: auto; perspective: 2400px; }
 .leaf { position: relative; background: #efeadb; box-shadow: 0 6px 18px rgb(0 0 0 / 0.3); transform-style: preserve-3d; }
 .leaf.absent { visibility: hidden; }

@@ -2,6 +2,7 @@
 import icons { Icon }
 import ../desk
 import ../rules/findings { Place }
+import ./caption { Caption }
 import ./paper { PaperPage }
 import ./strip { Strip }
 
@@ -40,6 +41,7 @@ pub view OpenBook(on.choose: Place) {
         </div>
       }
     </div>
+    <Caption/>
     <div class="turner" role="group" aria-label="Pages">
       <button
         class="icon ghost"
