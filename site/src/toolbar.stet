@@ -4,11 +4,12 @@ import uploads
 import widgets/menus
 import widgets/shortcuts
 import ./desk
+import ./help { Help }
 import ./keeping
 import ./rules/edits
 import ./rules/sample { sample_book }
 
-pub type Action = undo | redo | turn_back | turn_on | save
+pub type Action = undo | redo | turn_back | turn_on | save | help
 
 pub const commands: List<shortcuts.Command<Action>> = [
   shortcuts.Command { id: Action.undo, label: "Undo", keys: "mod+z" },
@@ -16,7 +17,10 @@ pub const commands: List<shortcuts.Command<Action>> = [
   shortcuts.Command { id: Action.turn_back, label: "Turn back", keys: "," },
   shortcuts.Command { id: Action.turn_on, label: "Turn the page", keys: "." },
   shortcuts.Command { id: Action.save, label: "Save to a file", keys: "mod+s" },
+  shortcuts.Command { id: Action.help, label: "How it works", keys: "?" },
 ]
+
+var shows_help = false
 
 pub fn perform(chosen: Action) {
   match chosen {
@@ -25,13 +29,14 @@ pub fn perform(chosen: Action) {
     :turn_back => desk.open_at(desk.spread - 1)
     :turn_on => desk.open_at(desk.spread + 1)
     :save => keeping.download()
+    :help => @shows_help = true
   }
 }
 
 pub view Toolbar() {
   <header class="toolbar">
     <h1><Icon name={icons.book_open}/>"Tacet"</h1>
-    <p class="wide-only">"A songbook whose page turns nobody hears"</p>
+    <p class="wide-only">"A songbook whose page turns nobody hears. "<button class="link" on.click={perform(:help)}>"How?"</button></p>
     <div class="buttons">
       <button
         class="icon ghost"
@@ -69,6 +74,7 @@ pub view Toolbar() {
       <MoreMenu/>
     </div>
   </header>
+  if @shows_help { <Help commands={commands} on.close={@shows_help = false}/> }
 }
 
 view MoreMenu() {
@@ -80,5 +86,6 @@ view MoreMenu() {
     <menus.MenuItem on.click={keeping.replace_book(sample_book(), "This is the sample.")}>
       "Sample book"
     </menus.MenuItem>
+    <menus.MenuItem on.click={perform(:help)}>"How it works"</menus.MenuItem>
   </menus.Menu>
 }

@@ -54,6 +54,7 @@ view SongPage(chapter: Chapter, page: Page, chosen: Int?, on.choose: Place) {
     y = top_margin + top + (if at == 0 { heading_height } else { 0 })
     <g
       class="block"
+      role="presentation"
       data-block={wording.block_name(setting.song.blocks, at)}
       transform="translate({side_margin} {y})"
       class.chosen={block.id == chosen}

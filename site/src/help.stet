@@ -1,0 +1,31 @@
+// Explains how the builder decides.
+import widgets/dialog
+import widgets/shortcuts
+import ./rules/rustle { tolerable_rustle, turn_ms }
+
+pub view Help<T: Copy + Equal + Owned>(commands: [shortcuts.Command<T>], on.close) {
+  <dialog.Dialog class="help" aria-label="How it works" on.close={on.close()}>
+    <h2>"How it works"</h2>
+    <p>
+      "When thousands of singers turn a page together, the audience hears it. Enter each line's height and how it ends, and Tacet chooses the page breaks. The notes that it draws are only placeholders."
+    </p>
+    <dl class="terms">
+      <dt>"A turn"</dt>
+      <dd>"is going from a right page to the next left one. It takes a choir {turn_ms / 1000} seconds."</dd>
+      <dt>"Rustle"</dt>
+      <dd>
+        "is how much of a turn is heard over the music. It's 100% in very soft singing, less in louder singing, and nothing in a rest that's long enough. Over {tolerable_rustle}% is awkward."
+      </dd>
+      <dt>"A no-turn mark"</dt>
+      <dd>
+        "forbids a turn after its line, and after any notes just below it. If there's no way to keep every mark, the song is flagged as impossible to fit."
+      </dd>
+      <dt>"A repeat"</dt>
+      <dd>
+        "is best on facing pages, as are a D.C., a D.S. and lyrics that need their music. Any that need a turn back are listed with their pages."
+      </dd>
+    </dl>
+    <shortcuts.Sheet commands={commands}/>
+    <footer><button class="primary" on.click={on.close()}>"Close"</button></footer>
+  </dialog.Dialog>
+}
