@@ -11,7 +11,9 @@ pub view Help<T: Copy + Equal + Owned>(commands: [shortcuts.Command<T>], on.clos
     </p>
     <dl class="terms">
       <dt>"A turn"</dt>
-      <dd>"is going from a right page to the next left one. It takes a choir {turn_ms / 1000} seconds."</dd>
+      <dd>
+        "is going from a right page to the next left one. It takes a choir {turn_ms / 1000} seconds."
+      </dd>
       <dt>"Rustle"</dt>
       <dd>
         "is how much of a turn is heard over the music. It's 100% in very soft singing, less in louder singing, and nothing in a rest that's long enough. Over {tolerable_rustle}% is awkward."

@@ -36,7 +36,10 @@ pub fn perform(chosen: Action) {
 pub view Toolbar() {
   <header class="toolbar">
     <h1><Icon name={icons.book_open}/>"Tacet"</h1>
-    <p class="wide-only">"A songbook whose page turns nobody hears. "<button class="link" on.click={perform(:help)}>"How?"</button></p>
+    <p class="wide-only">
+      "A songbook whose page turns nobody hears. "
+      <button class="link" on.click={perform(:help)}>"How?"</button>
+    </p>
     <div class="buttons">
       <button
         class="icon ghost"
@@ -74,7 +77,9 @@ pub view Toolbar() {
       <MoreMenu/>
     </div>
   </header>
-  if @shows_help { <Help commands={commands} on.close={@shows_help = false}/> }
+  if @shows_help {
+    <Help commands={commands} on.close={@shows_help = false}/>
+  }
 }
 
 view MoreMenu() {

@@ -4,7 +4,7 @@ with test_tabs
 
 test "choosing a song opens its pages, and turning to a song chooses it" {
   tab = open_tab("/")
-  expect tab.texts(css(".song .pages")) == ["pp. 2–7", "pp. 8–9", "pp. 10–13", "pp. 14–19"]
+  expect tab.texts(css(".song .pages")) == ["pp. 2–6", "pp. 8–9", "pp. 10–12", "pp. 14–19"]
   expect tab.texts(css(".song .badge")) == ["2 to check"]
   tab.click(css(".song .name", text: "Sind surmani"))
   expect tab.texts(css(".folio")) == ["10", "11"] and tab.value("Song title") == "Sind surmani"

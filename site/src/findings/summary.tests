@@ -24,7 +24,7 @@ test "the sample's one awkward turn and one turn back are listed" {
     "Awkward fairly soft, then 1 beat of rest (0.7 s)",
     "41%",
   ]
-  expect cells(tab, "turn-backs") == ["Sind surmani Repeat: Line 8 to Line 1", "13", "10", "1"]
+  expect cells(tab, "turn-backs") == ["Sind surmani Repeat: Line 8 to Line 1", "12", "10", "1"]
   tab.click("Show the quiet turns too")
   expect tab.texts(css(".turns b"))
     == ["In a rest", "Covered by sound", "Awkward", "Covered by sound", "In a rest"]

@@ -11,7 +11,7 @@ test "the browser's own Print gives every page and then the report, in place of 
   expect tab.texts(css(".report li")) == [
     "None.",
     "Page 11 to 12: Sind surmani, after Line 6. Awkward: fairly soft, then 1 beat of rest (0.7 s).",
-    "Page 13 back to 10: Sind surmani. Repeat: Line 8 to Line 1.",
+    "Page 12 back to 10: Sind surmani. Repeat: Line 8 to Line 1.",
   ]
   tab.set_printing(false)
   expect tab.count(css(".printout .paper")) == 0 and tab.is_visible("Add a song")

@@ -5,6 +5,9 @@
 // The gap between blocks that looks best, in millimeters.
 pub const ideal_gap = 10
 
+// A blank page before a song looks about as bad as one that's two thirds empty.
+const blank_before_song_price = 100
+
 // No paper is a meter tall.
 pub type Millimeters = Int where 0 <= it <= 1000
 
@@ -86,6 +89,7 @@ fn Galley.spacing_price(self, from: Size, to: Size) -> Int {
   claim 0 <= result < 1 << 60
   claim never panics
 
+  if to == 0 { return blank_before_song_price }
   spare = @room - @height(from, to) - max(to - from - 1, 0) * ideal_gap
   if spare < 0 { return -spare * 2 }
   if to == @slugs.size { return 0 }

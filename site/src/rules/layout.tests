@@ -46,6 +46,10 @@ test "a short song gives way, so that the next can have facing pages" {
   expect pages_of([]).is_empty()
 }
 
+test "a short song isn't spread very thin just to save a blank page" {
+  expect pages_of([[tall(30), tall(30)], List.filled(4, tall(90))])[..2] == ["2: 0-2", "3: 0-0"]
+}
+
 test "a song is flagged when a marked passage is longer than two pages" {
   expect not lay_out(book_of([List.filled(4, tied(tall(90)))]))[0].is_impossible()
   expect lay_out(book_of([List.filled(5, tied(tall(90)))]))[0].is_impossible()
