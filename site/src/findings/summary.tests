@@ -60,7 +60,7 @@ test "a song is flagged everywhere while its marks can't be kept" {
   expect tab.count(css(".misfit, .flag, .badge.danger")) == 0
   tab.click("No turn after Line 3")
   expect tab.texts(css(".misfit")) == [
-    "Untitled song is impossible to fit. No turn is allowed from Line 2 to Line 4, but those 338 mm can't be divided between two pages of 216 mm. Lift a mark, or make them shorter.",
+    "Untitled song is impossible to fit. No turn is allowed from Line 2 to Line 4, but those 338 mm won't go on two pages of 216 mm without cutting a line. Lift a mark, or make them shorter.",
   ]
   expect tab.texts(css(".song .badge.danger")) == ["Impossible to fit"]
     and tab.count(css(".flag")) > 0

@@ -5,9 +5,9 @@ import ../rules/findings { Place, TurnBackRow, TurnRow }
 pub view Turns(rows: List<TurnRow>, on.choose: Place) {
   live columns = [
     column("song", "Song", also_shows: ["after"]),
-    column("from_page", "Pages", width: 100),
-    column("verdict", "Turn", also_shows: ["choir"]),
-    column("rustle", "Rustle", width: 90, numeric: true),
+    column("from_page", "Pages", width: 90),
+    column("verdict", "Turn", width: 250, also_shows: ["choir"]),
+    column("rustle", "Rustle", width: 80, numeric: true),
   ]
   live table = data_table.table(rows, row => "{row.from_page}", @columns, is_paged: false)
 

@@ -1,7 +1,12 @@
 .open-book { display: grid; grid-template-columns: minmax(0, 1fr); gap: 0.25rem; padding: min(1.25rem, 2.5vw) min(1.25rem, 2.5vw) 0.25rem; background: var(--desk); }
-.spread { display: grid; grid-template-columns: 1fr 1fr; width: 100%; margin-inline: auto; perspective: 2400px; }
-.leaf { position: relative; background: #efeadb; box-shadow: 0 6px 18px rgb(0 0 0 / 0.3); transform-style: preserve-3d; }
-.leaf.absent { visibility: hidden; }
+.loupe { container-type: inline-size; width: 100%; margin-inline: auto; box-shadow: 0 6px 18px rgb(0 0 0 / 0.3); }
+
+/* The zoom buttons keep clear of the corner that describes the turn. */
+.loupe :global(:has(> button)) { inset: auto auto 3px 3px; transform-origin: bottom left; scale: 0.7; }
+
+.spread { display: grid; grid-template-columns: 1fr 1fr; width: 100cqw; perspective: 2400px; }
+.leaf { position: relative; background: #efeadb; transform-style: preserve-3d; }
+.inside-cover { background: linear-gradient(to left, #0b2f55, #124678 8%); }
 
 /* The paper darkens toward the spine. */
 .face { position: relative; }

@@ -1,7 +1,9 @@
 // The book as a singer holds it, with two facing pages.
 import icons { Icon }
+import extra/zoomable { Zoomable }
 import ../desk
 import ../rules/findings { Place }
+import ../rules/galley { side_of }
 import ./caption { Caption }
 import ./paper { PaperPage }
 import ./strip { Strip }
@@ -10,37 +12,24 @@ import ./strip { Strip }
 const tallest = 64
 
 pub view OpenBook(on.choose: Place) {
-  left = desk.spread * 2
   paper = desk.book.format.paper
   widest = tallest * 2 * paper.width / paper.height
 
   <section id="open-book" class="open-book" aria-label="Layout proof">
-    <div
-      class="spread"
-      key={desk.spread}
-      data-turning={desk.turning.name}
+    <Zoomable
+      class="loupe"
+      label="Facing pages"
       style.max-width="{widest}dvh"
+      most={4.0}
+      index={desk.spread}
+      count={desk.edition.last_spread() + 1}
+      on.swipe={desk.open_at(value)}
     >
-      for number in left..=left + 1 {
-        <div
-          class="leaf"
-          class.left={number == left}
-          class.right={number > left}
-          class.absent={number == 0}
-        >
-          if number > 0 {
-            <div class="face">
-              <PaperPage
-                edition={desk.edition}
-                number={number}
-                chosen={desk.block_id}
-                on.choose={on.choose(value)}
-              />
-            </div>
-          }
-        </div>
-      }
-    </div>
+      <div class="spread" key={desk.spread} data-turning={desk.turning.name}>
+        <Leaf number={desk.spread * 2} on.choose={on.choose(value)}/>
+        <Leaf number={desk.spread * 2 + 1} on.choose={on.choose(value)}/>
+      </div>
+    </Zoomable>
     <Caption/>
     <div class="turner" role="group" aria-label="Pages">
       <button
@@ -62,4 +51,19 @@ pub view OpenBook(on.choose: Place) {
       </button>
     </div>
   </section>
+}
+
+view Leaf(number: Size, on.choose: Place) {
+  <div class="leaf {side_of(number).name}" class.inside-cover={number == 0}>
+    if number > 0 {
+      <div class="face">
+        <PaperPage
+          edition={desk.edition}
+          number={number}
+          chosen={desk.block_id}
+          on.choose={on.choose(value)}
+        />
+      </div>
+    }
+  </div>
 }

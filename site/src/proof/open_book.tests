@@ -54,3 +54,9 @@ test "the keys turn pages, except while they're being typed into a field" {
   tab.press_in("Credit", ",")
   expect tab.texts(css(".folio")) == ["4", "5"]
 }
+
+test "the arrow keys turn the pages once the book has the focus" {
+  tab = open_tab("/")
+  tab.press_in("Facing pages", "right")
+  expect tab.texts(css(".folio")) == ["4", "5"]
+}

@@ -75,7 +75,7 @@ fn misfit_row(song: Song, room: Int, misfit: Misfit) -> MisfitRow {
       passage = "{block_name(song.blocks, from)} to {block_name(song.blocks, to - 1)}"
       (
         from,
-        "No turn is allowed from {passage}, but those {height} mm can't be divided between two pages of {room} mm. Lift a mark, or make them shorter.",
+        "No turn is allowed from {passage}, but those {height} mm won't go on two pages of {room} mm without cutting a line. Lift a mark, or make them shorter.",
       )
     }
   }
