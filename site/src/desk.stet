@@ -33,7 +33,7 @@ pub live can_redo = @history.can_redo()
 // The first song stands in if the chosen one has gone.
 pub live song_at = @book.songs.find_where(song => song.id == @song_id) else 0
 pub live chapter: Chapter? = @edition.chapters.get(@song_at)
-pub live block_at = @chapter?.setting.song.blocks.find_where(block => block.id == @block_id)
+pub live block_at = position_of(@block_id)
 
 // An edit can make the book shorter than the place that was open.
 pub live spread = min(@wanted_spread, @edition.last_spread())
@@ -47,6 +47,9 @@ fn take_over() {
   @typing_in = none
 }
 
+// Where a block is in the chosen song.
+fn position_of(id: Int?) -> Size? { @chapter?.setting.song.blocks.find_where(block => block.id == id) }
+
 fn is_in_sight(it: Chapter) -> Bool {
   spread_of(it.title_page()) <= @spread <= spread_of(it.last_page())
 }
@@ -59,10 +62,11 @@ fn turn_to(target: Size) {
   @wanted_spread = target
 }
 
-// The pages move under an edit, and the proof moves with them to keep what's chosen in sight.
-fn follow() {
+// The pages move under an edit, and the proof moves with them to keep a block in sight, or else the
+// chosen song.
+fn follow(block: Int?) {
   chosen = @chapter else return
-  if @block_at is some(at) { return turn_to(spread_of(chosen.setting.page_of(at))) }
+  if position_of(block) is some(at) { return turn_to(spread_of(chosen.setting.page_of(at))) }
   turn_to(@spread.clamp(spread_of(chosen.title_page()), spread_of(chosen.last_page())))
 }
 
@@ -82,32 +86,33 @@ pub fn choose_song(id: Int) {
 
 pub fn choose_block(song: Int, block: Int?) {
   (@song_id, @block_id) = (song, block)
-  follow()
+  follow(block)
 }
 
-fn settle(field: Str?) {
+fn settle(field: Str? = none, block: Int? = none) {
   @typing_in = field
   @saved.set(@book)
-  follow()
+  follow(block else @block_id)
 }
 
-// Every change to the book comes through here. `field` names the field that's being typed in.
-pub fn change(make_change: fn(edit Book), field: Str? = none) {
+// Every change to the book comes through here. `field` names the field that's being typed in, and
+// `block` is the one that's being changed.
+pub fn change(make_change: fn(edit Book), field: Str? = none, block: Int? = none) {
   var changed = @book
   make_change(edit changed)
   if changed == @book { return }
   @song_id = @chapter?.setting.song.id
   before = replace(edit @book, changed)
   if field is none or @typing_in != field { @history.record(before) }
-  settle(field)
+  settle(field, block)
 }
 
 pub fn undo_change() {
-  if @history.undo(edit @book) { settle(none) }
+  if @history.undo(edit @book) { settle() }
 }
 
 pub fn redo_change() {
-  if @history.redo(edit @book) { settle(none) }
+  if @history.redo(edit @book) { settle() }
 }
 
 pub fn open_book(next: Book) {
@@ -140,8 +145,8 @@ pub fn retitle(title: Str) {
 // The rest of these change the chosen song.
 pub fn change_block(id: Int, make_change: fn(edit Block), field: Str? = none) {
   song = @song_at
-  at = @chapter?.setting.song.blocks.find_where(block => block.id == id) else return
-  change(it => make_change(edit it.songs[song].blocks[at]), field)
+  at = position_of(id) else return
+  change(it => make_change(edit it.songs[song].blocks[at]), field, id)
 }
 
 pub fn change_line(id: Int, make_change: fn(edit Line)) {

@@ -74,6 +74,12 @@ view AddButtons(song: Song) {
 }
 
 view HeadingFields(song: Song) {
+  // This view starts over for each song, and the list may still be scrolled down from the last one.
+  task start_at_the_top {
+    await next_draw()
+    if desk.block_at is none { Window.scroll_into_view("song-title") }
+  }
+
   <header>
     <div class="title-row">
       <input

@@ -1,5 +1,5 @@
 import test_tabs { css, open_tab }
-import ../helpers { enter, set_height, with_new_song }
+import ../helpers { choose_song, enter, set_height, with_new_song }
 
 with test_tabs
 
@@ -79,4 +79,18 @@ test "a line is moved with the keys, and the proof follows" {
   expect tab.texts(css(".block-row .words"))[1..3]
     == ["Line 1 ja lendab mesipuu poole;", "Line 2 Ta lendab lillest lillesse"]
   expect tab.texts(css("[data-block='Line 1'] .closing-rest text")) == ["1 beat"]
+}
+
+test "the proof shows the line that was just marked, even while another is open" {
+  tab = open_tab("/")
+  tab.click("Edit Line 2")
+  tab.click("No turn after Line 10")
+  expect tab.count(css("[data-block='Line 10'] .no-turn")) == 1
+}
+
+test "another song's list starts at its top" {
+  tab = open_tab("/")
+  tab.click("Edit Line 16")
+  choose_song(tab, "Mu isamaa on minu arm")
+  expect tab.bounding_box("Song title").y > 0.0
 }
