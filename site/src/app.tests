@@ -1,4 +1,4 @@
-import test_tabs { css, open_tab, role }
+import test_tabs { css, open_tab, role, wait }
 
 with test_tabs
 
@@ -25,4 +25,28 @@ test "each area fits a phone" {
 test "clicking and typing at random never breaks the page" {
   set_time_limit(120s)
   open_tab("/").run_random_steps(120)
+}
+
+// Sixty songs of 28 soft lines. Four lines fit a page, so each song takes seven and has three
+// turns.
+fn festival_book() -> Text {
+  lines = List.filled(28, `{"id": 0, "kind": {"music": {"height": 46, "dynamic": "p"}}}`).join(",")
+  songs = List.filled_by(
+    60,
+    at => `{"id": 0, "title": "Song ` + "{at + 1}" + `", "blocks": [` + lines + "]}",
+  )
+  `{"title": "Festival", "songs": [` + songs.join(",") + "]}"
+}
+
+test "a whole festival's book is laid out, and its last awkward turn can be reached" {
+  set_time_limit(120s)
+  tab = open_tab("/")
+  tab.store(:local, "songbook", festival_book())
+  tab.reload()
+  expect tab.texts(css(".stats dd:first-of-type")) == ["421", "180", "180", "0"]
+  expect tab.texts(css(".song .pages")).last() == "pp. 415–421"
+  tab.scroll_by(css(".work:has(.findings)"), 0, 100_000)
+  wait(1s)
+  expect tab.texts(css(".turns tbody tr:has(.link) td:first-child")).last()
+    == "Song 60 after Line 20"
 }

@@ -48,7 +48,9 @@ fn take_over() {
 }
 
 // Where a block is in the chosen song.
-fn position_of(id: Int?) -> Size? { @chapter?.setting.song.blocks.find_where(block => block.id == id) }
+fn position_of(id: Int?) -> Size? {
+  @chapter?.setting.song.blocks.find_where(block => block.id == id)
+}
 
 fn is_in_sight(it: Chapter) -> Bool {
   spread_of(it.title_page()) <= @spread <= spread_of(it.last_page())

@@ -1,5 +1,5 @@
 // Looks for a small change that would mend a song, by laying the book out again with it.
-import ./book { LineHeight, Song }
+import ./book { Book, LineHeight, Song }
 import ./edition { Edition }
 
 // An engraver can take about this much from a line without making it hard to read.
@@ -20,20 +20,25 @@ fn problems_in(edition: Edition) -> Int {
   edition.chapters.sum(chapter => chapter.report.problems())
 }
 
-// The least trim that leaves the song with the fewest problems, and the other songs no worse off.
-pub fn advise(edition: Edition, song_at: Size) -> Advice? {
-  var best: Advice? = none, fewest = edition.chapters[song_at].report.problems()
-  elsewhere = problems_in(edition) - fewest
-  for trim in 1..=most_to_trim {
-    if fewest == 0 { break }
-    var book = edition.book
-    trim_lines(edit book.songs[song_at], trim)
-    trial = Edition(book)
-    problems_left = trial.chapters[song_at].report.problems()
-    if problems_left < fewest and problems_in(trial) - problems_left <= elsewhere {
-      (best, fewest) = (Advice { trim, problems_left }, problems_left)
-    }
-  }
+fn trimmed(take book: Book, song_at: Size, trim: Int) -> Edition {
+  trim_lines(edit book.songs[song_at], trim)
+  Edition(book)
+}
 
-  best
+// The least trim that leaves the song with the fewest problems. Each is tried on the song alone,
+// which is quick. The best is then tried in the book, where the other songs mustn't be worse off.
+pub fn advise(edition: Edition, song_at: Size) -> Advice? {
+  problems = edition.chapters[song_at].report.problems()
+  if problems == 0 { return none }
+
+  alone = Book { title: "", format: edition.book.format, songs: [edition.book.songs[song_at]] }
+  outcomes =
+    List.filled_by(most_to_trim + 1, trim => (problems_in(trimmed(copy alone, 0, trim)), trim))
+  (_, trim) = try outcomes.min()
+  if trim == 0 { return none }
+
+  trial = trimmed(edition.book, song_at, trim)
+  problems_left = trial.chapters[song_at].report.problems()
+  hurts_others = problems_in(trial) - problems_left > problems_in(edition) - problems
+  if problems_left >= problems or hurts_others { none } else { Advice { trim, problems_left } }
 }

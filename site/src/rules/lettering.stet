@@ -1,44 +1,54 @@
 // Wraps text without asking the browser, so that a book has the same pages on every device. Widths
 // are in hundredths of the font's size, and are a little generous for Times.
 
-const narrow = "fijlrtI.,;:!'’()- "
-const wide = "mwMW@%—…"
+const space_width = 34
 
 fn width_of_char(letter: Char) -> Int {
-  if narrow.chars.has(letter) { return 34 }
-  if wide.chars.has(letter) { return 100 }
   match letter {
+    'f' | 'i' | 'j' | 'l' | 'r' | 't' | 'I' => 34
+    ' ' | '.' | ',' | ';' | ':' | '!' | '\'' | '’' | '(' | ')' | '-' => space_width
+    'm' | 'w' | 'M' | 'W' | '@' | '%' | '—' | '…' => 100
     'a'..='z' | '0'..='9' | 'à'..='ÿ' | 'š' | 'ž' => 50
     else => if letter >= '\u{2000}' { 125 } else { 75 }
   }
 }
 
-pub fn width_of(text: Str) -> Int { text.chars.list().sum(width_of_char) }
+pub fn width_of(text: Str) -> Int {
+  var width = 0
+  for letter in text.chars { width += width_of_char(letter) }
+  width
+}
 
 // Cuts up a word that's too long for any row.
 fn pieces(word: Str, width: Int) -> List<Text> {
-  var done = List<Text>(), piece = ""
+  var done = List<Text>(), piece = "", used = 0
   for letter in word.chars {
-    if not piece.is_empty() and width_of(piece) + width_of_char(letter) > width {
+    if used > 0 and used + width_of_char(letter) > width {
       done.push(replace(edit piece, ""))
+      used = 0
     }
 
     piece.push_char(letter)
+    used += width_of_char(letter)
   }
 
   done + [piece]
 }
 
 fn wrap_paragraph(paragraph: Str, width: Int) -> List<Text> {
-  var rows = List<Text>(), row = ""
+  // Nearly every row of a verse fits as it is, and the whole book is measured at each keystroke.
+  if width_of(paragraph) <= width { return [paragraph] }
+
+  var rows = List<Text>(), row = "", used = 0
   for word in paragraph.words() {
     for piece in pieces(word, width) {
-      if row.is_empty() {
-        row = piece
-      } else if width_of("{row} {piece}") <= width {
+      needed = width_of(piece)
+      if used > 0 and used + space_width + needed <= width {
         row.add(" {piece}")
+        used += space_width + needed
       } else {
-        rows.push(replace(edit row, piece))
+        if used > 0 { rows.push(row) }
+        (row, used) = (piece, needed)
       }
     }
   }

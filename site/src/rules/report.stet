@@ -86,6 +86,7 @@ fn passage_round(setting: Setting, heights: [Size], point: Size) -> Misfit {
 }
 
 fn misfits_in(setting: Setting, turns: [Turn]) -> List<Misfit> {
+  if not setting.is_impossible() { return [] }
   heights = measure.heights_in(setting.song, setting.format.paper)
   var misfits = List<Misfit>()
   for block, height in heights {
