@@ -109,12 +109,20 @@ pub fn change(make_change: fn(edit Book), field: Str? = none, block: Int? = none
   settle(field, block)
 }
 
+// Undo may change a song other than the chosen one, and the editor should see that it has.
+fn show_change_from(before: Book) {
+  if @book.songs.first_where(song => not before.songs.has(song)) is some(changed) { @song_id = changed.id }
+  settle()
+}
+
 pub fn undo_change() {
-  if @history.undo(edit @book) { settle() }
+  before = copy @book
+  if @history.undo(edit @book) { show_change_from(before) }
 }
 
 pub fn redo_change() {
-  if @history.redo(edit @book) { settle() }
+  before = copy @book
+  if @history.redo(edit @book) { show_change_from(before) }
 }
 
 pub fn open_book(next: Book) {

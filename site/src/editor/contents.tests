@@ -1,4 +1,5 @@
 import test_tabs { css, open_tab }
+import ../helpers { choose_song, enter }
 
 with test_tabs
 
@@ -50,4 +51,13 @@ test "a phone shows one area at a time" {
   tab.click(css("[role=tab]", text: "Songs"))
   tab.click(css(".song .name", text: "Sind surmani"))
   expect tab.value("Song title") == "Sind surmani"
+}
+
+test "Undo goes to the song that it changes" {
+  tab = open_tab("/")
+  tab.type("Credit", "Anon.")
+  choose_song(tab, "Sind surmani")
+  tab.click("Undo")
+  expect tab.value("Credit") == "Juhan Liiv" and tab.count(css(".page-start")) == 5
+  expect tab.texts(css(".folio")) == ["6", "7"]
 }
