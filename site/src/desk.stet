@@ -111,7 +111,10 @@ pub fn change(make_change: fn(edit Book), field: Str? = none, block: Int? = none
 
 // Undo may change a song other than the chosen one, and the editor should see that it has.
 fn show_change_from(before: Book) {
-  if @book.songs.first_where(song => not before.songs.has(song)) is some(changed) { @song_id = changed.id }
+  if @book.songs.first_where(song => not before.songs.has(song)) is some(changed) {
+    @song_id = changed.id
+  }
+
   settle()
 }
 

@@ -61,3 +61,35 @@ test "Undo goes to the song that it changes" {
   expect tab.value("Credit") == "Juhan Liiv" and tab.count(css(".page-start")) == 5
   expect tab.texts(css(".folio")) == ["6", "7"]
 }
+
+test "a tighter gap lets a song onto two pages" {
+  tab = open_tab("/")
+  choose_song(tab, "Sind surmani")
+  tab.click("Edit Line 1")
+  enter(tab, "Height (mm)", "46")
+
+  // The heading and the first four lines take 210 of 216 mm, which leaves three gaps of 2.
+  enter(tab, "Least gap between lines (mm)", "3")
+  expect tab.texts(css(".song .pages"))[2] == "pp. 10–12"
+  enter(tab, "Least gap between lines (mm)", "2")
+  expect tab.texts(css(".song .pages"))[2] == "pp. 10–11"
+}
+
+test "favoring fewer pages saves paper, and still keeps the marks" {
+  tab = open_tab("/")
+  tab.type("Favor", "thrifty")
+
+  // Sixteen would be possible, but one blank page is still cheaper than three awkward turns.
+  expect tab.texts(css(".stats dd")).first() == "17"
+  tab.click("Show the quiet turns too")
+  expect tab.count(css(".turns b")) > 0 and not tab.texts(css(".turns b")).has("Forbidden")
+}
+
+test "moving a song renumbers the pages, and it stays chosen" {
+  tab = open_tab("/")
+  tab.focus(css(".contents li:nth-child(1) > button:first-child"))
+  for key in ["space", "down", "space"] { tab.press(key) }
+  expect tab.texts(css(".song .name"))[1] == "Ta lendab mesipuu poole"
+  expect tab.texts(css(".song .pages"))[..2] == ["pp. 2–3", "pp. 4–8"]
+  expect tab.value("Song title") == "Ta lendab mesipuu poole"
+}

@@ -86,3 +86,13 @@ test "a book with nothing to report says so" {
   expect tab.texts(css(".all-well"))
     == ["No song has a turn in the middle.", "None. Every repeat stays in view."]
 }
+
+test "lyrics that are overleaf from their music are listed only if they need it" {
+  tab = with_new_song()
+  for line in 1..=4 { set_height(tab, line, 110) }
+  tab.click("Add lyrics")
+  expect cells(tab, "turn-backs")[4..]
+    == ["Untitled song Lyrics: Lyrics 1 to Line 1", "23", "20", "1"]
+  tab.click("Sung to the music above")
+  expect cells(tab, "turn-backs").size == 4
+}

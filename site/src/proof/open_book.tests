@@ -60,3 +60,25 @@ test "the arrow keys turn the pages once the book has the focus" {
   tab.press_in("Facing pages", "right")
   expect tab.texts(css(".folio")) == ["4", "5"]
 }
+
+test "each repeat sign and dynamic is drawn on its own line" {
+  tab = open_tab("/")
+  tab.click("Edit Line 15")
+  tab.click("Has the segno")
+  tab.click("Edit Line 16")
+  tab.type("Then", "dal_segno")
+  expect tab.count(css(".repeat-bar")) == 2 and tab.count(css(".segno")) == 1
+  expect tab.count(css("[data-block='Line 15'] :is(.repeat-bar:not(.closing), .segno)")) == 2
+  expect tab.count(css("[data-block='Line 16'] .repeat-bar.closing")) == 1
+  expect tab.texts(css("[data-block='Line 16'] .leap")) == ["D.S."]
+  expect tab.texts(css(".paper .dynamic")) == ["f", "p"]
+}
+
+test "wrapped text stays inside its box in a real font" {
+  tab = open_tab("/")
+  tab.click("Edit Note 1")
+  tab.type("Text", "ÕHTU MÖÖDUB, WWW mmm… Sopranod ja aldid hingavad koos. ".repeat(6))
+  box = tab.bounding_box(css(".note-box"))
+  text = tab.bounding_box(css(".rows.note"))
+  expect text.x + text.width <= box.x + box.width and text.y + text.height <= box.y + box.height
+}
