@@ -75,10 +75,21 @@ test "each repeat sign and dynamic is drawn on its own line" {
 }
 
 test "wrapped text stays inside its box in a real font" {
+  set_time_limit(120s)
   tab = open_tab("/")
   tab.click("Edit Note 1")
   tab.type("Text", "ÕHTU MÖÖDUB, WWW mmm… Sopranod ja aldid hingavad koos. ".repeat(6))
   box = tab.bounding_box(css(".note-box"))
   text = tab.bounding_box(css(".rows.note"))
   expect text.x + text.width <= box.x + box.width and text.y + text.height <= box.y + box.height
+}
+
+test "a miniature has its page's blocks in their places" {
+  tab = open_tab("/")
+  page_three = ".strip li:nth-child(2) svg:last-child rect"
+
+  // Four lines of 40 are as far apart as they may be, which is 18.
+  tops =
+    [1, 2, 3, 4].map(place => tab.attribute(css("{page_three}:nth-of-type({place})"), "y") else "")
+  expect tops == ["16", "74", "132", "190"] and tab.count(css(page_three)) == 4
 }

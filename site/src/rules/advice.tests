@@ -20,3 +20,31 @@ test "a line isn't trimmed below the least height" {
   trim_lines(edit song, 3)
   expect song.blocks == [tall(14), tall(27)]
 }
+
+type Height = Int where 90 <= it <= 110
+type Lines = Int where 1 <= it <= 5
+
+test "taking advice does what it says, and adds no problem elsewhere" (
+  songs: [(Height, Lines); 3],
+  priority: book.Priority,
+) {
+  var drawn = book_of(songs.map(((height, lines)) => List.filled(lines, tall(height))))
+  drawn.format.priority = priority
+  before = Edition(drawn)
+  advice = advise(before, 0) else return
+  trim_lines(edit drawn.songs[0], advice.trim)
+  after = Edition(drawn)
+  expect after.chapters[0].report.problems() == advice.problems_left
+  expect advice.problems_left < before.chapters[0].report.problems()
+  expect after.chapters[1..].sum(it => it.report.problems())
+    <= before.chapters[1..].sum(it => it.report.problems())
+}
+
+test "there's no advice that would only move the trouble to the next song" {
+  // The first song would lose its turn and its third page. The second would then start on page 4,
+  // and a thrifty book would put the third on page 5, with a turn between its two lines.
+  var drawn = book_of([List.filled(4, tall(99)), [tall(150)], [tall(150), tall(150)]])
+  expect advise(Edition(drawn), 0) is not none
+  drawn.format.priority = :thrifty
+  expect advise(Edition(drawn), 0) is none
+}

@@ -102,6 +102,7 @@ pub fn Breaks.pages(self, first: Size) -> List<Page> {
   spec least = @least_cost(0, side_of(first))
   claim @galley.is_cut_into(result, first)
   claim @galley.has_nothing_cheaper(result, first)
+  claim terminates
 
   var pages = List<Page>(), from: Size = 0, number = first
   while from < @galley.slugs.size {
@@ -110,6 +111,7 @@ pub fn Breaks.pages(self, first: Size) -> List<Page> {
     invariant total_forbidden(pages) + @least_cost(from, side_of(number)).forbidden_turns
       == least.forbidden_turns
     invariant total_price(pages) + @least_cost(from, side_of(number)).price == least.price
+    decreases (@galley.slugs.size - from, number % 2)
 
     side = side_of(number)
     to = @table[from].on(side).to

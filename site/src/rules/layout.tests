@@ -88,3 +88,37 @@ test "a song is flagged just when a run won't fit, whatever comes before it" (
   settings = lay_out(book_of([[tall(opener), tall(opener)], blocks, [note()]]))
   expect settings[1].is_impossible() == not every_run_fits(lines)
 }
+
+// Tries every way to go on from one block of one song, and returns the least that it all costs.
+fn cheapest(galleys: [Galley], from: Size, number: Size) -> (Int, Int) {
+  song = galleys.first() else return (0, 0)
+  if from == song.slugs.size { return cheapest(galleys[1..], 0, number) }
+  side = galley.side_of(number)
+  var costs = List<(Int, Int)>()
+  for to in from..=song.slugs.size {
+    if not song.can_hold(side, from, to) { continue }
+    (page, rest) = (song.cost(side, from, to), cheapest(galleys, to, number + 1))
+    costs.push((page.forbidden_turns + rest.0, page.price + rest.1))
+  }
+
+  costs.min() else panic("any page can hold one block")
+}
+
+test "looking ahead finds the cheapest book, and not just the cheapest songs" (
+  lines: [Drawn; 7],
+  priority: book.Priority,
+) {
+  blocks = lines.map(line => Block { ..tall(line.height), forbids_turn: line.is_tied })
+  var drawn = book_of([blocks[..2], blocks[2..5], blocks[5..]])
+  drawn.format.priority = priority
+  galleys = drawn.songs.map(song => galley_of(song, drawn.format, Sequel {}))
+  var paid = (0, 0)
+  for at, setting in lay_out(drawn) {
+    for page in setting.pages {
+      cost = galleys[at].cost(galley.side_of(page.number), page.from, page.to)
+      paid = (paid.0 + cost.forbidden_turns, paid.1 + cost.price)
+    }
+  }
+
+  expect paid == cheapest(galleys, 0, first_music_page)
+}
