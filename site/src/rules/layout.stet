@@ -28,7 +28,6 @@ fn solve(book: Book) -> List<Breaks> {
 
   var solved = List<Breaks>(), sequel = Sequel {}
   for at in reverse 0..book.songs.size {
-    invariant solved.size == book.songs.size - at
     invariant every done, breaks in solved {
       is_galley_of(breaks.galley, book.songs[at + done], book.format)
     }

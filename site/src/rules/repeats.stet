@@ -72,13 +72,7 @@ pub fn repeats_in(blocks: [Block]) -> List<Repeat> {
   claim every repeat: Repeat { result.has(repeat) == is_called_for(blocks, repeat) }
 
   var repeats = List<Repeat>()
-  for from in 0..blocks.size {
-    invariant every repeat: Repeat {
-      repeats.has(repeat) == (repeat.from < from and is_called_for(blocks, repeat))
-    }
-
-    repeats.append(repeats_from(blocks, from))
-  }
+  for from in 0..blocks.size { repeats.append(repeats_from(blocks, from)) }
 
   repeats
 }
