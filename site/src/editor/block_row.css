@@ -2,6 +2,7 @@
 .summary { display: flex; align-items: center; gap: 0.25rem; }
 .opener { display: grid; grid-template-columns: minmax(0, 1fr); flex: 1; min-width: 0; padding: 0.25rem 0; text-align: start; }
 .words { overflow: hidden; text-overflow: ellipsis; white-space: nowrap; }
+b { margin-inline-end: 0.4rem; }
 .chosen b { color: var(--primary-text); }
 
 .facts { display: flex; flex-wrap: wrap; align-items: baseline; gap: 0 0.6rem; color: var(--muted-foreground); }
