@@ -1,10 +1,19 @@
 // Steps that the page tests share.
-import test_tabs { BrowserTab, css, open_tab }
+import json
+import test_tabs { BrowserTab, css, open_blank_tab, open_tab }
+import ./rules/book { Book }
 
 // Enters a number, which takes effect when it's confirmed.
 pub fn enter(tab: BrowserTab, field: Str, number: Str) {
   tab.type(field, number)
   tab.press("enter")
+}
+
+pub fn with_book(saved: Book) -> BrowserTab {
+  tab = open_blank_tab()
+  tab.store(:local, "songbook", json.encode(saved))
+  tab.visit("/")
+  tab
 }
 
 // The sample book with a fifth song, of four lines of 40 mm, which starts on page 20.

@@ -1,5 +1,6 @@
 import test_tabs { BrowserTab, css, open_tab }
-import ../helpers { set_height, with_new_song }
+import ../helpers { set_height, with_book, with_new_song }
+import ../rules/examples { book_of, six_rows, sung, verse }
 
 with test_tabs
 
@@ -95,4 +96,25 @@ test "lyrics that are overleaf from their music are listed only if they need it"
     == ["Untitled song Lyrics: Lyrics 1 to Line 1", "23", "20", "1"]
   tab.click("Sung to the music above")
   expect cells(tab, "turn-backs").size == 4
+}
+
+test "a turn from the last line into a verse is awkward wherever it's shown" {
+  tab = with_book(book_of([[sung(190, :pp), sung(190, :pp), six_rows(verse(true))]]))
+  expect cells(tab, "turns")
+    == ["Untitled song after Line 2", "3 → 4", "Awkward very soft, with no rest", "100%"]
+  expect cells(tab, "turn-backs") == ["Untitled song Lyrics: Lyrics 1 to Line 1", "4", "2", "1"]
+  expect figures(tab) == ["4", "1", "1", "1"]
+  expect tab.texts(css(".if-filled"))[2] == "1 if pages were just filled"
+  expect tab.texts(css(".song .badge")) == ["2 to check"]
+  expect tab.texts(css(".page-start")) == ["Page 2", "Page 3", "Turn to page 4 · Awkward"]
+  expect tab.texts(css(".corner")) == ["Awkward"]
+  expect tab.attribute(css(".dot"), "aria-label") == "Turn: Awkward"
+  expect tab.texts(css(".caption p")) == ["The next turn: Awkward · very soft, with no rest"]
+  expect tab.is_enabled("Hear it")
+  tab.set_printing(true)
+  expect tab.texts(css(".report li")) == [
+    "None.",
+    "Page 3 to 4: Untitled song, after Line 2. Awkward: very soft, with no rest.",
+    "Page 4 back to 2: Untitled song. Lyrics: Lyrics 1 to Line 1.",
+  ]
 }

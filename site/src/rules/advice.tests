@@ -1,4 +1,4 @@
-import ./examples { book_of, tall }
+import ./examples { book_of, six_rows, sung, tall, verse }
 
 fn advice_for(height: LineHeight, lines: Size) -> Advice? {
   advise(Edition(book_of([List.filled(lines, tall(height))])), 0)
@@ -13,6 +13,13 @@ test "the advice is the least trim that helps" {
 test "there's no advice if nothing is wrong, or if no small trim helps" {
   expect advice_for(96, 4) is none
   expect advice_for(105, 4) is none
+}
+
+test "a trim is advised for a noisy turn before a verse" {
+  // The verse of 38 mm goes under Line 2 once that's 174, which mends the turn and the turn back.
+  edition = Edition(book_of([[sung(190, :pp), sung(177, :pp), six_rows(verse(true))]]))
+  expect edition.chapters[0].report.problems() == 2
+  expect advise(edition, 0) == Advice { trim: 3, problems_left: 0 }
 }
 
 test "a line isn't trimmed below the least height" {

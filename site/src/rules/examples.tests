@@ -1,5 +1,5 @@
 // Short ways for tests to write songs.
-import ./book { Block, Blocks, Book, Line, LineHeight, Song }
+import ./book { Beats, Block, Blocks, Book, Dynamic, Line, LineHeight, Song }
 
 pub fn music(line: Line) -> Block { Block { id: 0, kind: :music(line) } }
 pub fn plain() -> Block { music(Line {}) }
@@ -8,6 +8,15 @@ pub fn verse(needs_music: Bool) -> Block { Block { id: 0, kind: :verse(needs_mus
 
 pub fn tall(height: LineHeight) -> Block { music(Line { height }) }
 pub fn tied(block: Block) -> Block { Block { ..block, forbids_turn: true } }
+
+pub fn sung(height: LineHeight, dynamic: Dynamic, rest: Beats = 0) -> Block {
+  music(Line { height, dynamic, closing_rest: rest })
+}
+
+// A verse of six rows is 38 mm tall, and a note is 34.
+pub fn six_rows(block: Block) -> Block {
+  Block { ..block, text: List.filled(6, "la la").join("\n") }
+}
 
 // A page of this book has 216 mm of room. That holds two lines of 90, even under a heading.
 pub fn book_of(songs: [Blocks]) -> Book {
