@@ -1,5 +1,6 @@
-import ./book { Block, Blocks, Tempo }
+import ./book { Block, Blocks, Dynamic, Priority, Tempo }
 import ./examples { book_of, note, six_rows, sung, verse }
+import ./rustle
 
 fn edition_of(blocks: Blocks, tempo: Tempo = 60) -> Edition {
   var drawn = book_of([blocks])
@@ -54,4 +55,61 @@ test "the builder turns at a rest among the lines, and not softly into the verse
   expect turns(edition) == ["p. 3, Line 5: In a rest, 0%"]
   expect turn_backs(edition)
     == ["Lyrics: Lyrics 1 to Line 1, p. 4 to 2", "Lyrics: Lyrics 2 to Line 1, p. 5 to 2"]
+}
+
+type ShortRest = Int where 0 <= it <= 3
+type Sketch = line(Dynamic, ShortRest) | lyrics(is_ticked: Bool) | remark
+data Drawn { sketch: Sketch, is_tied: Bool }
+
+// Two of these fill a page, so that even a short song has turns.
+fn block_from(drawn: Drawn) -> Block {
+  text = List.filled(15, "la").join("\n")
+  block = match drawn.sketch {
+    :line(dynamic, rest) => sung(90, dynamic, rest: rest)
+    :lyrics(is_ticked) => verse(is_ticked)
+    :remark => note()
+  }
+
+  Block { ..block, text, forbids_turn: drawn.is_tied }
+}
+
+// Sings through a song, to find the rustle of a turn before one block. It's none in a pause.
+fn heard_before(song: [Drawn], turn_at: Size, tempo: Tempo) -> Int? {
+  var heard: Int? = none
+  for at, drawn in song {
+    if at >= turn_at and drawn.sketch is :line(_, _) | :lyrics(true) { return heard }
+    if drawn.sketch is :line(dynamic, rest) {
+      heard = dynamic.exposure * max(2000 - rest * 60_000 / tempo, 0) / 2000
+    }
+  }
+
+  none
+}
+
+test "the rows call just the noisy and forbidden turns trouble, and just the pauses silent" (
+  songs: [[Drawn; 8]; 2],
+  tempo: Tempo,
+  priority: Priority,
+) {
+  var drawn = book_of(songs.map(song => song.map(block_from)))
+  drawn.format.priority = priority
+  for edit song in drawn.songs { song.tempo = tempo }
+  edition = Edition(drawn)
+
+  var troubles = List<(Int, Int)>(), pauses = List<Int>()
+  for at, chapter in edition.chapters {
+    for page in chapter.setting.pages {
+      if page.number % 2 == 1 or page.from == 0 { continue }
+      heard = heard_before(songs[at], page.from, tempo)
+      if rustle.is_forbidden_before(drawn.songs[at].blocks, page.from) or (heard else 0) > 20 {
+        troubles.push((page.number - 1, heard else 0))
+      } else if heard is none {
+        pauses.push(page.number - 1)
+      }
+    }
+  }
+
+  rows = turn_rows(edition)
+  expect rows.filter(it => it.verdict.is_trouble).map(it => (it.from_page, it.rustle)) == troubles
+  expect rows.filter(it => it.verdict == :pause).map(it => it.from_page) == pauses
 }

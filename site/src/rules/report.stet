@@ -4,7 +4,7 @@ import ./galley { is_turned_to, side_of }
 import ./layout { Setting }
 import ./measure
 import ./repeats { Repeat, is_called_for, repeats_in }
-import ./rustle { Point, is_forbidden_before, point_before }
+import ./rustle { Point, is_amid_singing, is_forbidden_before, point_before }
 
 // A turn in the middle of a song, which reaches the left page `to_page` and the block `before`.
 pub data Turn { key to_page: Size, before: Size, point: Point }
@@ -23,12 +23,19 @@ pub fn spread_of(page_number: Size) -> Size { page_number / 2 }
 
 pub fn TurnBack.leaves(self) -> Int { spread_of(@from_page) - spread_of(@to_page) }
 
-fn turns_in(setting: Setting) -> List<Turn> {
-  claim every page in setting.pages {
-    if page.number % 2 == 0 and page.from > 0 {
-      any turn in result { turn.to_page == page.number and turn.before == page.from }
-    }
+spec fn is_made(setting: Setting, turn: Turn) -> Bool {
+  any page in setting.pages {
+    page.number % 2 == 0
+      and page.from > 0
+      and turn.to_page == page.number
+      and turn.before == page.from
+      and turn.point == point_before(setting.song, page.from)
   }
+}
+
+// Every turn in the song is there, with the point that it falls at, and nothing else is.
+fn turns_in(setting: Setting) -> List<Turn> {
+  claim every turn: Turn { result.has(turn) == is_made(setting, turn) }
 
   reached = setting.pages.filter(page => is_turned_to(side_of(page.number), page.from))
   reached.map(page => Turn {
@@ -103,6 +110,13 @@ fn misfits_in(setting: Setting, turns: [Turn]) -> List<Misfit> {
 }
 
 pub fn report_on(setting: Setting) -> Report {
+  claim every turn: Turn { result.turns.has(turn) == is_made(setting, turn) }
+
+  // An editor is never told that nobody is singing in the middle of a song.
+  claim every turn in result.turns {
+    if turn.point.verdict() == :pause { not is_amid_singing(setting.song.blocks, turn.before) }
+  }
+
   claim every turn_back: TurnBack {
     result.turn_backs.has(turn_back) == is_real(setting, turn_back)
   }

@@ -44,6 +44,10 @@ pub fn Point.rustle(self) -> Rustle {
 }
 
 pub fn Point.verdict(self) -> Verdict {
+  claim result.is_trouble == (@is_forbidden or @rustle() > 20)
+  claim (result == :forbidden) == @is_forbidden
+  claim (result == :pause) == (@ending is none and not @is_forbidden)
+
   if @is_forbidden { return :forbidden }
   ending = @ending else return :pause
   if ending.rustle() > tolerable_rustle { return :awkward }
@@ -67,6 +71,20 @@ pub fn is_forbidden_before(blocks: [Block], at: Size) -> Bool {
   false
 }
 
+// Whether the song has a line of music before this point, and something left to sing after it.
+pub spec fn is_amid_singing(blocks: [Block], at: Size) -> Bool {
+  (any before in 0..at { blocks[before].kind is :music(_) })
+    and any after in at..blocks.size { blocks[after].kind is :music(_) | :verse(true) }
+}
+
+spec fn is_nearest_ending(song: Song, at: Size, ending: Ending) -> Bool {
+  any nearest in 0..at {
+    song.blocks[nearest].kind is :music(line)
+      and ending == Ending { dynamic: line.dynamic, rest: line.closing_rest, tempo: song.tempo }
+      and every between in nearest + 1..at { song.blocks[between].kind is not :music(_) }
+  }
+}
+
 fn ending_before(song: Song, at: Size) -> Ending? {
   if not song.blocks[at..].any(block => block.is_music()) { return none }
   last = try song.blocks[..at].last_where(block => block.is_music())
@@ -76,6 +94,8 @@ fn ending_before(song: Song, at: Size) -> Ending? {
 
 pub fn point_before(song: Song, at: Size) -> Point {
   require at < song.blocks.size
+  claim (result.ending is not none) == is_amid_singing(song.blocks, at)
+  claim if result.ending is some(ending) { is_nearest_ending(song, at, ending) }
 
   Point { ending: ending_before(song, at), is_forbidden: is_forbidden_before(song.blocks, at) }
 }
