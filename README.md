@@ -28,6 +28,7 @@ These are proved of every layout that the builder returns. The claims are in sit
 - **No turn falls at a point marked forbidden, unless the song is flagged as impossible to fit.** Nor does a page of an unflagged song hold more than its height. (layout.stet)
 - **The builder doesn't give up.** If a song has a forbidden turn, so does every other way to break it from the page where it starts, with any right pages left blank. Among the ways with the fewest forbidden turns, none is cheaper at the builder's own prices. (breaks.stet, layout.stet)
 - **Every repeat that needs a turn back is in the report with its exact pages,** and nothing else is listed as one. That includes reading the marks to find where each repeat goes. (repeats.stet, report.stet)
+- **No turn is called "Nobody is singing" when music comes before it and its song still has something to sing.** Such a turn is judged by the nearest line above it. A song's report has every turn in it and no other, and calls one awkward or forbidden just when it rustles more than 20% or falls at a mark. (rustle.stet, report.stet)
 - The positions that a page's blocks are given keep the least gap between them, and stay within the margins unless one block is taller than the page. (spacing.stet)
 - A longer rest or louder singing never gives a turn more rustle. (rustle.stet)
 
@@ -36,14 +37,16 @@ These are only tested:
 - Everything on the screen and on paper: that the proof, the flags and the tables show what the builder worked out, and editing, Undo, saving and files.
 - The heights of lyrics and notes, which come from an estimate of the letters' widths.
 - That the prices favor rests, loud passages and repeats in view, and that the whole book is the cheapest, and not just each song. Small books are compared with every possible layout.
-- The list of awkward turns, the reasons given for a flag, the advice, and the comparison with filled pages.
+- Making the rows of awkward turns from the songs' reports, which is tried on random songs of lines, lyrics and notes.
+- The reasons given for a flag, the advice, and the comparison with filled pages.
 
 The timing of the sound is tested, but nobody has listened to it. The figures for rustle are a judgment, and weren't measured at a festival.
 
 ## Where the brief was silent
 
 - Page 1 is the title page, and the book lies open at an even page and the next odd one. Only going from a right page to a left one is a turn. Each song starts a new page, and a right page may be left blank.
-- A turn takes 2 seconds. Its rustle is the share of that time that the closing rest doesn't cover, scaled by the dynamic, from 100% at *pp* to 5% at *ff*. Over 20% is awkward. Turns before or after a song's music have none.
+- A turn takes 2 seconds. Its rustle is the share of that time that the closing rest doesn't cover, scaled by the dynamic, from 100% at *pp* to 5% at *ff*. Over 20% is awkward.
+- A turn has "Nobody is singing", and no rustle, only if its song has no line of music before it, or nothing left to sing after it. Lines are sung, and so are lyrics with **Sung to the music above** ticked. Notes and other lyrics aren't. Every other turn is judged by the closing rest and the dynamic of the nearest line above it, even between two verses, or before a note that has a verse after it. A forbidden turn is always called forbidden.
 - Noisy turns, turns back, extra pages and uneven spacing each have a price, and **Favor** sets the price of a page. No saving ever pays for a forbidden turn.
 - A no-turn mark is for the point between two blocks of one song, and reaches past any notes that follow, since they take no time. A song's last block has no such point, so a mark that ends up there is hidden and ignored until another block follows it.
 - Marks govern the page breaks. A repeat that turns back from a marked line is listed like any other, and doesn't flag the song.

@@ -18,6 +18,10 @@ pub view Help<T: Copy + Equal + Owned>(commands: [shortcuts.Command<T>], on.clos
       <dd>
         "is how much of a turn is heard over the music. It's 100% in very soft singing, less in louder singing, and nothing in a rest that's long enough. Over {tolerable_rustle}% is awkward."
       </dd>
+      <dt>"A verse"</dt>
+      <dd>
+        "that's sung to the music above keeps its song going, so a turn before it is judged by how the nearest line above ends."
+      </dd>
       <dt>"A no-turn mark"</dt>
       <dd>
         "forbids a turn after its line, and after any notes just below it. If there's no way to keep every mark, the song is flagged as impossible to fit."

@@ -69,6 +69,7 @@ pub fn Block.line(self) -> Line? {
 }
 
 pub fn Block.is_music(self) -> Bool { @kind is :music(_) }
+pub fn Block.is_sung(self) -> Bool { @kind is :music(_) | :verse(true) }
 
 pub fn Book.ids(self) -> List<Int> {
   @songs.flat_map(song => [song.id] + song.blocks.map(block => block.id))

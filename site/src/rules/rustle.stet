@@ -17,10 +17,11 @@ pub table Verdict | label: Str          | is_trouble: Bool {
   forbidden       | "Forbidden"         | true
 }
 
-// How the line before a turn ends.
+// How the nearest line above a turn ends. A verse that's sung to that music ends the same way.
 pub data Ending { dynamic: Dynamic, rest: Beats, tempo: Tempo }
 
-// The point just before a block. It has no ending if it's before or after all of the music.
+// The point just before a block. It has no ending if it's before the first line of music, or if
+// nothing is left to sing.
 pub data Point { ending: Ending?, is_forbidden: Bool }
 
 pub fn Ending.rest_ms(self) -> Int { @rest * 60_000 / @tempo }
@@ -86,7 +87,7 @@ spec fn is_nearest_ending(song: Song, at: Size, ending: Ending) -> Bool {
 }
 
 fn ending_before(song: Song, at: Size) -> Ending? {
-  if not song.blocks[at..].any(block => block.is_music()) { return none }
+  if not song.blocks[at..].any(block => block.is_sung()) { return none }
   last = try song.blocks[..at].last_where(block => block.is_music())
   line = try last.line()
   Ending { dynamic: line.dynamic, rest: line.closing_rest, tempo: song.tempo }
@@ -96,6 +97,7 @@ pub fn point_before(song: Song, at: Size) -> Point {
   require at < song.blocks.size
   claim (result.ending is not none) == is_amid_singing(song.blocks, at)
   claim if result.ending is some(ending) { is_nearest_ending(song, at, ending) }
+  claim result.is_forbidden == is_forbidden_before(song.blocks, at)
 
   Point { ending: ending_before(song, at), is_forbidden: is_forbidden_before(song.blocks, at) }
 }
