@@ -15,7 +15,7 @@ It opens with a sample book. The poems are real, and the heights, rests and mark
 
 1. Choose a song or add one, and add its lines, lyrics and notes. Click a line, in the list or on the proof, to enter its height, closing rest, dynamic and repeat marks. Press ⊘ to forbid a turn after it.
 2. The book is laid out again at each change. A colored corner says how good each turn is, and **Hear it** plays a rough imitation of that turn.
-3. Below the proof are the awkward turns, the repeats that turn back, and the songs that are impossible to fit. If slightly shorter lines would mend the chosen song, the page offers to trim them.
+3. Below the proof are the awkward turns, the repeats that turn back, and the songs that are impossible to fit. Where the pane is too narrow for a table, each row is a card, so that nothing is cut off. If slightly shorter lines would mend the chosen song, the page offers to trim them.
 4. **Print the proof** gives every page at its real size, and then the report.
 
 The book is kept in the browser. **Save** and **Open** use a JSON file, and Undo brings back a book that was replaced.

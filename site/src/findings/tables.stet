@@ -1,17 +1,18 @@
 // The report's two tables. A song's name in either one opens the line that the row is about.
+// `in-pane` makes their rows into cards whenever the pane is narrow, however wide the window is.
 import extra/data_table { column }
 import ../rules/findings { Place, TurnBackRow, TurnRow }
 
 pub view Turns(rows: List<TurnRow>, on.choose: Place) {
   live columns = [
     column("song", "Song", also_shows: ["after"]),
-    column("from_page", "Pages", width: 90),
+    column("from_page", "Pages", width: 150, cell_class: "wrap"),
     column("verdict", "Turn", width: 250, also_shows: ["choir"]),
     column("rustle", "Rustle", width: 80, numeric: true),
   ]
   live table = data_table.table(rows, row => "{row.from_page}", @columns, is_paged: false)
 
-  <data_table.Table table={@table} label="Turns" class="turns">
+  <data_table.Table table={@table} label="Turns" class="turns in-pane">
     view cell(row, field) {
       match field {
         "song" => {
@@ -39,7 +40,7 @@ pub view TurnBacks(rows: List<TurnBackRow>, on.choose: Place) {
   live table =
     data_table.table(rows, row => "{row.place.block_id} {row.repeat}", @columns, is_paged: false)
 
-  <data_table.Table table={@table} label="Repeats that turn back" class="turn-backs">
+  <data_table.Table table={@table} label="Repeats that turn back" class="turn-backs in-pane">
     view cell(row, field) {
       if field == "song" {
         <button class="link" on.click={on.choose(row.place)}>{row.song}</button>

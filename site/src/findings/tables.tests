@@ -29,10 +29,11 @@ test "the last of many awkward turns is shown whole" {
 }
 
 // The second song has a page for each line. Its one awkward turn is past page 1000, and its repeats
-// go back some 500 leaves from there. Its title has no place to break.
+// go back some 500 leaves from there. Its title has no place to break, and is in an alert too, as
+// its first line is too tall.
 fn book_of_widest_rows() -> Book {
   da_capo = music(Line { height: 200, dynamic: :mp, closing_rest: 1, leap: :da_capo })
-  long_song = List.filled(1001, sung(190, :pp, rest: 32)) + [da_capo, verse(true), verse(true)]
+  long_song = List.filled(1001, sung(200, :pp, rest: 32)) + [da_capo, verse(true), verse(true)]
   var drawn = book_of([[sung(190, :pp), sung(190, :pp)], long_song])
   drawn.songs[1].title = "Kuulilennuteetunneliluuk".repeat(4)
   drawn
@@ -51,5 +52,6 @@ test "both lists show all of every row, in a window of any width" {
     == ["1005 → 1006", "Awkward fairly soft, then 1 beat of rest (1.0 s)", "32%"]
   expect tab.texts(css(".turn-backs tr:has(.link) td:not(:first-child)"))
     == ["1005", "4", "500", "1005", "4", "500", "1006", "4", "501"]
+  expect tab.count(css(".misfit")) == 1
   expect too_narrow == []
 }
