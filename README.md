@@ -18,6 +18,8 @@ It opens with a sample book. The poems are real, and the heights, rests and mark
 3. Below the proof are the awkward turns, the repeats that turn back, and the songs that are impossible to fit. Where the pane is too narrow for a table, each row is a card, so that nothing is cut off. If slightly shorter lines would mend the chosen song, the page offers to trim them.
 4. **Print the proof** gives every page at its real size, and then the report.
 
+The songs scroll by themselves, so **Add a song**, the paper and **Favor** stay just below them, however long the book is.
+
 The book is kept in the browser. **Save** and **Open** use a JSON file, and Undo brings back a book that was replaced.
 
 ## The rules, and what's proved

@@ -11,6 +11,7 @@ pub view Contents(on.choose) {
     desk.add_song()
     on.choose()
     Window.focus("song-title")
+    Window.scroll_into_view("song-{desk.book.songs[desk.song_at].id}")
   }
 
   <section class="contents" aria-label="Book">
@@ -20,11 +21,12 @@ pub view Contents(on.choose) {
       id={chapter => chapter.setting.song.id}
       name={chapter => wording.song_name(chapter.setting.song)}
       label="Songs"
+      class="songs"
       on.move={desk.change(it => value.apply(edit it.songs, song => song.id))}
     >
       view row(chapter) { <SongRow chapter={chapter} on.choose={on.choose()}/> }
     </Sortable>
-    <button on.click={add_song()}><Icon name={icons.plus}/>"Add a song"</button>
+    <button class="add" on.click={add_song()}><Icon name={icons.plus}/>"Add a song"</button>
     <FormatFields/>
   </section>
 }
@@ -34,6 +36,7 @@ view SongRow(chapter: Chapter, on.choose) {
   problems = chapter.report.problems()
 
   <button
+    id="song-{song.id}"
     class="plain song"
     aria-current={desk.chapter?.setting.song.id == song.id}
     on.click={

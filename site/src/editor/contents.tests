@@ -1,5 +1,7 @@
-import test_tabs { css, open_tab }
-import ../helpers { choose_song, enter }
+import test_tabs { BrowserTab, css, open_tab, wait }
+import ../helpers { choose_song, enter, with_book }
+import ../rules/book { Book }
+import ../rules/edits { new_song }
 
 with test_tabs
 
@@ -92,4 +94,73 @@ test "moving a song renumbers the pages, and it stays chosen" {
   expect tab.texts(css(".song .name"))[1] == "Ta lendab mesipuu poole"
   expect tab.texts(css(".song .pages"))[..2] == ["pp. 2–3", "pp. 4–8"]
   expect tab.value("Song title") == "Ta lendab mesipuu poole"
+}
+
+fn with_45_songs() -> BrowserTab {
+  with_book(Book { title: "", songs: List.filled(45, new_song(0)) })
+}
+
+// Whether all of the target is within the height of what scrolls it.
+fn is_in_sight(tab: BrowserTab, target: Str, within: Str) -> Bool {
+  (box, frame) = (tab.bounding_box(target), tab.bounding_box(css(within)))
+  frame.y <= box.y and box.y + box.height <= frame.y + frame.height
+}
+
+fn is_song_in_sight(tab: BrowserTab, number: Int) -> Bool {
+  is_in_sight(tab, css(".songs li:nth-child({number}) .song"), ".songs")
+}
+
+fn are_controls_in_sight(tab: BrowserTab) -> Bool {
+  ["Add a song", "Paper", "Favor"].all(it => is_in_sight(tab, it, ".work:has(.contents)"))
+}
+
+test "Add a song, the paper and Favor stay in sight at either end of a long list of songs" {
+  tab = with_45_songs()
+  (width, height) = each((1440, 900), (1024, 640), (390, 740))
+  tab.resize(width, height)
+  if width == 390 { tab.click(css("[role=tab]", text: "Songs")) }
+  expect is_song_in_sight(tab, 1) and not is_song_in_sight(tab, 45) and are_controls_in_sight(tab)
+  tab.scroll_by(css(".songs"), 0, 100_000)
+  wait(1s)
+  expect is_song_in_sight(tab, 45) and are_controls_in_sight(tab)
+}
+
+test "a very low window scrolls to Favor without going through the songs" {
+  tab = with_45_songs()
+  tab.resize(844, 390)
+  tab.click(css("[role=tab]", text: "Songs"))
+  expect is_song_in_sight(tab, 1)
+  tab.scroll_by("Add a song", 0, 300)
+  wait(1s)
+  expect is_in_sight(tab, "Favor", ".work:has(.contents)")
+}
+
+test "a song that's added to a long list comes into sight" {
+  tab = with_45_songs()
+  tab.resize(1440, 900)
+  tab.click("Add a song")
+  wait(1s)
+  expect is_song_in_sight(tab, 46) and tab.is_focused("Song title")
+}
+
+test "adding a song on a phone goes to its title" {
+  tab = open_tab("/")
+  tab.resize(390, 800)
+  tab.click(css("[role=tab]", text: "Songs"))
+  tab.click("Add a song")
+  expect tab.is_focused("Song title") and tab.value("Song title") == ""
+}
+
+test "a song can be dragged past the end of what the list shows" {
+  tab = with_45_songs()
+  tab.resize(1440, 900)
+  tab.type("Song title", "Koit")
+  list = tab.bounding_box(css(".songs"))
+  tab.point_at(css(".songs"), 100.0, 30.0)
+  tab.pointer_down()
+  for y in [60.0, list.height - 5.0] { tab.point_at(css(".songs"), 100.0, y) }
+  wait(3s)
+  tab.pointer_up()
+  wait(1s)
+  expect (tab.texts(css(".song .name")).find("Koit") else 0) > 10
 }
