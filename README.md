@@ -39,7 +39,8 @@ These are only tested:
 - Everything on the screen and on paper: that the proof, the flags and the tables show what the builder worked out, and editing, Undo, saving and files.
 - The heights of lyrics and notes, which come from an estimate of the letters' widths.
 - That the prices favor rests, loud passages and repeats in view, and that the whole book is the cheapest, and not just each song. Small books are compared with every possible layout.
-- Making the rows of awkward turns from the songs' reports, which is tried on random songs of lines, lyrics and notes.
+- The exact percentage of each turn's rustle, and making the rows of awkward turns from the songs' reports. Both are tried on random songs of lines, lyrics and notes.
+- That both lists show all of every row, with page numbers of four digits, in windows from 390 to 1700 pixels wide.
 - The reasons given for a flag, the advice, and the comparison with filled pages.
 
 The timing of the sound is tested, but nobody has listened to it. The figures for rustle are a judgment, and weren't measured at a festival.

@@ -45,7 +45,7 @@ pub fn Point.rustle(self) -> Rustle {
 }
 
 pub fn Point.verdict(self) -> Verdict {
-  claim result.is_trouble == (@is_forbidden or @rustle() > 20)
+  claim result.is_trouble == (@is_forbidden or (@ending is some(it) and it.rustle() > 20))
   claim (result == :forbidden) == @is_forbidden
   claim (result == :pause) == (@ending is none and not @is_forbidden)
 
