@@ -39,6 +39,9 @@ pub data Cost { forbidden_turns: Int, price: Int }
 pub fn Cost.pair(self) -> (Int, Int) { (@forbidden_turns, @price) }
 
 pub fn side_of(page_number: Size) -> Side {
+  // As in any book, the odd pages are on the right.
+  claim (result == :right) == (page_number % 2 == 1)
+
   if page_number % 2 == 0 { :left } else { :right }
 }
 
@@ -57,6 +60,15 @@ pub fn Galley.height(self, from: Size, to: Size) -> Int {
 // A block that's taller than a page is given one to itself, since it can't be cut. A right page may
 // be left blank, to move a turn or to start a song on the left.
 pub fn Galley.can_hold(self, side: Side, from: Size, to: Size) -> Bool {
+  // Refusing a page that fits would hide the very layouts that the builder is judged against.
+  claim if from < to <= @slugs.size {
+    result
+      == (to - from == 1
+        or @slugs[from..to].sum(slug => slug.height) + (to - from - 1) * @least_gap <= @room)
+  } else {
+    result == (from == to and to < @slugs.size and side == :right)
+  }
+
   claim never panics
 
   if to < from or to > @slugs.size or from >= @slugs.size { return false }
@@ -80,13 +92,36 @@ pub spec fn Galley.is_cut_into(self, pages: [Page], first: Size) -> Bool {
   @is_cut_up_to(@slugs.size, pages, first)
 }
 
+pub proof fn later_pages_have_later_blocks(
+  galley: Galley,
+  pages: [Page],
+  first: Size,
+  earlier: Int,
+  later: Int,
+) {
+  require galley.is_cut_into(pages, first) and 0 <= earlier < later < pages.size
+  decreases later
+  claim pages[earlier].to <= pages[later].from
+
+  if earlier + 1 < later {
+    later_pages_have_later_blocks(galley, pages, first, earlier, later - 1)
+  }
+}
+
 // Whether the singers turn the page in the middle of the song, to reach a page that starts there.
 pub fn is_turned_to(side: Side, from: Size) -> Bool { side == :left and from > 0 }
 
 // Crowded pages are a little worse, and so are half-empty ones, apart from a song's last.
 fn Galley.spacing_price(self, from: Size, to: Size) -> Int {
-  require from <= to <= @slugs.size
+  require from <= to <= @slugs.size and from < @slugs.size
+  spec wanted = @height(from, to) + (to - from - 1) * ideal_gap
   claim 0 <= result < 1 << 60
+  claim if from < to and wanted > @room { result > 0 }
+  claim if from < to and (wanted == @room or (wanted < @room and to == @slugs.size)) { result == 0 }
+  claim if from == to { result > 0 }
+
+  // Even an empty page looks less bad than an awkward turn sounds (pricing.stet).
+  claim if wanted <= @room { result <= 250 }
   claim never panics
 
   if to == 0 { return blank_before_song_price }
@@ -105,6 +140,17 @@ fn Galley.sequel_price(self, side: Side, to: Size) -> Int {
 // What one page costs, with the turn that leads to it.
 pub fn Galley.cost(self, side: Side, from: Size, to: Size) -> Cost {
   require from <= to <= @slugs.size and from < @slugs.size
+  spec is_turn = side == :left and from != 0
+  spec ends_song = to == @slugs.size
+  claim result.forbidden_turns == if is_turn and @slugs[from].is_turn_forbidden { 1 } else { 0 }
+
+  // Each thing is paid for once. The next song starts on the other side from this one's last page.
+  claim result.price
+    == @page_price
+      + @spacing_price(from, to)
+      + (if is_turn { @slugs[from].turn_price } else { 0 })
+      + (if ends_song and side == :left { @sequel.from_right } else { 0 })
+      + (if ends_song and side == :right { @sequel.from_left } else { 0 })
   claim never panics
 
   price = @page_price + @spacing_price(from, to) + @sequel_price(side, to)

@@ -1,7 +1,7 @@
 // Lays out a whole book. The brief's rules about pages and turns are claimed here.
 import ./book { Book, Format, Song }
 import ./breaks { Breaks }
-import ./galley { Galley, Page, Sequel }
+import ./galley { Galley, Page, Sequel, later_pages_have_later_blocks }
 import ./pricing { galley_of, is_galley_of }
 import ./rustle
 
@@ -76,8 +76,12 @@ pub fn Setting.page_of(self, block: Size) -> Size {
   claim @first_page <= result < @first_page + @pages.size
   claim every page in @pages { (page.from <= block < page.to) == (page.number == result) }
 
-  page = @pages.first_where(page => block < page.to) else panic("the last page ends the song")
-  page.number
+  at = @pages.find_where(page => block < page.to) else panic("the last page ends the song")
+  prove every later in at + 1..@pages.size { block < @pages[later].from } by {
+    later_pages_have_later_blocks(@galley, @pages, @first_page, at, later)
+  }
+
+  @pages[at].number
 }
 
 pub fn Setting.is_too_tall(self, block: Size) -> Bool { @galley.slugs[block].height > @galley.room }

@@ -1,5 +1,5 @@
 // Reads a song's repeat marks, to find every place where the singers have to look back.
-import ./book { Block }
+import ./book { Block, Kind }
 
 pub table Reason | label: Str {
   repeat         | "Repeat"
@@ -15,6 +15,8 @@ pub data Repeat { reason: Reason, from: Size, to: Size } where to <= from
 pub fn Repeat.is_cut_at(self, block: Size) -> Bool { @to < block <= @from }
 
 fn sends_back(block: Block, reason: Reason) -> Bool {
+  claim result == is_marked_to_leave(block.kind, reason)
+
   match block.kind {
     :music(line) => match reason {
       :repeat => line.closes_repeat
@@ -29,18 +31,40 @@ fn sends_back(block: Block, reason: Reason) -> Bool {
 
 // Whether a block has the sign that such a repeat goes back to.
 pub fn has_sign(block: Block, reason: Reason) -> Bool {
+  claim result == is_marked_to_land(block.kind, reason)
+
   :music(line) = block.kind else return false
   (reason == :repeat and line.opens_repeat) or (reason == :dal_segno and line.has_segno)
+}
+
+// The claims read the marks for themselves, so that a slip in the code above can't change them too.
+spec fn is_marked_to_leave(kind: Kind, reason: Reason) -> Bool {
+  match reason {
+    :repeat => kind is :music(line) and line.closes_repeat
+    :da_capo => kind is :music(line) and line.leap is :da_capo
+    :dal_segno => kind is :music(line) and line.leap is :dal_segno
+    :verse => kind is :verse(true)
+  }
+}
+
+spec fn is_marked_to_land(kind: Kind, reason: Reason) -> Bool {
+  match reason {
+    :repeat => kind is :music(line) and line.opens_repeat
+    :dal_segno => kind is :music(line) and line.has_segno
+    :da_capo | :verse => false
+  }
 }
 
 // A repeat goes to the nearest sign for it. If there's none, it goes to the first line of music.
 pub spec fn is_called_for(blocks: [Block], repeat: Repeat) -> Bool {
   repeat.from < blocks.size
-    and sends_back(blocks[repeat.from], repeat.reason)
-    and blocks[repeat.to].is_music()
-    and (every at in repeat.to + 1..repeat.from + 1 { not has_sign(blocks[at], repeat.reason) })
-    and (has_sign(blocks[repeat.to], repeat.reason)
-      or every at in 0..repeat.to { not blocks[at].is_music() })
+    and is_marked_to_leave(blocks[repeat.from].kind, repeat.reason)
+    and blocks[repeat.to].kind is :music(_)
+    and (every at in repeat.to + 1..repeat.from + 1 {
+      not is_marked_to_land(blocks[at].kind, repeat.reason)
+    })
+    and (is_marked_to_land(blocks[repeat.to].kind, repeat.reason)
+      or every at in 0..repeat.to { blocks[at].kind is not :music(_) })
 }
 
 fn repeat_from(blocks: [Block], from: Size, reason: Reason) -> Repeat? {
@@ -70,6 +94,13 @@ fn repeats_from(blocks: [Block], from: Size) -> List<Repeat> {
 
 pub fn repeats_in(blocks: [Block]) -> List<Repeat> {
   claim every repeat: Repeat { result.has(repeat) == is_called_for(blocks, repeat) }
+
+  // No repeat sign, D.C. or D.S. is passed over, even if it has no sign to go back to.
+  claim every at, block in blocks {
+    if block.kind is :music(line) and (line.closes_repeat or line.leap is not :onward) {
+      any repeat in result { repeat.from == at }
+    }
+  }
 
   var repeats = List<Repeat>()
   for from in 0..blocks.size { repeats.append(repeats_from(blocks, from)) }
