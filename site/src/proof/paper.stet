@@ -4,8 +4,8 @@ import ../rules/edition { Chapter, Edition }
 import ../rules/findings { Place }
 import ../rules/galley { Page }
 import ../rules/lettering { size_to_fit }
-import ../rules/measure { Style, heading_height, side_margin, top_margin, width_on }
-import ../rules/spacing { tops_on }
+import ../rules/measure { Style, side_margin, top_margin, width_on }
+import ../rules/spacing { frames_on }
 import ../rules/wording
 import ./music { Music }
 import ./pencil
@@ -47,16 +47,15 @@ view SongPage(chapter: Chapter, page: Page, chosen: Int?, on.choose: Place) {
       "This page is blank to help the page turns."
     </text>
   }
-  for place, top in tops_on(setting.galley, page) key place {
-    at = page.from + place
+  for place, frame in frames_on(setting, page) key place {
+    at = frame.at
     block = setting.song.blocks[at]
     if at == 0 { <Heading song={setting.song} paper={paper}/> }
-    y = top_margin + top + (if at == 0 { heading_height } else { 0 })
     <g
       class="block"
       role="presentation"
       data-block={wording.block_name(setting.song.blocks, at)}
-      transform="translate({side_margin} {y})"
+      transform="translate({side_margin} {frame.top})"
       class.chosen={block.id == chosen}
       on.click={on.choose(Place { song_id: setting.song.id, block_id: block.id })}
     >
@@ -65,10 +64,10 @@ view SongPage(chapter: Chapter, page: Page, chosen: Int?, on.choose: Place) {
         x="-10"
         y="-1"
         width={width_on(paper) + 13}
-        height={measure.height_of(block, paper) + 2}
+        height={frame.height + 2}
         rx="2"
       />
-      <Contents block={block} paper={paper}/>
+      <Contents block={block} height={frame.height} paper={paper}/>
       <pencil.MarginMarks chapter={chapter} at={at}/>
     </g>
   }
@@ -89,7 +88,7 @@ view Heading(song: Song, paper: Paper) {
   </g>
 }
 
-view Contents(block: Block, paper: Paper) {
+view Contents(block: Block, height: Size, paper: Paper) {
   match block.kind {
     :music(line) => <Music
       line={line}
@@ -99,12 +98,7 @@ view Contents(block: Block, paper: Paper) {
     />
     :verse(_) => <Rows text={block.text} style={:verse} paper={paper}/>
     :note => {
-      <rect
-        class="note-box"
-        width={width_on(paper)}
-        height={measure.height_of(block, paper)}
-        rx="1"
-      />
+      <rect class="note-box" width={width_on(paper)} height={height} rx="1"/>
       <Rows text={block.text} style={:note} paper={paper}/>
     }
   }

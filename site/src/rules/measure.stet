@@ -27,6 +27,15 @@ fn Style.height(self, text: Str, paper: Paper) -> Size {
 }
 
 pub fn height_of(block: Block, paper: Paper) -> Size {
+  // Text has room for each of the rows that are drawn, and for its padding.
+  claim result == match block.kind {
+    :music(line) => line.height
+    :verse(_) =>
+      Style.verse.rows(block.text, paper).size * Style.verse.row_height + 2 * Style.verse.padding
+    :note =>
+      Style.note.rows(block.text, paper).size * Style.note.row_height + 2 * Style.note.padding
+  }
+
   match block.kind {
     :music(line) => line.height
     :verse(_) => Style.verse.height(block.text, paper)
@@ -34,13 +43,14 @@ pub fn height_of(block: Block, paper: Paper) -> Size {
   }
 }
 
+// The room that a block takes as it's drawn, with the song's heading if it's the first.
+pub spec fn room_taken(song: Song, at: Size, paper: Paper) -> Int {
+  height_of(song.blocks[at], paper) + if at == 0 { heading_height } else { 0 }
+}
+
 pub fn heights_in(song: Song, paper: Paper) -> List<Size> {
   claim result.size == song.blocks.size
-  claim every at, block in song.blocks {
-    if block.kind is :music(line) {
-      result[at] == line.height + (if at == 0 { heading_height } else { 0 })
-    }
-  }
+  claim every at, height in result { height == room_taken(song, at, paper) }
 
   var heights = song.blocks.map(block => height_of(block, paper))
   heights[0] += heading_height

@@ -18,19 +18,14 @@ fn turn_price(song: Song, repeats: [Repeat], at: Size) -> Size {
   heard * price_per_rustle + surcharge + repeats_cut * turning_back_price
 }
 
-// Whether a galley has the song's own no-turn points and heights of lines, on the format's paper.
+// Whether a galley has the song's own no-turn points and heights of blocks, on the format's paper.
 pub spec fn is_galley_of(galley: Galley, song: Song, format: Format) -> Bool {
   galley.slugs.size == song.blocks.size
     and galley.room == measure.room_on(format.paper)
     and galley.least_gap == format.least_gap
     and every at, slug in galley.slugs {
       slug.is_turn_forbidden == is_forbidden_before(song.blocks, at)
-        and if song.blocks[at].kind is :music(line) {
-          slug.height == min(
-            line.height + (if at == 0 { measure.heading_height } else { 0 }),
-            galley.room + 1,
-          )
-        }
+        and slug.height == min(measure.room_taken(song, at, format.paper), galley.room + 1)
     }
 }
 
