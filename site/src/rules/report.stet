@@ -1,5 +1,6 @@
 // What an editor needs to know about a finished layout: its turns, the repeats that turn back, and
 // why a song is flagged.
+import ./book { Block }
 import ./galley { is_turned_to, side_of }
 import ./layout { Setting }
 import ./measure
@@ -83,8 +84,40 @@ fn turn_backs_in(setting: Setting) -> List<TurnBack> {
   placed.filter(turn_back => turn_back.leaves() > 0)
 }
 
+// Whether no turn is allowed inside `from..to`, and one is at each end that isn't the song's own.
+spec fn is_passage(blocks: [Block], from: Size, to: Size) -> Bool {
+  from < to <= blocks.size
+    and not is_forbidden_before(blocks, from)
+    and (every inside in from + 1..to { is_forbidden_before(blocks, inside) })
+    and (to == blocks.size or not is_forbidden_before(blocks, to))
+}
+
+// A song is flagged for a block that's taller than a page, or for a passage that has a turn in it.
+pub spec fn is_reason_to_flag(setting: Setting, misfit: Misfit) -> Bool {
+  song = setting.song
+  paper = setting.format.paper
+  match misfit {
+    :too_tall(block, height) => block < song.blocks.size
+      and height == measure.room_taken(song, block, paper)
+      and height > measure.room_on(paper)
+    :too_long(from, to, height) => is_passage(song.blocks, from, to)
+      and height
+        == measure.heights_in(song, paper)[from..to].sum()
+          + (to - from - 1) * setting.format.least_gap
+      and any page in setting.pages { page.number % 2 == 0 and from < page.from < to }
+  }
+}
+
 // The whole run of tied blocks round a forbidden point.
 fn passage_round(setting: Setting, heights: [Size], point: Size) -> Misfit {
+  proved require point < heights.size == setting.song.blocks.size
+    and is_forbidden_before(setting.song.blocks, point)
+  claim result is :too_long(start, end, height)
+    and start < point < end
+    and is_passage(setting.song.blocks, start, end)
+    and height == heights[start..end].sum() + (end - start - 1) * setting.format.least_gap
+  claim terminates
+
   blocks = setting.song.blocks
   var from = point, to = point
   while is_forbidden_before(blocks, from) { from -= 1 }
@@ -93,17 +126,48 @@ fn passage_round(setting: Setting, heights: [Size], point: Size) -> Misfit {
 }
 
 fn misfits_in(setting: Setting, turns: [Turn]) -> List<Misfit> {
+  proved require every turn: Turn { turns.has(turn) == is_made(setting, turn) }
+  claim result.is_empty() == not setting.is_impossible()
+  claim every misfit: Misfit { result.has(misfit) == is_reason_to_flag(setting, misfit) }
+
   if not setting.is_impossible() { return [] }
   heights = measure.heights_in(setting.song, setting.format.paper)
   var misfits = List<Misfit>()
   for block, height in heights {
+    invariant every misfit in misfits { is_reason_to_flag(setting, misfit) }
+    invariant every done in 0..block {
+      if heights[done] > setting.galley.room { misfits.has(:too_tall(done, heights[done])) }
+    }
+
     if setting.is_too_tall(block) { misfits.push(:too_tall(block, height)) }
   }
 
-  for turn in turns {
+  spec too_tall = misfits
+  for at, turn in turns {
+    invariant every misfit in misfits { is_reason_to_flag(setting, misfit) }
+    invariant every misfit in too_tall { misfits.has(misfit) }
+    invariant every done in turns[..at] {
+      if done.point.is_forbidden {
+        any misfit in misfits { misfit is :too_long(from, to, _) and from < done.before < to }
+      }
+    }
+
+    prove is_made(setting, turn)
     if not turn.point.is_forbidden { continue }
     passage = passage_round(setting, heights, turn.before)
     if not misfits.has(passage) { misfits.push(passage) }
+  }
+
+  prove every page in setting.pages {
+    if page.number % 2 == 0 and is_forbidden_before(setting.song.blocks, page.from) {
+      any misfit in misfits { misfit is :too_long(from, to, _) and from < page.from < to }
+    }
+  } by {
+    prove turns.has(Turn {
+      to_page: page.number,
+      before: page.from,
+      point: point_before(setting.song, page.from),
+    })
   }
 
   misfits
@@ -119,6 +183,11 @@ pub fn report_on(setting: Setting) -> Report {
 
   claim every turn_back: TurnBack {
     result.turn_backs.has(turn_back) == is_real(setting, turn_back)
+  }
+
+  claim result.misfits.is_empty() == not setting.is_impossible()
+  claim every misfit: Misfit {
+    result.misfits.has(misfit) == is_reason_to_flag(setting, misfit)
   }
 
   turns = turns_in(setting)

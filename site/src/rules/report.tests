@@ -34,6 +34,13 @@ test "a passage that's too long is named once, with its height" {
   expect report([tall(200)]).misfits == [:too_tall(0, 220)]
 }
 
+test "each reason for a flag is given, and a marked passage that fits isn't one" {
+  long_verse = book.Block { ..verse(false), text: List.filled(36, "la").join("\n") }
+  too_long = [tied(full()), tied(full()), full()]
+  expect report(too_long + [tied(full()), full(), long_verse] + too_long).misfits
+    == [:too_tall(5, 218), :too_long(0, 3, 478), :too_long(6, 9, 458)]
+}
+
 test "a song has a misfit just when it's flagged" (blocks: Blocks, format: book.Format) {
   setting = lay_out(book.Book { ..book_of([blocks]), format })[0]
   expect report_on(setting).misfits.is_empty() == not setting.is_impossible()
