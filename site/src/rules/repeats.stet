@@ -1,5 +1,6 @@
 // Reads a song's repeat marks, to find every place where the singers have to look back.
 import ./book { Block, Kind }
+import ./lists { has_each_once }
 
 pub table Reason | label: Str {
   repeat         | "Repeat"
@@ -89,11 +90,14 @@ fn repeats_from(blocks: [Block], from: Size) -> List<Repeat> {
     result.has(repeat) == (repeat.from == from and is_called_for(blocks, repeat))
   }
 
+  claim has_each_once(result)
+
   Reason.all.filter_map(reason => repeat_from(blocks, from, reason))
 }
 
 pub fn repeats_in(blocks: [Block]) -> List<Repeat> {
   claim every repeat: Repeat { result.has(repeat) == is_called_for(blocks, repeat) }
+  claim has_each_once(result)
 
   // No repeat sign, D.C. or D.S. is passed over, even if it has no sign to go back to.
   claim every at, block in blocks {

@@ -3,6 +3,7 @@
 import ./book { Block }
 import ./galley { is_turned_to, side_of }
 import ./layout { Setting }
+import ./lists { has_each_once }
 import ./measure
 import ./repeats { Repeat, is_called_for, repeats_in }
 import ./rustle { Point, is_amid_singing, is_forbidden_before, point_before }
@@ -22,7 +23,13 @@ pub fn Turn.is_trouble(self) -> Bool { @point.verdict().is_trouble }
 // Pages 2 and 3 are the first spread, and the title page is spread 0.
 pub fn spread_of(page_number: Size) -> Size { page_number / 2 }
 
-pub fn TurnBack.leaves(self) -> Int { spread_of(@from_page) - spread_of(@to_page) }
+pub fn TurnBack.leaves(self) -> Int {
+  // Each leaf takes the singers back two pages, and they can then see the page that they want.
+  spec left_page = @from_page - @from_page % 2 - 2 * result
+  claim @to_page == left_page or @to_page == left_page + 1
+
+  spread_of(@from_page) - spread_of(@to_page)
+}
 
 spec fn is_made(setting: Setting, turn: Turn) -> Bool {
   any page in setting.pages {
@@ -37,6 +44,7 @@ spec fn is_made(setting: Setting, turn: Turn) -> Bool {
 // Every turn in the song is there, with the point that it falls at, and nothing else is.
 fn turns_in(setting: Setting) -> List<Turn> {
   claim every turn: Turn { result.has(turn) == is_made(setting, turn) }
+  claim has_each_once(result)
 
   reached = setting.pages.filter(page => is_turned_to(side_of(page.number), page.from))
   reached.map(page => Turn {
@@ -79,6 +87,7 @@ spec fn is_real(setting: Setting, turn_back: TurnBack) -> Bool {
 // Every repeat that needs a turn back is listed with its exact pages, and nothing else is.
 fn turn_backs_in(setting: Setting) -> List<TurnBack> {
   claim every turn_back: TurnBack { result.has(turn_back) == is_real(setting, turn_back) }
+  claim has_each_once(result)
 
   placed = repeats_in(setting.song.blocks).map(repeat => pages_of(setting, repeat))
   placed.filter(turn_back => turn_back.leaves() > 0)
@@ -129,6 +138,7 @@ fn misfits_in(setting: Setting, turns: [Turn]) -> List<Misfit> {
   proved require every turn: Turn { turns.has(turn) == is_made(setting, turn) }
   claim result.is_empty() == not setting.is_impossible()
   claim every misfit: Misfit { result.has(misfit) == is_reason_to_flag(setting, misfit) }
+  claim has_each_once(result)
 
   if not setting.is_impossible() { return [] }
   heights = measure.heights_in(setting.song, setting.format.paper)
@@ -189,6 +199,10 @@ pub fn report_on(setting: Setting) -> Report {
   claim every misfit: Misfit {
     result.misfits.has(misfit) == is_reason_to_flag(setting, misfit)
   }
+
+  claim has_each_once(result.turns)
+    and has_each_once(result.turn_backs)
+    and has_each_once(result.misfits)
 
   turns = turns_in(setting)
   Report { turns, turn_backs: turn_backs_in(setting), misfits: misfits_in(setting, turns) }
