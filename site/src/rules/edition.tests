@@ -8,6 +8,12 @@ test "a page's number finds its song, and a blank page isn't where a song starts
   expect (edition.last_page(), edition.last_spread()) == (5, 2)
 }
 
+test "a turn is found only after a right page whose own song goes on" {
+  edition = Edition(book_of([List.filled(4, tall(150)), List.filled(3, tall(150))]))
+  expect List.filled_by(10, number => edition.turn_after(number)?.to_page)
+    == [none, none, none, 4, none, none, none, 8, none, none]
+}
+
 test "a book with no songs is just its title page" {
   edition = Edition(book_of([]))
   expect (edition.last_page(), edition.last_spread()) == (1, 0)

@@ -31,7 +31,7 @@ pub fn TurnBack.leaves(self) -> Int {
   spread_of(@from_page) - spread_of(@to_page)
 }
 
-spec fn is_made(setting: Setting, turn: Turn) -> Bool {
+pub spec fn is_made(setting: Setting, turn: Turn) -> Bool {
   any page in setting.pages {
     page.number % 2 == 0
       and page.from > 0
@@ -183,26 +183,28 @@ fn misfits_in(setting: Setting, turns: [Turn]) -> List<Misfit> {
   misfits
 }
 
+// Each of the report's lists has all that it should, once, and nothing else.
+pub spec fn is_report_of(report: Report, setting: Setting) -> Bool {
+  (every turn: Turn { report.turns.has(turn) == is_made(setting, turn) })
+    and (every turn_back: TurnBack {
+      report.turn_backs.has(turn_back) == is_real(setting, turn_back)
+    })
+    and (every misfit: Misfit {
+      report.misfits.has(misfit) == is_reason_to_flag(setting, misfit)
+    })
+    and report.misfits.is_empty() == not setting.is_impossible()
+    and has_each_once(report.turns)
+    and has_each_once(report.turn_backs)
+    and has_each_once(report.misfits)
+}
+
 pub fn report_on(setting: Setting) -> Report {
-  claim every turn: Turn { result.turns.has(turn) == is_made(setting, turn) }
+  claim is_report_of(result, setting)
 
   // An editor is never told that nobody is singing in the middle of a song.
   claim every turn in result.turns {
     if turn.point.verdict() == :pause { not is_amid_singing(setting.song.blocks, turn.before) }
   }
-
-  claim every turn_back: TurnBack {
-    result.turn_backs.has(turn_back) == is_real(setting, turn_back)
-  }
-
-  claim result.misfits.is_empty() == not setting.is_impossible()
-  claim every misfit: Misfit {
-    result.misfits.has(misfit) == is_reason_to_flag(setting, misfit)
-  }
-
-  claim has_each_once(result.turns)
-    and has_each_once(result.turn_backs)
-    and has_each_once(result.misfits)
 
   turns = turns_in(setting)
   Report { turns, turn_backs: turn_backs_in(setting), misfits: misfits_in(setting, turns) }
