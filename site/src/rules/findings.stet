@@ -2,7 +2,7 @@
 import fields
 import ./book { Song }
 import ./edition { Edition }
-import ./report { Misfit, Turn, TurnBack }
+import ./report { Misfit, Turn, TurnBack, is_made, is_real, is_reason_to_flag }
 import ./rustle { Verdict }
 import ./wording { block_name, song_name }
 
@@ -39,6 +39,8 @@ fn place_of(song: Song, at: Size) -> Place {
 }
 
 fn turn_row(song: Song, turn: Turn) -> TurnRow {
+  claim tells_of_turn(result, song, turn)
+
   TurnRow {
     from_page: turn.to_page - 1,
     song: song_name(song),
@@ -51,6 +53,8 @@ fn turn_row(song: Song, turn: Turn) -> TurnRow {
 }
 
 fn turn_back_row(song: Song, turn_back: TurnBack) -> TurnBackRow {
+  claim tells_of_turn_back(result, song, turn_back)
+
   repeat = turn_back.repeat
   TurnBackRow {
     song: song_name(song),
@@ -63,6 +67,8 @@ fn turn_back_row(song: Song, turn_back: TurnBack) -> TurnBackRow {
 }
 
 fn misfit_row(song: Song, room: Int, misfit: Misfit) -> MisfitRow {
+  claim tells_of_misfit(result, song, misfit)
+
   (at, why) = match misfit {
     :too_tall(block, height) => {
       heading = if block == 0 { " with the song's heading" } else { "" }
@@ -83,20 +89,179 @@ fn misfit_row(song: Song, room: Int, misfit: Misfit) -> MisfitRow {
   MisfitRow { song: song_name(song), why, place: place_of(song, at) }
 }
 
+// Whether a row names this song, and opens it at this block.
+spec fn points_to(name: Str, place: Place, song: Song, at: Int) -> Bool {
+  0 <= at < song.blocks.size
+    and name == song_name(song)
+    and place.song_id == song.id
+    and place.block_id == song.blocks[at].id
+}
+
+spec fn tells_of_turn(row: TurnRow, song: Song, turn: Turn) -> Bool {
+  opaque
+
+  points_to(row.song, row.place, song, turn.before - 1)
+    and row.after == block_name(song.blocks, turn.before - 1)
+    and row.from_page + 1 == turn.to_page
+    and row.verdict == turn.point.verdict()
+    and row.rustle == turn.point.rustle()
+}
+
+spec fn tells_of_turn_back(row: TurnBackRow, song: Song, back: TurnBack) -> Bool {
+  opaque
+
+  repeat = back.repeat
+  points_to(row.song, row.place, song, repeat.from)
+    and row.repeat
+      == "{repeat.reason.label}: {block_name(song.blocks, repeat.from)} to {block_name(song.blocks, repeat.to)}"
+    and row.from_page == back.from_page
+    and row.to_page == back.to_page
+    and row.leaves == back.leaves()
+}
+
+spec fn tells_of_misfit(row: MisfitRow, song: Song, misfit: Misfit) -> Bool {
+  opaque
+
+  match misfit {
+    :too_tall(first, _) | :too_long(first, _, _) => points_to(row.song, row.place, song, first)
+  }
+}
+
+// There's one row for each turn in the middle of a song, and no other.
 pub fn turn_rows(edition: Edition) -> List<TurnRow> {
-  edition.chapters.flat_map(it => it.report.turns.map(turn => turn_row(it.setting.song, turn)))
+  claim every it in edition.chapters {
+    every turn: Turn {
+      if is_made(it.setting, turn) {
+        any row in result { tells_of_turn(row, it.setting.song, turn) }
+      }
+    }
+  }
+
+  claim every row in result {
+    any it in edition.chapters {
+      any turn in it.report.turns {
+        is_made(it.setting, turn) and tells_of_turn(row, it.setting.song, turn)
+      }
+    }
+  }
+
+  claim result.size == edition.chapters.sum(it => it.report.turns.size)
+
+  var rows = List<TurnRow>()
+  for at, it in edition.chapters {
+    invariant rows.size == edition.chapters[..at].sum(done => done.report.turns.size)
+    invariant every done in edition.chapters[..at] {
+      every turn in done.report.turns {
+        any row in rows { tells_of_turn(row, done.setting.song, turn) }
+      }
+    }
+
+    invariant every row in rows {
+      any done in edition.chapters {
+        any turn in done.report.turns { tells_of_turn(row, done.setting.song, turn) }
+      }
+    }
+
+    rows.append(it.report.turns.map(turn => turn_row(it.setting.song, turn)))
+  }
+
+  rows
 }
 
+// There's one row for each repeat that needs a turn back, with its exact pages, and no other.
 pub fn turn_back_rows(edition: Edition) -> List<TurnBackRow> {
-  edition.chapters.flat_map(
-    it => it.report.turn_backs.map(back => turn_back_row(it.setting.song, back))
-  )
+  claim every it in edition.chapters {
+    every back: TurnBack {
+      if is_real(it.setting, back) {
+        any row in result { tells_of_turn_back(row, it.setting.song, back) }
+      }
+    }
+  }
+
+  claim every row in result {
+    any it in edition.chapters {
+      any back in it.report.turn_backs {
+        is_real(it.setting, back) and tells_of_turn_back(row, it.setting.song, back)
+      }
+    }
+  }
+
+  claim result.size == edition.chapters.sum(it => it.report.turn_backs.size)
+
+  var rows = List<TurnBackRow>()
+  for at, it in edition.chapters {
+    invariant rows.size == edition.chapters[..at].sum(done => done.report.turn_backs.size)
+    invariant every done in edition.chapters[..at] {
+      every back in done.report.turn_backs {
+        any row in rows { tells_of_turn_back(row, done.setting.song, back) }
+      }
+    }
+
+    invariant every row in rows {
+      any done in edition.chapters {
+        any back in done.report.turn_backs { tells_of_turn_back(row, done.setting.song, back) }
+      }
+    }
+
+    rows.append(it.report.turn_backs.map(back => turn_back_row(it.setting.song, back)))
+  }
+
+  rows
 }
 
+// There's one row for each reason to flag a song, and no other.
 pub fn misfit_rows(edition: Edition) -> List<MisfitRow> {
-  edition.chapters.flat_map(
-    it => it.report.misfits.map(
-      misfit => misfit_row(it.setting.song, it.setting.galley.room, misfit)
+  claim every it in edition.chapters {
+    every misfit: Misfit {
+      if is_reason_to_flag(it.setting, misfit) {
+        any row in result { tells_of_misfit(row, it.setting.song, misfit) }
+      }
+    }
+  }
+
+  claim every row in result {
+    any it in edition.chapters {
+      it.setting.is_impossible()
+        and any misfit in it.report.misfits { tells_of_misfit(row, it.setting.song, misfit) }
+    }
+  }
+
+  claim result.size == edition.chapters.sum(it => it.report.misfits.size)
+
+  // No song is flagged without the editor being told why.
+  claim every it in edition.chapters {
+    if it.setting.is_impossible() {
+      any row in result { row.place.song_id == it.setting.song.id }
+    }
+  }
+
+  var rows = List<MisfitRow>()
+  for at, it in edition.chapters {
+    invariant rows.size == edition.chapters[..at].sum(done => done.report.misfits.size)
+    invariant every done in edition.chapters[..at] {
+      every misfit in done.report.misfits {
+        any row in rows { tells_of_misfit(row, done.setting.song, misfit) }
+      }
+    }
+
+    invariant every row in rows {
+      any done in edition.chapters {
+        any misfit in done.report.misfits { tells_of_misfit(row, done.setting.song, misfit) }
+      }
+    }
+
+    rows.append(
+      it.report.misfits.map(misfit => misfit_row(it.setting.song, it.setting.galley.room, misfit))
     )
-  )
+  }
+
+  prove every it in edition.chapters {
+    if it.setting.is_impossible() {
+      any row in rows { row.place.song_id == it.setting.song.id }
+    }
+  } by {
+    prove any row in rows { tells_of_misfit(row, it.setting.song, it.report.misfits[0]) }
+  }
+
+  rows
 }

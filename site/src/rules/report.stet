@@ -77,7 +77,7 @@ fn pages_of(setting: Setting, repeat: Repeat) -> TurnBack {
   TurnBack { repeat, from_page: setting.page_of(repeat.from), to_page: setting.page_of(repeat.to) }
 }
 
-spec fn is_real(setting: Setting, turn_back: TurnBack) -> Bool {
+pub spec fn is_real(setting: Setting, turn_back: TurnBack) -> Bool {
   is_called_for(setting.song.blocks, turn_back.repeat)
     and is_on_page(setting, turn_back.repeat.from, turn_back.from_page)
     and is_on_page(setting, turn_back.repeat.to, turn_back.to_page)

@@ -13,6 +13,15 @@ pub fn noun_for(kind: Kind) -> Str {
 
 // Each kind of block is numbered by itself, so that adding a note doesn't renumber the music.
 pub fn number_of(blocks: [Block], at: Size) -> Int {
+  require at < blocks.size
+  spec kind = blocks[at].kind
+  claim result
+    == 1 + blocks[..at].count(above => match above.kind {
+      :music(_) => kind is :music(_)
+      :verse(_) => kind is :verse(_)
+      :note => kind is :note
+    })
+
   noun = noun_for(blocks[at].kind)
   blocks[..at + 1].count(block => noun_for(block.kind) == noun)
 }
