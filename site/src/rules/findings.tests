@@ -1,4 +1,5 @@
-import ./book { Block, Blocks, Dynamic, Priority, Tempo }
+import ./book { Block, Blocks, Dynamic, Format, Priority, Tempo }
+import ./drafts { Drafts, book_from, reasons_against, turns_back_in }
 import ./examples { book_of, note, six_rows, sung, verse }
 import ./rustle
 
@@ -112,4 +113,31 @@ test "the rows call just the noisy and forbidden turns trouble, and just the pau
   rows = turn_rows(edition)
   expect rows.filter(it => it.verdict.is_trouble).map(it => (it.from_page, it.rustle)) == troubles
   expect rows.filter(it => it.verdict == :pause).map(it => it.from_page) == pauses
+}
+
+test "the turns back are those that a singer meets, in that order" (
+  songs: [Drafts; 3],
+  format: Format,
+) {
+  edition = Edition(book_from(songs, format))
+  var met = List<(Text, Text, Int, Int)>()
+  for at, chapter in edition.chapters {
+    pages =
+      chapter.setting.pages.flat_map(page => List.filled(page.to - page.from, Int(page.number)))
+    for (repeat, from, to) in turns_back_in(songs[at], pages) {
+      met.push(("Song {at + 1}", repeat, from, to))
+    }
+  }
+
+  expect turn_back_rows(edition).map(it => (it.song, it.repeat, it.from_page, it.to_page)) == met
+}
+
+test "each reason for a flag is true, and none is left out" (songs: [Drafts; 3], format: Format) {
+  var reasons = List<Text>()
+  for at, song in songs {
+    reasons.append(reasons_against(song, format).map(why => "Song {at + 1}: {why}"))
+  }
+
+  rows = misfit_rows(Edition(book_from(songs, format)))
+  expect rows.map(it => "{it.song}: {it.why.cut('.').0}") == reasons
 }

@@ -1,0 +1,157 @@
+// Books with every kind of block and mark, for generated tests, and what a singer would make of
+// them. Nothing here calls the builder's own code.
+import ./book { Block, Book, Format, Leap, Line, Song }
+
+// Some blocks share a page, and some are too tall for one.
+type Bulk = small | medium | large | huge
+data Signs { opens: Bool, closes: Bool, has_segno: Bool, leap: Leap }
+type Sort = line(Signs) | plain_line | lyrics(is_ticked: Bool) | remark
+pub data Draft { sort: Sort, bulk: Bulk, is_tied: Bool }
+pub type Drafts = [Draft; 9]
+
+table rows_in(bulk: Bulk) -> Size {
+  :small  => 3
+  :medium => 9
+  :large  => 16
+  :huge   => 33
+}
+
+fn Draft.signs(self) -> Signs? {
+  match @sort {
+    :line(signs) => signs
+    :plain_line => Signs { opens: false, closes: false, has_segno: false, leap: :onward }
+    else => none
+  }
+}
+
+// This is without the song's heading.
+pub fn Draft.height(self) -> Int {
+  match @sort {
+    :lyrics(_) => rows_in(@bulk) * 6 + 2
+    :remark => rows_in(@bulk) * 5 + 4
+    else => rows_in(@bulk) * 6
+  }
+}
+
+fn Draft.block(self, id: Int) -> Block {
+  block = Block {
+    id,
+    kind: :note,
+    text: List.filled(rows_in(@bulk), "la").join("\n"),
+    forbids_turn: @is_tied,
+  }
+
+  if @sort is :lyrics(is_ticked) { return Block { ..block, kind: :verse(is_ticked) } }
+  signs = @signs() else return block
+  line = Line {
+    height: @height(),
+    opens_repeat: signs.opens,
+    closes_repeat: signs.closes,
+    has_segno: signs.has_segno,
+    leap: signs.leap,
+  }
+
+  Block { ..block, kind: :music(line), text: "" }
+}
+
+// The songs are "Song 1", "Song 2" and so on.
+pub fn book_from(songs: [Drafts], format: Format) -> Book {
+  Book {
+    title: "",
+    format,
+    songs: List.filled_by(songs.size, at => Song {
+      id: 100 * at,
+      title: "Song {at + 1}",
+      blocks: List.filled_by(songs[at].size, place => songs[at][place].block(100 * at + 1 + place)),
+    }),
+  }
+}
+
+pub fn names_in(song: [Draft]) -> List<Text> {
+  var names = List<Text>(), counts = Map<Text, Int>()
+  for draft in song {
+    noun = match draft.sort {
+      :lyrics(_) => "Lyrics"
+      :remark => "Note"
+      else => "Line"
+    }
+
+    counts.get_or_insert(noun, 0) += 1
+    names.push("{noun} {counts.get(noun) else 0}")
+  }
+
+  names
+}
+
+// Sings through a song whose blocks are on these pages, and notes each time that it has to turn
+// back.
+pub fn turns_back_in(song: [Draft], pages: [Int]) -> List<(Text, Int, Int)> {
+  names = names_in(song)
+  var first: Size? = none, opening: Size? = none, segno: Size? = none
+  var found = List<(Text, Int, Int)>()
+  for at, draft in song {
+    var leaps = List<(Str, Size?)>()
+    if draft.sort is :lyrics(true) { leaps.push(("Lyrics", first)) }
+    if draft.signs() is some(signs) {
+      if first is none { (first, opening, segno) = (at, at, at) }
+      if signs.opens { opening = at }
+      if signs.has_segno { segno = at }
+      if signs.closes { leaps.push(("Repeat", opening)) }
+      if signs.leap == :da_capo { leaps.push(("Da capo", first)) }
+      if signs.leap == :dal_segno { leaps.push(("Dal segno", segno)) }
+    }
+
+    left_page = pages[at] - pages[at] % 2
+    for (label, target) in leaps {
+      if target is some(to) and pages[to] < left_page {
+        found.push(("{label}: {names[at]} to {names[to]}", pages[at], pages[to]))
+      }
+    }
+  }
+
+  found
+}
+
+// Why a song can't be set, which is found without laying it out. Each reason is how its sentence
+// begins.
+pub fn reasons_against(song: [Draft], format: Format) -> List<Text> {
+  names = names_in(song)
+  room = format.paper.height - 34
+  heights = List.filled_by(song.size, at => song[at].height() + if at == 0 { 20 } else { 0 })
+  var reasons = List<Text>()
+  for at, height in heights {
+    heading = if at == 0 { " with the song's heading" } else { "" }
+    if height > room {
+      reasons.push("{names[at]} is {height} mm tall{heading}, and a page holds {room} mm")
+    }
+  }
+
+  var from = 0, is_tied = false
+  for at, draft in song {
+    is_tied = draft.is_tied or (is_tied and draft.sort is :remark)
+    if is_tied and at + 1 < song.size { continue }
+    run = heights[from..at + 1]
+    if not goes_on_two_pages(run, room, format.least_gap) {
+      height = run.sum() + (run.size - 1) * format.least_gap
+      reasons.push(
+        "No turn is allowed from {names[from]} to {names[at]}, but those {height} mm won't go on two pages of {room} mm without cutting a line"
+      )
+    }
+
+    from = at + 1
+  }
+
+  reasons
+}
+
+fn goes_on_two_pages(heights: [Int], room: Int, gap: Int) -> Bool {
+  folds = List.filled_by(heights.size, fold => fold)
+  folds.any(
+    fold => goes_on_a_page(heights[..fold], room, gap)
+      and goes_on_a_page(heights[fold..], room, gap)
+  )
+}
+
+fn goes_on_a_page(heights: [Int], room: Int, gap: Int) -> Bool {
+  heights.size <= 1 or heights.sum() + (heights.size - 1) * gap <= room
+}
