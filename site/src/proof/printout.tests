@@ -1,4 +1,8 @@
-import test_tabs { css, open_tab }
+import test_tabs { BrowserTab, css, open_tab }
+import ../helpers { with_book }
+import ../rules/book { Block, Book, Format, Paper, Priority }
+import ../rules/drafts { book_from, drafts_from, names_in, reasons_against, turns_back_in }
+import ../rules/examples { book_of, note, tall, verse }
 
 with test_tabs
 
@@ -15,4 +19,94 @@ test "the browser's own Print gives every page and then the report, in place of 
   ]
   tab.set_printing(false)
   expect tab.count(css(".printout .paper")) == 0 and tab.is_visible("Add a song")
+}
+
+data Printed { song: Text, name: Text, page: Int, is_flagged: Bool }
+
+// Reads the blocks off the printed pages, as a singer would.
+fn read_pages(tab: BrowserTab) -> List<Printed> {
+  var printed = List<Printed>(), song = ""
+  for page in 2..=tab.count(css(".printout .paper")) {
+    sheet = ".printout [data-page='{page}']"
+    if tab.texts(css("{sheet} .title")) is [title] { song = title }
+    is_flagged = tab.count(css("{sheet} .flag")) == 1
+    for label in tab.texts(css("{sheet} :is(.line-number, .rows text:first-child)")) {
+      name = if label.to_int() is none { label } else { "Line {label}" }
+      printed.push(Printed { song, name, page, is_flagged })
+    }
+  }
+
+  printed
+}
+
+// Each book takes a second or two in Chromium, so there are just a few, and the same ones each
+// time.
+test "a printed book keeps the brief's three rules" {
+  set_time_limit(120s)
+  seed = each(0..16)
+  songs = [drafts_from(2 * seed), drafts_from(2 * seed + 1)]
+  format = Format { paper: Paper.all[seed % 4], priority: Priority.all[seed % 3] }
+  tab = with_book(book_from(songs, format))
+  tab.set_printing(true)
+  printed = read_pages(tab)
+  expect printed.map(it => it.song)
+    == List<Text>.filled(9, "Song 1") + List<Text>.filled(9, "Song 2")
+
+  var flags = List<Text>(), turns_back = List<Text>()
+  for at, song in songs {
+    blocks = printed[at * 9..at * 9 + 9]
+    reasons = reasons_against(song, format)
+    expect blocks.map(it => it.name) == names_in(song)
+    expect blocks.all(it => it.is_flagged == not reasons.is_empty())
+    for next in 1..9 {
+      is_turned = blocks[next].page / 2 != blocks[next - 1].page / 2
+      expect not (is_turned and song[next - 1].is_tied) or blocks[next].is_flagged
+    }
+
+    flags.append(reasons.map(why => "Song {at + 1}. {why}"))
+    for (repeat, from, to) in turns_back_in(song, blocks.map(it => it.page)) {
+      turns_back.push("Page {from} back to {to}: Song {at + 1}. {repeat}.")
+    }
+  }
+
+  listed = tab.texts(css(".report ul:first-of-type li")).filter(item => item != "None.")
+  expect listed.size == flags.size
+  for at, flag in flags { expect listed[at].starts_with(flag) }
+  expect tab.texts(css(".report ul:last-of-type li"))
+    == if turns_back.is_empty() { ["None."] } else { turns_back }
+}
+
+test "staves and text are inside their frames, which are clear of each other and the margins" {
+  set_time_limit(120s)
+  paper = each(Paper.a4, Paper.a5)
+  long = "Mu isamaa on minu arm, kel südant andnud ma. ".repeat(5)
+  blocks = [note(), tall(12), verse(true), tall(70), verse(false), note()].map(block => Block {
+    ..block,
+    text: if block.is_music() { "jäägu" } else { long },
+  })
+
+  tab = with_book(Book {
+    ..book_of([blocks + blocks + blocks]),
+    format: Format { paper, least_gap: 2, priority: :thrifty },
+  })
+
+  tab.set_printing(true)
+  expect tab.count(css(".printout .outline")) == 18
+  for page in 2..=tab.count(css(".printout .paper")) {
+    sheet = ".printout [data-page='{page}']"
+    edge = tab.bounding_box(css(sheet))
+    mm = edge.width / F64(paper.width)
+    inked = tab.bounding_boxes(css("{sheet} :is(.rules, .rows)"))
+    var floor = edge.y + (if page == 2 { 36.0 } else { 16.0 }) * mm
+
+    // An outline is a millimeter outside its frame, and a hundredth allows for rounding.
+    for at, outline in tab.bounding_boxes(css("{sheet} .outline")) {
+      expect outline.y + 1.01 * mm >= floor
+      expect outline.y <= inked[at].y
+        and inked[at].y + inked[at].height <= outline.y + outline.height
+      floor = outline.y + outline.height + mm
+    }
+
+    expect floor - 2.01 * mm <= edge.y + F64(paper.height - 18) * mm
+  }
 }

@@ -1,5 +1,6 @@
 // Books with every kind of block and mark, for generated tests, and what a singer would make of
 // them. Nothing here calls the builder's own code.
+import random
 import ./book { Block, Book, Format, Leap, Line, Song }
 
 // Some blocks share a page, and some are too tall for one.
@@ -33,11 +34,12 @@ pub fn Draft.height(self) -> Int {
   }
 }
 
-fn Draft.block(self, id: Int) -> Block {
+// Each row of text is the block's name, so that it can be told from the others once it's drawn.
+fn Draft.block(self, id: Int, name: Str) -> Block {
   block = Block {
     id,
     kind: :note,
-    text: List.filled(rows_in(@bulk), "la").join("\n"),
+    text: List.filled(rows_in(@bulk), "{name}").join("\n"),
     forbids_turn: @is_tied,
   }
 
@@ -54,6 +56,30 @@ fn Draft.block(self, id: Int) -> Block {
   Block { ..block, kind: :music(line), text: "" }
 }
 
+// A third of the blocks are marked, and few are huge, so that some songs are flagged and most aren't.
+pub fn drafts_from(seed: Int) -> Drafts {
+  var dice = random.new(u64(seed))
+  var song = [Draft { sort: :plain_line, bulk: :small, is_tied: false }; 9]
+  for edit draft in song {
+    draft.sort = match dice.below(6) {
+      0 => :lyrics(dice.below(2) == 0)
+      1 => :remark
+      2 => :plain_line
+      else => :line(Signs {
+        opens: dice.below(3) == 0,
+        closes: dice.below(3) == 0,
+        has_segno: dice.below(3) == 0,
+        leap: Leap.all[dice.below(3)],
+      })
+    }
+
+    draft.bulk = if dice.below(6) == 0 { :huge } else { Bulk.all[dice.below(3)] }
+    draft.is_tied = dice.below(3) == 0
+  }
+
+  song
+}
+
 // The songs are "Song 1", "Song 2" and so on.
 pub fn book_from(songs: [Drafts], format: Format) -> Book {
   Book {
@@ -62,7 +88,7 @@ pub fn book_from(songs: [Drafts], format: Format) -> Book {
     songs: List.filled_by(songs.size, at => Song {
       id: 100 * at,
       title: "Song {at + 1}",
-      blocks: List.filled_by(songs[at].size, place => songs[at][place].block(100 * at + 1 + place)),
+      blocks: List.filled_by(songs[at].size, place => songs[at][place].block(100 * at + 1 + place, names_in(songs[at])[place])),
     }),
   }
 }
