@@ -56,7 +56,8 @@ fn Draft.block(self, id: Int, name: Str) -> Block {
   Block { ..block, kind: :music(line), text: "" }
 }
 
-// A third of the blocks are marked, and few are huge, so that some songs are flagged and most aren't.
+// A third of the blocks are marked, and few are huge, so that some songs are flagged and most
+// aren't.
 pub fn drafts_from(seed: Int) -> Drafts {
   var dice = random.new(u64(seed))
   var song = [Draft { sort: :plain_line, bulk: :small, is_tied: false }; 9]
@@ -88,7 +89,10 @@ pub fn book_from(songs: [Drafts], format: Format) -> Book {
     songs: List.filled_by(songs.size, at => Song {
       id: 100 * at,
       title: "Song {at + 1}",
-      blocks: List.filled_by(songs[at].size, place => songs[at][place].block(100 * at + 1 + place, names_in(songs[at])[place])),
+      blocks: List.filled_by(
+        songs[at].size,
+        place => songs[at][place].block(100 * at + 1 + place, names_in(songs[at])[place]),
+      ),
     }),
   }
 }

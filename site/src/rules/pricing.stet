@@ -2,7 +2,7 @@
 import ./book { Format, Song }
 import ./galley { Galley, Sequel, Slug }
 import ./measure
-import ./repeats { Repeat, repeats_in }
+import ./repeats { Repeat, is_called_for, repeats_in }
 import ./rustle { tolerable_rustle, is_forbidden_before, point_before }
 
 const price_per_rustle = 20
@@ -12,17 +12,49 @@ const awkward_price = 1000
 const turning_back_price = 1200
 
 fn turn_price(song: Song, repeats: [Repeat], at: Size) -> Size {
+  proved require every repeat: Repeat { repeats.has(repeat) == is_called_for(song.blocks, repeat) }
+  spec percent = point_before(song, at).rustle()
+  spec for_noise = percent * price_per_rustle + if percent > 20 { awkward_price } else { 0 }
+  claim if hides_a_repeat(song, at) {
+    result >= for_noise + turning_back_price
+  } else {
+    result == for_noise
+  }
+
   heard = point_before(song, at).rustle()
   surcharge = if heard > tolerable_rustle { awkward_price } else { 0 }
   repeats_cut = repeats.count(repeat => repeat.is_cut_at(at))
   heard * price_per_rustle + surcharge + repeats_cut * turning_back_price
 }
 
-// Whether a galley has the song's own no-turn points and heights of blocks, on the format's paper.
+spec fn hides_a_repeat(song: Song, at: Size) -> Bool {
+  any repeat: Repeat {
+    is_called_for(song.blocks, repeat) and repeat.to < at and at <= repeat.from
+  }
+}
+
+// Whether the prices favor rests, loud singing and repeats in view, whatever the figures may be.
+spec fn has_fair_prices(slugs: [Slug], song: Song) -> Bool {
+  opaque
+
+  every at, slug in slugs {
+    heard = point_before(song, at).rustle()
+    (slug.turn_price == 0) == (heard == 0 and not hides_a_repeat(song, at))
+      and every other, rival in slugs {
+        is_worse = point_before(song, other).rustle() > heard
+          or (heard <= 20 and hides_a_repeat(song, other))
+        if is_worse and not hides_a_repeat(song, at) { slug.turn_price < rival.turn_price }
+      }
+  }
+}
+
+// Whether a galley has the song's own no-turn points and heights, and fair prices, in this format.
 pub spec fn is_galley_of(galley: Galley, song: Song, format: Format) -> Bool {
   galley.slugs.size == song.blocks.size
     and galley.room == measure.room_on(format.paper)
     and galley.least_gap == format.least_gap
+    and galley.page_price == format.priority.page_price
+    and has_fair_prices(galley.slugs, song)
     and every at, slug in galley.slugs {
       slug.is_turn_forbidden == is_forbidden_before(song.blocks, at)
         and slug.height == min(measure.room_taken(song, at, format.paper), galley.room + 1)

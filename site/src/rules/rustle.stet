@@ -28,6 +28,10 @@ pub fn Ending.rest_ms(self) -> Int { @rest * 60_000 / @tempo }
 
 // The part of the turn that the rest is too short for is heard against the singing.
 pub fn Ending.rustle(self) -> Rustle {
+  spec uncovered_ms = max(2000 - @rest * 60_000 / @tempo, 0)
+  claim result * 2000 <= @dynamic.exposure * uncovered_ms < (result + 1) * 2000
+  claim if @rest == 0 and @dynamic is :pp { result == 100 }
+  claim if @rest == 0 and @dynamic is :ff { result == 5 }
   claim if @rest * 60_000 >= turn_ms * @tempo { result == 0 }
   claim if @dynamic is :f | :ff { result <= tolerable_rustle }
   claim if @rest == 0 and @dynamic is :pp | :p | :mp | :mf { result > tolerable_rustle }
@@ -41,6 +45,8 @@ pub proof fn longer_rests_and_louder_singing_never_hurt(worse: Ending, better: E
 }
 
 pub fn Point.rustle(self) -> Rustle {
+  claim result == (@ending?.rustle() else 0)
+
   if @ending is some(ending) { ending.rustle() } else { 0 }
 }
 

@@ -14,6 +14,11 @@ test "a short rest hides part of a turn, and a faster tempo shortens the rest" {
   expect Ending { dynamic: :mf, rest: 1, tempo: 60 }.rustle() == 22
 }
 
+test "each dynamic lets its own share of a turn be heard" {
+  expect Dynamic.all.map(dynamic => Ending { dynamic, rest: 0, tempo: 60 }.rustle())
+    == [100, 85, 65, 45, 15, 5]
+}
+
 test "a turn is judged by the line that it follows" {
   blocks = [music(Line { closing_rest: 2 }), music(Line { dynamic: :ff }), plain(), plain()]
   expect verdicts(blocks) == [:pause, :rest, :covered, :awkward]
