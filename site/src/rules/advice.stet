@@ -1,5 +1,5 @@
 // Looks for a small change that would mend a song, by laying the book out again with it.
-import ./book { Book, LineHeight, Song }
+import ./book { Block, Book, Line, LineHeight, Song }
 import ./edition { Edition }
 
 // An engraver can take about this much from a line without making it hard to read.
@@ -9,6 +9,17 @@ const most_to_trim = 8
 pub data Advice { trim: Int, problems_left: Int }
 
 pub fn trim_lines(edit song: Song, trim: Int) {
+  // Only the heights of lines change, so no mark, rest or word is lost.
+  claim song == Song { ..old song, blocks: song.blocks }
+    and song.blocks.size == (old song.blocks).size
+  claim every at, was in old song.blocks {
+    if was.kind is :music(line) and 12 <= line.height - trim <= 200 {
+      song.blocks[at] == Block { ..was, kind: :music(Line { ..line, height: line.height - trim }) }
+    } else {
+      song.blocks[at] == was
+    }
+  }
+
   for at in 0..song.blocks.size {
     if edit song.blocks[at].kind is :music(line) {
       line.height = LineHeight.of(line.height - trim) else line.height

@@ -75,8 +75,19 @@ pub fn Book.ids(self) -> List<Int> {
   @songs.flat_map(song => [song.id] + song.blocks.map(block => block.id))
 }
 
+// Whether two songs differ in nothing but their ids.
+spec fn is_same_song(one: Song, other: Song) -> Bool {
+  one == Song { ..other, id: one.id, blocks: one.blocks }
+    and one.blocks.size == other.blocks.size
+    and every at, block in one.blocks { block == Block { ..other.blocks[at], id: block.id } }
+}
+
 // A file may have any ids at all. They're kept if they'll do, and otherwise all are replaced.
 pub fn Book.with_distinct_ids(take self) -> Book {
+  claim result.title == old @title and result.format == old @format
+  claim result.songs.size == (old @songs).size
+  claim every at, song in result.songs { is_same_song(song, (old @songs)[at]) }
+
   ids = @ids()
   if Set.of(ids).size == ids.size and ids.all(id => 0 <= id < 1 << 32) { return self }
 

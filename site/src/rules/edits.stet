@@ -27,6 +27,14 @@ pub fn place_after(song: Song, after: Int?) -> Size {
 
 // A song keeps its last block, since a song of nothing would have no page.
 pub fn remove_block(edit song: Song, id: Int) {
+  spec before = old song.blocks
+  claim song == Song { ..old song, blocks: song.blocks }
+  claim if before.size > 1 and before.any(block => block.id == id) {
+    any at, block in before { block.id == id and song.blocks == before.without(at) }
+  } else {
+    song.blocks == before
+  }
+
   at = song.blocks.find_where(block => block.id == id) else return
   if song.blocks.size > 1 { _ = song.blocks.remove(at) }
 }
