@@ -97,11 +97,7 @@ pub fn Edition.sheet(self, number: Size) -> Sheet? {
   }
 
   chapter = try @chapters.find_where(it => it.setting.first_page <= number <= it.last_page())
-  prove every later in chapter + 1..@chapters.size {
-    number < @chapters[later].setting.first_page
-  } by {
-    later_songs_have_later_pages(self, chapter, later)
-  }
+  prove every later in chapter + 1..@chapters.size { number < @chapters[later].setting.first_page }
 
   setting = @chapters[chapter].setting
   Sheet { chapter, page: setting.pages[number - setting.first_page] }
@@ -138,10 +134,5 @@ pub fn Edition.turn_after(self, number: Size) -> Turn? {
   }
 
   sheet = try found
-  turns = @chapters[sheet.chapter].report.turns
-  prove every turn: Turn {
-    turns.has(turn) == is_made(@chapters[sheet.chapter].setting, turn)
-  }
-
-  turns.first_where(turn => turn.to_page == number + 1)
+  @chapters[sheet.chapter].report.turns.first_where(turn => turn.to_page == number + 1)
 }

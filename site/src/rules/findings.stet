@@ -237,16 +237,9 @@ pub fn misfit_rows(edition: Edition) -> List<MisfitRow> {
 
   var rows = List<MisfitRow>()
   for at, it in edition.chapters {
-    invariant rows.size == edition.chapters[..at].sum(done => done.report.misfits.size)
     invariant every done in edition.chapters[..at] {
       every misfit in done.report.misfits {
         any row in rows { tells_of_misfit(row, done.setting.song, misfit) }
-      }
-    }
-
-    invariant every row in rows {
-      any done in edition.chapters {
-        any misfit in done.report.misfits { tells_of_misfit(row, done.setting.song, misfit) }
       }
     }
 

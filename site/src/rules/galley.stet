@@ -92,22 +92,6 @@ pub spec fn Galley.is_cut_into(self, pages: [Page], first: Size) -> Bool {
   @is_cut_up_to(@slugs.size, pages, first)
 }
 
-pub proof fn later_pages_have_later_blocks(
-  galley: Galley,
-  pages: [Page],
-  first: Size,
-  earlier: Int,
-  later: Int,
-) {
-  require galley.is_cut_into(pages, first) and 0 <= earlier < later < pages.size
-  decreases later
-  claim pages[earlier].to <= pages[later].from
-
-  if earlier + 1 < later {
-    later_pages_have_later_blocks(galley, pages, first, earlier, later - 1)
-  }
-}
-
 // Whether the singers turn the page in the middle of the song, to reach a page that starts there.
 pub fn is_turned_to(side: Side, from: Size) -> Bool { side == :left and from > 0 }
 

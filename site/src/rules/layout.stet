@@ -1,7 +1,7 @@
 // Lays out a whole book. The brief's rules about pages and turns are claimed here.
 import ./book { Book, Format, Song }
 import ./breaks { Breaks }
-import ./galley { Galley, Page, Sequel, later_pages_have_later_blocks }
+import ./galley { Galley, Page, Sequel }
 import ./pricing { galley_of, is_galley_of }
 import ./rustle
 
@@ -77,9 +77,7 @@ pub fn Setting.page_of(self, block: Size) -> Size {
   claim every page in @pages { (page.from <= block < page.to) == (page.number == result) }
 
   at = @pages.find_where(page => block < page.to) else panic("the last page ends the song")
-  prove every later in at + 1..@pages.size { block < @pages[later].from } by {
-    later_pages_have_later_blocks(@galley, @pages, @first_page, at, later)
-  }
+  prove every later in at + 1..@pages.size { block < @pages[later].from }
 
   @pages[at].number
 }

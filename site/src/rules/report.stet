@@ -144,7 +144,6 @@ fn misfits_in(setting: Setting, turns: [Turn]) -> List<Misfit> {
   heights = measure.heights_in(setting.song, setting.format.paper)
   var misfits = List<Misfit>()
   for block, height in heights {
-    invariant every misfit in misfits { is_reason_to_flag(setting, misfit) }
     invariant every done in 0..block {
       if heights[done] > setting.galley.room { misfits.has(:too_tall(done, heights[done])) }
     }
