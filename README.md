@@ -24,24 +24,34 @@ The book is kept in the browser. **Save** and **Open** use a JSON file, and Undo
 
 ## The rules, and what's proved
 
-These are proved of every layout that the builder returns. The claims are in site/src/rules.
+These are proved of every book. The claims are in site/src/rules. The page shows an `Edition`, and one can't be made unless it has the book's own songs, each with its own layout and the report on that layout. (edition.stet)
 
-- **Lines stay whole and in order.** Every song is in the book, in order, on consecutive pages. Each line, lyric and note is on exactly one page, in order. (layout.stet)
-- **No turn falls at a point marked forbidden, unless the song is flagged as impossible to fit.** Nor does a page of an unflagged song hold more than its height. (layout.stet)
+- **Lines stay whole and in order.** Every song is in the book, in order, on consecutive pages. Each line, lyric and note is on exactly one page, in order. Asking for a page by its number gives just that page, and none comes after the last that's printed. (layout.stet, edition.stet)
+- **No turn falls at a point marked forbidden, unless the song is flagged as impossible to fit.** (layout.stet)
+- **No page overflows.** The frame that each line, lyric and note is drawn in has that block's own height, and for text, that's room for each of its rows. Frames keep the least gap between them, and stay below the top margin and the heading. One only runs over the bottom margin if it's alone on its page and its song is flagged. (measure.stet, spacing.stet)
 - **The builder doesn't give up.** If a song has a forbidden turn, so does every other way to break it from the page where it starts, with any right pages left blank. Among the ways with the fewest forbidden turns, none is cheaper at the builder's own prices. (breaks.stet, layout.stet)
-- **Every repeat that needs a turn back is in the report with its exact pages,** and nothing else is listed as one. That includes reading the marks to find where each repeat goes. (repeats.stet, report.stet)
-- **No turn is called "Nobody is singing" when music comes before it and its song still has something to sing.** Such a turn is judged by the nearest line above it. A song's report has every turn in it and no other, and calls one awkward or forbidden just when it rustles more than 20% or falls at a mark. (rustle.stet, report.stet)
-- The positions that a page's blocks are given keep the least gap between them, and stay within the margins unless one block is taller than the page. (spacing.stet)
-- A longer rest or louder singing never gives a turn more rustle. (rustle.stet)
+- **A song has a reason in the report just when it's flagged.** There's a row for each block that's taller than a page and for each marked passage that has a turn in it, and no other. (report.stet, findings.stet)
+- **Every repeat that needs a turn back is in the editor's list with its exact pages.** The row has its song, its two blocks and the leaves to turn, and the list has no other rows. That includes reading the marks to find where each repeat goes. (repeats.stet, report.stet, findings.stet)
+- **The list of turns has a row for every turn in the middle of a song, and no other,** with its page and its exact rustle. It calls one awkward or forbidden just when it rustles more than 20% or falls at a mark. The corner of a right page is given the turn that follows that page. (rustle.stet, findings.stet, edition.stet)
+- **No turn is called "Nobody is singing" when music comes before it and its song still has something to sing.** Such a turn is judged by the nearest line above it. (rustle.stet, report.stet)
+- **The prices favor rests, loud passages and repeats in view.** A longer rest or louder singing never gives a turn more rustle. A turn is free just when it has no rustle and hides no repeat. One that hides no repeat is cheaper than any in its song that rustles more, and if it rustles 20% or less, than any that hides a repeat. (rustle.stet, pricing.stet)
+- Giving an opened book new ids changes nothing else in it. Trimming a song changes only its lines' heights, and deleting a block removes just that one. (book.stet, advice.stet, edits.stet)
+
+The proofs stop in these places:
+
+- They end at the frames and rows that a view is given, and say nothing of what it draws.
+- They cover calls that return. That the builder never panics or overflows isn't proved: any index, sum or `require` that the compiler couldn't prove is checked as the page runs.
+- They take as given the sizes of the paper and its margins, how text is wrapped into rows, how much each dynamic hides, and the names of songs and kinds of block.
 
 These are only tested:
 
-- Everything on the screen and on paper: that the proof, the flags and the tables show what the builder worked out, and editing, Undo, saving and files.
-- The heights of lyrics and notes, which come from an estimate of the letters' widths.
-- That the prices favor rests, loud passages and repeats in view, and that the whole book is the cheapest, and not just each song. Small books are compared with every possible layout.
-- The exact percentage of each turn's rustle, and making the rows of awkward turns from the songs' reports. Both are tried on random songs of lines, lyrics and notes.
+- Everything on the screen and on paper: that the proof, the flags and the tables show what the builder worked out, and the editor's fields, Undo, saving and files. Sixteen random books are printed and read back against the brief's three rules.
+- How text is wrapped, which comes from an estimate of the letters' widths, and that staves and text stay inside their frames in a real font.
+- The order of the rows of turns and turns back, the words that describe a turn or give a reason, and that a passage which is blamed really won't go on two pages. All but the words for a turn are tried on random books, against plain models.
+- How a page, its spacing and a turn are weighed against each other, and that the whole book is the cheapest, and not just each song. Small books are compared with every possible layout.
+- That a book reads back from its file as it was, and that its ids end up distinct.
 - That both lists show all of every row, with page numbers of four digits, in windows from 390 to 1700 pixels wide.
-- The reasons given for a flag, the advice, and the comparison with filled pages.
+- The advice, the counts beside each song, and the comparison with filled pages.
 
 The timing of the sound is tested, but nobody has listened to it. The figures for rustle are a judgment, and weren't measured at a festival.
 
@@ -58,6 +68,6 @@ The timing of the sound is tested, but nobody has listened to it. The figures fo
 
 ## The code
 
-site/src/rules has no vars or views. A `Song` (book.stet) is measured and priced into a `Galley` (pricing.stet), cut into pages by dynamic programming (breaks.stet), and reported on (report.stet). desk.stet has the state, and editor/, proof/, findings/ and sound/ show it.
+site/src/rules has no vars or views. A `Song` (book.stet) is measured and priced into a `Galley` (pricing.stet), cut into pages by dynamic programming (breaks.stet), and reported on (report.stet). edition.stet gathers the songs, and findings.stet makes the rows. desk.stet has the state, and editor/, proof/, findings/ and sound/ show it.
 
 The page uses Stet's look, panes, sortable, data_table, zoomable, undo, uploads, icons, dialog, menus, tabs, toasts, tooltips and shortcuts. It leaves two that might fit. The list of lines isn't a data_table grid, since its rows are dragged and open into different fields. The printed report is in plain lists, since it's only drawn as printing starts, and has nothing to sort.
