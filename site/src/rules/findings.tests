@@ -1,6 +1,6 @@
 import ./book { Block, Blocks, Dynamic, Format, Priority, Tempo }
 import ./drafts { Drafts, book_from, reasons_against, turns_back_in }
-import ./examples { book_of, note, six_rows, sung, verse }
+import ./examples { book_of, note, six_rows, sung, tied, verse }
 import ./rustle
 
 fn edition_of(blocks: Blocks, tempo: Tempo = 60) -> Edition {
@@ -56,6 +56,16 @@ test "the builder turns at a rest among the lines, and not softly into the verse
   expect turns(edition) == ["p. 3, Line 5: In a rest, 0%"]
   expect turn_backs(edition)
     == ["Lyrics: Lyrics 1 to Line 1, p. 4 to 2", "Lyrics: Lyrics 2 to Line 1, p. 5 to 2"]
+}
+
+test "a mark isn't dodged by turning after the translation that's under its line" {
+  edition = edition_of([sung(150, :pp), tied(sung(150, :f)), verse(false), sung(150, :pp)])
+  expect turns(edition) == ["p. 3, Line 1: Awkward, 100%"]
+  expect misfit_rows(edition).is_empty()
+
+  held = edition_of([tied(sung(150, :pp)), tied(sung(150, :f)), verse(false), sung(150, :pp)])
+  expect misfit_rows(held).map(it => it.why.cut(',').0)
+    == ["No turn is allowed from Line 1 to Line 3"]
 }
 
 type ShortRest = Int where 0 <= it <= 3
