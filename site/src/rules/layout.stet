@@ -98,6 +98,7 @@ pub proof fn only_flagged_songs_turn_at_a_mark(setting: Setting, page: Page) {
   claim if page.number % 2 == 0 and page.from > 0 {
     not setting.song.blocks[page.from - 1].forbids_turn
       and not rustle.is_forbidden_before(setting.song.blocks, page.from)
+      and not rustle.is_held_by_a_mark(setting.song.blocks, page.from)
   }
 }
 

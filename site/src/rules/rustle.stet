@@ -61,10 +61,19 @@ pub fn Point.verdict(self) -> Verdict {
   if ending.rustle() > 0 and ending.dynamic is :f | :ff { :covered } else { :rest }
 }
 
+// Whether a turn here would come after a mark, and before the next thing that the choir sings.
+pub spec fn is_held_by_a_mark(blocks: [Block], at: Size) -> Bool {
+  (any marked in 0..at {
+    blocks[marked].forbids_turn
+      and every between in marked + 1..at { blocks[between].kind is not :music(_) | :verse(true) }
+  }) and any next in at..blocks.size { blocks[next].kind is :music(_) | :verse(true) }
+}
+
 // A note takes no time to sing, so the point after it is the same moment as the point before it.
 // A mark therefore reaches past the notes that follow it.
 pub fn is_forbidden_before(blocks: [Block], at: Size) -> Bool {
   require at < blocks.size
+  claim if is_held_by_a_mark(blocks, at) { result }
   claim result == any marked in 0..at {
     blocks[marked].forbids_turn
       and every between in marked + 1..at { blocks[between].kind is :note }
