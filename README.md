@@ -61,7 +61,7 @@ The timing of the sound is tested, but nobody has listened to it. The figures fo
 - A turn takes 2 seconds. Its rustle is the share of that time that the closing rest doesn't cover, scaled by the dynamic, from 100% at *pp* to 5% at *ff*. Over 20% is awkward.
 - A turn has "Nobody is singing", and no rustle, only if its song has no line of music before it, or nothing left to sing after it. Lines are sung, and so are lyrics with **Sung to the music above** ticked. Notes and other lyrics aren't. Every other turn is judged by the closing rest and the dynamic of the nearest line above it, even between two verses, or before a note that has a verse after it. A forbidden turn is always called forbidden.
 - Noisy turns, turns back, extra pages and uneven spacing each have a price, and **Favor** sets the price of a page. No saving ever pays for a forbidden turn.
-- A no-turn mark is for the point between two blocks of one song, and reaches past any notes that follow, since they take no time. A song's last block has no such point, so a mark that ends up there is hidden and ignored until another block follows it.
+- A no-turn mark is for the point between two blocks of one song, and reaches past any notes that follow, since they take no time. It reaches past lyrics that aren't sung too, such as a translation, if the song has more to sing. A song's last block has no such point, so a mark that ends up there is hidden and ignored until another block follows it.
 - Marks govern the page breaks. A repeat that turns back from a marked line is listed like any other, and doesn't flag the song.
 - A repeat goes back to the nearest opening sign, and a D.S. to the nearest segno. If there's none, it goes to the first line, as a D.C. does. Lyrics that are sung to the music above count as a repeat to the first line. There are no codas or first and second endings.
 - A block that's taller than a page also flags its song. It gets a page to itself, and runs over the margin.

@@ -158,7 +158,9 @@ pub fn reasons_against(song: [Draft], format: Format) -> List<Text> {
 
   var from = 0, is_tied = false
   for at, draft in song {
-    is_tied = draft.is_tied or (is_tied and draft.sort is :remark)
+    sings_on = song[at + 1..].any(later => later.sort is not :remark | :lyrics(false))
+    is_skipped = draft.sort is :remark or (draft.sort is :lyrics(false) and sings_on)
+    is_tied = draft.is_tied or (is_tied and is_skipped)
     if is_tied and at + 1 < song.size { continue }
     run = heights[from..at + 1]
     if not goes_on_two_pages(run, room, format.least_gap) {

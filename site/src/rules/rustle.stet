@@ -70,22 +70,28 @@ pub spec fn is_held_by_a_mark(blocks: [Block], at: Size) -> Bool {
 }
 
 // A note takes no time to sing, so the point after it is the same moment as the point before it.
-// A mark therefore reaches past the notes that follow it.
+// A mark therefore reaches past the notes that follow it. It also reaches past lyrics that aren't
+// sung, such as a translation, if the choir has to get past them to go on singing.
 pub fn is_forbidden_before(blocks: [Block], at: Size) -> Bool {
   require at < blocks.size
   claim if is_held_by_a_mark(blocks, at) { result }
-  claim result == any marked in 0..at {
-    blocks[marked].forbids_turn
-      and every between in marked + 1..at { blocks[between].kind is :note }
+  claim if not is_held_by_a_mark(blocks, at) {
+    result == any marked in 0..at {
+      blocks[marked].forbids_turn
+        and every between in marked + 1..at { blocks[between].kind is :note }
+    }
   }
 
   for before in reverse 0..at {
     if blocks[before].forbids_turn { return true }
-    if blocks[before].kind is not :note { return false }
+    if blocks[before].is_sung() { return false }
+    if blocks[before].kind is not :note and not has_singing(blocks[at..]) { return false }
   }
 
   false
 }
+
+fn has_singing(blocks: [Block]) -> Bool { blocks.any(block => block.is_sung()) }
 
 // Whether the song has a line of music before this point, and something left to sing after it.
 pub spec fn is_amid_singing(blocks: [Block], at: Size) -> Bool {
@@ -102,7 +108,7 @@ spec fn is_nearest_ending(song: Song, at: Size, ending: Ending) -> Bool {
 }
 
 fn ending_before(song: Song, at: Size) -> Ending? {
-  if not song.blocks[at..].any(block => block.is_sung()) { return none }
+  if not has_singing(song.blocks[at..]) { return none }
   last = try song.blocks[..at].last_where(block => block.is_music())
   line = try last.line()
   Ending { dynamic: line.dynamic, rest: line.closing_rest, tempo: song.tempo }

@@ -29,9 +29,15 @@ test "a note between two lines doesn't make a pause, but one outside the music d
     == [:pause, :pause, :awkward, :awkward, :pause, :pause]
 }
 
-test "a no-turn mark reaches past notes, and no further" {
+test "a no-turn mark reaches past notes, but not past lyrics that end the song" {
   marked = Block { ..plain(), forbids_turn: true }
   expect verdicts([marked, note(), note(), plain(), plain()])
     == [:pause, :forbidden, :forbidden, :forbidden, :awkward]
   expect verdicts([marked, verse(false), verse(false)]) == [:pause, :forbidden, :pause]
+}
+
+test "a no-turn mark reaches past unsung lyrics to the next thing that's sung, and no further" {
+  marked = Block { ..plain(), forbids_turn: true }
+  expect verdicts([marked, verse(false), note(), verse(false), verse(true), plain()])
+    == [:pause, :forbidden, :forbidden, :forbidden, :forbidden, :awkward]
 }
