@@ -1,4 +1,7 @@
 import test_tabs { BrowserTab, css, open_tab }
+import ./helpers { with_book }
+import ./rules/book { Block }
+import ./rules/examples { book_of, tall }
 
 with test_tabs
 
@@ -46,6 +49,16 @@ test "a saved file opens as the same book, and Undo brings back what it replaced
   expect titles(tab).size == 4 and tab.texts(css(".page-start")) == pages
   tab.click("Undo")
   expect titles(tab) == ["Untitled song"]
+}
+
+test "a book of 450 songs is opened again from the file that it was saved to" {
+  set_time_limit(120s)
+  line = Block { ..tall(12), text: "Mu isamaa on minu arm," }
+  tab = with_book(book_of(List.filled(450, List.filled(28, line))))
+  tab.click("Save to a file")
+  tab.click("Delete this song")
+  open(tab, tab.downloads()[0].text())
+  expect tab.count(css(".toast[data-kind=error]")) == 0 and tab.count(css(".song")) == 450
 }
 
 test "a file that isn't a book is refused, and changes nothing" {
