@@ -1,6 +1,8 @@
+import json
 import test_tabs { BrowserTab, css, open_tab }
 import ./helpers { with_book }
-import ./rules/book { Block }
+import ./rules/book { Block, Book, Format, Paper }
+import ./rules/drafts { book_from, drafts_from }
 import ./rules/examples { book_of, tall }
 
 with test_tabs
@@ -59,6 +61,22 @@ test "a book of 450 songs is opened again from the file that it was saved to" {
   tab.click("Delete this song")
   open(tab, tab.downloads()[0].text())
   expect tab.count(css(".toast[data-kind=error]")) == 0 and tab.count(css(".song")) == 450
+}
+
+// The largest is too much for the browser to keep, and then its file is the only copy.
+test "Open and Save pass a book through unchanged, whatever its size" {
+  set_time_limit(120s)
+  seed = each(0..4)
+  var drawn =
+    book_from([drafts_from(seed), drafts_from(seed + 4)], Format { paper: Paper.all[seed] })
+
+  // The bulk is in a line that's far from the open pages, where it isn't drawn.
+  drawn.songs[1].blocks.push(Block { ..tall(40), id: 999, text: "la ".repeat(4000 * 10.pow(seed)) })
+  tab = open_tab("/")
+  open(tab, json.pretty(json.encode(drawn)))
+  tab.click("Save to a file")
+  is_unchanged = json.decode<Book>(tab.downloads()[0].text()) == drawn
+  expect is_unchanged
 }
 
 test "a file that isn't a book is refused, and changes nothing" {
