@@ -5,9 +5,6 @@ import widgets/toasts
 import ./desk
 import ./rules/book { Book }
 
-// A book of a thousand songs is smaller than this.
-const largest_file = 5_000_000
-
 pub fn download() {
   name = if desk.book.title.is_blank() { "songbook" } else { desk.book.title.trim() }
   Files.download(File([json.pretty(json.encode(desk.book))], "{name}.json"))
@@ -23,10 +20,10 @@ fn refuse(why: Str) {
   toasts.show("That file isn't a songbook. {why}", kind: :error, duration: 0s)
 }
 
+// Save has no limit on size, so this can't have one either.
 pub action open_file(file: File) {
   queue if running
 
-  if Files.size(file) > largest_file { return refuse("It's too large.") }
   text = await Files.read_text(file) else return refuse("It isn't text.")
   opened = json.decode<Book>(text) catch problem { return refuse("{problem}") }
   replace_book(opened, "Opened {opened.songs.size.with_noun("song", "songs")}.")
