@@ -1,4 +1,4 @@
-import test_tabs { css, open_tab }
+import test_tabs { BrowserTab, css, open_tab }
 import ./helpers { with_new_song }
 
 with test_tabs
@@ -22,4 +22,48 @@ test "Undo keeps the latest edit, after a file of the very same book is opened" 
   tab.type(css("input[type=file]"), "book.json")
   tab.click("Undo")
   expect tab.value("Song title") == "Koit"
+}
+
+type Errand = name_book | name_song | give_credit | write_text | mark | start_over
+
+fn run(tab: BrowserTab, errand: Errand, text: Str) {
+  match errand {
+    :name_book => tab.type("Book title", text)
+    :name_song => tab.type("Song title", text)
+    :give_credit => tab.type("Credit", text)
+    :write_text => {
+      if tab.count(css("#block-text")) == 0 { tab.click("Edit Line 1") }
+      tab.type("Words", text)
+    }
+    :mark => tab.click("No turn after Line 2")
+    :start_over => {
+      tab.click("More")
+      tab.click("New book")
+    }
+  }
+
+  tab.focus("Facing pages")
+}
+
+test "Undo and Redo pass through the book as the editor left it after each errand" {
+  set_time_limit(120s)
+  tab = open_tab("/")
+  run(tab, :start_over, "")
+  var left: List<Text?> = [tab.stored(:local, "songbook")]
+  for first in Errand.all {
+    for errand in Errand.all.flat_map(second => [first, second]) {
+      run(tab, errand, "la {left.size}")
+      left.push(tab.stored(:local, "songbook"))
+    }
+  }
+
+  for at in reverse 0..left.size - 1 {
+    tab.press("ctrl+z")
+    expect tab.stored(:local, "songbook") == left[at]
+  }
+
+  for later in left[1..] {
+    tab.press("ctrl+shift+z")
+    expect tab.stored(:local, "songbook") == later
+  }
 }
