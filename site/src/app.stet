@@ -65,6 +65,7 @@ view Page() {
     on.keydown={
       if @listener.press(event, toolbar.commands) is some(chosen) { toolbar.perform(chosen) }
     }
+    on.focusin={desk.end_typing()}
   >
     <div class="screen">
       <Toolbar/>

@@ -14,7 +14,8 @@ live saved =
 pub var book = @saved.value
 var history = undo.History<Book>.new(200)
 
-// The field that the latest change was typed into. More typing there joins the same step of Undo.
+// The field that the latest change was typed into. More typing there joins the same step of Undo,
+// until the focus moves.
 var typing_in: Text? = none
 
 var song_id: Int? = none
@@ -97,7 +98,9 @@ fn settle(field: Str? = none, block: Int? = none) {
   follow(block else @block_id)
 }
 
-// Every change to the book comes through here. `field` names the field that's being typed in, and
+pub fn end_typing() { @typing_in = none }
+
+// Every edit of the book comes through here. `field` names the field that's being typed in, and
 // `block` is the one that's being changed.
 pub fn change(make_change: fn(edit Book), field: Str? = none, block: Int? = none) {
   var changed = @book
@@ -128,9 +131,11 @@ pub fn redo_change() {
   if @history.redo(edit @book) { show_change_from(before) }
 }
 
+// This is a step even if the books are alike, since the editor is promised an Undo.
 pub fn open_book(next: Book) {
-  change(it => it = next.with_distinct_ids())
+  @history.record(replace(edit @book, next.with_distinct_ids()))
   (@song_id, @block_id, @wanted_spread) = (none, none, 1)
+  settle()
 }
 
 pub fn change_song(id: Int, make_change: fn(edit Song), field: Str? = none) {
