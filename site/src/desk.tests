@@ -67,3 +67,12 @@ test "Undo and Redo pass through the book as the editor left it after each erran
     expect tab.stored(:local, "songbook") == later
   }
 }
+
+test "a height that has just been typed is in the file that the keys save" {
+  tab = with_new_song()
+  tab.click("Edit Line 1")
+  tab.type("Height (mm)", "77")
+  tab.press("ctrl+s")
+  expect tab.downloads()[0].text().contains(`"height": 77`)
+  expect tab.is_focused("Height (mm)")
+}
