@@ -1,3 +1,4 @@
+import json
 import test_tabs { BrowserTab, css, open_tab }
 import ./helpers { with_new_song }
 
@@ -75,4 +76,36 @@ test "a height that has just been typed is in the file that the keys save" {
   tab.press("ctrl+s")
   expect tab.downloads()[0].text().contains(`"height": 77`)
   expect tab.is_focused("Height (mm)")
+}
+
+table Number | label: Str                     | saved_as: Str {
+  height     | "Height (mm)"                  | `"height":77`
+  rest       | "Closing rest (beats)"         | `"closing_rest":7`
+  tempo      | "Beats a minute"               | `"tempo":77`
+  gap        | "Least gap between lines (mm)" | `"least_gap":7`
+}
+
+// None of these takes the focus from a field.
+type Interruption = save | print | narrow | reload
+
+test "a number that's still in its field is part of the book, whatever happens next" {
+  set_time_limit(120s)
+  (number, interruption) = (each(Number.all), each(Interruption.all))
+  tab = with_new_song()
+  tab.click("Edit Line 1")
+  tab.type(number.label, number.saved_as.cut(':').1 else panic("it has a value"))
+  match interruption {
+    :save => tab.press("ctrl+s")
+    :print => tab.set_printing(true)
+    :narrow => tab.resize(800, 1200)
+    :reload => tab.reload()
+  }
+
+  kept = tab.stored(:local, "songbook") else ""
+  is_kept = kept.contains("{number.saved_as},")
+  expect is_kept
+  if interruption == :save {
+    is_in_file = tab.downloads()[0].text() == json.pretty(kept)
+    expect is_in_file
+  }
 }
