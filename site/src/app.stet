@@ -7,6 +7,7 @@ import widgets/tooltips
 import ./desk
 import ./editor/contents { Contents }
 import ./editor/song_editor { SongEditor }
+import ./entry
 import ./findings/summary { Findings }
 import ./proof/open_book { OpenBook }
 import ./proof/printout { Printout }
@@ -28,13 +29,18 @@ const side_by_side = [
 
 const least_width_for_panes = 1000
 
-var window_width = Window.size().0
+var is_wide = has_room_for_panes()
 var shown = Area.pages
+
+fn has_room_for_panes() -> Bool { Window.size().0 >= least_width_for_panes }
 
 task follow_window {
   loop {
     await Window.wait_for(["resize"])
-    @window_width = Window.size().0
+
+    // The other layout has fields of its own.
+    if has_room_for_panes() != @is_wide { await entry.finish_number() }
+    @is_wide = has_room_for_panes()
   }
 }
 
@@ -69,7 +75,7 @@ view Page() {
   >
     <div class="screen">
       <Toolbar/>
-      if @window_width >= least_width_for_panes { <SideBySide/> } else { <OneAtATime/> }
+      if @is_wide { <SideBySide/> } else { <OneAtATime/> }
       <toasts.ToastList/>
       <tooltips.Tooltips/>
     </div>

@@ -3,9 +3,13 @@ import browser
 import json
 import widgets/toasts
 import ./desk
+import ./entry
 import ./rules/book { Book }
 
-pub fn download() {
+pub action download() {
+  queue if running
+
+  await entry.finish_number()
   name = if desk.book.title.is_blank() { "songbook" } else { desk.book.title.trim() }
   Files.download(File([json.pretty(json.encode(desk.book))], "{name}.json"))
 }
