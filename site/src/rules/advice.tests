@@ -55,3 +55,10 @@ test "there's no advice that would only move the trouble to the next song" {
   drawn.format.priority = :thrifty
   expect advise(Edition(drawn), 0) is none
 }
+
+test "there's advice for a song whose trouble comes of starting on a right page" {
+  // Its two lines are on pages 3 and 4, and would share page 3 if they were 96.
+  var drawn = book_of([[tall(150)], [tall(99), tall(99)]])
+  drawn.format.priority = :thrifty
+  expect advise(Edition(drawn), 1) == Advice { trim: 3, problems_left: 0 }
+}
