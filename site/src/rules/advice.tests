@@ -62,3 +62,25 @@ test "there's advice for a song whose trouble comes of starting on a right page"
   drawn.format.priority = :thrifty
   expect advise(Edition(drawn), 1) == Advice { trim: 3, problems_left: 0 }
 }
+
+test "no trim does better than the advice, for any song of a book" (
+  songs: [(Height, Lines); 3],
+  priority: book.Priority,
+) {
+  var drawn = book_of(songs.map(((height, lines)) => List.filled(lines, tall(height))))
+  drawn.format.priority = priority
+  before = Edition(drawn).chapters.map(it => it.report.problems())
+  for at in 0..3 {
+    var helpful = List<Advice>()
+    for trim in 1..=8 {
+      var tried = copy drawn
+      tried.songs[at].blocks = List.filled(songs[at].1, tall(songs[at].0 - trim))
+      after = Edition(tried).chapters.map(it => it.report.problems())
+      if after[at] < before[at] and after.sum() - after[at] <= before.sum() - before[at] {
+        helpful.push(Advice { trim, problems_left: after[at] })
+      }
+    }
+
+    expect advise(Edition(drawn), at) == helpful.min_by(it => (it.problems_left, it.trim))
+  }
+}
