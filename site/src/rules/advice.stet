@@ -1,6 +1,8 @@
 // Looks for a small change that would mend a song, by laying the book out again with it.
 import ./book { Block, Book, Line, LineHeight, Song }
 import ./edition { Edition }
+import ./layout { Setting }
+import ./report { report_on }
 
 // An engraver can take about this much from a line without making it hard to read.
 const most_to_trim = 8
@@ -36,20 +38,32 @@ fn trimmed(take book: Book, song_at: Size, trim: Int) -> Edition {
   Edition(book)
 }
 
-// The least trim that leaves the song with the fewest problems. Each is tried on the song alone,
-// which is quick. The best is then tried in the book, where the other songs mustn't be worse off.
+// A trimmed song has the pages that it would have from one side or the other, whatever the songs
+// before it do. So it can't have fewer problems than this, which is quick to find.
+fn fewest_problems(setting: Setting, trim: Int) -> Int {
+  var song = setting.song
+  trim_lines(edit song, trim)
+  min(
+    report_on(setting.with_song(song, setting.first_page)).problems(),
+    report_on(setting.with_song(song, setting.first_page + 1)).problems(),
+  )
+}
+
+// The least trim that leaves the song with the fewest problems, and the other songs with no more
+// than they had between them.
 pub fn advise(edition: Edition, song_at: Size) -> Advice? {
-  problems = edition.chapters[song_at].report.problems()
-  if problems == 0 { return none }
+  chapter = edition.chapters[song_at]
+  problems = chapter.report.problems()
+  var best: Advice? = none
+  for trim in 1..=most_to_trim {
+    to_beat = best?.problems_left else problems
+    if to_beat == 0 or fewest_problems(chapter.setting, trim) >= to_beat { continue }
 
-  alone = Book { title: "", format: edition.book.format, songs: [edition.book.songs[song_at]] }
-  outcomes =
-    List.filled_by(most_to_trim + 1, trim => (problems_in(trimmed(copy alone, 0, trim)), trim))
-  (_, trim) = try outcomes.min()
-  if trim == 0 { return none }
+    trial = trimmed(copy edition.book, song_at, trim)
+    problems_left = trial.chapters[song_at].report.problems()
+    hurts_others = problems_in(trial) - problems_left > problems_in(edition) - problems
+    if problems_left < to_beat and not hurts_others { best = Advice { trim, problems_left } }
+  }
 
-  trial = trimmed(edition.book, song_at, trim)
-  problems_left = trial.chapters[song_at].report.problems()
-  hurts_others = problems_in(trial) - problems_left > problems_in(edition) - problems
-  if problems_left >= problems or hurts_others { none } else { Advice { trim, problems_left } }
+  best
 }
