@@ -17,7 +17,9 @@ pub action download() {
 // Undo brings back the book that was there, so there's no need to ask first.
 pub fn replace_book(next: Book, notice: Str) {
   desk.open_book(next)
-  toasts.show("{notice} Undo brings back the book that you had.")
+  toasts.show(
+    "{notice} Until you reload or close this page, Undo brings back the book that you had."
+  )
 }
 
 fn refuse(why: Str) {

@@ -47,6 +47,7 @@ test "a saved file opens as the same book, and Undo brings back what it replaced
   tab.click("More")
   tab.click("New book")
   expect titles(tab) == ["Untitled song"]
+  expect tab.has_text(css(".toast"), "Until you reload or close this page, Undo brings back")
   open(tab, saved.text())
   expect titles(tab).size == 4 and tab.texts(css(".page-start")) == pages
   tab.click("Undo")
