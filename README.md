@@ -9,29 +9,41 @@ It's one web page with no server, written in Stet. Stet's pages are experimental
     stet prove
     stet release        # writes the site to site/dist
 
+## Open questions for the owner
+
+The brief doesn't settle these, and each could hurt an editor. The first two bear on its rule about forbidden turns, so decide them before a book goes to print.
+
+1. **Should a no-turn mark also forbid turning back?** If a marked line closes a repeat, the choir may have to turn back just as it ends. That's listed as a turn back, but it isn't avoided any harder, given a rustle or flagged, however soft the singing is. Forbidding it would flag every such repeat that's longer than two pages.
+2. **Should a mark on a note also forbid a turn just before the note?** Today it only keeps the note with the block below, so the page can turn above it, which is the same moment in the music.
+3. **Should New book, Sample book and Open ask first?** They replace the browser's only copy at once. After a reload, a book that wasn't saved to a file is gone. The page could ask, or keep the last book that it replaced.
+4. **Can one song run straight into the next?** A turn between songs is taken to be silent, and can't be forbidden. A mark on a song's last block is hidden and ignored.
+5. **Is a song of lyrics alone being sung?** With no line of music above them, turns between its verses are called "Nobody is singing", even with **Sung to the music above** ticked.
+6. **Where do repeats go in a song of several parts?** Lyrics under a second tune are sent back to the song's first line. A second closing sign with no opening of its own goes where the first one does, and not to just after it. Either may list a turn back that the singers wouldn't make.
+7. **Should the contents have pages of their own?** They shrink to stay on the title page, and with sixty songs on B5 their type is under 5 points.
+
 ## Using it
 
 It opens with a sample book. The poems are real, and the heights, rests and marks are made up.
 
 1. Choose a song or add one, and add its lines, lyrics and notes. Click a line, in the list or on the proof, to enter its height, closing rest, dynamic and repeat marks. Press ⊘ to forbid a turn after it.
 2. The book is laid out again at each change. A colored corner says how good each turn is, and **Hear it** plays a rough imitation of that turn.
-3. Below the proof are the awkward turns, the repeats that turn back, and the songs that are impossible to fit. Where the pane is too narrow for a table, each row is a card, so that nothing is cut off. If slightly shorter lines would mend the chosen song, the page offers to trim them.
+3. Below the proof are the awkward turns, the repeats that turn back, and the songs that are impossible to fit. Where the pane is too narrow for a table, each row is a card, so that nothing is cut off. If lines up to 8 mm shorter would leave the chosen song less to check, and the rest of the book no more, the page offers to trim them.
 4. **Print the proof** gives every page at its real size, and then the report.
 
 The songs scroll by themselves, so **Add a song**, the paper and **Favor** stay just below them, however long the book is.
 
-The book is kept in the browser. **Save** and **Open** use a JSON file, and Undo brings back a book that was replaced.
+The book is kept in the browser. **Save** and **Open** use a JSON file. Undo goes back 200 steps, and brings back a book that was replaced. Its steps are forgotten when the page is reloaded or closed, or when another tab changes the book.
 
 ## The rules, and what's proved
 
 These are proved of every book. The claims are in site/src/rules. The page shows an `Edition`, and one can't be made unless it has the book's own songs, each with its own layout and the report on that layout. (edition.stet)
 
 - **Lines stay whole and in order.** Every song is in the book, in order, on consecutive pages. Each line, lyric and note is on exactly one page, in order. Asking for a page by its number gives just that page, and none comes after the last that's printed. (layout.stet, edition.stet)
-- **No turn falls at a point marked forbidden, unless the song is flagged as impossible to fit.** (layout.stet)
+- **No turn falls at a point marked forbidden, unless the song is flagged as impossible to fit.** Nor does one fall anywhere between a mark and the next thing that's sung in its song. This is about turning forward, and a repeat may still turn back from a marked line. (layout.stet, rustle.stet)
 - **No page overflows.** The frame that each line, lyric and note is drawn in has that block's own height, and for text, that's room for each of its rows. Frames keep the least gap between them, and stay below the top margin and the heading. One only runs over the bottom margin if it's alone on its page and its song is flagged. (measure.stet, spacing.stet)
 - **The builder doesn't give up.** If a song has a forbidden turn, so does every other way to break it from the page where it starts, with any right pages left blank. Among the ways with the fewest forbidden turns, none is cheaper at the builder's own prices. (breaks.stet, layout.stet)
 - **A song has a reason in the report just when it's flagged.** There's a row for each block that's taller than a page and for each marked passage that has a turn in it, and no other. (report.stet, findings.stet)
-- **Every repeat that needs a turn back is in the editor's list with its exact pages.** The row has its song, its two blocks and the leaves to turn, and the list has no other rows. That includes reading the marks to find where each repeat goes. (repeats.stet, report.stet, findings.stet)
+- **Every repeat that needs a turn back is in the editor's list with its exact pages.** The row has its song, its two blocks and the leaves to turn, and the list has no other rows. That includes reading the marks to find where each repeat goes, by the rules under "Where the brief was silent". (repeats.stet, report.stet, findings.stet)
 - **The list of turns has a row for every turn in the middle of a song, and no other,** with its page and its exact rustle. It calls one awkward or forbidden just when it rustles more than 20% or falls at a mark. The corner of a right page is given the turn that follows that page. (rustle.stet, findings.stet, edition.stet)
 - **No turn is called "Nobody is singing" when music comes before it and its song still has something to sing.** Such a turn is judged by the nearest line above it. (rustle.stet, report.stet)
 - **The prices favor rests, loud passages and repeats in view.** A longer rest or louder singing never gives a turn more rustle. A turn is free just when it has no rustle and hides no repeat. One that hides no repeat is cheaper than any in its song that rustles more, and if it rustles 20% or less, than any that hides a repeat. (rustle.stet, pricing.stet)
@@ -49,9 +61,9 @@ These are only tested:
 - How text is wrapped, which comes from an estimate of the letters' widths, and that staves and text stay inside their frames in a real font.
 - The order of the rows of turns and turns back, the words that describe a turn or give a reason, and that a passage which is blamed really won't go on two pages. All but the words for a turn are tried on random books, against plain models.
 - How a page, its spacing and a turn are weighed against each other, and that the whole book is the cheapest, and not just each song. Small books are compared with every possible layout.
-- That a book reads back from its file as it was, and that its ids end up distinct.
+- That a book reads back from its file as it was, and that its ids end up distinct. The largest file that's tried is 12 MB.
 - That both lists show all of every row, with page numbers of four digits, in windows from 390 to 1700 pixels wide.
-- The advice, the counts beside each song, and the comparison with filled pages.
+- The advice, which is compared with every trim of small books, the counts beside each song, and the comparison with filled pages.
 
 The timing of the sound is tested, but nobody has listened to it. The figures for rustle are a judgment, and weren't measured at a festival.
 
@@ -64,7 +76,7 @@ The timing of the sound is tested, but nobody has listened to it. The figures fo
 - A no-turn mark is for the point between two blocks of one song, and reaches past any notes that follow, since they take no time. It reaches past lyrics that aren't sung too, such as a translation, if the song has more to sing. A song's last block has no such point, so a mark that ends up there is hidden and ignored until another block follows it.
 - Marks govern the page breaks. A repeat that turns back from a marked line is listed like any other, and doesn't flag the song.
 - A repeat goes back to the nearest opening sign, and a D.S. to the nearest segno. If there's none, it goes to the first line, as a D.C. does. Lyrics that are sung to the music above count as a repeat to the first line. There are no codas or first and second endings.
-- A block that's taller than a page also flags its song. It gets a page to itself, and runs over the margin.
+- A block that's taller than a page also flags its song. It gets a page to itself and runs over the margin, and whatever passes the paper's edge is cut off.
 
 ## The code
 
