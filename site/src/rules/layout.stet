@@ -73,7 +73,13 @@ pub fn lay_out(book: Book) -> List<Setting> {
 // How another song would be set from `first_page`, with the songs that follow this one after it.
 pub fn Setting.with_song(self, song: Song, first_page: Size) -> Setting {
   breaks = Breaks(galley_of(song, @format, @galley.sequel))
-  Setting { song, format: @format, galley: breaks.galley, first_page, pages: breaks.pages(first_page) }
+  Setting {
+    song,
+    format: @format,
+    galley: breaks.galley,
+    first_page,
+    pages: breaks.pages(first_page),
+  }
 }
 
 // The number of the page that has this block.
