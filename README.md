@@ -11,15 +11,10 @@ It's one web page with no server, written in Stet. Stet's pages are experimental
 
 ## Open questions for the owner
 
-The brief doesn't settle these, and each could hurt an editor. The first two bear on its rule about forbidden turns, so decide them before a book goes to print.
+The brief doesn't settle these, and each could hurt an editor.
 
 1. **Should a no-turn mark also forbid turning back?** If a marked line closes a repeat, the choir may have to turn back just as it ends. That's listed as a turn back, but it isn't avoided any harder, given a rustle or flagged, however soft the singing is. Forbidding it would flag every such repeat that's longer than two pages.
-2. **Should a mark on a note also forbid a turn just before the note?** Today it only keeps the note with the block below, so the page can turn above it, which is the same moment in the music.
-3. **Should New book, Sample book and Open ask first?** They replace the browser's only copy at once. After a reload, a book that wasn't saved to a file is gone. The page could ask, or keep the last book that it replaced.
-4. **Can one song run straight into the next?** A turn between songs is taken to be silent, and can't be forbidden. A mark on a song's last block is hidden and ignored.
-5. **Is a song of lyrics alone being sung?** With no line of music above them, turns between its verses are called "Nobody is singing", even with **Sung to the music above** ticked.
-6. **Where do repeats go in a song of several parts?** Lyrics under a second tune are sent back to the song's first line. A second closing sign with no opening of its own goes where the first one does, and not to just after it. Either may list a turn back that the singers wouldn't make.
-7. **Should the contents have pages of their own?** They shrink to stay on the title page, and with sixty songs on B5 their type is under 5 points.
+2. **Should New book, Sample book and Open ask first?** They replace the browser's only copy at once. After a reload, a book that wasn't saved to a file is gone. The page could ask, or keep the last book that it replaced.
 
 ## Using it
 
@@ -70,12 +65,16 @@ The timing of the sound is tested, but nobody has listened to it. The figures fo
 ## Where the brief was silent
 
 - Page 1 is the title page, and the book lies open at an even page and the next odd one. Only going from a right page to a left one is a turn. Each song starts a new page, and a right page may be left blank.
+- The contents are on the title page, and shrink to stay there. With sixty songs on B5, their type is under 5 points.
+- Songs don't run straight on, so a turn between two songs is silent and can't be forbidden. Enter such a pair as one song.
 - A turn takes 2 seconds. Its rustle is the share of that time that the closing rest doesn't cover, scaled by the dynamic, from 100% at *pp* to 5% at *ff*. Over 20% is awkward.
 - A turn has "Nobody is singing", and no rustle, only if its song has no line of music before it, or nothing left to sing after it. Lines are sung, and so are lyrics with **Sung to the music above** ticked. Notes and other lyrics aren't. Every other turn is judged by the closing rest and the dynamic of the nearest line above it, even between two verses, or before a note that has a verse after it. A forbidden turn is always called forbidden.
+- With no music above them, turns between verses aren't judged, even with **Sung to the music above** ticked. They can still be forbidden.
 - Noisy turns, turns back, extra pages and uneven spacing each have a price, and **Favor** sets the price of a page. No saving ever pays for a forbidden turn.
 - A no-turn mark is for the point between two blocks of one song, and reaches past any notes that follow, since they take no time. It reaches past lyrics that aren't sung too, such as a translation, if the song has more to sing. A song's last block has no such point, so a mark that ends up there is hidden and ignored until another block follows it.
+- A mark on a note keeps it with the block below. To forbid the turn above the note, mark the line.
 - Marks govern the page breaks. A repeat that turns back from a marked line is listed like any other, and doesn't flag the song.
-- A repeat goes back to the nearest opening sign, and a D.S. to the nearest segno. If there's none, it goes to the first line, as a D.C. does. Lyrics that are sung to the music above count as a repeat to the first line. There are no codas or first and second endings.
+- A repeat goes back to the nearest opening sign, and a D.S. to the nearest segno. If there's none, it goes to the first line, as a D.C. does. So a second closing sign with no opening of its own goes where the first one does. Lyrics that are sung to the music above count as a repeat to the song's first line, even under a second tune. There are no codas or first and second endings.
 - A block that's taller than a page also flags its song. It gets a page to itself and runs over the margin, and whatever passes the paper's edge is cut off.
 
 ## The code
