@@ -13,6 +13,13 @@ pub fn sung(height: LineHeight, dynamic: Dynamic, rest: Beats = 0) -> Block {
   music(Line { height, dynamic, closing_rest: rest })
 }
 
+// It ends very softly, in a rest that's long enough for a turn.
+pub fn resting(height: LineHeight) -> Block { sung(height, :pp, rest: 4) }
+
+fn line_of(block: Block) -> Line { block.line() else panic("only a line has signs") }
+pub fn opening(block: Block) -> Block { music(Line { ..line_of(block), opens_repeat: true }) }
+pub fn closing(block: Block) -> Block { music(Line { ..line_of(block), closes_repeat: true }) }
+
 // A verse of six rows is 38 mm tall, and a note is 34.
 pub fn six_rows(block: Block) -> Block {
   Block { ..block, text: List.filled(6, "la la").join("\n") }

@@ -1,6 +1,7 @@
 import ./book { Block, Blocks, Dynamic, Format, Priority, Tempo }
 import ./drafts { Drafts, book_from, reasons_against, turns_back_in }
-import ./examples { book_of, note, six_rows, sung, tied, verse }
+import ./edition { Chapter }
+import ./examples { book_of, closing, note, opening, resting, six_rows, sung, tied, verse }
 import ./rustle
 
 fn edition_of(blocks: Blocks, tempo: Tempo = 60) -> Edition {
@@ -68,6 +69,28 @@ test "a mark isn't dodged by turning after the translation that's under its line
     == ["No turn is allowed from Line 1 to Line 3"]
 }
 
+// The page that each block is on.
+fn pages_in(chapter: Chapter) -> List<Int> {
+  chapter.setting.pages.flat_map(page => List.filled(page.to - page.from, Int(page.number)))
+}
+
+// Three pages hold these six lines, but only with a turn inside the repeat of Lines 3 to 5.
+fn thrifty_repeat(is_marked: Bool) -> Edition {
+  var drawn = book_of([List.filled(6, resting(90))])
+  drawn.format.priority = :thrifty
+  drawn.songs[0].blocks[2] = opening(resting(90))
+  drawn.songs[0].blocks[4] = Block { ..closing(sung(90, :pp)), forbids_turn: is_marked }
+  Edition(drawn)
+}
+
+test "a page isn't saved by turning back from a marked line" {
+  edition = thrifty_repeat(true)
+  expect turn_backs(edition) == []
+  expect pages_in(edition.chapters[0])[0] == 2
+    and pages_in(edition.chapters[0])[2..] == [4, 4, 5, 5]
+  expect edition.chapters[0].report.problems() == 0
+}
+
 type ShortRest = Int where 0 <= it <= 3
 type Sketch = line(Dynamic, ShortRest) | lyrics(is_ticked: Bool) | remark
 data Drawn { sketch: Sketch, is_tied: Bool }
@@ -132,9 +155,7 @@ test "the turns back are those that a singer meets, in that order" (
   edition = Edition(book_from(songs, format))
   var met = List<(Text, Text, Int, Int)>()
   for at, chapter in edition.chapters {
-    pages =
-      chapter.setting.pages.flat_map(page => List.filled(page.to - page.from, Int(page.number)))
-    for (repeat, from, to) in turns_back_in(songs[at], pages) {
+    for (repeat, from, to) in turns_back_in(songs[at], pages_in(chapter)) {
       met.push(("Song {at + 1}", repeat, from, to))
     }
   }
