@@ -64,8 +64,8 @@ test "a printed book keeps the brief's three rules" {
     }
 
     flags.append(reasons.map(why => "Song {at + 1}. {why}"))
-    for (repeat, from, to) in turns_back_in(song, blocks.map(it => it.page)) {
-      turns_back.push("Page {from} back to {to}: Song {at + 1}. {repeat}.")
+    for back in turns_back_in(song, blocks.map(it => it.page)) {
+      turns_back.push("Page {back.from} back to {back.to}: Song {at + 1}. {back.repeat}.")
     }
   }
 

@@ -113,12 +113,14 @@ pub fn names_in(song: [Draft]) -> List<Text> {
   names
 }
 
+pub data Met { repeat: Text, from: Int, to: Int, is_forbidden: Bool }
+
 // Sings through a song whose blocks are on these pages, and notes each time that it has to turn
 // back.
-pub fn turns_back_in(song: [Draft], pages: [Int]) -> List<(Text, Int, Int)> {
+pub fn turns_back_in(song: [Draft], pages: [Int]) -> List<Met> {
   names = names_in(song)
   var first: Size? = none, opening: Size? = none, segno: Size? = none
-  var found = List<(Text, Int, Int)>()
+  var found = List<Met>()
   for at, draft in song {
     var leaps = List<(Str, Size?)>()
     if draft.sort is :lyrics(true) { leaps.push(("Lyrics", first)) }
@@ -134,7 +136,12 @@ pub fn turns_back_in(song: [Draft], pages: [Int]) -> List<(Text, Int, Int)> {
     left_page = pages[at] - pages[at] % 2
     for (label, target) in leaps {
       if target is some(to) and pages[to] < left_page {
-        found.push(("{label}: {names[at]} to {names[to]}", pages[at], pages[to]))
+        found.push(Met {
+          repeat: "{label}: {names[at]} to {names[to]}",
+          from: pages[at],
+          to: pages[to],
+          is_forbidden: draft.is_tied and label != "Lyrics",
+        })
       }
     }
   }
@@ -142,12 +149,65 @@ pub fn turns_back_in(song: [Draft], pages: [Int]) -> List<(Text, Int, Int)> {
   found
 }
 
+// Whether a mark forbids turning forward after each block.
+fn ties_in(song: [Draft]) -> List<Bool> {
+  var ties = List<Bool>(), is_tied = false
+  for at, draft in song {
+    sings_on = song[at + 1..].any(later => later.sort is not :remark | :lyrics(false))
+    is_skipped = draft.sort is :remark or (draft.sort is :lyrics(false) and sings_on)
+    is_tied = draft.is_tied or (is_tied and is_skipped)
+    ties.push(is_tied and at + 1 < song.size)
+  }
+
+  ties
+}
+
+// Counts the leaves that a singer turns at a mark, whichever way they go.
+pub fn forbidden_turns_in(song: [Draft], pages: [Int]) -> Int {
+  var leaves = 0
+  for at, is_tied in ties_in(song) {
+    if is_tied { leaves += pages[at + 1] / 2 - pages[at] / 2 }
+  }
+
+  for back in turns_back_in(song, pages) {
+    if back.is_forbidden { leaves += back.from / 2 - back.to / 2 }
+  }
+
+  leaves
+}
+
+fn heights_in(song: [Draft]) -> List<Int> {
+  List.filled_by(song.size, at => song[at].height() + if at == 0 { 20 } else { 0 })
+}
+
+fn room_in(format: Format) -> Int { format.paper.height - 34 }
+
+// Every way to give each block a page, from either side, with or without blank pages.
+pub fn pagings_of(song: [Draft], format: Format) -> List<List<Int>> {
+  heights = heights_in(song)
+  var pagings: List<List<Int>> = [[2], [3]]
+  for at in 1..song.size {
+    var longer = List<List<Int>>()
+    for pages in pagings {
+      page = pages[at - 1]
+      sharing = heights[at - pages.count(it => it == page)..at + 1]
+      if goes_on_a_page(sharing, room_in(format), format.least_gap) { longer.push(pages + [page]) }
+      longer.push(pages + [page + 1])
+      if page % 2 == 0 { longer.push(pages + [page + 2]) }
+    }
+
+    pagings = longer
+  }
+
+  pagings
+}
+
 // Why a song can't be set, which is found without laying it out. Each reason is how its sentence
 // begins.
 pub fn reasons_against(song: [Draft], format: Format) -> List<Text> {
   names = names_in(song)
-  room = format.paper.height - 34
-  heights = List.filled_by(song.size, at => song[at].height() + if at == 0 { 20 } else { 0 })
+  room = room_in(format)
+  heights = heights_in(song)
   var reasons = List<Text>()
   for at, height in heights {
     heading = if at == 0 { " with the song's heading" } else { "" }
@@ -156,12 +216,9 @@ pub fn reasons_against(song: [Draft], format: Format) -> List<Text> {
     }
   }
 
-  var from = 0, is_tied = false
-  for at, draft in song {
-    sings_on = song[at + 1..].any(later => later.sort is not :remark | :lyrics(false))
-    is_skipped = draft.sort is :remark or (draft.sort is :lyrics(false) and sings_on)
-    is_tied = draft.is_tied or (is_tied and is_skipped)
-    if is_tied and at + 1 < song.size { continue }
+  var from = 0
+  for at, is_tied in ties_in(song) {
+    if is_tied { continue }
     run = heights[from..at + 1]
     if not goes_on_two_pages(run, room, format.least_gap) {
       height = run.sum() + (run.size - 1) * format.least_gap

@@ -1,5 +1,7 @@
 import ./book { Block, Blocks, Dynamic, Format, Priority, Tempo }
-import ./drafts { Drafts, book_from, reasons_against, turns_back_in }
+import ./drafts {
+  Drafts, book_from, forbidden_turns_in, pagings_of, reasons_against, turns_back_in,
+}
 import ./edition { Chapter }
 import ./examples { book_of, closing, note, opening, resting, six_rows, sung, tied, verse }
 import ./rustle
@@ -155,8 +157,8 @@ test "the turns back are those that a singer meets, in that order" (
   edition = Edition(book_from(songs, format))
   var met = List<(Text, Text, Int, Int)>()
   for at, chapter in edition.chapters {
-    for (repeat, from, to) in turns_back_in(songs[at], pages_in(chapter)) {
-      met.push(("Song {at + 1}", repeat, from, to))
+    for back in turns_back_in(songs[at], pages_in(chapter)) {
+      met.push(("Song {at + 1}", back.repeat, back.from, back.to))
     }
   }
 
@@ -171,4 +173,16 @@ test "each reason for a flag is true, and none is left out" (songs: [Drafts; 3],
 
   rows = misfit_rows(Edition(book_from(songs, format)))
   expect rows.map(it => "{it.song}: {it.why.cut('.').0}") == reasons
+}
+
+test "no paging has fewer forbidden turns, forward or back, and any that's left flags its song" (
+  songs: [Drafts; 2],
+  format: Format,
+) {
+  for at, chapter in Edition(book_from(songs, format)).chapters {
+    made = forbidden_turns_in(songs[at], pages_in(chapter))
+    if made == 0 { continue }
+    expect chapter.setting.is_impossible()
+    expect pagings_of(songs[at], format).map(it => forbidden_turns_in(songs[at], it)).min() == made
+  }
 }

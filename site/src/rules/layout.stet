@@ -3,6 +3,7 @@ import ./book { Book, Format, Song }
 import ./breaks { Breaks }
 import ./galley { Galley, Page, Sequel }
 import ./pricing { galley_of, is_galley_of }
+import ./repeats { Repeat, is_called_for }
 import ./rustle
 
 // Page 1 is the title page.
@@ -111,6 +112,16 @@ pub proof fn only_flagged_songs_turn_at_a_mark(setting: Setting, page: Page) {
     not setting.song.blocks[page.from - 1].forbids_turn
       and not rustle.is_forbidden_before(setting.song.blocks, page.from)
       and not rustle.is_held_by_a_mark(setting.song.blocks, page.from)
+  }
+}
+
+// The audience hears a leaf whichever way it goes.
+pub proof fn only_flagged_songs_turn_back_from_a_mark(setting: Setting, repeat: Repeat) {
+  require is_called_for(setting.song.blocks, repeat) and not setting.is_impossible()
+
+  spec last = setting.song.blocks[repeat.from]
+  claim if last.forbids_turn and last.kind is :music(_) {
+    setting.page_of(repeat.to) / 2 == setting.page_of(repeat.from) / 2
   }
 }
 
