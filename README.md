@@ -13,8 +13,7 @@ It's one web page with no server, written in Stet. Stet's pages are experimental
 
 The brief doesn't settle these, and each could hurt an editor.
 
-1. **Should a no-turn mark also forbid turning back?** If a marked line closes a repeat, the choir may have to turn back just as it ends. That's listed as a turn back, but it isn't avoided any harder, given a rustle or flagged, however soft the singing is. Forbidding it would flag every such repeat that's longer than two pages.
-2. **Should New book, Sample book and Open ask first?** They replace the browser's only copy at once. After a reload, a book that wasn't saved to a file is gone. The page could ask, or keep the last book that it replaced.
+1. **Should New book, Sample book and Open ask first?** They replace the browser's only copy at once. After a reload, a book that wasn't saved to a file is gone. The page could ask, or keep the last book that it replaced.
 
 ## Using it
 
@@ -73,7 +72,8 @@ The timing of the sound is tested, but nobody has listened to it. The figures fo
 - Noisy turns, turns back, extra pages and uneven spacing each have a price, and **Favor** sets the price of a page. No saving ever pays for a forbidden turn.
 - A no-turn mark is for the point between two blocks of one song, and reaches past any notes that follow, since they take no time. It reaches past lyrics that aren't sung too, such as a translation, if the song has more to sing. A song's last block has no such point, so a mark that ends up there is hidden and ignored until another block follows it.
 - A mark on a note keeps it with the block below. To forbid the turn above the note, mark the line.
-- Marks govern the page breaks. A repeat that turns back from a marked line is listed like any other, and doesn't flag the song.
+- A mark on a line that closes a repeat, or has a D.C. or D.S., also forbids turning back from it. That line and the one that it goes back to have to be on the same or facing pages. A mark on lyrics or a note forbids no turn back.
+- Where the marks can't all be kept, the song is flagged, and the reason names the whole passage that its marks and marked repeats hold together. The builder then makes as few forbidden turns as it can, whatever **Favor** says. A forward turn at a mark counts as one, and so does each leaf of each forbidden turn back. A line with both a closing sign and a D.C. or D.S. is left twice, and both count.
 - A repeat goes back to the nearest opening sign, and a D.S. to the nearest segno. If there's none, it goes to the first line, as a D.C. does. So a second closing sign with no opening of its own goes where the first one does. Lyrics that are sung to the music above count as a repeat to the song's first line, even under a second tune. There are no codas or first and second endings.
 - A block that's taller than a page also flags its song. It gets a page to itself and runs over the margin, and whatever passes the paper's edge is cut off.
 

@@ -1,7 +1,7 @@
 import ./galley { Sequel, Slug }
 
-fn slug(height: Size, turn_price: Size = 1000, is_turn_forbidden: Bool = false) -> Slug {
-  Slug { height, turn_price, is_turn_forbidden }
+fn slug(height: Size, turn_price: Size = 1000, forbidden_turns: Size = 0) -> Slug {
+  Slug { height, turn_price, forbidden_turns }
 }
 
 // Each page's number and its blocks, on pages that hold two blocks of 45.
@@ -30,7 +30,7 @@ test "a song spreads out if the next one would rather start on the left" {
 }
 
 test "no price is too high for avoiding a forbidden turn" {
-  tied = slug(45, turn_price: 0, is_turn_forbidden: true)
+  tied = slug(45, turn_price: 0, forbidden_turns: 1)
   expect cut([slug(45), slug(45, turn_price: 1 << 40), tied, tied, tied])
     == ["2: 0-1", "3: 1-1", "4: 1-3", "5: 3-5"]
 }

@@ -216,8 +216,14 @@ pub fn reasons_against(song: [Draft], format: Format) -> List<Text> {
     }
   }
 
+  // With a spread for each block, a singer turns back over all that a marked repeat holds together.
+  var ties = ties_in(song)
+  for back in turns_back_in(song, List.filled_by(song.size, at => Int(2 * at))) {
+    if back.is_forbidden { ties[back.to / 2..back.from / 2].fill(true) }
+  }
+
   var from = 0
-  for at, is_tied in ties_in(song) {
+  for at, is_tied in ties {
     if is_tied { continue }
     run = heights[from..at + 1]
     if not goes_on_two_pages(run, room, format.least_gap) {

@@ -67,8 +67,7 @@ test "a mark isn't dodged by turning after the translation that's under its line
   expect misfit_rows(edition).is_empty()
 
   held = edition_of([tied(sung(150, :pp)), tied(sung(150, :f)), verse(false), sung(150, :pp)])
-  expect misfit_rows(held).map(it => it.why.cut(',').0)
-    == ["No turn is allowed from Line 1 to Line 3"]
+  expect flags(held) == ["No turn is allowed from Line 1 to Line 3"]
 }
 
 // The page that each block is on.
@@ -91,6 +90,44 @@ test "a page isn't saved by turning back from a marked line" {
   expect pages_in(edition.chapters[0])[0] == 2
     and pages_in(edition.chapters[0])[2..] == [4, 4, 5, 5]
   expect edition.chapters[0].report.problems() == 0
+}
+
+test "with the mark lifted, the page is saved, and the turn back doesn't flag the song" {
+  edition = thrifty_repeat(false)
+  expect turn_backs(edition) == ["Repeat: Line 5 to Line 3, p. 4 to 3"]
+  expect edition.last_page() == 4 and edition.chapters[0].report.problems() == 1
+}
+
+fn flags(edition: Edition) -> List<Text> { misfit_rows(edition).map(it => it.why.cut(',').0) }
+
+test "a song that has to turn back at one mark still keeps its other" {
+  edition = edition_of([
+    opening(sung(90, :pp)),
+    sung(90, :pp),
+    sung(90, :f),
+    tied(resting(90)),
+    tied(closing(sung(90, :pp))),
+  ])
+
+  expect turns(edition) == ["p. 3, Line 3: Covered by sound, 15%"]
+  expect turn_backs(edition) == ["Repeat: Line 5 to Line 1, p. 4 to 2"]
+  expect flags(edition) == ["No turn is allowed from Line 1 to Line 5"]
+}
+
+test "a marked repeat and the line after it are one passage" {
+  edition = edition_of([opening(resting(190)), tied(closing(resting(190))), resting(190)])
+  expect pages_in(edition.chapters[0]) == [2, 3, 4]
+  expect turns(edition) == ["p. 3, Line 2: Forbidden, 0%"]
+  expect turn_backs(edition) == []
+  expect flags(edition) == ["No turn is allowed from Line 1 to Line 3"]
+}
+
+test "a mark on lyrics forbids no turn back" {
+  edition =
+    edition_of(List.filled(2, resting(190)) + [tied(verse(true)), verse(true)].map(six_rows))
+  expect turn_backs(edition)
+    == ["Lyrics: Lyrics 1 to Line 1, p. 4 to 2", "Lyrics: Lyrics 2 to Line 1, p. 4 to 2"]
+  expect flags(edition) == []
 }
 
 type ShortRest = Int where 0 <= it <= 3

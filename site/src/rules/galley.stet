@@ -17,8 +17,9 @@ pub type Side = left | right
 // A page holds the blocks in `from..to`. It's blank if there are none.
 pub data Page { key number: Size, from: Size, to: Size, cost: Cost }
 
-// One block, and what it would cost to turn the page just before it.
-pub data Slug { height: Millimeters, is_turn_forbidden: Bool, turn_price: Size }
+// One block, and what it would cost to turn the page just before it. That one leaf can make several
+// forbidden turns, since repeats turn it back.
+pub data Slug { height: Millimeters, forbidden_turns: Size, turn_price: Size }
 
 // The song's last page decides which side the next song starts on, so each side has a price.
 pub data Sequel { from_left: Size = 0, from_right: Size = 0 }
@@ -126,7 +127,7 @@ pub fn Galley.cost(self, side: Side, from: Size, to: Size) -> Cost {
   require from <= to <= @slugs.size and from < @slugs.size
   spec is_turn = side == :left and from != 0
   spec ends_song = to == @slugs.size
-  claim result.forbidden_turns == if is_turn and @slugs[from].is_turn_forbidden { 1 } else { 0 }
+  claim result.forbidden_turns == if is_turn { @slugs[from].forbidden_turns } else { 0 }
 
   // Each thing is paid for once. The next song starts on the other side from this one's last page.
   claim result.price
@@ -140,10 +141,7 @@ pub fn Galley.cost(self, side: Side, from: Size, to: Size) -> Cost {
   price = @page_price + @spacing_price(from, to) + @sequel_price(side, to)
   if not is_turned_to(side, from) { return Cost { forbidden_turns: 0, price } }
   slug = @slugs[from]
-  Cost {
-    forbidden_turns: if slug.is_turn_forbidden { 1 } else { 0 },
-    price: price + slug.turn_price,
-  }
+  Cost { forbidden_turns: slug.forbidden_turns, price: price + slug.turn_price }
 }
 
 pub spec fn total_forbidden(pages: [Page]) -> Int { pages.sum(page => page.cost.forbidden_turns) }

@@ -2,7 +2,7 @@
 import ./book { Book, Format, Song }
 import ./breaks { Breaks }
 import ./galley { Galley, Page, Sequel }
-import ./pricing { galley_of, is_galley_of }
+import ./pricing { galley_of, is_galley_of, is_tied_before }
 import ./repeats { Repeat, is_called_for }
 import ./rustle
 
@@ -97,6 +97,14 @@ pub fn Setting.page_of(self, block: Size) -> Size {
 
 pub fn Setting.is_too_tall(self, block: Size) -> Bool { @galley.slugs[block].height > @galley.room }
 
+// Whether a turn just before this block would break a mark, going forward or coming back.
+pub fn Setting.is_tied(self, block: Size) -> Bool {
+  require block < @song.blocks.size
+  claim result == is_tied_before(@song.blocks, block)
+
+  @galley.slugs[block].forbidden_turns > 0
+}
+
 pub fn Setting.has_forbidden_turn(self) -> Bool {
   @pages.any(page => page.cost.forbidden_turns > 0)
 }
@@ -137,6 +145,6 @@ pub proof fn only_flagged_songs_overflow(setting: Setting, page: Page) {
 pub proof fn no_forbidden_turn_could_be_avoided(setting: Setting, rival: List<Page>) {
   require setting.has_forbidden_turn() and setting.galley.is_cut_into(rival, setting.first_page)
   claim any page in rival {
-    page.number % 2 == 0 and rustle.is_forbidden_before(setting.song.blocks, page.from)
+    page.number % 2 == 0 and is_tied_before(setting.song.blocks, page.from)
   }
 }

@@ -1,8 +1,8 @@
 // Turns a song into a galley, by measuring its blocks and putting a price on each possible turn.
-import ./book { Format, Song }
+import ./book { Block, Format, Song }
 import ./galley { Galley, Sequel, Slug }
 import ./measure
-import ./repeats { Repeat, is_called_for, repeats_in }
+import ./repeats { Repeat, forbids_turning_back, is_called_for, repeats_in }
 import ./rustle { tolerable_rustle, is_forbidden_before, point_before }
 
 const price_per_rustle = 20
@@ -48,6 +48,23 @@ spec fn has_fair_prices(slugs: [Slug], song: Song) -> Bool {
   }
 }
 
+// A turn before this block counts once if it's at a mark, and once more for each marked repeat that
+// would turn the same leaf back.
+fn forbidden_turns(blocks: [Block], repeats: [Repeat], at: Size) -> Size {
+  backward = repeats.count(it => it.is_cut_at(at) and forbids_turning_back(blocks[it.from]))
+  backward + if is_forbidden_before(blocks, at) { 1 } else { 0 }
+}
+
+// Whether a mark, or a repeat that leaves a marked line, holds this block to the one before it.
+pub spec fn is_tied_before(blocks: [Block], at: Size) -> Bool {
+  is_forbidden_before(blocks, at) or any repeat: Repeat {
+    is_called_for(blocks, repeat)
+      and blocks[repeat.from].forbids_turn
+      and blocks[repeat.from].kind is :music(_)
+      and repeat.to < at <= repeat.from
+  }
+}
+
 // Whether a galley has the song's own no-turn points and heights, and fair prices, in this format.
 pub spec fn is_galley_of(galley: Galley, song: Song, format: Format) -> Bool {
   galley.slugs.size == song.blocks.size
@@ -56,7 +73,8 @@ pub spec fn is_galley_of(galley: Galley, song: Song, format: Format) -> Bool {
     and galley.page_price == format.priority.page_price
     and has_fair_prices(galley.slugs, song)
     and every at, slug in galley.slugs {
-      slug.is_turn_forbidden == is_forbidden_before(song.blocks, at)
+      (slug.forbidden_turns > 0) == is_tied_before(song.blocks, at)
+        and slug.forbidden_turns == forbidden_turns(song.blocks, repeats_in(song.blocks), at)
         and slug.height == min(measure.room_taken(song, at, format.paper), galley.room + 1)
     }
 }
@@ -71,7 +89,7 @@ pub fn galley_of(song: Song, format: Format, sequel: Sequel) -> Galley {
   // Every block that's too tall for a page is the same to the builder, whatever its height.
   slugs = List.filled_by(song.blocks.size, at => Slug {
     height: min(heights[at], room + 1),
-    is_turn_forbidden: is_forbidden_before(song.blocks, at),
+    forbidden_turns: forbidden_turns(song.blocks, repeats, at),
     turn_price: turn_price(song, repeats, at),
   })
 

@@ -15,6 +15,9 @@ pub data Repeat { reason: Reason, from: Size, to: Size } where to <= from
 // Whether a turn just before this block would hide one end of the repeat from the other.
 pub fn Repeat.is_cut_at(self, block: Size) -> Bool { @to < block <= @from }
 
+// A no-turn mark on a line forbids turning back from it. One on lyrics or a note doesn't.
+pub fn forbids_turning_back(block: Block) -> Bool { block.forbids_turn and block.is_music() }
+
 fn sends_back(block: Block, reason: Reason) -> Bool {
   claim result == is_marked_to_leave(block.kind, reason)
 

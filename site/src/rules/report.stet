@@ -5,15 +5,16 @@ import ./galley { is_turned_to, side_of }
 import ./layout { Setting }
 import ./lists { has_each_once }
 import ./measure
+import ./pricing { is_tied_before }
 import ./repeats { Repeat, is_called_for, repeats_in }
-import ./rustle { Point, is_amid_singing, is_forbidden_before, point_before }
+import ./rustle { Point, is_amid_singing, point_before }
 
 // A turn in the middle of a song, which reaches the left page `to_page` and the block `before`.
 pub data Turn { key to_page: Size, before: Size, point: Point }
 
 pub data TurnBack { repeat: Repeat, from_page: Size, to_page: Size }
 
-// A passage is the blocks in `from..to`, with no turn allowed between them.
+// A passage is the blocks in `from..to`, which marks and marked repeats hold together.
 pub type Misfit = too_tall(block: Size, height: Size) | too_long(from: Size, to: Size, height: Size)
 
 pub data Report { turns: List<Turn>, turn_backs: List<TurnBack>, misfits: List<Misfit> }
@@ -96,9 +97,9 @@ fn turn_backs_in(setting: Setting) -> List<TurnBack> {
 // Whether no turn is allowed inside `from..to`, and one is at each end that isn't the song's own.
 spec fn is_passage(blocks: [Block], from: Size, to: Size) -> Bool {
   from < to <= blocks.size
-    and not is_forbidden_before(blocks, from)
-    and (every inside in from + 1..to { is_forbidden_before(blocks, inside) })
-    and (to == blocks.size or not is_forbidden_before(blocks, to))
+    and not is_tied_before(blocks, from)
+    and (every inside in from + 1..to { is_tied_before(blocks, inside) })
+    and (to == blocks.size or not is_tied_before(blocks, to))
 }
 
 // A song is flagged for a block that's taller than a page, or for a passage that has a turn in it.
@@ -117,20 +118,19 @@ pub spec fn is_reason_to_flag(setting: Setting, misfit: Misfit) -> Bool {
   }
 }
 
-// The whole run of tied blocks round a forbidden point.
+// The whole run of tied blocks round a point that's inside it.
 fn passage_round(setting: Setting, heights: [Size], point: Size) -> Misfit {
   proved require point < heights.size == setting.song.blocks.size
-    and is_forbidden_before(setting.song.blocks, point)
+    and is_tied_before(setting.song.blocks, point)
   claim result is :too_long(start, end, height)
     and start < point < end
     and is_passage(setting.song.blocks, start, end)
     and height == heights[start..end].sum() + (end - start - 1) * setting.format.least_gap
   claim terminates
 
-  blocks = setting.song.blocks
   var from = point, to = point
-  while is_forbidden_before(blocks, from) { from -= 1 }
-  while to < blocks.size and is_forbidden_before(blocks, to) { to += 1 }
+  while setting.is_tied(from) { from -= 1 }
+  while to < heights.size and setting.is_tied(to) { to += 1 }
   :too_long(from, to, heights[from..to].sum() + (to - from - 1) * setting.format.least_gap)
 }
 
@@ -156,19 +156,19 @@ fn misfits_in(setting: Setting, turns: [Turn]) -> List<Misfit> {
     invariant every misfit in misfits { is_reason_to_flag(setting, misfit) }
     invariant every misfit in too_tall { misfits.has(misfit) }
     invariant every done in turns[..at] {
-      if done.point.is_forbidden {
+      if is_tied_before(setting.song.blocks, done.before) {
         any misfit in misfits { misfit is :too_long(from, to, _) and from < done.before < to }
       }
     }
 
     prove is_made(setting, turn)
-    if not turn.point.is_forbidden { continue }
+    if not setting.is_tied(turn.before) { continue }
     passage = passage_round(setting, heights, turn.before)
     if not misfits.has(passage) { misfits.push(passage) }
   }
 
   prove every page in setting.pages {
-    if page.number % 2 == 0 and is_forbidden_before(setting.song.blocks, page.from) {
+    if page.number % 2 == 0 and is_tied_before(setting.song.blocks, page.from) {
       any misfit in misfits { misfit is :too_long(from, to, _) and from < page.from < to }
     }
   } by {

@@ -4,7 +4,7 @@ import ./layout { lay_out }
 
 // The tops of the first `count` blocks, on a page with 100 mm of room.
 fn tops(heights: List<Millimeters>, count: Size) -> List<Int> {
-  slugs = heights.map(height => Slug { height, is_turn_forbidden: false, turn_price: 0 })
+  slugs = heights.map(height => Slug { height, forbidden_turns: 0, turn_price: 0 })
   galley = Galley { slugs, room: 100, least_gap: 4, page_price: 0, sequel: Sequel {} }
   tops_on(galley, Page {
     number: 2,
