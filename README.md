@@ -70,7 +70,7 @@ The timing of the sound is tested, but nobody has listened to it. The figures fo
 - A turn has "Nobody is singing", and no rustle, only if its song has no line of music before it, or nothing left to sing after it. Lines are sung, and so are lyrics with **Sung to the music above** ticked. Notes and other lyrics aren't. Every other turn is judged by the closing rest and the dynamic of the nearest line above it, even between two verses, or before a note that has a verse after it. A forbidden turn is always called forbidden.
 - With no music above them, turns between verses aren't judged, even with **Sung to the music above** ticked. They can still be forbidden.
 - Noisy turns, turns back, extra pages and uneven spacing each have a price, and **Favor** sets the price of a page. No saving ever pays for a forbidden turn.
-- A no-turn mark is for the point between two blocks of one song, and reaches past any notes that follow, since they take no time. It reaches past lyrics that aren't sung too, such as a translation, if the song has more to sing. A song's last block has no such point, so a mark that ends up there is hidden and ignored until another block follows it.
+- A no-turn mark is for the point between two blocks of one song, and reaches past any notes that follow, since they take no time. It reaches past lyrics that aren't sung too, such as a translation, if the song has more to sing. A song's last block has no such point, so it can only be marked if it's a line that closes a repeat, or has a D.C. or D.S. Any other mark that ends up there is hidden and ignored, until the block gets such a sign or another follows it.
 - A mark on a note keeps it with the block below. To forbid the turn above the note, mark the line.
 - A mark on a line that closes a repeat, or has a D.C. or D.S., also forbids turning back from it. That line and the one that it goes back to have to be on the same or facing pages. A mark on lyrics or a note forbids no turn back.
 - Where the marks can't all be kept, the song is flagged, and the reason names the whole passage that its marks and marked repeats hold together. The builder then makes as few forbidden turns as it can, whatever **Favor** says. A forward turn at a mark counts as one, and so does each leaf of each forbidden turn back. A line with both a closing sign and a D.C. or D.S. is left twice, and both count.

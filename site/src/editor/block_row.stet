@@ -4,6 +4,7 @@ import ../desk
 import ../rules/book { Block, Line }
 import ../rules/edition { Chapter }
 import ../rules/measure
+import ../rules/repeats { can_be_marked }
 import ../rules/wording
 import ./block_fields { BlockFields }
 
@@ -36,8 +37,7 @@ pub view BlockRow(chapter: Chapter, at: Size) {
           if @block.kind is :verse(true) { <span class="repeat">"needs the music"</span> }
         </small>
       </button>
-      // The last block is followed by the end of the song, which isn't a point to mark.
-      if at + 1 < @song.blocks.size { <NoTurnButton block={@block} name={@name}/> }
+      if can_be_marked(@song.blocks, at) { <NoTurnButton block={@block} name={@name}/> }
     </div>
     if @is_chosen {
       <BlockFields song={@song} block={@block} name={@name}/>

@@ -1,5 +1,7 @@
 import test_tabs { css, open_tab }
-import ../helpers { choose_song, enter, set_height, with_new_song }
+import ../helpers { choose_song, enter, set_height, with_book, with_new_song }
+import ../rules/book { Line }
+import ../rules/examples { book_of, closing, music, note, plain, tall, tied, verse }
 
 with test_tabs
 
@@ -26,7 +28,28 @@ test "forbidding the point of a turn moves the turn" {
   tab.click("No turn after Line 8")
   expect tab.attribute("No turn after Line 8", "aria-pressed") == "true"
   expect tab.texts(css("[data-page='3'] .line-number")).last() != "8"
-  expect not tab.is_visible("No turn after Line 16") and tab.is_visible("No turn after Line 15")
+
+  // This song's last line closes a repeat, and the other's doesn't.
+  expect tab.is_visible("No turn after Line 16")
+  choose_song(tab, "Mu isamaa on minu arm")
+  expect not tab.is_visible("No turn after Line 21") and tab.is_visible("No turn after Line 20")
+}
+
+test "a mark on a last block shows and counts only if that's a line which sends the choir back" {
+  (last, counts) = each(
+    (closing(plain()), true),
+    (music(Line { leap: :da_capo }), true),
+    (music(Line { leap: :dal_segno }), true),
+    (music(Line { opens_repeat: true, has_segno: true }), false),
+    (verse(true), false),
+    (note(), false),
+  )
+
+  tab = with_book(book_of([List.filled(3, tall(150)) + [tied(last)]]))
+  tab.click("Turn the page")
+  for sign in [".forbid[aria-pressed=true]", ".no-turn", ".misfit"] {
+    expect tab.count(css(sign)) == if counts { 1 } else { 0 }
+  }
 }
 
 test "a height that's out of range or blank changes nothing" {

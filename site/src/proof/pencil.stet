@@ -2,6 +2,7 @@
 import ../rules/book { Paper }
 import ../rules/edition { Chapter }
 import ../rules/measure { height_of, width_on }
+import ../rules/repeats { can_be_marked }
 import ../rules/report { Turn }
 import ../rules/rustle { is_forbidden_before }
 import ../rules/wording
@@ -11,11 +12,12 @@ pub view MarginMarks(chapter: Chapter, at: Size) {
   blocks = chapter.setting.song.blocks
   paper = chapter.setting.format.paper
   margin = width_on(paper) + 8
+  is_marked = blocks[at].forbids_turn and can_be_marked(blocks, at)
 
   if blocks[at].is_music() {
     <text class="line-number" x="-4" y="10">"{wording.number_of(blocks, at)}"</text>
   }
-  if at + 1 < blocks.size and is_forbidden_before(blocks, at + 1) {
+  if is_marked or (at + 1 < blocks.size and is_forbidden_before(blocks, at + 1)) {
     <g class="no-turn" transform="translate({margin} {height_of(blocks[at], paper) + 2})">
       <circle r="2.6"/>
       <path d="M-1.8-1.8l3.6 3.6"/>

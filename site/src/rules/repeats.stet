@@ -18,6 +18,12 @@ pub fn Repeat.is_cut_at(self, block: Size) -> Bool { @to < block <= @from }
 // A no-turn mark on a line forbids turning back from it. One on lyrics or a note doesn't.
 pub fn forbids_turning_back(block: Block) -> Bool { block.forbids_turn and block.is_music() }
 
+// A song's last block has no turn after it to forbid, unless it's a line that sends the choir back.
+pub fn can_be_marked(blocks: [Block], at: Size) -> Bool {
+  at + 1 < blocks.size
+    or (blocks[at].kind is :music(line) and (line.closes_repeat or line.leap != :onward))
+}
+
 fn sends_back(block: Block, reason: Reason) -> Bool {
   claim result == is_marked_to_leave(block.kind, reason)
 
