@@ -24,7 +24,7 @@ pub view Help<T: Copy + Equal + Owned>(commands: [shortcuts.Command<T>], on.clos
       </dd>
       <dt>"A no-turn mark"</dt>
       <dd>
-        "forbids a turn from the end of its line to the next thing that's sung, and after any notes just below it. If there's no way to keep every mark, the song is flagged as impossible to fit."
+        "forbids a turn from the end of its line to the next thing that's sung, and after any notes just below it. On a line that closes a repeat, or has a D.C. or D.S., it forbids turning back too. If there's no way to keep every mark, the song is flagged as impossible to fit."
       </dd>
       <dt>"A repeat"</dt>
       <dd>

@@ -38,7 +38,7 @@ pub view Findings(on.choose: findings.Place) {
     if @turns.is_empty() {
       <p class="all-well">"No song has a turn in the middle."</p>
     } else if @awkward.is_empty() and not @shows_quiet_turns {
-      <p class="all-well">"None. Every turn falls in a rest, a pause or loud singing."</p>
+      <p class="all-well">"None. Every forward turn falls in a rest, a pause or loud singing."</p>
     } else {
       <Turns
         rows={if @shows_quiet_turns { @turns } else { @awkward }}

@@ -1,6 +1,7 @@
 import test_tabs { BrowserTab, css, open_tab }
 import ../helpers { set_height, with_book, with_new_song }
-import ../rules/examples { book_of, six_rows, sung, verse }
+import ../rules/book { Line }
+import ../rules/examples { book_of, music, resting, six_rows, sung, verse }
 
 with test_tabs
 
@@ -81,7 +82,7 @@ test "a line that's taller than its page is flagged" {
 test "a book with nothing to report says so" {
   tab = open_tab("/")
   tab.type("Paper", "a4")
-  expect tab.is_visible("None. Every turn falls in a rest, a pause or loud singing.")
+  expect tab.is_visible("None. Every forward turn falls in a rest, a pause or loud singing.")
   for _ in 0..4 { tab.click("Delete this song") }
   expect figures(tab) == ["1", "0", "0", "0"]
   expect tab.texts(css(".all-well"))
@@ -117,4 +118,33 @@ test "a turn from the last line into a verse is awkward wherever it's shown" {
     "Page 3 to 4: Untitled song, after Line 2. Awkward: very soft, with no rest.",
     "Page 4 back to 2: Untitled song. Lyrics: Lyrics 1 to Line 1.",
   ]
+}
+
+test "a turn back is forbidden, on the screen and in print, while its line is marked" {
+  da_capo = music(Line { height: 190, dynamic: :pp, closing_rest: 4, leap: :da_capo })
+  tab = with_book(book_of([[resting(190), resting(190), da_capo]]))
+  expect cells(tab, "turn-backs") == ["Untitled song Da capo: Line 3 to Line 1", "4", "2", "1"]
+  expect tab.texts(css(".all-well"))
+    == ["None. Every forward turn falls in a rest, a pause or loud singing."]
+
+  tab.click("No turn after Line 3")
+  reason = "No turn is allowed from Line 1 to Line 3, but those 598 mm won't go on two pages of 216 mm without cutting a line. Lift a mark, or make them shorter."
+  expect tab.texts(css(".misfit")) == ["Untitled song is impossible to fit. {reason}"]
+  expect cells(tab, "turn-backs")
+    == ["Untitled song Da capo: Line 3 to Line 1 Forbidden", "4", "2", "1"]
+  tab.click("Show the quiet turns too")
+  expect cells(tab, "turns")[1..]
+    == ["3 → 4", "In a rest very soft, then 4 beats of rest (4.0 s)", "0%"]
+  tab.set_printing(true)
+  expect tab.texts(css(".report li")) == [
+    "Untitled song. {reason}",
+    "None.",
+    "Page 4 back to 2: Untitled song. Da capo: Line 3 to Line 1. Forbidden.",
+  ]
+
+  tab.set_printing(false)
+  tab.click("Edit Line 3")
+  tab.type("Then", "onward")
+  expect not tab.is_visible("No turn after Line 3")
+  expect tab.count(css(".no-turn, .misfit, .flag, .badge.danger, .turn-backs")) == 0
 }

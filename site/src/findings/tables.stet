@@ -32,7 +32,7 @@ pub view Turns(rows: List<TurnRow>, on.choose: Place) {
 
 pub view TurnBacks(rows: List<TurnBackRow>, on.choose: Place) {
   live columns = [
-    column("song", "Song", also_shows: ["repeat"]),
+    column("song", "Song", also_shows: ["repeat", "is_forbidden"]),
     column("from_page", "From page", width: 120, numeric: true),
     column("to_page", "Back to page", width: 130, numeric: true),
     column("leaves", "Leaves", width: 90, numeric: true),
@@ -45,6 +45,7 @@ pub view TurnBacks(rows: List<TurnBackRow>, on.choose: Place) {
       if field == "song" {
         <button class="link" on.click={on.choose(row.place)}>{row.song}</button>
         <small>" {row.repeat}"</small>
+        if row.is_forbidden { <b data-verdict="forbidden">" Forbidden"</b> }
       } else {
         "{@table.cell_text(row, field)}"
       }

@@ -47,7 +47,8 @@ fn turn_sentence(row: findings.TurnRow) -> Text {
 }
 
 fn turn_back_sentence(row: findings.TurnBackRow) -> Text {
-  "Page {row.from_page} back to {row.to_page}: {row.song}. {row.repeat}."
+  verdict = if row.is_forbidden { " Forbidden." } else { "" }
+  "Page {row.from_page} back to {row.to_page}: {row.song}. {row.repeat}.{verdict}"
 }
 
 view Listing(title: Str, items: List<Text>) {

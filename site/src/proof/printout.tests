@@ -65,7 +65,9 @@ test "a printed book keeps the brief's three rules" {
 
     flags.append(reasons.map(why => "Song {at + 1}. {why}"))
     for back in turns_back_in(song, blocks.map(it => it.page)) {
-      turns_back.push("Page {back.from} back to {back.to}: Song {at + 1}. {back.repeat}.")
+      expect not back.is_forbidden or blocks[0].is_flagged
+      verdict = if back.is_forbidden { " Forbidden." } else { "" }
+      turns_back.push("Page {back.from} back to {back.to}: Song {at + 1}. {back.repeat}.{verdict}")
     }
   }
 

@@ -2,6 +2,7 @@
 import fields
 import ./book { Song }
 import ./edition { Edition }
+import ./repeats { forbids_turning_back }
 import ./report { Misfit, Turn, TurnBack, is_made, is_real, is_reason_to_flag }
 import ./rustle { Verdict }
 import ./wording { block_name, song_name }
@@ -27,6 +28,7 @@ pub data TurnBackRow {
   from_page: Int,
   to_page: Int,
   leaves: Int,
+  is_forbidden: Bool,
   place: Place,
 }
 
@@ -62,6 +64,7 @@ fn turn_back_row(song: Song, turn_back: TurnBack) -> TurnBackRow {
     from_page: turn_back.from_page,
     to_page: turn_back.to_page,
     leaves: turn_back.leaves(),
+    is_forbidden: forbids_turning_back(song.blocks[repeat.from]),
     place: place_of(song, repeat.from),
   }
 }
@@ -117,6 +120,8 @@ spec fn tells_of_turn_back(row: TurnBackRow, song: Song, back: TurnBack) -> Bool
     and row.from_page == back.from_page
     and row.to_page == back.to_page
     and row.leaves == back.leaves()
+    and row.is_forbidden
+      == (song.blocks[repeat.from].forbids_turn and song.blocks[repeat.from].kind is :music(_))
 }
 
 spec fn tells_of_misfit(row: MisfitRow, song: Song, misfit: Misfit) -> Bool {

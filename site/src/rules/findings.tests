@@ -22,7 +22,10 @@ fn turns(edition: Edition) -> List<Text> {
 }
 
 fn turn_backs(edition: Edition) -> List<Text> {
-  turn_back_rows(edition).map(it => "{it.repeat}, p. {it.from_page} to {it.to_page}")
+  turn_back_rows(edition).map(it => {
+    verdict = if it.is_forbidden { ", forbidden" } else { "" }
+    "{it.repeat}, p. {it.from_page} to {it.to_page}{verdict}"
+  })
 }
 
 test "a turn into a verse is judged by how the last line ends" {
@@ -110,7 +113,7 @@ test "a song that has to turn back at one mark still keeps its other" {
   ])
 
   expect turns(edition) == ["p. 3, Line 3: Covered by sound, 15%"]
-  expect turn_backs(edition) == ["Repeat: Line 5 to Line 1, p. 4 to 2"]
+  expect turn_backs(edition) == ["Repeat: Line 5 to Line 1, p. 4 to 2, forbidden"]
   expect flags(edition) == ["No turn is allowed from Line 1 to Line 5"]
 }
 
@@ -192,14 +195,15 @@ test "the turns back are those that a singer meets, in that order" (
   format: Format,
 ) {
   edition = Edition(book_from(songs, format))
-  var met = List<(Text, Text, Int, Int)>()
+  var met = List<(Text, Text, Int, Int, Bool)>()
   for at, chapter in edition.chapters {
     for back in turns_back_in(songs[at], pages_in(chapter)) {
-      met.push(("Song {at + 1}", back.repeat, back.from, back.to))
+      met.push(("Song {at + 1}", back.repeat, back.from, back.to, back.is_forbidden))
     }
   }
 
-  expect turn_back_rows(edition).map(it => (it.song, it.repeat, it.from_page, it.to_page)) == met
+  rows = turn_back_rows(edition)
+  expect rows.map(it => (it.song, it.repeat, it.from_page, it.to_page, it.is_forbidden)) == met
 }
 
 test "each reason for a flag is true, and none is left out" (songs: [Drafts; 3], format: Format) {
