@@ -29,3 +29,8 @@ pub fn set_height(tab: BrowserTab, line: Int, height: Int) {
 }
 
 pub fn choose_song(tab: BrowserTab, title: Str) { tab.click(css(".song .name", text: title)) }
+
+pub fn choose_from_menu(tab: BrowserTab, item: Str) {
+  tab.click("More")
+  tab.click(item)
+}

@@ -1,6 +1,6 @@
 import json
 import test_tabs { BrowserTab, css, open_tab }
-import ./helpers { with_book }
+import ./helpers { choose_from_menu, with_book }
 import ./rules/book { Block, Book, Format, Paper }
 import ./rules/drafts { book_from, drafts_from }
 import ./rules/examples { book_of, tall }
@@ -44,8 +44,7 @@ test "a saved file opens as the same book, and Undo brings back what it replaced
   tab.click("Save to a file")
   saved = tab.downloads()[0]
   expect saved.name == "Laulupeo laulik.json"
-  tab.click("More")
-  tab.click("New book")
+  choose_from_menu(tab, "New book")
   expect titles(tab) == ["Untitled song"]
   expect tab.has_text(css(".toast"), "Until you reload or close this page, Undo brings back")
   open(tab, saved.text())
@@ -106,4 +105,11 @@ test "a damaged save is reported" {
   tab.store(:local, "songbook", "[")
   tab.reload()
   expect tab.is_visible("The book that this browser saved can't be read, so this is the sample.")
+}
+
+test "a book of 45 songs outlasts a click on Sample book and a reload" {
+  tab = with_book(book_of(List.filled(45, [tall(40)])))
+  choose_from_menu(tab, "Sample book")
+  tab.reload()
+  expect titles(tab).size == 45
 }
