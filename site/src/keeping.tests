@@ -113,3 +113,42 @@ test "a book of 45 songs outlasts a click on Sample book and a reload" {
   tab.reload()
   expect titles(tab).size == 45
 }
+
+type Replacement = new_book | sample | file
+
+fn choose(tab: BrowserTab, replacement: Replacement) {
+  match replacement {
+    :new_book => choose_from_menu(tab, "New book")
+    :sample => choose_from_menu(tab, "Sample book")
+    :file => open(tab, one_song_with(`{"id": 2, "kind": {"music": {}}}`))
+  }
+}
+
+type Work = title | paper | credit | mark | line | song
+
+test "no work is lost by choosing another book, and then pressing Enter or Escape or reloading" {
+  set_time_limit(120s)
+  tab = open_tab("/")
+  if each(false, true) { choose(tab, :new_book) }
+  match each(Work.all) {
+    :title => tab.type("Book title", "Laulik")
+    :paper => tab.type("Paper", "a4")
+    :credit => tab.type("Credit", "Kuhlbars")
+    :mark => tab.click("No turn after Line 2")
+    :line => tab.click("Add a line")
+    :song => tab.click("Add a song")
+  }
+
+  (kept, shown) = (tab.stored(:local, "songbook"), titles(tab))
+  for replacement in Replacement.all {
+    for key in ["enter", "escape"] {
+      choose(tab, replacement)
+      tab.press(key)
+      expect tab.stored(:local, "songbook") == kept and titles(tab) == shown
+    }
+
+    choose(tab, replacement)
+    tab.reload()
+    expect tab.stored(:local, "songbook") == kept and titles(tab) == shown
+  }
+}
