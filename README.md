@@ -9,12 +9,6 @@ It's one web page with no server, written in Stet. Stet's pages are experimental
     stet prove
     stet release        # writes the site to site/dist
 
-## Open questions for the owner
-
-The brief doesn't settle these, and each could hurt an editor.
-
-1. **Should New book, Sample book and Open ask first?** They replace the browser's only copy at once. After a reload, a book that wasn't saved to a file is gone. The page could ask, or keep the last book that it replaced.
-
 ## Using it
 
 It opens with a sample book. The poems are real, and the heights, rests and marks are made up.
@@ -27,6 +21,8 @@ It opens with a sample book. The poems are real, and the heights, rests and mark
 The songs scroll by themselves, so **Add a song**, the paper and **Favor** stay just below them, however long the book is.
 
 The book is kept in the browser. **Save** and **Open** use a JSON file. Undo goes back 200 steps, and brings back a book that was replaced. Its steps are forgotten when the page is reloaded or closed, or when another tab changes the book.
+
+**New book**, **Sample book** and **Open** ask before they replace a book. The question gives its title and its number of songs, and offers to save it to a file first, to replace it, or to cancel. Escape cancels, and so does a stray Enter. Until it's answered, and after a cancel, the book, the browser's copy and Undo stay as they were. Nothing is asked if the book has no songs, or is just as New book or Sample book made it, or if the file isn't a songbook.
 
 ## The rules, and what's proved
 

@@ -9,6 +9,7 @@ import ./editor/contents { Contents }
 import ./editor/song_editor { SongEditor }
 import ./entry
 import ./findings/summary { Findings }
+import ./keeping
 import ./proof/open_book { OpenBook }
 import ./proof/printout { Printout }
 import ./rules/findings { Place }
@@ -76,6 +77,7 @@ view Page() {
     <div class="screen">
       <Toolbar/>
       if @is_wide { <SideBySide/> } else { <OneAtATime/> }
+      <keeping.Question/>
       <toasts.ToastList/>
       <tooltips.Tooltips/>
     </div>

@@ -1,6 +1,6 @@
 import json
 import test_tabs { BrowserTab, css, open_tab }
-import ./helpers { with_new_song }
+import ./helpers { choose_from_menu, with_new_song }
 
 with test_tabs
 
@@ -21,6 +21,7 @@ test "Undo keeps the latest edit, after a file of the very same book is opened" 
   tab.click("Save to a file")
   tab.add_file("book.json", "application/json", tab.downloads()[0].text().bytes)
   tab.type(css("input[type=file]"), "book.json")
+  tab.click("Replace")
   tab.click("Undo")
   expect tab.value("Song title") == "Koit"
 }
@@ -38,8 +39,8 @@ fn run(tab: BrowserTab, errand: Errand, text: Str) {
     }
     :mark => tab.click("No turn after Line 2")
     :start_over => {
-      tab.click("More")
-      tab.click("New book")
+      choose_from_menu(tab, "New book")
+      if tab.is_visible("Replace") { tab.click("Replace") }
     }
   }
 

@@ -4,6 +4,7 @@ import ./helpers { choose_from_menu, with_book }
 import ./rules/book { Block, Book, Format, Paper }
 import ./rules/drafts { book_from, drafts_from }
 import ./rules/examples { book_of, tall }
+import ./rules/sample { sample_book }
 
 with test_tabs
 
@@ -45,6 +46,7 @@ test "a saved file opens as the same book, and Undo brings back what it replaced
   saved = tab.downloads()[0]
   expect saved.name == "Laulupeo laulik.json"
   choose_from_menu(tab, "New book")
+  tab.click("Replace")
   expect titles(tab) == ["Untitled song"]
   expect tab.has_text(css(".toast"), "Until you reload or close this page, Undo brings back")
   open(tab, saved.text())
@@ -60,6 +62,7 @@ test "a book of 450 songs is opened again from the file that it was saved to" {
   tab.click("Save to a file")
   tab.click("Delete this song")
   open(tab, tab.downloads()[0].text())
+  tab.click("Replace")
   expect tab.count(css(".toast[data-kind=error]")) == 0 and tab.count(css(".song")) == 450
 }
 
@@ -151,4 +154,91 @@ test "no work is lost by choosing another book, and then pressing Enter or Escap
     tab.reload()
     expect tab.stored(:local, "songbook") == kept and titles(tab) == shown
   }
+}
+
+// The question's heading and its first sentence. It's empty if nothing is being asked.
+fn question(tab: BrowserTab) -> List<Text> {
+  tab.texts(css(".question :is(h2, p)")).map(text => "{text.cut('.').0}")
+}
+
+fn with_laulik() -> BrowserTab {
+  tab = open_tab("/")
+  tab.type("Book title", "Laulik")
+  tab
+}
+
+test "the question names the book, which can be saved first and brought back by Undo" {
+  tab = with_laulik()
+  tab.reload()
+  choose(tab, :new_book)
+  expect question(tab) == ["Replace “Laulik”?", "It has 4 songs"]
+  tab.press("escape")
+  expect question(tab) == [] and tab.value("Book title") == "Laulik" and tab.is_disabled("Undo")
+
+  choose(tab, :new_book)
+  tab.click("Save to a file, then replace")
+  expect tab.downloads().map(file => file.name) == ["Laulik.json"]
+  expect json.decode<Book>(tab.downloads()[0].text()) == Book { ..sample_book(), title: "Laulik" }
+  expect titles(tab) == ["Untitled song"]
+  tab.click("Undo")
+  expect tab.value("Book title") == "Laulik" and titles(tab).size == 4
+}
+
+test "nothing is asked about an untouched book, or one with no songs" {
+  tab = open_tab("/")
+  choose(tab, :new_book)
+  expect question(tab) == [] and titles(tab) == ["Untitled song"]
+  tab.reload()
+  choose(tab, :sample)
+  expect question(tab) == [] and titles(tab).size == 4
+  for _ in 0..4 { tab.click("Delete this song") }
+  choose(tab, :file)
+  expect question(tab) == [] and titles(tab) == ["Koit"]
+}
+
+test "Open only asks once it has a songbook, and the same file can be opened after a cancel" {
+  tab = with_laulik()
+  open(tab, "hello")
+  expect question(tab) == [] and tab.count(css(".toast[data-kind=error]")) == 1
+  choose(tab, :file)
+  tab.click("Cancel")
+  expect titles(tab).size == 4 and tab.value(css("input[type=file]")) == ""
+  choose(tab, :file)
+  tab.click("Replace")
+  expect titles(tab) == ["Koit"] and tab.downloads().is_empty()
+}
+
+test "the keys for Undo and Redo do nothing behind the question, and both outlast a cancel" {
+  tab = with_laulik()
+  tab.click("Add a song")
+  tab.click("Undo")
+  kept = tab.stored(:local, "songbook")
+  choose(tab, :sample)
+
+  // A click outside the question takes the focus from its buttons.
+  if each(false, true) {
+    tab.point_at(css(".question"), -40.0, -40.0)
+    tab.pointer_down()
+    tab.pointer_up()
+  }
+
+  for key in ["ctrl+z", "ctrl+shift+z", "enter", "escape"] {
+    tab.press(key)
+    expect tab.stored(:local, "songbook") == kept
+  }
+
+  tab.click("Redo")
+  expect titles(tab).size == 5
+  for _ in 0..2 { tab.click("Undo") }
+  expect tab.value("Book title") == "Laulupeo laulik" and tab.is_disabled("Undo")
+}
+
+test "what another tab changes while the question is up is named in it, and saved" {
+  (one, two) = (with_laulik(), open_tab("/"))
+  choose(one, :new_book)
+  two.click("Add a song")
+  two.type("Book title", " ")
+  expect question(one) == ["Replace the untitled book?", "It has 5 songs"]
+  one.click("Save to a file, then replace")
+  expect json.decode<Book>(one.downloads()[0].text()).songs.size == 5
 }

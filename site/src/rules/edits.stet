@@ -1,5 +1,6 @@
 // The changes to a book that take more than an assignment.
 import ./book { Block, Book, Line, Song }
+import ./sample { sample_book }
 
 pub fn fresh_id(book: Book) -> Int { (book.ids().max() else 0) + 1 }
 
@@ -13,6 +14,11 @@ pub fn new_song(id: Int) -> Song {
 }
 
 pub fn new_book() -> Book { Book { title: "Songbook", songs: [new_song(0)] } }
+
+// Whether an editor has anything to lose in this book.
+pub fn is_worked_on(book: Book) -> Bool {
+  not book.songs.is_empty() and book != new_book() and book != sample_book()
+}
 
 // A new line starts with the height and the dynamic of the one above it, which it usually shares.
 pub fn line_after(above: [Block]) -> Line {
