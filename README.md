@@ -29,15 +29,17 @@ The book is kept in the browser. **Save** and **Open** use a JSON file. Undo goe
 These are proved of every book. The claims are in site/src/rules. The page shows an `Edition`, and one can't be made unless it has the book's own songs, each with its own layout and the report on that layout. (edition.stet)
 
 - **Lines stay whole and in order.** Every song is in the book, in order, on consecutive pages. Each line, lyric and note is on exactly one page, in order. Asking for a page by its number gives just that page, and none comes after the last that's printed. (layout.stet, edition.stet)
-- **No turn falls at a point marked forbidden, unless the song is flagged as impossible to fit.** Nor does one fall anywhere between a mark and the next thing that's sung in its song. This is about turning forward, and a repeat may still turn back from a marked line. (layout.stet, rustle.stet)
+- **No turn falls at a point marked forbidden, unless the song is flagged as impossible to fit.** Nor does one fall anywhere between a mark and the next thing that's sung in its song. Nor does a repeat, a D.C. or a D.S. turn back from a marked line. (layout.stet, rustle.stet)
 - **No page overflows.** The frame that each line, lyric and note is drawn in has that block's own height, and for text, that's room for each of its rows. Frames keep the least gap between them, and stay below the top margin and the heading. One only runs over the bottom margin if it's alone on its page and its song is flagged. (measure.stet, spacing.stet)
-- **The builder doesn't give up.** If a song has a forbidden turn, so does every other way to break it from the page where it starts, with any right pages left blank. Among the ways with the fewest forbidden turns, none is cheaper at the builder's own prices. (breaks.stet, layout.stet)
-- **A song has a reason in the report just when it's flagged.** There's a row for each block that's taller than a page and for each marked passage that has a turn in it, and no other. (report.stet, findings.stet)
-- **Every repeat that needs a turn back is in the editor's list with its exact pages.** The row has its song, its two blocks and the leaves to turn, and the list has no other rows. That includes reading the marks to find where each repeat goes, by the rules under "Where the brief was silent". (repeats.stet, report.stet, findings.stet)
+- **The builder doesn't give up.** If a song has a forbidden turn, forward or back, so does every other way to break it from the page where it starts, with any right pages left blank. None of those has fewer forbidden turns, or as few at a lower price by the builder's own figures. A turn counts once if it's at a mark, and once for each marked repeat that goes back over it. (breaks.stet, pricing.stet, layout.stet)
+- **A song has a reason in the report just when it's flagged.** There's a row for each block that's taller than a page and for each passage that marks and marked repeats hold together and that has a turn in it, and no other. (report.stet, findings.stet)
+- **Every repeat that needs a turn back is in the editor's list with its exact pages.** The row has its song, its two blocks and the leaves to turn, and the list has no other rows. It's called forbidden just when it leaves a marked line. That includes reading the marks to find where each repeat goes, by the rules under "Where the brief was silent". (repeats.stet, report.stet, findings.stet)
 - **The list of turns has a row for every turn in the middle of a song, and no other,** with its page and its exact rustle. It calls one awkward or forbidden just when it rustles more than 20% or falls at a mark. The corner of a right page is given the turn that follows that page. (rustle.stet, findings.stet, edition.stet)
 - **No turn is called "Nobody is singing" when music comes before it and its song still has something to sing.** Such a turn is judged by the nearest line above it. (rustle.stet, report.stet)
 - **The prices favor rests, loud passages and repeats in view.** A longer rest or louder singing never gives a turn more rustle. A turn is free just when it has no rustle and hides no repeat. One that hides no repeat is cheaper than any in its song that rustles more, and if it rustles 20% or less, than any that hides a repeat. (rustle.stet, pricing.stet)
 - Giving an opened book new ids changes nothing else in it. Trimming a song changes only its lines' heights, and deleting a block removes just that one. (book.stet, advice.stet, edits.stet)
+
+One thing is proved of the page itself. **New book, Sample book and Open only replace a book that's found to be untouched, or once the question has been answered with a yes.** If the answer is to save first, the save comes first. Telling whether a book is untouched, which button or key gives which answer, and what goes in the file are only tested. The page can't tell whether the browser went on to keep that file. (app.stet, keeping.stet)
 
 The proofs stop in these places:
 
@@ -50,6 +52,7 @@ These are only tested:
 - Everything on the screen and on paper: that the proof, the flags and the tables show what the builder worked out, and the editor's fields, Undo, saving and files. Sixteen random books are printed and read back against the brief's three rules.
 - How text is wrapped, which comes from an estimate of the letters' widths, and that staves and text stay inside their frames in a real font.
 - The order of the rows of turns and turns back, the words that describe a turn or give a reason, and that a passage which is blamed really won't go on two pages. All but the words for a turn are tried on random books, against plain models.
+- That the builder's count of forbidden turns comes to the leaves that a singer turns at marks. Random songs are compared with every way to page them, from either side.
 - How a page, its spacing and a turn are weighed against each other, and that the whole book is the cheapest, and not just each song. Small books are compared with every possible layout.
 - That a book reads back from its file as it was, and that its ids end up distinct. The largest file that's tried is 12 MB.
 - That both lists show all of every row, with page numbers of four digits, in windows from 390 to 1700 pixels wide.
@@ -70,6 +73,7 @@ The timing of the sound is tested, but nobody has listened to it. The figures fo
 - A mark on a note keeps it with the block below. To forbid the turn above the note, mark the line.
 - A mark on a line that closes a repeat, or has a D.C. or D.S., also forbids turning back from it. That line and the one that it goes back to have to be on the same or facing pages. A mark on lyrics or a note forbids no turn back.
 - Where the marks can't all be kept, the song is flagged, and the reason names the whole passage that its marks and marked repeats hold together. The builder then makes as few forbidden turns as it can, whatever **Favor** says. A forward turn at a mark counts as one, and so does each leaf of each forbidden turn back. A line with both a closing sign and a D.C. or D.S. is left twice, and both count.
+- A turn back has no figure for rustle. A forward turn inside a marked repeat is judged by its own rest, dynamic and mark, even if the turn back is forbidden.
 - A repeat goes back to the nearest opening sign, and a D.S. to the nearest segno. If there's none, it goes to the first line, as a D.C. does. So a second closing sign with no opening of its own goes where the first one does. Lyrics that are sung to the music above count as a repeat to the song's first line, even under a second tune. There are no codas or first and second endings.
 - A block that's taller than a page also flags its song. It gets a page to itself and runs over the margin, and whatever passes the paper's edge is cut off.
 

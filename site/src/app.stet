@@ -15,6 +15,9 @@ import ./proof/printout { Printout }
 import ./rules/findings { Place }
 import ./toolbar { Toolbar }
 
+// Nothing puts another book on the desk without going by the question.
+claim never uses desk.open_book except [keeping.replace_if_agreed]
+
 // A wide window shows these side by side, and a narrow one shows one at a time.
 table Area | label: Str {
   songs    | "Songs"

@@ -34,10 +34,13 @@ fn ask() -> Answer {
 fn reply(given: Answer) { (@answer, @is_asking) = (given, false) }
 
 // Undo is forgotten at a reload, so it's no reason not to ask.
-pub action replace_book(next: Book, notice: Text) {
-  queue if running
+fn replace_if_agreed(next: Book, notice: Str) {
+  claim before desk.open_book(_) {
+    last edits.is_worked_on returned false
+      or last ask returned :replace
+      or (last ask returned :save_first and save_to_file returned _)
+  }
 
-  await entry.finish_number()
   if edits.is_worked_on(desk.book) {
     match await ask() {
       :cancel => return
@@ -50,6 +53,13 @@ pub action replace_book(next: Book, notice: Text) {
   toasts.show(
     "{notice} Until you reload or close this page, Undo brings back the book that you had."
   )
+}
+
+pub action replace_book(next: Book, notice: Text) {
+  queue if running
+
+  await entry.finish_number()
+  await replace_if_agreed(next, notice)
 }
 
 fn refuse(why: Str) {

@@ -51,18 +51,27 @@ spec fn has_fair_prices(slugs: [Slug], song: Song) -> Bool {
 // A turn before this block counts once if it's at a mark, and once more for each marked repeat that
 // would turn the same leaf back.
 fn forbidden_turns(blocks: [Block], repeats: [Repeat], at: Size) -> Size {
+  proved require every repeat: Repeat { repeats.has(repeat) == is_called_for(blocks, repeat) }
+  spec forward = if is_forbidden_before(blocks, at) { 1 } else { 0 }
+  claim result == forward + repeats.count(it => recrosses_from_a_mark(blocks, it, at))
+  claim (result > 0) == is_tied_before(blocks, at)
+
   backward = repeats.count(it => it.is_cut_at(at) and forbids_turning_back(blocks[it.from]))
   backward + if is_forbidden_before(blocks, at) { 1 } else { 0 }
 }
 
-// Whether a mark, or a repeat that leaves a marked line, holds this block to the one before it.
+// Whether a repeat leaves a marked line, and goes back over the point before this block.
+spec fn recrosses_from_a_mark(blocks: [Block], repeat: Repeat, at: Size) -> Bool {
+  is_called_for(blocks, repeat)
+    and blocks[repeat.from].forbids_turn
+    and blocks[repeat.from].kind is :music(_)
+    and repeat.to < at <= repeat.from
+}
+
+// Whether a mark, or a marked repeat, holds this block to the one before it.
 pub spec fn is_tied_before(blocks: [Block], at: Size) -> Bool {
-  is_forbidden_before(blocks, at) or any repeat: Repeat {
-    is_called_for(blocks, repeat)
-      and blocks[repeat.from].forbids_turn
-      and blocks[repeat.from].kind is :music(_)
-      and repeat.to < at <= repeat.from
-  }
+  is_forbidden_before(blocks, at)
+    or any repeat: Repeat { recrosses_from_a_mark(blocks, repeat, at) }
 }
 
 // Whether a galley has the song's own no-turn points and heights, and fair prices, in this format.
