@@ -132,11 +132,11 @@ pub proof fn only_flagged_songs_turn_back_from_a_mark(setting: Setting, repeat: 
     setting.page_of(repeat.to) / 2 == setting.page_of(repeat.from) / 2
   }
 
-  // Otherwise the turn that reaches the marked line's spread would be inside the repeat.
   spec left_page = setting.page_of(repeat.from) / 2 * 2
-  prove setting.page_of(repeat.to) <= setting.page_of(repeat.from)
   if setting.page_of(repeat.to) < left_page {
     spec page = setting.pages[left_page - setting.first_page]
+
+    // The turn that reaches the marked line's spread would be inside the repeat.
     prove repeat.to < page.from <= repeat.from
     prove not is_tied_before(setting.song.blocks, page.from)
   }
@@ -158,6 +158,5 @@ pub proof fn no_forbidden_turn_could_be_avoided(setting: Setting, rival: List<Pa
   }
 
   prove every page in setting.pages { page.cost.forbidden_turns >= 0 }
-  prove galley.total_forbidden(rival) >= galley.total_forbidden(setting.pages) > 0
   prove any page in rival { page.cost.forbidden_turns > 0 }
 }

@@ -129,8 +129,14 @@ fn passage_round(setting: Setting, heights: [Size], point: Size) -> Misfit {
   claim terminates
 
   var from = point, to = point
-  while setting.is_tied(from) { from -= 1 }
+  while setting.is_tied(from) {
+    invariant every inside in from + 1..point + 1 { is_tied_before(setting.song.blocks, inside) }
+
+    from -= 1
+  }
+
   while to < heights.size and setting.is_tied(to) { to += 1 }
+
   :too_long(from, to, heights[from..to].sum() + (to - from - 1) * setting.format.least_gap)
 }
 
