@@ -33,7 +33,7 @@ These are proved of every book. The claims are in site/src/rules. The page shows
 - **No page overflows.** The frame that each line, lyric and note is drawn in has that block's own height, and for text, that's room for each of its rows. Frames keep the least gap between them, and stay below the top margin and the heading. One only runs over the bottom margin if it's alone on its page and its song is flagged. (measure.stet, spacing.stet)
 - **The builder doesn't give up.** If a song has a forbidden turn, forward or back, so does every other way to break it from the page where it starts, with any right pages left blank. None of those has fewer forbidden turns, or as few at a lower price by the builder's own figures. A turn counts once if it's at a mark, and once for each marked repeat that goes back over it. (breaks.stet, pricing.stet, layout.stet)
 - **A song has a reason in the report just when it's flagged.** There's a row for each block that's taller than a page and for each passage that marks and marked repeats hold together and that has a turn in it, and no other. (report.stet, findings.stet)
-- **Every repeat that needs a turn back is in the editor's list with its exact pages.** The row has its song, its two blocks and the leaves to turn, and the list has no other rows. It's called forbidden just when it leaves a marked line. That includes reading the marks to find where each repeat goes, by the rules under "Where the brief was silent". (repeats.stet, report.stet, findings.stet)
+- **Every repeat that needs a turn back is in the editor's list with its exact pages.** The row has its song, its two blocks and the leaves to turn, and the list has no other rows. That includes reading the marks to find where each repeat goes, by the rules under "Where the brief was silent". A row is called forbidden just when it leaves a marked line. (repeats.stet, report.stet, findings.stet)
 - **The list of turns has a row for every turn in the middle of a song, and no other,** with its page and its exact rustle. It calls one awkward or forbidden just when it rustles more than 20% or falls at a mark. The corner of a right page is given the turn that follows that page. (rustle.stet, findings.stet, edition.stet)
 - **No turn is called "Nobody is singing" when music comes before it and its song still has something to sing.** Such a turn is judged by the nearest line above it. (rustle.stet, report.stet)
 - **The prices favor rests, loud passages and repeats in view.** A longer rest or louder singing never gives a turn more rustle. A turn is free just when it has no rustle and hides no repeat. One that hides no repeat is cheaper than any in its song that rustles more, and if it rustles 20% or less, than any that hides a repeat. (rustle.stet, pricing.stet)
