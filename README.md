@@ -24,6 +24,23 @@ The book is kept in the browser. **Save** and **Open** use a JSON file. Undo goe
 
 **New book**, **Sample book** and **Open** ask before they replace a book. The question gives its title and its number of songs, and offers to save it to a file first, to replace it, or to cancel. Escape cancels, and so does a stray Enter. Until it's answered, and after a cancel, the book, the browser's copy and Undo stay as they were. Nothing is asked if the book has no songs, or is just as New book or Sample book made it, or if the file isn't a songbook.
 
+## The singing order
+
+A line can start a first ending or the coda, and **Then** can be D.C., D.S., To Coda or Fine. The choir starts at the first line. After each line, it obeys the first of these that applies:
+
+1. The line's closing sign, once only.
+2. Its D.C. or D.S., once only.
+3. Its Fine or To Coda, if the latest D.C. or D.S. taken is below it. Fine ends the order. To Coda jumps to the first coda below that D.C. or D.S., if there's one.
+4. A first ending that starts on the next line, if its closing sign has been used. The ending runs to the nearest closing sign, on that line or below, and the choir jumps to the line after that, the second ending. That line must exist, and the repeat must begin above the first ending.
+5. Sing on.
+
+The order has only lines, and passes over lyrics and notes. It's shown under the song's lines, as in "Sung: 1–5, 2–3, 6–8", and is in the printed report unless the song runs straight through.
+
+- There's a warning for each first ending, coda, To Coda and Fine that's never obeyed, and for each run of lines that's never sung. Warnings flag nothing. Turns and repeats among unsung lines still count.
+- A jump is listed if its lines aren't on the same or facing pages, once however often it's sung. Each listed jump and each warning is one thing to check.
+- A jump or a turn back is judged like a forward turn, by the rest and the dynamic of the line that it leaves, however many leaves turn. Lyrics use the nearest line above. None is called "Nobody is singing", and none is counted under "Awkward turns".
+- To the builder, each leaf of a jump or a turn back has a fixed price, plus what its rustle would cost a forward turn.
+
 ## The rules, and what's proved
 
 These are proved of every book. The claims are in site/src/rules. The page shows an `Edition`, and one can't be made unless it has the book's own songs, each with its own layout and the report on that layout. (edition.stet)
@@ -71,10 +88,10 @@ The timing of the sound is tested, but nobody has listened to it. The figures fo
 - Noisy turns, turns back, extra pages and uneven spacing each have a price, and **Favor** sets the price of a page. No saving ever pays for a forbidden turn.
 - A no-turn mark is for the point between two blocks of one song, and reaches past any notes that follow, since they take no time. It reaches past lyrics that aren't sung too, such as a translation, if the song has more to sing. A song's last block has no such point, so it can only be marked if it's a line that closes a repeat, or has a D.C. or D.S. Any other mark that ends up there is hidden and ignored, until the block gets such a sign or another follows it.
 - A mark on a note keeps it with the block below. To forbid the turn above the note, mark the line.
-- A mark on a line that closes a repeat, or has a D.C. or D.S., also forbids turning back from it. That line and the one that it goes back to have to be on the same or facing pages. A mark on lyrics or a note forbids no turn back.
-- Where the marks can't all be kept, the song is flagged, and the reason names the whole passage that its marks and marked repeats hold together. The builder then makes as few forbidden turns as it can, whatever **Favor** says. A forward turn at a mark counts as one, and so does each leaf of each forbidden turn back. A line with both a closing sign and a D.C. or D.S. is left twice, and both count.
-- A turn back has no figure for rustle. A forward turn inside a marked repeat is judged by its own rest, dynamic and mark, even if the turn back is forbidden.
-- A repeat goes back to the nearest opening sign, and a D.S. to the nearest segno. If there's none, it goes to the first line, as a D.C. does. So a second closing sign with no opening of its own goes where the first one does. Lyrics that are sung to the music above count as a repeat to the song's first line, even under a second tune. There are no codas or first and second endings.
+- A mark on a line that closes a repeat, or has a D.C. or D.S., also forbids turning back from it. A mark on a line that a jump leaves forbids that jump to turn. The line and the one that it goes to have to be on the same or facing pages. A mark on lyrics or a note forbids no turn back, and no jump.
+- Where the marks can't all be kept, the song is flagged, and the reason names the whole passage that its marks, marked repeats and marked jumps hold together. The builder then makes as few forbidden turns as it can, whatever **Favor** says. A forward turn at a mark counts as one, and so does each leaf of each forbidden turn back or jump. A line with both a closing sign and a D.C. or D.S. is left twice, and both count.
+- A forward turn inside a marked repeat or jump is judged by its own rest, dynamic and mark, even if the turn back or the jump is forbidden.
+- A repeat goes back to the nearest opening sign, and a D.S. to the nearest segno. If there's none, it goes to the first line, as a D.C. does. So a second closing sign with no opening of its own goes where the first one does. Lyrics that are sung to the music above count as a repeat to the song's first line, even under a second tune.
 - A block that's taller than a page also flags its song. It gets a page to itself and runs over the margin, and whatever passes the paper's edge is cut off.
 
 ## The code
