@@ -242,3 +242,19 @@ test "what another tab changes while the question is up is named in it, and save
   one.click("Save to a file, then replace")
   expect json.decode<Book>(one.downloads()[0].text()).songs.size == 5
 }
+
+// The page saved this before lines had endings or codas. Only its white space has been changed.
+const older_sample: Str = embed "sample_before_codas.json"
+
+test "the sample opens with the same pages, as an older page saved it" {
+  tab = with_book(book_of([]))
+  if each(false, true) {
+    open(tab, older_sample)
+  } else {
+    tab.store(:local, "songbook", older_sample)
+    tab.reload()
+  }
+
+  expect tab.texts(css(".song .pages")) == ["pp. 2–6", "pp. 8–9", "pp. 10–12", "pp. 14–19"]
+  expect json.decode<Book>(older_sample) == sample_book()
+}

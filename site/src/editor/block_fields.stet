@@ -82,6 +82,15 @@ view LineFields(id: Int, line: Line) {
   <Tick is_on={line.has_segno} on.change={desk.change_line(id, it => it.has_segno = value)}>
     "Has the segno"
   </Tick>
+  <Tick
+    is_on={line.starts_first_ending}
+    on.change={desk.change_line(id, it => it.starts_first_ending = value)}
+  >
+    "Starts a first ending"
+  </Tick>
+  <Tick is_on={line.starts_coda} on.change={desk.change_line(id, it => it.starts_coda = value)}>
+    "Starts the coda"
+  </Tick>
 }
 
 view Tick(is_on: Bool, on.change: Bool, children: view()) {

@@ -49,6 +49,8 @@ view LineFacts(line: Line) {
   <i class="dynamic">{line.dynamic.name}</i>
   if line.closing_rest > 0 { <span class="rest">"{line.closing_rest}-beat rest"</span> }
   if line.has_segno { <span class="repeat">"segno"</span> }
+  if line.starts_coda { <span class="repeat">"coda"</span> }
+  if line.starts_first_ending { <span class="repeat">"first ending"</span> }
   if line.opens_repeat { <span class="repeat">"‖: repeat"</span> }
   if line.closes_repeat { <span class="repeat">"repeat :‖"</span> }
   if line.leap != :onward { <span class="repeat">{line.leap.mark}</span> }

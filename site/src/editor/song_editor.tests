@@ -41,6 +41,8 @@ test "a mark on a last block shows and counts only if that's a line which sends 
     (music(Line { leap: :da_capo }), true),
     (music(Line { leap: :dal_segno }), true),
     (music(Line { opens_repeat: true, has_segno: true }), false),
+    (music(Line { leap: :to_coda }), false),
+    (music(Line { leap: :fine }), false),
     (verse(true), false),
     (note(), false),
   )
@@ -116,4 +118,18 @@ test "another song's list starts at its top" {
   tab.click("Edit Line 16")
   choose_song(tab, "Mu isamaa on minu arm")
   expect tab.bounding_box("Song title").y > 0.0
+}
+
+test "a first ending, a coda, To Coda and Fine are entered, and shown in the list" {
+  tab = with_new_song()
+  tab.click("Edit Line 1")
+  tab.type("Then", "to_coda")
+  tab.click("Edit Line 2")
+  tab.click("Starts a first ending")
+  tab.click("Edit Line 3")
+  tab.type("Then", "fine")
+  tab.click("Edit Line 4")
+  tab.click("Starts the coda")
+  expect tab.texts(css(".facts"))
+    == ["To Coda", "first ending", "Fine", "coda"].map(sign => "40 mm mf {sign}")
 }

@@ -21,6 +21,8 @@ pub table Leap | label: Str  | mark: Str {
   onward       | "Sing on"   | ""
   da_capo      | "Da capo"   | "D.C."
   dal_segno    | "Dal segno" | "D.S."
+  to_coda      | "To Coda"   | "To Coda"
+  fine         | "Fine"      | "Fine"
 }
 
 // A placeholder for one line of music, with all of its staves. `dynamic` is the level at its end.
@@ -32,6 +34,8 @@ pub data Line {
   closes_repeat: Bool = false,
   has_segno: Bool = false,
   leap: Leap = :onward,
+  starts_first_ending: Bool = false,
+  starts_coda: Bool = false,
 }
 
 // A verse that `needs_music` is sung to the music above it, so both have to be in view.

@@ -21,7 +21,7 @@ pub fn forbids_turning_back(block: Block) -> Bool { block.forbids_turn and block
 // A song's last block has no turn after it to forbid, unless it's a line that sends the choir back.
 pub fn can_be_marked(blocks: [Block], at: Size) -> Bool {
   at + 1 < blocks.size
-    or (blocks[at].kind is :music(line) and (line.closes_repeat or line.leap != :onward))
+    or (blocks[at].kind is :music(line) and (line.closes_repeat or line.leap is :da_capo | :dal_segno))
 }
 
 fn sends_back(block: Block, reason: Reason) -> Bool {
@@ -110,7 +110,7 @@ pub fn repeats_in(blocks: [Block]) -> List<Repeat> {
 
   // No repeat sign, D.C. or D.S. is passed over, even if it has no sign to go back to.
   claim every at, block in blocks {
-    if block.kind is :music(line) and (line.closes_repeat or line.leap is not :onward) {
+    if block.kind is :music(line) and (line.closes_repeat or line.leap is :da_capo | :dal_segno) {
       any repeat in result { repeat.from == at }
     }
   }
