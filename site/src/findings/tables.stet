@@ -1,7 +1,7 @@
 // The report's two tables. A song's name in either one opens the line that the row is about.
 // `in-pane` makes their rows into cards whenever the pane is narrow, however wide the window is.
 import extra/data_table { column }
-import ../rules/findings { Place, TurnBackRow, TurnRow }
+import ../rules/findings { Place, DetourRow, TurnRow }
 
 pub view Turns(rows: List<TurnRow>, on.choose: Place) {
   live columns = [
@@ -30,21 +30,21 @@ pub view Turns(rows: List<TurnRow>, on.choose: Place) {
   </data_table.Table>
 }
 
-pub view TurnBacks(rows: List<TurnBackRow>, on.choose: Place) {
+pub view TurnBacks(rows: List<DetourRow>, on.choose: Place) {
   live columns = [
-    column("song", "Song", also_shows: ["repeat", "is_forbidden"]),
+    column("song", "Song", also_shows: ["route", "is_forbidden"]),
     column("from_page", "From page", width: 120, numeric: true),
     column("to_page", "Back to page", width: 130, numeric: true),
     column("leaves", "Leaves", width: 90, numeric: true),
   ]
   live table =
-    data_table.table(rows, row => "{row.place.block_id} {row.repeat}", @columns, is_paged: false)
+    data_table.table(rows, row => "{row.place.block_id} {row.route}", @columns, is_paged: false)
 
   <data_table.Table table={@table} label="Repeats that turn back" class="turn-backs in-pane">
     view cell(row, field) {
       if field == "song" {
         <button class="link" on.click={on.choose(row.place)}>{row.song}</button>
-        <small>" {row.repeat}"</small>
+        <small>" {row.route}"</small>
         if row.is_forbidden { <b data-verdict="forbidden">" Forbidden"</b> }
       } else {
         "{@table.cell_text(row, field)}"

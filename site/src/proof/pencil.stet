@@ -23,7 +23,7 @@ pub view MarginMarks(chapter: Chapter, at: Size) {
       <path d="M-1.8-1.8l3.6 3.6"/>
     </g>
   }
-  for place, turn_back in chapter.report.turn_backs.filter(it => it.repeat.from == at) key place {
+  for place, turn_back in chapter.report.turn_backs.filter(it => it.detour.from == at) key place {
     <g class="turn-back" transform="translate({margin} {4 + place * 11})">
       <path d="M-1.5 3h2.5a2 2 0 0 0 0-4h-4m2-2l-2 2l2 2"/>
       <text y="7.5">"p. {turn_back.to_page}"</text>

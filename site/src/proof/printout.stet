@@ -46,9 +46,9 @@ fn turn_sentence(row: findings.TurnRow) -> Text {
   "Page {row.from_page} to {row.from_page + 1}: {row.song}, after {row.after}. {row.verdict.label}: {row.choir}."
 }
 
-fn turn_back_sentence(row: findings.TurnBackRow) -> Text {
+fn turn_back_sentence(row: findings.DetourRow) -> Text {
   verdict = if row.is_forbidden { " Forbidden." } else { "" }
-  "Page {row.from_page} back to {row.to_page}: {row.song}. {row.repeat}.{verdict}"
+  "Page {row.from_page} back to {row.to_page}: {row.song}. {row.route}.{verdict}"
 }
 
 view Listing(title: Str, items: List<Text>) {

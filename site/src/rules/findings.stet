@@ -1,9 +1,9 @@
 // The reports on all of a book's songs, put into words and gathered into the rows that are shown.
 import fields
 import ./book { Song }
+import ./detour { forbids_turning_from }
 import ./edition { Edition }
-import ./repeats { forbids_turning_back }
-import ./report { Misfit, Turn, TurnBack, is_made, is_real, is_reason_to_flag }
+import ./report { Misfit, Turn, DetourTurn, is_made, is_real, is_reason_to_flag }
 import ./rustle { Verdict }
 import ./wording { block_name, song_name }
 
@@ -22,9 +22,9 @@ pub data TurnRow {
 
 pub TurnRow is fields.Fields
 
-pub data TurnBackRow {
+pub data DetourRow {
   song: Text,
-  repeat: Text,
+  route: Text,
   from_page: Int,
   to_page: Int,
   leaves: Int,
@@ -32,7 +32,7 @@ pub data TurnBackRow {
   place: Place,
 }
 
-pub TurnBackRow is fields.Fields
+pub DetourRow is fields.Fields
 
 pub data MisfitRow { song: Text, why: Text, place: Place }
 
@@ -54,17 +54,17 @@ fn turn_row(song: Song, turn: Turn) -> TurnRow {
   }
 }
 
-fn turn_back_row(song: Song, turn_back: TurnBack) -> TurnBackRow {
+fn turn_back_row(song: Song, turn_back: DetourTurn) -> DetourRow {
   claim tells_of_turn_back(result, song, turn_back)
 
-  repeat = turn_back.repeat
-  TurnBackRow {
+  repeat = turn_back.detour
+  DetourRow {
     song: song_name(song),
-    repeat: "{repeat.reason.label}: {block_name(song.blocks, repeat.from)} to {block_name(song.blocks, repeat.to)}",
+    route: "{repeat.reason.label}: {block_name(song.blocks, repeat.from)} to {block_name(song.blocks, repeat.to)}",
     from_page: turn_back.from_page,
     to_page: turn_back.to_page,
     leaves: turn_back.leaves(),
-    is_forbidden: forbids_turning_back(song.blocks[repeat.from]),
+    is_forbidden: forbids_turning_from(song.blocks[repeat.from]),
     place: place_of(song, repeat.from),
   }
 }
@@ -110,12 +110,12 @@ spec fn tells_of_turn(row: TurnRow, song: Song, turn: Turn) -> Bool {
     and row.rustle == turn.point.rustle()
 }
 
-spec fn tells_of_turn_back(row: TurnBackRow, song: Song, back: TurnBack) -> Bool {
+spec fn tells_of_turn_back(row: DetourRow, song: Song, back: DetourTurn) -> Bool {
   opaque
 
-  repeat = back.repeat
+  repeat = back.detour
   points_to(row.song, row.place, song, repeat.from)
-    and row.repeat
+    and row.route
       == "{repeat.reason.label}: {block_name(song.blocks, repeat.from)} to {block_name(song.blocks, repeat.to)}"
     and row.from_page == back.from_page
     and row.to_page == back.to_page
@@ -174,9 +174,9 @@ pub fn turn_rows(edition: Edition) -> List<TurnRow> {
 }
 
 // There's one row for each repeat that needs a turn back, with its exact pages, and no other.
-pub fn turn_back_rows(edition: Edition) -> List<TurnBackRow> {
+pub fn turn_back_rows(edition: Edition) -> List<DetourRow> {
   claim every it in edition.chapters {
-    every back: TurnBack {
+    every back: DetourTurn {
       if is_real(it.setting, back) {
         any row in result { tells_of_turn_back(row, it.setting.song, back) }
       }
@@ -193,7 +193,7 @@ pub fn turn_back_rows(edition: Edition) -> List<TurnBackRow> {
 
   claim result.size == edition.chapters.sum(it => it.report.turn_backs.size)
 
-  var rows = List<TurnBackRow>()
+  var rows = List<DetourRow>()
   for at, it in edition.chapters {
     invariant rows.size == edition.chapters[..at].sum(done => done.report.turn_backs.size)
     invariant every done in edition.chapters[..at] {

@@ -24,7 +24,7 @@ fn turns(edition: Edition) -> List<Text> {
 fn turn_backs(edition: Edition) -> List<Text> {
   turn_back_rows(edition).map(it => {
     verdict = if it.is_forbidden { ", forbidden" } else { "" }
-    "{it.repeat}, p. {it.from_page} to {it.to_page}{verdict}"
+    "{it.route}, p. {it.from_page} to {it.to_page}{verdict}"
   })
 }
 
@@ -203,7 +203,7 @@ test "the turns back are those that a singer meets, in that order" (
   }
 
   rows = turn_back_rows(edition)
-  expect rows.map(it => (it.song, it.repeat, it.from_page, it.to_page, it.is_forbidden)) == met
+  expect rows.map(it => (it.song, it.route, it.from_page, it.to_page, it.is_forbidden)) == met
 }
 
 test "each reason for a flag is true, and none is left out" (songs: [Drafts; 3], format: Format) {

@@ -1,9 +1,10 @@
 // Lays out a whole book. The brief's rules about pages and turns are claimed here.
 import ./book { Book, Format, Song }
 import ./breaks { Breaks }
+import ./detour { Detour }
 import ./galley { Galley, Page, Sequel }
 import ./pricing { galley_of, is_galley_of, is_tied_before }
-import ./repeats { Repeat, is_called_for }
+import ./repeats { is_called_for }
 import ./rustle
 
 // Page 1 is the title page.
@@ -124,7 +125,7 @@ pub proof fn only_flagged_songs_turn_at_a_mark(setting: Setting, page: Page) {
 }
 
 // The audience hears a leaf whichever way it goes.
-pub proof fn only_flagged_songs_turn_back_from_a_mark(setting: Setting, repeat: Repeat) {
+pub proof fn only_flagged_songs_turn_back_from_a_mark(setting: Setting, repeat: Detour) {
   require is_called_for(setting.song.blocks, repeat) and not setting.is_impossible()
 
   spec last = setting.song.blocks[repeat.from]

@@ -1,8 +1,9 @@
 // Turns a song into a galley, by measuring its blocks and putting a price on each possible turn.
 import ./book { Block, Format, Song }
+import ./detour { Detour, forbids_turning_from }
 import ./galley { Galley, Sequel, Slug }
 import ./measure
-import ./repeats { Repeat, forbids_turning_back, is_called_for, repeats_in }
+import ./repeats { is_called_for, repeats_in }
 import ./rustle { tolerable_rustle, is_forbidden_before, point_before }
 
 const price_per_rustle = 20
@@ -11,8 +12,8 @@ const awkward_price = 1000
 // A repeat is paid for once for each leaf that the singers have to turn back.
 const turning_back_price = 1200
 
-fn turn_price(song: Song, repeats: [Repeat], at: Size) -> Size {
-  proved require every repeat: Repeat { repeats.has(repeat) == is_called_for(song.blocks, repeat) }
+fn turn_price(song: Song, repeats: [Detour], at: Size) -> Size {
+  proved require every repeat: Detour { repeats.has(repeat) == is_called_for(song.blocks, repeat) }
   spec percent = point_before(song, at).rustle()
   spec for_noise = percent * price_per_rustle + if percent > 20 { awkward_price } else { 0 }
   claim if hides_a_repeat(song, at) {
@@ -28,7 +29,7 @@ fn turn_price(song: Song, repeats: [Repeat], at: Size) -> Size {
 }
 
 spec fn hides_a_repeat(song: Song, at: Size) -> Bool {
-  any repeat: Repeat {
+  any repeat: Detour {
     is_called_for(song.blocks, repeat) and repeat.to < at and at <= repeat.from
   }
 }
@@ -50,18 +51,18 @@ spec fn has_fair_prices(slugs: [Slug], song: Song) -> Bool {
 
 // A turn before this block counts once if it's at a mark, and once more for each marked repeat that
 // would turn the same leaf back.
-fn forbidden_turns(blocks: [Block], repeats: [Repeat], at: Size) -> Size {
-  proved require every repeat: Repeat { repeats.has(repeat) == is_called_for(blocks, repeat) }
+fn forbidden_turns(blocks: [Block], repeats: [Detour], at: Size) -> Size {
+  proved require every repeat: Detour { repeats.has(repeat) == is_called_for(blocks, repeat) }
   spec forward = if is_forbidden_before(blocks, at) { 1 } else { 0 }
   claim result == forward + repeats.count(it => recrosses_from_a_mark(blocks, it, at))
   claim (result > 0) == is_tied_before(blocks, at)
 
-  backward = repeats.count(it => it.is_cut_at(at) and forbids_turning_back(blocks[it.from]))
+  backward = repeats.count(it => it.is_cut_at(at) and forbids_turning_from(blocks[it.from]))
   backward + if is_forbidden_before(blocks, at) { 1 } else { 0 }
 }
 
 // Whether a repeat leaves a marked line, and goes back over the point before this block.
-spec fn recrosses_from_a_mark(blocks: [Block], repeat: Repeat, at: Size) -> Bool {
+spec fn recrosses_from_a_mark(blocks: [Block], repeat: Detour, at: Size) -> Bool {
   is_called_for(blocks, repeat)
     and blocks[repeat.from].forbids_turn
     and blocks[repeat.from].kind is :music(_)
@@ -71,7 +72,7 @@ spec fn recrosses_from_a_mark(blocks: [Block], repeat: Repeat, at: Size) -> Bool
 // Whether a mark, or a marked repeat, holds this block to the one before it.
 pub spec fn is_tied_before(blocks: [Block], at: Size) -> Bool {
   is_forbidden_before(blocks, at)
-    or any repeat: Repeat { recrosses_from_a_mark(blocks, repeat, at) }
+    or any repeat: Detour { recrosses_from_a_mark(blocks, repeat, at) }
 }
 
 // Whether a galley has the song's own no-turn points and heights, and fair prices, in this format.

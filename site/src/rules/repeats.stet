@@ -1,27 +1,13 @@
 // Reads a song's repeat marks, to find every place where the singers have to look back.
 import ./book { Block, Kind }
+import ./detour { Detour, Reason }
 import ./lists { has_each_once }
-
-pub table Reason | label: Str {
-  repeat         | "Repeat"
-  da_capo        | "Da capo"
-  dal_segno      | "Dal segno"
-  verse          | "Lyrics"
-}
-
-// The singers go from the block at `from` back to the one at `to`, which may be the same.
-pub data Repeat { reason: Reason, from: Size, to: Size } where to <= from
-
-// Whether a turn just before this block would hide one end of the repeat from the other.
-pub fn Repeat.is_cut_at(self, block: Size) -> Bool { @to < block <= @from }
-
-// A no-turn mark on a line forbids turning back from it. One on lyrics or a note doesn't.
-pub fn forbids_turning_back(block: Block) -> Bool { block.forbids_turn and block.is_music() }
 
 // A song's last block has no turn after it to forbid, unless it's a line that sends the choir back.
 pub fn can_be_marked(blocks: [Block], at: Size) -> Bool {
   at + 1 < blocks.size
-    or (blocks[at].kind is :music(line) and (line.closes_repeat or line.leap is :da_capo | :dal_segno))
+    or (blocks[at].kind is :music(line)
+      and (line.closes_repeat or line.leap is :da_capo | :dal_segno))
 }
 
 fn sends_back(block: Block, reason: Reason) -> Bool {
@@ -66,7 +52,7 @@ spec fn is_marked_to_land(kind: Kind, reason: Reason) -> Bool {
 }
 
 // A repeat goes to the nearest sign for it. If there's none, it goes to the first line of music.
-pub spec fn is_called_for(blocks: [Block], repeat: Repeat) -> Bool {
+pub spec fn is_called_for(blocks: [Block], repeat: Detour) -> Bool {
   repeat.from < blocks.size
     and is_marked_to_leave(blocks[repeat.from].kind, repeat.reason)
     and blocks[repeat.to].kind is :music(_)
@@ -77,9 +63,9 @@ pub spec fn is_called_for(blocks: [Block], repeat: Repeat) -> Bool {
       or every at in 0..repeat.to { blocks[at].kind is not :music(_) })
 }
 
-fn repeat_from(blocks: [Block], from: Size, reason: Reason) -> Repeat? {
+fn repeat_from(blocks: [Block], from: Size, reason: Reason) -> Detour? {
   require from < blocks.size
-  claim every repeat: Repeat {
+  claim every repeat: Detour {
     (result == repeat)
       == (repeat.from == from and repeat.reason == reason and is_called_for(blocks, repeat))
   }
@@ -87,15 +73,15 @@ fn repeat_from(blocks: [Block], from: Size, reason: Reason) -> Repeat? {
   if not sends_back(blocks[from], reason) { return none }
   sung = blocks[..from + 1]
   if sung.find_last_where(block => has_sign(block, reason)) is some(to) {
-    return Repeat { reason, from, to }
+    return Detour { reason, from, to }
   }
 
-  Repeat { reason, from, to: try sung.find_where(block => block.is_music()) }
+  Detour { reason, from, to: try sung.find_where(block => block.is_music()) }
 }
 
-fn repeats_from(blocks: [Block], from: Size) -> List<Repeat> {
+fn repeats_from(blocks: [Block], from: Size) -> List<Detour> {
   require from < blocks.size
-  claim every repeat: Repeat {
+  claim every repeat: Detour {
     result.has(repeat) == (repeat.from == from and is_called_for(blocks, repeat))
   }
 
@@ -104,8 +90,8 @@ fn repeats_from(blocks: [Block], from: Size) -> List<Repeat> {
   Reason.all.filter_map(reason => repeat_from(blocks, from, reason))
 }
 
-pub fn repeats_in(blocks: [Block]) -> List<Repeat> {
-  claim every repeat: Repeat { result.has(repeat) == is_called_for(blocks, repeat) }
+pub fn repeats_in(blocks: [Block]) -> List<Detour> {
+  claim every repeat: Detour { result.has(repeat) == is_called_for(blocks, repeat) }
   claim has_each_once(result)
 
   // No repeat sign, D.C. or D.S. is passed over, even if it has no sign to go back to.
@@ -115,7 +101,7 @@ pub fn repeats_in(blocks: [Block]) -> List<Repeat> {
     }
   }
 
-  var repeats = List<Repeat>()
+  var repeats = List<Detour>()
   for from in 0..blocks.size { repeats.append(repeats_from(blocks, from)) }
 
   repeats

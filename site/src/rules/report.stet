@@ -1,30 +1,31 @@
 // What an editor needs to know about a finished layout: its turns, the repeats that turn back, and
 // why a song is flagged.
 import ./book { Block }
+import ./detour { Detour }
 import ./galley { is_turned_to, side_of }
 import ./layout { Setting }
 import ./lists { has_each_once }
 import ./measure
 import ./pricing { is_tied_before }
-import ./repeats { Repeat, is_called_for, repeats_in }
+import ./repeats { is_called_for, repeats_in }
 import ./rustle { Point, is_amid_singing, point_before }
 
 // A turn in the middle of a song, which reaches the left page `to_page` and the block `before`.
 pub data Turn { key to_page: Size, before: Size, point: Point }
 
-pub data TurnBack { repeat: Repeat, from_page: Size, to_page: Size }
+pub data DetourTurn { detour: Detour, from_page: Size, to_page: Size }
 
 // A passage is the blocks in `from..to`, which marks and marked repeats hold together.
 pub type Misfit = too_tall(block: Size, height: Size) | too_long(from: Size, to: Size, height: Size)
 
-pub data Report { turns: List<Turn>, turn_backs: List<TurnBack>, misfits: List<Misfit> }
+pub data Report { turns: List<Turn>, turn_backs: List<DetourTurn>, misfits: List<Misfit> }
 
 pub fn Turn.is_trouble(self) -> Bool { @point.verdict().is_trouble }
 
 // Pages 2 and 3 are the first spread, and the title page is spread 0.
 pub fn spread_of(page_number: Size) -> Size { page_number / 2 }
 
-pub fn TurnBack.leaves(self) -> Int {
+pub fn DetourTurn.leaves(self) -> Int {
   // Each leaf takes the singers back two pages, and they can then see the page that they want.
   spec left_page = @from_page - @from_page % 2 - 2 * result
   claim @to_page == left_page or @to_page == left_page + 1
@@ -64,9 +65,9 @@ spec fn are_seen_together(earlier: Size, later: Size) -> Bool {
   later == earlier or (earlier % 2 == 0 and later == earlier + 1)
 }
 
-fn pages_of(setting: Setting, repeat: Repeat) -> TurnBack {
+fn pages_of(setting: Setting, repeat: Detour) -> DetourTurn {
   require repeat.from < setting.song.blocks.size
-  claim result.repeat == repeat and result.to_page <= result.from_page
+  claim result.detour == repeat and result.to_page <= result.from_page
   claim every number: Size {
     is_on_page(setting, repeat.from, number) == (number == result.from_page)
   }
@@ -75,19 +76,23 @@ fn pages_of(setting: Setting, repeat: Repeat) -> TurnBack {
     is_on_page(setting, repeat.to, number) == (number == result.to_page)
   }
 
-  TurnBack { repeat, from_page: setting.page_of(repeat.from), to_page: setting.page_of(repeat.to) }
+  DetourTurn {
+    detour: repeat,
+    from_page: setting.page_of(repeat.from),
+    to_page: setting.page_of(repeat.to),
+  }
 }
 
-pub spec fn is_real(setting: Setting, turn_back: TurnBack) -> Bool {
-  is_called_for(setting.song.blocks, turn_back.repeat)
-    and is_on_page(setting, turn_back.repeat.from, turn_back.from_page)
-    and is_on_page(setting, turn_back.repeat.to, turn_back.to_page)
+pub spec fn is_real(setting: Setting, turn_back: DetourTurn) -> Bool {
+  is_called_for(setting.song.blocks, turn_back.detour)
+    and is_on_page(setting, turn_back.detour.from, turn_back.from_page)
+    and is_on_page(setting, turn_back.detour.to, turn_back.to_page)
     and not are_seen_together(turn_back.to_page, turn_back.from_page)
 }
 
 // Every repeat that needs a turn back is listed with its exact pages, and nothing else is.
-fn turn_backs_in(setting: Setting) -> List<TurnBack> {
-  claim every turn_back: TurnBack { result.has(turn_back) == is_real(setting, turn_back) }
+fn turn_backs_in(setting: Setting) -> List<DetourTurn> {
+  claim every turn_back: DetourTurn { result.has(turn_back) == is_real(setting, turn_back) }
   claim has_each_once(result)
 
   placed = repeats_in(setting.song.blocks).map(repeat => pages_of(setting, repeat))
@@ -191,7 +196,7 @@ fn misfits_in(setting: Setting, turns: [Turn]) -> List<Misfit> {
 // Each of the report's lists has all that it should, once, and nothing else.
 pub spec fn is_report_of(report: Report, setting: Setting) -> Bool {
   (every turn: Turn { report.turns.has(turn) == is_made(setting, turn) })
-    and (every turn_back: TurnBack {
+    and (every turn_back: DetourTurn {
       report.turn_backs.has(turn_back) == is_real(setting, turn_back)
     })
     and (every misfit: Misfit {

@@ -25,7 +25,7 @@ test "a repeat is listed with its pages only if it can't be seen at once" {
 
 test "a verse that's overleaf from its music is listed" {
   found = report([tall(196), full(), full(), verse(true), verse(false)]).turn_backs
-  expect found.map(it => (it.repeat.reason, it.from_page, it.to_page)) == [(:verse, 4, 2)]
+  expect found.map(it => (it.detour.reason, it.from_page, it.to_page)) == [(:verse, 4, 2)]
 }
 
 test "a passage that's too long is named once, with its height" {
