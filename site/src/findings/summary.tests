@@ -26,7 +26,14 @@ test "the sample's one awkward turn and one turn back are listed" {
     "Awkward fairly soft, then 1 beat of rest (0.7 s)",
     "41%",
   ]
-  expect cells(tab, "turn-backs") == ["Sind surmani Repeat: Line 8 to Line 1", "12", "10", "1"]
+  expect cells(tab, "turn-backs") == [
+    "Sind surmani Repeat: Line 8 to Line 1",
+    "12",
+    "10",
+    "1",
+    "Awkward very soft, with no rest",
+    "100%",
+  ]
   tab.click("Show the quiet turns too")
   expect tab.texts(css(".turns b"))
     == ["In a rest", "Covered by sound", "Awkward", "Covered by sound", "In a rest"]
@@ -44,15 +51,27 @@ test "a da capo and a dal segno are listed with their own pages" {
   for line in 1..=4 { set_height(tab, line, 110) }
   tab.click("Add a line")
   tab.type("Then", "da_capo")
-  expect cells(tab, "turn-backs")[4..]
-    == ["Untitled song Da capo: Line 5 to Line 1", "24", "20", "2"]
+  expect cells(tab, "turn-backs")[6..] == [
+    "Untitled song Da capo: Line 5 to Line 1",
+    "24",
+    "20",
+    "2",
+    "Awkward fairly loud, with no rest",
+    "45%",
+  ]
   tab.type("Then", "dal_segno")
   tab.click("Edit Line 2")
   tab.click("Has the segno")
 
   // Page 21 is now left blank, so that the singers turn back one leaf and not two.
-  expect cells(tab, "turn-backs")[4..]
-    == ["Untitled song Dal segno: Line 5 to Line 2", "25", "22", "1"]
+  expect cells(tab, "turn-backs")[6..] == [
+    "Untitled song Dal segno: Line 5 to Line 2",
+    "25",
+    "22",
+    "1",
+    "Awkward fairly loud, with no rest",
+    "45%",
+  ]
 }
 
 test "a song is flagged everywhere while its marks can't be kept" {
@@ -93,17 +112,30 @@ test "lyrics that are overleaf from their music are listed only if they need it"
   tab = with_new_song()
   for line in 1..=4 { set_height(tab, line, 110) }
   tab.click("Add lyrics")
-  expect cells(tab, "turn-backs")[4..]
-    == ["Untitled song Lyrics: Lyrics 1 to Line 1", "23", "20", "1"]
+  expect cells(tab, "turn-backs")[6..] == [
+    "Untitled song Lyrics: Lyrics 1 to Line 1",
+    "23",
+    "20",
+    "1",
+    "Awkward fairly loud, with no rest",
+    "45%",
+  ]
   tab.click("Sung to the music above")
-  expect cells(tab, "turn-backs").size == 4
+  expect cells(tab, "turn-backs").size == 6
 }
 
 test "a turn from the last line into a verse is awkward wherever it's shown" {
   tab = with_book(book_of([[sung(190, :pp), sung(190, :pp), six_rows(verse(true))]]))
   expect cells(tab, "turns")
     == ["Untitled song after Line 2", "3 → 4", "Awkward very soft, with no rest", "100%"]
-  expect cells(tab, "turn-backs") == ["Untitled song Lyrics: Lyrics 1 to Line 1", "4", "2", "1"]
+  expect cells(tab, "turn-backs") == [
+    "Untitled song Lyrics: Lyrics 1 to Line 1",
+    "4",
+    "2",
+    "1",
+    "Awkward very soft, with no rest",
+    "100%",
+  ]
   expect figures(tab) == ["4", "1", "1", "1"]
   expect tab.texts(css(".if-filled"))[2] == "1 if pages were just filled"
   expect tab.texts(css(".song .badge")) == ["2 to check"]
@@ -116,22 +148,35 @@ test "a turn from the last line into a verse is awkward wherever it's shown" {
   expect tab.texts(css(".report li")) == [
     "None.",
     "Page 3 to 4: Untitled song, after Line 2. Awkward: very soft, with no rest.",
-    "Page 4 back to 2: Untitled song. Lyrics: Lyrics 1 to Line 1.",
+    "Page 4 back to 2, 1 leaf: Untitled song. Lyrics: Lyrics 1 to Line 1. Awkward, 100%: very soft, with no rest.",
   ]
 }
 
 test "a turn back is forbidden, on the screen and in print, while its line is marked" {
   da_capo = music(Line { height: 190, dynamic: :pp, closing_rest: 4, leap: :da_capo })
   tab = with_book(book_of([[resting(190), resting(190), da_capo]]))
-  expect cells(tab, "turn-backs") == ["Untitled song Da capo: Line 3 to Line 1", "4", "2", "1"]
+  expect cells(tab, "turn-backs") == [
+    "Untitled song Da capo: Line 3 to Line 1",
+    "4",
+    "2",
+    "1",
+    "In a rest very soft, then 4 beats of rest (4.0 s)",
+    "0%",
+  ]
   expect tab.texts(css(".all-well"))
     == ["None. Every forward turn falls in a rest, a pause or loud singing."]
 
   tab.click("No turn after Line 3")
   reason = "No turn is allowed from Line 1 to Line 3, but those 598 mm won't go on two pages of 216 mm without cutting a line. Lift a mark, or make them shorter."
   expect tab.texts(css(".misfit")) == ["Untitled song is impossible to fit. {reason}"]
-  expect cells(tab, "turn-backs")
-    == ["Untitled song Da capo: Line 3 to Line 1 Forbidden", "4", "2", "1"]
+  expect cells(tab, "turn-backs") == [
+    "Untitled song Da capo: Line 3 to Line 1",
+    "4",
+    "2",
+    "1",
+    "Forbidden very soft, then 4 beats of rest (4.0 s)",
+    "0%",
+  ]
   tab.click("Show the quiet turns too")
   expect cells(tab, "turns")[1..]
     == ["3 → 4", "In a rest very soft, then 4 beats of rest (4.0 s)", "0%"]
@@ -139,7 +184,7 @@ test "a turn back is forbidden, on the screen and in print, while its line is ma
   expect tab.texts(css(".report li")) == [
     "Untitled song. {reason}",
     "None.",
-    "Page 4 back to 2: Untitled song. Da capo: Line 3 to Line 1. Forbidden.",
+    "Page 4 back to 2, 1 leaf: Untitled song. Da capo: Line 3 to Line 1. Forbidden, 0%: very soft, then 4 beats of rest (4.0 s).",
   ]
 
   tab.set_printing(false)

@@ -2,6 +2,7 @@
 // `in-pane` makes their rows into cards whenever the pane is narrow, however wide the window is.
 import extra/data_table { column }
 import ../rules/findings { Place, DetourRow, TurnRow }
+import ../rules/rustle { Verdict }
 
 pub view Turns(rows: List<TurnRow>, on.choose: Place) {
   live columns = [
@@ -20,10 +21,7 @@ pub view Turns(rows: List<TurnRow>, on.choose: Place) {
           <small>" after {row.after}"</small>
         }
         "from_page" => "{row.from_page} → {row.from_page + 1}"
-        "verdict" => {
-          <b data-verdict={row.verdict.name}>{row.verdict.label}</b>
-          <small>" {row.choir}"</small>
-        }
+        "verdict" => <Judgment verdict={row.verdict} choir={row.choir}/>
         else => "{row.rustle}%"
       }
     }
@@ -32,23 +30,32 @@ pub view Turns(rows: List<TurnRow>, on.choose: Place) {
 
 pub view TurnBacks(rows: List<DetourRow>, on.choose: Place) {
   live columns = [
-    column("song", "Song", also_shows: ["route", "is_forbidden"]),
-    column("from_page", "From page", width: 120, numeric: true),
-    column("to_page", "Back to page", width: 130, numeric: true),
-    column("leaves", "Leaves", width: 90, numeric: true),
+    column("song", "Song", also_shows: ["route"]),
+    column("from_page", "From page", width: 110, numeric: true),
+    column("to_page", "Back to page", width: 120, numeric: true),
+    column("leaves", "Leaves", width: 85, numeric: true),
+    column("verdict", "Turn", width: 170, also_shows: ["choir"]),
+    column("rustle", "Rustle", width: 80, numeric: true),
   ]
   live table =
     data_table.table(rows, row => "{row.place.block_id} {row.route}", @columns, is_paged: false)
 
   <data_table.Table table={@table} label="Repeats that turn back" class="turn-backs in-pane">
     view cell(row, field) {
-      if field == "song" {
-        <button class="link" on.click={on.choose(row.place)}>{row.song}</button>
-        <small>" {row.route}"</small>
-        if row.is_forbidden { <b data-verdict="forbidden">" Forbidden"</b> }
-      } else {
-        "{@table.cell_text(row, field)}"
+      match field {
+        "song" => {
+          <button class="link" on.click={on.choose(row.place)}>{row.song}</button>
+          <small>" {row.route}"</small>
+        }
+        "verdict" => <Judgment verdict={row.verdict} choir={row.choir}/>
+        "rustle" => "{row.rustle}%"
+        else => "{@table.cell_text(row, field)}"
       }
     }
   </data_table.Table>
+}
+
+view Judgment(verdict: Verdict, choir: Str) {
+  <b data-verdict={verdict.name}>{verdict.label}</b>
+  <small>" {choir}"</small>
 }

@@ -50,8 +50,10 @@ test "both lists show all of every row, in a window of any width" {
 
   expect tab.texts(css(".turns tr:has(.link) td:not(:first-child)"))
     == ["1005 → 1006", "Awkward fairly soft, then 1 beat of rest (1.0 s)", "32%"]
-  expect tab.texts(css(".turn-backs tr:has(.link) td:not(:first-child)"))
-    == ["1005", "4", "500", "1005", "4", "500", "1006", "4", "501"]
+  rows = [["1005", "4", "500"], ["1005", "4", "500"], ["1006", "4", "501"]]
+  expect tab.texts(css(".turn-backs tr:has(.link) td:not(:first-child)")) == rows.flat_map(
+    pages => pages.map(it => "{it}") + ["Awkward fairly soft, then 1 beat of rest (1.0 s)", "32%"]
+  )
   expect tab.count(css(".misfit")) == 1
   expect too_narrow == []
 }

@@ -47,8 +47,9 @@ fn turn_sentence(row: findings.TurnRow) -> Text {
 }
 
 fn turn_back_sentence(row: findings.DetourRow) -> Text {
-  verdict = if row.is_forbidden { " Forbidden." } else { "" }
-  "Page {row.from_page} back to {row.to_page}: {row.song}. {row.route}.{verdict}"
+  leaves = row.leaves.with_noun("leaf", "leaves")
+  verdict = "{row.verdict.label}, {row.rustle}%: {row.choir}"
+  "Page {row.from_page} back to {row.to_page}, {leaves}: {row.song}. {row.route}. {verdict}."
 }
 
 view Listing(title: Str, items: List<Text>) {

@@ -1,7 +1,7 @@
 import test_tabs { BrowserTab, css, open_tab }
 import ../helpers { with_book }
 import ../rules/book { Block, Book, Format, Paper, Priority }
-import ../rules/drafts { book_from, drafts_from, names_in, reasons_against, turns_back_in }
+import ../rules/drafts { Met, book_from, drafts_from, names_in, reasons_against, turns_back_in }
 import ../rules/examples { book_of, note, tall, verse }
 
 with test_tabs
@@ -15,7 +15,7 @@ test "the browser's own Print gives every page and then the report, in place of 
   expect tab.texts(css(".report li")) == [
     "None.",
     "Page 11 to 12: Sind surmani, after Line 6. Awkward: fairly soft, then 1 beat of rest (0.7 s).",
-    "Page 12 back to 10: Sind surmani. Repeat: Line 8 to Line 1.",
+    "Page 12 back to 10, 1 leaf: Sind surmani. Repeat: Line 8 to Line 1. Awkward, 100%: very soft, with no rest.",
   ]
   tab.set_printing(false)
   expect tab.count(css(".printout .paper")) == 0 and tab.is_visible("Add a song")
@@ -37,6 +37,22 @@ fn read_pages(tab: BrowserTab) -> List<Printed> {
   }
 
   printed
+}
+
+fn sentence_for(met: Met, song: Str) -> Text {
+  pages = "Page {met.from} back to {met.to}, {met.leaves().with_noun("leaf", "leaves")}"
+  "{pages}: {song}. {met.route}. {met.verdict}, {met.rustle}%"
+}
+
+// The items under one of the report's headings, up to any words on what the choir is doing.
+fn listed_under(tab: BrowserTab, heading: Str) -> List<Text> {
+  at = tab.texts(css(".report h2")).find(heading) else panic("the report has no such heading")
+  items = tab.texts(css(".report ul:nth-of-type({at + 1}) li"))
+  items.map(item => if item.contains("%: ") { "{item.cut_last(':').0}" } else { item })
+}
+
+fn or_none(items: List<Text>) -> List<Text> {
+  if items.is_empty() { ["None."] } else { items }
 }
 
 // Each book takes a second or two in Chromium, so there are just a few, and the same ones each
@@ -65,17 +81,15 @@ test "a printed book keeps the brief's three rules" {
 
     flags.append(reasons.map(why => "Song {at + 1}. {why}"))
     for back in turns_back_in(song, blocks.map(it => it.page)) {
-      expect not back.is_forbidden or blocks[0].is_flagged
-      verdict = if back.is_forbidden { " Forbidden." } else { "" }
-      turns_back.push("Page {back.from} back to {back.to}: Song {at + 1}. {back.repeat}.{verdict}")
+      expect not back.is_forbidden() or blocks[0].is_flagged
+      turns_back.push(sentence_for(back, "Song {at + 1}"))
     }
   }
 
   listed = tab.texts(css(".report ul:first-of-type li")).filter(item => item != "None.")
   expect listed.size == flags.size
   for at, flag in flags { expect listed[at].starts_with(flag) }
-  expect tab.texts(css(".report ul:last-of-type li"))
-    == if turns_back.is_empty() { ["None."] } else { turns_back }
+  expect listed_under(tab, "Repeats that turn back") == or_none(turns_back)
 }
 
 test "staves and text are inside their frames, which are clear of each other and the margins" {

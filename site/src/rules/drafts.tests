@@ -1,13 +1,21 @@
 // Books with every kind of block and mark, for generated tests, and what a singer would make of
 // them. Nothing here calls the builder's own code.
 import random
-import ./book { Block, Book, Format, Leap, Line, Song }
+import ./book { Block, Book, Dynamic, Format, Leap, Line, Song }
 
 // Some blocks share a page, and some are too tall for one.
 type Bulk = small | medium | large | huge
-data Signs { opens: Bool, closes: Bool, has_segno: Bool, leap: Leap }
+
+data Signs {
+  opens: Bool = false,
+  closes: Bool = false,
+  has_segno: Bool = false,
+  leap: Leap = :onward,
+}
+
 type Sort = line(Signs) | plain_line | lyrics(is_ticked: Bool) | remark
-pub data Draft { sort: Sort, bulk: Bulk, is_tied: Bool }
+type Rest = Int where 0 <= it <= 3
+pub data Draft { sort: Sort, bulk: Bulk, is_tied: Bool, dynamic: Dynamic = :mf, rest: Rest = 0 }
 pub type Drafts = [Draft; 9]
 
 table rows_in(bulk: Bulk) -> Size {
@@ -20,7 +28,7 @@ table rows_in(bulk: Bulk) -> Size {
 fn Draft.signs(self) -> Signs? {
   match @sort {
     :line(signs) => signs
-    :plain_line => Signs { opens: false, closes: false, has_segno: false, leap: :onward }
+    :plain_line => Signs {}
     else => none
   }
 }
@@ -47,6 +55,8 @@ fn Draft.block(self, id: Int, name: Str) -> Block {
   signs = @signs() else return block
   line = Line {
     height: @height(),
+    closing_rest: @rest,
+    dynamic: @dynamic,
     opens_repeat: signs.opens,
     closes_repeat: signs.closes,
     has_segno: signs.has_segno,
@@ -76,6 +86,10 @@ pub fn drafts_from(seed: Int) -> Drafts {
 
     draft.bulk = if dice.below(6) == 0 { :huge } else { Bulk.all[dice.below(3)] }
     draft.is_tied = dice.below(3) == 0
+  }
+
+  for edit draft in song {
+    (draft.dynamic, draft.rest) = (Dynamic.all[dice.below(6)], dice.below(4))
   }
 
   song
@@ -113,18 +127,31 @@ pub fn names_in(song: [Draft]) -> List<Text> {
   names
 }
 
-pub data Met { repeat: Text, from: Int, to: Int, is_forbidden: Bool }
+pub data Met { route: Text, from: Int, to: Int, verdict: Text, rustle: Int }
+
+pub fn Met.is_forbidden(self) -> Bool { @verdict == "Forbidden" }
+pub fn Met.leaves(self) -> Int { (@from / 2 - @to / 2).abs() }
+
+// A beat lasts 750 ms at these songs' tempo.
+fn Draft.rustle(self) -> Int { @dynamic.exposure * max(2000 - @rest * 750, 0) / 2000 }
+
+fn Draft.verdict(self, is_forbidden: Bool) -> Str {
+  if is_forbidden { return "Forbidden" }
+  if @rustle() > 20 { return "Awkward" }
+  if @rustle() > 0 and @dynamic is :f | :ff { "Covered by sound" } else { "In a rest" }
+}
 
 // Sings through a song whose blocks are on these pages, and notes each time that it has to turn
 // back.
 pub fn turns_back_in(song: [Draft], pages: [Int]) -> List<Met> {
   names = names_in(song)
-  var first: Size? = none, opening: Size? = none, segno: Size? = none
+  var first: Size? = none, opening: Size? = none, segno: Size? = none, last_line = 0
   var found = List<Met>()
   for at, draft in song {
     var leaps = List<(Str, Size?)>()
     if draft.sort is :lyrics(true) { leaps.push(("Lyrics", first)) }
     if draft.signs() is some(signs) {
+      last_line = at
       if first is none { (first, opening, segno) = (at, at, at) }
       if signs.opens { opening = at }
       if signs.has_segno { segno = at }
@@ -137,10 +164,11 @@ pub fn turns_back_in(song: [Draft], pages: [Int]) -> List<Met> {
     for (label, target) in leaps {
       if target is some(to) and pages[to] < left_page {
         found.push(Met {
-          repeat: "{label}: {names[at]} to {names[to]}",
+          route: "{label}: {names[at]} to {names[to]}",
           from: pages[at],
           to: pages[to],
-          is_forbidden: draft.is_tied and label != "Lyrics",
+          verdict: song[last_line].verdict(draft.is_tied and label != "Lyrics"),
+          rustle: song[last_line].rustle(),
         })
       }
     }
@@ -170,7 +198,7 @@ pub fn forbidden_turns_in(song: [Draft], pages: [Int]) -> Int {
   }
 
   for back in turns_back_in(song, pages) {
-    if back.is_forbidden { leaves += back.from / 2 - back.to / 2 }
+    if back.is_forbidden() { leaves += back.leaves() }
   }
 
   leaves
@@ -219,7 +247,7 @@ pub fn reasons_against(song: [Draft], format: Format) -> List<Text> {
   // With a spread for each block, a singer turns back over all that a marked repeat holds together.
   var ties = ties_in(song)
   for back in turns_back_in(song, List.filled_by(song.size, at => Int(2 * at))) {
-    if back.is_forbidden { ties[back.to / 2..back.from / 2].fill(true) }
+    if back.is_forbidden() { ties[back.to / 2..back.from / 2].fill(true) }
   }
 
   var from = 0

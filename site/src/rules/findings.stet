@@ -1,10 +1,9 @@
 // The reports on all of a book's songs, put into words and gathered into the rows that are shown.
 import fields
 import ./book { Song }
-import ./detour { forbids_turning_from }
 import ./edition { Edition }
 import ./report { Misfit, Turn, DetourTurn, is_made, is_real, is_reason_to_flag }
-import ./rustle { Verdict }
+import ./rustle { Verdict, point_leaving }
 import ./wording { block_name, song_name }
 
 // The block that a row is about, for the editor to open.
@@ -28,7 +27,9 @@ pub data DetourRow {
   from_page: Int,
   to_page: Int,
   leaves: Int,
-  is_forbidden: Bool,
+  verdict: Verdict,
+  choir: Text,
+  rustle: Int,
   place: Place,
 }
 
@@ -58,13 +59,16 @@ fn turn_back_row(song: Song, turn_back: DetourTurn) -> DetourRow {
   claim tells_of_turn_back(result, song, turn_back)
 
   repeat = turn_back.detour
+  point = point_leaving(song, repeat.from)
   DetourRow {
     song: song_name(song),
     route: "{repeat.reason.label}: {block_name(song.blocks, repeat.from)} to {block_name(song.blocks, repeat.to)}",
     from_page: turn_back.from_page,
     to_page: turn_back.to_page,
     leaves: turn_back.leaves(),
-    is_forbidden: forbids_turning_from(song.blocks[repeat.from]),
+    verdict: point.verdict(),
+    choir: wording.circumstances(point),
+    rustle: point.rustle(),
     place: place_of(song, repeat.from),
   }
 }
@@ -120,7 +124,9 @@ spec fn tells_of_turn_back(row: DetourRow, song: Song, back: DetourTurn) -> Bool
     and row.from_page == back.from_page
     and row.to_page == back.to_page
     and row.leaves == back.leaves()
-    and row.is_forbidden
+    and row.rustle == point_leaving(song, repeat.from).rustle()
+    and row.verdict == point_leaving(song, repeat.from).verdict()
+    and (row.verdict == :forbidden)
       == (song.blocks[repeat.from].forbids_turn and song.blocks[repeat.from].kind is :music(_))
 }
 

@@ -1,6 +1,6 @@
 import ./book { Block, Blocks, Dynamic, Format, Priority, Tempo }
 import ./drafts {
-  Drafts, book_from, forbidden_turns_in, pagings_of, reasons_against, turns_back_in,
+  Drafts, Met, book_from, forbidden_turns_in, pagings_of, reasons_against, turns_back_in,
 }
 import ./edition { Chapter }
 import ./examples { book_of, closing, note, opening, resting, six_rows, sung, tied, verse }
@@ -23,7 +23,7 @@ fn turns(edition: Edition) -> List<Text> {
 
 fn turn_backs(edition: Edition) -> List<Text> {
   turn_back_rows(edition).map(it => {
-    verdict = if it.is_forbidden { ", forbidden" } else { "" }
+    verdict = if it.verdict == :forbidden { ", forbidden" } else { "" }
     "{it.route}, p. {it.from_page} to {it.to_page}{verdict}"
   })
 }
@@ -133,6 +133,13 @@ test "a mark on lyrics forbids no turn back" {
   expect flags(edition) == []
 }
 
+test "a turn back is judged by the line that it leaves, or by the nearest one above its lyrics" {
+  lines = [resting(190), resting(190), closing(sung(190, :f)), resting(190), sung(190, :p, rest: 1)]
+  rows = turn_back_rows(edition_of(lines + [note(), verse(true)]))
+  expect rows.map(it => (it.leaves, it.rustle, it.verdict))
+    == [(1, 15, :covered), (2, 42, :awkward)]
+}
+
 type ShortRest = Int where 0 <= it <= 3
 type Sketch = line(Dynamic, ShortRest) | lyrics(is_ticked: Bool) | remark
 data Drawn { sketch: Sketch, is_tied: Bool }
@@ -190,20 +197,30 @@ test "the rows call just the noisy and forbidden turns trouble, and just the pau
   expect rows.filter(it => it.verdict == :pause).map(it => it.from_page) == pauses
 }
 
+fn as_met(row: DetourRow) -> (Text, Met) {
+  (
+    row.song,
+    Met {
+      route: row.route,
+      from: row.from_page,
+      to: row.to_page,
+      verdict: row.verdict.label,
+      rustle: row.rustle,
+    },
+  )
+}
+
 test "the turns back are those that a singer meets, in that order" (
   songs: [Drafts; 3],
   format: Format,
 ) {
   edition = Edition(book_from(songs, format))
-  var met = List<(Text, Text, Int, Int, Bool)>()
+  var met = List<(Text, Met)>()
   for at, chapter in edition.chapters {
-    for back in turns_back_in(songs[at], pages_in(chapter)) {
-      met.push(("Song {at + 1}", back.repeat, back.from, back.to, back.is_forbidden))
-    }
+    for back in turns_back_in(songs[at], pages_in(chapter)) { met.push(("Song {at + 1}", back)) }
   }
 
-  rows = turn_back_rows(edition)
-  expect rows.map(it => (it.song, it.route, it.from_page, it.to_page, it.is_forbidden)) == met
+  expect turn_back_rows(edition).map(as_met) == met
 }
 
 test "each reason for a flag is true, and none is left out" (songs: [Drafts; 3], format: Format) {

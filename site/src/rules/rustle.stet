@@ -1,5 +1,6 @@
 // Judges how much the audience would hear of a page turn at each point in a song.
 import ./book { Beats, Block, Dynamic, Song, Tempo }
+import ./detour { forbids_turning_from }
 
 // A whole choir needs about this long to turn a page.
 pub const turn_ms = 2000
@@ -20,8 +21,8 @@ pub table Verdict | label: Str          | is_trouble: Bool {
 // How the nearest line above a turn ends. A verse that's sung to that music ends the same way.
 pub data Ending { dynamic: Dynamic, rest: Beats, tempo: Tempo }
 
-// The point just before a block. It has no ending if it's before the first line of music, or if
-// nothing is left to sing.
+// The point just before a block, or where a detour leaves one. It has no ending if it's before the
+// first line of music, or if nothing is left to sing.
 pub data Point { ending: Ending?, is_forbidden: Bool }
 
 pub fn Ending.rest_ms(self) -> Int { @rest * 60_000 / @tempo }
@@ -108,7 +109,10 @@ spec fn is_nearest_ending(song: Song, at: Size, ending: Ending) -> Bool {
 }
 
 fn ending_before(song: Song, at: Size) -> Ending? {
-  if not has_singing(song.blocks[at..]) { return none }
+  if has_singing(song.blocks[at..]) { nearest_ending(song, at) } else { none }
+}
+
+fn nearest_ending(song: Song, at: Size) -> Ending? {
   last = try song.blocks[..at].last_where(block => block.is_music())
   line = try last.line()
   Ending { dynamic: line.dynamic, rest: line.closing_rest, tempo: song.tempo }
@@ -121,4 +125,18 @@ pub fn point_before(song: Song, at: Size) -> Point {
   claim result.is_forbidden == is_forbidden_before(song.blocks, at)
 
   Point { ending: ending_before(song, at), is_forbidden: is_forbidden_before(song.blocks, at) }
+}
+
+// A detour always leads to more singing, even from a song's last block.
+pub fn point_leaving(song: Song, from: Size) -> Point {
+  require from < song.blocks.size
+  spec block = song.blocks[from]
+  claim (result.ending is not none) == any at in 0..from + 1 { song.blocks[at].kind is :music(_) }
+  claim if result.ending is some(ending) { is_nearest_ending(song, from + 1, ending) }
+  claim result.is_forbidden == (block.forbids_turn and block.kind is :music(_))
+
+  Point {
+    ending: nearest_ending(song, from + 1),
+    is_forbidden: forbids_turning_from(song.blocks[from]),
+  }
 }
