@@ -204,6 +204,14 @@ pub fn forbidden_turns_in(song: [Draft], pages: [Int]) -> Int {
   leaves
 }
 
+pub fn price_of_rustle(rustle: Int) -> Int {
+  rustle * 20 + if rustle > 20 { 1000 } else { 0 }
+}
+
+pub fn leaf_prices_in(song: [Draft], pages: [Int]) -> Int {
+  turns_back_in(song, pages).sum(met => met.leaves() * (1200 + price_of_rustle(met.rustle)))
+}
+
 fn heights_in(song: [Draft]) -> List<Int> {
   List.filled_by(song.size, at => song[at].height() + if at == 0 { 20 } else { 0 })
 }

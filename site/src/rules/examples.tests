@@ -1,5 +1,5 @@
 // Short ways for tests to write songs.
-import ./book { Beats, Block, Blocks, Book, Dynamic, Line, LineHeight, Song }
+import ./book { Beats, Block, Blocks, Book, Dynamic, Leap, Line, LineHeight, Song }
 
 pub fn music(line: Line) -> Block { Block { id: 0, kind: :music(line) } }
 pub fn plain() -> Block { music(Line {}) }
@@ -19,6 +19,8 @@ pub fn resting(height: LineHeight) -> Block { sung(height, :pp, rest: 4) }
 fn line_of(block: Block) -> Line { block.line() else panic("only a line has signs") }
 pub fn opening(block: Block) -> Block { music(Line { ..line_of(block), opens_repeat: true }) }
 pub fn closing(block: Block) -> Block { music(Line { ..line_of(block), closes_repeat: true }) }
+pub fn segno(block: Block) -> Block { music(Line { ..line_of(block), has_segno: true }) }
+pub fn then(leap: Leap, block: Block) -> Block { music(Line { ..line_of(block), leap }) }
 
 // A verse of six rows is 38 mm tall, and a note is 34.
 pub fn six_rows(block: Block) -> Block {

@@ -1,9 +1,12 @@
 import ./book { Block, Blocks, Dynamic, Format, Priority, Tempo }
 import ./drafts {
-  Drafts, Met, book_from, forbidden_turns_in, pagings_of, reasons_against, turns_back_in,
+  Drafts, Met, book_from, forbidden_turns_in, leaf_prices_in, pagings_of, price_of_rustle,
+  reasons_against, turns_back_in,
 }
 import ./edition { Chapter }
-import ./examples { book_of, closing, note, opening, resting, six_rows, sung, tied, verse }
+import ./examples {
+  book_of, closing, note, opening, resting, segno, six_rows, sung, then, tied, verse,
+}
 import ./rustle
 
 fn edition_of(blocks: Blocks, tempo: Tempo = 60) -> Edition {
@@ -140,6 +143,22 @@ test "a turn back is judged by the line that it leaves, or by the nearest one ab
     == [(1, 15, :covered), (2, 42, :awkward)]
 }
 
+test "a page is spent on making the one turn back a quiet one, unless pages are dear" {
+  var drawn = book_of([List.filled(5, resting(90))])
+  drawn.songs[0].blocks[2] = segno(closing(resting(90)))
+  drawn.songs[0].blocks[4] = then(:dal_segno, sung(90, :pp))
+  balanced = Edition(drawn)
+  expect pages_in(balanced.chapters[0])[2..] == [4, 4, 5]
+  expect turn_backs(balanced) == ["Repeat: Line 3 to Line 1, p. 4 to 2"]
+  expect turn_back_rows(balanced).map(it => (it.rustle, it.verdict)) == [(0, :rest)]
+
+  drawn.format.priority = :thrifty
+  thrifty = Edition(drawn)
+  expect pages_in(thrifty.chapters[0]) == [2, 2, 3, 3, 4]
+  expect turn_backs(thrifty) == ["Dal segno: Line 5 to Line 3, p. 4 to 3"]
+  expect turn_back_rows(thrifty).map(it => (it.rustle, it.verdict)) == [(100, :awkward)]
+}
+
 type ShortRest = Int where 0 <= it <= 3
 type Sketch = line(Dynamic, ShortRest) | lyrics(is_ticked: Bool) | remark
 data Drawn { sketch: Sketch, is_tied: Bool }
@@ -243,4 +262,15 @@ test "no paging has fewer forbidden turns, forward or back, and any that's left 
     expect chapter.setting.is_impossible()
     expect pagings_of(songs[at], format).map(it => forbidden_turns_in(songs[at], it)).min() == made
   }
+}
+
+test "the builder pays for each leaf that a singer turns on a detour, and for its rustle" (
+  song: Drafts,
+  format: Format,
+) {
+  edition = Edition(book_from([song], format))
+  chapter = edition.chapters[0]
+  paid = chapter.report.turns.sum(turn => chapter.setting.galley.slugs[turn.before].turn_price)
+  forward = turn_rows(edition).sum(row => price_of_rustle(row.rustle))
+  expect paid == forward + leaf_prices_in(song, pages_in(chapter))
 }

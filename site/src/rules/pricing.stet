@@ -4,28 +4,42 @@ import ./detour { Detour, forbids_turning_from }
 import ./galley { Galley, Sequel, Slug }
 import ./measure
 import ./repeats { is_called_for, repeats_in }
-import ./rustle { tolerable_rustle, is_forbidden_before, point_before }
+import ./rustle { Rustle, tolerable_rustle, is_forbidden_before, point_before, point_leaving }
 
 const price_per_rustle = 20
 const awkward_price = 1000
 
-// A repeat is paid for once for each leaf that the singers have to turn back.
-const turning_back_price = 1200
+// A detour is paid for once for each leaf that the singers have to turn, and so is its rustle.
+const leaf_price = 1200
 
-fn turn_price(song: Song, repeats: [Detour], at: Size) -> Size {
-  proved require every repeat: Detour { repeats.has(repeat) == is_called_for(song.blocks, repeat) }
-  spec percent = point_before(song, at).rustle()
-  spec for_noise = percent * price_per_rustle + if percent > 20 { awkward_price } else { 0 }
+// A detour, and the price of each of its leaves.
+data Toll { detour: Detour, price: Size }
+
+fn noise_price(heard: Rustle) -> Size {
+  claim result == heard * price_per_rustle + if heard > 20 { awkward_price } else { 0 }
+
+  heard * price_per_rustle + if heard > tolerable_rustle { awkward_price } else { 0 }
+}
+
+fn toll_for(song: Song, detour: Detour) -> Toll {
+  require detour.from < song.blocks.size
+  claim result.detour == detour
+  claim result.price == leaf_price + noise_price(point_leaving(song, detour.from).rustle())
+
+  Toll { detour, price: leaf_price + noise_price(point_leaving(song, detour.from).rustle()) }
+}
+
+fn turn_price(song: Song, tolls: [Toll], at: Size) -> Size {
+  proved require tolls == repeats_in(song.blocks).map(detour => toll_for(song, detour))
+  spec for_noise = noise_price(point_before(song, at).rustle())
   claim if hides_a_repeat(song, at) {
-    result >= for_noise + turning_back_price
+    result >= for_noise + leaf_price
   } else {
     result == for_noise
   }
 
-  heard = point_before(song, at).rustle()
-  surcharge = if heard > tolerable_rustle { awkward_price } else { 0 }
-  repeats_cut = repeats.count(repeat => repeat.is_cut_at(at))
-  heard * price_per_rustle + surcharge + repeats_cut * turning_back_price
+  for_detours = tolls.sum(toll => if toll.detour.is_cut_at(at) { toll.price } else { 0 })
+  noise_price(point_before(song, at).rustle()) + for_detours
 }
 
 spec fn hides_a_repeat(song: Song, at: Size) -> Bool {
@@ -95,12 +109,13 @@ pub fn galley_of(song: Song, format: Format, sequel: Sequel) -> Galley {
   room = measure.room_on(format.paper)
   heights = measure.heights_in(song, format.paper)
   repeats = repeats_in(song.blocks)
+  tolls = repeats.map(detour => toll_for(song, detour))
 
   // Every block that's too tall for a page is the same to the builder, whatever its height.
   slugs = List.filled_by(song.blocks.size, at => Slug {
     height: min(heights[at], room + 1),
     forbidden_turns: forbidden_turns(song.blocks, repeats, at),
-    turn_price: turn_price(song, repeats, at),
+    turn_price: turn_price(song, tolls, at),
   })
 
   Galley {
