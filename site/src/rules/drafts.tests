@@ -11,6 +11,8 @@ data Signs {
   closes: Bool = false,
   has_segno: Bool = false,
   leap: Leap = :onward,
+  first_ending: Bool = false,
+  coda: Bool = false,
 }
 
 type Sort = line(Signs) | plain_line | lyrics(is_ticked: Bool) | remark
@@ -61,6 +63,8 @@ fn Draft.block(self, id: Int, name: Str) -> Block {
     closes_repeat: signs.closes,
     has_segno: signs.has_segno,
     leap: signs.leap,
+    starts_first_ending: signs.first_ending,
+    starts_coda: signs.coda,
   }
 
   Block { ..block, kind: :music(line), text: "" }
@@ -90,6 +94,12 @@ pub fn drafts_from(seed: Int) -> Drafts {
 
   for edit draft in song {
     (draft.dynamic, draft.rest) = (Dynamic.all[dice.below(6)], dice.below(4))
+    if edit draft.sort is :line(signs) {
+      (signs.first_ending, signs.coda) = (dice.below(2) == 0, dice.below(2) == 0)
+      if signs.leap == :onward and dice.below(4) > 0 {
+        signs.leap = if dice.below(3) == 0 { :fine } else { :to_coda }
+      }
+    }
   }
 
   song
@@ -126,6 +136,55 @@ pub fn names_in(song: [Draft]) -> List<Text> {
 
   names
 }
+
+// A line that's sung, and the sign that's obeyed after it. That's empty if the singer sings on.
+data Step { at: Size, sign: Text }
+
+// Follows the ticket's five rules a line at a time, with nothing to go by but the steps so far.
+fn steps_through(song: [Draft]) -> List<Step> {
+  places = List.filled_by(song.size, at => at).filter(at => song[at].signs() is not none)
+  lines = song.filter_map(draft => draft.signs())
+  var taken = List<(Size, Text)>(), line: Size = 0
+  while line < lines.size {
+    (sign, next) = obey(lines, taken, line)
+    taken.push((line, sign))
+    line = next
+  }
+
+  taken.map(((sung, sign)) => Step { at: places[sung], sign })
+}
+
+fn obey(lines: [Signs], taken: [(Size, Text)], line: Size) -> (Text, Size) {
+  here = lines[line]
+  if here.closes and not taken.has((line, "Repeat")) { return ("Repeat", opening_for(lines, line)) }
+  if here.leap is :da_capo | :dal_segno and not taken.has((line, "Leap")) {
+    segno = lines[..line + 1].find_last_where(it => it.has_segno) else 0
+    return ("Leap", if here.leap == :da_capo { 0 } else { segno })
+  }
+
+  if taken.last_where(it => it.1 == "Leap") is some(latest) and latest.0 > line {
+    if here.leap == :fine { return ("Fine", lines.size) }
+    for below in latest.0 + 1..lines.size {
+      if here.leap == :to_coda and lines[below].coda { return ("To Coda", below) }
+    }
+  }
+
+  if line + 1 < lines.size and lines[line + 1].first_ending {
+    var end = line + 1
+    while end < lines.size and not lines[end].closes { end += 1 }
+    if taken.has((end, "Repeat")) and end + 1 < lines.size and opening_for(lines, end) <= line {
+      return ("Second ending", end + 1)
+    }
+  }
+
+  ("", line + 1)
+}
+
+fn opening_for(lines: [Signs], closing: Size) -> Size {
+  lines[..closing + 1].find_last_where(it => it.opens) else 0
+}
+
+pub fn lines_sung_in(song: [Draft]) -> List<Size> { steps_through(song).map(step => step.at) }
 
 pub data Met { route: Text, from: Int, to: Int, verdict: Text, rustle: Int }
 

@@ -20,6 +20,12 @@ fn line_of(block: Block) -> Line { block.line() else panic("only a line has sign
 pub fn opening(block: Block) -> Block { music(Line { ..line_of(block), opens_repeat: true }) }
 pub fn closing(block: Block) -> Block { music(Line { ..line_of(block), closes_repeat: true }) }
 pub fn segno(block: Block) -> Block { music(Line { ..line_of(block), has_segno: true }) }
+pub fn coda(block: Block) -> Block { music(Line { ..line_of(block), starts_coda: true }) }
+
+pub fn first_ending(block: Block) -> Block {
+  music(Line { ..line_of(block), starts_first_ending: true })
+}
+
 pub fn then(leap: Leap, block: Block) -> Block { music(Line { ..line_of(block), leap }) }
 
 // A verse of six rows is 38 mm tall, and a note is 34.
@@ -30,4 +36,31 @@ pub fn six_rows(block: Block) -> Block {
 // A page of this book has 216 mm of room. That holds two lines of 90, even under a heading.
 pub fn book_of(songs: [Blocks]) -> Book {
   Book { title: "", songs: songs.map(blocks => Song { id: 0, title: "", tempo: 60, blocks }) }
+}
+
+// Reads a song such as "|: 1.+:| - coda", in which each word is a line with those signs.
+pub fn score(words: Str, height: LineHeight = 30) -> Blocks {
+  words.words().list().map(word => {
+    if word == "note" { return note() }
+    if word == "verse" { return verse(true) }
+    var line = resting(height)
+    for sign in word.split('+') { line = with_sign(line, sign) }
+    Block { ..line, forbids_turn: word.ends_with("marked") }
+  })
+}
+
+fn with_sign(line: Block, sign: Str) -> Block {
+  match sign {
+    "-" | "marked" => line
+    "|:" => opening(line)
+    ":|" => closing(line)
+    "1." => first_ending(line)
+    "segno" => segno(line)
+    "coda" => coda(line)
+    "D.C." => then(:da_capo, line)
+    "D.S." => then(:dal_segno, line)
+    "ToCoda" => then(:to_coda, line)
+    "Fine" => then(:fine, line)
+    else => panic("that isn't a sign")
+  }
 }

@@ -18,7 +18,7 @@ fn sends_back(block: Block, reason: Reason) -> Bool {
       :repeat => line.closes_repeat
       :da_capo => line.leap == :da_capo
       :dal_segno => line.leap == :dal_segno
-      :verse => false
+      :verse | :second_ending | :to_coda => false
     }
     :verse(needs_music) => needs_music and reason == :verse
     :note => false
@@ -40,6 +40,7 @@ spec fn is_marked_to_leave(kind: Kind, reason: Reason) -> Bool {
     :da_capo => kind is :music(line) and line.leap is :da_capo
     :dal_segno => kind is :music(line) and line.leap is :dal_segno
     :verse => kind is :verse(true)
+    :second_ending | :to_coda => false
   }
 }
 
@@ -47,7 +48,7 @@ spec fn is_marked_to_land(kind: Kind, reason: Reason) -> Bool {
   match reason {
     :repeat => kind is :music(line) and line.opens_repeat
     :dal_segno => kind is :music(line) and line.has_segno
-    :da_capo | :verse => false
+    :da_capo | :verse | :second_ending | :to_coda => false
   }
 }
 
@@ -63,7 +64,7 @@ pub spec fn is_called_for(blocks: [Block], repeat: Detour) -> Bool {
       or every at in 0..repeat.to { blocks[at].kind is not :music(_) })
 }
 
-fn repeat_from(blocks: [Block], from: Size, reason: Reason) -> Detour? {
+pub fn repeat_from(blocks: [Block], from: Size, reason: Reason) -> Detour? {
   require from < blocks.size
   claim every repeat: Detour {
     (result == repeat)

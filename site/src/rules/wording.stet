@@ -1,5 +1,6 @@
 // The names and sentences that the page uses for the parts of a book.
 import ./book { Block, Kind, Song }
+import ./order { Run }
 import ./repeats { has_sign, repeats_in }
 import ./rustle { Point }
 
@@ -36,6 +37,21 @@ pub fn song_name(song: Song) -> Text {
 
 pub fn page_range(first: Int, last: Int) -> Text {
   if first == last { "p. {first}" } else { "pp. {first}–{last}" }
+}
+
+// As in "1–5, 2–3, 6–8". An order can be long, so the lines are only counted once.
+pub fn order_text(blocks: [Block], order: [Run]) -> Text {
+  var numbers = List<Int>(), lines = 0
+  for block in blocks {
+    if block.is_music() { lines += 1 }
+    numbers.push(lines)
+  }
+
+  order.map(run => number_range(numbers[run.first], numbers[run.last])).join(", ")
+}
+
+fn number_range(first: Int, last: Int) -> Text {
+  if first == last { "{first}" } else { "{first}–{last}" }
 }
 
 // What the choir is doing at a point, as in "very soft, then 1 beat of rest (0.8 s)".
