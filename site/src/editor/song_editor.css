@@ -15,6 +15,9 @@ footer {
   border-top: 1px solid var(--border);
   background: var(--background);
 }
+
+/* A long order scrolls by itself, so that it doesn't cover the lines. */
+.order { max-height: 3lh; margin: 0; overflow-y: auto; scrollbar-width: thin; }
 .add-buttons { display: flex; align-items: center; gap: 0.35rem; }
 .add-buttons small { flex: 1; color: var(--muted-foreground); }
 

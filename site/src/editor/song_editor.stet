@@ -4,6 +4,7 @@ import extra/sortable { Sortable }
 import ../desk
 import ../rules/book { Block, Kind, Song }
 import ../rules/edits
+import ../rules/order { order_of }
 import ../rules/wording
 import ./block_row { BlockRow }
 import ./tips { Tips }
@@ -30,6 +31,7 @@ pub view SongEditor() {
       </Sortable>
       <footer>
         <Tips song={song}/>
+        <SingingOrder blocks={song.blocks}/>
         <AddButtons song={song}/>
       </footer>
     } else {
@@ -41,6 +43,14 @@ pub view SongEditor() {
 fn moved(take blocks: List<Block>, move: sortable.Move<Int>) -> List<Block> {
   move.apply(edit blocks, block => block.id)
   blocks
+}
+
+view SingingOrder(blocks: List<Block>) {
+  live order = order_of(blocks)
+
+  if not @order.is_empty() {
+    <p class="order">"Sung: {wording.order_text(blocks, @order)}"</p>
+  }
 }
 
 view AddButtons(song: Song) {

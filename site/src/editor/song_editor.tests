@@ -133,3 +133,21 @@ test "a first ending, a coda, To Coda and Fine are entered, and shown in the lis
   expect tab.texts(css(".facts"))
     == ["To Coda", "first ending", "Fine", "coda"].map(sign => "40 mm mf {sign}")
 }
+
+test "the singing order follows each edit, and a song with no lines has none" {
+  tab = with_new_song()
+  expect tab.texts(css(".order")) == ["Sung: 1–4"]
+  tab.click("Edit Line 3")
+  tab.click("Closes a repeat")
+  expect tab.texts(css(".order")) == ["Sung: 1–3, 1–4"]
+  tab.click("Starts a first ending")
+  expect tab.texts(css(".order")) == ["Sung: 1–3, 1–2, 4"]
+  tab.click("Add a note")
+  expect tab.texts(css(".order")) == ["Sung: 1–3, 1–2, 4"]
+  for _ in 0..4 {
+    tab.click("Edit Line 1")
+    tab.click("Delete Line 1")
+  }
+
+  expect tab.count(css(".order")) == 0
+}

@@ -149,6 +149,7 @@ test "a turn from the last line into a verse is awkward wherever it's shown" {
     "None.",
     "Page 3 to 4: Untitled song, after Line 2. Awkward: very soft, with no rest.",
     "Page 4 back to 2, 1 leaf: Untitled song. Lyrics: Lyrics 1 to Line 1. Awkward, 100%: very soft, with no rest.",
+    "Every song runs straight through.",
   ]
 }
 
@@ -185,6 +186,7 @@ test "a turn back is forbidden, on the screen and in print, while its line is ma
     "Untitled song. {reason}",
     "None.",
     "Page 4 back to 2, 1 leaf: Untitled song. Da capo: Line 3 to Line 1. Forbidden, 0%: very soft, then 4 beats of rest (4.0 s).",
+    "Untitled song. Sung: 1–3, 1–3",
   ]
 
   tab.set_printing(false)

@@ -38,6 +38,11 @@ pub view Printout() {
         title="Repeats that turn back"
         items={findings.turn_back_rows(desk.edition).map(turn_back_sentence)}
       />
+      <Listing
+        title="Singing order"
+        items={findings.order_rows(desk.edition).map(row => "{row.song}. Sung: {row.order}")}
+        if_none="Every song runs straight through."
+      />
     </section>
   </div>
 }
@@ -52,10 +57,10 @@ fn turn_back_sentence(row: findings.DetourRow) -> Text {
   "Page {row.from_page} back to {row.to_page}, {leaves}: {row.song}. {row.route}. {verdict}."
 }
 
-view Listing(title: Str, items: List<Text>) {
+view Listing(title: Str, items: List<Text>, if_none: Str = "None.") {
   <h2>{title}</h2>
   <ul>
-    if items.is_empty() { <li>"None."</li> }
+    if items.is_empty() { <li>{if_none}</li> }
     for at, item in items key at { <li>{item}</li> }
   </ul>
 }

@@ -16,6 +16,8 @@ test "the browser's own Print gives every page and then the report, in place of 
     "None.",
     "Page 11 to 12: Sind surmani, after Line 6. Awkward: fairly soft, then 1 beat of rest (0.7 s).",
     "Page 12 back to 10, 1 leaf: Sind surmani. Repeat: Line 8 to Line 1. Awkward, 100%: very soft, with no rest.",
+    "Ta lendab mesipuu poole. Sung: 1–16, 15–16",
+    "Sind surmani. Sung: 1–8, 1–8",
   ]
   tab.set_printing(false)
   expect tab.count(css(".printout .paper")) == 0 and tab.is_visible("Add a song")

@@ -2,6 +2,7 @@
 import fields
 import ./book { Song }
 import ./edition { Edition }
+import ./order { order_of }
 import ./report { Misfit, Turn, DetourTurn, is_made, is_real, is_reason_to_flag }
 import ./rustle { Verdict, point_leaving }
 import ./wording { block_name, song_name }
@@ -36,6 +37,8 @@ pub data DetourRow {
 pub DetourRow is fields.Fields
 
 pub data MisfitRow { song: Text, why: Text, place: Place }
+
+pub data OrderRow { song: Text, order: Text }
 
 fn place_of(song: Song, at: Size) -> Place {
   Place { song_id: song.id, block_id: song.blocks[at].id }
@@ -268,4 +271,13 @@ pub fn misfit_rows(edition: Edition) -> List<MisfitRow> {
   }
 
   rows
+}
+
+// A song that runs straight through has no row.
+pub fn order_rows(edition: Edition) -> List<OrderRow> {
+  edition.book.songs.filter_map(song => {
+    order = order_of(song.blocks)
+    if order.size <= 1 { return none }
+    OrderRow { song: song_name(song), order: wording.order_text(song.blocks, order) }
+  })
 }
