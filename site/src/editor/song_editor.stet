@@ -30,7 +30,7 @@ pub view SongEditor() {
         }
       </Sortable>
       <footer>
-        <Tips song={song}/>
+        <Tips chapter={chapter}/>
         <SingingOrder blocks={song.blocks}/>
         <AddButtons song={song}/>
       </footer>

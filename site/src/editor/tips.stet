@@ -2,11 +2,14 @@
 import icons { Icon }
 import ../desk
 import ../rules/advice { advise, trim_lines }
-import ../rules/book { Song }
+import ../rules/edition { Chapter }
 import ../rules/wording
 
-pub view Tips(song: Song) {
+pub view Tips(chapter: Chapter) {
+  live song = chapter.setting.song
   live found = advise(desk.edition, desk.song_at)
+  live slips = chapter.report.warnings.map(warning => wording.warning_text(@song.blocks, warning))
+    + wording.slips_in(@song.blocks)
 
   if @found is some(advice) {
     <div class="tip advice">
@@ -18,13 +21,17 @@ pub view Tips(song: Song) {
       </p>
       <button
         class="small"
-        on.click={desk.change_song(song.id, it => trim_lines(edit it, advice.trim))}
+        on.click={desk.change_song(@song.id, it => trim_lines(edit it, advice.trim))}
       >
         "Trim them"
       </button>
     </div>
   }
-  for at, slip in wording.slips_in(song.blocks) key at {
-    <div class="tip slip"><Icon name={icons.triangle_alert}/><p>{slip}</p></div>
+  if not @slips.is_empty() {
+    <div class="slips">
+      for at, slip in @slips key at {
+        <div class="tip slip"><Icon name={icons.triangle_alert}/><p>{slip}</p></div>
+      }
+    </div>
   }
 }

@@ -26,6 +26,14 @@ pub view Findings(on.choose: findings.Place) {
         </p>
       </div>
     }
+    for at, warning in findings.warning_rows(desk.edition) key at {
+      <div class="alert warning">
+        <p>
+          <button class="link" on.click={on.choose(warning.place)}>{warning.song}</button>
+          ": {warning.text}"
+        </p>
+      </div>
+    }
     <header>
       <h2>
         if @shows_quiet_turns { "Every turn in a song" } else { "Awkward turns" }

@@ -1,7 +1,7 @@
 import test_tabs { BrowserTab, css, open_tab }
-import ../helpers { set_height, with_book, with_new_song }
+import ../helpers { choose_from_menu, set_height, with_book, with_new_song }
 import ../rules/book { Line }
-import ../rules/examples { book_of, music, resting, six_rows, sung, verse }
+import ../rules/examples { book_of, music, resting, score, six_rows, sung, verse }
 
 with test_tabs
 
@@ -147,6 +147,7 @@ test "a turn from the last line into a verse is awkward wherever it's shown" {
   tab.set_printing(true)
   expect tab.texts(css(".report li")) == [
     "None.",
+    "None.",
     "Page 3 to 4: Untitled song, after Line 2. Awkward: very soft, with no rest.",
     "Page 4 back to 2, 1 leaf: Untitled song. Lyrics: Lyrics 1 to Line 1. Awkward, 100%: very soft, with no rest.",
     "Every song runs straight through.",
@@ -185,6 +186,7 @@ test "a turn back is forbidden, on the screen and in print, while its line is ma
   expect tab.texts(css(".report li")) == [
     "Untitled song. {reason}",
     "None.",
+    "None.",
     "Page 4 back to 2, 1 leaf: Untitled song. Da capo: Line 3 to Line 1. Forbidden, 0%: very soft, then 4 beats of rest (4.0 s).",
     "Untitled song. Sung: 1–3, 1–3",
   ]
@@ -194,4 +196,52 @@ test "a turn back is forbidden, on the screen and in print, while its line is ma
   tab.type("Then", "onward")
   expect not tab.is_visible("No turn after Line 3")
   expect tab.count(css(".no-turn, .misfit, .flag, .badge.danger, .turn-backs")) == 0
+}
+
+fn warnings(tab: BrowserTab) -> List<Text> { tab.texts(css(".findings .warning")) }
+
+test "signs that are never obeyed are warned of, on the screen and in print" {
+  tab = with_book(book_of([score("ToCoda - 1.+:|")]))
+  texts = ["Line 1's To Coda is never obeyed.", "Line 3's first ending is never obeyed."]
+  expect tab.texts(css(".order")) == ["Sung: 1–3, 1–3"]
+  expect tab.texts(css(".slip")) == texts.map(text => "{text}")
+  expect warnings(tab) == texts.map(text => "Untitled song: {text}")
+  expect tab.texts(css(".song .badge")) == ["2 to check"]
+  tab.click(css(".findings .warning:nth-of-type(2) .link"))
+  expect tab.texts(css(".chosen .words")) == ["Line 3"]
+  tab.set_printing(true)
+  expect tab.texts(css(".report ul:nth-of-type(2) li"))
+    == texts.map(text => "Untitled song. {text}")
+}
+
+test "a song's signs outlast a reload and a file, and Fine leaves its coda unsung" {
+  tab = with_book(book_of([score("- |:+segno - - :| - - D.S. -")]))
+  for (line, tick) in [(4, "Starts a first ending"), (9, "Starts the coda")] {
+    tab.click("Edit Line {line}")
+    tab.click(tick)
+  }
+
+  tab.click("Edit Line 7")
+  tab.type("Then", "to_coda")
+  shown = css(".song .pages, .song .badge, .order, .slip")
+  expect tab.texts(shown) == ["pp. 2–3", "Sung: 1–5, 2–3, 6–8, 2–3, 6–7, 9"]
+  tab.reload()
+  expect tab.texts(shown) == ["pp. 2–3", "Sung: 1–5, 2–3, 6–8, 2–3, 6–7, 9"]
+  tab.click("Save to a file")
+  choose_from_menu(tab, "New book")
+  tab.click("Replace")
+  tab.add_file("book.json", "application/json", tab.downloads()[0].text().bytes)
+  tab.type(css("input[type=file]"), "book.json")
+  expect tab.texts(shown) == ["pp. 2–3", "Sung: 1–5, 2–3, 6–8, 2–3, 6–7, 9"]
+
+  tab.click("Edit Line 7")
+  tab.type("Then", "fine")
+  expect tab.texts(shown) == [
+    "pp. 2–3",
+    "2 to check",
+    "Line 9's coda is never obeyed.",
+    "Line 9 is never sung.",
+    "Sung: 1–5, 2–3, 6–8, 2–3, 6–7",
+  ]
+  expect warnings(tab).size == 2 and tab.count(css(".misfit, .flag")) == 0
 }

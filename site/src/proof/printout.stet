@@ -29,6 +29,10 @@ pub view Printout() {
         items={findings.misfit_rows(desk.edition).map(row => "{row.song}. {row.why}")}
       />
       <Listing
+        title="Warnings"
+        items={findings.warning_rows(desk.edition).map(row => "{row.song}. {row.text}")}
+      />
+      <Listing
         title="Awkward turns"
         items={findings.turn_rows(desk.edition)
           .filter(row => row.verdict.is_trouble)

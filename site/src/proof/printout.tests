@@ -1,7 +1,9 @@
 import test_tabs { BrowserTab, css, open_tab }
 import ../helpers { with_book }
 import ../rules/book { Block, Book, Format, Paper, Priority }
-import ../rules/drafts { Met, book_from, drafts_from, names_in, reasons_against, turns_back_in }
+import ../rules/drafts {
+  Met, book_from, drafts_from, names_in, reasons_against, turns_back_in, warnings_for,
+}
 import ../rules/examples { book_of, note, tall, verse }
 
 with test_tabs
@@ -13,6 +15,7 @@ test "the browser's own Print gives every page and then the report, in place of 
   expect tab.count(css(".printout .paper")) == 19 and not tab.is_visible("Add a song")
   expect tab.count(css(".printout .line-number")) == 16 + 6 + 8 + 21
   expect tab.texts(css(".report li")) == [
+    "None.",
     "None.",
     "Page 11 to 12: Sind surmani, after Line 6. Awkward: fairly soft, then 1 beat of rest (0.7 s).",
     "Page 12 back to 10, 1 leaf: Sind surmani. Repeat: Line 8 to Line 1. Awkward, 100%: very soft, with no rest.",
@@ -70,7 +73,7 @@ test "a printed book keeps the brief's three rules" {
   expect printed.map(it => it.song)
     == List<Text>.filled(9, "Song 1") + List<Text>.filled(9, "Song 2")
 
-  var flags = List<Text>(), turns_back = List<Text>()
+  var flags = List<Text>(), warnings = List<Text>(), turns_back = List<Text>()
   for at, song in songs {
     blocks = printed[at * 9..at * 9 + 9]
     reasons = reasons_against(song, format)
@@ -82,6 +85,7 @@ test "a printed book keeps the brief's three rules" {
     }
 
     flags.append(reasons.map(why => "Song {at + 1}. {why}"))
+    warnings.append(warnings_for(song).map(text => "Song {at + 1}. {text}"))
     for back in turns_back_in(song, blocks.map(it => it.page)) {
       expect not back.is_forbidden() or blocks[0].is_flagged
       turns_back.push(sentence_for(back, "Song {at + 1}"))
@@ -91,6 +95,7 @@ test "a printed book keeps the brief's three rules" {
   listed = tab.texts(css(".report ul:first-of-type li")).filter(item => item != "None.")
   expect listed.size == flags.size
   for at, flag in flags { expect listed[at].starts_with(flag) }
+  expect listed_under(tab, "Warnings") == or_none(warnings)
   expect listed_under(tab, "Repeats that turn back") == or_none(turns_back)
 }
 

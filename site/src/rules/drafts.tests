@@ -140,9 +140,13 @@ pub fn names_in(song: [Draft]) -> List<Text> {
 // A line that's sung, and the sign that's obeyed after it. That's empty if the singer sings on.
 data Step { at: Size, sign: Text }
 
+fn places_of_lines(song: [Draft]) -> List<Size> {
+  List.filled_by(song.size, at => Size(at)).filter(at => song[at].signs() is not none)
+}
+
 // Follows the ticket's five rules a line at a time, with nothing to go by but the steps so far.
 fn steps_through(song: [Draft]) -> List<Step> {
-  places = List.filled_by(song.size, at => at).filter(at => song[at].signs() is not none)
+  places = places_of_lines(song)
   lines = song.filter_map(draft => draft.signs())
   var taken = List<(Size, Text)>(), line: Size = 0
   while line < lines.size {
@@ -185,6 +189,59 @@ fn opening_for(lines: [Signs], closing: Size) -> Size {
 }
 
 pub fn lines_sung_in(song: [Draft]) -> List<Size> { steps_through(song).map(step => step.at) }
+
+// What an editor should be told of the signs and the lines that the singer never got to.
+pub fn warnings_for(song: [Draft]) -> List<Text> {
+  (names, steps) = (names_in(song), steps_through(song))
+  places = places_of_lines(song)
+  var warnings = List<Text>()
+  for line, at in places {
+    signs = song[at].signs() else continue
+    leaves_by = steps.filter(step => step.at == at).map(step => step.sign)
+    is_skipped = line > 0 and steps.has(Step { at: places[line - 1], sign: "Second ending" })
+    is_reached = jumps_sung_in(song).any(jump => jump.sign == "To Coda" and jump.to == at)
+    for (label, is_idle) in [
+      ("first ending", signs.first_ending and not is_skipped),
+      ("coda", signs.coda and not is_reached),
+      ("To Coda", signs.leap == :to_coda and not leaves_by.has("To Coda")),
+      ("Fine", signs.leap == :fine and not leaves_by.has("Fine")),
+    ] {
+      if is_idle { warnings.push("{names[at]}'s {label} is never obeyed.") }
+    }
+  }
+
+  // An "x" stands for a line that's sung.
+  numbers = List.filled_by(places.size, line => if steps.any(step => step.at == places[line]) {
+    "x"
+  } else {
+    "{line + 1}"
+  })
+
+  for unsung in numbers.join(" ").split('x') {
+    match unsung.words().list() {
+      [] => {}
+      [only] => warnings.push("Line {only} is never sung.")
+      several => warnings.push("Lines {several[0]}–{several[several.size - 1]} are never sung.")
+    }
+  }
+
+  warnings
+}
+
+data Jump { sign: Text, from: Size, to: Size }
+
+// Each is there once, however often it's sung.
+fn jumps_sung_in(song: [Draft]) -> List<Jump> {
+  steps = steps_through(song)
+  var jumps = List<Jump>()
+  for at, step in steps {
+    if step.sign != "To Coda" and step.sign != "Second ending" { continue }
+    jump = Jump { sign: step.sign, from: step.at, to: steps[at + 1].at }
+    if not jumps.has(jump) { jumps.push(jump) }
+  }
+
+  jumps
+}
 
 pub data Met { route: Text, from: Int, to: Int, verdict: Text, rustle: Int }
 

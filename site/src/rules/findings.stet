@@ -5,6 +5,7 @@ import ./edition { Edition }
 import ./order { order_of }
 import ./report { Misfit, Turn, DetourTurn, is_made, is_real, is_reason_to_flag }
 import ./rustle { Verdict, point_leaving }
+import ./warnings { Warning }
 import ./wording { block_name, song_name }
 
 // The block that a row is about, for the editor to open.
@@ -38,6 +39,7 @@ pub DetourRow is fields.Fields
 
 pub data MisfitRow { song: Text, why: Text, place: Place }
 
+pub data WarningRow { song: Text, text: Text, place: Place }
 pub data OrderRow { song: Text, order: Text }
 
 fn place_of(song: Song, at: Size) -> Place {
@@ -97,6 +99,18 @@ fn misfit_row(song: Song, room: Int, misfit: Misfit) -> MisfitRow {
   }
 
   MisfitRow { song: song_name(song), why, place: place_of(song, at) }
+}
+
+fn warning_row(song: Song, warning: Warning) -> WarningRow {
+  at = match warning {
+    :unobeyed(_, line) | :unsung(line, _) => line
+  }
+
+  WarningRow {
+    song: song_name(song),
+    text: wording.warning_text(song.blocks, warning),
+    place: place_of(song, at),
+  }
 }
 
 // Whether a row names this song, and opens it at this block.
@@ -271,6 +285,12 @@ pub fn misfit_rows(edition: Edition) -> List<MisfitRow> {
   }
 
   rows
+}
+
+pub fn warning_rows(edition: Edition) -> List<WarningRow> {
+  edition.chapters.flat_map(
+    it => it.report.warnings.map(warning => warning_row(it.setting.song, warning))
+  )
 }
 
 // A song that runs straight through has no row.

@@ -9,6 +9,7 @@ import ./measure
 import ./pricing { is_tied_before }
 import ./repeats { is_called_for, repeats_in }
 import ./rustle { Point, is_amid_singing, point_before }
+import ./warnings { Warning, warnings_in }
 
 // A turn in the middle of a song, which reaches the left page `to_page` and the block `before`.
 pub data Turn { key to_page: Size, before: Size, point: Point }
@@ -18,7 +19,12 @@ pub data DetourTurn { detour: Detour, from_page: Size, to_page: Size }
 // A passage is the blocks in `from..to`, which marks and marked repeats hold together.
 pub type Misfit = too_tall(block: Size, height: Size) | too_long(from: Size, to: Size, height: Size)
 
-pub data Report { turns: List<Turn>, turn_backs: List<DetourTurn>, misfits: List<Misfit> }
+pub data Report {
+  turns: List<Turn>,
+  turn_backs: List<DetourTurn>,
+  misfits: List<Misfit>,
+  warnings: List<Warning>,
+}
 
 pub fn Turn.is_trouble(self) -> Bool { @point.verdict().is_trouble }
 
@@ -203,6 +209,7 @@ pub spec fn is_report_of(report: Report, setting: Setting) -> Bool {
       report.misfits.has(misfit) == is_reason_to_flag(setting, misfit)
     })
     and report.misfits.is_empty() == not setting.is_impossible()
+    and report.warnings == warnings_in(setting.song.blocks)
     and has_each_once(report.turns)
     and has_each_once(report.turn_backs)
     and has_each_once(report.misfits)
@@ -217,8 +224,16 @@ pub fn report_on(setting: Setting) -> Report {
   }
 
   turns = turns_in(setting)
-  Report { turns, turn_backs: turn_backs_in(setting), misfits: misfits_in(setting, turns) }
+  Report {
+    turns,
+    turn_backs: turn_backs_in(setting),
+    misfits: misfits_in(setting, turns),
+    warnings: warnings_in(setting.song.blocks),
+  }
 }
 
 pub fn Report.awkward_turns(self) -> Size { @turns.count(turn => turn.is_trouble()) }
-pub fn Report.problems(self) -> Int { @awkward_turns() + @turn_backs.size + @misfits.size }
+
+pub fn Report.problems(self) -> Int {
+  @awkward_turns() + @turn_backs.size + @misfits.size + @warnings.size
+}

@@ -3,6 +3,7 @@ import ./book { Block, Kind, Song }
 import ./order { Run }
 import ./repeats { has_sign, repeats_in }
 import ./rustle { Point }
+import ./warnings { Warning }
 
 pub fn noun_for(kind: Kind) -> Str {
   match kind {
@@ -52,6 +53,15 @@ pub fn order_text(blocks: [Block], order: [Run]) -> Text {
 
 fn number_range(first: Int, last: Int) -> Text {
   if first == last { "{first}" } else { "{first}–{last}" }
+}
+
+pub fn warning_text(blocks: [Block], warning: Warning) -> Text {
+  match warning {
+    :unobeyed(sign, at) => "{block_name(blocks, at)}'s {sign.label} is never obeyed."
+    :unsung(first, last) if first == last => "{block_name(blocks, first)} is never sung."
+    :unsung(first, last) =>
+      "Lines {number_of(blocks, first)}–{number_of(blocks, last)} are never sung."
+  }
 }
 
 // What the choir is doing at a point, as in "very soft, then 1 beat of rest (0.8 s)".
