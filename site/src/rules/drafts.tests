@@ -293,6 +293,23 @@ pub fn turns_back_in(song: [Draft], pages: [Int]) -> List<Met> {
   found
 }
 
+// The jumps that the singer has to turn ahead for, if the blocks are on these pages.
+pub fn jumps_ahead_in(song: [Draft], pages: [Int]) -> List<Met> {
+  names = names_in(song)
+  turned = jumps_sung_in(song).filter(jump => pages[jump.from] / 2 != pages[jump.to] / 2)
+  turned.map(jump => Met {
+    route: "{jump.sign}: {names[jump.from]} to {names[jump.to]}",
+    from: pages[jump.from],
+    to: pages[jump.to],
+    verdict: song[jump.from].verdict(song[jump.from].is_tied),
+    rustle: song[jump.from].rustle(),
+  })
+}
+
+fn all_met_in(song: [Draft], pages: [Int]) -> List<Met> {
+  turns_back_in(song, pages) + jumps_ahead_in(song, pages)
+}
+
 // Whether a mark forbids turning forward after each block.
 fn ties_in(song: [Draft]) -> List<Bool> {
   var ties = List<Bool>(), is_tied = false
@@ -313,8 +330,8 @@ pub fn forbidden_turns_in(song: [Draft], pages: [Int]) -> Int {
     if is_tied { leaves += pages[at + 1] / 2 - pages[at] / 2 }
   }
 
-  for back in turns_back_in(song, pages) {
-    if back.is_forbidden() { leaves += back.leaves() }
+  for met in all_met_in(song, pages) {
+    if met.is_forbidden() { leaves += met.leaves() }
   }
 
   leaves
@@ -325,7 +342,7 @@ pub fn price_of_rustle(rustle: Int) -> Int {
 }
 
 pub fn leaf_prices_in(song: [Draft], pages: [Int]) -> Int {
-  turns_back_in(song, pages).sum(met => met.leaves() * (1200 + price_of_rustle(met.rustle)))
+  all_met_in(song, pages).sum(met => met.leaves() * (1200 + price_of_rustle(met.rustle)))
 }
 
 fn heights_in(song: [Draft]) -> List<Int> {
@@ -368,10 +385,12 @@ pub fn reasons_against(song: [Draft], format: Format) -> List<Text> {
     }
   }
 
-  // With a spread for each block, a singer turns back over all that a marked repeat holds together.
+  // With a spread for each block, a singer turns over all that a marked repeat or jump holds.
   var ties = ties_in(song)
-  for back in turns_back_in(song, List.filled_by(song.size, at => Int(2 * at))) {
-    if back.is_forbidden() { ties[back.to / 2..back.from / 2].fill(true) }
+  for met in all_met_in(song, List.filled_by(song.size, at => Int(2 * at))) {
+    if met.is_forbidden() {
+      ties[min(met.from, met.to) / 2..max(met.from, met.to) / 2].fill(true)
+    }
   }
 
   var from = 0

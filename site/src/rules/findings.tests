@@ -1,11 +1,11 @@
-import ./book { Block, Blocks, Dynamic, Format, Priority, Tempo }
+import ./book { Block, Blocks, Book, Dynamic, Format, Priority, Tempo }
 import ./drafts {
-  Drafts, Met, book_from, forbidden_turns_in, leaf_prices_in, pagings_of, price_of_rustle,
-  reasons_against, turns_back_in,
+  Drafts, Met, book_from, drafts_from, forbidden_turns_in, leaf_prices_in, pagings_of,
+  price_of_rustle, reasons_against, turns_back_in,
 }
 import ./edition { Chapter }
 import ./examples {
-  book_of, closing, note, opening, resting, segno, six_rows, sung, then, tied, verse,
+  book_of, closing, note, opening, resting, score, segno, six_rows, sung, then, tied, verse,
 }
 import ./rustle
 
@@ -159,6 +159,33 @@ test "a page is spent on making the one turn back a quiet one, unless pages are 
   expect turn_back_rows(thrifty).map(it => (it.rustle, it.verdict)) == [(100, :awkward)]
 }
 
+fn pages_for(words: Str, priority: Priority) -> List<Int> {
+  edition = Edition(Book { ..book_of([score(words, height: 90)]), format: Format { priority } })
+  expect flags(edition) == []
+  pages_in(edition.chapters[0])
+}
+
+test "a page is spent to keep a second ending in view, and at any price if its line is marked" {
+  expect pages_for("- - |: :| - -", :balanced) == [2, 2, 3, 3, 4, 4]
+  expect pages_for("- - |: 1.+:| - -", :balanced)[2..] == [4, 4, 5, 5]
+  expect pages_for("- - |: 1.+:| - -", :thrifty) == [2, 2, 3, 3, 4, 4]
+  expect pages_for("- - |:+marked 1.+:| - -", :thrifty) == pages_for("- - |: 1.+:| - -", :balanced)
+}
+
+test "a marked jump holds its passage together, but only if it's sung" {
+  edition = edition_of(score("ToCoda+marked D.C. coda", height: 190))
+  expect pages_in(edition.chapters[0]) == [2, 3, 4]
+  expect flags(edition) == ["No turn is allowed from Line 1 to Line 3"]
+  expect turns(edition) == ["p. 3, Line 2: In a rest, 0%"]
+  expect flags(edition_of(score("ToCoda+marked - coda", height: 190))) == []
+}
+
+test "a repeat and a turn among lines that are never sung still count" {
+  edition = edition_of(score("Fine D.C. |: - :|+marked", height: 190))
+  expect turns(edition).size == 2 and flags(edition) == ["No turn is allowed from Line 3 to Line 5"]
+  expect turn_backs(edition) == ["Repeat: Line 5 to Line 3, p. 6 to 4, forbidden"]
+}
+
 type ShortRest = Int where 0 <= it <= 3
 type Sketch = line(Dynamic, ShortRest) | lyrics(is_ticked: Bool) | remark
 data Drawn { sketch: Sketch, is_tied: Bool }
@@ -242,7 +269,15 @@ test "the turns back are those that a singer meets, in that order" (
   expect turn_back_rows(edition).map(as_met) == met
 }
 
-test "each reason for a flag is true, and none is left out" (songs: [Drafts; 3], format: Format) {
+// Generated songs seldom have a jump, and about a third of the seeded ones do.
+fn and_seeded(songs: [Drafts], seed: Int) -> List<Drafts> { songs + [drafts_from(seed)] }
+
+test "each reason for a flag is true, and none is left out" (
+  drawn: [Drafts; 3],
+  seed: u16,
+  format: Format,
+) {
+  songs = and_seeded(drawn, seed)
   var reasons = List<Text>()
   for at, song in songs {
     reasons.append(reasons_against(song, format).map(why => "Song {at + 1}: {why}"))
@@ -252,10 +287,12 @@ test "each reason for a flag is true, and none is left out" (songs: [Drafts; 3],
   expect rows.map(it => "{it.song}: {it.why.cut('.').0}") == reasons
 }
 
-test "no paging has fewer forbidden turns, forward or back, and any that's left flags its song" (
-  songs: [Drafts; 2],
+test "no paging has fewer forbidden turns, of any kind, and any that's left flags its song" (
+  drawn: [Drafts; 2],
+  seed: u16,
   format: Format,
 ) {
+  songs = and_seeded(drawn, seed)
   for at, chapter in Edition(book_from(songs, format)).chapters {
     made = forbidden_turns_in(songs[at], pages_in(chapter))
     if made == 0 { continue }
@@ -265,12 +302,14 @@ test "no paging has fewer forbidden turns, forward or back, and any that's left 
 }
 
 test "the builder pays for each leaf that a singer turns on a detour, and for its rustle" (
-  song: Drafts,
+  drawn: Drafts,
+  seed: u16,
   format: Format,
 ) {
-  edition = Edition(book_from([song], format))
-  chapter = edition.chapters[0]
-  paid = chapter.report.turns.sum(turn => chapter.setting.galley.slugs[turn.before].turn_price)
-  forward = turn_rows(edition).sum(row => price_of_rustle(row.rustle))
-  expect paid == forward + leaf_prices_in(song, pages_in(chapter))
+  songs = and_seeded([drawn], seed)
+  for at, chapter in Edition(book_from(songs, format)).chapters {
+    paid = chapter.report.turns.sum(turn => chapter.setting.galley.slugs[turn.before].turn_price)
+    forward = chapter.report.turns.sum(turn => price_of_rustle(turn.point.rustle()))
+    expect paid == forward + leaf_prices_in(songs[at], pages_in(chapter))
+  }
 }

@@ -18,7 +18,7 @@ pub type Side = left | right
 pub data Page { key number: Size, from: Size, to: Size, cost: Cost }
 
 // One block, and what it would cost to turn the page just before it. That one leaf can make several
-// forbidden turns, since repeats turn it back.
+// forbidden turns, since repeats and jumps turn it too.
 pub data Slug { height: Millimeters, forbidden_turns: Size, turn_price: Size }
 
 // The song's last page decides which side the next song starts on, so each side has a price.

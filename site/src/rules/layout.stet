@@ -3,8 +3,8 @@ import ./book { Book, Format, Song }
 import ./breaks { Breaks }
 import ./detour { Detour }
 import ./galley { Galley, Page, Sequel }
+import ./jumps { is_detour_in }
 import ./pricing { galley_of, is_galley_of, is_tied_before }
-import ./repeats { is_called_for }
 import ./rustle
 
 // Page 1 is the title page.
@@ -98,7 +98,7 @@ pub fn Setting.page_of(self, block: Size) -> Size {
 
 pub fn Setting.is_too_tall(self, block: Size) -> Bool { @galley.slugs[block].height > @galley.room }
 
-// Whether a turn just before this block would break a mark, going forward or coming back.
+// Whether a turn just before this block would break a mark, singing on, going back or jumping.
 pub fn Setting.is_tied(self, block: Size) -> Bool {
   require block < @song.blocks.size
   claim result == is_tied_before(@song.blocks, block)
@@ -124,21 +124,23 @@ pub proof fn only_flagged_songs_turn_at_a_mark(setting: Setting, page: Page) {
   }
 }
 
-// The audience hears a leaf whichever way it goes.
-pub proof fn only_flagged_songs_turn_back_from_a_mark(setting: Setting, repeat: Detour) {
-  require is_called_for(setting.song.blocks, repeat) and not setting.is_impossible()
+// The audience hears a leaf whichever way it goes, for a repeat or for a jump.
+pub proof fn only_flagged_songs_turn_on_a_detour_from_a_mark(setting: Setting, detour: Detour) {
+  require is_detour_in(setting.song.blocks, detour) and not setting.is_impossible()
 
-  spec last = setting.song.blocks[repeat.from]
+  spec last = setting.song.blocks[detour.from]
   claim if last.forbids_turn and last.kind is :music(_) {
-    setting.page_of(repeat.to) / 2 == setting.page_of(repeat.from) / 2
+    setting.page_of(detour.to) / 2 == setting.page_of(detour.from) / 2
   }
 
-  spec left_page = setting.page_of(repeat.from) / 2 * 2
-  if setting.page_of(repeat.to) < left_page {
+  spec upper = min(detour.from, detour.to)
+  spec lower = max(detour.from, detour.to)
+  spec left_page = setting.page_of(lower) / 2 * 2
+  if last.forbids_turn and last.kind is :music(_) and setting.page_of(upper) < left_page {
     spec page = setting.pages[left_page - setting.first_page]
 
-    // The turn that reaches the marked line's spread would be inside the repeat.
-    prove repeat.to < page.from <= repeat.from
+    // The turn that reaches the lower line's spread would be inside the detour.
+    prove upper < page.from <= lower
     prove not is_tied_before(setting.song.blocks, page.from)
   }
 }

@@ -2,8 +2,8 @@
 import ./book { Block, Format, Song }
 import ./detour { Detour, forbids_turning_from }
 import ./galley { Galley, Sequel, Slug }
+import ./jumps { detours_in, is_detour_in }
 import ./measure
-import ./repeats { is_called_for, repeats_in }
 import ./rustle { Rustle, tolerable_rustle, is_forbidden_before, point_before, point_leaving }
 
 const price_per_rustle = 20
@@ -30,9 +30,9 @@ fn toll_for(song: Song, detour: Detour) -> Toll {
 }
 
 fn turn_price(song: Song, tolls: [Toll], at: Size) -> Size {
-  proved require tolls == repeats_in(song.blocks).map(detour => toll_for(song, detour))
+  proved require tolls == detours_in(song.blocks).map(detour => toll_for(song, detour))
   spec for_noise = noise_price(point_before(song, at).rustle())
-  claim if hides_a_repeat(song, at) {
+  claim if hides_a_detour(song, at) {
     result >= for_noise + leaf_price
   } else {
     result == for_noise
@@ -42,51 +42,55 @@ fn turn_price(song: Song, tolls: [Toll], at: Size) -> Size {
   noise_price(point_before(song, at).rustle()) + for_detours
 }
 
-spec fn hides_a_repeat(song: Song, at: Size) -> Bool {
-  any repeat: Detour {
-    is_called_for(song.blocks, repeat) and repeat.to < at and at <= repeat.from
+// Whether the point before this block is between the detour's ends, whichever way it goes.
+spec fn lies_within(detour: Detour, at: Size) -> Bool {
+  min(detour.from, detour.to) < at <= max(detour.from, detour.to)
+}
+
+spec fn hides_a_detour(song: Song, at: Size) -> Bool {
+  any detour: Detour {
+    is_detour_in(song.blocks, detour) and lies_within(detour, at)
   }
 }
 
-// Whether the prices favor rests, loud singing and repeats in view, whatever the figures may be.
+// Whether the prices favor rests, loud singing and detours in view, whatever the figures may be.
 spec fn has_fair_prices(slugs: [Slug], song: Song) -> Bool {
   opaque
 
   every at, slug in slugs {
     heard = point_before(song, at).rustle()
-    (slug.turn_price == 0) == (heard == 0 and not hides_a_repeat(song, at))
+    (slug.turn_price == 0) == (heard == 0 and not hides_a_detour(song, at))
       and every other, rival in slugs {
         is_worse = point_before(song, other).rustle() > heard
-          or (heard <= 20 and hides_a_repeat(song, other))
-        if is_worse and not hides_a_repeat(song, at) { slug.turn_price < rival.turn_price }
+          or (heard <= 20 and hides_a_detour(song, other))
+        if is_worse and not hides_a_detour(song, at) { slug.turn_price < rival.turn_price }
       }
   }
 }
 
-// A turn before this block counts once if it's at a mark, and once more for each marked repeat that
-// would turn the same leaf back.
-fn forbidden_turns(blocks: [Block], repeats: [Detour], at: Size) -> Size {
-  proved require every repeat: Detour { repeats.has(repeat) == is_called_for(blocks, repeat) }
+// A turn before this block counts once if it's at a mark, and once more for each marked detour that
+// would turn the same leaf, back or ahead.
+fn forbidden_turns(blocks: [Block], detours: [Detour], at: Size) -> Size {
+  proved require every detour: Detour { detours.has(detour) == is_detour_in(blocks, detour) }
   spec forward = if is_forbidden_before(blocks, at) { 1 } else { 0 }
-  claim result == forward + repeats.count(it => recrosses_from_a_mark(blocks, it, at))
+  claim result == forward + detours.count(it => crosses_from_a_mark(blocks, it, at))
   claim (result > 0) == is_tied_before(blocks, at)
 
-  backward = repeats.count(it => it.is_cut_at(at) and forbids_turning_from(blocks[it.from]))
-  backward + if is_forbidden_before(blocks, at) { 1 } else { 0 }
+  on_detours = detours.count(it => it.is_cut_at(at) and forbids_turning_from(blocks[it.from]))
+  on_detours + if is_forbidden_before(blocks, at) { 1 } else { 0 }
 }
 
-// Whether a repeat leaves a marked line, and goes back over the point before this block.
-spec fn recrosses_from_a_mark(blocks: [Block], repeat: Detour, at: Size) -> Bool {
-  is_called_for(blocks, repeat)
-    and blocks[repeat.from].forbids_turn
-    and blocks[repeat.from].kind is :music(_)
-    and repeat.to < at <= repeat.from
+// Whether a detour leaves a marked line, and goes over the point before this block.
+spec fn crosses_from_a_mark(blocks: [Block], detour: Detour, at: Size) -> Bool {
+  is_detour_in(blocks, detour)
+    and blocks[detour.from].forbids_turn
+    and blocks[detour.from].kind is :music(_)
+    and lies_within(detour, at)
 }
 
-// Whether a mark, or a marked repeat, holds this block to the one before it.
+// Whether a mark, or a marked detour, holds this block to the one before it.
 pub spec fn is_tied_before(blocks: [Block], at: Size) -> Bool {
-  is_forbidden_before(blocks, at)
-    or any repeat: Detour { recrosses_from_a_mark(blocks, repeat, at) }
+  is_forbidden_before(blocks, at) or any detour: Detour { crosses_from_a_mark(blocks, detour, at) }
 }
 
 // Whether a galley has the song's own no-turn points and heights, and fair prices, in this format.
@@ -98,7 +102,7 @@ pub spec fn is_galley_of(galley: Galley, song: Song, format: Format) -> Bool {
     and has_fair_prices(galley.slugs, song)
     and every at, slug in galley.slugs {
       (slug.forbidden_turns > 0) == is_tied_before(song.blocks, at)
-        and slug.forbidden_turns == forbidden_turns(song.blocks, repeats_in(song.blocks), at)
+        and slug.forbidden_turns == forbidden_turns(song.blocks, detours_in(song.blocks), at)
         and slug.height == min(measure.room_taken(song, at, format.paper), galley.room + 1)
     }
 }
@@ -108,13 +112,13 @@ pub fn galley_of(song: Song, format: Format, sequel: Sequel) -> Galley {
 
   room = measure.room_on(format.paper)
   heights = measure.heights_in(song, format.paper)
-  repeats = repeats_in(song.blocks)
-  tolls = repeats.map(detour => toll_for(song, detour))
+  detours = detours_in(song.blocks)
+  tolls = detours.map(detour => toll_for(song, detour))
 
   // Every block that's too tall for a page is the same to the builder, whatever its height.
   slugs = List.filled_by(song.blocks.size, at => Slug {
     height: min(heights[at], room + 1),
-    forbidden_turns: forbidden_turns(song.blocks, repeats, at),
+    forbidden_turns: forbidden_turns(song.blocks, detours, at),
     turn_price: turn_price(song, tolls, at),
   })
 

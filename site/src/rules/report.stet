@@ -16,7 +16,7 @@ pub data Turn { key to_page: Size, before: Size, point: Point }
 
 pub data DetourTurn { detour: Detour, from_page: Size, to_page: Size }
 
-// A passage is the blocks in `from..to`, which marks and marked repeats hold together.
+// A passage is the blocks in `from..to`, which marks and marked detours hold together.
 pub type Misfit = too_tall(block: Size, height: Size) | too_long(from: Size, to: Size, height: Size)
 
 pub data Report {
