@@ -43,7 +43,7 @@ test "a whole festival's book is laid out, and its last awkward turn can be reac
   tab = open_tab("/")
   tab.store(:local, "songbook", festival_book())
   tab.reload()
-  expect tab.texts(css(".stats dd:first-of-type")) == ["421", "180", "180", "0"]
+  expect tab.texts(css(".stats dd:first-of-type")) == ["421", "180", "180", "0", "0"]
   expect tab.texts(css(".song .pages")).last() == "pp. 415–421"
   tab.scroll_by(css(".work:has(.findings)"), 0, 100_000)
   wait(1s)

@@ -1,6 +1,6 @@
 import json
 import test_tabs { BrowserTab, css, open_tab }
-import ./helpers { choose_from_menu, with_book }
+import ./helpers { choose_from_menu, choose_song, with_book }
 import ./rules/book { Block, Book, Format, Paper }
 import ./rules/drafts { book_from, drafts_from }
 import ./rules/examples { book_of, tall }
@@ -256,5 +256,11 @@ test "the sample opens with the same pages, as an older page saved it" {
   }
 
   expect tab.texts(css(".song .pages")) == ["pp. 2–6", "pp. 8–9", "pp. 10–12", "pp. 14–19"]
+  expect tab.texts(css(".stats dd:first-of-type")) == ["19", "5", "1", "1", "0"]
+  expect tab.count(css(".findings .warning")) == 0
+  choose_song(tab, "Sind surmani")
+  expect tab.texts(css(".order")) == ["Sung: 1–8, 1–8"]
+  expect tab.texts(css(".turn-backs tr:has(.link) td:not(:first-child)"))
+    == ["12", "10", "1", "Awkward very soft, with no rest", "100%"]
   expect json.decode<Book>(older_sample) == sample_book()
 }

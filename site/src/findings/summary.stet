@@ -2,13 +2,14 @@
 import ../desk
 import ../rules/brimful
 import ../rules/findings
-import ./tables { Turns, TurnBacks }
+import ./tables { Detours, Turns }
 
 pub view Findings(on.choose: findings.Place) {
   var shows_quiet_turns = false
   live turns = findings.turn_rows(desk.edition)
   live awkward = @turns.filter(turn => turn.verdict.is_trouble)
   live turn_backs = findings.turn_back_rows(desk.edition)
+  live jumps = findings.jump_rows(desk.edition)
   live filled = brimful.tally(desk.edition)
 
   <section class="findings" aria-label="Report">
@@ -17,6 +18,7 @@ pub view Findings(on.choose: findings.Place) {
       <Figure label="Turns in songs" count={@turns.size} if_filled={@filled.turns}/>
       <Figure label="Awkward turns" count={@awkward.size} if_filled={@filled.awkward_turns}/>
       <Figure label="Turns back" count={@turn_backs.size} if_filled={@filled.turn_backs}/>
+      <Figure label="Jumps ahead" count={@jumps.size} if_filled={@filled.jumps}/>
     </dl>
     for at, misfit in findings.misfit_rows(desk.edition) key at {
       <div class="alert danger misfit">
@@ -57,7 +59,23 @@ pub view Findings(on.choose: findings.Place) {
     if @turn_backs.is_empty() {
       <p class="all-well">"None. Every repeat stays in view."</p>
     } else {
-      <TurnBacks rows={@turn_backs} on.choose={on.choose(value)}/>
+      <Detours
+        rows={@turn_backs}
+        label="Repeats that turn back"
+        is_ahead={false}
+        on.choose={on.choose(value)}
+      />
+    }
+    <header><h2>"Jumps that turn ahead"</h2></header>
+    if @jumps.is_empty() {
+      <p class="all-well">"None. No jump to a second ending or a coda needs a turn."</p>
+    } else {
+      <Detours
+        rows={@jumps}
+        label="Jumps that turn ahead"
+        is_ahead={true}
+        on.choose={on.choose(value)}
+      />
     }
   </section>
 }

@@ -1,7 +1,7 @@
 import test_tabs { BrowserTab, css, open_tab }
 import ../helpers { choose_from_menu, set_height, with_book, with_new_song }
 import ../rules/book { Line }
-import ../rules/examples { book_of, music, resting, score, six_rows, sung, verse }
+import ../rules/examples { book_of, music, resting, score, six_rows, sung, then, verse }
 
 with test_tabs
 
@@ -13,11 +13,11 @@ fn cells(tab: BrowserTab, table: Str) -> List<Text> {
 
 test "the sample's one awkward turn and one turn back are listed" {
   tab = open_tab("/")
-  expect figures(tab) == ["19", "5", "1", "1"]
+  expect figures(tab) == ["19", "5", "1", "1", "0"]
 
   // Filled pages would turn after Line 9, after the third song's 7, and the fourth's 4, 12 and 20.
   expect tab.texts(css(".if-filled"))
-    == ["16", "5", "5", "1"].map(count => "{count} if pages were just filled")
+    == ["16", "5", "5", "1", "0"].map(count => "{count} if pages were just filled")
 
   // One beat at 84 is 714 ms, which leaves 64% of the turn to be heard at mp's 65%.
   expect cells(tab, "turns") == [
@@ -103,9 +103,12 @@ test "a book with nothing to report says so" {
   tab.type("Paper", "a4")
   expect tab.is_visible("None. Every forward turn falls in a rest, a pause or loud singing.")
   for _ in 0..4 { tab.click("Delete this song") }
-  expect figures(tab) == ["1", "0", "0", "0"]
-  expect tab.texts(css(".all-well"))
-    == ["No song has a turn in the middle.", "None. Every repeat stays in view."]
+  expect figures(tab) == ["1", "0", "0", "0", "0"]
+  expect tab.texts(css(".all-well")) == [
+    "No song has a turn in the middle.",
+    "None. Every repeat stays in view.",
+    "None. No jump to a second ending or a coda needs a turn.",
+  ]
 }
 
 test "lyrics that are overleaf from their music are listed only if they need it" {
@@ -136,7 +139,7 @@ test "a turn from the last line into a verse is awkward wherever it's shown" {
     "Awkward very soft, with no rest",
     "100%",
   ]
-  expect figures(tab) == ["4", "1", "1", "1"]
+  expect figures(tab) == ["4", "1", "1", "1", "0"]
   expect tab.texts(css(".if-filled"))[2] == "1 if pages were just filled"
   expect tab.texts(css(".song .badge")) == ["2 to check"]
   expect tab.texts(css(".page-start")) == ["Page 2", "Page 3", "Turn to page 4 · Awkward"]
@@ -150,6 +153,7 @@ test "a turn from the last line into a verse is awkward wherever it's shown" {
     "None.",
     "Page 3 to 4: Untitled song, after Line 2. Awkward: very soft, with no rest.",
     "Page 4 back to 2, 1 leaf: Untitled song. Lyrics: Lyrics 1 to Line 1. Awkward, 100%: very soft, with no rest.",
+    "None.",
     "Every song runs straight through.",
   ]
 }
@@ -165,8 +169,10 @@ test "a turn back is forbidden, on the screen and in print, while its line is ma
     "In a rest very soft, then 4 beats of rest (4.0 s)",
     "0%",
   ]
-  expect tab.texts(css(".all-well"))
-    == ["None. Every forward turn falls in a rest, a pause or loud singing."]
+  expect tab.texts(css(".all-well")) == [
+    "None. Every forward turn falls in a rest, a pause or loud singing.",
+    "None. No jump to a second ending or a coda needs a turn.",
+  ]
 
   tab.click("No turn after Line 3")
   reason = "No turn is allowed from Line 1 to Line 3, but those 598 mm won't go on two pages of 216 mm without cutting a line. Lift a mark, or make them shorter."
@@ -188,6 +194,7 @@ test "a turn back is forbidden, on the screen and in print, while its line is ma
     "None.",
     "None.",
     "Page 4 back to 2, 1 leaf: Untitled song. Da capo: Line 3 to Line 1. Forbidden, 0%: very soft, then 4 beats of rest (4.0 s).",
+    "None.",
     "Untitled song. Sung: 1–3, 1–3",
   ]
 
@@ -244,4 +251,77 @@ test "a song's signs outlast a reload and a file, and Fine leaves its coda unsun
     "Sung: 1–5, 2–3, 6–8, 2–3, 6–7",
   ]
   expect warnings(tab).size == 2 and tab.count(css(".misfit, .flag")) == 0
+}
+
+const in_a_rest = "In a rest very soft, then 4 beats of rest (4.0 s)"
+
+test "a second ending is kept in view, or else listed until its line is marked" {
+  tab = with_book(book_of([score("- - |: :| - -", height: 90)]))
+  expect tab.texts(css(".song .pages")) == ["pp. 2–4"]
+  tab.click("Edit Line 4")
+  tab.click("Starts a first ending")
+  expect tab.texts(css(".order")) == ["Sung: 1–4, 3, 5–6"]
+  expect tab.texts(css("[data-page='4'] .line-number")) == ["3", "4"]
+  expect tab.texts(css("[data-page='5'] .line-number")) == ["5", "6"]
+  expect tab.count(css(".song .badge")) == 0
+  expect tab.texts(css(".stats div:last-child > *"))
+    == ["Jumps ahead", "0", "1 if pages were just filled"]
+  spacious = tab.texts(css(".page-start, .words"))
+  tab.click("Undo")
+  expect not tab.is_checked("Starts a first ending")
+    and tab.texts(css(".song .pages")) == ["pp. 2–4"]
+
+  tab.click("Redo")
+  tab.type("Favor", "thrifty")
+  expect tab.texts(css(".song .pages, .song .badge")) == ["pp. 2–4", "1 to check"]
+  expect cells(tab, "jumps")
+    == ["Untitled song Second ending: Line 3 to Line 5", "3", "4", "1", in_a_rest, "0%"]
+  expect figures(tab) == ["4", "1", "0", "0", "1"]
+  tab.click("No turn after Line 3")
+  expect tab.texts(css(".page-start, .words")) == spacious
+  expect tab.count(css(".jumps, .song .badge")) == 0
+}
+
+test "a jump and a turn back are each judged by their own line, on the screen and in print" {
+  var blocks = score("- - - - coda", height: 190)
+  blocks[0] = then(:to_coda, sung(190, :p, rest: 1))
+  blocks[3] = then(:da_capo, sung(190, :f))
+  tab = with_book(book_of([blocks]))
+  (soft, loud) = ("soft, then 1 beat of rest (1.0 s)", "loud, with no rest")
+  expect tab.texts(css(".song .pages, .song .badge, .order"))
+    == ["pp. 2–6", "2 to check", "Sung: 1–4, 1, 5"]
+  expect cells(tab, "jumps")
+    == ["Untitled song To Coda: Line 1 to Line 5", "2", "6", "2", "Awkward {soft}", "42%"]
+  expect cells(tab, "turn-backs")
+    == ["Untitled song Da capo: Line 4 to Line 1", "5", "2", "1", "Covered by sound {loud}", "15%"]
+  expect cells(tab, "turns") == [] and figures(tab) == ["6", "2", "0", "1", "1"]
+  expect tab.texts(css("[data-block='Line 1'] .jump")) == ["p. 6"]
+  tab.click(css(".jumps .link"))
+  expect tab.texts(css(".chosen .words")) == ["Line 1"]
+  tab.set_printing(true)
+  expect tab.texts(css(".printout :is(.jump, .turn-back)")) == ["p. 6", "p. 2"]
+  expect tab.texts(css(".report li")) == [
+    "None.",
+    "None.",
+    "None.",
+    "Page 5 back to 2, 1 leaf: Untitled song. Da capo: Line 4 to Line 1. Covered by sound, 15%: {loud}.",
+    "Page 2 on to 6, 2 leaves: Untitled song. To Coda: Line 1 to Line 5. Awkward, 42%: {soft}.",
+    "Untitled song. Sung: 1–4, 1, 5",
+  ]
+}
+
+test "a jump from a marked line is forbidden, and flags its song for as long as it's sung" {
+  tab = with_book(book_of([score("ToCoda+marked D.C. coda", height: 190)]))
+  expect tab.texts(css(".misfit")).map(text => text.cut(',').0)
+    == ["Untitled song is impossible to fit. No turn is allowed from Line 1 to Line 3"]
+  expect cells(tab, "jumps")[..4] == ["Untitled song To Coda: Line 1 to Line 3", "2", "4", "1"]
+  expect tab.texts(css(".jumps b")) == ["Forbidden"]
+  tab.click("Show the quiet turns too")
+  expect cells(tab, "turns")[1..] == ["3 → 4", in_a_rest, "0%"]
+
+  tab.click("Edit Line 2")
+  tab.type("Then", "onward")
+  expect tab.count(css(".misfit, .flag, .badge.danger, .jumps, .jump")) == 0
+  expect tab.texts(css(".slip"))
+    == ["Line 1's To Coda is never obeyed.", "Line 3's coda is never obeyed."]
 }

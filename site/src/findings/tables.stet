@@ -1,4 +1,4 @@
-// The report's two tables. A song's name in either one opens the line that the row is about.
+// The report's tables. A song's name in any of them opens the line that the row is about.
 // `in-pane` makes their rows into cards whenever the pane is narrow, however wide the window is.
 import extra/data_table { column }
 import ../rules/findings { Place, DetourRow, TurnRow }
@@ -28,11 +28,17 @@ pub view Turns(rows: List<TurnRow>, on.choose: Place) {
   </data_table.Table>
 }
 
-pub view TurnBacks(rows: List<DetourRow>, on.choose: Place) {
+// This is for the repeats that turn back, or for the jumps that turn ahead.
+pub view Detours(rows: List<DetourRow>, label: Str, is_ahead: Bool, on.choose: Place) {
   live columns = [
     column("song", "Song", also_shows: ["route"]),
     column("from_page", "From page", width: 110, numeric: true),
-    column("to_page", "Back to page", width: 120, numeric: true),
+    column(
+      "to_page",
+      if is_ahead { "On to page" } else { "Back to page" },
+      width: 120,
+      numeric: true,
+    ),
     column("leaves", "Leaves", width: 85, numeric: true),
     column("verdict", "Turn", width: 170, also_shows: ["choir"]),
     column("rustle", "Rustle", width: 80, numeric: true),
@@ -40,7 +46,11 @@ pub view TurnBacks(rows: List<DetourRow>, on.choose: Place) {
   live table =
     data_table.table(rows, row => "{row.place.block_id} {row.route}", @columns, is_paged: false)
 
-  <data_table.Table table={@table} label="Repeats that turn back" class="turn-backs in-pane">
+  <data_table.Table
+    table={@table}
+    label={label}
+    class={if is_ahead { "jumps in-pane" } else { "turn-backs in-pane" }}
+  >
     view cell(row, field) {
       match field {
         "song" => {

@@ -21,7 +21,7 @@ fn is_cut_off(tab: BrowserTab) -> Bool {
 test "the last of many awkward turns is shown whole" {
   tab = with_book(book_of([List.filled(120, sung(190, :pp))]))
   tab.resize(each(390, 1024, 1440), 900)
-  expect tab.texts(css(".stats dd:first-of-type")) == ["121", "59", "59", "0"]
+  expect tab.texts(css(".stats dd:first-of-type")) == ["121", "59", "59", "0", "0"]
   scroll_to_the_end(tab)
   expect tab.texts(css(".turns tr:has(.link) td")).last() == "100%"
   expect tab.is_visible(css(".turns td", text: "119 → 120"))

@@ -1,7 +1,7 @@
 .line-number { font-size: 3.6px; text-anchor: end; fill: #77726a; }
 
-.no-turn, .turn-back path { fill: none; stroke: var(--red-pencil); stroke-width: 0.55; stroke-linecap: round; }
-.turn-back text { font-size: 4.2px; font-weight: bold; text-anchor: middle; fill: var(--red-pencil); }
+.no-turn, .turn-back path, .jump path { fill: none; stroke: var(--red-pencil); stroke-width: 0.55; stroke-linecap: round; }
+.turn-back text, .jump text { font-size: 4.2px; font-weight: bold; text-anchor: middle; fill: var(--red-pencil); }
 
 .corner { fill: var(--green-pencil); }
 .corner[data-verdict="awkward"] { fill: var(--orange-pencil); }

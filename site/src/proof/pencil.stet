@@ -7,6 +7,9 @@ import ../rules/report { Turn }
 import ../rules/rustle { is_forbidden_before }
 import ../rules/wording
 
+const arrow_back = "M-1.5 3h2.5a2 2 0 0 0 0-4h-4m2-2l-2 2l2 2"
+const arrow_ahead = "M-3 1h6m-2-2l2 2l-2 2"
+
 // These are drawn from the block's top left corner.
 pub view MarginMarks(chapter: Chapter, at: Size) {
   blocks = chapter.setting.song.blocks
@@ -23,10 +26,14 @@ pub view MarginMarks(chapter: Chapter, at: Size) {
       <path d="M-1.8-1.8l3.6 3.6"/>
     </g>
   }
-  for place, turn_back in chapter.report.turn_backs.filter(it => it.detour.from == at) key place {
-    <g class="turn-back" transform="translate({margin} {4 + place * 11})">
-      <path d="M-1.5 3h2.5a2 2 0 0 0 0-4h-4m2-2l-2 2l2 2"/>
-      <text y="7.5">"p. {turn_back.to_page}"</text>
+  for place, turn in chapter.report.detours.filter(it => it.detour.from == at) key place {
+    is_jump = turn.detour.reason.is_jump
+    <g
+      class={if is_jump { "jump" } else { "turn-back" }}
+      transform="translate({margin} {4 + place * 11})"
+    >
+      <path d={if is_jump { arrow_ahead } else { arrow_back }}/>
+      <text y="7.5">"p. {turn.to_page}"</text>
     </g>
   }
 }

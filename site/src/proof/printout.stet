@@ -40,7 +40,11 @@ pub view Printout() {
       />
       <Listing
         title="Repeats that turn back"
-        items={findings.turn_back_rows(desk.edition).map(turn_back_sentence)}
+        items={findings.turn_back_rows(desk.edition).map(detour_sentence)}
+      />
+      <Listing
+        title="Jumps that turn ahead"
+        items={findings.jump_rows(desk.edition).map(detour_sentence)}
       />
       <Listing
         title="Singing order"
@@ -55,10 +59,11 @@ fn turn_sentence(row: findings.TurnRow) -> Text {
   "Page {row.from_page} to {row.from_page + 1}: {row.song}, after {row.after}. {row.verdict.label}: {row.choir}."
 }
 
-fn turn_back_sentence(row: findings.DetourRow) -> Text {
+fn detour_sentence(row: findings.DetourRow) -> Text {
+  way = if row.is_jump { "on" } else { "back" }
   leaves = row.leaves.with_noun("leaf", "leaves")
   verdict = "{row.verdict.label}, {row.rustle}%: {row.choir}"
-  "Page {row.from_page} back to {row.to_page}, {leaves}: {row.song}. {row.route}. {verdict}."
+  "Page {row.from_page} {way} to {row.to_page}, {leaves}: {row.song}. {row.route}. {verdict}."
 }
 
 view Listing(title: Str, items: List<Text>, if_none: Str = "None.") {

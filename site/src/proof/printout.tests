@@ -2,7 +2,8 @@ import test_tabs { BrowserTab, css, open_tab }
 import ../helpers { with_book }
 import ../rules/book { Block, Book, Format, Paper, Priority }
 import ../rules/drafts {
-  Met, book_from, drafts_from, names_in, reasons_against, turns_back_in, warnings_for,
+  Met, book_from, drafts_from, jumps_ahead_in, names_in, reasons_against, turns_back_in,
+  warnings_for,
 }
 import ../rules/examples { book_of, note, tall, verse }
 
@@ -19,6 +20,7 @@ test "the browser's own Print gives every page and then the report, in place of 
     "None.",
     "Page 11 to 12: Sind surmani, after Line 6. Awkward: fairly soft, then 1 beat of rest (0.7 s).",
     "Page 12 back to 10, 1 leaf: Sind surmani. Repeat: Line 8 to Line 1. Awkward, 100%: very soft, with no rest.",
+    "None.",
     "Ta lendab mesipuu poole. Sung: 1–16, 15–16",
     "Sind surmani. Sung: 1–8, 1–8",
   ]
@@ -45,7 +47,8 @@ fn read_pages(tab: BrowserTab) -> List<Printed> {
 }
 
 fn sentence_for(met: Met, song: Str) -> Text {
-  pages = "Page {met.from} back to {met.to}, {met.leaves().with_noun("leaf", "leaves")}"
+  way = if met.from < met.to { "on" } else { "back" }
+  pages = "Page {met.from} {way} to {met.to}, {met.leaves().with_noun("leaf", "leaves")}"
   "{pages}: {song}. {met.route}. {met.verdict}, {met.rustle}%"
 }
 
@@ -73,7 +76,7 @@ test "a printed book keeps the brief's three rules" {
   expect printed.map(it => it.song)
     == List<Text>.filled(9, "Song 1") + List<Text>.filled(9, "Song 2")
 
-  var flags = List<Text>(), warnings = List<Text>(), turns_back = List<Text>()
+  var flags = List<Text>(), warnings = List<Text>(), turns_back = List<Text>(), jumps = List<Text>()
   for at, song in songs {
     blocks = printed[at * 9..at * 9 + 9]
     reasons = reasons_against(song, format)
@@ -90,6 +93,11 @@ test "a printed book keeps the brief's three rules" {
       expect not back.is_forbidden() or blocks[0].is_flagged
       turns_back.push(sentence_for(back, "Song {at + 1}"))
     }
+
+    for jump in jumps_ahead_in(song, blocks.map(it => it.page)) {
+      expect not jump.is_forbidden() or blocks[0].is_flagged
+      jumps.push(sentence_for(jump, "Song {at + 1}"))
+    }
   }
 
   listed = tab.texts(css(".report ul:first-of-type li")).filter(item => item != "None.")
@@ -97,6 +105,7 @@ test "a printed book keeps the brief's three rules" {
   for at, flag in flags { expect listed[at].starts_with(flag) }
   expect listed_under(tab, "Warnings") == or_none(warnings)
   expect listed_under(tab, "Repeats that turn back") == or_none(turns_back)
+  expect listed_under(tab, "Jumps that turn ahead") == or_none(jumps)
 }
 
 test "staves and text are inside their frames, which are clear of each other and the margins" {

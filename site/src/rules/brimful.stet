@@ -1,11 +1,17 @@
 // Counts what would go wrong if each page were just filled to the brim, for the editor to compare.
 import ./edition { Edition }
 import ./galley { Galley, is_turned_to, side_of }
+import ./jumps { detours_in }
 import ./layout { first_music_page }
-import ./repeats { repeats_in }
 import ./rustle { point_before }
 
-pub data Tally { pages: Size, turns: Int = 0, awkward_turns: Int = 0, turn_backs: Int = 0 }
+pub data Tally {
+  pages: Size,
+  turns: Int = 0,
+  awkward_turns: Int = 0,
+  turn_backs: Int = 0,
+  jumps: Int = 0,
+}
 
 // The block that each of a song's pages would start with.
 fn page_starts(galley: Galley) -> List<Size> {
@@ -29,8 +35,9 @@ pub fn tally(edition: Edition) -> Tally {
 
     total.turns += turns.size
     total.awkward_turns += turns.count(at => point_before(song, at).verdict().is_trouble)
-    total.turn_backs += repeats_in(song.blocks)
-      .count(repeat => turns.any(at => repeat.is_cut_at(at)))
+    cut = detours_in(song.blocks).filter(detour => turns.any(at => detour.is_cut_at(at)))
+    total.turn_backs += cut.count(detour => not detour.reason.is_jump)
+    total.jumps += cut.count(detour => detour.reason.is_jump)
   }
 
   total

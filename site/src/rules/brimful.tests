@@ -1,9 +1,14 @@
 import ./book { Line }
-import ./examples { book_of, music, tall }
+import ./examples { book_of, music, score, tall }
 
 test "a song that follows a one-page song is turned in its repeat" {
   repeated = [tall(90), tall(90), music(Line { height: 90, closes_repeat: true })]
   expect tally(Edition(book_of([[tall(90)], repeated])))
     == Tally { pages: 4, turns: 1, awkward_turns: 1, turn_backs: 1 }
   expect tally(Edition(book_of([repeated]))) == Tally { pages: 3 }
+}
+
+test "filled pages can make a jump turn where the builder doesn't" {
+  expect tally(Edition(book_of([score("- - |: 1.+:| - -", height: 90)])))
+    == Tally { pages: 4, turns: 1, jumps: 1 }
 }

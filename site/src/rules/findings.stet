@@ -26,6 +26,7 @@ pub TurnRow is fields.Fields
 pub data DetourRow {
   song: Text,
   route: Text,
+  is_jump: Bool,
   from_page: Int,
   to_page: Int,
   leaves: Int,
@@ -60,21 +61,22 @@ fn turn_row(song: Song, turn: Turn) -> TurnRow {
   }
 }
 
-fn turn_back_row(song: Song, turn_back: DetourTurn) -> DetourRow {
-  claim tells_of_turn_back(result, song, turn_back)
+fn detour_row(song: Song, turn: DetourTurn) -> DetourRow {
+  claim tells_of_detour(result, song, turn)
 
-  repeat = turn_back.detour
-  point = point_leaving(song, repeat.from)
+  detour = turn.detour
+  point = point_leaving(song, detour.from)
   DetourRow {
     song: song_name(song),
-    route: "{repeat.reason.label}: {block_name(song.blocks, repeat.from)} to {block_name(song.blocks, repeat.to)}",
-    from_page: turn_back.from_page,
-    to_page: turn_back.to_page,
-    leaves: turn_back.leaves(),
+    route: "{detour.reason.label}: {block_name(song.blocks, detour.from)} to {block_name(song.blocks, detour.to)}",
+    is_jump: detour.reason.is_jump,
+    from_page: turn.from_page,
+    to_page: turn.to_page,
+    leaves: turn.leaves(),
     verdict: point.verdict(),
     choir: wording.circumstances(point),
     rustle: point.rustle(),
-    place: place_of(song, repeat.from),
+    place: place_of(song, detour.from),
   }
 }
 
@@ -131,20 +133,21 @@ spec fn tells_of_turn(row: TurnRow, song: Song, turn: Turn) -> Bool {
     and row.rustle == turn.point.rustle()
 }
 
-spec fn tells_of_turn_back(row: DetourRow, song: Song, back: DetourTurn) -> Bool {
+spec fn tells_of_detour(row: DetourRow, song: Song, turn: DetourTurn) -> Bool {
   opaque
 
-  repeat = back.detour
-  points_to(row.song, row.place, song, repeat.from)
+  detour = turn.detour
+  points_to(row.song, row.place, song, detour.from)
     and row.route
-      == "{repeat.reason.label}: {block_name(song.blocks, repeat.from)} to {block_name(song.blocks, repeat.to)}"
-    and row.from_page == back.from_page
-    and row.to_page == back.to_page
-    and row.leaves == back.leaves()
-    and row.rustle == point_leaving(song, repeat.from).rustle()
-    and row.verdict == point_leaving(song, repeat.from).verdict()
+      == "{detour.reason.label}: {block_name(song.blocks, detour.from)} to {block_name(song.blocks, detour.to)}"
+    and row.is_jump == (detour.from < detour.to)
+    and row.from_page == turn.from_page
+    and row.to_page == turn.to_page
+    and row.leaves == turn.leaves()
+    and row.rustle == point_leaving(song, detour.from).rustle()
+    and row.verdict == point_leaving(song, detour.from).verdict()
     and (row.verdict == :forbidden)
-      == (song.blocks[repeat.from].forbids_turn and song.blocks[repeat.from].kind is :music(_))
+      == (song.blocks[detour.from].forbids_turn and song.blocks[detour.from].kind is :music(_))
 }
 
 spec fn tells_of_misfit(row: MisfitRow, song: Song, misfit: Misfit) -> Bool {
@@ -196,45 +199,53 @@ pub fn turn_rows(edition: Edition) -> List<TurnRow> {
   rows
 }
 
-// There's one row for each repeat that needs a turn back, with its exact pages, and no other.
-pub fn turn_back_rows(edition: Edition) -> List<DetourRow> {
+// There's one row for each repeat and jump that needs a turn, with its exact pages, and no other.
+fn detour_rows(edition: Edition) -> List<DetourRow> {
   claim every it in edition.chapters {
-    every back: DetourTurn {
-      if is_real(it.setting, back) {
-        any row in result { tells_of_turn_back(row, it.setting.song, back) }
+    every turn: DetourTurn {
+      if is_real(it.setting, turn) {
+        any row in result { tells_of_detour(row, it.setting.song, turn) }
       }
     }
   }
 
   claim every row in result {
     any it in edition.chapters {
-      any back in it.report.turn_backs {
-        is_real(it.setting, back) and tells_of_turn_back(row, it.setting.song, back)
+      any turn in it.report.detours {
+        is_real(it.setting, turn) and tells_of_detour(row, it.setting.song, turn)
       }
     }
   }
 
-  claim result.size == edition.chapters.sum(it => it.report.turn_backs.size)
+  claim result.size == edition.chapters.sum(it => it.report.detours.size)
 
   var rows = List<DetourRow>()
   for at, it in edition.chapters {
-    invariant rows.size == edition.chapters[..at].sum(done => done.report.turn_backs.size)
+    invariant rows.size == edition.chapters[..at].sum(done => done.report.detours.size)
     invariant every done in edition.chapters[..at] {
-      every back in done.report.turn_backs {
-        any row in rows { tells_of_turn_back(row, done.setting.song, back) }
+      every turn in done.report.detours {
+        any row in rows { tells_of_detour(row, done.setting.song, turn) }
       }
     }
 
     invariant every row in rows {
       any done in edition.chapters {
-        any back in done.report.turn_backs { tells_of_turn_back(row, done.setting.song, back) }
+        any turn in done.report.detours { tells_of_detour(row, done.setting.song, turn) }
       }
     }
 
-    rows.append(it.report.turn_backs.map(back => turn_back_row(it.setting.song, back)))
+    rows.append(it.report.detours.map(turn => detour_row(it.setting.song, turn)))
   }
 
   rows
+}
+
+pub fn turn_back_rows(edition: Edition) -> List<DetourRow> {
+  detour_rows(edition).filter(row => not row.is_jump)
+}
+
+pub fn jump_rows(edition: Edition) -> List<DetourRow> {
+  detour_rows(edition).filter(row => row.is_jump)
 }
 
 // There's one row for each reason to flag a song, and no other.

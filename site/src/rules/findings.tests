@@ -1,7 +1,7 @@
 import ./book { Block, Blocks, Book, Dynamic, Format, Priority, Tempo }
 import ./drafts {
-  Drafts, Met, book_from, drafts_from, forbidden_turns_in, leaf_prices_in, pagings_of,
-  price_of_rustle, reasons_against, turns_back_in,
+  Drafts, Met, book_from, drafts_from, forbidden_turns_in, jumps_ahead_in, leaf_prices_in,
+  pagings_of, price_of_rustle, reasons_against, turns_back_in,
 }
 import ./edition { Chapter }
 import ./examples {
@@ -180,6 +180,17 @@ test "a marked jump holds its passage together, but only if it's sung" {
   expect flags(edition_of(score("ToCoda+marked - coda", height: 190))) == []
 }
 
+fn jumps_for(words: Str) -> List<Text> {
+  rows = jump_rows(edition_of(score(words, height: 190)))
+  rows.map(it => "{it.route}, p. {it.from_page} to {it.to_page}")
+}
+
+test "a jump is listed once however often it's sung, and one sign can make two" {
+  expect jumps_for("- 1.+:| D.C.") == ["Second ending: Line 1 to Line 3, p. 2 to 4"]
+  expect jumps_for("ToCoda D.C. coda+D.C. coda").map(it => it.cut(',').0)
+    == ["To Coda: Line 1 to Line 3", "To Coda: Line 1 to Line 4"]
+}
+
 test "a repeat and a turn among lines that are never sung still count" {
   edition = edition_of(score("Fine D.C. |: - :|+marked", height: 190))
   expect turns(edition).size == 2 and flags(edition) == ["No turn is allowed from Line 3 to Line 5"]
@@ -271,6 +282,21 @@ test "the turns back are those that a singer meets, in that order" (
 
 // Generated songs seldom have a jump, and about a third of the seeded ones do.
 fn and_seeded(songs: [Drafts], seed: Int) -> List<Drafts> { songs + [drafts_from(seed)] }
+
+test "the jumps are those that a singer turns ahead for, once each" (
+  drawn: [Drafts; 2],
+  seed: u16,
+  format: Format,
+) {
+  songs = and_seeded(drawn, seed)
+  edition = Edition(book_from(songs, format))
+  var met = List<(Text, Met)>()
+  for at, chapter in edition.chapters {
+    for jump in jumps_ahead_in(songs[at], pages_in(chapter)) { met.push(("Song {at + 1}", jump)) }
+  }
+
+  expect jump_rows(edition).map(as_met) == met
+}
 
 test "each reason for a flag is true, and none is left out" (
   drawn: [Drafts; 3],

@@ -1,19 +1,20 @@
-// What an editor needs to know about a finished layout: its turns, the repeats that turn back, and
-// why a song is flagged.
+// What an editor needs to know about a finished layout: its turns, the repeats and jumps that need
+// one, why a song is flagged, and its warnings.
 import ./book { Block }
 import ./detour { Detour }
 import ./galley { is_turned_to, side_of }
+import ./jumps { detours_in, is_detour_in }
 import ./layout { Setting }
 import ./lists { has_each_once }
 import ./measure
 import ./pricing { is_tied_before }
-import ./repeats { is_called_for, repeats_in }
 import ./rustle { Point, is_amid_singing, point_before }
 import ./warnings { Warning, warnings_in }
 
 // A turn in the middle of a song, which reaches the left page `to_page` and the block `before`.
 pub data Turn { key to_page: Size, before: Size, point: Point }
 
+// A repeat that turns back, or a jump that turns ahead.
 pub data DetourTurn { detour: Detour, from_page: Size, to_page: Size }
 
 // A passage is the blocks in `from..to`, which marks and marked detours hold together.
@@ -21,7 +22,7 @@ pub type Misfit = too_tall(block: Size, height: Size) | too_long(from: Size, to:
 
 pub data Report {
   turns: List<Turn>,
-  turn_backs: List<DetourTurn>,
+  detours: List<DetourTurn>,
   misfits: List<Misfit>,
   warnings: List<Warning>,
 }
@@ -32,11 +33,13 @@ pub fn Turn.is_trouble(self) -> Bool { @point.verdict().is_trouble }
 pub fn spread_of(page_number: Size) -> Size { page_number / 2 }
 
 pub fn DetourTurn.leaves(self) -> Int {
-  // Each leaf takes the singers back two pages, and they can then see the page that they want.
-  spec left_page = @from_page - @from_page % 2 - 2 * result
+  // Each leaf takes the singers two pages along, and they can then see the page that they want.
+  spec left_page = @from_page
+    - @from_page % 2
+    + if @from_page < @to_page { 2 * result } else { -2 * result }
   claim @to_page == left_page or @to_page == left_page + 1
 
-  spread_of(@from_page) - spread_of(@to_page)
+  (spread_of(@from_page) - spread_of(@to_page)).abs()
 }
 
 pub spec fn is_made(setting: Setting, turn: Turn) -> Bool {
@@ -67,42 +70,48 @@ spec fn is_on_page(setting: Setting, block: Size, number: Size) -> Bool {
 }
 
 // Facing pages have an even number and then the odd one after it.
-spec fn are_seen_together(earlier: Size, later: Size) -> Bool {
-  later == earlier or (earlier % 2 == 0 and later == earlier + 1)
+spec fn are_seen_together(one: Size, other: Size) -> Bool {
+  one == other or (one % 2 == 0 and other == one + 1) or (other % 2 == 0 and one == other + 1)
 }
 
-fn pages_of(setting: Setting, repeat: Detour) -> DetourTurn {
-  require repeat.from < setting.song.blocks.size
-  claim result.detour == repeat and result.to_page <= result.from_page
-  claim every number: Size {
-    is_on_page(setting, repeat.from, number) == (number == result.from_page)
+fn pages_of(setting: Setting, detour: Detour) -> DetourTurn {
+  require detour.from < setting.song.blocks.size and detour.to < setting.song.blocks.size
+  claim result.detour == detour
+  claim if detour.reason.is_jump {
+    result.from_page <= result.to_page
+  } else {
+    result.to_page <= result.from_page
   }
 
   claim every number: Size {
-    is_on_page(setting, repeat.to, number) == (number == result.to_page)
+    is_on_page(setting, detour.from, number) == (number == result.from_page)
+  }
+
+  claim every number: Size {
+    is_on_page(setting, detour.to, number) == (number == result.to_page)
   }
 
   DetourTurn {
-    detour: repeat,
-    from_page: setting.page_of(repeat.from),
-    to_page: setting.page_of(repeat.to),
+    detour,
+    from_page: setting.page_of(detour.from),
+    to_page: setting.page_of(detour.to),
   }
 }
 
-pub spec fn is_real(setting: Setting, turn_back: DetourTurn) -> Bool {
-  is_called_for(setting.song.blocks, turn_back.detour)
-    and is_on_page(setting, turn_back.detour.from, turn_back.from_page)
-    and is_on_page(setting, turn_back.detour.to, turn_back.to_page)
-    and not are_seen_together(turn_back.to_page, turn_back.from_page)
+pub spec fn is_real(setting: Setting, turn: DetourTurn) -> Bool {
+  is_detour_in(setting.song.blocks, turn.detour)
+    and is_on_page(setting, turn.detour.from, turn.from_page)
+    and is_on_page(setting, turn.detour.to, turn.to_page)
+    and not are_seen_together(turn.to_page, turn.from_page)
 }
 
-// Every repeat that needs a turn back is listed with its exact pages, and nothing else is.
-fn turn_backs_in(setting: Setting) -> List<DetourTurn> {
-  claim every turn_back: DetourTurn { result.has(turn_back) == is_real(setting, turn_back) }
+// Every repeat and jump that needs a turn is listed with its exact pages, and nothing else is.
+fn detour_turns_in(setting: Setting) -> List<DetourTurn> {
+  claim every turn: DetourTurn { result.has(turn) == is_real(setting, turn) }
   claim has_each_once(result)
 
-  placed = repeats_in(setting.song.blocks).map(repeat => pages_of(setting, repeat))
-  placed.filter(turn_back => turn_back.leaves() > 0)
+  placed = detours_in(setting.song.blocks).map(detour => pages_of(setting, detour))
+  placed.filter(turn => turn.leaves() > 0)
 }
 
 // Whether no turn is allowed inside `from..to`, and one is at each end that isn't the song's own.
@@ -202,16 +211,14 @@ fn misfits_in(setting: Setting, turns: [Turn]) -> List<Misfit> {
 // Each of the report's lists has all that it should, once, and nothing else.
 pub spec fn is_report_of(report: Report, setting: Setting) -> Bool {
   (every turn: Turn { report.turns.has(turn) == is_made(setting, turn) })
-    and (every turn_back: DetourTurn {
-      report.turn_backs.has(turn_back) == is_real(setting, turn_back)
-    })
+    and (every turn: DetourTurn { report.detours.has(turn) == is_real(setting, turn) })
     and (every misfit: Misfit {
       report.misfits.has(misfit) == is_reason_to_flag(setting, misfit)
     })
     and report.misfits.is_empty() == not setting.is_impossible()
     and report.warnings == warnings_in(setting.song.blocks)
     and has_each_once(report.turns)
-    and has_each_once(report.turn_backs)
+    and has_each_once(report.detours)
     and has_each_once(report.misfits)
 }
 
@@ -226,7 +233,7 @@ pub fn report_on(setting: Setting) -> Report {
   turns = turns_in(setting)
   Report {
     turns,
-    turn_backs: turn_backs_in(setting),
+    detours: detour_turns_in(setting),
     misfits: misfits_in(setting, turns),
     warnings: warnings_in(setting.song.blocks),
   }
@@ -235,5 +242,5 @@ pub fn report_on(setting: Setting) -> Report {
 pub fn Report.awkward_turns(self) -> Size { @turns.count(turn => turn.is_trouble()) }
 
 pub fn Report.problems(self) -> Int {
-  @awkward_turns() + @turn_backs.size + @misfits.size + @warnings.size
+  @awkward_turns() + @detours.size + @misfits.size + @warnings.size
 }

@@ -17,14 +17,14 @@ test "each turn is listed, but a move to the facing page isn't one" {
 test "a repeat is listed with its pages only if it can't be seen at once" {
   opens = full(Line { opens_repeat: true })
   closes = full(Line { closes_repeat: true })
-  expect report([opens, closes]).turn_backs.is_empty()
+  expect report([opens, closes]).detours.is_empty()
 
-  found = report([opens, full(), closes, full(), full(Line { leap: :da_capo })]).turn_backs
+  found = report([opens, full(), closes, full(), full(Line { leap: :da_capo })]).detours
   expect found.map(it => (it.from_page, it.to_page, it.leaves())) == [(4, 2, 1), (6, 2, 2)]
 }
 
 test "a verse that's overleaf from its music is listed" {
-  found = report([tall(196), full(), full(), verse(true), verse(false)]).turn_backs
+  found = report([tall(196), full(), full(), verse(true), verse(false)]).detours
   expect found.map(it => (it.detour.reason, it.from_page, it.to_page)) == [(:verse, 4, 2)]
 }
 
