@@ -3,6 +3,7 @@ import icons { Icon }
 import ../desk
 import ../rules/book { Block, Line }
 import ../rules/edition { Chapter }
+import ../rules/endings { Brackets, brackets_over }
 import ../rules/measure
 import ../rules/repeats { can_be_marked }
 import ../rules/wording
@@ -33,7 +34,7 @@ pub view BlockRow(chapter: Chapter, at: Size) {
         <span class="words"><b>{@name}</b>" "{@block.text}</span>
         <small class="facts">
           <span>"{measure.height_of(@block, chapter.setting.format.paper)} mm"</span>
-          if @block.kind is :music(line) { <LineFacts line={line}/> }
+          if @block.kind is :music(line) { <LineFacts line={line} brackets={brackets_over(chapter.endings, at)}/> }
           if @block.kind is :verse(true) { <span class="repeat">"needs the music"</span> }
         </small>
       </button>
@@ -45,11 +46,12 @@ pub view BlockRow(chapter: Chapter, at: Size) {
   </div>
 }
 
-view LineFacts(line: Line) {
+view LineFacts(line: Line, brackets: Brackets) {
   <i class="dynamic">{line.dynamic.name}</i>
   if line.closing_rest > 0 { <span class="rest">"{line.closing_rest}-beat rest"</span> }
   if line.has_segno { <span class="repeat">"segno"</span> }
   if line.starts_coda { <span class="repeat">"coda"</span> }
+  if brackets.is_second { <span class="repeat">"second ending"</span> }
   if line.starts_first_ending { <span class="repeat">"first ending"</span> }
   if line.opens_repeat { <span class="repeat">"‖: repeat"</span> }
   if line.closes_repeat { <span class="repeat">"repeat :‖"</span> }

@@ -263,6 +263,8 @@ test "a second ending is kept in view, or else listed until its line is marked" 
   expect tab.texts(css(".order")) == ["Sung: 1–4, 3, 5–6"]
   expect tab.texts(css("[data-page='4'] .line-number")) == ["3", "4"]
   expect tab.texts(css("[data-page='5'] .line-number")) == ["5", "6"]
+  expect tab.texts(css("[data-block='Line 4'] .ending")) == ["1."]
+  expect tab.texts(css("[data-block='Line 5'] .ending")) == ["2."]
   expect tab.count(css(".song .badge")) == 0
   expect tab.texts(css(".stats div:last-child > *"))
     == ["Jumps ahead", "0", "1 if pages were just filled"]

@@ -13,6 +13,9 @@ path { fill: none; stroke: var(--ink); }
 .closing-rest .sign { stroke-width: 0.36; }
 .closing-rest text { font-size: 3.2px; font-style: italic; text-anchor: middle; fill: var(--green-pencil); }
 
-.repeat-bar path, .segno { stroke: var(--blue-pencil); }
-.repeat-bar circle, .leap { fill: var(--blue-pencil); }
-.leap { font-size: 4.4px; font-style: italic; font-weight: bold; text-anchor: end; }
+.repeat-bar path, .segno, .coda path, .to-coda path, .ending path { stroke: var(--blue-pencil); }
+.repeat-bar circle, .leap, .coda text, .ending text { fill: var(--blue-pencil); }
+.leap, .coda text { font-size: 4.4px; font-style: italic; font-weight: bold; }
+.leap { text-anchor: end; }
+.coda path, .to-coda path, .ending path { stroke-width: 0.35; stroke-linecap: square; }
+.ending text { font-size: 4px; font-weight: bold; }

@@ -1,5 +1,6 @@
 // Draws a placeholder line of music. Its signs are paths, since few devices have a music font.
 import ../rules/book { Line }
+import ../rules/endings { Brackets }
 import ./engraving { Engraving, engrave, rest_width }
 
 // These are measured in staff spaces, from the left end of a staff's top line.
@@ -10,7 +11,10 @@ const half_rest = "M-.6 1.6h1.2v.25h-1.2z"
 const whole_rest = "M-.6 1.15h1.2v.25h-1.2z"
 const segno = "M.9-2.6C.7-3.6-.7-3.2-.3-2.3C0-1.7 1.3-1.8 1.5-1C1.8-.1.4.2.3-.7M-.4-.2L1.6-3.1M-.6-1.4v.1M1.8-2v.1"
 
-pub view Music(line: Line, text: Str, width: F64, seed: Int) {
+// This is measured in millimeters, from its middle.
+const coda = "M-1.1 0a1.1 1.4 0 1 0 2.2 0a1.1 1.4 0 1 0-2.2 0M0-2v4M-1.8 0h3.6"
+
+pub view Music(line: Line, brackets: Brackets, text: Str, width: F64, seed: Int) {
   live drawn = engrave(line, text, width, seed)
 
   <g class="music">
@@ -37,6 +41,7 @@ pub view Music(line: Line, text: Str, width: F64, seed: Int) {
       }
     }
     <Marks line={line} drawn={@drawn} width={width}/>
+    <EndingBrackets line={line} brackets={brackets} y={@drawn.top() - 5.6} width={width}/>
   </g>
 }
 
@@ -60,8 +65,9 @@ view ClosingRest(beats: Int, drawn: Engraving, width: F64) {
 
 view Marks(line: Line, drawn: Engraving, width: F64) {
   above = drawn.top() - 1.4
+  leap_width = if line.leap == :to_coda { 25.0 } else { 16.0 }
 
-  <text class="dynamic" x={width - rest_width - 16.0} y={above}>{line.dynamic.name}</text>
+  <text class="dynamic" x={width - rest_width - leap_width} y={above}>{line.dynamic.name}</text>
   if line.opens_repeat { <RepeatBar drawn={drawn} x={8.0} facing={1.0}/> }
   if line.closes_repeat {
     <RepeatBar drawn={drawn} x={width - 0.5} facing={-1.0}/>
@@ -69,8 +75,43 @@ view Marks(line: Line, drawn: Engraving, width: F64) {
   if line.has_segno {
     <path class="sign segno" d={segno} transform="translate(13 {above + 0.6}) scale(1.2)"/>
   }
-  if line.leap != :onward {
+  if line.starts_coda {
+    <g class="coda" transform="translate(19 {above})">
+      <path class="sign" d={coda} transform="translate(0 -1.5)"/>
+      <text x="2.8">"Coda"</text>
+    </g>
+  }
+  if line.leap == :to_coda {
+    <g class="to-coda" transform="translate({width - rest_width - 3.0} {above})">
+      <text class="leap" x="-2.8">{line.leap.mark}</text>
+      <path class="sign" d={coda} transform="translate(0 -1.5)"/>
+    </g>
+  } else if line.leap != :onward {
     <text class="leap" x={width - rest_width - 2.0} y={above}>{line.leap.mark}</text>
+  }
+}
+
+// A first ending's bracket runs on from line to line, and turns down at the closing sign. A second
+// ending's is short and stays open, so another first ending can start after it.
+view EndingBrackets(line: Line, brackets: Brackets, y: F64, width: F64) {
+  (left, second_end) = (7.0, width * 0.35)
+  start = if brackets.is_second { second_end + 2.0 } else { left }
+
+  if brackets.is_second {
+    <g class="ending second">
+      <path d="M{left} {y + 4.0}V{y}H{second_end}"/>
+      <text x={left + 1.0} y={y + 3.8}>"2."</text>
+    </g>
+  }
+  if line.starts_first_ending or brackets.is_first {
+    <g class="ending first">
+      <path d="M{start} {y}H{width - 0.5}"/>
+      if line.starts_first_ending {
+        <path d="M{start} {y}v4"/>
+        <text x={start + 1.0} y={y + 3.8}>"1."</text>
+      }
+      if line.closes_repeat { <path class="hook" d="M{width - 0.5} {y}v4"/> }
+    </g>
   }
 }
 

@@ -1,4 +1,6 @@
 import test_tabs { css, open_tab }
+import ../helpers { with_book }
+import ../rules/examples { book_of, score }
 
 with test_tabs
 
@@ -72,6 +74,20 @@ test "each repeat sign and dynamic is drawn on its own line" {
   expect tab.count(css("[data-block='Line 16'] .repeat-bar.closing")) == 1
   expect tab.texts(css("[data-block='Line 16'] .leap")) == ["D.S."]
   expect tab.texts(css(".paper .dynamic")) == ["f", "p"]
+}
+
+test "endings, codas and Fine are drawn on their own lines, as in a score" {
+  tab = with_book(book_of([score("ToCoda 1. - note :| Fine D.C. coda 1.")]))
+  signs = List.filled_by(8, at => {
+    tab.texts(css("[data-block='Line {at + 1}'] :is(.ending, .coda, .leap)")).join("+")
+  })
+
+  expect signs == ["To Coda", "1.", "", "", "Fine+2.", "D.C.", "Coda", "1."]
+
+  // The first bracket runs over Lines 2 to 4. The last has no closing sign to run to.
+  expect tab.count(css(".ending.first")) == 4
+  expect tab.count(css(".hook")) == 1 and tab.count(css("[data-block='Line 4'] .hook")) == 1
+  expect tab.texts(css(".facts"))[5] == "30 mm pp 4-beat rest second ending Fine"
 }
 
 test "wrapped text stays inside its box in a real font" {

@@ -1,6 +1,7 @@
 // Draws one page of the proof, to scale. One unit of the drawing is a millimeter.
 import ../rules/book { Block, Paper, Song }
 import ../rules/edition { Chapter, Edition }
+import ../rules/endings { Brackets, brackets_over }
 import ../rules/findings { Place }
 import ../rules/galley { Page }
 import ../rules/lettering { size_to_fit }
@@ -67,7 +68,7 @@ view SongPage(chapter: Chapter, page: Page, chosen: Int?, on.choose: Place) {
         height={frame.height + 2}
         rx="2"
       />
-      <Contents block={block} height={frame.height} paper={paper}/>
+      <Contents block={block} brackets={brackets_over(chapter.endings, at)} height={frame.height} paper={paper}/>
       <pencil.MarginMarks chapter={chapter} at={at}/>
     </g>
   }
@@ -88,10 +89,11 @@ view Heading(song: Song, paper: Paper) {
   </g>
 }
 
-view Contents(block: Block, height: Size, paper: Paper) {
+view Contents(block: Block, brackets: Brackets, height: Size, paper: Paper) {
   match block.kind {
     :music(line) => <Music
       line={line}
+      brackets={brackets}
       text={block.text}
       width={F64(width_on(paper))}
       seed={block.id}

@@ -52,3 +52,17 @@ pub fn endings_from(blocks: [Block], first: Size) -> Endings? {
   if repeat.to >= first { return none }
   Endings { first, last: repeat.from, second: try next_line(blocks, repeat.from) }
 }
+
+pub fn endings_in(blocks: [Block]) -> List<Endings> {
+  List.filled_by(blocks.size, first => endings_from(blocks, first)).filter_map(found => found)
+}
+
+// Which endings a block is in. A line can be a second ending, and start a first one too.
+pub data Brackets { is_first: Bool, is_second: Bool }
+
+pub fn brackets_over(endings: [Endings], at: Size) -> Brackets {
+  Brackets {
+    is_first: endings.any(it => it.first <= at <= it.last),
+    is_second: endings.any(it => it.second == at),
+  }
+}
