@@ -40,7 +40,7 @@ pub view Detours(rows: List<DetourRow>, label: Str, is_ahead: Bool, on.choose: P
       numeric: true,
     ),
     column("leaves", "Leaves", width: 85, numeric: true),
-    column("verdict", "Turn", width: 170, also_shows: ["choir"]),
+    column("verdict", "Turn", width: 195, cell_class: "wrap", also_shows: ["choir"]),
     column("rustle", "Rustle", width: 80, numeric: true),
   ]
   live table =
