@@ -5,7 +5,11 @@ import ./galley { Page }
 import ./layout { Setting, lay_out }
 import ./report { Report, Turn, is_made, is_report_of, report_on, spread_of }
 
-pub type Chapter { pub readonly setting: Setting, pub readonly report: Report, pub readonly endings: List<Endings> }
+pub type Chapter {
+  pub readonly setting: Setting,
+  pub readonly report: Report,
+  pub readonly endings: List<Endings>,
+}
   claim is_report_of(@report, @setting)
 
 // One can't be made unless it has the book's own songs, in order and on consecutive pages.
@@ -29,7 +33,11 @@ pub fn Edition.new(book: Book) -> Edition {
 
   Edition {
     book,
-    chapters: lay_out(book).map(setting => Chapter { setting, report: report_on(setting), endings: endings_in(setting.song.blocks) }),
+    chapters: lay_out(book).map(setting => Chapter {
+      setting,
+      report: report_on(setting),
+      endings: endings_in(setting.song.blocks),
+    }),
   }
 }
 

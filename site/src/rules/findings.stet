@@ -1,7 +1,7 @@
 // The reports on all of a book's songs, put into words and gathered into the rows that are shown.
 import fields
 import ./book { Song }
-import ./edition { Edition }
+import ./edition { Chapter, Edition }
 import ./order { order_of }
 import ./report { Misfit, Turn, DetourTurn, is_made, is_real, is_reason_to_flag }
 import ./rustle { Verdict, point_leaving }
@@ -199,53 +199,66 @@ pub fn turn_rows(edition: Edition) -> List<TurnRow> {
   rows
 }
 
-// There's one row for each repeat and jump that needs a turn, with its exact pages, and no other.
-fn detour_rows(edition: Edition) -> List<DetourRow> {
-  claim every it in edition.chapters {
+// There's one row for each jump that needs a turn, or else for each repeat that does, with its
+// exact pages, and no other.
+spec fn lists_detours(rows: [DetourRow], edition: Edition, are_jumps: Bool) -> Bool {
+  (every it in edition.chapters {
     every turn: DetourTurn {
-      if is_real(it.setting, turn) {
-        any row in result { tells_of_detour(row, it.setting.song, turn) }
+      if is_real(it.setting, turn) and turn.detour.reason.is_jump == are_jumps {
+        any row in rows { tells_of_detour(row, it.setting.song, turn) }
       }
     }
-  }
-
-  claim every row in result {
-    any it in edition.chapters {
-      any turn in it.report.detours {
-        is_real(it.setting, turn) and tells_of_detour(row, it.setting.song, turn)
+  })
+    and (every row in rows {
+      any it in edition.chapters {
+        any turn in it.report.detours {
+          is_real(it.setting, turn)
+            and turn.detour.reason.is_jump == are_jumps
+            and tells_of_detour(row, it.setting.song, turn)
+        }
       }
-    }
-  }
+    })
+    and rows.size == edition.chapters.sum(it => turns_for(it, are_jumps).size)
+}
 
-  claim result.size == edition.chapters.sum(it => it.report.detours.size)
+fn turns_for(chapter: Chapter, are_jumps: Bool) -> List<DetourTurn> {
+  chapter.report.detours.filter(turn => turn.detour.reason.is_jump == are_jumps)
+}
+
+fn detour_rows(edition: Edition, are_jumps: Bool) -> List<DetourRow> {
+  claim lists_detours(result, edition, are_jumps)
 
   var rows = List<DetourRow>()
   for at, it in edition.chapters {
-    invariant rows.size == edition.chapters[..at].sum(done => done.report.detours.size)
+    invariant rows.size == edition.chapters[..at].sum(done => turns_for(done, are_jumps).size)
     invariant every done in edition.chapters[..at] {
-      every turn in done.report.detours {
+      every turn in turns_for(done, are_jumps) {
         any row in rows { tells_of_detour(row, done.setting.song, turn) }
       }
     }
 
     invariant every row in rows {
       any done in edition.chapters {
-        any turn in done.report.detours { tells_of_detour(row, done.setting.song, turn) }
+        any turn in turns_for(done, are_jumps) { tells_of_detour(row, done.setting.song, turn) }
       }
     }
 
-    rows.append(it.report.detours.map(turn => detour_row(it.setting.song, turn)))
+    rows.append(turns_for(it, are_jumps).map(turn => detour_row(it.setting.song, turn)))
   }
 
   rows
 }
 
 pub fn turn_back_rows(edition: Edition) -> List<DetourRow> {
-  detour_rows(edition).filter(row => not row.is_jump)
+  claim lists_detours(result, edition, false)
+
+  detour_rows(edition, false)
 }
 
 pub fn jump_rows(edition: Edition) -> List<DetourRow> {
-  detour_rows(edition).filter(row => row.is_jump)
+  claim lists_detours(result, edition, true)
+
+  detour_rows(edition, true)
 }
 
 // There's one row for each reason to flag a song, and no other.

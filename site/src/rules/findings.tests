@@ -3,7 +3,6 @@ import ./drafts {
   Drafts, Met, book_from, drafts_from, forbidden_turns_in, jumps_ahead_in, leaf_prices_in,
   pagings_of, price_of_rustle, reasons_against, turns_back_in,
 }
-import ./edition { Chapter }
 import ./examples {
   book_of, closing, note, opening, resting, score, segno, six_rows, sung, then, tied, verse,
 }

@@ -2,7 +2,7 @@
 import ./book { Block }
 import ./detour { Detour }
 import ./lists { has_each_once }
-import ./order { order_of }
+import ./order { has_signs_to_skip_by, order_of }
 import ./repeats { is_called_for, repeats_in }
 
 // A jump only counts if it's sung, but a repeat counts even among lines that never are.
@@ -22,6 +22,7 @@ fn jumps_in(blocks: [Block]) -> List<Detour> {
 
   claim has_each_once(result)
 
+  if not has_signs_to_skip_by(blocks) { return [] }
   var jumps = List<Detour>()
   for run in order_of(blocks) {
     if run.exit is :detour(jump) and jump.reason.is_jump and not jumps.has(jump) {

@@ -76,3 +76,11 @@ pub fn order_of(blocks: [Block]) -> List<Run> {
     first = detour.to
   }
 }
+
+// Without one of these signs, nothing is passed over, so there's no need to follow the choir.
+pub fn has_signs_to_skip_by(blocks: [Block]) -> Bool {
+  blocks.any(
+    block => block.kind is :music(line)
+      and (line.starts_first_ending or line.starts_coda or line.leap is :to_coda | :fine)
+  )
+}

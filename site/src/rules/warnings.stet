@@ -1,7 +1,7 @@
 // Finds the signs that the choir never obeys, and the lines that it never sings.
 import ./book { Block }
 import ./endings { next_line }
-import ./order { Run, order_of }
+import ./order { Run, has_signs_to_skip_by, order_of }
 
 pub table Sign | label: Str {
   first_ending | "first ending"
@@ -73,6 +73,7 @@ fn unsung_lines(blocks: [Block], order: [Run]) -> List<Warning> {
 }
 
 pub fn warnings_in(blocks: [Block]) -> List<Warning> {
+  if not has_signs_to_skip_by(blocks) { return [] }
   order = order_of(blocks)
   unobeyed_signs(blocks, order) + unsung_lines(blocks, order)
 }
