@@ -34,7 +34,9 @@ pub view BlockRow(chapter: Chapter, at: Size) {
         <span class="words"><b>{@name}</b>" "{@block.text}</span>
         <small class="facts">
           <span>"{measure.height_of(@block, chapter.setting.format.paper)} mm"</span>
-          if @block.kind is :music(line) { <LineFacts line={line} brackets={brackets_over(chapter.endings, at)}/> }
+          if @block.kind is :music(line) {
+            <LineFacts line={line} brackets={brackets_over(chapter.endings, at)}/>
+          }
           if @block.kind is :verse(true) { <span class="repeat">"needs the music"</span> }
         </small>
       </button>

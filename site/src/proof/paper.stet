@@ -68,7 +68,12 @@ view SongPage(chapter: Chapter, page: Page, chosen: Int?, on.choose: Place) {
         height={frame.height + 2}
         rx="2"
       />
-      <Contents block={block} brackets={brackets_over(chapter.endings, at)} height={frame.height} paper={paper}/>
+      <Contents
+        block={block}
+        brackets={brackets_over(chapter.endings, at)}
+        height={frame.height}
+        paper={paper}
+      />
       <pencil.MarginMarks chapter={chapter} at={at}/>
     </g>
   }

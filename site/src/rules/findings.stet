@@ -2,6 +2,7 @@
 import fields
 import ./book { Song }
 import ./edition { Chapter, Edition }
+import ./jumps { is_detour_in }
 import ./order { order_of }
 import ./report { Misfit, Turn, DetourTurn, is_made, is_real, is_reason_to_flag }
 import ./rustle { Verdict, point_leaving }
@@ -62,6 +63,7 @@ fn turn_row(song: Song, turn: Turn) -> TurnRow {
 }
 
 fn detour_row(song: Song, turn: DetourTurn) -> DetourRow {
+  proved require is_detour_in(song.blocks, turn.detour)
   claim tells_of_detour(result, song, turn)
 
   detour = turn.detour
@@ -146,6 +148,7 @@ spec fn tells_of_detour(row: DetourRow, song: Song, turn: DetourTurn) -> Bool {
     and row.leaves == turn.leaves()
     and row.rustle == point_leaving(song, detour.from).rustle()
     and row.verdict == point_leaving(song, detour.from).verdict()
+    and row.verdict != :pause
     and (row.verdict == :forbidden)
       == (song.blocks[detour.from].forbids_turn and song.blocks[detour.from].kind is :music(_))
 }

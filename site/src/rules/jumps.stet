@@ -7,6 +7,14 @@ import ./repeats { is_called_for, repeats_in }
 
 // A jump only counts if it's sung, but a repeat counts even among lines that never are.
 pub spec fn is_detour_in(blocks: [Block], detour: Detour) -> Bool {
+  opaque
+
+  claim if result {
+    detour.from < blocks.size
+      and detour.to < blocks.size
+      and blocks[min(detour.from, detour.to)].kind is :music(_)
+  }
+
   if detour.reason.is_jump {
     any run in order_of(blocks) { run.exit == :detour(detour) }
   } else {

@@ -13,7 +13,7 @@ const awkward_price = 1000
 const leaf_price = 1200
 
 // A detour, and the price of each of its leaves.
-data Toll { detour: Detour, price: Size }
+data Toll { detour: Detour, price: Size } where price >= leaf_price
 
 fn noise_price(heard: Rustle) -> Size {
   claim result == heard * price_per_rustle + if heard > 20 { awkward_price } else { 0 }
@@ -30,7 +30,10 @@ fn toll_for(song: Song, detour: Detour) -> Toll {
 }
 
 fn turn_price(song: Song, tolls: [Toll], at: Size) -> Size {
-  proved require tolls == detours_in(song.blocks).map(detour => toll_for(song, detour))
+  proved require every detour: Detour {
+    is_detour_in(song.blocks, detour) == any toll in tolls { toll.detour == detour }
+  }
+
   spec for_noise = noise_price(point_before(song, at).rustle())
   claim if hides_a_detour(song, at) {
     result >= for_noise + leaf_price

@@ -1,6 +1,6 @@
 // Finds the signs that the choir never obeys, and the lines that it never sings.
 import ./book { Block }
-import ./endings { next_line }
+import ./endings { is_next_line, next_line }
 import ./order { Run, has_signs_to_skip_by, order_of }
 
 pub table Sign | label: Str {
@@ -12,6 +12,51 @@ pub table Sign | label: Str {
 
 // These give the positions of blocks. Lyrics and notes don't break a run of unsung lines.
 pub type Warning = unobeyed(sign: Sign, at: Size) | unsung(first: Size, last: Size)
+
+// Whether the block at `at` has this sign, and no run ends by obeying it.
+spec fn is_idle(blocks: [Block], order: [Run], sign: Sign, at: Size) -> Bool {
+  at < blocks.size and blocks[at].kind is :music(line) and match sign {
+    :first_ending => line.starts_first_ending and not any run in order {
+      run.exit is :detour(it) and it.reason is :second_ending and is_next_line(blocks, it.from, at)
+    }
+    :coda => line.starts_coda and not any run in order {
+      run.exit is :detour(it) and it.reason is :to_coda and it.to == at
+    }
+    :to_coda => line.leap is :to_coda and not any run in order {
+      run.exit is :detour(it) and it.reason is :to_coda and it.from == at
+    }
+    :fine => line.leap is :fine and not any run in order { run.exit is :fine and run.last == at }
+  }
+}
+
+spec fn is_unsung_line(blocks: [Block], order: [Run], at: Size) -> Bool {
+  at < blocks.size
+    and blocks[at].kind is :music(_)
+    and every run in order { not run.first <= at <= run.last }
+}
+
+spec fn is_unsung_run(blocks: [Block], order: [Run], first: Size, last: Size) -> Bool {
+  first <= last
+    and is_unsung_line(blocks, order, first)
+    and is_unsung_line(blocks, order, last)
+    and every at in first..last {
+      if blocks[at].kind is :music(_) { is_unsung_line(blocks, order, at) }
+    }
+}
+
+spec fn is_named_in(warnings: [Warning], line: Size) -> Bool {
+  any warning in warnings { warning is :unsung(first, last) and first <= line <= last }
+}
+
+// Whether each warning names only unsung lines, and each unsung line is named.
+spec fn tells_of_unsung_lines(warnings: [Warning], blocks: [Block], order: [Run]) -> Bool {
+  (every warning in warnings {
+    if warning is :unsung(first, last) { is_unsung_run(blocks, order, first, last) }
+  })
+    and every at in 0..blocks.size {
+      if is_unsung_line(blocks, order, at) { is_named_in(warnings, at) }
+    }
+}
 
 fn bears(block: Block, sign: Sign) -> Bool {
   :music(line) = block.kind else return false
@@ -35,7 +80,13 @@ fn obeyed_after(blocks: [Block], run: Run, sign: Sign) -> Size? {
   }
 }
 
-fn unobeyed_signs(blocks: [Block], order: [Run]) -> List<Warning> {
+fn signs_obeyed_in(blocks: [Block], order: [Run]) -> Set<(Sign, Size)> {
+  claim every sign: Sign {
+    every at: Size {
+      result.has((sign, at)) == any run in order { obeyed_after(blocks, run, sign) == at }
+    }
+  }
+
   var obeyed = Set<(Sign, Size)>()
   for run in order {
     for sign in Sign.all {
@@ -43,36 +94,84 @@ fn unobeyed_signs(blocks: [Block], order: [Run]) -> List<Warning> {
     }
   }
 
+  obeyed
+}
+
+fn unobeyed_signs(blocks: [Block], order: [Run]) -> List<Warning> {
+  claim every warning: Warning {
+    result.has(warning) == (warning is :unobeyed(sign, at) and is_idle(blocks, order, sign, at))
+  }
+
+  obeyed = signs_obeyed_in(blocks, order)
   var warnings = List<Warning>()
   for at, block in blocks {
-    for sign in Sign.all {
-      if bears(block, sign) and not obeyed.has((sign, at)) { warnings.push(:unobeyed(sign, at)) }
+    invariant every warning: Warning {
+      warnings.has(warning)
+        == (warning is :unobeyed(sign, line) and line < at and is_idle(blocks, order, sign, line))
     }
+
+    idle = Sign.all.filter(sign => bears(block, sign) and not obeyed.has((sign, at)))
+    warnings.append(idle.map(sign => Warning.unobeyed(sign, at)))
   }
 
   warnings
 }
 
-fn unsung_lines(blocks: [Block], order: [Run]) -> List<Warning> {
+fn blocks_sung_in(blocks: [Block], order: [Run]) -> List<Bool> {
+  claim result.size == blocks.size
+  claim every at, is_sung in result {
+    is_sung == any run in order { run.first <= at <= run.last }
+  }
+
   var is_sung = List.filled(blocks.size, false)
   for run in order { is_sung[run.first..run.last + 1].fill(true) }
 
-  var warnings = List<Warning>(), first: Size? = none
-  for at, block in blocks {
-    if is_sung[at] or not block.is_music() { continue }
-    start = first else at
-    if next_line(blocks, at) is some(next) and not is_sung[next] {
-      first = start
-    } else {
-      warnings.push(:unsung(start, at))
-      first = none
+  is_sung
+}
+
+fn unsung_lines(blocks: [Block], order: [Run]) -> List<Warning> {
+  claim tells_of_unsung_lines(result, blocks, order)
+  claim every warning in result { warning is :unsung(_, _) }
+
+  is_sung = blocks_sung_in(blocks, order)
+  var warnings = List<Warning>(), from: Size = 0
+  while from < blocks.size {
+    invariant every warning in warnings {
+      warning is :unsung(first, last) and is_unsung_run(blocks, order, first, last)
     }
+
+    invariant every at in 0..from {
+      if is_unsung_line(blocks, order, at) { is_named_in(warnings, at) }
+    }
+
+    if blocks[from].is_music() and not is_sung[from] {
+      var last = from
+      while next_line(blocks, last) is some(next) and not is_sung[next] {
+        invariant is_unsung_run(blocks, order, from, last)
+
+        last = next
+      }
+
+      warnings.push(:unsung(from, last))
+      from = last
+    }
+
+    from += 1
   }
 
   warnings
 }
 
 pub fn warnings_in(blocks: [Block]) -> List<Warning> {
+  claim every sign: Sign {
+    every at: Size {
+      result.has(:unobeyed(sign, at)) == is_idle(blocks, order_of(blocks), sign, at)
+    }
+  }
+
+  // No line drops out of the song without the editor being told.
+  claim if order_of(blocks) returns sung { tells_of_unsung_lines(result, blocks, sung) }
+
   if not has_signs_to_skip_by(blocks) { return [] }
   order = order_of(blocks)
   unobeyed_signs(blocks, order) + unsung_lines(blocks, order)
