@@ -214,7 +214,7 @@ spec fn lists_detours(rows: [DetourRow], edition: Edition, are_jumps: Bool) -> B
   })
     and (every row in rows {
       any it in edition.chapters {
-        any turn in it.report.detours {
+        any turn in turns_for(it, are_jumps) {
           is_real(it.setting, turn)
             and turn.detour.reason.is_jump == are_jumps
             and tells_of_detour(row, it.setting.song, turn)
@@ -225,6 +225,10 @@ spec fn lists_detours(rows: [DetourRow], edition: Edition, are_jumps: Bool) -> B
 }
 
 fn turns_for(chapter: Chapter, are_jumps: Bool) -> List<DetourTurn> {
+  claim every turn: DetourTurn {
+    result.has(turn) == (is_real(chapter.setting, turn) and turn.detour.reason.is_jump == are_jumps)
+  }
+
   chapter.report.detours.filter(turn => turn.detour.reason.is_jump == are_jumps)
 }
 

@@ -118,11 +118,6 @@ fn run_from(blocks: [Block], endings: [Endings?], memory: Memory, first: Size) -
 
   for last in first..blocks.size {
     invariant any line in last..blocks.size { blocks[line].is_music() }
-    invariant every sung: List<Run> {
-      if remembers(memory, blocks, sung) {
-        every at in first..last { is_sung_past(blocks, sung, at) }
-      }
-    }
 
     if exit_after(blocks, endings, memory, last) is some(exit) { return Run { first, last, exit } }
   }

@@ -42,6 +42,10 @@ fn turn_price(song: Song, tolls: [Toll], at: Size) -> Size {
   }
 
   for_detours = tolls.sum(toll => if toll.detour.is_cut_at(at) { toll.price } else { 0 })
+
+  // Every toll has a price, so the sum is 0 just when no detour is cut.
+  prove hides_a_detour(song, at) == any toll in tolls { toll.detour.is_cut_at(at) }
+  prove if every toll in tolls { not toll.detour.is_cut_at(at) } { for_detours == 0 }
   noise_price(point_before(song, at).rustle()) + for_detours
 }
 

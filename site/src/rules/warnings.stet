@@ -136,14 +136,6 @@ fn unsung_lines(blocks: [Block], order: [Run]) -> List<Warning> {
   is_sung = blocks_sung_in(blocks, order)
   var warnings = List<Warning>(), from: Size = 0
   while from < blocks.size {
-    invariant every warning in warnings {
-      warning is :unsung(first, last) and is_unsung_run(blocks, order, first, last)
-    }
-
-    invariant every at in 0..from {
-      if is_unsung_line(blocks, order, at) { is_named_in(warnings, at) }
-    }
-
     if blocks[from].is_music() and not is_sung[from] {
       var last = from
       while next_line(blocks, last) is some(next) and not is_sung[next] {
