@@ -1,4 +1,4 @@
-.block-row { flex: 1; min-width: 0; scroll-margin-block: 1rem 6rem; }
+.block-row { flex: 1; min-width: 0; scroll-margin-block: 1rem 8rem; }
 .summary { display: flex; align-items: center; gap: 0.25rem; }
 .opener { display: grid; grid-template-columns: minmax(0, 1fr); flex: 1; min-width: 0; padding: 0.25rem 0; text-align: start; }
 .words { overflow: hidden; text-overflow: ellipsis; white-space: nowrap; }

@@ -25,3 +25,6 @@ footer {
 .blocks :global(li) { position: relative; align-items: start; padding-block: 0.1rem; }
 .blocks :global(li:has(.page-start)) { margin-top: 1.6rem; }
 .blocks :global(li:has(.chosen)) { border-color: var(--primary); background: var(--chosen); }
+
+/* A line that's opened is scrolled clear of the footer, which tips make taller. */
+.song-editor:has(:global(.tips)) :global(.block-row) { scroll-margin-bottom: calc(20dvh + 9rem); }

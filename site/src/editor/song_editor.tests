@@ -1,7 +1,7 @@
 import test_tabs { css, open_tab }
 import ../helpers { choose_song, enter, set_height, with_book, with_new_song }
 import ../rules/book { Line }
-import ../rules/examples { book_of, closing, music, note, plain, tall, tied, verse }
+import ../rules/examples { book_of, closing, music, note, plain, score, tall, tied, verse }
 
 with test_tabs
 
@@ -150,4 +150,14 @@ test "the singing order follows each edit, and a song with no lines has none" {
   }
 
   expect tab.count(css(".order")) == 0
+}
+
+test "a line opens clear of the warnings and the order, however many and long they are" {
+  tab = with_book(book_of([score("Fine+:| ".repeat(40))]))
+  tab.resize(1440, 800)
+  tab.click("Pages 4–5")
+  tab.click(css("[data-block='Line 15'] .outline"))
+  row = tab.bounding_box(css(".block-row.chosen"))
+  expect tab.count(css(".slip")) == 40
+  expect row.y > 0.0 and row.y + row.height <= tab.bounding_box(css(".song-editor footer")).y
 }

@@ -3,4 +3,4 @@
 p { margin: 0; color: var(--foreground); }
 
 /* However many there are, they leave room for the lines. */
-.slips { display: grid; gap: 0.5rem; max-height: 20dvh; overflow-y: auto; scrollbar-width: thin; }
+.tips { display: grid; gap: 0.5rem; max-height: 20dvh; overflow-y: auto; scrollbar-width: thin; }

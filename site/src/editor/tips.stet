@@ -11,27 +11,27 @@ pub view Tips(chapter: Chapter) {
   live slips = chapter.report.warnings.map(warning => wording.warning_text(@song.blocks, warning))
     + wording.slips_in(@song.blocks)
 
-  if @found is some(advice) {
-    <div class="tip advice">
-      <Icon name={icons.lightbulb}/>
-      <p>
-        "With each line {advice.trim} mm shorter, this song has "
-        if advice.problems_left == 0 { "nothing" } else { "only {advice.problems_left}" }
-        " to check."
-      </p>
-      <button
-        class="small"
-        on.click={desk.change_song(@song.id, it => trim_lines(edit it, advice.trim))}
-      >
-        "Trim them"
-      </button>
-    </div>
-  }
-  if not @slips.is_empty() {
-    <div class="slips">
-      for at, slip in @slips key at {
-        <div class="tip slip"><Icon name={icons.triangle_alert}/><p>{slip}</p></div>
-      }
-    </div>
-  }
+  if @found is none and @slips.is_empty() { return }
+
+  <div class="tips">
+    if @found is some(advice) {
+      <div class="tip advice">
+        <Icon name={icons.lightbulb}/>
+        <p>
+          "With each line {advice.trim} mm shorter, this song has "
+          if advice.problems_left == 0 { "nothing" } else { "only {advice.problems_left}" }
+          " to check."
+        </p>
+        <button
+          class="small"
+          on.click={desk.change_song(@song.id, it => trim_lines(edit it, advice.trim))}
+        >
+          "Trim them"
+        </button>
+      </div>
+    }
+    for at, slip in @slips key at {
+      <div class="tip slip"><Icon name={icons.triangle_alert}/><p>{slip}</p></div>
+    }
+  </div>
 }
