@@ -13,9 +13,9 @@ It's one web page with no server, written in Stet. Stet's pages are experimental
 
 It opens with a sample book. The poems are real, and the heights, rests and marks are made up.
 
-1. Choose a song or add one, and add its lines, lyrics and notes. Click a line, in the list or on the proof, to enter its height, closing rest, dynamic and repeat marks. Press ⊘ to forbid a turn after it.
+1. Choose a song or add one, and add its lines, lyrics and notes. Click a line, in the list or on the proof, to enter its height, closing rest, dynamic, repeat marks, endings and codas. Press ⊘ to forbid a turn after it.
 2. The book is laid out again at each change. A colored corner says how good each turn is, and **Hear it** plays a rough imitation of that turn.
-3. Below the proof are the awkward turns, the repeats that turn back, and the songs that are impossible to fit. Where the pane is too narrow for a table, each row is a card, so that nothing is cut off. If lines up to 8 mm shorter would leave the chosen song less to check, and the rest of the book no more, the page offers to trim them.
+3. Below the proof are the songs that are impossible to fit, the warnings, the awkward turns, the repeats that turn back, and the jumps that turn ahead. The three lists are tables in a window of 1440 pixels. Where the pane is too narrow for a table, each row is a card, so that nothing is cut off. If lines up to 8 mm shorter would leave the chosen song less to check, and the rest of the book no more, the page offers to trim them.
 4. **Print the proof** gives every page at its real size, and then the report.
 
 The songs scroll by themselves, so **Add a song**, the paper and **Favor** stay just below them, however long the book is.
@@ -46,14 +46,18 @@ The order has only lines, and passes over lyrics and notes. It's shown under the
 These are proved of every book. The claims are in site/src/rules. The page shows an `Edition`, and one can't be made unless it has the book's own songs, each with its own layout and the report on that layout. (edition.stet)
 
 - **Lines stay whole and in order.** Every song is in the book, in order, on consecutive pages. Each line, lyric and note is on exactly one page, in order. Asking for a page by its number gives just that page, and none comes after the last that's printed. (layout.stet, edition.stet)
-- **No turn falls at a point marked forbidden, unless the song is flagged as impossible to fit.** Nor does one fall anywhere between a mark and the next thing that's sung in its song. Nor does a repeat, a D.C. or a D.S. turn back from a marked line. (layout.stet, rustle.stet)
+- **No turn falls at a point marked forbidden, unless the song is flagged as impossible to fit.** Nor does one fall anywhere between a mark and the next thing that's sung in its song. Nor does a repeat, a D.C. or a D.S. turn back from a marked line, or a jump turn ahead from one. (layout.stet, rustle.stet)
 - **No page overflows.** The frame that each line, lyric and note is drawn in has that block's own height, and for text, that's room for each of its rows. Frames keep the least gap between them, and stay below the top margin and the heading. One only runs over the bottom margin if it's alone on its page and its song is flagged. (measure.stet, spacing.stet)
-- **The builder doesn't give up.** If a song has a forbidden turn, forward or back, so does every other way to break it from the page where it starts, with any right pages left blank. None of those has fewer forbidden turns, or as few at a lower price by the builder's own figures. A turn counts once if it's at a mark, and once for each marked repeat that goes back over it. (breaks.stet, pricing.stet, layout.stet)
-- **A song has a reason in the report just when it's flagged.** There's a row for each block that's taller than a page and for each passage that marks and marked repeats hold together and that has a turn in it, and no other. (report.stet, findings.stet)
-- **Every repeat that needs a turn back is in the editor's list with its exact pages.** The row has its song, its two blocks and the leaves to turn, and the list has no other rows. That includes reading the marks to find where each repeat goes, by the rules under "Where the brief was silent". A row is called forbidden just when it leaves a marked line. (repeats.stet, report.stet, findings.stet)
+- **The builder doesn't give up.** If a song has a forbidden turn, of any kind, so does every other way to break it from the page where it starts, with any right pages left blank. None of those has fewer forbidden turns, or as few at a lower price by the builder's own figures. A turn counts once if it's at a mark, and once for each marked repeat or jump that goes over it. (breaks.stet, pricing.stet, layout.stet)
+- **A song has a reason in the report just when it's flagged.** There's a row for each block that's taller than a page and for each passage that marks, marked repeats and marked jumps hold together and that has a turn in it, and no other. (report.stet, findings.stet)
+- **The singing order follows the five rules above.** Working it out always ends, and never panics. A song with no first ending, coda, To Coda or Fine has every line in its order. (singing.stet, order.stet, endings.stet)
+- **No line drops out of a song without a warning,** and no line that's sung is said to be unsung. A first ending, coda, To Coda or Fine gets a warning just when it's never obeyed. (warnings.stet)
+- **Every jump in the singing order that needs a turn is in the editor's list with its exact pages, and no other jump is.** It's there once, with its song, its two lines and the leaves to turn. (jumps.stet, report.stet, findings.stet)
+- **Every repeat that needs a turn back is in the editor's list with its exact pages.** The row has its song, its two blocks and the leaves to turn, and the list has no other rows. That includes reading the marks to find where each repeat goes, by the rules under "Where the brief was silent". (repeats.stet, report.stet, findings.stet)
+- **A jump or a turn back has the rustle of the line that it leaves,** or for lyrics, of the nearest line above. It's called forbidden just when it leaves a marked line, and otherwise awkward just when it rustles more than 20%. It's never called "Nobody is singing". (rustle.stet, findings.stet)
 - **The list of turns has a row for every turn in the middle of a song, and no other,** with its page and its exact rustle. It calls one awkward or forbidden just when it rustles more than 20% or falls at a mark. The corner of a right page is given the turn that follows that page. (rustle.stet, findings.stet, edition.stet)
 - **No turn is called "Nobody is singing" when music comes before it and its song still has something to sing.** Such a turn is judged by the nearest line above it. (rustle.stet, report.stet)
-- **The prices favor rests, loud passages and repeats in view.** A longer rest or louder singing never gives a turn more rustle. A turn is free just when it has no rustle and hides no repeat. One that hides no repeat is cheaper than any in its song that rustles more, and if it rustles 20% or less, than any that hides a repeat. (rustle.stet, pricing.stet)
+- **The prices favor rests, loud passages, and repeats and jumps in view.** A longer rest or louder singing never gives a turn more rustle. A turn is free just when it has no rustle and hides no repeat or jump. One that hides neither is cheaper than any in its song that rustles more, and if it rustles 20% or less, than any that hides one. (rustle.stet, pricing.stet)
 - Giving an opened book new ids changes nothing else in it. Trimming a song changes only its lines' heights, and deleting a block removes just that one. (book.stet, advice.stet, edits.stet)
 
 One thing is proved of the page itself. **New book, Sample book and Open only replace a book that's found to be untouched, or once the question has been answered with a yes.** If the answer is to save first, the save comes first. Telling whether a book is untouched, which button or key gives which answer, and what goes in the file are only tested. The page can't tell whether the browser went on to keep that file. (app.stet, keeping.stet)
@@ -66,13 +70,15 @@ The proofs stop in these places:
 
 These are only tested:
 
-- Everything on the screen and on paper: that the proof, the flags and the tables show what the builder worked out, and the editor's fields, Undo, saving and files. Sixteen random books are printed and read back against the brief's three rules.
+- Everything on the screen and on paper: that the proof, its brackets and signs, the flags and the tables show what the builder worked out, and the editor's fields, Undo, saving and files. Sixteen random books are printed and read back against the brief's three rules.
 - How text is wrapped, which comes from an estimate of the letters' widths, and that staves and text stay inside their frames in a real font.
-- The order of the rows of turns and turns back, the words that describe a turn or give a reason, and that a passage which is blamed really won't go on two pages. All but the words for a turn are tried on random books, against plain models.
+- The rows and the words that give the singing order and the warnings, and that each run of unsung lines gets just one warning. Random songs are compared with a model that sings a line at a time.
+- The order of the rows of turns, turns back and jumps, the words that describe a turn or give a reason, and that a passage which is blamed really won't go on two pages. All but the words for a turn are tried on random books, against plain models.
 - That the builder's count of forbidden turns comes to the leaves that a singer turns at marks. Random songs are compared with every way to page them, from either side.
+- That the builder pays for each leaf of a jump or a turn back, and for its rustle, exactly once.
 - How a page, its spacing and a turn are weighed against each other, and that the whole book is the cheapest, and not just each song. Small books are compared with every possible layout.
-- That a book reads back from its file as it was, and that its ids end up distinct. The largest file that's tried is 12 MB.
-- That both lists show all of every row, with page numbers of four digits, in windows from 390 to 1700 pixels wide.
+- That a book reads back from its file as it was, and that its ids end up distinct. The sample is opened as it was saved before there were codas. The largest file that's tried is 12 MB.
+- That all three lists show all of every row, with page numbers of four digits, in windows from 390 to 1700 pixels wide, and that they're tables at 1440.
 - The advice, which is compared with every trim of small books, the counts beside each song, and the comparison with filled pages.
 
 The timing of the sound is tested, but nobody has listened to it. The figures for rustle are a judgment, and weren't measured at a festival.
@@ -92,10 +98,13 @@ The timing of the sound is tested, but nobody has listened to it. The figures fo
 - Where the marks can't all be kept, the song is flagged, and the reason names the whole passage that its marks, marked repeats and marked jumps hold together. The builder then makes as few forbidden turns as it can, whatever **Favor** says. A forward turn at a mark counts as one, and so does each leaf of each forbidden turn back or jump. A line with both a closing sign and a D.C. or D.S. is left twice, and both count.
 - A forward turn inside a marked repeat or jump is judged by its own rest, dynamic and mark, even if the turn back or the jump is forbidden.
 - A repeat goes back to the nearest opening sign, and a D.S. to the nearest segno. If there's none, it goes to the first line, as a D.C. does. So a second closing sign with no opening of its own goes where the first one does. Lyrics that are sung to the music above count as a repeat to the song's first line, even under a second tune.
+- The bracket 2. is drawn, and the list says "second ending", only where rule 4 has a line to jump to. Otherwise the bracket 1. is over just the line that's ticked.
+- One To Coda can make two jumps, if it's sung after two leaps that have different codas below them. A To Coda and a second ending between the same two lines are two jumps too. Each is listed and priced, and counts if it's forbidden.
+- The tips about an opening sign that no line closes, and about a D.S. with no segno, aren't among the warnings. They aren't printed, or counted as things to check.
 - A block that's taller than a page also flags its song. It gets a page to itself and runs over the margin, and whatever passes the paper's edge is cut off.
 
 ## The code
 
-site/src/rules has no vars or views. A `Song` (book.stet) is measured and priced into a `Galley` (pricing.stet), cut into pages by dynamic programming (breaks.stet), and reported on (report.stet). edition.stet gathers the songs, and findings.stet makes the rows. desk.stet has the state, and editor/, proof/, findings/ and sound/ show it.
+site/src/rules has no vars or views. A `Song` (book.stet) is measured and priced into a `Galley` (pricing.stet), cut into pages by dynamic programming (breaks.stet), and reported on (report.stet). A repeat or a jump is a `Detour` (detour.stet), and the jumps come from the singing order (order.stet). edition.stet gathers the songs, and findings.stet makes the rows. desk.stet has the state, and editor/, proof/, findings/ and sound/ show it.
 
 The page uses Stet's look, panes, sortable, data_table, zoomable, undo, uploads, icons, dialog, menus, tabs, toasts, tooltips and shortcuts. It leaves two that might fit. The list of lines isn't a data_table grid, since its rows are dragged and open into different fields. The printed report is in plain lists, since it's only drawn as printing starts, and has nothing to sort.

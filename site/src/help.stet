@@ -24,11 +24,15 @@ pub view Help<T: Copy + Equal + Owned>(commands: [shortcuts.Command<T>], on.clos
       </dd>
       <dt>"A no-turn mark"</dt>
       <dd>
-        "forbids a turn from the end of its line to the next thing that's sung, and after any notes just below it. On a line that closes a repeat, or has a D.C. or D.S., it forbids turning back too. If there's no way to keep every mark, the song is flagged as impossible to fit."
+        "forbids a turn from the end of its line to the next thing that's sung, and after any notes just below it. On a line that closes a repeat, or has a D.C. or D.S., it forbids turning back too, and on a line that a jump leaves, it forbids that jump to turn. If there's no way to keep every mark, the song is flagged as impossible to fit."
       </dd>
       <dt>"A repeat"</dt>
       <dd>
-        "is best on facing pages, as are a D.C., a D.S. and lyrics that need their music. Any that need a turn back are listed with their pages."
+        "is best on facing pages, as are a D.C., a D.S. and lyrics that need their music. Any that need a turn back are listed with their pages, and judged by how the line that they leave ends."
+      </dd>
+      <dt>"A jump"</dt>
+      <dd>
+        "goes ahead to a second ending or to the coda, and is listed and judged in the same way. A first ending is passed over once its repeat has been sung. To Coda and Fine are obeyed after a D.C. or D.S. below them. You're warned of any that's never obeyed, and of lines that are never sung."
       </dd>
     </dl>
     <shortcuts.Sheet commands={commands}/>
