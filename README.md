@@ -41,6 +41,16 @@ The order has only lines, and passes over lyrics and notes. It's shown under the
 - A jump or a turn back is judged like a forward turn, by the rest and the dynamic of the line that it leaves, however many leaves turn. Lyrics use the nearest line above. None is called "Nobody is singing", and none is counted under "Awkward turns".
 - To the builder, each leaf of a jump or a turn back has a fixed price, plus what its rustle would cost a forward turn.
 
+## Starting a new page
+
+A line, lyrics or a note with **Starts a new page** ticked goes at the top of a page, left or right. The builder chooses the side, the other breaks and any blank pages by its usual prices, and the short page above is spaced and priced like any other. The list says "new page", and the proof has a small page in blue pencil in the block's left margin, on screen and in print.
+
+- A turn that comes of a tick is judged and listed like any other, and so are repeats and jumps across it.
+- A song's first block isn't offered the tick. One that ends up there is hidden and ignored, until another block is put above it.
+- The tick goes with its block when that's dragged, and a new block has none. Older books open with no ticks.
+- The figures "if pages were just filled" ignore the ticks. The offer to trim lines reckons with them, and leaves them on.
+- A tick on the block after a no-turn mark puts the two on facing pages. Where ticks leave no way to keep the marks, as when two are inside one marked passage, the ticks are kept and the song is flagged as impossible to fit. The reason names the ticks, unless the passage is too long for two pages without them too.
+
 ## The rules, and what's proved
 
 These are proved of every book. The claims are in site/src/rules. The page shows an `Edition`, and one can't be made unless it has the book's own songs, each with its own layout and the report on that layout. (edition.stet)
