@@ -243,10 +243,13 @@ test "what another tab changes while the question is up is named in it, and save
   expect json.decode<Book>(one.downloads()[0].text()).songs.size == 5
 }
 
-// The page saved this before lines had endings or codas. Only its white space has been changed.
-const older_sample: Str = embed "sample_before_codas.json"
+// The page saved these before lines had endings or codas, and before a block could start a new
+// page. Only their white space has been changed.
+const before_codas: Str = embed "sample_before_codas.json"
+const before_new_pages: Str = embed "sample_before_new_pages.json"
 
 test "the sample opens with the same pages, as an older page saved it" {
+  older_sample = each(before_codas, before_new_pages)
   tab = with_book(book_of([]))
   if each(false, true) {
     open(tab, older_sample)
@@ -263,4 +266,5 @@ test "the sample opens with the same pages, as an older page saved it" {
   expect tab.texts(css(".turn-backs tr:has(.link) td:not(:first-child)"))
     == ["12", "10", "1", "Awkward very soft, with no rest", "100%"]
   expect json.decode<Book>(older_sample) == sample_book()
+  expect sample_book().songs.all(song => song.blocks.all(block => not block.starts_page))
 }

@@ -41,8 +41,15 @@ pub data Line {
 // A verse that `needs_music` is sung to the music above it, so both have to be in view.
 pub type Kind = music(Line) | verse(needs_music: Bool) | note
 
-// `forbids_turn` marks the point between this block and the next one.
-pub data Block { key id: Int, kind: Kind, text: Text = "", forbids_turn: Bool = false }
+// `forbids_turn` marks the point between this block and the next one. `starts_page` puts the
+// block at the top of a page, where a song's first block is anyway.
+pub data Block {
+  key id: Int,
+  kind: Kind,
+  text: Text = "",
+  forbids_turn: Bool = false,
+  starts_page: Bool = false,
+}
 
 pub type Blocks = List<Block> where it.size >= 1, "must have at least one block"
 

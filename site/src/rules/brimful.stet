@@ -13,11 +13,11 @@ pub data Tally {
   jumps: Int = 0,
 }
 
-// The block that each of a song's pages would start with.
+// The block that each of a song's pages would start with, whichever the editor has ticked.
 fn page_starts(galley: Galley) -> List<Size> {
   var starts: List<Size> = [0]
   for block in 1..galley.slugs.size {
-    if not galley.can_hold(:left, starts[starts.size - 1], block + 1) { starts.push(block) }
+    if not galley.has_room_for(starts[starts.size - 1], block + 1) { starts.push(block) }
   }
 
   starts

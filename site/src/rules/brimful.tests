@@ -1,5 +1,5 @@
 import ./book { Line }
-import ./examples { book_of, music, score, tall }
+import ./examples { book_of, music, new_page, score, tall }
 
 test "a song that follows a one-page song is turned in its repeat" {
   repeated = [tall(90), tall(90), music(Line { height: 90, closes_repeat: true })]
@@ -12,3 +12,14 @@ test "filled pages can make a jump turn where the builder doesn't" {
   expect tally(Edition(book_of([score("- - |: 1.+:| - -", height: 90)])))
     == Tally { pages: 4, turns: 1, jumps: 1 }
 }
+
+test "filled pages take no notice of a tick for a new page" (saved: book.Book) {
+  var unticked = copy saved
+  for edit song in unticked.songs {
+    for at in 0..song.blocks.size { song.blocks[at].starts_page = false }
+  }
+
+  expect tally(Edition(saved)) == tally(Edition(unticked))
+}
+
+expect tally(Edition(book_of([List.filled(4, new_page(tall(30)))]))) == Tally { pages: 2 }

@@ -8,6 +8,7 @@ pub fn verse(needs_music: Bool) -> Block { Block { id: 0, kind: :verse(needs_mus
 
 pub fn tall(height: LineHeight) -> Block { music(Line { height }) }
 pub fn tied(block: Block) -> Block { Block { ..block, forbids_turn: true } }
+pub fn new_page(block: Block) -> Block { Block { ..block, starts_page: true } }
 
 pub fn sung(height: LineHeight, dynamic: Dynamic, rest: Beats = 0) -> Block {
   music(Line { height, dynamic, closing_rest: rest })

@@ -19,7 +19,12 @@ pub data Page { key number: Size, from: Size, to: Size, cost: Cost }
 
 // One block, and what it would cost to turn the page just before it. That one leaf can make several
 // forbidden turns, since repeats and jumps turn it too.
-pub data Slug { height: Millimeters, forbidden_turns: Size, turn_price: Size }
+pub data Slug {
+  height: Millimeters,
+  forbidden_turns: Size,
+  turn_price: Size,
+  starts_page: Bool = false,
+}
 
 // The song's last page decides which side the next song starts on, so each side has a price.
 pub data Sequel { from_left: Size = 0, from_right: Size = 0 }
@@ -58,14 +63,22 @@ pub fn Galley.height(self, from: Size, to: Size) -> Int {
   @slugs[from..to].sum(slug => slug.height)
 }
 
-// A block that's taller than a page is given one to itself, since it can't be cut. A right page may
-// be left blank, to move a turn or to start a song on the left.
+// A block that's taller than a page is given one to itself, since it can't be cut.
+pub fn Galley.has_room_for(self, from: Size, to: Size) -> Bool {
+  require from < to <= @slugs.size
+
+  to == from + 1 or @height(from, to) + (to - from - 1) * @least_gap <= @room
+}
+
+// A block that starts a new page has nothing above it. A right page may be left blank, to move a
+// turn or to start a song on the left.
 pub fn Galley.can_hold(self, side: Side, from: Size, to: Size) -> Bool {
   // Refusing a page that fits would hide the very layouts that the builder is judged against.
   claim if from < to <= @slugs.size {
     result
-      == (to - from == 1
-        or @slugs[from..to].sum(slug => slug.height) + (to - from - 1) * @least_gap <= @room)
+      == ((to - from == 1
+          or @slugs[from..to].sum(slug => slug.height) + (to - from - 1) * @least_gap <= @room)
+        and every below in from + 1..to { not @slugs[below].starts_page })
   } else {
     result == (from == to and to < @slugs.size and side == :right)
   }
@@ -74,7 +87,7 @@ pub fn Galley.can_hold(self, side: Side, from: Size, to: Size) -> Bool {
 
   if to < from or to > @slugs.size or from >= @slugs.size { return false }
   if to == from { return side == :right }
-  to == from + 1 or @height(from, to) + (to - from - 1) * @least_gap <= @room
+  @has_room_for(from, to) and not @slugs[from + 1..to].any(slug => slug.starts_page)
 }
 
 // Whether these pages are numbered from `first`, and hold the blocks before `end` once each, whole

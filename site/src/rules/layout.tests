@@ -1,5 +1,5 @@
 import ./book { Block, Blocks, Line }
-import ./examples { book_of, music, note, tall, tied }
+import ./examples { book_of, music, new_page, note, tall, tied }
 import ./measure
 
 fn pages_of(songs: [Blocks]) -> List<Text> {
@@ -60,6 +60,18 @@ test "a song is flagged when a block is taller than a page" {
   expect lay_out(book_of([[tall(197)]]))[0].is_impossible()
 }
 
+test "a ticked block starts a page, and a tick on a song's first changes nothing" {
+  expect pages_of([[tall(30), tall(30), new_page(note()), tall(30)]]) == ["2: 0-2", "3: 2-4"]
+  expect pages_of([[tall(30)], [new_page(tall(30)), tall(30)]]) == ["2: 0-1", "3: 0-2"]
+}
+
+test "a tick just after a mark is given the facing page, whatever that costs" {
+  var drawn = book_of([[tall(30)], [tied(tall(30)), new_page(tall(30))]])
+  drawn.format.priority = :thrifty
+  setting = lay_out(drawn)[1]
+  expect (setting.page_of(0), setting.page_of(1)) == (4, 5) and not setting.is_impossible()
+}
+
 data Drawn { height: Height, is_tied: Bool }
 type Height = Int where 50 <= it <= 130
 
@@ -90,15 +102,17 @@ test "a song is flagged just when a run won't fit, whatever comes before it" (
 }
 
 // Tries every way to go on from one block of one song, and returns the least that it all costs.
-fn cheapest(galleys: [Galley], from: Size, number: Size) -> (Int, Int) {
+// `ticks` has, for each song, which of its blocks have to be at the top of a page.
+fn cheapest(galleys: [Galley], ticks: [List<Bool>], from: Size, number: Size) -> (Int, Int) {
   song = galleys.first() else return (0, 0)
-  if from == song.slugs.size { return cheapest(galleys[1..], 0, number) }
+  if from == song.slugs.size { return cheapest(galleys[1..], ticks[1..], 0, number) }
   side = galley.side_of(number)
   var costs = List<(Int, Int)>()
   for to in from..=song.slugs.size {
     if not song.can_hold(side, from, to) { continue }
-    (page, rest) = (song.cost(side, from, to), cheapest(galleys, to, number + 1))
+    (page, rest) = (song.cost(side, from, to), cheapest(galleys, ticks, to, number + 1))
     costs.push((page.forbidden_turns + rest.0, page.price + rest.1))
+    if from < to < song.slugs.size and ticks[0][to] { break }
   }
 
   costs.min() else panic("any page can hold one block")
@@ -106,19 +120,30 @@ fn cheapest(galleys: [Galley], from: Size, number: Size) -> (Int, Int) {
 
 test "looking ahead finds the cheapest book, and not just the cheapest songs" (
   lines: [Drawn; 7],
+  ticked: [Bool; 7],
   priority: book.Priority,
 ) {
   blocks = lines.map(line => Block { ..tall(line.height), forbids_turn: line.is_tied })
   var drawn = book_of([blocks[..2], blocks[2..5], blocks[5..]])
   drawn.format.priority = priority
-  galleys = drawn.songs.map(song => galley_of(song, drawn.format, Sequel {}))
-  var paid = (0, 0)
-  for at, setting in lay_out(drawn) {
-    for page in setting.pages {
-      cost = galleys[at].cost(galley.side_of(page.number), page.from, page.to)
-      paid = (paid.0 + cost.forbidden_turns, paid.1 + cost.price)
-    }
-  }
 
-  expect paid == cheapest(galleys, 0, first_music_page)
+  // These are priced before anything is ticked, since a tick changes no price.
+  galleys = drawn.songs.map(song => galley_of(song, drawn.format, Sequel {}))
+  for chosen in [[false; 7], ticked] {
+    ticks: List<List<Bool>> = [chosen[..2], chosen[2..5], chosen[5..]]
+    for at, song in ticks {
+      for place, is_ticked in song { drawn.songs[at].blocks[place].starts_page = is_ticked }
+    }
+
+    var paid = (0, 0)
+    for at, setting in lay_out(drawn) {
+      for page in setting.pages {
+        cost = galleys[at].cost(galley.side_of(page.number), page.from, page.to)
+        paid = (paid.0 + cost.forbidden_turns, paid.1 + cost.price)
+        for below in page.from + 1..page.to { expect not ticks[at][below] }
+      }
+    }
+
+    expect paid == cheapest(galleys, ticks, 0, first_music_page)
+  }
 }

@@ -100,7 +100,8 @@ pub spec fn is_tied_before(blocks: [Block], at: Size) -> Bool {
   is_forbidden_before(blocks, at) or any detour: Detour { crosses_from_a_mark(blocks, detour, at) }
 }
 
-// Whether a galley has the song's own no-turn points and heights, and fair prices, in this format.
+// Whether a galley has the song's own no-turn points, new pages and heights, and fair prices, in
+// this format.
 pub spec fn is_galley_of(galley: Galley, song: Song, format: Format) -> Bool {
   galley.slugs.size == song.blocks.size
     and galley.room == measure.room_on(format.paper)
@@ -111,6 +112,7 @@ pub spec fn is_galley_of(galley: Galley, song: Song, format: Format) -> Bool {
       (slug.forbidden_turns > 0) == is_tied_before(song.blocks, at)
         and slug.forbidden_turns == forbidden_turns(song.blocks, detours_in(song.blocks), at)
         and slug.height == min(measure.room_taken(song, at, format.paper), galley.room + 1)
+        and slug.starts_page == song.blocks[at].starts_page
     }
 }
 
@@ -127,6 +129,7 @@ pub fn galley_of(song: Song, format: Format, sequel: Sequel) -> Galley {
     height: min(heights[at], room + 1),
     forbidden_turns: forbidden_turns(song.blocks, detours, at),
     turn_price: turn_price(song, tolls, at),
+    starts_page: song.blocks[at].starts_page,
   })
 
   Galley {
