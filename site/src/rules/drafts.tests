@@ -17,7 +17,15 @@ data Signs {
 
 type Sort = line(Signs) | plain_line | lyrics(is_ticked: Bool) | remark
 type Rest = Int where 0 <= it <= 3
-pub data Draft { sort: Sort, bulk: Bulk, is_tied: Bool, dynamic: Dynamic = :mf, rest: Rest = 0 }
+pub data Draft {
+  sort: Sort,
+  bulk: Bulk,
+  is_tied: Bool,
+  dynamic: Dynamic = :mf,
+  rest: Rest = 0,
+  starts_page: Bool = false,
+}
+
 pub type Drafts = [Draft; 9]
 
 table rows_in(bulk: Bulk) -> Size {
@@ -51,6 +59,7 @@ fn Draft.block(self, id: Int, name: Str) -> Block {
     kind: :note,
     text: List.filled(rows_in(@bulk), "{name}").join("\n"),
     forbids_turn: @is_tied,
+    starts_page: @starts_page,
   }
 
   if @sort is :lyrics(is_ticked) { return Block { ..block, kind: :verse(is_ticked) } }
@@ -102,6 +111,18 @@ pub fn drafts_from(seed: Int) -> Drafts {
     }
   }
 
+  song
+}
+
+// The same song, with about a quarter of its blocks ticked for a new page.
+pub fn with_new_pages(take song: Drafts, seed: Int) -> Drafts {
+  var dice = random.new(u64(seed))
+  for edit draft in song { draft.starts_page = dice.below(4) == 0 }
+  song
+}
+
+pub fn without_new_pages(take song: Drafts) -> Drafts {
+  for edit draft in song { draft.starts_page = false }
   song
 }
 
@@ -360,7 +381,10 @@ pub fn pagings_of(song: [Draft], format: Format) -> List<List<Int>> {
     for pages in pagings {
       page = pages[at - 1]
       sharing = heights[at - pages.count(it => it == page)..at + 1]
-      if goes_on_a_page(sharing, room_in(format), format.least_gap) { longer.push(pages + [page]) }
+      if not song[at].starts_page and goes_on_a_page(sharing, room_in(format), format.least_gap) {
+        longer.push(pages + [page])
+      }
+
       longer.push(pages + [page + 1])
       if page % 2 == 0 { longer.push(pages + [page + 2]) }
     }
@@ -397,10 +421,17 @@ pub fn reasons_against(song: [Draft], format: Format) -> List<Text> {
   for at, is_tied in ties {
     if is_tied { continue }
     run = heights[from..at + 1]
-    if not goes_on_two_pages(run, room, format.least_gap) {
+    folds = folds_for(run, room, format.least_gap)
+    ticked = List.filled_by(run.size, place => place)[1..].filter(it => song[from + it].starts_page)
+    if folds.is_empty() {
       height = run.sum() + (run.size - 1) * format.least_gap
       reasons.push(
         "No turn is allowed from {names[from]} to {names[at]}, but those {height} mm won't go on two pages of {room} mm without cutting a line"
+      )
+    } else if not folds.any(fold => ticked.all(place => place == fold)) {
+      blamed = ticked.map(place => "at {names[from + place]}").join(" and ")
+      reasons.push(
+        "No turn is allowed from {names[from]} to {names[at]}, but those won't go on two pages with a new page {blamed}"
       )
     }
 
@@ -410,9 +441,10 @@ pub fn reasons_against(song: [Draft], format: Format) -> List<Text> {
   reasons
 }
 
-fn goes_on_two_pages(heights: [Int], room: Int, gap: Int) -> Bool {
-  folds = List.filled_by(heights.size, fold => fold)
-  folds.any(
+// Each place where the second of two pages could begin.
+fn folds_for(heights: [Int], room: Int, gap: Int) -> List<Int> {
+  folds = List.filled_by(heights.size, fold => Int(fold))
+  folds.filter(
     fold => goes_on_a_page(heights[..fold], room, gap)
       and goes_on_a_page(heights[fold..], room, gap)
   )

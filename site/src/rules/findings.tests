@@ -1,10 +1,11 @@
-import ./book { Block, Blocks, Book, Dynamic, Format, Priority, Tempo }
+import ./book { Block, Blocks, Book, Dynamic, Format, LineHeight, Priority, Tempo }
 import ./drafts {
   Drafts, Met, book_from, drafts_from, forbidden_turns_in, jumps_ahead_in, leaf_prices_in,
-  pagings_of, price_of_rustle, reasons_against, turns_back_in,
+  pagings_of, price_of_rustle, reasons_against, turns_back_in, with_new_pages, without_new_pages,
 }
 import ./examples {
-  book_of, closing, note, opening, resting, score, segno, six_rows, sung, then, tied, verse,
+  book_of, closing, new_page, note, opening, resting, score, segno, six_rows, sung, then, tied,
+  verse,
 }
 import ./rustle
 
@@ -196,6 +197,28 @@ test "a repeat and a turn among lines that are never sung still count" {
   expect turn_backs(edition) == ["Repeat: Line 5 to Line 3, p. 6 to 4, forbidden"]
 }
 
+test "ticks that force a turn at a mark are kept, and flag the song, and are named" {
+  edition = edition_of([tied(resting(30)), new_page(tied(resting(30))), new_page(resting(30))])
+  expect pages_in(edition.chapters[0]) == [2, 3, 4]
+  expect turns(edition) == ["p. 3, Line 2: Forbidden, 0%"]
+  expect misfit_rows(edition).map(it => it.why) == [
+    "No turn is allowed from Line 1 to Line 3, but those won't go on two pages with a new page at Line 2 and at Line 3. Lift a mark, or untick “Starts a new page”.",
+  ]
+}
+
+test "a tick in a marked repeat is blamed only if the repeat would fit without it" {
+  for (height, why) in [
+    (90, "those won't go on two pages with a new page at Line 2"),
+    (110, "those 472 mm won't go on two pages of 216 mm without cutting a line"),
+  ] {
+    var blocks = score("- - - :|+marked", height: LineHeight(height))
+    blocks[0].starts_page = true
+    blocks[1].starts_page = true
+    expect misfit_rows(edition_of(blocks)).map(it => "{it.why.cut('.').0}")
+      == ["No turn is allowed from Line 1 to Line 4, but {why}"]
+  }
+}
+
 type ShortRest = Int where 0 <= it <= 3
 type Sketch = line(Dynamic, ShortRest) | lyrics(is_ticked: Bool) | remark
 data Drawn { sketch: Sketch, is_tied: Bool }
@@ -266,10 +289,14 @@ fn as_met(row: DetourRow) -> (Text, Met) {
   )
 }
 
+// Half of a generated song's blocks start a new page, which leaves the builder little to choose.
+fn ticked_and_not(songs: [Drafts]) -> List<Drafts> { songs.map(without_new_pages) + songs }
+
 test "the turns back are those that a singer meets, in that order" (
-  songs: [Drafts; 3],
+  drawn: [Drafts; 3],
   format: Format,
 ) {
+  songs = ticked_and_not(drawn)
   edition = Edition(book_from(songs, format))
   var met = List<(Text, Met)>()
   for at, chapter in edition.chapters {
@@ -280,7 +307,9 @@ test "the turns back are those that a singer meets, in that order" (
 }
 
 // Generated songs seldom have a jump, and about a third of the seeded ones do.
-fn and_seeded(songs: [Drafts], seed: Int) -> List<Drafts> { songs + [drafts_from(seed)] }
+fn and_seeded(songs: [Drafts], seed: Int) -> List<Drafts> {
+  ticked_and_not(songs + [with_new_pages(drafts_from(seed), seed + 1)])
+}
 
 test "the jumps are those that a singer turns ahead for, once each" (
   drawn: [Drafts; 2],

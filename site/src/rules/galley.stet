@@ -70,6 +70,16 @@ pub fn Galley.has_room_for(self, from: Size, to: Size) -> Bool {
   to == from + 1 or @height(from, to) + (to - from - 1) * @least_gap <= @room
 }
 
+// Whether these blocks would go on two pages, if none of them had to start one.
+pub fn Galley.has_room_on_two_pages(self, from: Size, to: Size) -> Bool {
+  require from < to <= @slugs.size
+
+  var fold = from + 1
+  while fold < to and @has_room_for(from, fold + 1) { fold += 1 }
+
+  fold == to or @has_room_for(fold, to)
+}
+
 // A block that starts a new page has nothing above it. A right page may be left blank, to move a
 // turn or to start a song on the left.
 pub fn Galley.can_hold(self, side: Side, from: Size, to: Size) -> Bool {
