@@ -4,7 +4,7 @@ import ../desk
 import ../rules/book { Block, Dynamic, Leap, Line, Song }
 import ../rules/edits
 
-pub view BlockFields(song: Song, block: Block, name: Str) {
+pub view BlockFields(song: Song, block: Block, name: Str, is_first: Bool) {
   fn set_text(text: Str) {
     desk.change_block(block.id, it => it.text = text, "text {block.id}")
   }
@@ -21,11 +21,21 @@ pub view BlockFields(song: Song, block: Block, name: Str) {
       </label>
     }
     if block.kind is :verse(needs_music) {
+      <div class="across">
+        <Tick
+          is_on={needs_music}
+          on.change={desk.change_block(block.id, it => it.kind = :verse(value))}
+        >
+          "Sung to the music above"
+        </Tick>
+      </div>
+    }
+    if not is_first {
       <Tick
-        is_on={needs_music}
-        on.change={desk.change_block(block.id, it => it.kind = :verse(value))}
+        is_on={block.starts_page}
+        on.change={desk.change_block(block.id, it => it.starts_page = value)}
       >
-        "Sung to the music above"
+        "Starts a new page"
       </Tick>
     }
     <button

@@ -8,7 +8,7 @@ b { margin-inline-end: 0.4rem; }
 .facts { display: flex; flex-wrap: wrap; align-items: baseline; gap: 0 0.6rem; color: var(--muted-foreground); }
 .dynamic { font: italic bold 1rem/1 "Times New Roman", "Liberation Serif", serif; color: var(--foreground); }
 .rest { color: var(--good); }
-.repeat { color: var(--primary-text); }
+.repeat, .new-page { color: var(--primary-text); }
 
 .forbid { color: var(--muted-foreground); opacity: 0.6; }
 .forbid[aria-pressed="true"] { background: var(--bad); color: var(--background); opacity: 1; }

@@ -1,7 +1,7 @@
 // One block in the editor's list. It's a summary, which opens into fields when it's chosen.
 import icons { Icon }
 import ../desk
-import ../rules/book { Block, Line }
+import ../rules/book { Block, Line, asks_for_new_page }
 import ../rules/edition { Chapter }
 import ../rules/endings { Brackets, brackets_over }
 import ../rules/measure
@@ -38,12 +38,13 @@ pub view BlockRow(chapter: Chapter, at: Size) {
             <LineFacts line={line} brackets={brackets_over(chapter.endings, at)}/>
           }
           if @block.kind is :verse(true) { <span class="repeat">"needs the music"</span> }
+          if asks_for_new_page(@song.blocks, at) { <span class="new-page">"new page"</span> }
         </small>
       </button>
       if can_be_marked(@song.blocks, at) { <NoTurnButton block={@block} name={@name}/> }
     </div>
     if @is_chosen {
-      <BlockFields song={@song} block={@block} name={@name}/>
+      <BlockFields song={@song} block={@block} name={@name} is_first={at == 0}/>
     }
   </div>
 }

@@ -2,6 +2,7 @@
 
 .no-turn, .turn-back path, .jump path { fill: none; stroke: var(--red-pencil); stroke-width: 0.55; stroke-linecap: round; }
 .turn-back text, .jump text { font-size: 4.2px; font-weight: bold; text-anchor: middle; fill: var(--red-pencil); }
+.new-page { fill: none; stroke: var(--blue-pencil); stroke-width: 0.45; stroke-linejoin: round; }
 
 .corner { fill: var(--green-pencil); }
 .corner[data-verdict="awkward"] { fill: var(--orange-pencil); }

@@ -3,7 +3,7 @@ import ../helpers { with_book }
 import ../rules/book { Block, Book, Format, Paper, Priority }
 import ../rules/drafts {
   Met, book_from, drafts_from, jumps_ahead_in, names_in, reasons_against, turns_back_in,
-  warnings_for,
+  warnings_for, with_new_pages,
 }
 import ../rules/examples { book_of, note, tall, verse }
 
@@ -64,11 +64,16 @@ fn or_none(items: List<Text>) -> List<Text> {
 }
 
 // Each book takes a second or two in Chromium, so there are just a few, and the same ones each
-// time.
+// time. The last eight have ticks for new pages.
 test "a printed book keeps the brief's three rules" {
   set_time_limit(120s)
-  seed = each(0..16)
-  songs = [drafts_from(2 * seed), drafts_from(2 * seed + 1)]
+  seed = each(0..24)
+  songs = [2 * seed, 2 * seed + 1].map(it => if seed < 16 {
+    drafts_from(it)
+  } else {
+    with_new_pages(drafts_from(it), it + 1)
+  })
+
   format = Format { paper: Paper.all[seed % 4], priority: Priority.all[seed % 3] }
   tab = with_book(book_from(songs, format))
   tab.set_printing(true)
@@ -85,6 +90,7 @@ test "a printed book keeps the brief's three rules" {
     for next in 1..9 {
       is_turned = blocks[next].page / 2 != blocks[next - 1].page / 2
       expect not (is_turned and song[next - 1].is_tied) or blocks[next].is_flagged
+      expect not song[next].starts_page or blocks[next].page > blocks[next - 1].page
     }
 
     flags.append(reasons.map(why => "Song {at + 1}. {why}"))
@@ -99,6 +105,9 @@ test "a printed book keeps the brief's three rules" {
       jumps.push(sentence_for(jump, "Song {at + 1}"))
     }
   }
+
+  expect tab.count(css(".printout .new-page"))
+    == songs.sum(song => song[1..].count(it => it.starts_page))
 
   listed = tab.texts(css(".report ul:first-of-type li")).filter(item => item != "None.")
   expect listed.size == flags.size

@@ -82,6 +82,9 @@ pub fn Block.line(self) -> Line? {
 pub fn Block.is_music(self) -> Bool { @kind is :music(_) }
 pub fn Block.is_sung(self) -> Bool { @kind is :music(_) | :verse(true) }
 
+// A tick on a song's first block is kept, but isn't shown.
+pub fn asks_for_new_page(blocks: [Block], at: Size) -> Bool { at > 0 and blocks[at].starts_page }
+
 pub fn Book.ids(self) -> List<Int> {
   @songs.flat_map(song => [song.id] + song.blocks.map(block => block.id))
 }
