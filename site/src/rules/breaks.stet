@@ -67,7 +67,11 @@ fn choose(galley: Galley, table: [Choices], side: Side, from: Size) -> Choice {
   }
 
   for to in shortest + 1..table.size {
-    if not galley.can_hold(side, from, to) { break }
+    invariant galley.can_hold(side, from, to - 1)
+
+    // The page held the blocks before this one, so only this one's tick is looked at.
+    is_closed = to - 1 > from and galley.slugs[to - 1].starts_page
+    if is_closed or not galley.has_room_for(from, to) { break }
     cost = cost_through(galley, side, from, to, table[to])
     if cost.pair() <= best.cost.pair() { best = Choice { to, cost } }
   }

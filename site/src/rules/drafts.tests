@@ -17,6 +17,7 @@ data Signs {
 
 type Sort = line(Signs) | plain_line | lyrics(is_ticked: Bool) | remark
 type Rest = Int where 0 <= it <= 3
+
 pub data Draft {
   sort: Sort,
   bulk: Bulk,
