@@ -73,6 +73,9 @@ pub fn Galley.has_room_for(self, from: Size, to: Size) -> Bool {
 // Whether these blocks would go on two pages, if none of them had to start one.
 pub fn Galley.has_room_on_two_pages(self, from: Size, to: Size) -> Bool {
   require from < to <= @slugs.size
+  claim result
+    == (@has_room_for(from, to)
+      or any fold in from + 1..to { @has_room_for(from, fold) and @has_room_for(fold, to) })
 
   var fold = from + 1
   while fold < to and @has_room_for(from, fold + 1) { fold += 1 }

@@ -153,6 +153,14 @@ pub proof fn only_flagged_songs_overflow(setting: Setting, page: Page) {
     <= galley.room
 }
 
+// This holds of a flagged song too. The page is the only one with that block (Setting.page_of).
+pub proof fn ticked_blocks_start_their_pages(setting: Setting, at: Size) {
+  require at < setting.song.blocks.size and setting.song.blocks[at].starts_page
+  claim any page in setting.pages {
+    page.number == setting.page_of(at) and page.from == at and page.to > at
+  }
+}
+
 // Flagging every song would keep the brief's rule, so this says that the builder doesn't give up.
 pub proof fn no_forbidden_turn_could_be_avoided(setting: Setting, rival: List<Page>) {
   require setting.has_forbidden_turn() and setting.galley.is_cut_into(rival, setting.first_page)

@@ -63,6 +63,13 @@ pub fn frames_on(setting: Setting, page: Page) -> List<Frame> {
     result[place].top >= result[place - 1].top + result[place - 1].height + format.least_gap
   }
 
+  // A block that's ticked for a new page is drawn at the very top, or just under the heading.
+  claim every frame in result {
+    if setting.song.blocks[frame.at].starts_page {
+      frame.top == top_margin + if frame.at == 0 { heading_height } else { 0 }
+    }
+  }
+
   // A block only runs over the bottom margin if it's alone on its page, and its song is flagged.
   claim every frame in result {
     frame.top + frame.height <= format.paper.height - bottom_margin
