@@ -9,11 +9,13 @@ It's one web page with no server, written in Stet. Stet's pages are experimental
     stet prove
     stet release        # writes the site to site/dist
 
+**An open question for the owner.** When ticks for new pages and no-turn marks can't all be kept, which should give way? For now the ticks are kept, and the song is flagged as impossible to fit, with a reason that names them.
+
 ## Using it
 
 It opens with a sample book. The poems are real, and the heights, rests and marks are made up.
 
-1. Choose a song or add one, and add its lines, lyrics and notes. Click a line, in the list or on the proof, to enter its height, closing rest, dynamic, repeat marks, endings and codas. Press ⊘ to forbid a turn after it.
+1. Choose a song or add one, and add its lines, lyrics and notes. Click a line, in the list or on the proof, to enter its height, closing rest, dynamic, repeat marks, endings and codas, or to have it start a new page. Press ⊘ to forbid a turn after it.
 2. The book is laid out again at each change. A colored corner says how good each turn is, and **Hear it** plays a rough imitation of that turn.
 3. Below the proof are the songs that are impossible to fit, the warnings, the awkward turns, the repeats that turn back, and the jumps that turn ahead. The three lists are tables in a window of 1440 pixels. Where the pane is too narrow for a table, each row is a card, so that nothing is cut off. If lines up to 8 mm shorter would leave the chosen song less to check, and the rest of the book no more, the page offers to trim them.
 4. **Print the proof** gives every page at its real size, and then the report.
@@ -56,9 +58,10 @@ A line, lyrics or a note with **Starts a new page** ticked goes at the top of a 
 These are proved of every book. The claims are in site/src/rules. The page shows an `Edition`, and one can't be made unless it has the book's own songs, each with its own layout and the report on that layout. (edition.stet)
 
 - **Lines stay whole and in order.** Every song is in the book, in order, on consecutive pages. Each line, lyric and note is on exactly one page, in order. Asking for a page by its number gives just that page, and none comes after the last that's printed. (layout.stet, edition.stet)
+- **A block that's ticked for a new page is the first on its page,** even in a flagged song, and its frame is at the top margin, or just under the heading if it's the song's first. Any blocks that fit may share a page, if none but the first is ticked. (galley.stet, layout.stet, spacing.stet)
 - **No turn falls at a point marked forbidden, unless the song is flagged as impossible to fit.** Nor does one fall anywhere between a mark and the next thing that's sung in its song. Nor does a repeat, a D.C. or a D.S. turn back from a marked line, or a jump turn ahead from one. (layout.stet, rustle.stet)
 - **No page overflows.** The frame that each line, lyric and note is drawn in has that block's own height, and for text, that's room for each of its rows. Frames keep the least gap between them, and stay below the top margin and the heading. One only runs over the bottom margin if it's alone on its page and its song is flagged. (measure.stet, spacing.stet)
-- **The builder doesn't give up.** If a song has a forbidden turn, of any kind, so does every other way to break it from the page where it starts, with any right pages left blank. None of those has fewer forbidden turns, or as few at a lower price by the builder's own figures. A turn counts once if it's at a mark, and once for each marked repeat or jump that goes over it. (breaks.stet, pricing.stet, layout.stet)
+- **The builder doesn't give up.** If a song has a forbidden turn, of any kind, so does every other way to break it from the page where it starts, with its ticks for new pages kept and any right pages left blank. None of those has fewer forbidden turns, or as few at a lower price by the builder's own figures. A turn counts once if it's at a mark, and once for each marked repeat or jump that goes over it. (breaks.stet, pricing.stet, layout.stet)
 - **A song has a reason in the report just when it's flagged.** There's a row for each block that's taller than a page and for each passage that marks, marked repeats and marked jumps hold together and that has a turn in it, and no other. (report.stet, findings.stet)
 - **The singing order follows the five rules above.** Working it out always ends, and never panics. A song with no first ending, coda, To Coda or Fine has every line in its order. (singing.stet, order.stet, endings.stet)
 - **No line drops out of a song without a warning,** and no line that's sung is said to be unsung. A first ending, coda, To Coda or Fine gets a warning just when it's never obeyed. (warnings.stet)
@@ -80,16 +83,16 @@ The proofs stop in these places:
 
 These are only tested:
 
-- Everything on the screen and on paper: that the proof, its brackets and signs, the flags and the tables show what the builder worked out, and the editor's fields, Undo, saving and files. Sixteen random books are printed and read back against the brief's three rules.
+- Everything on the screen and on paper: that the proof, its brackets and signs, the flags and the tables show what the builder worked out, and the editor's fields, Undo, saving and files. Twenty-four random books, eight of them with ticks for new pages, are printed and read back against the brief's three rules.
 - How text is wrapped, which comes from an estimate of the letters' widths, and that staves and text stay inside their frames in a real font.
 - The rows and the words that give the singing order and the warnings, and that each run of unsung lines gets just one warning. Random songs are compared with a model that sings a line at a time.
-- The order of the rows of turns, turns back and jumps, the words that describe a turn or give a reason, and that a passage which is blamed really won't go on two pages. All but the words for a turn are tried on random books, against plain models.
+- The order of the rows of turns, turns back and jumps, the words that describe a turn or give a reason, and that a passage which is blamed really won't go on two pages, or won't with the ticks that are named. All but the words for a turn are tried on random books, against plain models.
 - That the builder's count of forbidden turns comes to the leaves that a singer turns at marks. Random songs are compared with every way to page them, from either side.
 - That the builder pays for each leaf of a jump or a turn back, and for its rustle, exactly once.
-- How a page, its spacing and a turn are weighed against each other, and that the whole book is the cheapest, and not just each song. Small books are compared with every possible layout.
-- That a book reads back from its file as it was, and that its ids end up distinct. The sample is opened as it was saved before there were codas. The largest file that's tried is 12 MB.
+- How a page, its spacing and a turn are weighed against each other, and that the whole book is the cheapest, and not just each song. Small books are compared with every possible layout, with ticks for new pages and without, at the same prices.
+- That a book reads back from its file as it was, and that its ids end up distinct. The sample is opened as it was saved before there were codas, and before there were ticks for new pages. The largest file that's tried is 12 MB.
 - That all three lists show all of every row, with page numbers of four digits, in windows from 390 to 1700 pixels wide, and that they're tables at 1440.
-- The advice, which is compared with every trim of small books, the counts beside each song, and the comparison with filled pages.
+- The advice, which is compared with every trim of small books, the counts beside each song, and the comparison with filled pages, which ignores the ticks.
 
 The timing of the sound is tested, but nobody has listened to it. The figures for rustle are a judgment, and weren't measured at a festival.
 

@@ -26,6 +26,10 @@ pub view Help<T: Copy + Equal + Owned>(commands: [shortcuts.Command<T>], on.clos
       <dd>
         "forbids a turn from the end of its line to the next thing that's sung, and after any notes just below it. On a line that closes a repeat, or has a D.C. or D.S., it forbids turning back too, and on a line that a jump leaves, it forbids that jump to turn. If there's no way to keep every mark, the song is flagged as impossible to fit."
       </dd>
+      <dt>"A new page"</dt>
+      <dd>
+        "starts at any line, lyrics or note that you tick for it, on whichever side suits the turns. It has a small blue page in its margin. If your ticks leave no way to keep every no-turn mark, the song is flagged."
+      </dd>
       <dt>"A repeat"</dt>
       <dd>
         "is best on facing pages, as are a D.C., a D.S. and lyrics that need their music. Any that need a turn back are listed with their pages, and judged by how the line that they leave ends."
