@@ -55,35 +55,34 @@ A line, lyrics or a note with **Starts a new page** ticked goes at the top of a 
 
 ## The rules, and what's proved
 
-These are proved of every book. The claims are in site/src/rules. The page shows an `Edition`, and one can't be made unless it has the book's own songs, each with its own layout and the report on that layout. (edition.stet)
+These are proved of every book, as the builder works it out. Showing and printing its answers is only tested. A block is a line of music, lyrics or a note, and a mark is a no-turn mark. The claims are in site/src/rules, in the files named.
 
-- **Lines stay whole and in order.** Every song is in the book, in order, on consecutive pages. Each line, lyric and note is on exactly one page, in order. Asking for a page by its number gives just that page, and none comes after the last that's printed. (layout.stet, edition.stet)
-- **A block that's ticked for a new page is the first on its page,** even in a flagged song, and its frame is at the top margin, or just under the heading if it's the song's first. Any blocks that fit may share a page, if none but the first is ticked. (galley.stet, layout.stet, spacing.stet)
-- **No turn falls at a point marked forbidden, unless the song is flagged as impossible to fit.** Nor does one fall anywhere between a mark and the next thing that's sung in its song. Nor does a repeat, a D.C. or a D.S. turn back from a marked line, or a jump turn ahead from one. (layout.stet, rustle.stet)
-- **No page overflows.** The frame that each line, lyric and note is drawn in has that block's own height, and for text, that's room for each of its rows. Frames keep the least gap between them, and stay below the top margin and the heading. One only runs over the bottom margin if it's alone on its page and its song is flagged. (measure.stet, spacing.stet)
-- **The builder doesn't give up.** If a song has a forbidden turn, of any kind, so does every other way to break it from the page where it starts, with its ticks for new pages kept and any right pages left blank. None of those has fewer forbidden turns, or as few at a lower price by the builder's own figures. A turn counts once if it's at a mark, and once for each marked repeat or jump that goes over it. (breaks.stet, pricing.stet, layout.stet)
-- **A song has a reason in the report just when it's flagged.** There's a row for each block that's taller than a page and for each passage that marks, marked repeats and marked jumps hold together and that has a turn in it, and no other. (report.stet, findings.stet)
-- **The singing order follows the five rules above.** Working it out always ends, and never panics. A song with no first ending, coda, To Coda or Fine has every line in its order. (singing.stet, order.stet, endings.stet)
-- **No line drops out of a song without a warning,** and no line that's sung is said to be unsung. A first ending, coda, To Coda or Fine gets a warning just when it's never obeyed. (warnings.stet)
-- **Every jump in the singing order that needs a turn is in the editor's list with its exact pages, and no other jump is.** It's there once, with its song, its two lines and the leaves to turn. (jumps.stet, report.stet, findings.stet)
-- **Every repeat that needs a turn back is in the editor's list with its exact pages.** The row has its song, its two blocks and the leaves to turn, and the list has no other rows. That includes reading the marks to find where each repeat goes, by the rules under "Where the brief was silent". (repeats.stet, report.stet, findings.stet)
-- **A jump or a turn back has the rustle of the line that it leaves,** or for lyrics, of the nearest line above. It's called forbidden just when it leaves a marked line, and otherwise awkward just when it rustles more than 20%. It's never called "Nobody is singing". (rustle.stet, findings.stet)
-- **The list of turns has a row for every turn in the middle of a song, and no other,** with its page and its exact rustle. It calls one awkward or forbidden just when it rustles more than 20% or falls at a mark. The corner of a right page is given the turn that follows that page. (rustle.stet, findings.stet, edition.stet)
+- **Lines stay whole and in order.** Every song is in the book, in order, on consecutive pages. Each block is on exactly one page, in order, and no page is left out of the proof or given twice. (layout.stet, edition.stet)
+- **A block that's ticked for a new page is at the top of one,** even in a flagged song. (galley.stet, layout.stet, spacing.stet)
+- **No turn falls at a point marked forbidden, unless the song is flagged as impossible to fit.** That covers a forward turn anywhere from a mark to the next thing that's sung in its song, and a repeat, D.C., D.S. or jump that leaves a marked line. It doesn't cover turning back to the music for a verse, which no mark forbids, even on the line just above that verse. (layout.stet, rustle.stet)
+- **No page overflows, unless its song is flagged,** and then only a page with a single block. Each block gets its full height, below the top margin and the heading, and blocks keep the least gap between them. (measure.stet, spacing.stet)
+- **The builder doesn't give up.** A song has a forbidden turn only if every way to break it has one. No other way has fewer, or as few at a lower price. This compares all the ways that start on the same page, keep the ticks for new pages, and leave only right pages blank. A turn counts once if it's at a mark, and once for each marked repeat or jump that goes over it. (galley.stet, breaks.stet, pricing.stet, layout.stet)
+- **Every flagged song has a reason in the report, and no other song has.** There's one for each block that's taller than a page, and one for each passage that marks hold together but that has a turn in it. (report.stet, findings.stet)
+- **The singing order follows the five rules above,** and working it out never hangs or fails. A song with no first ending, coda, To Coda or Fine has every line in its order. (singing.stet, order.stet, endings.stet)
+- **No line drops out of a song without a warning,** and no line that's sung is said to be unsung. A first ending, coda, To Coda or Fine gets a warning if it's never obeyed, and only then. (warnings.stet)
+- **Every repeat that needs a turn back, and every jump that needs a turn ahead, is listed with its exact pages.** Each is there once, with its song, its two blocks and the leaves to turn, and nothing else is listed. Repeats go back as "Where the brief was silent" says, and jumps come from the singing order. (repeats.stet, jumps.stet, report.stet, findings.stet)
+- **A jump or a turn back has the rustle of the line that it leaves,** or for lyrics, of the nearest line above. It's called forbidden if it leaves a marked line, and otherwise awkward if it rustles more than 20%. No other is called either, and none is called "Nobody is singing". (rustle.stet, findings.stet)
+- **Every forward turn in the middle of a song is listed, with its page and its rustle,** and no other turn is. It's called forbidden if it falls at a mark, and otherwise awkward if it rustles more than 20%. No other is called either. The corner of a right page is given the turn that follows that page. (rustle.stet, findings.stet, edition.stet)
 - **No turn is called "Nobody is singing" when music comes before it and its song still has something to sing.** Such a turn is judged by the nearest line above it. (rustle.stet, report.stet)
-- **The prices favor rests, loud passages, and repeats and jumps in view.** A longer rest or louder singing never gives a turn more rustle. A turn is free just when it has no rustle and hides no repeat or jump. One that hides neither is cheaper than any in its song that rustles more, and if it rustles 20% or less, than any that hides one. (rustle.stet, pricing.stet)
-- Giving an opened book new ids changes nothing else in it. Trimming a song changes only its lines' heights, and deleting a block removes just that one. (book.stet, advice.stet, edits.stet)
+- **The prices favor rests, loud passages, and repeats and jumps in view.** A longer rest or louder singing never gives a turn more rustle. A turn is free if it has no rustle and splits no repeat or jump, and only then. Within a song, a turn that splits none is cheaper than any that rustles more. If it rustles 20% or less, it's also cheaper than any that splits one. (rustle.stet, pricing.stet)
+- **Trimming a song changes only its lines' heights,** and deleting a block removes just that one. When an opened book is given new ids, nothing else in it changes. (advice.stet, edits.stet, book.stet)
 
 One thing is proved of the page itself. **New book, Sample book and Open only replace a book that's found to be untouched, or once the question has been answered with a yes.** If the answer is to save first, the save comes first. Telling whether a book is untouched, which button or key gives which answer, and what goes in the file are only tested. The page can't tell whether the browser went on to keep that file. (app.stet, keeping.stet)
 
 The proofs stop in these places:
 
-- They end at the frames and rows that a view is given, and say nothing of what it draws.
-- They cover calls that return. That the builder never panics or overflows isn't proved: any index, sum or `require` that the compiler couldn't prove is checked as the page runs.
+- They're about the book as it's stored, and the positions and rows that come of it. They don't say that a click or a typed number reaches the book, or that the page draws or prints the answer.
+- They say that an answer is right, and not that there always is one. Sums and positions that the compiler couldn't prove safe are checked as the page runs, and a check that failed would be an error.
 - They take as given the sizes of the paper and its margins, how text is wrapped into rows, how much each dynamic hides, and the names of songs and kinds of block.
 
 These are only tested:
 
-- Everything on the screen and on paper: that the proof, its brackets and signs, the flags and the tables show what the builder worked out, and the editor's fields, Undo, saving and files. Twenty-four random books, eight of them with ticks for new pages, are printed and read back against the brief's three rules.
+- Everything on the screen and on paper: that the proof, its brackets and signs, the flags and the tables show what the builder worked out, and the editor's fields, Undo, saving and files. Twenty-four random books, eight of them with ticks for new pages, are printed and read back against the brief's three rules. The tests print as the browser's own Print does, and none presses **Print the proof**. REVIEWS.md has a bug in that button.
 - How text is wrapped, which comes from an estimate of the letters' widths, and that staves and text stay inside their frames in a real font.
 - The rows and the words that give the singing order and the warnings, and that each run of unsung lines gets just one warning. Random songs are compared with a model that sings a line at a time.
 - The order of the rows of turns, turns back and jumps, the words that describe a turn or give a reason, and that a passage which is blamed really won't go on two pages, or won't with the ticks that are named. All but the words for a turn are tried on random books, against plain models.
