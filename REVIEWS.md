@@ -36,3 +36,34 @@ Each of these was seen, and may be meant. README.md gives the rules behind the f
 7. **A full browser is reported only once.** After "Your changes couldn't be saved on this device" is dismissed, later edits go unsaved without a word, and nothing is asked on leaving. I added three songs, and a reload lost them all.
 8. **A number that's refused is dropped with no message.** A height of 52.5 or 250, or a rest of 1.5 beats, goes back to its old value when the field is left. The only sign is a red border while it's being typed.
 9. **The offer to trim says "each line" when it means most.** With lines of 200 and 14 mm, it offers "each line 4 mm shorter", and gives 196 and 14.
+
+## 2027-01-09, a second look, at 8ff484d
+
+The code is as it was above, so those two bugs stand. I drove the site from `stet build` in Chromium, at 1440 × 900, and looked where that review didn't.
+
+- **Editing held.** I made 481 random edits to the sample, in 14 runs. After each run, the lists, the report and the open pages matched a fresh load of the same book, each row of the report opened its own line, and the Undo and Redo buttons went through every step exactly.
+- **So did the rest that I tried:** going Back to a page whose book another tab had changed, a frozen tab, closing a tab with a number half typed, blocked storage, a damaged save, files that are empty, cut short, doubled or out of range, dead keys, Cyrillic and Hebrew text, sorting the table of turns, clicking a zoomed proof, and tapping at 390 pixels. The browser's own printing gave 20 pages in dark mode, when zoomed, and with the help or the menu open. In one song of 1,000 lines, a keystroke takes 0.15 s.
+
+### Bugs, worst first
+
+**1. Ctrl+Z after adding a line keeps the line, and erases earlier typing in other fields.**
+
+- Input: click **Add a song** and type "Koit". Click **Credit** and type "Kuhlbars". Click Line 1's ⊘, click **+ Line**, and press Ctrl+Z.
+- Right: the new line goes, and nothing else changes, as with the Undo button. The help gives Ctrl+Z as Undo, and adding the line was the latest change.
+- Seen: the line stays, and the credit is erased. A second Ctrl+Z erases the song's title. The line and the mark, which both came later, are still there. The erasures are saved as new edits, so Redo is off, though the Undo button reverses them.
+- It reaches the book's title too. In the sample, type "Tartu 2027" over the title, choose the third song, add a line and press Ctrl+Z. The line stays, the book is called "T", and the proof goes to the title page. Ctrl+Z after **Add a song** cuts the title in the same way, and keeps the song. With no earlier typing, Ctrl+Z after **+ Line** does nothing.
+
+**2. Hear it can change the song under the editor's hands, and the rest of what's typed is lost.**
+
+- Input: on B5 at tempo 60, enter a song of two 30 mm lines, which is on page 2. Enter a second of six 60 mm lines, each with 4 beats of rest, which is on pages 3–4. With the first song chosen, click **Hear it**. While it plays, open Line 2 and type "Mu isamaa on minu arm" in **Words**, at about six letters a second.
+- Right: the line has those words, and its field stays open while it's being typed in.
+- Seen: 2.4 s after the click, the editor switches to the second song. The line's words are "Mu isama", and the other keys go nowhere.
+
+### For the owner to decide
+
+Each of these was seen, and may be meant.
+
+1. **A turn that the choir never makes is listed as awkward, and can flag a song.** At tempo 60 on B5, enter seven *pp* lines of 60 mm, each with 4 beats of rest but for Line 6, which has none. Give Line 2 To Coda and Line 6 a D.C., and let Line 7 start the coda. The order is "1–6, 1–2, 7", so nobody goes from Line 6 to Line 7. The only turn made is the jump from Line 2, which is listed as "In a rest". Yet the report also has 3 → 4, after Line 6, as "Awkward", 100%. Mark Line 6, to keep its D.C. in view, and the song is "impossible to fit", though that D.C. is in view. The same happens between a first ending and its second, where Line 6 starts the first ending and closes the repeat. This follows README.md, and it can happen at any coda after a D.C., and at any second ending. Should a forward turn count only where the singing order goes straight across it?
+2. **Ctrl+Z in a number's field changes the field and not the book.** Type 70 over a height of 40, press Enter, and then Ctrl+Z. The field says 40, and the line is still 70 mm until the field is left.
+3. **With the Lines pane dragged shut, nothing opens it again but its divider.** A click on a line of the proof shows no fields. After **Add a song**, typing the title "Ta lendab mesipuu poole" leaves four untitled songs, one for the click and one for each space.
+4. **A replaced book can be lost without a reload.** The notice says "Until you reload or close this page, Undo brings back the book that you had", but Undo keeps 200 steps, and each press of an arrow key in a number's field is one. After 220 of those, the book couldn't be brought back.
