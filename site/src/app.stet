@@ -18,6 +18,9 @@ import ./toolbar { Toolbar }
 // Nothing puts another book on the desk without going by the question.
 claim never uses desk.open_book except [keeping.replace_if_agreed]
 
+// The page can't draw while its own call to print is running, so the pages have to be there first.
+claim before Window.print() { printout.draw_pages returned _ }
+
 // A wide window shows these side by side, and a narrow one shows one at a time.
 table Area | label: Str {
   songs    | "Songs"

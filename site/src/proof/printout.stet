@@ -6,10 +6,15 @@ import ./paper { PaperPage }
 // A whole book is a lot to draw, so it's only drawn while the browser is printing.
 var is_printing = false
 
+fn draw_pages() {
+  @is_printing = true
+  await next_draw()
+}
+
 task follow_printing {
   loop {
     await Window.wait_for(["beforeprint"])
-    @is_printing = true
+    await draw_pages()
     await Window.wait_for(["afterprint"])
     @is_printing = false
   }
