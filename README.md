@@ -6,6 +6,7 @@ It's one web page with no server, written in Stet. Stet's pages are experimental
 
     stet run --watch    # serves it at http://127.0.0.1:8080
     stet test           # most of the page's tests need Chromium
+    stet test --scripts # also reads a real print preview, with Python
     stet prove
     stet release        # writes the site to site/dist
 
@@ -72,7 +73,9 @@ These are proved of every book, as the builder works it out. Showing and printin
 - **The prices favor rests, loud passages, and repeats and jumps in view.** A longer rest or louder singing never gives a turn more rustle. A turn is free if it has no rustle and splits no repeat or jump, and only then. Within a song, a turn that splits none is cheaper than any that rustles more. If it rustles 20% or less, it's also cheaper than any that splits one. (rustle.stet, pricing.stet)
 - **Trimming a song changes only its lines' heights,** and deleting a block removes just that one. When an opened book is given new ids, nothing else in it changes. (advice.stet, edits.stet, book.stet)
 
-One thing is proved of the page itself. **New book, Sample book and Open only replace a book that's found to be untouched, or once the question has been answered with a yes.** If the answer is to save first, the save comes first. Telling whether a book is untouched, which button or key gives which answer, and what goes in the file are only tested. The page can't tell whether the browser went on to keep that file. (app.stet, keeping.stet)
+Two things are proved of the page itself. **The page never asks the browser to print until it has asked for the pages and waited for them to be drawn.** What's on them is only tested. (app.stet)
+
+**New book, Sample book and Open only replace a book that's found to be untouched, or once the question has been answered with a yes.** If the answer is to save first, the save comes first. Telling whether a book is untouched, which button or key gives which answer, and what goes in the file are only tested. The page can't tell whether the browser went on to keep that file. (app.stet, keeping.stet)
 
 The proofs stop in these places:
 
@@ -82,7 +85,7 @@ The proofs stop in these places:
 
 These are only tested:
 
-- Everything on the screen and on paper: that the proof, its brackets and signs, the flags and the tables show what the builder worked out, and the editor's fields, Undo, saving and files. Twenty-four random books, eight of them with ticks for new pages, are printed and read back against the brief's three rules. The tests print as the browser's own Print does, and none presses **Print the proof**. REVIEWS.md has a bug in that button.
+- Everything on the screen and on paper: that the proof, its brackets and signs, the flags and the tables show what the builder worked out, and the editor's fields, Undo, saving and files. Twenty-four random books, eight of them with ticks for new pages, are printed and read back against the brief's three rules. Those print as the browser's own Print does. test/print_preview.py clicks **Print the proof** four times, and counts the pages in Chromium's preview.
 - How text is wrapped, which comes from an estimate of the letters' widths, and that staves and text stay inside their frames in a real font.
 - The rows and the words that give the singing order and the warnings, and that each run of unsung lines gets just one warning. Random songs are compared with a model that sings a line at a time.
 - The order of the rows of turns, turns back and jumps, the words that describe a turn or give a reason, and that a passage which is blamed really won't go on two pages, or won't with the ticks that are named. All but the words for a turn are tried on random books, against plain models.

@@ -6,6 +6,7 @@ import widgets/shortcuts
 import ./desk
 import ./help { Help }
 import ./keeping
+import ./proof/printout
 import ./rules/edits
 import ./rules/sample { sample_book }
 
@@ -71,7 +72,7 @@ pub view Toolbar() {
       <button class="ghost" aria-label="Save to a file" on.click={perform(:save)}>
         <Icon name={icons.download}/><span class="wide-only">"Save"</span>
       </button>
-      <button aria-label="Print the proof" on.click={Window.print()}>
+      <button aria-label="Print the proof" on.click={printout.print_proof()}>
         <Icon name={icons.printer}/><span class="wide-only">"Print the proof"</span>
       </button>
       <MoreMenu/>

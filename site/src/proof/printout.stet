@@ -1,5 +1,7 @@
 // The proof on paper: every page at its real size, and then the report.
+import browser
 import ../desk
+import ../entry
 import ../rules/findings
 import ./paper { PaperPage }
 
@@ -11,13 +13,19 @@ fn draw_pages() {
   await next_draw()
 }
 
+// Both events can come before any code has run, so a task that waited for each in turn would miss
+// the second.
 task follow_printing {
-  loop {
-    await Window.wait_for(["beforeprint"])
-    await draw_pages()
-    await Window.wait_for(["afterprint"])
-    @is_printing = false
-  }
+  window.on_beforeprint(_ => @is_printing = true)
+  window.on_afterprint(_ => @is_printing = false)
+}
+
+pub action print_proof() {
+  skip if running
+
+  await entry.finish_number()
+  await draw_pages()
+  Window.print()
 }
 
 pub view Printout() {
