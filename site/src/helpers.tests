@@ -1,12 +1,21 @@
 // Steps that the page tests share.
 import json
-import test_tabs { BrowserTab, css, open_blank_tab, open_tab }
+import test_tabs { BrowserTab, css, open_blank_tab, open_tab, wait }
 import ./rules/book { Book }
 
 // Enters a number, which takes effect when it's confirmed.
 pub fn enter(tab: BrowserTab, field: Str, number: Str) {
   tab.type(field, number)
   tab.press("enter")
+}
+
+// The page has time to change between the press and the release.
+pub fn click_by_hand(tab: BrowserTab, target: Str) {
+  tab.hover(target)
+  tab.pointer_down()
+  wait(150ms)
+  tab.pointer_up()
+  wait(50ms)
 }
 
 pub fn with_book(saved: Book) -> BrowserTab {
