@@ -1,4 +1,4 @@
-import test_tabs { BrowserTab, css, open_tab }
+import test_tabs { BrowserTab, css, open_tab, wait }
 import ./helpers { choose_from_menu, click_by_hand, with_book }
 import ./rules/examples { book_of, score }
 
@@ -43,4 +43,94 @@ test "a click on the proof opens the line that was there before a height was ent
   click_by_hand(tab, css("[data-block='Line 5'] .outline"))
   expect tab.texts(css(".facts span:first-child"))[1] == "77 mm"
   expect tab.texts(css(".chosen .words")) == ["Line 5"]
+}
+
+// Each of these lays the song below out differently.
+table Number | label: Str                     | typed: Str {
+  height     | "Height (mm)"                  | "120"
+  rest       | "Closing rest (beats)"         | "0"
+  tempo      | "Beats a minute"               | "240"
+  gap        | "Least gap between lines (mm)" | "10"
+}
+
+// The first song turns after Line 6, which is open.
+fn with_typed(number: Number) -> BrowserTab {
+  tab = with_book(book_of([score("- - - - - - - - -", height: 62), score("- -")]))
+  tab.resize(1440, 1200)
+  tab.click("Edit Line 6")
+  tab.type(number.label, number.typed)
+  tab
+}
+
+test "a press enters a number, and every control stays where it is until the release" {
+  number = each(Number.all)
+  tab = with_typed(number)
+  controls = css("button, input, select, .block .outline")
+  tab.hover("Opens a repeat")
+  (kept, places) = (tab.stored(:local, "songbook"), tab.bounding_boxes(controls))
+  tab.pointer_down()
+  wait(2s)
+  expect tab.stored(:local, "songbook") != kept and tab.value(number.label) == number.typed
+  is_steady = tab.bounding_boxes(controls) == places
+  expect is_steady
+  tab.pointer_up()
+  has_moved = tab.bounding_boxes(controls) != places
+  expect has_moved
+}
+
+test "another number's arrow stays under the pointer, though it acts before the release" {
+  tab = with_typed(:height)
+  field = tab.bounding_box("Closing rest (beats)")
+  tab.point_at("Closing rest (beats)", field.width - 18.0, field.height / 2.0 - 4.0)
+  tab.pointer_down()
+  wait(100ms)
+  expect tab.bounding_box("Closing rest (beats)") == field
+  tab.pointer_up()
+  expect tab.texts(css(".chosen .facts span"))[0] == "120 mm"
+  expect tab.value("Closing rest (beats)") != "4"
+}
+
+// The book and the screen as they are, and after each step that Undo can take back.
+fn history_of(tab: BrowserTab) -> List<(Text?, Text)> {
+  var steps: List<(Text?, Text)> = [(tab.stored(:local, "songbook"), tab.screen())]
+  while tab.is_enabled("Undo") {
+    tab.click("Undo")
+    steps.push((tab.stored(:local, "songbook"), tab.screen()))
+  }
+
+  steps
+}
+
+// What's pressed, and a control that does the same and is still there once the number is entered.
+fn controls() -> List<(Text, Text)> {
+  steady: List<Text> = [
+    "Closes a repeat",
+    "Delete Line 6",
+    "No turn after Line 7",
+    "Edit Line 8",
+    "Add a line",
+    "Add a song",
+    "Title page",
+    css(".contents li:last-child .song"),
+    css(".song-editor .order"),
+  ]
+
+  steady.map(it => (it, it)) + [(css("[data-block='Line 5'] .outline"), "Edit Line 5")]
+}
+
+test "a click or a tap straight after a number does what it would have done after Enter" {
+  set_time_limit(120s)
+  (number, (pressed, alike)) = (each(Number.all), each(controls()))
+  confirmed = with_typed(number)
+  confirmed.press("enter")
+  confirmed.click(alike)
+  expected = history_of(confirmed)
+  confirmed.close()
+
+  for is_tap in [false, true] {
+    tab = with_typed(number)
+    if is_tap { tab.tap(pressed) } else { click_by_hand(tab, pressed) }
+    expect history_of(tab) == expected
+    tab.close()
+  }
 }
