@@ -21,6 +21,8 @@ It opens with a sample book. The poems are real, and the heights, rests and mark
 3. Below the proof are the songs that are impossible to fit, the warnings, the awkward turns, the repeats that turn back, and the jumps that turn ahead. The three lists are tables in a window of 1440 pixels. Where the pane is too narrow for a table, each row is a card, so that nothing is cut off. If lines up to 8 mm shorter would leave the chosen song less to check, and the rest of the book no more, the page offers to trim them.
 4. **Print the proof** gives every page at its real size, and then the report.
 
+A number takes effect at Enter, or when its field is left. If a click leaves it, the number is entered first, and the click acts on what was under the pointer at the press. The pages move only after the release.
+
 The songs scroll by themselves, so **Add a song**, the paper and **Favor** stay just below them, however long the book is.
 
 The book is kept in the browser. **Save** and **Open** use a JSON file. Undo goes back 200 steps, and brings back a book that was replaced. Its steps are forgotten when the page is reloaded or closed, or when another tab changes the book.
@@ -86,6 +88,7 @@ The proofs stop in these places:
 These are only tested:
 
 - Everything on the screen and on paper: that the proof, its brackets and signs, the flags and the tables show what the builder worked out, and the editor's fields, Undo, saving and files. Twenty-four random books, eight of them with ticks for new pages, are printed and read back against the brief's three rules. Those print as the browser's own Print does. test/print_preview.py clicks **Print the proof** four times, and counts the pages in Chromium's preview.
+- That a click or a tap after a typed number does what it would have done after Enter. Each of the four numbers is tried with ten things to click.
 - How text is wrapped, which comes from an estimate of the letters' widths, and that staves and text stay inside their frames in a real font.
 - The rows and the words that give the singing order and the warnings, and that each run of unsung lines gets just one warning. Random songs are compared with a model that sings a line at a time.
 - The order of the rows of turns, turns back and jumps, the words that describe a turn or give a reason, and that a passage which is blamed really won't go on two pages, or won't with the ticks that are named. All but the words for a turn are tried on random books, against plain models.

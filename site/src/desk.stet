@@ -26,13 +26,19 @@ var wanted_spread: Size = 1
 pub type Turning = still | onward | back
 pub var turning = Turning.still
 
-pub live edition = Edition(@book)
+// A press enters a number that's being typed, and a new layout could move or remove what's being
+// pressed. So the book changes at once, but the old layout is held until the click has landed.
+var is_pressing = false
+var held: Edition? = none
+
+pub live edition = @held else Edition(@book)
 pub live is_saved_book_unreadable = @saved.is_unreadable
 pub live can_undo = @history.can_undo()
 pub live can_redo = @history.can_redo()
 
 // The first song stands in if the chosen one has gone.
 pub live song_at = @book.songs.find_where(song => song.id == @song_id) else 0
+pub live chosen_song: Song? = @book.songs.get(@song_at)
 pub live chapter: Chapter? = @edition.chapters.get(@song_at)
 pub live block_at = position_of(@block_id)
 
@@ -45,7 +51,7 @@ fn read_saved(text: Str) -> Book? { (try json.try_decode<Book>(text)).with_disti
 fn take_over() {
   @book = @saved.value
   @history.clear()
-  @typing_in = none
+  (@typing_in, @held) = (none, none)
 }
 
 // Where a block is in the chosen song.
@@ -73,8 +79,19 @@ fn follow(block: Int?) {
   turn_to(@spread.clamp(spread_of(chosen.title_page()), spread_of(chosen.last_page())))
 }
 
+pub fn set_pressing(is_pressing: Bool) { @is_pressing = is_pressing }
+
+// Lays out the book as it now is, if an older layout has been held. Whatever a click goes on to
+// do begins with this.
+pub fn catch_up() {
+  if @held is none { return }
+  @held = none
+  follow(@block_id)
+}
+
 // Turning to another song's pages chooses that song.
 pub fn open_at(target: Int) {
+  catch_up()
   turn_to(target.clamp(0, @edition.last_spread()))
   if @chapter is some(chosen) and is_in_sight(chosen) { return }
   if @edition.chapters.first_where(it => is_in_sight(it)) is some(seen) {
@@ -83,11 +100,13 @@ pub fn open_at(target: Int) {
 }
 
 pub fn choose_song(id: Int) {
+  catch_up()
   (@song_id, @block_id) = (id, none)
   if @chapter is some(chosen) { turn_to(spread_of(chosen.title_page())) }
 }
 
 pub fn choose_block(song: Int, block: Int?) {
+  catch_up()
   (@song_id, @block_id) = (song, block)
   follow(block)
 }
@@ -95,7 +114,7 @@ pub fn choose_block(song: Int, block: Int?) {
 fn settle(field: Str? = none, block: Int? = none) {
   @typing_in = field
   @saved.set(@book)
-  follow(block else @block_id)
+  if @held is none { follow(block else @block_id) }
 }
 
 pub fn end_typing() { @typing_in = none }
@@ -107,6 +126,7 @@ pub fn change(make_change: fn(edit Book), field: Str? = none, block: Int? = none
   make_change(edit changed)
   if changed == @book { return }
   @song_id = @chapter?.setting.song.id
+  if @is_pressing { @held = @edition } else { catch_up() }
   before = replace(edit @book, changed)
   if field is none or @typing_in != field { @history.record(before) }
   settle(field, block)
@@ -122,17 +142,20 @@ fn show_change_from(before: Book) {
 }
 
 pub fn undo_change() {
+  catch_up()
   before = copy @book
   if @history.undo(edit @book) { show_change_from(before) }
 }
 
 pub fn redo_change() {
+  catch_up()
   before = copy @book
   if @history.redo(edit @book) { show_change_from(before) }
 }
 
 // This is a step even if the books are alike, since the editor is promised an Undo.
 pub fn open_book(next: Book) {
+  catch_up()
   @history.record(replace(edit @book, next.with_distinct_ids()))
   (@song_id, @block_id, @wanted_spread) = (none, none, 1)
   settle()
@@ -173,7 +196,7 @@ pub fn change_line(id: Int, make_change: fn(edit Line)) {
 
 // The new block goes after the chosen one, and is chosen in its place.
 pub fn add_block(kind_after: fn([Block]) -> Kind) {
-  song = copy (@chapter?.setting.song else return)
+  song = copy (@chosen_song else return)
   at = edits.place_after(song, @block_id)
   block = Block { id: edits.fresh_id(@book), kind: kind_after(song.blocks[..at]) }
   change_song(song.id, it => it.blocks.insert(at, block))

@@ -43,8 +43,9 @@ pub view BlockRow(chapter: Chapter, at: Size) {
       </button>
       if can_be_marked(@song.blocks, at) { <NoTurnButton block={@block} name={@name}/> }
     </div>
-    if @is_chosen {
-      <BlockFields song={@song} block={@block} name={@name} is_first={at == 0}/>
+    // The fields show the book itself, which can be a number ahead of its layout.
+    if @is_chosen and desk.chosen_song?.blocks.get(at) is some(entered) {
+      <BlockFields song={@song} block={entered} name={@name} is_first={at == 0}/>
     }
   </div>
 }

@@ -11,9 +11,9 @@ import ./tips { Tips }
 
 pub view SongEditor() {
   <section class="song-editor" aria-label="Song">
-    if desk.chapter is some(chapter) {
+    if desk.chosen_song is some(entered) and desk.chapter is some(chapter) {
       song = chapter.setting.song
-      <HeadingFields key={song.id} song={song}/>
+      <HeadingFields key={song.id} song={entered}/>
       <Sortable
         items={song.blocks}
         id={block => block.id}
