@@ -1,6 +1,6 @@
 import json
 import test_tabs { BrowserTab, css, open_tab }
-import ./helpers { choose_from_menu, with_new_song }
+import ./helpers { choose_from_menu, set_height, with_new_song }
 
 with test_tabs
 
@@ -24,6 +24,48 @@ test "Undo keeps the latest edit, after a file of the very same book is opened" 
   tab.click("Replace")
   tab.click("Undo")
   expect tab.value("Song title") == "Koit"
+}
+
+fn new_song_shown(tab: BrowserTab) -> (Text, Text, Int, Int) {
+  (
+    tab.value("Song title"),
+    tab.value("Credit"),
+    tab.count(css(".forbid[aria-pressed=true]")),
+    tab.count(css(".block-row")),
+  )
+}
+
+test "the keys take back a new line, a mark, a credit and a title, in that order" {
+  tab = with_new_song()
+  tab.type("Song title", "Koit")
+  tab.type("Credit", "Kuhlbars")
+  tab.click("No turn after Line 1")
+  tab.click("Add a line")
+  stages: List<(Text, Text, Int, Int)> = [
+    ("", "", 0, 4),
+    ("Koit", "", 0, 4),
+    ("Koit", "Kuhlbars", 0, 4),
+    ("Koit", "Kuhlbars", 1, 4),
+    ("Koit", "Kuhlbars", 1, 5),
+  ]
+
+  for earlier in reverse stages[..4] {
+    tab.press("ctrl+z")
+    expect new_song_shown(tab) == earlier
+  }
+
+  for later in stages[1..] {
+    tab.press("ctrl+shift+z")
+    expect new_song_shown(tab) == later
+  }
+}
+
+test "the keys take back a height from its field and from its line" {
+  tab = open_tab("/")
+  choose_from_menu(tab, "New book")
+  set_height(tab, 1, 70)
+  tab.press("ctrl+z")
+  expect tab.value("Height (mm)") == "40" and tab.texts(css(".chosen .facts span")) == ["40 mm"]
 }
 
 type Errand = name_book | name_song | give_credit | write_text | mark | start_over
