@@ -1,6 +1,7 @@
 import json
 import test_tabs { BrowserTab, css, open_tab }
-import ./helpers { choose_from_menu, set_height, with_new_song }
+import ./helpers { choose_from_menu, set_height, with_book, with_new_song }
+import ./rules/examples { book_of, plain }
 
 with test_tabs
 
@@ -151,4 +152,50 @@ test "a number that's still in its field is part of the book, whatever happens n
     is_in_file = tab.downloads()[0].text() == json.pretty(kept)
     expect is_in_file
   }
+}
+
+// Each kind of control that changes the book, and what's typed or chosen in it.
+const entries: List<(Text, Text)> = [
+  ("Book title", "Laulik"),
+  ("Song title", "Koit"),
+  ("Credit", "Kuhlbars"),
+  ("Words", "la la"),
+  ("Text", "Breathe."),
+  ("Height (mm)", "77"),
+  ("Closing rest (beats)", "7"),
+  ("Beats a minute", "77"),
+  ("Least gap between lines (mm)", "7"),
+  ("Height (mm)", "777"),
+  ("Ends", "ff"),
+]
+
+// The book and the screen, with all of its fields, after each of some steps of Undo and Redo.
+fn steps_after(field: Str, typed: Str, is_confirmed: Bool, by_keys: Bool) -> List<(Text?, Text)> {
+  tab = with_book(book_of([[plain(), plain()]]))
+  tab.type("Credit", "Koidula")
+  tab.click("No turn after Line 1")
+  tab.click(if field == "Text" { "Add a note" } else { "Add a line" })
+  tab.type(field, typed)
+  if is_confirmed { tab.press("tab") }
+
+  var steps = List<(Text?, Text)>()
+  for button in ["Undo", "Redo", "Undo", "Undo", "Undo", "Redo", "Redo"] {
+    if by_keys {
+      tab.press(if button == "Undo" { "ctrl+z" } else { "ctrl+shift+z" })
+    } else {
+      tab.click(button)
+    }
+
+    steps.push((tab.stored(:local, "songbook"), tab.screen()))
+  }
+
+  tab.close()
+  steps
+}
+
+test "the keys do just what the Undo and Redo buttons do, whichever field has the focus" {
+  set_time_limit(120s)
+  ((field, typed), is_confirmed) = (each(entries), each(false, true))
+  expect steps_after(field, typed, is_confirmed, by_keys: true)
+    == steps_after(field, typed, is_confirmed, by_keys: false)
 }
