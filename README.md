@@ -27,6 +27,8 @@ The songs scroll by themselves, so **Add a song**, the paper and **Favor** stay 
 
 The book is kept in the browser. **Save** and **Open** use a JSON file. Undo goes back 200 steps, and brings back a book that was replaced. Its steps are forgotten when the page is reloaded or closed, or when another tab changes the book.
 
+Ctrl+Z and Ctrl+Shift+Z do what the Undo and Redo buttons do, whichever field has the focus, and nothing behind a dialog. A number that's still being typed is entered first, so it's what Undo takes back. Undo in the browser's own menus is the book's Undo too, but the browser only offers it once something has been typed.
+
 **New book**, **Sample book** and **Open** ask before they replace a book. The question gives its title and its number of songs, and offers to save it to a file first, to replace it, or to cancel. Escape cancels, and so does a stray Enter. Until it's answered, and after a cancel, the book, the browser's copy and Undo stay as they were. Nothing is asked if the book has no songs, or is just as New book or Sample book made it, or if the file isn't a songbook.
 
 ## The singing order
@@ -89,6 +91,7 @@ These are only tested:
 
 - Everything on the screen and on paper: that the proof, its brackets and signs, the flags and the tables show what the builder worked out, and the editor's fields, Undo, saving and files. Twenty-four random books, eight of them with ticks for new pages, are printed and read back against the brief's three rules. Those print as the browser's own Print does. test/print_preview.py clicks **Print the proof** four times, and counts the pages in Chromium's preview.
 - That a click or a tap after a typed number does what it would have done after Enter. Each of the four numbers is tried with ten things to click.
+- That the keys for Undo and Redo do what the buttons do, in each field. Undo in the browser's own menus has only been tried by hand.
 - How text is wrapped, which comes from an estimate of the letters' widths, and that staves and text stay inside their frames in a real font.
 - The rows and the words that give the singing order and the warnings, and that each run of unsung lines gets just one warning. Random songs are compared with a model that sings a line at a time.
 - The order of the rows of turns, turns back and jumps, the words that describe a turn or give a reason, and that a passage which is blamed really won't go on two pages, or won't with the ticks that are named. All but the words for a turn are tried on random books, against plain models.

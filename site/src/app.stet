@@ -76,7 +76,8 @@ view Page() {
 
   <div
     on.keydown={
-      if @listener.press(event, toolbar.commands) is some(chosen) { toolbar.perform(chosen) }
+      key = toolbar.as_shortcut(event)
+      if @listener.press(key, toolbar.commands) is some(chosen) { toolbar.perform(chosen) }
     }
     on.focusin={desk.end_typing()}
   >

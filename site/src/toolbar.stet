@@ -1,9 +1,11 @@
 // The bar along the top, and the keyboard's shortcuts for what's on it.
+import browser
 import icons { Icon }
 import uploads
 import widgets/menus
 import widgets/shortcuts
 import ./desk
+import ./entry
 import ./help { Help }
 import ./keeping
 import ./proof/printout
@@ -23,10 +25,33 @@ pub const commands: List<shortcuts.Command<Action>> = [
 
 var shows_help = false
 
+// A field would keep these keys for the browser's own undo, which knows only of what was typed.
+pub fn as_shortcut(key: KeyEvent) -> KeyEvent {
+  is_for_book = shortcuts.keys_of(key) is some("mod+z" | "mod+shift+z")
+  KeyEvent { ..key, in_text_field: key.in_text_field and not is_for_book }
+}
+
+// The browser offers that undo in its menus too, and runs it for keys that are pressed in a dialog.
+task take_over_browsers_undo {
+  document.on_beforeinput(event => {
+    if event.input_type is not "historyUndo" | "historyRedo" { return }
+    event.prevent_default()
+    if document.query_selector("dialog[open]") is not none { return }
+    perform(if event.input_type == "historyUndo" { :undo } else { :redo })
+  })
+}
+
+// A number that's still being typed is the latest change, as it is when a click leaves its field.
+action retrace(is_undo: Bool) {
+  queue if running
+
+  await entry.finish_number()
+  if is_undo { desk.undo_change() } else { desk.redo_change() }
+}
+
 pub fn perform(chosen: Action) {
   match chosen {
-    :undo => desk.undo_change()
-    :redo => desk.redo_change()
+    :undo | :redo => retrace(chosen == :undo)
     :turn_back => desk.open_at(desk.spread - 1)
     :turn_on => desk.open_at(desk.spread + 1)
     :save => keeping.download()
