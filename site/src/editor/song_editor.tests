@@ -283,3 +283,58 @@ test "a note is ticked, and its tick is hidden while deleting leaves it first" {
   tab.click("Delete Line 1")
   expect printed_lines(tab) == ["1"] and tab.count(css(".new-page")) == 0
 }
+
+// The song's badge, and each flag and warning, in the editor, under the proof and in print.
+fn to_check(tab: BrowserTab) -> List<Text> {
+  shown = tab.texts(css(".song .badge, .slip, .findings .alert"))
+  tab.set_printing(true)
+  printed = tab.texts(css(".report ul:is(:nth-of-type(1), :nth-of-type(2)) li"))
+  tab.set_printing(false)
+  shown + printed.filter(item => item != "None.")
+}
+
+fn just_giving_way(block: Str) -> List<Text> {
+  warning = "{block}'s new page gives way to a no-turn mark."
+  ["1 to check", warning, "Untitled song: {warning}", "Untitled song. {warning}"]
+}
+
+test "a tick gives way to the marks with a warning, and works again once one is lifted" {
+  tab = with_book(book_of([score("marked marked marked -", height: 90)]))
+  tick_new_page(tab, "Line 2")
+  expect printed_lines(tab) == ["1 2", "3 4"] and to_check(tab) == just_giving_way("Line 2")
+  expect tab.is_checked("Starts a new page") and tab.count(css(".chosen .facts .new-page")) == 1
+  for is_printing in [true, false] {
+    tab.set_printing(is_printing)
+    expect tab.count(css(".paper :is(.new-page, .flag)")) == 0
+  }
+
+  tab.click("No turn after Line 3")
+  expect printed_lines(tab) == ["1", "2 3", "4"] and to_check(tab) == []
+  expect tab.count(css("[data-block='Line 2'] .new-page")) == 1
+}
+
+test "one of two ticks gives way to keep a marked repeat in view, whatever Favor says" {
+  tab = with_book(book_of([score("- - - :|+marked")]))
+  tab.type("Favor", each("balanced", "thrifty", "quiet"))
+  for line in ["Line 2", "Line 3"] { tick_new_page(tab, line) }
+  expect printed_lines(tab) == ["1 2", "3 4"] and to_check(tab) == just_giving_way("Line 2")
+  expect tab.is_visible("None. Every repeat stays in view.")
+  tab.click("Starts a new page")
+  expect printed_lines(tab) == ["1", "2 3 4"] and to_check(tab) == []
+}
+
+test "ticks add no forbidden turn to a flagged song, and just one of them gives way" {
+  tab = with_book(book_of([score("marked marked marked marked -", height: 90)]))
+  for line in 2..=5 { tick_new_page(tab, "Line {line}") }
+  expect tab.texts(css(".song .pages, .song .badge")) == ["pp. 2–5", "Impossible to fit"]
+  expect tab.texts(css(".misfit")) == [
+    "Untitled song is impossible to fit. No turn is allowed from Line 1 to Line 5, but those 486 mm won't go on two pages of 216 mm without cutting a line. Lift a mark, or make them shorter.",
+  ]
+  expect tab.texts(css(".turns tr:has(.link) :is(td:nth-child(2), b)")) == ["3 → 4", "Forbidden"]
+
+  // Lines 3 and 4 cost the same.
+  (pages, warnings) = (printed_lines(tab), tab.texts(css(".slip")))
+  line = if pages == ["1", "2 3", "4", "5"] { 3 } else { 4 }
+  expect line == 3 or pages == ["1", "2", "3 4", "5"]
+  expect warnings == ["Line {line}'s new page gives way to a no-turn mark."]
+}
