@@ -359,6 +359,20 @@ pub fn forbidden_turns_in(song: [Draft], pages: [Int]) -> Int {
   leaves
 }
 
+// The names of the ticked blocks that have another above them on their page.
+pub fn lost_ticks_in(song: [Draft], pages: [Int]) -> List<Text> {
+  var lost = List<Text>()
+  for at in 1..song.size {
+    if song[at].starts_page and pages[at] == pages[at - 1] { lost.push(names_in(song)[at]) }
+  }
+
+  lost
+}
+
+pub fn lost_tick_warnings(song: [Draft], pages: [Int]) -> List<Text> {
+  lost_ticks_in(song, pages).map(name => "{name}'s new page gives way to a no-turn mark.")
+}
+
 pub fn price_of_rustle(rustle: Int) -> Int {
   rustle * 20 + if rustle > 20 { 1000 } else { 0 }
 }
@@ -373,7 +387,8 @@ fn heights_in(song: [Draft]) -> List<Int> {
 
 fn room_in(format: Format) -> Int { format.paper.height - 34 }
 
-// Every way to give each block a page, from either side, with or without blank pages.
+// Every way to give each block a page, from either side, with or without blank pages, and whether
+// or not it keeps the ticks.
 pub fn pagings_of(song: [Draft], format: Format) -> List<List<Int>> {
   heights = heights_in(song)
   var pagings: List<List<Int>> = [[2], [3]]
@@ -382,10 +397,7 @@ pub fn pagings_of(song: [Draft], format: Format) -> List<List<Int>> {
     for pages in pagings {
       page = pages[at - 1]
       sharing = heights[at - pages.count(it => it == page)..at + 1]
-      if not song[at].starts_page and goes_on_a_page(sharing, room_in(format), format.least_gap) {
-        longer.push(pages + [page])
-      }
-
+      if goes_on_a_page(sharing, room_in(format), format.least_gap) { longer.push(pages + [page]) }
       longer.push(pages + [page + 1])
       if page % 2 == 0 { longer.push(pages + [page + 2]) }
     }
@@ -422,17 +434,10 @@ pub fn reasons_against(song: [Draft], format: Format) -> List<Text> {
   for at, is_tied in ties {
     if is_tied { continue }
     run = heights[from..at + 1]
-    folds = folds_for(run, room, format.least_gap)
-    ticked = List.filled_by(run.size, place => place)[1..].filter(it => song[from + it].starts_page)
-    if folds.is_empty() {
+    if folds_for(run, room, format.least_gap).is_empty() {
       height = run.sum() + (run.size - 1) * format.least_gap
       reasons.push(
         "No turn is allowed from {names[from]} to {names[at]}, but those {height} mm won't go on two pages of {room} mm without cutting a line"
-      )
-    } else if not folds.any(fold => ticked.all(place => place == fold)) {
-      blamed = ticked.map(place => "at {names[from + place]}").join(" and ")
-      reasons.push(
-        "No turn is allowed from {names[from]} to {names[at]}, but those won't go on two pages with a new page {blamed}"
       )
     }
 

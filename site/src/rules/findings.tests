@@ -1,7 +1,8 @@
 import ./book { Block, Blocks, Book, Dynamic, Format, LineHeight, Priority, Tempo }
 import ./drafts {
   Drafts, Met, book_from, drafts_from, forbidden_turns_in, jumps_ahead_in, leaf_prices_in,
-  pagings_of, price_of_rustle, reasons_against, turns_back_in, with_new_pages, without_new_pages,
+  lost_tick_warnings, lost_ticks_in, pagings_of, price_of_rustle, reasons_against, turns_back_in,
+  warnings_for, with_new_pages, without_new_pages,
 }
 import ./examples {
   book_of, closing, new_page, note, opening, resting, score, segno, six_rows, sung, then, tied,
@@ -352,6 +353,47 @@ test "no paging has fewer forbidden turns, of any kind, and any that's left flag
     if made == 0 { continue }
     expect chapter.setting.is_impossible()
     expect pagings_of(songs[at], format).map(it => forbidden_turns_in(songs[at], it)).min() == made
+  }
+}
+
+test "ticks cause no forbidden turn and no flag, and no paging keeps more of them at that" (
+  drawn: Drafts,
+  seed: u16,
+  format: Format,
+) {
+  songs = [drawn, with_new_pages(drafts_from(seed), seed + 1)]
+  unticked = Edition(book_from(songs.map(without_new_pages), format))
+  for at, chapter in Edition(book_from(songs, format)).chapters {
+    (song, pages, plain) = (songs[at], pages_in(chapter), unticked.chapters[at])
+    made = forbidden_turns_in(song, pages)
+    expect made == forbidden_turns_in(song, pages_in(plain))
+    expect chapter.report.misfits == plain.report.misfits
+
+    lost = lost_ticks_in(song, pages).size
+    if lost == 0 { continue }
+    better = pagings_of(song, format).filter(it => lost_ticks_in(song, it).size < lost)
+    expect better.all(it => forbidden_turns_in(song, it) > made)
+  }
+}
+
+test "a ticked block starts its page or has one warning, which opens it" (
+  drawn: [Drafts; 2],
+  seed: u16,
+  format: Format,
+) {
+  songs = and_seeded(drawn, seed)
+  edition = Edition(book_from(songs, format))
+  var warnings = List<Text>()
+  for at, chapter in edition.chapters {
+    texts = warnings_for(songs[at]) + lost_tick_warnings(songs[at], pages_in(chapter))
+    warnings.append(texts.map(text => "Song {at + 1}: {text}"))
+  }
+
+  rows = warning_rows(edition)
+  expect rows.map(it => "{it.song}: {it.text}") == warnings
+  for row in rows.filter(it => it.text.contains("gives way")) {
+    blocks = edition.book.songs[row.place.song_id / 100].blocks
+    expect row.text.starts_with("{block_name(blocks, row.place.block_id % 100 - 1)}'s")
   }
 }
 

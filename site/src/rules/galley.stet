@@ -89,9 +89,8 @@ pub fn Galley.can_hold(self, side: Side, from: Size, to: Size) -> Bool {
   // Refusing a page that fits would hide the very layouts that the builder is judged against.
   claim if from < to <= @slugs.size {
     result
-      == ((to - from == 1
-          or @slugs[from..to].sum(slug => slug.height) + (to - from - 1) * @least_gap <= @room)
-        and every below in from + 1..to { not @slugs[below].starts_page })
+      == (to - from == 1
+        or @slugs[from..to].sum(slug => slug.height) + (to - from - 1) * @least_gap <= @room)
   } else {
     result == (from == to and to < @slugs.size and side == :right)
   }
