@@ -10,8 +10,6 @@ It's one web page with no server, written in Stet. Stet's pages are experimental
     stet prove
     stet release        # writes the site to site/dist
 
-**An open question for the owner.** When ticks for new pages and no-turn marks can't all be kept, which should give way? For now the ticks are kept, and the song is flagged as impossible to fit, with a reason that names them.
-
 ## Using it
 
 It opens with a sample book. The poems are real, and the heights, rests and marks are made up.
@@ -56,17 +54,20 @@ A line, lyrics or a note with **Starts a new page** ticked goes at the top of a 
 - A song's first block isn't offered the tick. One that ends up there is hidden and ignored, until another block is put above it.
 - The tick goes with its block when that's dragged, and a new block has none. Older books open with no ticks.
 - The figures "if pages were just filled" ignore the ticks. The offer to trim lines reckons with them, and leaves them on.
-- A tick on the block after a no-turn mark puts the two on facing pages. Where ticks leave no way to keep the marks, as when two are inside one marked passage, the ticks are kept and the song is flagged as impossible to fit. The reason names the ticks, unless the passage is too long for two pages without them too.
+- A tick on the block after a no-turn mark puts the two on facing pages, if it can.
+- The marks win. The builder makes as few forbidden turns as it could with no ticks at all. Then it keeps as many ticks as it can, and only then goes by price, whatever **Favor** says. That holds in a flagged song too, and no reason for a flag blames a tick.
+- A tick that gives way gets a warning, such as "Line 2's new page gives way to a no-turn mark." It's shown and printed after the song's other warnings, is one thing to check, and flags nothing. The tick stays set, with "new page" in the list, and works again as soon as it can. Until then the proof doesn't draw its sign.
 
 ## The rules, and what's proved
 
 These are proved of every book, as the builder works it out. Showing and printing its answers is only tested. A block is a line of music, lyrics or a note, and a mark is a no-turn mark. The claims are in site/src/rules, in the files named.
 
 - **Lines stay whole and in order.** Every song is in the book, in order, on consecutive pages. Each block is on exactly one page, in order, and no page is left out of the proof or given twice. (layout.stet, edition.stet)
-- **A block that's ticked for a new page is at the top of one,** even in a flagged song. (galley.stet, layout.stet, spacing.stet)
+- **A block that's ticked for a new page is at the top of one, or else its song's report has a warning for it,** even in a flagged song. No other block gets that warning. (report.stet, spacing.stet)
 - **No turn falls at a point marked forbidden, unless the song is flagged as impossible to fit.** That covers a forward turn anywhere from a mark to the next thing that's sung in its song, and a repeat, D.C., D.S. or jump that leaves a marked line. It doesn't cover turning back to the music for a verse, which no mark forbids, even on the line just above that verse. (layout.stet, rustle.stet)
 - **No page overflows, unless its song is flagged,** and then only a page with a single block. Each block gets its full height, below the top margin and the heading, and blocks keep the least gap between them. (measure.stet, spacing.stet)
-- **The builder doesn't give up.** A song has a forbidden turn only if every way to break it has one. No other way has fewer, or as few at a lower price. This compares all the ways that start on the same page, keep the ticks for new pages, and leave only right pages blank. A turn counts once if it's at a mark, and once for each marked repeat or jump that goes over it. (galley.stet, breaks.stet, pricing.stet, layout.stet)
+- **The builder doesn't give up.** A song has a forbidden turn only if every way to break it has one. No other way has fewer, or as few and keeps more ticks, or does as well at both for a lower price. This compares all the ways that start on the same page and leave only right pages blank, whether or not they keep the ticks. A turn counts once if it's at a mark, and once for each marked repeat or jump that goes over it. (galley.stet, breaks.stet, pricing.stet, layout.stet)
+- **No tick causes a forbidden turn.** From the same page, and with the same heights and the same turns forbidden, a song has as few with its ticks as with none. That ticking a block changes neither of those, and so changes no flag, is only tested. (layout.stet)
 - **Every flagged song has a reason in the report, and no other song has.** There's one for each block that's taller than a page, and one for each passage that marks hold together but that has a turn in it. (report.stet, findings.stet)
 - **The singing order follows the five rules above,** and working it out never hangs or fails. A song with no first ending, coda, To Coda or Fine has every line in its order. (singing.stet, order.stet, endings.stet)
 - **No line drops out of a song without a warning,** and no line that's sung is said to be unsung. A first ending, coda, To Coda or Fine gets a warning if it's never obeyed, and only then. (warnings.stet)
@@ -94,8 +95,8 @@ These are only tested:
 - That the keys for Undo and Redo do what the buttons do, in each field. Undo in the browser's own menus has only been tried by hand.
 - How text is wrapped, which comes from an estimate of the letters' widths, and that staves and text stay inside their frames in a real font.
 - The rows and the words that give the singing order and the warnings, and that each run of unsung lines gets just one warning. Random songs are compared with a model that sings a line at a time.
-- The order of the rows of turns, turns back and jumps, the words that describe a turn or give a reason, and that a passage which is blamed really won't go on two pages, or won't with the ticks that are named. All but the words for a turn are tried on random books, against plain models.
-- That the builder's count of forbidden turns comes to the leaves that a singer turns at marks. Random songs are compared with every way to page them, from either side.
+- The order of the rows of turns, turns back and jumps, the words that describe a turn or give a reason, and that a passage which is blamed really won't go on two pages. All but the words for a turn are tried on random books, against plain models.
+- That the builder's count of forbidden turns comes to the leaves that a singer turns at marks. Random songs are compared with every way to page them, from either side, and so are the ticks that it keeps.
 - That the builder pays for each leaf of a jump or a turn back, and for its rustle, exactly once.
 - How a page, its spacing and a turn are weighed against each other, and that the whole book is the cheapest, and not just each song. Small books are compared with every possible layout, with ticks for new pages and without, at the same prices.
 - That a book reads back from its file as it was, and that its ids end up distinct. The sample is opened as it was saved before there were codas, and before there were ticks for new pages. The largest file that's tried is 12 MB.

@@ -28,7 +28,7 @@ pub view Help<T: Copy + Equal + Owned>(commands: [shortcuts.Command<T>], on.clos
       </dd>
       <dt>"A new page"</dt>
       <dd>
-        "starts at any line, lyrics or note that you tick for it, on whichever side suits the turns. It has a small blue page in its margin. If your ticks leave no way to keep every no-turn mark, the song is flagged."
+        "starts at any line, lyrics or note that you tick for it, on whichever side suits the turns. It has a small blue page in its margin. A tick that would cause a forbidden turn gives way, with a warning, and works again as soon as it can."
       </dd>
       <dt>"A repeat"</dt>
       <dd>

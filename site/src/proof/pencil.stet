@@ -21,7 +21,7 @@ pub view MarginMarks(chapter: Chapter, at: Size) {
   if blocks[at].is_music() {
     <text class="line-number" x="-4" y="10">"{wording.number_of(blocks, at)}"</text>
   }
-  if asks_for_new_page(blocks, at) {
+  if asks_for_new_page(blocks, at) and not chapter.report.warnings.has(:gives_way(at)) {
     <path class="new-page" d={folded_page} transform="translate(-8 0.4)"/>
   }
   if is_marked or (at + 1 < blocks.size and is_forbidden_before(blocks, at + 1)) {

@@ -2,8 +2,8 @@ import test_tabs { BrowserTab, css, open_tab }
 import ../helpers { with_book }
 import ../rules/book { Block, Book, Format, Paper, Priority }
 import ../rules/drafts {
-  Met, book_from, drafts_from, jumps_ahead_in, names_in, reasons_against, turns_back_in,
-  warnings_for, with_new_pages,
+  Met, book_from, drafts_from, jumps_ahead_in, lost_tick_warnings, names_in, reasons_against,
+  turns_back_in, warnings_for, with_new_pages,
 }
 import ../rules/examples { book_of, note, tall, verse }
 
@@ -82,6 +82,7 @@ test "a printed book keeps the brief's three rules" {
     == List<Text>.filled(9, "Song 1") + List<Text>.filled(9, "Song 2")
 
   var flags = List<Text>(), warnings = List<Text>(), turns_back = List<Text>(), jumps = List<Text>()
+  var signs = 0
   for at, song in songs {
     blocks = printed[at * 9..at * 9 + 9]
     reasons = reasons_against(song, format)
@@ -90,11 +91,12 @@ test "a printed book keeps the brief's three rules" {
     for next in 1..9 {
       is_turned = blocks[next].page / 2 != blocks[next - 1].page / 2
       expect not (is_turned and song[next - 1].is_tied) or blocks[next].is_flagged
-      expect not song[next].starts_page or blocks[next].page > blocks[next - 1].page
+      if song[next].starts_page and blocks[next].page > blocks[next - 1].page { signs += 1 }
     }
 
     flags.append(reasons.map(why => "Song {at + 1}. {why}"))
-    warnings.append(warnings_for(song).map(text => "Song {at + 1}. {text}"))
+    texts = warnings_for(song) + lost_tick_warnings(song, blocks.map(it => it.page))
+    warnings.append(texts.map(text => "Song {at + 1}. {text}"))
     for back in turns_back_in(song, blocks.map(it => it.page)) {
       expect not back.is_forbidden() or blocks[0].is_flagged
       turns_back.push(sentence_for(back, "Song {at + 1}"))
@@ -106,8 +108,7 @@ test "a printed book keeps the brief's three rules" {
     }
   }
 
-  expect tab.count(css(".printout .new-page"))
-    == songs.sum(song => song[1..].count(it => it.starts_page))
+  expect tab.count(css(".printout .new-page")) == signs
 
   listed = tab.texts(css(".report ul:first-of-type li")).filter(item => item != "None.")
   expect listed.size == flags.size

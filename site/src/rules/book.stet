@@ -42,7 +42,7 @@ pub data Line {
 pub type Kind = music(Line) | verse(needs_music: Bool) | note
 
 // `forbids_turn` marks the point between this block and the next one. `starts_page` puts the
-// block at the top of a page, where a song's first block is anyway.
+// block at the top of a page if the marks allow, and a song's first block is there anyway.
 pub data Block {
   key id: Int,
   kind: Kind,

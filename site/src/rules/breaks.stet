@@ -1,6 +1,8 @@
 // Finds the cheapest way to cut a song into pages. It works back from the song's end, and records
 // the best page to set from each block on each side.
-import ./galley { Cost, Galley, Page, Side, side_of, total_cost, total_forbidden, total_price }
+import ./galley {
+  Cost, Galley, Page, Side, side_of, total_cost, total_forbidden, total_lost, total_price,
+}
 
 // Where the best page ends, and what it and all of the pages after it cost.
 data Choice { to: Size, cost: Cost }
@@ -8,7 +10,7 @@ data Choice { to: Size, cost: Cost }
 // The best pages that start at one block.
 data Choices { left: Choice, right: Choice }
 
-const finished = Choice { to: 0, cost: Cost { forbidden_turns: 0, price: 0 } }
+const finished = Choice { to: 0, cost: Cost {} }
 
 fn Choices.on(self, side: Side) -> Choice {
   if side == :left { @left } else { @right }
@@ -20,29 +22,34 @@ fn cost_through(galley: Galley, side: Side, from: Size, to: Size, next: Choices)
   rest = next.on(side.other()).cost
   Cost {
     forbidden_turns: page.forbidden_turns + rest.forbidden_turns,
+    lost_ticks: page.lost_ticks + rest.lost_ticks,
     price: page.price + rest.price,
   }
 }
 
-// The same as a pair, for proofs, whose numbers can't overflow.
-spec fn pair_through(
+// The same as a rank, for proofs, whose numbers can't overflow.
+spec fn rank_through(
   galley: Galley,
   side: Side,
   from: Size,
   to: Size,
   next: Choices,
-) -> (Int, Int) {
+) -> (Int, Int, Int) {
   page = galley.cost(side, from, to)
   rest = next.on(side.other()).cost
-  (page.forbidden_turns + rest.forbidden_turns, page.price + rest.price)
+  (
+    page.forbidden_turns + rest.forbidden_turns,
+    page.lost_ticks + rest.lost_ticks,
+    page.price + rest.price,
+  )
 }
 
 spec fn is_best(galley: Galley, table: [Choices], side: Side, from: Size, choice: Choice) -> Bool {
   galley.can_hold(side, from, choice.to)
-    and choice.cost.pair() == pair_through(galley, side, from, choice.to, table[choice.to])
+    and choice.cost.rank() == rank_through(galley, side, from, choice.to, table[choice.to])
     and every to in from..table.size {
       if galley.can_hold(side, from, to) {
-        choice.cost.pair() <= pair_through(galley, side, from, to, table[to])
+        choice.cost.rank() <= rank_through(galley, side, from, to, table[to])
       }
     }
 }
@@ -67,13 +74,9 @@ fn choose(galley: Galley, table: [Choices], side: Side, from: Size) -> Choice {
   }
 
   for to in shortest + 1..table.size {
-    invariant galley.can_hold(side, from, to - 1)
-
-    // The page held the blocks before this one, so only this one's tick is looked at.
-    is_closed = to - 1 > from and galley.slugs[to - 1].starts_page
-    if is_closed or not galley.has_room_for(from, to) { break }
+    if not galley.can_hold(side, from, to) { break }
     cost = cost_through(galley, side, from, to, table[to])
-    if cost.pair() <= best.cost.pair() { best = Choice { to, cost } }
+    if cost.rank() <= best.cost.rank() { best = Choice { to, cost } }
   }
 
   best
@@ -114,6 +117,7 @@ pub fn Breaks.pages(self, first: Size) -> List<Page> {
     invariant @galley.is_cut_up_to(from, pages, first)
     invariant total_forbidden(pages) + @least_cost(from, side_of(number)).forbidden_turns
       == least.forbidden_turns
+    invariant total_lost(pages) + @least_cost(from, side_of(number)).lost_ticks == least.lost_ticks
     invariant total_price(pages) + @least_cost(from, side_of(number)).price == least.price
     decreases (@galley.slugs.size - from, number % 2)
 
@@ -125,7 +129,7 @@ pub fn Breaks.pages(self, first: Size) -> List<Page> {
   }
 
   prove every rival: List<Page> {
-    if @galley.is_cut_into(rival, first) { least.pair() <= total_cost(rival) }
+    if @galley.is_cut_into(rival, first) { least.rank() <= total_cost(rival) }
   } by {
     no_ending_is_cheaper(self, first, rival, 0)
   }
@@ -137,7 +141,7 @@ pub fn Breaks.pages(self, first: Size) -> List<Page> {
 proof fn no_ending_is_cheaper(breaks: Breaks, first: Size, rival: [Page], at: Int) {
   require breaks.galley.is_cut_into(rival, first) and 0 <= at < rival.size
   decreases rival.size - at
-  claim breaks.least_cost(rival[at].from, side_of(rival[at].number)).pair()
+  claim breaks.least_cost(rival[at].from, side_of(rival[at].number)).rank()
     <= total_cost(rival[at..])
 
   prove rival[at..] == [rival[at]] + rival[at + 1..]

@@ -2,7 +2,6 @@
 import fields
 import ./book { Song }
 import ./edition { Chapter, Edition }
-import ./galley { Galley }
 import ./jumps { is_detour_in }
 import ./order { order_of }
 import ./report { Misfit, Turn, DetourTurn, is_made, is_real, is_reason_to_flag }
@@ -83,22 +82,7 @@ fn detour_row(song: Song, turn: DetourTurn) -> DetourRow {
   }
 }
 
-// Ticks for new pages are only blamed if the passage would fit without them.
-fn why_too_long(song: Song, galley: Galley, from: Size, to: Size, height: Size) -> Text {
-  passage = "{block_name(song.blocks, from)} to {block_name(song.blocks, to - 1)}"
-  if not galley.has_room_on_two_pages(from, to) {
-    return "No turn is allowed from {passage}, but those {height} mm won't go on two pages of {galley.room} mm without cutting a line. Lift a mark, or make them shorter."
-  }
-
-  var ticked = List<Text>()
-  for at in from + 1..to {
-    if song.blocks[at].starts_page { ticked.push(block_name(song.blocks, at)) }
-  }
-
-  "No turn is allowed from {passage}, but those won't go on two pages with a new page at {ticked.join(" and at ")}. Lift a mark, or untick “Starts a new page”."
-}
-
-fn misfit_row(song: Song, galley: Galley, misfit: Misfit) -> MisfitRow {
+fn misfit_row(song: Song, room: Int, misfit: Misfit) -> MisfitRow {
   claim tells_of_misfit(result, song, misfit)
 
   (at, why) = match misfit {
@@ -106,10 +90,16 @@ fn misfit_row(song: Song, galley: Galley, misfit: Misfit) -> MisfitRow {
       heading = if block == 0 { " with the song's heading" } else { "" }
       (
         block,
-        "{block_name(song.blocks, block)} is {height} mm tall{heading}, and a page holds {galley.room} mm. Make it shorter, or choose larger paper.",
+        "{block_name(song.blocks, block)} is {height} mm tall{heading}, and a page holds {room} mm. Make it shorter, or choose larger paper.",
       )
     }
-    :too_long(from, to, height) => (from, why_too_long(song, galley, from, to, height))
+    :too_long(from, to, height) => {
+      passage = "{block_name(song.blocks, from)} to {block_name(song.blocks, to - 1)}"
+      (
+        from,
+        "No turn is allowed from {passage}, but those {height} mm won't go on two pages of {room} mm without cutting a line. Lift a mark, or make them shorter.",
+      )
+    }
   }
 
   MisfitRow { song: song_name(song), why, place: place_of(song, at) }
@@ -117,7 +107,7 @@ fn misfit_row(song: Song, galley: Galley, misfit: Misfit) -> MisfitRow {
 
 fn warning_row(song: Song, warning: Warning) -> WarningRow {
   at = match warning {
-    :unobeyed(_, line) | :unsung(line, _) => line
+    :unobeyed(_, line) | :unsung(line, _) | :gives_way(line) => line
   }
 
   WarningRow {
@@ -313,7 +303,7 @@ pub fn misfit_rows(edition: Edition) -> List<MisfitRow> {
     }
 
     rows.append(
-      it.report.misfits.map(misfit => misfit_row(it.setting.song, it.setting.galley, misfit))
+      it.report.misfits.map(misfit => misfit_row(it.setting.song, it.setting.galley.room, misfit))
     )
   }
 

@@ -1,4 +1,4 @@
-import ./book { Block, Blocks, Book, Dynamic, Format, LineHeight, Priority, Tempo }
+import ./book { Block, Blocks, Book, Dynamic, Format, Priority, Tempo }
 import ./drafts {
   Drafts, Met, book_from, drafts_from, forbidden_turns_in, jumps_ahead_in, leaf_prices_in,
   lost_tick_warnings, lost_ticks_in, pagings_of, price_of_rustle, reasons_against, turns_back_in,
@@ -198,26 +198,28 @@ test "a repeat and a turn among lines that are never sung still count" {
   expect turn_backs(edition) == ["Repeat: Line 5 to Line 3, p. 6 to 4, forbidden"]
 }
 
-test "ticks that force a turn at a mark are kept, and flag the song, and are named" {
+fn warnings(edition: Edition) -> List<Text> { warning_rows(edition).map(it => it.text) }
+
+test "of two ticks that would force a turn at a mark, one gives way" {
   edition = edition_of([tied(resting(30)), new_page(tied(resting(30))), new_page(resting(30))])
-  expect pages_in(edition.chapters[0]) == [2, 3, 4]
-  expect turns(edition) == ["p. 3, Line 2: Forbidden, 0%"]
-  expect misfit_rows(edition).map(it => it.why) == [
-    "No turn is allowed from Line 1 to Line 3, but those won't go on two pages with a new page at Line 2 and at Line 3. Lift a mark, or untick “Starts a new page”.",
-  ]
+  expect pages_in(edition.chapters[0]) == [2, 2, 3]
+  expect turns(edition) == [] and flags(edition) == []
+  expect warnings(edition) == ["Line 2's new page gives way to a no-turn mark."]
 }
 
-test "a tick in a marked repeat is blamed only if the repeat would fit without it" {
-  for (height, why) in [
-    (90, "those won't go on two pages with a new page at Line 2"),
-    (110, "those 472 mm won't go on two pages of 216 mm without cutting a line"),
-  ] {
-    var blocks = score("- - - :|+marked", height: LineHeight(height))
-    blocks[0].starts_page = true
-    blocks[1].starts_page = true
-    expect misfit_rows(edition_of(blocks)).map(it => "{it.why.cut('.').0}")
-      == ["No turn is allowed from Line 1 to Line 4, but {why}"]
+test "a tick in a marked repeat is never blamed, whether or not the repeat fits" {
+  var (fitting, too_long) =
+    (score("- - - :|+marked", height: 90), score("- - - :|+marked", height: 110))
+  for at in 0..2 {
+    (fitting[at].starts_page, too_long[at].starts_page) = (true, true)
   }
+
+  expect flags(edition_of(fitting)) == []
+  expect warnings(edition_of(fitting)) == ["Line 2's new page gives way to a no-turn mark."]
+  expect misfit_rows(edition_of(too_long)).map(it => "{it.why.cut('.').0}") == [
+    "No turn is allowed from Line 1 to Line 4, but those 472 mm won't go on two pages of 216 mm without cutting a line",
+  ]
+  expect warnings(edition_of(too_long)) == []
 }
 
 type ShortRest = Int where 0 <= it <= 3

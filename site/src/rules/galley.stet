@@ -38,11 +38,12 @@ pub data Galley {
   sequel: Sequel,
 } where slugs.size >= 1 and room >= 1
 
-// Forbidden turns are counted apart from the price, so that no saving can ever pay for one.
-pub data Cost { forbidden_turns: Int, price: Int }
+// A tick for a new page is lost if its block has another above it. These are counted apart, so that
+// no tick can ever pay for a forbidden turn, and no saving for either.
+pub data Cost { forbidden_turns: Int = 0, lost_ticks: Int = 0, price: Int = 0 }
 
-// Pairs compare by their first parts, and then by their second.
-pub fn Cost.pair(self) -> (Int, Int) { (@forbidden_turns, @price) }
+// Ranks compare by their first parts, then by their second, and then by their third.
+pub fn Cost.rank(self) -> (Int, Int, Int) { (@forbidden_turns, @lost_ticks, @price) }
 
 pub fn side_of(page_number: Size) -> Side {
   // As in any book, the odd pages are on the right.
@@ -70,21 +71,7 @@ pub fn Galley.has_room_for(self, from: Size, to: Size) -> Bool {
   to == from + 1 or @height(from, to) + (to - from - 1) * @least_gap <= @room
 }
 
-// Whether these blocks would go on two pages, if none of them had to start one.
-pub fn Galley.has_room_on_two_pages(self, from: Size, to: Size) -> Bool {
-  require from < to <= @slugs.size
-  claim result
-    == (@has_room_for(from, to)
-      or any fold in from + 1..to { @has_room_for(from, fold) and @has_room_for(fold, to) })
-
-  var fold = from + 1
-  while fold < to and @has_room_for(from, fold + 1) { fold += 1 }
-
-  fold == to or @has_room_for(fold, to)
-}
-
-// A block that starts a new page has nothing above it. A right page may be left blank, to move a
-// turn or to start a song on the left.
+// A right page may be left blank, to move a turn or to start a song on the left.
 pub fn Galley.can_hold(self, side: Side, from: Size, to: Size) -> Bool {
   // Refusing a page that fits would hide the very layouts that the builder is judged against.
   claim if from < to <= @slugs.size {
@@ -99,7 +86,7 @@ pub fn Galley.can_hold(self, side: Side, from: Size, to: Size) -> Bool {
 
   if to < from or to > @slugs.size or from >= @slugs.size { return false }
   if to == from { return side == :right }
-  @has_room_for(from, to) and not @slugs[from + 1..to].any(slug => slug.starts_page)
+  @has_room_for(from, to)
 }
 
 // Whether these pages are numbered from `first`, and hold the blocks before `end` once each, whole
@@ -153,6 +140,8 @@ pub fn Galley.cost(self, side: Side, from: Size, to: Size) -> Cost {
   spec is_turn = side == :left and from != 0
   spec ends_song = to == @slugs.size
   claim result.forbidden_turns == if is_turn { @slugs[from].forbidden_turns } else { 0 }
+  claim result.lost_ticks
+    == if from == to { 0 } else { @slugs[from + 1..to].count(slug => slug.starts_page) }
 
   // Each thing is paid for once. The next song starts on the other side from this one's last page.
   claim result.price
@@ -164,17 +153,22 @@ pub fn Galley.cost(self, side: Side, from: Size, to: Size) -> Cost {
   claim never panics
 
   price = @page_price + @spacing_price(from, to) + @sequel_price(side, to)
-  if not is_turned_to(side, from) { return Cost { forbidden_turns: 0, price } }
+  lost_ticks = @slugs[min(from + 1, to)..to].count(slug => slug.starts_page)
+  if not is_turned_to(side, from) { return Cost { lost_ticks, price } }
   slug = @slugs[from]
-  Cost { forbidden_turns: slug.forbidden_turns, price: price + slug.turn_price }
+  Cost { forbidden_turns: slug.forbidden_turns, lost_ticks, price: price + slug.turn_price }
 }
 
 pub spec fn total_forbidden(pages: [Page]) -> Int { pages.sum(page => page.cost.forbidden_turns) }
+pub spec fn total_lost(pages: [Page]) -> Int { pages.sum(page => page.cost.lost_ticks) }
 pub spec fn total_price(pages: [Page]) -> Int { pages.sum(page => page.cost.price) }
 
-pub spec fn total_cost(pages: [Page]) -> (Int, Int) { (total_forbidden(pages), total_price(pages)) }
+pub spec fn total_cost(pages: [Page]) -> (Int, Int, Int) {
+  (total_forbidden(pages), total_lost(pages), total_price(pages))
+}
 
-// No other way to cut the song has fewer forbidden turns, or as few at a lower price.
+// No other way to cut the song has fewer forbidden turns, or as few and keeps more ticks, or does
+// as well at both for a lower price.
 pub spec fn Galley.has_nothing_cheaper(self, pages: [Page], first: Size) -> Bool {
   every rival: List<Page> {
     if @is_cut_into(rival, first) { total_cost(pages) <= total_cost(rival) }

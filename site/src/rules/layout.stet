@@ -2,7 +2,7 @@
 import ./book { Book, Format, Song }
 import ./breaks { Breaks }
 import ./detour { Detour }
-import ./galley { Galley, Page, Sequel }
+import ./galley { Galley, Page, Sequel, side_of, total_forbidden }
 import ./jumps { is_detour_in }
 import ./pricing { galley_of, is_galley_of, is_tied_before }
 import ./rustle
@@ -23,7 +23,8 @@ pub type Setting {
   claim @galley.has_nothing_cheaper(@pages, @first_page)
 
 // Each song is priced with what it would cost the rest of the book to follow it on either side, so
-// they're solved from the last to the first.
+// they're solved from the last to the first. Only the price differs by side, since a blank page can
+// put any break on the other one.
 fn solve(book: Book) -> List<Breaks> {
   claim result.size == book.songs.size
   claim every at, song in book.songs { is_galley_of(result[at].galley, song, book.format) }
@@ -153,14 +154,6 @@ pub proof fn only_flagged_songs_overflow(setting: Setting, page: Page) {
     <= galley.room
 }
 
-// This holds of a flagged song too. The page is the only one with that block (Setting.page_of).
-pub proof fn ticked_blocks_start_their_pages(setting: Setting, at: Size) {
-  require at < setting.song.blocks.size and setting.song.blocks[at].starts_page
-  claim any page in setting.pages {
-    page.number == setting.page_of(at) and page.from == at and page.to > at
-  }
-}
-
 // Flagging every song would keep the brief's rule, so this says that the builder doesn't give up.
 pub proof fn no_forbidden_turn_could_be_avoided(setting: Setting, rival: List<Page>) {
   require setting.has_forbidden_turn() and setting.galley.is_cut_into(rival, setting.first_page)
@@ -170,4 +163,34 @@ pub proof fn no_forbidden_turn_could_be_avoided(setting: Setting, rival: List<Pa
 
   prove every page in setting.pages { page.cost.forbidden_turns >= 0 }
   prove any page in rival { page.cost.forbidden_turns > 0 }
+}
+
+// Whether two galleys have the same blocks and marks, whatever their ticks and prices.
+spec fn has_same_marks(one: Galley, other: Galley) -> Bool {
+  one.room == other.room
+    and one.least_gap == other.least_gap
+    and one.slugs.size == other.slugs.size
+    and every at, slug in one.slugs {
+      slug.height == other.slugs[at].height
+        and slug.forbidden_turns == other.slugs[at].forbidden_turns
+    }
+}
+
+// However a song is ticked, it has no more forbidden turns than with any other ticks, or with none.
+pub proof fn ticks_cause_no_forbidden_turn(setting: Setting, other: Setting) {
+  require has_same_marks(setting.galley, other.galley) and setting.first_page == other.first_page
+  claim total_forbidden(setting.pages) <= total_forbidden(other.pages)
+
+  spec galley = setting.galley
+  spec rival = other.pages.map(page => Page {
+    ..page,
+    cost: galley.cost(side_of(page.number), page.from, page.to),
+  })
+
+  prove every page in other.pages {
+    galley.height(page.from, page.to) == other.galley.height(page.from, page.to)
+  }
+
+  prove galley.is_cut_into(rival, setting.first_page)
+  prove total_forbidden(rival) == total_forbidden(other.pages)
 }

@@ -102,17 +102,17 @@ test "a song is flagged just when a run won't fit, whatever comes before it" (
 }
 
 // Tries every way to go on from one block of one song, and returns the least that it all costs.
-// `ticks` has, for each song, which of its blocks have to be at the top of a page.
-fn cheapest(galleys: [Galley], ticks: [List<Bool>], from: Size, number: Size) -> (Int, Int) {
-  song = galleys.first() else return (0, 0)
+// `ticks` has, for each song, which of its blocks ask for the top of a page.
+fn cheapest(galleys: [Galley], ticks: [List<Bool>], from: Size, number: Size) -> (Int, Int, Int) {
+  song = galleys.first() else return (0, 0, 0)
   if from == song.slugs.size { return cheapest(galleys[1..], ticks[1..], 0, number) }
   side = galley.side_of(number)
-  var costs = List<(Int, Int)>()
+  var costs = List<(Int, Int, Int)>(), lost = 0
   for to in from..=song.slugs.size {
     if not song.can_hold(side, from, to) { continue }
     (page, rest) = (song.cost(side, from, to), cheapest(galleys, ticks, to, number + 1))
-    costs.push((page.forbidden_turns + rest.0, page.price + rest.1))
-    if from < to < song.slugs.size and ticks[0][to] { break }
+    costs.push((page.forbidden_turns + rest.0, lost + rest.1, page.price + rest.2))
+    if from < to < song.slugs.size and ticks[0][to] { lost += 1 }
   }
 
   costs.min() else panic("any page can hold one block")
@@ -135,12 +135,14 @@ test "looking ahead finds the cheapest book, and not just the cheapest songs" (
       for place, is_ticked in song { drawn.songs[at].blocks[place].starts_page = is_ticked }
     }
 
-    var paid = (0, 0)
+    var paid = (0, 0, 0)
     for at, setting in lay_out(drawn) {
       for page in setting.pages {
         cost = galleys[at].cost(galley.side_of(page.number), page.from, page.to)
-        paid = (paid.0 + cost.forbidden_turns, paid.1 + cost.price)
-        for below in page.from + 1..page.to { expect not ticks[at][below] }
+        paid = (paid.0 + cost.forbidden_turns, paid.1, paid.2 + cost.price)
+        for below in page.from + 1..page.to {
+          if ticks[at][below] { paid.1 += 1 }
+        }
       }
     }
 

@@ -208,6 +208,36 @@ fn misfits_in(setting: Setting, turns: [Turn]) -> List<Misfit> {
   misfits
 }
 
+// Whether this block is ticked for a new page, and has another above it on its page.
+spec fn is_giving_way(setting: Setting, at: Size) -> Bool {
+  any page in setting.pages {
+    page.from < at < page.to and setting.song.blocks[at].starts_page
+  }
+}
+
+fn ticks_giving_way(setting: Setting) -> List<Warning> {
+  claim every warning: Warning {
+    result.has(warning) == (warning is :gives_way(at) and is_giving_way(setting, at))
+  }
+
+  claim has_each_once(result)
+
+  var warnings = List<Warning>()
+  for place, page in setting.pages {
+    invariant every warning in warnings {
+      warning is :gives_way(above) and place > 0 and above < setting.pages[place - 1].to
+    }
+
+    for at in page.from + 1..page.to {
+      invariant every warning in warnings { warning is :gives_way(above) and above < at }
+
+      if setting.song.blocks[at].starts_page { warnings.push(:gives_way(at)) }
+    }
+  }
+
+  warnings
+}
+
 // Each of the report's lists has all that it should, once, and nothing else.
 pub spec fn is_report_of(report: Report, setting: Setting) -> Bool {
   (every turn: Turn { report.turns.has(turn) == is_made(setting, turn) })
@@ -216,7 +246,10 @@ pub spec fn is_report_of(report: Report, setting: Setting) -> Bool {
       report.misfits.has(misfit) == is_reason_to_flag(setting, misfit)
     })
     and report.misfits.is_empty() == not setting.is_impossible()
-    and report.warnings == warnings_in(setting.song.blocks)
+    and report.warnings == warnings_in(setting.song.blocks) + ticks_giving_way(setting)
+    and (every at: Size {
+      report.warnings.has(:gives_way(at)) == is_giving_way(setting, at)
+    })
     and has_each_once(report.turns)
     and has_each_once(report.detours)
     and has_each_once(report.misfits)
@@ -235,8 +268,24 @@ pub fn report_on(setting: Setting) -> Report {
     turns,
     detours: detour_turns_in(setting),
     misfits: misfits_in(setting, turns),
-    warnings: warnings_in(setting.song.blocks),
+    warnings: warnings_in(setting.song.blocks) + ticks_giving_way(setting),
   }
+}
+
+// This holds of a flagged song too. The page is the only one with that block (Setting.page_of).
+pub proof fn ticked_blocks_start_their_pages_or_are_warned_of(
+  setting: Setting,
+  report: Report,
+  at: Size,
+) {
+  require is_report_of(report, setting) and at < setting.song.blocks.size
+
+  spec is_at_top = any page in setting.pages {
+    page.number == setting.page_of(at) and page.from == at and page.to > at
+  }
+
+  claim report.warnings.has(:gives_way(at))
+    == (setting.song.blocks[at].starts_page and not is_at_top)
 }
 
 pub fn Report.awkward_turns(self) -> Size { @turns.count(turn => turn.is_trouble()) }

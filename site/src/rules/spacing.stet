@@ -63,9 +63,9 @@ pub fn frames_on(setting: Setting, page: Page) -> List<Frame> {
     result[place].top >= result[place - 1].top + result[place - 1].height + format.least_gap
   }
 
-  // A block that's ticked for a new page is drawn at the very top, or just under the heading.
+  // A block that starts a page is drawn at the very top, or just under the heading.
   claim every frame in result {
-    if setting.song.blocks[frame.at].starts_page {
+    if frame.at == page.from {
       frame.top == top_margin + if frame.at == 0 { heading_height } else { 0 }
     }
   }

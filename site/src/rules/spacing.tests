@@ -6,12 +6,7 @@ import ./layout { lay_out }
 fn tops(heights: List<Millimeters>, count: Size) -> List<Int> {
   slugs = heights.map(height => Slug { height, forbidden_turns: 0, turn_price: 0 })
   galley = Galley { slugs, room: 100, least_gap: 4, page_price: 0, sequel: Sequel {} }
-  tops_on(galley, Page {
-    number: 2,
-    from: 0,
-    to: count,
-    cost: Cost { forbidden_turns: 0, price: 0 },
-  })
+  tops_on(galley, Page { number: 2, from: 0, to: count, cost: Cost {} })
 }
 
 test "a page is filled by stretching or squeezing its gaps" {

@@ -10,8 +10,12 @@ pub table Sign | label: Str {
   fine         | "Fine"
 }
 
-// These give the positions of blocks. Lyrics and notes don't break a run of unsung lines.
-pub type Warning = unobeyed(sign: Sign, at: Size) | unsung(first: Size, last: Size)
+// These give the positions of blocks. Lyrics and notes don't break a run of unsung lines. It takes
+// a layout to tell whether a tick for a new page gives way, so report.stet finds those.
+pub type Warning =
+  | unobeyed(sign: Sign, at: Size)
+  | unsung(first: Size, last: Size)
+  | gives_way(at: Size)
 
 // Whether the block at `at` has this sign, and no run ends by obeying it.
 spec fn is_idle(blocks: [Block], order: [Run], sign: Sign, at: Size) -> Bool {
@@ -163,6 +167,7 @@ pub fn warnings_in(blocks: [Block]) -> List<Warning> {
 
   // No line drops out of the song without the editor being told.
   claim if order_of(blocks) returns sung { tells_of_unsung_lines(result, blocks, sung) }
+  claim every warning in result { warning is not :gives_way(_) }
 
   if not has_signs_to_skip_by(blocks) { return [] }
   order = order_of(blocks)

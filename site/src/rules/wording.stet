@@ -61,6 +61,7 @@ pub fn warning_text(blocks: [Block], warning: Warning) -> Text {
     :unsung(first, last) if first == last => "{block_name(blocks, first)} is never sung."
     :unsung(first, last) =>
       "Lines {number_of(blocks, first)}–{number_of(blocks, last)} are never sung."
+    :gives_way(at) => "{block_name(blocks, at)}'s new page gives way to a no-turn mark."
   }
 }
 
