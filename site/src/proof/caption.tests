@@ -1,4 +1,6 @@
-import test_tabs { css, open_tab, wait }
+import test_tabs { BrowserTab, css, open_tab, wait }
+import ../helpers { click_by_hand, with_book }
+import ../rules/examples { book_of, score }
 
 with test_tabs
 
@@ -30,4 +32,29 @@ test "pages that are opened while a turn is playing stay open" {
   tab.click("Pages 14–15")
   wait(10s)
   expect tab.texts(css(".folio")) == ["14", "15"]
+}
+
+// The first song is on page 2, so the turn after page 3 is the second song's.
+fn hearing_the_next_songs_turn() -> BrowserTab {
+  tab = with_book(book_of([score("- -"), score("- - - - - -", height: 60)]))
+  tab.click("Hear it")
+  tab
+}
+
+test "words that are typed while a turn plays all reach their line" {
+  tab = hearing_the_next_songs_turn()
+  click_by_hand(tab, "Edit Line 2")
+  click_by_hand(tab, "Words")
+  for letter in "Mu isamaa on minu arm".chars {
+    tab.press(if letter == ' ' { "space" } else { "{letter}" })
+    wait(1s / 6)
+  }
+
+  expect tab.texts(css(".chosen .words")) == ["Line 2 Mu isamaa on minu arm"]
+  expect tab.is_disabled("Hear it")
+  wait(10s)
+  expect tab.is_focused("Words") and tab.texts(css(".folio")) == ["2", "3"]
+  tab.click("Hear it")
+  wait(3s)
+  expect tab.texts(css(".folio")) == ["4", "5"]
 }
