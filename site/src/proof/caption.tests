@@ -58,3 +58,50 @@ test "words that are typed while a turn plays all reach their line" {
   wait(3s)
   expect tab.texts(css(".folio")) == ["4", "5"]
 }
+
+// Some of these are in parts of the page that keep their events to themselves.
+type Touch = click | click_on_nothing | tap | held_press | key | shift | divider | drag | help
+
+fn make(tab: BrowserTab, touch: Touch) {
+  match touch {
+    :click => tab.click("No turn after Line 1")
+    :click_on_nothing => tab.click(css(".toolbar h1"))
+    :tap => tab.tap(css("[data-page='2'] [data-block='Line 2'] .outline"))
+    :held_press => {
+      tab.hover("Edit Line 1")
+      tab.pointer_down()
+    }
+    :key => tab.press_in("Credit", "a")
+    :shift => tab.press("shift")
+    :divider => tab.press_in(css("[role=separator][aria-label^=Songs]"), "right")
+    :drag => tab.press_in(css(".blocks li:first-child > button"), "space")
+    :help => tab.press("?")
+  }
+}
+
+fn place_in(tab: BrowserTab) -> List<Text> {
+  tab.texts(css(".folio, .song[aria-current=true], .chosen .words, :focus"))
+}
+
+test "after any click or key, the sound plays on and leaves the editor where they are" {
+  tab = hearing_the_next_songs_turn()
+  wait(each(0ms, 2s))
+  make(tab, each(Touch.all))
+  place = place_in(tab)
+  wait(3s)
+  expect place_in(tab) == place and tab.count(css(".caption button:disabled")) == 1
+  wait(5s)
+  expect place_in(tab) == place and tab.count(css(".caption button:disabled")) == 0
+}
+
+test "moving the pointer or scrolling is only listening, and so is the key that began it" {
+  tab = open_tab("/")
+  tab.focus("Hear it")
+  tab.key_down("enter")
+  tab.key_repeat("enter")
+  tab.key_up("enter")
+  tab.hover("Edit Line 2")
+  tab.scroll_by("Edit Line 2", 0, 100)
+  wait(3s)
+  expect tab.texts(css(".folio")) == ["4", "5"]
+}
