@@ -15,7 +15,7 @@ It's one web page with no server, written in Stet. Stet's pages are experimental
 It opens with a sample book. The poems are real, and the heights, rests and marks are made up.
 
 1. Choose a song or add one, and add its lines, lyrics and notes. Click a line, in the list or on the proof, to enter its height, closing rest, dynamic, repeat marks, endings and codas, or to have it start a new page. Press ⊘ to forbid a turn after it.
-2. The book is laid out again at each change. A colored corner says how good each turn is, and **Hear it** plays a rough imitation of that turn.
+2. The book is laid out again at each change. A colored corner says how good each turn is, and **Hear it** plays a rough imitation of that turn. The proof turns with it, unless a key, a mouse button or a finger has been pressed since. The sound then plays on, and nothing moves.
 3. Below the proof are the songs that are impossible to fit, the warnings, the awkward turns, the repeats that turn back, and the jumps that turn ahead. The three lists are tables in a window of 1440 pixels. Where the pane is too narrow for a table, each row is a card, so that nothing is cut off. If lines up to 8 mm shorter would leave the chosen song less to check, and the rest of the book no more, the page offers to trim them.
 4. **Print the proof** gives every page at its real size, and then the report.
 
@@ -93,6 +93,7 @@ These are only tested:
 - Everything on the screen and on paper: that the proof, its brackets and signs, the flags and the tables show what the builder worked out, and the editor's fields, Undo, saving and files. Twenty-four random books, eight of them with ticks for new pages, are printed and read back against the brief's three rules. Those print as the browser's own Print does. test/print_preview.py clicks **Print the proof** four times, and counts the pages in Chromium's preview.
 - That a click or a tap after a typed number does what it would have done after Enter. Each of the four numbers is tried with ten things to click.
 - That the keys for Undo and Redo do what the buttons do, in each field. Undo in the browser's own menus has only been tried by hand.
+- That **Hear it** moves nothing after a click or a key.
 - How text is wrapped, which comes from an estimate of the letters' widths, and that staves and text stay inside their frames in a real font.
 - The rows and the words that give the singing order and the warnings, and that each run of unsung lines gets just one warning. Random songs are compared with a model that sings a line at a time.
 - The order of the rows of turns, turns back and jumps, the words that describe a turn or give a reason, and that a passage which is blamed really won't go on two pages. All but the words for a turn are tried on random books, against plain models.

@@ -56,7 +56,7 @@ test "words that are typed while a turn plays all reach their line" {
   expect tab.is_focused("Words") and tab.texts(css(".folio")) == ["2", "3"]
   tab.click("Hear it")
   wait(3s)
-  expect tab.texts(css(".folio")) == ["4", "5"]
+  expect tab.attribute("Pages 4–5", "aria-current") == "true" and tab.texts(css(".folio")) == ["4"]
 }
 
 // Some of these are in parts of the page that keep their events to themselves.
