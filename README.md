@@ -16,14 +16,16 @@ It opens with a sample book. The poems are real, and the heights, rests and mark
 
 1. Choose a song or add one, and add its lines, lyrics and notes. Click a line, in the list or on the proof, to enter its height, closing rest, dynamic, repeat marks, endings and codas, or to have it start a new page. Press ⊘ to forbid a turn after it.
 2. The book is laid out again at each change. A colored corner says how good each turn is, and **Hear it** plays a rough imitation of that turn. The proof turns with it, unless a key, a mouse button or a finger has been pressed since. The sound then plays on, and nothing moves.
-3. Below the proof are the songs that are impossible to fit, the warnings, the awkward turns, the repeats that turn back, and the jumps that turn ahead. The three lists are tables in a window of 1440 pixels. Where the pane is too narrow for a table, each row is a card, so that nothing is cut off. If lines up to 8 mm shorter would leave the chosen song less to check, and the rest of the book no more, the page offers to trim them.
+3. Below the proof are the songs that are impossible to fit, the warnings, the awkward turns, the repeats that turn back, and the jumps that turn ahead. The three lists are tables in a window of 1440 pixels. Where the pane is too narrow for a table, each row is a card, so that nothing is cut off. If lines up to 8 mm shorter would leave the chosen song less to check, and the rest of the book no more, the page offers to trim them. The offer says "each line", but a line that would go under 12 mm is left as it is.
 4. **Print the proof** gives every page at its real size, and then the report.
 
 A number takes effect at Enter, or when its field is left. If a click leaves it, the number is entered first, and the click acts on what was under the pointer at the press. The pages move only after the release.
 
-The songs scroll by themselves, so **Add a song**, the paper and **Favor** stay just below them, however long the book is.
+The songs scroll by themselves, so **Add a song**, the paper and **Favor** stay just below them, however long the book is. If the Lines pane is dragged shut, only its divider opens it again. Until then a click on the proof shows no fields, and **Add a song** keeps the focus, so each space that's typed adds another song.
 
-The book is kept in the browser. **Save** and **Open** use a JSON file. Undo goes back 200 steps, and brings back a book that was replaced. Its steps are forgotten when the page is reloaded or closed, or when another tab changes the book.
+The book is kept in the browser. If the browser has no room for it, the page says so only once. Later edits then go unsaved without a word, nothing is asked on leaving, and a reload loses them. **Save** and **Open** use a JSON file.
+
+Undo goes back 200 steps, and each press of an arrow key in a number's field is one. It brings back a book that was replaced, but only within those 200, though the notice doesn't say so. Its steps are forgotten when the page is reloaded or closed, or when another tab changes the book.
 
 Ctrl+Z and Ctrl+Shift+Z do what the Undo and Redo buttons do, whichever field has the focus, and nothing behind a dialog. A number that's still being typed is entered first, so it's what Undo takes back. Undo in the browser's own menus is the book's Undo too, but the browser only offers it once something has been typed.
 
@@ -119,12 +121,13 @@ The timing of the sound is tested, but nobody has listened to it. The figures fo
 - A mark on a note keeps it with the block below. To forbid the turn above the note, mark the line.
 - A mark on a line that closes a repeat, or has a D.C. or D.S., also forbids turning back from it. A mark on a line that a jump leaves forbids that jump to turn. The line and the one that it goes to have to be on the same or facing pages. A mark on lyrics or a note forbids no turn back, and no jump.
 - Where the marks can't all be kept, the song is flagged, and the reason names the whole passage that its marks, marked repeats and marked jumps hold together. The builder then makes as few forbidden turns as it can, whatever **Favor** says. A forward turn at a mark counts as one, and so does each leaf of each forbidden turn back or jump. A line with both a closing sign and a D.C. or D.S. is left twice, and both count.
+- A forward turn is judged, priced and listed even where the choir never makes it, as from a D.C. to the coda below it, or from a first ending to the second. So it can be called awkward, and a mark on that line can flag the song.
 - A forward turn inside a marked repeat or jump is judged by its own rest, dynamic and mark, even if the turn back or the jump is forbidden.
 - A repeat goes back to the nearest opening sign, and a D.S. to the nearest segno. If there's none, it goes to the first line, as a D.C. does. So a second closing sign with no opening of its own goes where the first one does. Lyrics that are sung to the music above count as a repeat to the song's first line, even under a second tune.
 - The bracket 2. is drawn, and the list says "second ending", only where rule 4 has a line to jump to. Otherwise the bracket 1. is over just the line that's ticked.
 - One To Coda can make two jumps, if it's sung after two leaps that have different codas below them. A To Coda and a second ending between the same two lines are two jumps too. Each is listed and priced, and counts if it's forbidden.
 - The tips about an opening sign that no line closes, and about a D.S. with no segno, aren't among the warnings. They aren't printed, or counted as things to check.
-- A block that's taller than a page also flags its song. It gets a page to itself and runs over the margin, and whatever passes the paper's edge is cut off.
+- A block that's taller than a page also flags its song. It gets a page to itself and runs over the margin, and whatever passes the paper's edge is cut off. The reason doesn't say that words are missing, so split long lyrics into several blocks.
 
 ## The code
 
