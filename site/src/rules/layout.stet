@@ -181,15 +181,13 @@ pub proof fn ticks_cause_no_forbidden_turn(setting: Setting, other: Setting) {
   require has_same_marks(setting.galley, other.galley) and setting.first_page == other.first_page
   claim total_forbidden(setting.pages) <= total_forbidden(other.pages)
 
+  // The other's pages, costed with this song's ticks, are one of the ways that it was compared
+  // with.
   spec galley = setting.galley
   spec rival = other.pages.map(page => Page {
     ..page,
     cost: galley.cost(side_of(page.number), page.from, page.to),
   })
-
-  prove every page in other.pages {
-    galley.height(page.from, page.to) == other.galley.height(page.from, page.to)
-  }
 
   prove galley.is_cut_into(rival, setting.first_page)
   prove total_forbidden(rival) == total_forbidden(other.pages)
