@@ -32,8 +32,9 @@ task follow_presses {
   window.on_mouseup(_ => release(), capture: true)
   window.on_pointercancel(_ => release(), capture: true)
 
-  // A menu that a press opens may keep its release from the page, so other input ends it too. A
+  // A menu that a press opens may keep its release from the page, so these end it too. A
   // number's arrows give input while they're still pressed.
+  window.on_contextmenu(_ => release(), capture: true)
   window.on_input(_ => if focused_number() is none { release() }, capture: true)
   window.on_keydown(event => if not event.repeat { release() }, capture: true)
 }

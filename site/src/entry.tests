@@ -90,6 +90,21 @@ test "another number's arrow stays under the pointer, though it acts before the 
   expect tab.value("Closing rest (beats)") != "4"
 }
 
+test "the layout catches up if a menu or a key comes in place of the release" {
+  tab = with_typed(:height)
+  tab.hover("Opens a repeat")
+  tab.pointer_down()
+  expect tab.texts(css(".chosen .facts span"))[0] == "62 mm"
+  if each(false, true) {
+    tab.fire_event("Opens a repeat", "contextmenu")
+  } else {
+    tab.press("escape")
+  }
+
+  wait(50ms)
+  expect tab.texts(css(".chosen .facts span"))[0] == "120 mm"
+}
+
 // The book and the screen as they are, and after each step that Undo can take back.
 fn history_of(tab: BrowserTab) -> List<(Text?, Text)> {
   var steps: List<(Text?, Text)> = [(tab.stored(:local, "songbook"), tab.screen())]
