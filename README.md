@@ -50,7 +50,7 @@ The order has only lines, and passes over lyrics and notes. It's shown under the
 
 ## Starting a new page
 
-A line, lyrics or a note with **Starts a new page** ticked goes at the top of a page, left or right. The builder chooses the side, the other breaks and any blank pages by its usual prices, and the short page above is spaced and priced like any other. The list says "new page", and the proof has a small page in blue pencil in the block's left margin, on screen and in print.
+A line, lyrics or a note with **Starts a new page** ticked goes at the top of a page, left or right, if the no-turn marks allow. The builder chooses the side, the other breaks and any blank pages by its usual prices, and the short page above is spaced and priced like any other. The list says "new page", and the proof has a small page in blue pencil in the block's left margin, on screen and in print.
 
 - A turn that comes of a tick is judged and listed like any other, and so are repeats and jumps across it.
 - A song's first block isn't offered the tick. One that ends up there is hidden and ignored, until another block is put above it.
@@ -80,7 +80,7 @@ These are proved of every book, as the builder works it out. Showing and printin
 - **The prices favor rests, loud passages, and repeats and jumps in view.** A longer rest or louder singing never gives a turn more rustle. A turn is free if it has no rustle and splits no repeat or jump, and only then. Within a song, a turn that splits none is cheaper than any that rustles more. If it rustles 20% or less, it's also cheaper than any that splits one. (rustle.stet, pricing.stet)
 - **Trimming a song changes only its lines' heights,** and deleting a block removes just that one. When an opened book is given new ids, nothing else in it changes. (advice.stet, edits.stet, book.stet)
 
-Two things are proved of the page itself. **The page never asks the browser to print until it has asked for the pages and waited for them to be drawn.** What's on them is only tested. (app.stet)
+Two things are proved of the page itself. **The page never asks the browser to print before its step that draws the pages has finished.** That this step draws them all, and the report, is only tested. (app.stet)
 
 **New book, Sample book and Open only replace a book that's found to be untouched, or once the question has been answered with a yes.** If the answer is to save first, the save comes first. Telling whether a book is untouched, which button or key gives which answer, and what goes in the file are only tested. The page can't tell whether the browser went on to keep that file. (app.stet, keeping.stet)
 
