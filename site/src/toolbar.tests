@@ -1,7 +1,7 @@
 // What Undo, Redo and Save do with a slip, which is a number that would be refused.
 import json
 import test_tabs { BrowserTab, css, open_tab }
-import ./helpers { choose_from_menu }
+import ./helpers { choose_from_menu, click_by_hand }
 import ./rules/book { Book }
 
 with test_tabs
@@ -47,4 +47,80 @@ test "the keys for Save drop a slip with a notice, and then save" {
   saved = json.decode<Book>(tab.downloads()[0].text())
   expect saved.songs[0].blocks.map(block => block.line()?.height else 0) == [40, 40, 40, 40]
   expect tab.value(height) == "40" and has_notice(tab, height)
+}
+
+table Number | label: Str                     | least: Int | most: Int {
+  height     | "Height (mm)"                  | 12         | 200
+  rest       | "Closing rest (beats)"         | 0          | 32
+  tempo      | "Beats a minute"               | 30         | 240
+  gap        | "Least gap between lines (mm)" | 2          | 10
+}
+
+// The browser finds nothing wrong with a number such as 12.0, though the book won't take it.
+type Mistake = too_low | too_high | blank | fraction | needless_point | unfinished
+
+fn mistyped(number: Number, mistake: Mistake) -> Text {
+  match mistake {
+    :too_low => "{number.least - 1}"
+    :too_high => "{number.most + 1}"
+    :blank => ""
+    :fraction => "{number.least}.5"
+    :needless_point => "{number.least}.0"
+    :unfinished => "{number.least}e"
+  }
+}
+
+table Command | button: Str      | keys: Str {
+  undo        | "Undo"           | "ctrl+z"
+  redo        | "Redo"           | "ctrl+shift+z"
+  save        | "Save to a file" | "ctrl+s"
+}
+
+type Means = keys | mouse | finger
+
+fn give(tab: BrowserTab, command: Command, means: Means) {
+  match means {
+    :keys => tab.press(command.keys)
+    :mouse => click_by_hand(tab, command.button)
+    :finger => tab.tap(command.button)
+  }
+}
+
+fn kept_book(tab: BrowserTab) -> Book {
+  json.decode<Book>(tab.stored(:local, "songbook") else panic("the book has been changed"))
+}
+
+// These two are in the order of Number.
+fn numbers_shown(tab: BrowserTab) -> List<Text> { Number.all.map(it => tab.value(it.label)) }
+
+fn numbers_in(book: Book) -> List<Text> {
+  song = book.songs[0]
+  line = song.blocks[3].line() else panic("a new book has four lines")
+  ["{line.height}", "{line.closing_rest}", "{song.tempo}", "{book.format.least_gap}"]
+}
+
+fn dismiss_notices(tab: BrowserTab) {
+  while tab.is_visible("Dismiss") { tab.click(css("[role=alert] button, .toast button")) }
+}
+
+test "after Undo, Redo or Save, the fields show the book, and no slip has gone without a word" {
+  set_time_limit(120s)
+  (number, command) = (each(Number.all), each(Command.all))
+  tab = new_book_with_marks([])
+  for at, mistake in Mistake.all {
+    for is_confirmed in [false, true] {
+      // There's always something to undo and something to redo.
+      tab.click("No turn after Line 1")
+      tab.click("No turn after Line 2")
+      tab.press("ctrl+z")
+      dismiss_notices(tab)
+      expect not has_notice(tab, number.label)
+
+      tab.type(number.label, mistyped(number, mistake))
+      if is_confirmed { tab.press("enter") }
+      give(tab, command, Means.all[(at + Int(number)) % Means.all.size])
+      expect numbers_shown(tab) == numbers_in(kept_book(tab))
+      expect command == :undo or has_notice(tab, number.label)
+    }
+  }
 }
