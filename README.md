@@ -21,6 +21,8 @@ It opens with a sample book. The poems are real, and the heights, rests and mark
 
 A number takes effect at Enter, or when its field is left. If a click leaves it, the number is entered first, and the click acts on what was under the pointer at the press. The pages move only after the release.
 
+A number is refused if it's out of range, isn't written as a whole number, or is left empty. It stays in its field after Enter, and is dropped when the field is left, which then shows the book's number again. Undo, Redo, Save and printing drop it too, so after those every field shows what's in the book. A notice names the field, unless it was empty and has only been left.
+
 The songs scroll by themselves, so **Add a song**, the paper and **Favor** stay just below them, however long the book is. If the Lines pane is dragged shut, only its divider opens it again. Until then a click on the proof shows no fields, and **Add a song** keeps the focus, so each space that's typed adds another song.
 
 The book is kept in the browser. If the browser has no room for it, the page says so only once. Later edits then go unsaved without a word, nothing is asked on leaving, and a reload loses them. **Save** and **Open** use a JSON file.
@@ -95,6 +97,7 @@ These are only tested:
 - Everything on the screen and on paper: that the proof, its brackets and signs, the flags and the tables show what the builder worked out, and the editor's fields, Undo, saving and files. Twenty-four random books, eight of them with ticks for new pages, are printed and read back against the brief's three rules. Those print as the browser's own Print does. test/print_preview.py clicks **Print the proof** four times, and counts the pages in Chromium's preview.
 - That a click or a tap after a typed number does what it would have done after Enter. Each of the four numbers is tried with ten things to click.
 - That the keys for Undo and Redo do what the buttons do, in each field. Undo in the browser's own menus has only been tried by hand.
+- That the fields show the book after Undo, Redo and Save, and that the last two give a notice of a number that they drop. Each of the four numbers is tried with six kinds of mistake.
 - That **Hear it** moves nothing after a click or a key.
 - How text is wrapped, which comes from an estimate of the letters' widths, and that staves and text stay inside their frames in a real font.
 - The rows and the words that give the singing order and the warnings, and that each run of unsung lines gets just one warning. Random songs are compared with a model that sings a line at a time.

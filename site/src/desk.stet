@@ -28,7 +28,7 @@ pub var turning = Turning.still
 
 // A press enters a number that's being typed, and a new layout could move or remove what's being
 // pressed. So the book changes at once, but the old layout is held until the click has landed.
-var is_pressing = false
+pub var is_pressing = false
 var held: Edition? = none
 
 pub live edition = @held else Edition(@book)

@@ -1,17 +1,56 @@
-// A number takes effect when its field is left, so that 250 doesn't pass through 25. This enters
-// one that's still being typed, before something happens that wouldn't leave the field, and tells
-// the desk of a press, which may be what leaves it.
+// A number takes effect when its field is left, so that 250 doesn't pass through 25. This enters or
+// drops one that's still being typed, before something happens that wouldn't leave the field, and
+// tells the desk of a press, which may be what leaves it.
 import browser
+import widgets/toasts
 import ./desk
 
-fn focused_number() -> Element? {
+// A number that would be refused.
+data Slip { label: Text, is_blank: Bool }
+
+// A press drops the slip that's in a field, but it's kept here until the click has landed.
+var slip: Slip? = none
+
+fn focused_number() -> HTMLInputElement? {
   field = try document.active_element
-  if field.matches("input[type=number]") { field } else { none }
+  if field.matches("input[type=number]") { field.as<HTMLInputElement>() } else { none }
+}
+
+// The browser's own verdict won't do. It passes a blank and 40.0, and after Enter it may go on
+// failing a number that has been mended.
+fn slip_in_field() -> Slip? {
+  field = try focused_number()
+  is_out_of_range = field.validity.range_underflow or field.validity.range_overflow
+  if field.value.to_int() is not none and not is_out_of_range { return none }
+  label = field.closest("label")?.text_content else panic("each number's field is in its label")
+  Slip { label: label.trim(), is_blank: field.value.is_empty() and not field.validity.bad_input }
+}
+
+fn look_for_slip() { @slip = slip_in_field() }
+
+task follow_slips {
+  window.on_input(_ => look_for_slip(), capture: true)
+  window.on_keydown(_ => look_for_slip(), capture: true)
+  window.on_focusout(_ => if not desk.is_pressing { look_for_slip() }, capture: true)
 }
 
 pub fn finish_number() {
   desk.catch_up()
+  dropped = @slip.take()
+
+  // Stet gives a notice for any other text that it drops.
+  if dropped is some(it) and it.is_blank {
+    toasts.show("{it.label}: This can't be left empty.", kind: :error)
+  }
+
   field = focused_number() else return
+  await leave_and_return(field)
+
+  // Code's first leaving only gets a number refused, as Enter does. The second drops it.
+  if dropped is not none { await leave_and_return(field) }
+}
+
+fn leave_and_return(field: HTMLInputElement) {
   field.blur()
   await next_draw()
   field.focus()
@@ -41,6 +80,7 @@ task follow_presses {
 
 fn press() {
   release.stop()
+  look_for_slip()
   desk.set_pressing(true)
 }
 
@@ -50,5 +90,6 @@ action release() {
 
   desk.set_pressing(false)
   await sleep(0s)
+  look_for_slip()
   desk.catch_up()
 }
