@@ -1,7 +1,7 @@
 // What Undo, Redo and Save do with a slip, which is a number that would be refused.
 import json
 import test_tabs { BrowserTab, css, open_tab }
-import ./helpers { choose_from_menu, click_by_hand }
+import ./helpers { choose_from_menu, choose_song, click_by_hand, enter }
 import ./rules/book { Book }
 
 with test_tabs
@@ -31,6 +31,102 @@ fn has_notice(tab: BrowserTab, label: Str) -> Bool {
   tab.count(css("[role=alert], .toast"), showing: label) > 0
 }
 
+table Command | button: Str      | keys: Str {
+  undo        | "Undo"           | "ctrl+z"
+  redo        | "Redo"           | "ctrl+shift+z"
+  save        | "Save to a file" | "ctrl+s"
+}
+
+type Means = keys | mouse | finger
+
+fn give(tab: BrowserTab, command: Command, means: Means) {
+  match means {
+    :keys => tab.press(command.keys)
+    :mouse => click_by_hand(tab, command.button)
+    :finger => tab.tap(command.button)
+  }
+}
+
+test "Undo takes back a slip, and only the next one lifts a mark" {
+  means = each(Means.all)
+  tab = new_book_with_marks([1, 2, 3])
+  slip(tab)
+  give(tab, :undo, means)
+  expect tab.value(height) == "40" and marks(tab) == [1, 2, 3]
+  give(tab, :undo, means)
+  expect tab.value(height) == "40" and marks(tab) == [1, 2]
+  give(tab, :redo, means)
+  expect tab.value(height) == "40" and marks(tab) == [1, 2, 3]
+}
+
+test "Undo takes back just the mistake, in each of the numbers" {
+  (label, typed, kept) = each(
+    (height, "", "40"),
+    (height, "52.5", "40"),
+    ("Closing rest (beats)", "33", "0"),
+    ("Beats a minute", "300", "80"),
+    ("Least gap between lines (mm)", "12", "4"),
+  )
+
+  tab = new_book_with_marks([1])
+  tab.type(label, typed)
+  tab.press("ctrl+z")
+  expect tab.value(label) == kept and marks(tab) == [1]
+}
+
+test "a slip is still the latest change after Enter" {
+  tab = new_book_with_marks([1])
+  slip(tab)
+  tab.press("enter")
+  expect tab.value(height) == "400" and has_notice(tab, height)
+  tab.press("ctrl+z")
+  expect tab.value(height) == "40" and marks(tab) == [1]
+}
+
+test "a slip that Tab has dropped is no step of Undo" {
+  tab = new_book_with_marks([1])
+  slip(tab)
+  tab.press("tab")
+  expect tab.value(height) == "40" and marks(tab) == [1]
+  tab.press("ctrl+z")
+  expect marks(tab) == []
+}
+
+test "Undo takes back a slip before the height that it was made in" {
+  tab = new_book_with_marks([])
+  enter(tab, height, "70")
+  slip(tab)
+  expect tab.value(height) == "700"
+  for kept in ["70", "40"] {
+    tab.press("ctrl+z")
+    expect tab.value(height) == kept and tab.texts(css(".chosen .facts span")) == ["{kept} mm"]
+  }
+}
+
+test "taking back a slip leaves its song chosen and its line open" {
+  tab = open_tab("/")
+  tab.click("No turn after Line 2")
+  kept = tab.stored(:local, "songbook")
+  choose_song(tab, "Sind surmani")
+  tab.click("Edit Line 1")
+  slip(tab)
+  expect tab.value(height) == "480"
+  tab.press("ctrl+z")
+  expect tab.value("Song title") == "Sind surmani" and tab.texts(css(".chosen b")) == ["Line 1"]
+  expect tab.value(height) == "48" and tab.stored(:local, "songbook") == kept
+}
+
+test "the Undo button takes back a slip when there's nothing else to undo" {
+  means = each(Means.mouse, :finger)
+  tab = open_tab("/")
+  tab.click("Edit Line 1")
+  expect tab.is_disabled("Undo")
+  slip(tab)
+  expect tab.value(height) == "400" and tab.is_enabled("Undo")
+  give(tab, :undo, means)
+  expect tab.value(height) == "40" and tab.is_disabled("Undo")
+}
+
 test "the keys for Redo drop a slip with a notice, and then redo" {
   tab = new_book_with_marks([1])
   tab.press("ctrl+z")
@@ -38,6 +134,15 @@ test "the keys for Redo drop a slip with a notice, and then redo" {
   expect tab.value(height) == "400" and marks(tab) == [] and not has_notice(tab, height)
   tab.press("ctrl+shift+z")
   expect tab.value(height) == "40" and marks(tab) == [1] and has_notice(tab, height)
+}
+
+test "what could be redone still can be, once a slip has been taken back" {
+  tab = new_book_with_marks([1])
+  tab.press("ctrl+z")
+  slip(tab)
+  tab.press("ctrl+z")
+  tab.press("ctrl+shift+z")
+  expect tab.value(height) == "40" and marks(tab) == [1]
 }
 
 test "the keys for Save drop a slip with a notice, and then save" {
@@ -67,22 +172,6 @@ fn mistyped(number: Number, mistake: Mistake) -> Text {
     :fraction => "{number.least}.5"
     :needless_point => "{number.least}.0"
     :unfinished => "{number.least}e"
-  }
-}
-
-table Command | button: Str      | keys: Str {
-  undo        | "Undo"           | "ctrl+z"
-  redo        | "Redo"           | "ctrl+shift+z"
-  save        | "Save to a file" | "ctrl+s"
-}
-
-type Means = keys | mouse | finger
-
-fn give(tab: BrowserTab, command: Command, means: Means) {
-  match means {
-    :keys => tab.press(command.keys)
-    :mouse => click_by_hand(tab, command.button)
-    :finger => tab.tap(command.button)
   }
 }
 
