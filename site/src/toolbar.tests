@@ -1,8 +1,10 @@
 // What Undo, Redo and Save do with a slip, which is a number that would be refused.
 import json
+import random
 import test_tabs { BrowserTab, css, open_tab }
-import ./helpers { choose_from_menu, choose_song, click_by_hand, enter }
+import ./helpers { choose_from_menu, choose_song, click_by_hand, enter, with_book }
 import ./rules/book { Book }
+import ./rules/edits
 
 with test_tabs
 
@@ -176,7 +178,7 @@ fn mistyped(number: Number, mistake: Mistake) -> Text {
 }
 
 fn kept_book(tab: BrowserTab) -> Book {
-  json.decode<Book>(tab.stored(:local, "songbook") else panic("the book has been changed"))
+  json.decode<Book>(tab.stored(:local, "songbook") else panic("the book has been stored"))
 }
 
 // These two are in the order of Number.
@@ -211,5 +213,100 @@ test "after Undo, Redo or Save, the fields show the book, and no slip has gone w
       expect numbers_shown(tab) == numbers_in(kept_book(tab))
       expect command == :undo or has_notice(tab, number.label)
     }
+  }
+}
+
+// The numbers are in the order of Number, and the marks are for Lines 1 to 3.
+data Version { numbers: List<Int> = [40, 0, 80, 4], marked: List<Bool> = [false, false, false] }
+
+// What's been typed in a field that hasn't been left.
+type Typing = nothing | accepted(Number, Int) | refused
+
+// What the editor has done, as README.md tells it.
+type Model {
+  now: Version = Version {},
+  past: List<Version> = [],
+  future: List<Version> = [],
+  typing: Typing = :nothing,
+}
+
+fn Model.change(edit self, make_change: fn(edit Version)) {
+  before = copy @now
+  make_change(edit @now)
+  if @now == before { return }
+  @past.push(before)
+  @future.clear()
+}
+
+fn Model.leave_field(edit self) {
+  if replace(edit @typing, :nothing) is :accepted(number, typed) {
+    @change(it => it.numbers[Int(number)] = typed)
+  }
+}
+
+fn Model.obey(edit self, command: Command) {
+  is_slip_latest = @typing is :refused
+  @leave_field()
+  match command {
+    :undo if is_slip_latest => {}
+    :undo => if @past.pop() is some(earlier) { @future.push(replace(edit @now, earlier)) }
+    :redo => if @future.pop() is some(later) { @past.push(replace(edit @now, later)) }
+    :save => {}
+  }
+}
+
+// Types a number or a mistake, perhaps over another, and then perhaps presses Enter or Tab.
+fn type_at_random(tab: BrowserTab, edit model: Model, edit rng: random.Rng) {
+  number = Number.all[rng.below(Number.all.size)]
+  for _ in 0..=rng.below(2) {
+    if rng.below(3) == 0 {
+      typed = if rng.below(2) == 0 { number.least } else { number.most }
+      tab.type(number.label, "{typed}")
+      model.typing = :accepted(number, typed)
+    } else {
+      tab.type(number.label, mistyped(number, Mistake.all[rng.below(Mistake.all.size)]))
+      model.typing = :refused
+    }
+
+    match rng.below(5) {
+      0 | 1 => {
+        tab.press("enter")
+        if model.typing is not :refused { model.leave_field() }
+      }
+      2 => {
+        tab.press("tab")
+        model.leave_field()
+      }
+      else => {}
+    }
+  }
+}
+
+test "Undo takes back only the last thing that was done, whatever is typed, marked or pressed" {
+  set_time_limit(120s)
+  var rng = random.new(each(1..=6)), model = Model {}
+  tab = with_book(edits.new_book())
+  tab.click("Edit Line 4")
+  for _ in 0..30 {
+    if rng.below(3) == 0 {
+      at = rng.below(3)
+      tab.click("No turn after Line {at + 1}")
+      model.leave_field()
+      model.change(it => it.marked[at] = not it.marked[at])
+    }
+
+    if rng.below(3) > 0 { type_at_random(tab, edit model, edit rng) }
+    expect tab.is_enabled("Undo") == (model.typing is :refused or not model.past.is_empty())
+    expect tab.is_enabled("Redo") == not model.future.is_empty()
+
+    command = [Command.undo, :undo, :undo, :redo, :redo, :save][rng.below(6)]
+    means = Means.all[rng.below(Means.all.size)]
+    give(tab, command, if tab.is_enabled(command.button) { means } else { :keys })
+    model.obey(command)
+
+    numbers = model.now.numbers.map(it => "{it}")
+    expect numbers_in(kept_book(tab)) == numbers and numbers_shown(tab) == numbers
+    expect marks(tab) == [1, 2, 3].filter(line => model.now.marked[line - 1])
+    expect tab.texts(css(".chosen b")) == ["Line 4"]
   }
 }
