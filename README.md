@@ -31,6 +31,8 @@ Undo goes back 200 steps, and each press of an arrow key in a number's field is 
 
 Ctrl+Z and Ctrl+Shift+Z do what the Undo and Redo buttons do, whichever field has the focus, and nothing behind a dialog. A number that's still being typed is entered first, so it's what Undo takes back. Undo in the browser's own menus is the book's Undo too, but the browser only offers it once something has been typed.
 
+A number that would be refused is the latest change for as long as it's in its field, even after Enter. Undo takes back just that, and its button is on for it. The book, the chosen song and block, and the steps of Undo and Redo stay as they were, so Redo doesn't bring the number back. Redo and Save drop it, and then redo or save. Once it has been dropped, as by Tab, it's no step of Undo.
+
 **New book**, **Sample book** and **Open** ask before they replace a book. The question gives its title and its number of songs, and offers to save it to a file first, to replace it, or to cancel. Escape cancels, and so does a stray Enter. Until it's answered, and after a cancel, the book, the browser's copy and Undo stay as they were. Nothing is asked if the book has no songs, or is just as New book or Sample book made it, or if the file isn't a songbook.
 
 ## The singing order
@@ -98,6 +100,7 @@ These are only tested:
 - That a click or a tap after a typed number does what it would have done after Enter. Each of the four numbers is tried with ten things to click.
 - That the keys for Undo and Redo do what the buttons do, in each field. Undo in the browser's own menus has only been tried by hand.
 - That the fields show the book after Undo, Redo and Save, and that the last two give a notice of a number that they drop. Each of the four numbers is tried with six kinds of mistake.
+- That Undo takes back only the last thing that was done, even if that's a refused number. Random sessions of marks, numbers and mistakes are compared with a model, by the keys, a mouse and a finger.
 - That **Hear it** moves nothing after a click or a key.
 - How text is wrapped, which comes from an estimate of the letters' widths, and that staves and text stay inside their frames in a real font.
 - The rows and the words that give the singing order and the warnings, and that each run of unsung lines gets just one warning. Random songs are compared with a model that sings a line at a time.

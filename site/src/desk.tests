@@ -182,7 +182,7 @@ fn steps_after(field: Str, typed: Str, is_confirmed: Bool, by_keys: Bool) -> Lis
   for button in ["Undo", "Redo", "Undo", "Undo", "Undo", "Redo", "Redo"] {
     if by_keys {
       tab.press(if button == "Undo" { "ctrl+z" } else { "ctrl+shift+z" })
-    } else {
+    } else if tab.is_enabled(button) {
       tab.click(button)
     }
 

@@ -10,6 +10,7 @@ data Slip { label: Text, is_blank: Bool }
 
 // A press drops the slip that's in a field, but it's kept here until the click has landed.
 var slip: Slip? = none
+pub live has_slip = @slip is not none
 
 fn focused_number() -> HTMLInputElement? {
   field = try document.active_element

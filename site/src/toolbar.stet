@@ -42,10 +42,13 @@ task take_over_browsers_undo {
 }
 
 // A number that's still being typed is the latest change, as it is when a click leaves its field.
+// If it would be refused, it never reaches the book, so dropping it is all there is to undo.
 action retrace(is_undo: Bool) {
   queue if running
 
+  undoes_slip = is_undo and entry.has_slip
   await entry.finish_number()
+  if undoes_slip { return }
   if is_undo { desk.undo_change() } else { desk.redo_change() }
 }
 
@@ -71,7 +74,7 @@ pub view Toolbar() {
         class="icon ghost"
         aria-label="Undo"
         data-tip="Undo"
-        disabled={not desk.can_undo}
+        disabled={not desk.can_undo and not entry.has_slip}
         on.click={perform(:undo)}
       >
         <Icon name={icons.undo_2}/>
