@@ -133,6 +133,23 @@ fn controls() -> List<(Text, Text)> {
   steady.map(it => (it, it)) + [(css("[data-block='Line 5'] .outline"), "Edit Line 5")]
 }
 
+test "a click or a tap that drops a number lands, wherever its notice comes up" {
+  set_time_limit(120s)
+  pressed = each("Add a line", "Add lyrics", "Add a note", "Delete Line 4", "Closes a repeat")
+  is_tap = each(false, true)
+  confirmed = new_book_with_typed_height(4, 400)
+  confirmed.press("tab")
+  confirmed.click(css("[role=alert] button"))
+  confirmed.click(pressed)
+  expected = confirmed.stored(:local, "songbook")
+  confirmed.store(:local, "songbook", none)
+  confirmed.close()
+
+  tab = new_book_with_typed_height(4, 400)
+  if is_tap { tab.tap(pressed) } else { click_by_hand(tab, pressed) }
+  expect tab.stored(:local, "songbook") == expected
+}
+
 test "a click or a tap straight after a number does what it would have done after Enter" {
   set_time_limit(120s)
   (number, (pressed, alike)) = (each(Number.all), each(controls()))
