@@ -6,7 +6,7 @@ It's one web page with no server, written in Stet. Stet's pages are experimental
 
     stet run --watch    # serves it at http://127.0.0.1:8080
     stet test           # most of the page's tests need Chromium
-    stet test --scripts # also reads a real print preview, with Python
+    stet test --scripts # also drives a whole Chromium, with Python
     stet prove
     stet release        # writes the site to site/dist
 
@@ -97,7 +97,7 @@ The proofs stop in these places:
 These are only tested:
 
 - Everything on the screen and on paper: that the proof, its brackets and signs, the flags and the tables show what the builder worked out, and the editor's fields, Undo, saving and files. Twenty-four random books, eight of them with ticks for new pages, are printed and read back against the brief's three rules. Those print as the browser's own Print does. test/print_preview.py clicks **Print the proof** four times, and counts the pages in Chromium's preview.
-- That a click or a tap after a typed number does what it would have done after Enter. Each of the four numbers is tried with ten things to click.
+- That a click or a tap after a typed number does what it would have done after Enter. Each of the four numbers is tried with ten things to click. That the notice of a refused number takes no click away is tried with five, and test/steady_toolbar.py tries Redo in a browser that has scrollbars.
 - That the keys for Undo and Redo do what the buttons do, in each field. Undo in the browser's own menus has only been tried by hand.
 - That the fields show the book after Undo, Redo and Save, and that the last two give a notice of a number that they drop. Each of the four numbers is tried with six kinds of mistake.
 - That Undo takes back only the last thing that was done, even if that's a refused number. Random sessions of marks, numbers and mistakes are compared with a model, by the keys, a mouse and a finger.
