@@ -16,7 +16,7 @@
 /* A press that drops a number brings up a notice, which mustn't take the click away. It makes the
    page taller, and a scrollbar would move the controls. It may also come up under the pointer. */
 html { scrollbar-width: none; }
-body:has(.screen:active) #notices { pointer-events: none; }
+body:active #notices:not(:active) { pointer-events: none; }
 
 b[data-verdict] { color: var(--good); }
 b[data-verdict="awkward"] { color: var(--awkward); }
