@@ -156,6 +156,14 @@ test "the keys for Save drop a slip with a notice, and then save" {
   expect tab.value(height) == "40" and has_notice(tab, height)
 }
 
+// A browser gives this event before it hides the editor, which set_printing doesn't.
+test "the browser's own Print drops a slip too, with a notice" {
+  tab = new_book_with_marks([1])
+  slip(tab)
+  tab.fire_event(height, "beforeprint")
+  expect tab.value(height) == "40" and has_notice(tab, height)
+}
+
 table Number | label: Str                     | least: Int | most: Int {
   height     | "Height (mm)"                  | 12         | 200
   rest       | "Closing rest (beats)"         | 0          | 32
