@@ -1,4 +1,7 @@
 import test_tabs { css, open_tab, role, wait }
+import ./helpers { figures, with_book }
+import ./rules/book { Book }
+import ./rules/examples { book_of, sung }
 
 with test_tabs
 
@@ -29,21 +32,17 @@ test "clicking and typing at random never breaks the page" {
 
 // Sixty songs of 28 soft lines. Four lines fit a page, so each song takes seven and has three
 // turns.
-fn festival_book() -> Text {
-  lines = List.filled(28, `{"id": 0, "kind": {"music": {"height": 46, "dynamic": "p"}}}`).join(",")
-  songs = List.filled_by(
-    60,
-    at => `{"id": 0, "title": "Song ` + "{at + 1}" + `", "blocks": [` + lines + "]}",
-  )
-  `{"title": "Festival", "songs": [` + songs.join(",") + "]}"
+fn festival_book() -> Book {
+  var drawn = book_of(List.filled(60, List.filled(28, sung(46, :p))))
+  drawn.title = "Festival"
+  for at in 0..60 { drawn.songs[at].title = "Song {at + 1}" }
+  drawn
 }
 
 test "a whole festival's book is laid out, and its last awkward turn can be reached" {
   set_time_limit(120s)
-  tab = open_tab("/")
-  tab.store(:local, "songbook", festival_book())
-  tab.reload()
-  expect tab.texts(css(".stats dd:first-of-type")) == ["421", "180", "180", "0", "0"]
+  tab = with_book(festival_book())
+  expect figures(tab) == ["421", "180", "180", "0", "0"]
   expect tab.texts(css(".song .pages")).last() == "pp. 415–421"
   tab.scroll_by(css(".work:has(.findings)"), 0, 100_000)
   wait(1s)

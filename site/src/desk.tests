@@ -1,6 +1,8 @@
 import json
 import test_tabs { BrowserTab, css, open_tab }
-import ./helpers { choose_from_menu, set_height, with_book, with_new_song }
+import ./helpers {
+  Number, choose_from_menu, open_file, set_height, with_book, with_new_book, with_new_song,
+}
 import ./rules/examples { book_of, plain }
 
 with test_tabs
@@ -20,8 +22,7 @@ test "Undo keeps the latest edit, after a file of the very same book is opened" 
   tab = open_tab("/")
   tab.type("Song title", "Koit")
   tab.click("Save to a file")
-  tab.add_file("book.json", "application/json", tab.downloads()[0].text().bytes)
-  tab.type(css("input[type=file]"), "book.json")
+  open_file(tab, tab.downloads()[0].text())
   tab.click("Replace")
   tab.click("Undo")
   expect tab.value("Song title") == "Koit"
@@ -62,8 +63,7 @@ test "the keys take back a new line, a mark, a credit and a title, in that order
 }
 
 test "the keys take back a height from its field and from its line" {
-  tab = open_tab("/")
-  choose_from_menu(tab, "New book")
+  tab = with_new_book()
   set_height(tab, 1, 70)
   tab.press("ctrl+z")
   expect tab.value("Height (mm)") == "40" and tab.texts(css(".chosen .facts span")) == ["40 mm"]
@@ -122,13 +122,6 @@ test "a height that has just been typed is in the file that the keys save" {
   expect tab.is_focused("Height (mm)")
 }
 
-table Number | label: Str                     | saved_as: Str {
-  height     | "Height (mm)"                  | `"height":77`
-  rest       | "Closing rest (beats)"         | `"closing_rest":7`
-  tempo      | "Beats a minute"               | `"tempo":77`
-  gap        | "Least gap between lines (mm)" | `"least_gap":7`
-}
-
 // None of these takes the focus from a field.
 type Interruption = save | print | narrow | reload
 
@@ -137,7 +130,8 @@ test "a number that's still in its field is part of the book, whatever happens n
   (number, interruption) = (each(Number.all), each(Interruption.all))
   tab = with_new_song()
   tab.click("Edit Line 1")
-  tab.type(number.label, number.saved_as.cut(':').1 else panic("it has a value"))
+  typed = if number is :height | :tempo { 77 } else { 7 }
+  tab.type(number.label, "{typed}")
   match interruption {
     :save => tab.press("ctrl+s")
     :print => tab.set_printing(true)
@@ -146,7 +140,7 @@ test "a number that's still in its field is part of the book, whatever happens n
   }
 
   kept = tab.stored(:local, "songbook") else ""
-  is_kept = kept.contains("{number.saved_as},")
+  is_kept = kept.contains("\"{number.saved_as}\":{typed},")
   expect is_kept
   if interruption == :save {
     is_in_file = tab.downloads()[0].text() == json.pretty(kept)

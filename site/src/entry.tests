@@ -1,13 +1,12 @@
-import test_tabs { BrowserTab, css, open_tab, wait }
-import ./helpers { choose_from_menu, click_by_hand, with_book }
+import test_tabs { BrowserTab, css, wait }
+import ./helpers { Number, click_by_hand, with_book, with_new_book }
 import ./rules/examples { book_of, score }
 
 with test_tabs
 
 // The height is left in its field.
 fn new_book_with_typed_height(line: Int, height: Int) -> BrowserTab {
-  tab = open_tab("/")
-  choose_from_menu(tab, "New book")
+  tab = with_new_book()
   tab.click("Edit Line {line}")
   tab.type("Height (mm)", "{height}")
   tab
@@ -46,11 +45,11 @@ test "a click on the proof opens the line that was there before a height was ent
 }
 
 // Each of these lays the song below out differently.
-table Number | label: Str                     | typed: Str {
-  height     | "Height (mm)"                  | "120"
-  rest       | "Closing rest (beats)"         | "0"
-  tempo      | "Beats a minute"               | "240"
-  gap        | "Least gap between lines (mm)" | "10"
+table typed_for(number: Number) -> Str {
+  :height => "120"
+  :rest   => "0"
+  :tempo  => "240"
+  :gap    => "10"
 }
 
 // The first song turns after Line 6, which is open.
@@ -58,7 +57,7 @@ fn with_typed(number: Number) -> BrowserTab {
   tab = with_book(book_of([score("- - - - - - - - -", height: 62), score("- -")]))
   tab.resize(1440, 1200)
   tab.click("Edit Line 6")
-  tab.type(number.label, number.typed)
+  tab.type(number.label, typed_for(number))
   tab
 }
 
@@ -70,7 +69,7 @@ test "a press enters a number, and every control stays where it is until the rel
   (kept, places) = (tab.stored(:local, "songbook"), tab.bounding_boxes(controls))
   tab.pointer_down()
   wait(2s)
-  expect tab.stored(:local, "songbook") != kept and tab.value(number.label) == number.typed
+  expect tab.stored(:local, "songbook") != kept and tab.value(number.label) == typed_for(number)
   is_steady = tab.bounding_boxes(controls) == places
   expect is_steady
   tab.pointer_up()

@@ -3,6 +3,14 @@ import json
 import test_tabs { BrowserTab, css, open_blank_tab, open_tab, wait }
 import ./rules/book { Book }
 
+// The four fields that take a number. `saved_as` is its name in a saved book.
+pub table Number | label: Str                     | saved_as: Str  | least: Int | most: Int {
+  height         | "Height (mm)"                  | "height"       | 12         | 200
+  rest           | "Closing rest (beats)"         | "closing_rest" | 0          | 32
+  tempo          | "Beats a minute"               | "tempo"        | 30         | 240
+  gap            | "Least gap between lines (mm)" | "least_gap"    | 2          | 10
+}
+
 // Enters a number, which takes effect when it's confirmed.
 pub fn enter(tab: BrowserTab, field: Str, number: Str) {
   tab.type(field, number)
@@ -25,6 +33,13 @@ pub fn with_book(saved: Book) -> BrowserTab {
   tab
 }
 
+// One song of four lines of 40 mm, on B5.
+pub fn with_new_book() -> BrowserTab {
+  tab = open_tab("/")
+  choose_from_menu(tab, "New book")
+  tab
+}
+
 // The sample book with a fifth song, of four lines of 40 mm, which starts on page 20.
 pub fn with_new_song() -> BrowserTab {
   tab = open_tab("/")
@@ -42,4 +57,26 @@ pub fn choose_song(tab: BrowserTab, title: Str) { tab.click(css(".song .name", t
 pub fn choose_from_menu(tab: BrowserTab, item: Str) {
   tab.click("More")
   tab.click(item)
+}
+
+pub fn open_file(tab: BrowserTab, text: Str) {
+  tab.add_file("book.json", "application/json", text.bytes)
+  tab.type(css("input[type=file]"), "book.json")
+}
+
+// A new book takes its place in between, so what then shows has come from the file.
+pub fn save_and_reopen(tab: BrowserTab) {
+  tab.click("Save to a file")
+  choose_from_menu(tab, "New book")
+  tab.click("Replace")
+  open_file(tab, tab.downloads()[0].text())
+}
+
+// The report's counts of pages, turns in songs, awkward turns, turns back and jumps ahead.
+pub fn figures(tab: BrowserTab) -> List<Text> { tab.texts(css(".stats dd:first-of-type")) }
+
+// The items under one of the printed report's headings, while the tab is printing.
+pub fn listed_under(tab: BrowserTab, heading: Str) -> List<Text> {
+  at = tab.texts(css(".report h2")).find(heading) else panic("the report has no such heading")
+  tab.texts(css(".report ul:nth-of-type({at + 1}) li"))
 }

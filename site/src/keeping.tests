@@ -1,6 +1,6 @@
 import json
 import test_tabs { BrowserTab, css, open_tab }
-import ./helpers { choose_from_menu, choose_song, with_book }
+import ./helpers { choose_from_menu, choose_song, figures, open_file, with_book }
 import ./rules/book { Block, Book, Format, Paper }
 import ./rules/drafts { book_from, drafts_from }
 import ./rules/examples { book_of, tall }
@@ -9,11 +9,6 @@ import ./rules/sample { sample_book }
 with test_tabs
 
 fn titles(tab: BrowserTab) -> List<Text> { tab.texts(css(".song .name")) }
-
-fn open(tab: BrowserTab, text: Str) {
-  tab.add_file("book.json", "application/json", text.bytes)
-  tab.type(css("input[type=file]"), "book.json")
-}
 
 fn one_song_with(blocks: Str) -> Text {
   `{"title": "T", "songs": [{"id": 1, "title": "Koit", "blocks": [` + blocks + "]}]}"
@@ -49,7 +44,7 @@ test "a saved file opens as the same book, and Undo brings back what it replaced
   tab.click("Replace")
   expect titles(tab) == ["Untitled song"]
   expect tab.has_text(css(".toast"), "Until you reload or close this page, Undo brings back")
-  open(tab, saved.text())
+  open_file(tab, saved.text())
   expect titles(tab).size == 4 and tab.texts(css(".page-start")) == pages
   tab.click("Undo")
   expect titles(tab) == ["Untitled song"]
@@ -61,7 +56,7 @@ test "a book of 450 songs is opened again from the file that it was saved to" {
   tab = with_book(book_of(List.filled(450, List.filled(28, line))))
   tab.click("Save to a file")
   tab.click("Delete this song")
-  open(tab, tab.downloads()[0].text())
+  open_file(tab, tab.downloads()[0].text())
   tab.click("Replace")
   expect tab.count(css(".toast[data-kind=error]")) == 0 and tab.count(css(".song")) == 450
 }
@@ -76,7 +71,7 @@ test "Open and Save pass a book through unchanged, whatever its size" {
   // The bulk is in a line that's far from the open pages, where it isn't drawn.
   drawn.songs[1].blocks.push(Block { ..tall(40), id: 999, text: "la ".repeat(4000 * 10.pow(seed)) })
   tab = open_tab("/")
-  open(tab, json.pretty(json.encode(drawn)))
+  open_file(tab, json.pretty(json.encode(drawn)))
   tab.click("Save to a file")
   is_unchanged = json.decode<Book>(tab.downloads()[0].text()) == drawn
   expect is_unchanged
@@ -86,7 +81,7 @@ test "a file that isn't a book is refused, and changes nothing" {
   tab = open_tab("/")
   too_tall = `{"id": 2, "kind": {"music": {"height": 900}}}`
   for count, text in ["hello", one_song_with(""), one_song_with(too_tall)] {
-    open(tab, text)
+    open_file(tab, text)
     expect tab.count(css(".toast[data-kind=error]")) == count + 1
   }
 
@@ -96,7 +91,7 @@ test "a file that isn't a book is refused, and changes nothing" {
 test "blocks that share an id in a file can be edited apart" {
   tab = open_tab("/")
   line = `{"id": 9223372036854775807, "kind": {"music": {}}}`
-  open(tab, one_song_with("{line}, {line}"))
+  open_file(tab, one_song_with("{line}, {line}"))
   tab.click("Edit Line 2")
   tab.type("Words", "la")
   tab.click("Add a note")
@@ -123,7 +118,7 @@ fn choose(tab: BrowserTab, replacement: Replacement) {
   match replacement {
     :new_book => choose_from_menu(tab, "New book")
     :sample => choose_from_menu(tab, "Sample book")
-    :file => open(tab, one_song_with(`{"id": 2, "kind": {"music": {}}}`))
+    :file => open_file(tab, one_song_with(`{"id": 2, "kind": {"music": {}}}`))
   }
 }
 
@@ -198,7 +193,7 @@ test "nothing is asked about an untouched book, or one with no songs" {
 
 test "Open only asks once it has a songbook, and the same file can be opened after a cancel" {
   tab = with_laulik()
-  open(tab, "hello")
+  open_file(tab, "hello")
   expect question(tab) == [] and tab.count(css(".toast[data-kind=error]")) == 1
   choose(tab, :file)
   tab.click("Cancel")
@@ -252,14 +247,14 @@ test "the sample opens with the same pages, as an older page saved it" {
   older_sample = each(before_codas, before_new_pages)
   tab = with_book(book_of([]))
   if each(false, true) {
-    open(tab, older_sample)
+    open_file(tab, older_sample)
   } else {
     tab.store(:local, "songbook", older_sample)
     tab.reload()
   }
 
   expect tab.texts(css(".song .pages")) == ["pp. 2–6", "pp. 8–9", "pp. 10–12", "pp. 14–19"]
-  expect tab.texts(css(".stats dd:first-of-type")) == ["19", "5", "1", "1", "0"]
+  expect figures(tab) == ["19", "5", "1", "1", "0"]
   expect tab.count(css(".findings .warning")) == 0
   choose_song(tab, "Sind surmani")
   expect tab.texts(css(".order")) == ["Sung: 1–8, 1–8"]

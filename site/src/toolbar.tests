@@ -2,7 +2,7 @@
 import json
 import random
 import test_tabs { BrowserTab, css, open_tab }
-import ./helpers { choose_from_menu, choose_song, click_by_hand, enter, with_book }
+import ./helpers { Number, choose_song, click_by_hand, enter, with_book, with_new_book }
 import ./rules/book { Book }
 import ./rules/edits
 
@@ -12,8 +12,7 @@ const height = "Height (mm)"
 
 // Line 4 is left open.
 fn new_book_with_marks(lines: [Int]) -> BrowserTab {
-  tab = open_tab("/")
-  choose_from_menu(tab, "New book")
+  tab = with_new_book()
   for line in lines { tab.click("No turn after Line {line}") }
   tab.click("Edit Line 4")
   tab
@@ -162,13 +161,6 @@ test "the browser's own Print drops a slip too, with a notice" {
   slip(tab)
   tab.fire_event(height, "beforeprint")
   expect tab.value(height) == "40" and has_notice(tab, height)
-}
-
-table Number | label: Str                     | least: Int | most: Int {
-  height     | "Height (mm)"                  | 12         | 200
-  rest       | "Closing rest (beats)"         | 0          | 32
-  tempo      | "Beats a minute"               | 30         | 240
-  gap        | "Least gap between lines (mm)" | 2          | 10
 }
 
 // The browser finds nothing wrong with a number such as 12.0, though the book won't take it.

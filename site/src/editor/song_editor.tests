@@ -1,5 +1,7 @@
 import test_tabs { BrowserTab, css, open_tab, wait }
-import ../helpers { choose_from_menu, choose_song, enter, set_height, with_book, with_new_song }
+import ../helpers {
+  choose_song, enter, listed_under, save_and_reopen, set_height, with_book, with_new_song,
+}
 import ../rules/book { Block, Line }
 import ../rules/examples {
   book_of, closing, music, new_page, note, plain, resting, score, sung, tall, tied, verse,
@@ -205,13 +207,7 @@ test "a tick's turn is listed like any other, and the tick outlasts a reload and
   expect printed_lines(tab) == ["1 2 3", "4 5 6"]
   tick_new_page(tab, "Line 2")
   if each(false, true) { tab.reload() }
-  if each(false, true) {
-    tab.click("Save to a file")
-    choose_from_menu(tab, "New book")
-    tab.click("Replace")
-    tab.add_file("book.json", "application/json", tab.downloads()[0].text().bytes)
-    tab.type(css("input[type=file]"), "book.json")
-  }
+  if each(false, true) { save_and_reopen(tab) }
 
   expect printed_lines(tab) == ["1", "2 3 4", "5 6"]
   tab.click("Show the quiet turns too")
@@ -236,7 +232,7 @@ test "a repeat across two ticks is listed with its pages, on the screen and in p
   expect tab.texts(css(".turn-backs tr:has(.link) td"))
     == ["Untitled song Repeat: Line 4 to Line 1", "4", "2", "1", "In a rest {choir}", "0%"]
   tab.set_printing(true)
-  expect tab.texts(css(".report ul:nth-of-type(4) li")) == [
+  expect listed_under(tab, "Repeats that turn back") == [
     "Page 4 back to 2, 1 leaf: Untitled song. Repeat: Line 4 to Line 1. In a rest, 0%: {choir}.",
   ]
 }
@@ -288,7 +284,7 @@ test "a note is ticked, and its tick is hidden while deleting leaves it first" {
 fn to_check(tab: BrowserTab) -> List<Text> {
   shown = tab.texts(css(".song .badge, .slip, .findings .alert"))
   tab.set_printing(true)
-  printed = tab.texts(css(".report ul:is(:nth-of-type(1), :nth-of-type(2)) li"))
+  printed = listed_under(tab, "Impossible to fit") + listed_under(tab, "Warnings")
   tab.set_printing(false)
   shown + printed.filter(item => item != "None.")
 }

@@ -1,11 +1,9 @@
 import test_tabs { BrowserTab, css, open_tab }
-import ../helpers { choose_from_menu, set_height, with_book, with_new_song }
+import ../helpers { figures, listed_under, save_and_reopen, set_height, with_book, with_new_song }
 import ../rules/book { Line }
 import ../rules/examples { book_of, music, resting, score, six_rows, sung, then, verse }
 
 with test_tabs
-
-fn figures(tab: BrowserTab) -> List<Text> { tab.texts(css(".stats dd:first-of-type")) }
 
 fn cells(tab: BrowserTab, table: Str) -> List<Text> {
   tab.texts(css(".{table} tbody td")).filter(text => not text.is_empty())
@@ -217,8 +215,7 @@ test "signs that are never obeyed are warned of, on the screen and in print" {
   tab.click(css(".findings .warning:nth-of-type(2) .link"))
   expect tab.texts(css(".chosen .words")) == ["Line 3"]
   tab.set_printing(true)
-  expect tab.texts(css(".report ul:nth-of-type(2) li"))
-    == texts.map(text => "Untitled song. {text}")
+  expect listed_under(tab, "Warnings") == texts.map(text => "Untitled song. {text}")
 }
 
 test "a song's signs outlast a reload and a file, and Fine leaves its coda unsung" {
@@ -234,11 +231,7 @@ test "a song's signs outlast a reload and a file, and Fine leaves its coda unsun
   expect tab.texts(shown) == ["pp. 2–3", "Sung: 1–5, 2–3, 6–8, 2–3, 6–7, 9"]
   tab.reload()
   expect tab.texts(shown) == ["pp. 2–3", "Sung: 1–5, 2–3, 6–8, 2–3, 6–7, 9"]
-  tab.click("Save to a file")
-  choose_from_menu(tab, "New book")
-  tab.click("Replace")
-  tab.add_file("book.json", "application/json", tab.downloads()[0].text().bytes)
-  tab.type(css("input[type=file]"), "book.json")
+  save_and_reopen(tab)
   expect tab.texts(shown) == ["pp. 2–3", "Sung: 1–5, 2–3, 6–8, 2–3, 6–7, 9"]
 
   tab.click("Edit Line 7")

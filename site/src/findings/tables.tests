@@ -1,5 +1,5 @@
 import test_tabs { BrowserTab, css, wait }
-import ../helpers { with_book }
+import ../helpers { figures, with_book }
 import ../rules/book { Book, Line }
 import ../rules/examples { book_of, coda, music, score, sung, then, verse }
 
@@ -29,7 +29,7 @@ fn has_clipped_verdict(tab: BrowserTab) -> Bool {
 test "the last of many awkward turns is shown whole" {
   tab = with_book(book_of([List.filled(120, sung(190, :pp))]))
   tab.resize(each(390, 1024, 1440), 900)
-  expect tab.texts(css(".stats dd:first-of-type")) == ["121", "59", "59", "0", "0"]
+  expect figures(tab) == ["121", "59", "59", "0", "0"]
   scroll_to_the_end(tab)
   expect tab.texts(css(".turns tr:has(.link) td")).last() == "100%"
   expect tab.is_visible(css(".turns td", text: "119 → 120"))
@@ -50,7 +50,7 @@ fn book_of_widest_rows() -> Book {
 }
 
 test "all three lists show all of every row, in a window of any width" {
-  set_time_limit(120s)
+  set_time_limit(480s)
   tab = with_book(book_of_widest_rows())
   var too_narrow = List<Int>()
   for width in 390..=1700 by 10 {

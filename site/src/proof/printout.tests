@@ -1,5 +1,5 @@
 import test_tabs { BrowserTab, css, open_tab }
-import ../helpers { with_book }
+import ../helpers { listed_under, with_book }
 import ../rules/book { Block, Book, Format, Paper, Priority }
 import ../rules/drafts {
   Met, book_from, drafts_from, jumps_ahead_in, lost_tick_warnings, names_in, reasons_against,
@@ -52,11 +52,9 @@ fn sentence_for(met: Met, song: Str) -> Text {
   "{pages}: {song}. {met.route}. {met.verdict}, {met.rustle}%"
 }
 
-// The items under one of the report's headings, up to any words on what the choir is doing.
-fn listed_under(tab: BrowserTab, heading: Str) -> List<Text> {
-  at = tab.texts(css(".report h2")).find(heading) else panic("the report has no such heading")
-  items = tab.texts(css(".report ul:nth-of-type({at + 1}) li"))
-  items.map(item => if item.contains("%: ") { "{item.cut_last(':').0}" } else { item })
+// A sentence of the report, up to its words on what the choir is doing.
+fn up_to_rustle(item: Str) -> Text {
+  if item.contains("%: ") { "{item.cut_last(':').0}" } else { item }
 }
 
 fn or_none(items: List<Text>) -> List<Text> {
@@ -110,12 +108,12 @@ test "a printed book keeps the brief's three rules" {
 
   expect tab.count(css(".printout .new-page")) == signs
 
-  listed = tab.texts(css(".report ul:first-of-type li")).filter(item => item != "None.")
+  listed = listed_under(tab, "Impossible to fit").filter(item => item != "None.")
   expect listed.size == flags.size
   for at, flag in flags { expect listed[at].starts_with(flag) }
   expect listed_under(tab, "Warnings") == or_none(warnings)
-  expect listed_under(tab, "Repeats that turn back") == or_none(turns_back)
-  expect listed_under(tab, "Jumps that turn ahead") == or_none(jumps)
+  expect listed_under(tab, "Repeats that turn back").map(up_to_rustle) == or_none(turns_back)
+  expect listed_under(tab, "Jumps that turn ahead").map(up_to_rustle) == or_none(jumps)
 }
 
 test "staves and text are inside their frames, which are clear of each other and the margins" {
