@@ -1,7 +1,7 @@
-import json
+// Undo and Redo.
 import test_tabs { BrowserTab, css, open_tab }
 import ./helpers {
-  Number, choose_from_menu, open_file, set_height, with_book, with_new_book, with_new_song,
+  choose_from_menu, open_file, set_height, with_book, with_new_book, with_new_song,
 }
 import ./rules/examples { book_of, plain }
 
@@ -110,41 +110,6 @@ test "Undo and Redo pass through the book as the editor left it after each erran
   for later in left[1..] {
     tab.press("ctrl+shift+z")
     expect tab.stored(:local, "songbook") == later
-  }
-}
-
-test "a height that has just been typed is in the file that the keys save" {
-  tab = with_new_song()
-  tab.click("Edit Line 1")
-  tab.type("Height (mm)", "77")
-  tab.press("ctrl+s")
-  expect tab.downloads()[0].text().contains(`"height": 77`)
-  expect tab.is_focused("Height (mm)")
-}
-
-// None of these takes the focus from a field.
-type Interruption = save | print | narrow | reload
-
-test "a number that's still in its field is part of the book, whatever happens next" {
-  set_time_limit(120s)
-  (number, interruption) = (each(Number.all), each(Interruption.all))
-  tab = with_new_song()
-  tab.click("Edit Line 1")
-  typed = if number is :height | :tempo { 77 } else { 7 }
-  tab.type(number.label, "{typed}")
-  match interruption {
-    :save => tab.press("ctrl+s")
-    :print => tab.set_printing(true)
-    :narrow => tab.resize(800, 1200)
-    :reload => tab.reload()
-  }
-
-  kept = tab.stored(:local, "songbook") else ""
-  is_kept = kept.contains("\"{number.saved_as}\":{typed},")
-  expect is_kept
-  if interruption == :save {
-    is_in_file = tab.downloads()[0].text() == json.pretty(kept)
-    expect is_in_file
   }
 }
 

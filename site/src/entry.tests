@@ -1,5 +1,8 @@
+// What becomes of a number that's still being typed. Those that would be refused are in
+// refused_numbers.tests.
+import json
 import test_tabs { BrowserTab, css, wait }
-import ./helpers { Number, click_by_hand, with_book, with_new_book }
+import ./helpers { Number, click_by_hand, with_book, with_new_book, with_new_song }
 import ./rules/examples { book_of, score }
 
 with test_tabs
@@ -163,5 +166,40 @@ test "a click or a tap straight after a number does what it would have done afte
     if is_tap { tab.tap(pressed) } else { click_by_hand(tab, pressed) }
     expect history_of(tab) == expected
     tab.close()
+  }
+}
+
+test "a height that has just been typed is in the file that the keys save" {
+  tab = with_new_song()
+  tab.click("Edit Line 1")
+  tab.type("Height (mm)", "77")
+  tab.press("ctrl+s")
+  expect tab.downloads()[0].text().contains(`"height": 77`)
+  expect tab.is_focused("Height (mm)")
+}
+
+// None of these takes the focus from a field.
+type Interruption = save | print | narrow | reload
+
+test "a number that's still in its field is part of the book, whatever happens next" {
+  set_time_limit(120s)
+  (number, interruption) = (each(Number.all), each(Interruption.all))
+  tab = with_new_song()
+  tab.click("Edit Line 1")
+  typed = if number is :height | :tempo { 77 } else { 7 }
+  tab.type(number.label, "{typed}")
+  match interruption {
+    :save => tab.press("ctrl+s")
+    :print => tab.set_printing(true)
+    :narrow => tab.resize(800, 1200)
+    :reload => tab.reload()
+  }
+
+  kept = tab.stored(:local, "songbook") else ""
+  is_kept = kept.contains("\"{number.saved_as}\":{typed},")
+  expect is_kept
+  if interruption == :save {
+    is_in_file = tab.downloads()[0].text() == json.pretty(kept)
+    expect is_in_file
   }
 }

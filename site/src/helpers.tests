@@ -80,3 +80,9 @@ pub fn listed_under(tab: BrowserTab, heading: Str) -> List<Text> {
   at = tab.texts(css(".report h2")).find(heading) else panic("the report has no such heading")
   tab.texts(css(".report ul:nth-of-type({at + 1}) li"))
 }
+
+// Drags the block at one place in the list to another. Both count from 1.
+pub fn drag_block(tab: BrowserTab, from: Int, to: Int) {
+  tab.drag(css(".blocks li:nth-child({from}) > button"), css(".blocks li:nth-child({to}) > button"))
+  wait(1s)
+}
