@@ -69,6 +69,21 @@ test "the keys take back a height from its field and from its line" {
   expect tab.value("Height (mm)") == "40" and tab.texts(css(".chosen .facts span")) == ["40 mm"]
 }
 
+test "Undo goes back just 200 steps" {
+  set_time_limit(300s)
+  tab = with_new_book()
+  tab.click("No turn after Line 1")
+  for _ in 0..200 { tab.click("No turn after Line 2") }
+  for _ in 0..200 {
+    expect tab.is_enabled("Undo")
+    tab.click("Undo")
+  }
+
+  expect tab.is_disabled("Undo")
+  expect tab.attribute("No turn after Line 1", "aria-pressed") == "true"
+  expect tab.attribute("No turn after Line 2", "aria-pressed") == "false"
+}
+
 type Errand = name_book | name_song | give_credit | write_text | mark | start_over
 
 fn run(tab: BrowserTab, errand: Errand, text: Str) {

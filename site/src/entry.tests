@@ -2,7 +2,10 @@
 // refused_numbers.tests.
 import json
 import test_tabs { BrowserTab, css, wait }
-import ./helpers { Number, click_by_hand, with_book, with_new_book, with_new_song }
+import ./helpers {
+  Number, click_by_hand, drag_block, heights, with_book, with_new_book, with_new_lines,
+  with_new_song,
+}
 import ./rules/examples { book_of, score }
 
 with test_tabs
@@ -43,8 +46,35 @@ test "a click on the proof opens the line that was there before a height was ent
   tab.click("Edit Line 2")
   tab.type("Height (mm)", "77")
   click_by_hand(tab, css("[data-block='Line 5'] .outline"))
-  expect tab.texts(css(".facts span:first-child"))[1] == "77 mm"
+  expect heights(tab)[1] == "77 mm"
   expect tab.texts(css(".chosen .words")) == ["Line 5"]
+}
+
+test "the click that enters a height takes the offer to trim, as a second step of Undo" {
+  tab = with_new_lines([99, 99, 99, 99])
+  tab.type("Height (mm)", "98")
+  expect tab.texts(css(".advice p"))
+    == ["With each line 3 mm shorter, this song has nothing to check."]
+  click_by_hand(tab, "Trim them")
+  expect heights(tab) == ["96 mm", "96 mm", "96 mm", "95 mm"]
+  tab.click("Undo")
+  expect heights(tab) == ["99 mm", "99 mm", "99 mm", "98 mm"]
+  tab.click("Undo")
+  expect heights(tab) == ["99 mm", "99 mm", "99 mm", "99 mm"]
+}
+
+test "the drag that enters a height moves its line, as a second step of Undo" {
+  tab = with_new_book()
+  tab.click("Edit Line 3")
+  tab.type("Words", "third")
+  tab.click("Edit Line 4")
+  tab.type("Height (mm)", "70")
+  drag_block(tab, 3, 1)
+  expect tab.texts(css(".block-row .words")) == ["Line 1 third", "Line 2", "Line 3", "Line 4"]
+  expect heights(tab)[3] == "70 mm" and tab.texts(css(".song .pages")) == ["pp. 2–3"]
+  tab.press("ctrl+z")
+  expect tab.texts(css(".block-row .words")) == ["Line 1", "Line 2", "Line 3 third", "Line 4"]
+  expect heights(tab) == ["40 mm", "40 mm", "40 mm", "70 mm"]
 }
 
 // Each of these lays the song below out differently.

@@ -52,6 +52,21 @@ pub fn set_height(tab: BrowserTab, line: Int, height: Int) {
   enter(tab, "Height (mm)", "{height}")
 }
 
+// A new book whose song has at most four lines, of these heights. The last one is left open.
+pub fn with_new_lines(tall: [Int]) -> BrowserTab {
+  tab = with_new_book()
+  for _ in tall.size..4 {
+    tab.click("Edit Line 1")
+    tab.click("Delete Line 1")
+  }
+
+  for at, height in tall { set_height(tab, at + 1, height) }
+  tab
+}
+
+// The height of each block, as the list gives it.
+pub fn heights(tab: BrowserTab) -> List<Text> { tab.texts(css(".facts span:first-child")) }
+
 pub fn choose_song(tab: BrowserTab, title: Str) { tab.click(css(".song .name", text: title)) }
 
 pub fn choose_from_menu(tab: BrowserTab, item: Str) {

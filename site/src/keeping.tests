@@ -1,6 +1,6 @@
 import json
 import test_tabs { BrowserTab, css, open_tab }
-import ./helpers { choose_from_menu, choose_song, figures, open_file, with_book }
+import ./helpers { choose_from_menu, choose_song, figures, open_file, with_book, with_new_book }
 import ./rules/book { Block, Book, Format, Paper }
 import ./rules/drafts { book_from, drafts_from }
 import ./rules/examples { book_of, tall }
@@ -177,6 +177,15 @@ test "the question names the book, which can be saved first and brought back by 
   expect titles(tab) == ["Untitled song"]
   tab.click("Undo")
   expect tab.value("Book title") == "Laulik" and titles(tab).size == 4
+}
+
+test "a book whose title is only spaces is saved as songbook.json" {
+  tab = with_new_book()
+  tab.type("Book title", "  ")
+  choose(tab, :sample)
+  tab.click("Save to a file, then replace")
+  expect tab.downloads().map(file => file.name) == ["songbook.json"]
+  expect titles(tab) == sample_book().songs.map(song => song.title) and titles(tab).size == 4
 }
 
 test "nothing is asked about an untouched book, or one with no songs" {

@@ -1,5 +1,5 @@
 import test_tabs { BrowserTab, css, open_tab, wait }
-import ../helpers { choose_song, enter, with_book }
+import ../helpers { choose_song, enter, with_book, with_new_lines }
 import ../rules/book { Book }
 import ../rules/edits { new_song }
 
@@ -44,6 +44,14 @@ test "larger paper lays the book out again" {
   tab.type("Paper", "a4")
   expect tab.attribute(css("[data-page='2']"), "viewBox") == "0 0 210 297"
   expect tab.count(css(".song .badge")) == 0
+}
+
+test "a page of US Letter holds the heading and lines of 110 and 111 mm, and no more" {
+  tab = with_new_lines([110, 111])
+  tab.type("Paper", "letter")
+  expect tab.texts(css(".song .pages")) == ["p. 2"]
+  enter(tab, "Height (mm)", "112")
+  expect tab.texts(css(".song .pages")) == ["pp. 2–3"]
 }
 
 test "a phone shows one area at a time" {

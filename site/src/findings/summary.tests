@@ -1,5 +1,7 @@
 import test_tabs { BrowserTab, css, open_tab }
-import ../helpers { figures, listed_under, save_and_reopen, set_height, with_book, with_new_song }
+import ../helpers {
+  figures, listed_under, save_and_reopen, set_height, with_book, with_new_lines, with_new_song,
+}
 import ../rules/book { Line }
 import ../rules/examples { book_of, music, resting, score, six_rows, sung, then, verse }
 
@@ -319,4 +321,24 @@ test "a jump from a marked line is forbidden, and flags its song for as long as 
   expect tab.count(css(".misfit, .flag, .badge.danger, .jumps, .jump")) == 0
   expect tab.texts(css(".slip"))
     == ["Line 1's To Coda is never obeyed.", "Line 3's coda is never obeyed."]
+}
+
+test "a To Coda and a second ending between the same lines are two jumps, in the order sung" {
+  tab = with_new_lines([190, 190, 190, 190])
+  for (line, leap, sign) in [
+    (1, "to_coda", ""),
+    (2, "da_capo", "Starts a first ending"),
+    (3, "onward", "Closes a repeat"),
+    (4, "da_capo", "Starts the coda"),
+  ] {
+    tab.click("Edit Line {line}")
+    tab.type("Then", leap)
+    if not sign.is_empty() { tab.click(sign) }
+  }
+
+  expect tab.texts(css(".order")) == ["Sung: 1–2, 1, 4, 1–3, 1, 4"]
+  expect cells(tab, "jumps").chunks(6).map(row => row.join(" | "))
+    == ["To Coda", "Second ending"].map(
+      sign => "Untitled song {sign}: Line 1 to Line 4 | 2 | 5 | 1 | Awkward fairly loud, with no rest | 45%"
+    )
 }
