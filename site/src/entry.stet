@@ -1,9 +1,11 @@
 // A number takes effect when its field is left, so that 250 doesn't pass through 25. This enters or
 // drops one that's still being typed, before something happens that wouldn't leave the field, and
-// tells the desk of a press, which may be what leaves it.
+// follows a press, which may be what leaves it.
 import browser
 import widgets/toasts
-import ./desk
+import ./shown
+
+pub var is_pressing = false
 
 // A number that would be refused.
 data Slip { label: Text, is_blank: Bool }
@@ -32,11 +34,11 @@ fn look_for_slip() { @slip = slip_in_field() }
 task follow_slips {
   window.on_input(_ => look_for_slip(), capture: true)
   window.on_keydown(_ => look_for_slip(), capture: true)
-  window.on_focusout(_ => if not desk.is_pressing { look_for_slip() }, capture: true)
+  window.on_focusout(_ => if not @is_pressing { look_for_slip() }, capture: true)
 }
 
 pub fn finish_number() {
-  desk.catch_up()
+  shown.catch_up()
   dropped = @slip.take()
 
   // Stet gives a notice for any other text that it drops.
@@ -82,15 +84,15 @@ task follow_presses {
 fn press() {
   release.stop()
   look_for_slip()
-  desk.set_pressing(true)
+  @is_pressing = true
 }
 
 // The click comes straight after the release, and before any timer.
 action release() {
   restart if running
 
-  desk.set_pressing(false)
+  @is_pressing = false
   await sleep(0s)
   look_for_slip()
-  desk.catch_up()
+  shown.catch_up()
 }

@@ -11,6 +11,7 @@ import ./keeping
 import ./proof/printout
 import ./rules/edits
 import ./rules/sample { sample_book }
+import ./shown
 
 pub type Action = undo | redo | turn_back | turn_on | save | help
 
@@ -49,14 +50,14 @@ action retrace(is_undo: Bool) {
   undoes_slip = is_undo and entry.has_slip
   await entry.finish_number()
   if undoes_slip { return }
-  if is_undo { desk.undo_change() } else { desk.redo_change() }
+  desk.retrace(is_undo)
 }
 
 pub fn perform(chosen: Action) {
   match chosen {
     :undo | :redo => retrace(chosen == :undo)
-    :turn_back => desk.open_at(desk.spread - 1)
-    :turn_on => desk.open_at(desk.spread + 1)
+    :turn_back => desk.open_at(shown.spread - 1)
+    :turn_on => desk.open_at(shown.spread + 1)
     :save => keeping.download()
     :help => @shows_help = true
   }

@@ -7,13 +7,14 @@ import ../rules/endings { Brackets, brackets_over }
 import ../rules/measure
 import ../rules/repeats { can_be_marked }
 import ../rules/wording
+import ../shown
 import ./block_fields { BlockFields }
 
 pub view BlockRow(chapter: Chapter, at: Size) {
   live song = chapter.setting.song
   live block = @song.blocks[at]
   live name = wording.block_name(@song.blocks, at)
-  live is_chosen = desk.block_id == @block.id
+  live is_chosen = shown.block_id == @block.id
 
   task keep_in_sight {
     run while @is_chosen

@@ -5,19 +5,20 @@ import ../desk
 import ../rules/book { Paper, Priority }
 import ../rules/edition { Chapter }
 import ../rules/wording
+import ../shown
 
 pub view Contents(on.choose) {
   fn add_song() {
     desk.add_song()
     on.choose()
     Window.focus("song-title")
-    Window.scroll_into_view("song-{desk.book.songs[desk.song_at].id}")
+    Window.scroll_into_view("song-{desk.book.songs[shown.song_at].id}")
   }
 
   <section class="contents" aria-label="Book">
     <h2>"Songs"</h2>
     <Sortable
-      items={desk.edition.chapters}
+      items={shown.edition.chapters}
       id={chapter => chapter.setting.song.id}
       name={chapter => wording.song_name(chapter.setting.song)}
       label="Songs"
@@ -38,7 +39,7 @@ view SongRow(chapter: Chapter, on.choose) {
   <button
     id="song-{song.id}"
     class="plain song"
-    aria-current={desk.chapter?.setting.song.id == song.id}
+    aria-current={shown.chapter?.setting.song.id == song.id}
     on.click={
       desk.choose_song(song.id)
       on.choose()

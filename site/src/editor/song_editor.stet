@@ -6,12 +6,13 @@ import ../rules/book { Block, Kind, Song }
 import ../rules/edits
 import ../rules/order { order_of }
 import ../rules/wording
+import ../shown
 import ./block_row { BlockRow }
 import ./tips { Tips }
 
 pub view SongEditor() {
   <section class="song-editor" aria-label="Song">
-    if desk.chosen_song is some(entered) and desk.chapter is some(chapter) {
+    if desk.chosen_song is some(entered) and shown.chapter is some(chapter) {
       song = chapter.setting.song
       <HeadingFields key={song.id} song={entered}/>
       <Sortable
@@ -61,7 +62,7 @@ view AddButtons(song: Song) {
 
   <div class="add-buttons">
     <small>
-      if desk.block_at is some(at) {
+      if shown.block_at is some(at) {
         "After {wording.block_name(song.blocks, at)}"
       } else {
         "At the end"
@@ -87,7 +88,7 @@ view HeadingFields(song: Song) {
   // This view starts over for each song, and the list may still be scrolled down from the last one.
   task start_at_the_top {
     await next_draw()
-    if desk.block_at is none { Window.scroll_into_view("song-title") }
+    if shown.block_at is none { Window.scroll_into_view("song-title") }
   }
 
   <header>

@@ -4,10 +4,11 @@ import ../desk
 import ../rules/advice { advise, trim_lines }
 import ../rules/edition { Chapter }
 import ../rules/wording
+import ../shown
 
 pub view Tips(chapter: Chapter) {
   live song = chapter.setting.song
-  live found = advise(desk.edition, desk.song_at)
+  live found = advise(shown.edition, shown.song_at)
   live slips = chapter.report.warnings.map(warning => wording.warning_text(@song.blocks, warning))
     + wording.slips_in(@song.blocks)
 

@@ -1,26 +1,26 @@
 // The list of what's still wrong with the book's turns.
-import ../desk
 import ../rules/brimful
 import ../rules/findings
+import ../shown
 import ./tables { Detours, Turns }
 
 pub view Findings(on.choose: findings.Place) {
   var shows_quiet_turns = false
-  live turns = findings.turn_rows(desk.edition)
+  live turns = findings.turn_rows(shown.edition)
   live awkward = @turns.filter(turn => turn.verdict.is_trouble)
-  live turn_backs = findings.turn_back_rows(desk.edition)
-  live jumps = findings.jump_rows(desk.edition)
-  live filled = brimful.tally(desk.edition)
+  live turn_backs = findings.turn_back_rows(shown.edition)
+  live jumps = findings.jump_rows(shown.edition)
+  live filled = brimful.tally(shown.edition)
 
   <section class="findings" aria-label="Report">
     <dl class="stats">
-      <Figure label="Pages" count={desk.edition.last_page()} if_filled={@filled.pages}/>
+      <Figure label="Pages" count={shown.edition.last_page()} if_filled={@filled.pages}/>
       <Figure label="Turns in songs" count={@turns.size} if_filled={@filled.turns}/>
       <Figure label="Awkward turns" count={@awkward.size} if_filled={@filled.awkward_turns}/>
       <Figure label="Turns back" count={@turn_backs.size} if_filled={@filled.turn_backs}/>
       <Figure label="Jumps ahead" count={@jumps.size} if_filled={@filled.jumps}/>
     </dl>
-    for at, misfit in findings.misfit_rows(desk.edition) key at {
+    for at, misfit in findings.misfit_rows(shown.edition) key at {
       <div class="alert danger misfit">
         <p>
           <button class="link" on.click={on.choose(misfit.place)}>{misfit.song}</button>
@@ -28,7 +28,7 @@ pub view Findings(on.choose: findings.Place) {
         </p>
       </div>
     }
-    for at, warning in findings.warning_rows(desk.edition) key at {
+    for at, warning in findings.warning_rows(shown.edition) key at {
       <div class="alert warning">
         <p>
           <button class="link" on.click={on.choose(warning.place)}>{warning.song}</button>

@@ -1,12 +1,12 @@
 // Says what happens when the singers turn from the pages that are open.
 import icons { Icon }
-import ../desk
 import ../rules/wording
+import ../shown
 import ../sound/choir
 
 pub view Caption() {
   <div class="caption">
-    if desk.edition.turn_after(desk.spread * 2 + 1) is some(turn) {
+    if shown.edition.turn_after(shown.spread * 2 + 1) is some(turn) {
       verdict = turn.point.verdict()
       <p>
         "The next turn: "
@@ -18,7 +18,7 @@ pub view Caption() {
           <Icon name={icons.volume_2}/>"Hear it"
         </button>
       }
-    } else if desk.spread == desk.edition.last_spread() {
+    } else if shown.spread == shown.edition.last_spread() {
       <p>"This is the end of the book."</p>
     } else {
       <p>"The next turn comes before a song, while nobody is singing."</p>

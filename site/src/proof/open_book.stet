@@ -4,6 +4,7 @@ import extra/zoomable { Zoomable }
 import ../desk
 import ../rules/findings { Place }
 import ../rules/galley { side_of }
+import ../shown
 import ./caption { Caption }
 import ./paper { PaperPage }
 import ./strip { Strip }
@@ -21,13 +22,13 @@ pub view OpenBook(on.choose: Place) {
       label="Facing pages"
       style.max-width="{widest}dvh"
       most={4.0}
-      index={desk.spread}
-      count={desk.edition.last_spread() + 1}
+      index={shown.spread}
+      count={shown.edition.last_spread() + 1}
       on.swipe={desk.open_at(value)}
     >
-      <div class="spread" key={desk.spread} data-turning={desk.turning.name}>
-        <Leaf number={desk.spread * 2} on.choose={on.choose(value)}/>
-        <Leaf number={desk.spread * 2 + 1} on.choose={on.choose(value)}/>
+      <div class="spread" key={shown.spread} data-turning={shown.turning.name}>
+        <Leaf number={shown.spread * 2} on.choose={on.choose(value)}/>
+        <Leaf number={shown.spread * 2 + 1} on.choose={on.choose(value)}/>
       </div>
     </Zoomable>
     <Caption/>
@@ -35,8 +36,8 @@ pub view OpenBook(on.choose: Place) {
       <button
         class="icon ghost"
         aria-label="Turn back"
-        disabled={desk.spread == 0}
-        on.click={desk.open_at(desk.spread - 1)}
+        disabled={shown.spread == 0}
+        on.click={desk.open_at(shown.spread - 1)}
       >
         <Icon name={icons.chevron_left}/>
       </button>
@@ -44,8 +45,8 @@ pub view OpenBook(on.choose: Place) {
       <button
         class="icon ghost"
         aria-label="Turn the page"
-        disabled={desk.spread == desk.edition.last_spread()}
-        on.click={desk.open_at(desk.spread + 1)}
+        disabled={shown.spread == shown.edition.last_spread()}
+        on.click={desk.open_at(shown.spread + 1)}
       >
         <Icon name={icons.chevron_right}/>
       </button>
@@ -58,9 +59,9 @@ view Leaf(number: Size, on.choose: Place) {
     if number > 0 {
       <div class="face">
         <PaperPage
-          edition={desk.edition}
+          edition={shown.edition}
           number={number}
-          chosen={desk.block_id}
+          chosen={shown.block_id}
           on.choose={on.choose(value)}
         />
       </div>

@@ -3,6 +3,7 @@ import browser
 import ../desk
 import ../entry
 import ../rules/findings
+import ../shown
 import ./paper { PaperPage }
 
 // A whole book is a lot to draw, so it's only drawn while the browser is printing.
@@ -32,36 +33,36 @@ pub view Printout() {
   if not @is_printing { return }
 
   <div class="printout" data-paper={desk.book.format.paper.name}>
-    for number in 1..=desk.edition.last_page() {
-      <div class="sheet"><PaperPage edition={desk.edition} number={number}/></div>
+    for number in 1..=shown.edition.last_page() {
+      <div class="sheet"><PaperPage edition={shown.edition} number={number}/></div>
     }
     <section class="report">
       <h1>"Page turns in {desk.book.title}"</h1>
       <Listing
         title="Impossible to fit"
-        items={findings.misfit_rows(desk.edition).map(row => "{row.song}. {row.why}")}
+        items={findings.misfit_rows(shown.edition).map(row => "{row.song}. {row.why}")}
       />
       <Listing
         title="Warnings"
-        items={findings.warning_rows(desk.edition).map(row => "{row.song}. {row.text}")}
+        items={findings.warning_rows(shown.edition).map(row => "{row.song}. {row.text}")}
       />
       <Listing
         title="Awkward turns"
-        items={findings.turn_rows(desk.edition)
+        items={findings.turn_rows(shown.edition)
           .filter(row => row.verdict.is_trouble)
           .map(turn_sentence)}
       />
       <Listing
         title="Repeats that turn back"
-        items={findings.turn_back_rows(desk.edition).map(detour_sentence)}
+        items={findings.turn_back_rows(shown.edition).map(detour_sentence)}
       />
       <Listing
         title="Jumps that turn ahead"
-        items={findings.jump_rows(desk.edition).map(detour_sentence)}
+        items={findings.jump_rows(shown.edition).map(detour_sentence)}
       />
       <Listing
         title="Singing order"
-        items={findings.order_rows(desk.edition).map(row => "{row.song}. Sung: {row.order}")}
+        items={findings.order_rows(shown.edition).map(row => "{row.song}. Sung: {row.order}")}
         if_none="Every song runs straight through."
       />
     </section>

@@ -4,28 +4,29 @@ import ../rules/edition { Edition }
 import ../rules/measure { side_margin, top_margin, width_on }
 import ../rules/spacing { tops_on }
 import ../rules/wording
+import ../shown
 
 pub view Strip() {
   task keep_in_sight {
-    restart on desk.spread
+    restart on shown.spread
 
     await next_draw()
-    Window.scroll("strip", max(desk.spread - 3, 0) * spread_pitch, 0)
+    Window.scroll("strip", max(shown.spread - 3, 0) * spread_pitch, 0)
   }
 
   <ol id="strip" class="strip" aria-label="Every spread">
-    for spread in 0..=desk.edition.last_spread() {
+    for spread in 0..=shown.edition.last_spread() {
       <li style.width="{spread_pitch}px">
         <button
           class="plain"
           aria-label={wording.spread_name(spread)}
-          aria-current={spread == desk.spread}
+          aria-current={spread == shown.spread}
           on.click={desk.open_at(spread)}
         >
-          <Miniature edition={desk.edition} number={spread * 2}/>
-          <Miniature edition={desk.edition} number={spread * 2 + 1}/>
+          <Miniature edition={shown.edition} number={spread * 2}/>
+          <Miniature edition={shown.edition} number={spread * 2 + 1}/>
         </button>
-        if desk.edition.turn_after(spread * 2 + 1) is some(turn) {
+        if shown.edition.turn_after(spread * 2 + 1) is some(turn) {
           verdict = turn.point.verdict()
           <span
             class="dot"
@@ -54,7 +55,7 @@ view Miniature(edition: Edition, number: Size) {
       galley = edition.chapters[sheet.chapter].setting.galley
       for place, top in tops_on(galley, sheet.page) key place {
         <rect
-          class.chosen={sheet.chapter == desk.song_at}
+          class.chosen={sheet.chapter == shown.song_at}
           x={side_margin}
           y={top_margin + top}
           width={width_on(paper)}

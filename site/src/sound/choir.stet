@@ -3,6 +3,7 @@ import browser
 import random
 import ../desk
 import ../rules/rustle { Ending, turn_ms }
+import ../shown
 import ./sketch { Chord, chords_round, turn_at }
 
 const voice_gain = 0.07
@@ -36,10 +37,10 @@ pub action play_turn(ending: Ending) {
   }
 
   // A turn can choose another song, so it's only for someone who is still listening at these pages.
-  spread = desk.spread
+  spread = shown.spread
   @is_editing = false
   await pause(turn_at)
-  if desk.spread == spread and not @is_editing { desk.open_at(spread + 1) }
+  if shown.spread == spread and not @is_editing { desk.open_at(spread + 1) }
   await pause(chords[chords.size - 1].start + chords[0].length - turn_at)
 }
 
