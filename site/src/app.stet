@@ -76,7 +76,7 @@ view Page() {
 
   <div
     on.keydown={
-      key = toolbar.as_shortcut(event)
+      key = entry.as_shortcut(event)
       if @listener.press(key, toolbar.commands) is some(chosen) { toolbar.perform(chosen) }
     }
     on.focusin={desk.end_typing()}

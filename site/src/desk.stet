@@ -64,8 +64,8 @@ fn put_on_desk(take changed: Book, field: Str?) {
   settle(field)
 }
 
-// Takes one step of Undo, or else of Redo.
-pub fn retrace(is_undo: Bool) {
+// Takes one step of Undo, or else of Redo. The page asks entry.retrace, which calls this.
+pub fn step_through_history(is_undo: Bool) {
   shown.update(sight => {
     before = copy @book
     has_stepped = if is_undo { @history.undo(edit @book) } else { @history.redo(edit @book) }

@@ -1,5 +1,4 @@
 // The bar along the top, and the keyboard's shortcuts for what's on it.
-import browser
 import icons { Icon }
 import uploads
 import widgets/menus
@@ -26,36 +25,9 @@ pub const commands: List<shortcuts.Command<Action>> = [
 
 var shows_help = false
 
-// A field would keep these keys for the browser's own undo, which knows only of what was typed.
-pub fn as_shortcut(key: KeyEvent) -> KeyEvent {
-  is_for_book = shortcuts.keys_of(key) is some("mod+z" | "mod+shift+z")
-  KeyEvent { ..key, in_text_field: key.in_text_field and not is_for_book }
-}
-
-// The browser offers that undo in its menus too, and runs it for keys that are pressed in a dialog.
-task take_over_browsers_undo {
-  document.on_beforeinput(event => {
-    if event.input_type is not "historyUndo" | "historyRedo" { return }
-    event.prevent_default()
-    if document.query_selector("dialog[open]") is not none { return }
-    perform(if event.input_type == "historyUndo" { :undo } else { :redo })
-  })
-}
-
-// A number that's still being typed is the latest change, as it is when a click leaves its field.
-// If it would be refused, it never reaches the book, so dropping it is all there is to undo.
-action retrace(is_undo: Bool) {
-  queue if running
-
-  undoes_slip = is_undo and entry.has_slip
-  await entry.finish_number()
-  if undoes_slip { return }
-  desk.retrace(is_undo)
-}
-
 pub fn perform(chosen: Action) {
   match chosen {
-    :undo | :redo => retrace(chosen == :undo)
+    :undo | :redo => entry.retrace(chosen == :undo)
     :turn_back => desk.open_at(shown.spread - 1)
     :turn_on => desk.open_at(shown.spread + 1)
     :save => keeping.download()
@@ -75,7 +47,7 @@ pub view Toolbar() {
         class="icon ghost"
         aria-label="Undo"
         data-tip="Undo"
-        disabled={not desk.can_undo and not entry.has_slip}
+        disabled={not entry.can_undo}
         on.click={perform(:undo)}
       >
         <Icon name={icons.undo_2}/>

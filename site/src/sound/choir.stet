@@ -2,6 +2,7 @@
 import browser
 import random
 import ../desk
+import ../entry
 import ../rules/rustle { Ending, turn_ms }
 import ../shown
 import ./sketch { Chord, chords_round, turn_at }
@@ -15,16 +16,6 @@ const detunings = [-11, 0, 9]
 // A browser allows sound only after a click, so this is made for the first turn that's played.
 var audio: AudioContext? = none
 
-// Whether the editor has clicked or pressed a key since the turn began to play.
-var is_editing = false
-
-// A screen reader may click with no pointer, and the key that began the turn may still be down.
-task notice_editing {
-  window.on_pointerdown(_ => @is_editing = true, capture: true)
-  window.on_click(_ => @is_editing = true, capture: true)
-  window.on_keydown(event => if not event.repeat { @is_editing = true }, capture: true)
-}
-
 pub action play_turn(ending: Ending) {
   skip if running
 
@@ -37,10 +28,9 @@ pub action play_turn(ending: Ending) {
   }
 
   // A turn can choose another song, so it's only for someone who is still listening at these pages.
-  spread = shown.spread
-  @is_editing = false
+  (spread, touches) = (shown.spread, entry.touches)
   await pause(turn_at)
-  if shown.spread == spread and not @is_editing { desk.open_at(spread + 1) }
+  if shown.spread == spread and entry.touches == touches { desk.open_at(spread + 1) }
   await pause(chords[chords.size - 1].start + chords[0].length - turn_at)
 }
 
