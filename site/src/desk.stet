@@ -23,7 +23,9 @@ var typing_in: Text? = none
 pub live is_saved_book_unreadable = @saved.is_unreadable
 pub live can_undo = @history.can_undo()
 pub live can_redo = @history.can_redo()
-pub live chosen_song: Song? = @book.songs.get(shown.song_at)
+
+// The chosen song as it now is. The one in shown.chapter can be a number behind this.
+pub live current_song: Song? = @book.songs.get(shown.song_at)
 
 fn read_saved(text: Str) -> Book? { (try json.try_decode<Book>(text)).with_distinct_ids() }
 
@@ -109,7 +111,7 @@ pub fn retitle(title: Str) {
 // The rest of these change the chosen song.
 pub fn change_block(id: Int, make_change: fn(edit Block), field: Str? = none) {
   song = shown.song_at
-  at = @chosen_song?.blocks.find_where(block => block.id == id) else return
+  at = @current_song?.blocks.find_where(block => block.id == id) else return
   change(it => make_change(edit it.songs[song].blocks[at]), field, id)
 }
 
@@ -119,7 +121,7 @@ pub fn change_line(id: Int, make_change: fn(edit Line)) {
 
 // The new block goes after the chosen one, and is chosen in its place.
 pub fn add_block(kind_after: fn([Block]) -> Kind) {
-  song = copy (@chosen_song else return)
+  song = copy (@current_song else return)
   at = edits.place_after(song, shown.block_id)
   block = Block { id: edits.fresh_id(@book), kind: kind_after(song.blocks[..at]) }
   change_song(song.id, it => it.blocks.insert(at, block))

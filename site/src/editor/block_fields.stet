@@ -1,23 +1,30 @@
 // The fields of the chosen block. Each change takes effect at once, so there's nothing to save.
+// They show the current song, which can be a number ahead of its layout.
 import icons { Icon }
 import ../desk
-import ../rules/book { Block, Dynamic, Leap, Line, Song }
+import ../rules/book { Dynamic, Leap, Line }
 import ../rules/edits
 
-pub view BlockFields(song: Song, block: Block, name: Str, is_first: Bool) {
-  fn set_text(text: Str) {
-    desk.change_block(block.id, it => it.text = text, "text {block.id}")
-  }
+fn set_text(id: Int, text: Str) { desk.change_block(id, it => it.text = text, "text {id}") }
+
+pub view BlockFields(at: Size, name: Str) {
+  song = desk.current_song else return
+  block = song.blocks.get(at) else return
 
   <div class="fields">
     if block.kind is :music(line) {
       <label class="across">
-        "Words" <input id="block-text" value={block.text} on.input={set_text(value)}/>
+        "Words" <input id="block-text" value={block.text} on.input={set_text(block.id, value)}/>
       </label>
       <LineFields id={block.id} line={line}/>
     } else {
       <label class="across">
-        "Text" <textarea id="block-text" value={block.text} on.input={set_text(value)}></textarea>
+        "Text"
+        <textarea
+          id="block-text"
+          value={block.text}
+          on.input={set_text(block.id, value)}
+        ></textarea>
       </label>
     }
     if block.kind is :verse(needs_music) {
@@ -30,7 +37,7 @@ pub view BlockFields(song: Song, block: Block, name: Str, is_first: Bool) {
         </Tick>
       </div>
     }
-    if not is_first {
+    if at > 0 {
       <Tick
         is_on={block.starts_page}
         on.change={desk.change_block(block.id, it => it.starts_page = value)}

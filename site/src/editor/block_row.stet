@@ -1,4 +1,5 @@
 // One block in the editor's list. It's a summary, which opens into fields when it's chosen.
+// The summary shows the song as it was laid out, and the fields find the current one themselves.
 import icons { Icon }
 import ../desk
 import ../rules/book { Block, Line, asks_for_new_page }
@@ -44,10 +45,7 @@ pub view BlockRow(chapter: Chapter, at: Size) {
       </button>
       if can_be_marked(@song.blocks, at) { <NoTurnButton block={@block} name={@name}/> }
     </div>
-    // The fields show the book itself, which can be a number ahead of its layout.
-    if @is_chosen and desk.chosen_song?.blocks.get(at) is some(entered) {
-      <BlockFields song={@song} block={entered} name={@name} is_first={at == 0}/>
-    }
+    if @is_chosen { <BlockFields at={at} name={@name}/> }
   </div>
 }
 

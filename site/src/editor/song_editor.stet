@@ -1,4 +1,4 @@
-// The chosen song: its heading, and its blocks.
+// The chosen song as it was laid out: its heading's fields, and its blocks.
 import icons { Icon }
 import extra/sortable { Sortable }
 import ../desk
@@ -8,13 +8,14 @@ import ../rules/order { order_of }
 import ../rules/wording
 import ../shown
 import ./block_row { BlockRow }
+import ./heading_fields { HeadingFields }
 import ./tips { Tips }
 
 pub view SongEditor() {
   <section class="song-editor" aria-label="Song">
-    if desk.chosen_song is some(entered) and shown.chapter is some(chapter) {
+    if shown.chapter is some(chapter) {
       song = chapter.setting.song
-      <HeadingFields key={song.id} song={entered}/>
+      <HeadingFields key={song.id}/>
       <Sortable
         items={song.blocks}
         id={block => block.id}
@@ -82,49 +83,4 @@ view AddButtons(song: Song) {
       <Icon name={icons.plus}/>"Note"
     </button>
   </div>
-}
-
-view HeadingFields(song: Song) {
-  // This view starts over for each song, and the list may still be scrolled down from the last one.
-  task start_at_the_top {
-    await next_draw()
-    if shown.block_at is none { Window.scroll_into_view("song-title") }
-  }
-
-  <header>
-    <div class="title-row">
-      <input
-        id="song-title"
-        aria-label="Song title"
-        placeholder="Untitled song"
-        value={song.title}
-        on.input={desk.change_song(song.id, it => it.title = copy value, "title {song.id}")}
-      />
-      <button
-        class="icon ghost"
-        aria-label="Delete this song"
-        data-tip="Delete this song"
-        on.click={desk.remove_song(song.id)}
-      >
-        <Icon name={icons.trash}/>
-      </button>
-    </div>
-    <label>
-      "Credit"
-      <input
-        value={song.credit}
-        on.input={desk.change_song(song.id, it => it.credit = copy value, "credit {song.id}")}
-      />
-    </label>
-    <label>
-      "Beats a minute"
-      <input
-        type="number"
-        min="30"
-        max="240"
-        value={song.tempo}
-        on.change={desk.change_song(song.id, it => it.tempo = value)}
-      />
-    </label>
-  </header>
 }
