@@ -1,4 +1,4 @@
-// What Undo, Redo and Save do with a slip, which is a number that would be refused.
+// What Undo, Redo and Save do with a refused number that's still in its field.
 import json
 import random
 import test_tabs { BrowserTab, css, open_tab }
@@ -18,7 +18,7 @@ fn new_book_with_marks(lines: [Int]) -> BrowserTab {
   tab
 }
 
-fn slip(tab: BrowserTab) {
+fn mistype_height(tab: BrowserTab) {
   tab.click(height)
   tab.press("end")
   tab.press("0")
@@ -48,10 +48,10 @@ fn give(tab: BrowserTab, command: Command, means: Means) {
   }
 }
 
-test "Undo takes back a slip, and only the next one lifts a mark" {
+test "Undo takes back a refused number, and only the next one lifts a mark" {
   means = each(Means.all)
   tab = new_book_with_marks([1, 2, 3])
-  slip(tab)
+  mistype_height(tab)
   give(tab, :undo, means)
   expect tab.value(height) == "40" and marks(tab) == [1, 2, 3]
   give(tab, :undo, means)
@@ -75,28 +75,28 @@ test "Undo takes back just the mistake, in each of the numbers" {
   expect tab.value(label) == kept and marks(tab) == [1]
 }
 
-test "a slip is still the latest change after Enter" {
+test "a refused number is still the latest change after Enter" {
   tab = new_book_with_marks([1])
-  slip(tab)
+  mistype_height(tab)
   tab.press("enter")
   expect tab.value(height) == "400" and has_notice(tab, height)
   tab.press("ctrl+z")
   expect tab.value(height) == "40" and marks(tab) == [1]
 }
 
-test "a slip that Tab has dropped is no step of Undo" {
+test "a refused number that Tab has dropped is no step of Undo" {
   tab = new_book_with_marks([1])
-  slip(tab)
+  mistype_height(tab)
   tab.press("tab")
   expect tab.value(height) == "40" and marks(tab) == [1]
   tab.press("ctrl+z")
   expect marks(tab) == []
 }
 
-test "Undo takes back a slip before the height that it was made in" {
+test "Undo takes back a refused number before the height that it was made in" {
   tab = new_book_with_marks([])
   enter(tab, height, "70")
-  slip(tab)
+  mistype_height(tab)
   expect tab.value(height) == "700"
   for kept in ["70", "40"] {
     tab.press("ctrl+z")
@@ -104,51 +104,51 @@ test "Undo takes back a slip before the height that it was made in" {
   }
 }
 
-test "taking back a slip leaves its song chosen and its line open" {
+test "taking back a refused number leaves its song chosen and its line open" {
   tab = open_tab("/")
   tab.click("No turn after Line 2")
   kept = tab.stored(:local, "songbook")
   choose_song(tab, "Sind surmani")
   tab.click("Edit Line 1")
-  slip(tab)
+  mistype_height(tab)
   expect tab.value(height) == "480"
   tab.press("ctrl+z")
   expect tab.value("Song title") == "Sind surmani" and tab.texts(css(".chosen b")) == ["Line 1"]
   expect tab.value(height) == "48" and tab.stored(:local, "songbook") == kept
 }
 
-test "the Undo button takes back a slip when there's nothing else to undo" {
+test "the Undo button takes back a refused number when there's nothing else to undo" {
   means = each(Means.mouse, :finger)
   tab = open_tab("/")
   tab.click("Edit Line 1")
   expect tab.is_disabled("Undo")
-  slip(tab)
+  mistype_height(tab)
   expect tab.value(height) == "400" and tab.is_enabled("Undo")
   give(tab, :undo, means)
   expect tab.value(height) == "40" and tab.is_disabled("Undo")
 }
 
-test "the keys for Redo drop a slip with a notice, and then redo" {
+test "the keys for Redo drop a refused number with a notice, and then redo" {
   tab = new_book_with_marks([1])
   tab.press("ctrl+z")
-  slip(tab)
+  mistype_height(tab)
   expect tab.value(height) == "400" and marks(tab) == [] and not has_notice(tab, height)
   tab.press("ctrl+shift+z")
   expect tab.value(height) == "40" and marks(tab) == [1] and has_notice(tab, height)
 }
 
-test "what could be redone still can be, once a slip has been taken back" {
+test "what could be redone still can be, once a refused number has been taken back" {
   tab = new_book_with_marks([1])
   tab.press("ctrl+z")
-  slip(tab)
+  mistype_height(tab)
   tab.press("ctrl+z")
   tab.press("ctrl+shift+z")
   expect tab.value(height) == "40" and marks(tab) == [1]
 }
 
-test "the keys for Save drop a slip with a notice, and then save" {
+test "the keys for Save drop a refused number with a notice, and then save" {
   tab = new_book_with_marks([1])
-  slip(tab)
+  mistype_height(tab)
   tab.press("ctrl+s")
   saved = json.decode<Book>(tab.downloads()[0].text())
   expect saved.songs[0].blocks.map(block => block.line()?.height else 0) == [40, 40, 40, 40]
@@ -156,9 +156,9 @@ test "the keys for Save drop a slip with a notice, and then save" {
 }
 
 // A browser gives this event before it hides the editor, which set_printing doesn't.
-test "the browser's own Print drops a slip too, with a notice" {
+test "the browser's own Print drops a refused number too, with a notice" {
   tab = new_book_with_marks([1])
-  slip(tab)
+  mistype_height(tab)
   tab.fire_event(height, "beforeprint")
   expect tab.value(height) == "40" and has_notice(tab, height)
 }
@@ -194,7 +194,7 @@ fn dismiss_notices(tab: BrowserTab) {
   while tab.is_visible("Dismiss") { tab.click(css("[role=alert] button, .toast button")) }
 }
 
-test "after Undo, Redo or Save, the fields show the book, and no slip has gone without a word" {
+test "after Undo, Redo or Save, the fields show the book, and no number is dropped silently" {
   set_time_limit(120s)
   (number, command) = (each(Number.all), each(Command.all))
   tab = new_book_with_marks([])
@@ -245,10 +245,10 @@ fn Model.leave_field(edit self) {
 }
 
 fn Model.obey(edit self, command: Command) {
-  is_slip_latest = @typing is :refused
+  is_refused_latest = @typing is :refused
   @leave_field()
   match command {
-    :undo if is_slip_latest => {}
+    :undo if is_refused_latest => {}
     :undo => if @past.pop() is some(earlier) { @future.push(replace(edit @now, earlier)) }
     :redo => if @future.pop() is some(later) { @past.push(replace(edit @now, later)) }
     :save => {}

@@ -29,21 +29,21 @@ pub view BlockFields(at: Size, name: Str) {
     }
     if block.kind is :verse(needs_music) {
       <div class="across">
-        <Tick
+        <Checkbox
           is_on={needs_music}
           on.change={desk.change_block(block.id, it => it.kind = :verse(value))}
         >
           "Sung to the music above"
-        </Tick>
+        </Checkbox>
       </div>
     }
     if at > 0 {
-      <Tick
+      <Checkbox
         is_on={block.starts_page}
         on.change={desk.change_block(block.id, it => it.starts_page = value)}
       >
         "Starts a new page"
-      </Tick>
+      </Checkbox>
     }
     <button
       class="ghost small delete"
@@ -90,26 +90,32 @@ view LineFields(id: Int, line: Line) {
       for leap in Leap.all { <option value={leap.name}>{leap.label}</option> }
     </select>
   </label>
-  <Tick is_on={line.opens_repeat} on.change={desk.change_line(id, it => it.opens_repeat = value)}>
+  <Checkbox
+    is_on={line.opens_repeat}
+    on.change={desk.change_line(id, it => it.opens_repeat = value)}
+  >
     "Opens a repeat"
-  </Tick>
-  <Tick is_on={line.closes_repeat} on.change={desk.change_line(id, it => it.closes_repeat = value)}>
+  </Checkbox>
+  <Checkbox
+    is_on={line.closes_repeat}
+    on.change={desk.change_line(id, it => it.closes_repeat = value)}
+  >
     "Closes a repeat"
-  </Tick>
-  <Tick is_on={line.has_segno} on.change={desk.change_line(id, it => it.has_segno = value)}>
+  </Checkbox>
+  <Checkbox is_on={line.has_segno} on.change={desk.change_line(id, it => it.has_segno = value)}>
     "Has the segno"
-  </Tick>
-  <Tick
+  </Checkbox>
+  <Checkbox
     is_on={line.starts_first_ending}
     on.change={desk.change_line(id, it => it.starts_first_ending = value)}
   >
     "Starts a first ending"
-  </Tick>
-  <Tick is_on={line.starts_coda} on.change={desk.change_line(id, it => it.starts_coda = value)}>
+  </Checkbox>
+  <Checkbox is_on={line.starts_coda} on.change={desk.change_line(id, it => it.starts_coda = value)}>
     "Starts the coda"
-  </Tick>
+  </Checkbox>
 }
 
-view Tick(is_on: Bool, on.change: Bool, children: view()) {
+view Checkbox(is_on: Bool, on.change: Bool, children: view()) {
   <label><input type="checkbox" checked={is_on} on.change={on.change(checked)}/>children()</label>
 }

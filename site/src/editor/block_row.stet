@@ -2,7 +2,7 @@
 // The summary shows the song as it was laid out, and the fields find the current one themselves.
 import icons { Icon }
 import ../desk
-import ../rules/book { Block, Line, asks_for_new_page }
+import ../rules/book { Block, Line, shows_tick }
 import ../rules/edition { Chapter }
 import ../rules/endings { Brackets, brackets_over }
 import ../rules/measure
@@ -40,7 +40,7 @@ pub view BlockRow(chapter: Chapter, at: Size) {
             <LineFacts line={line} brackets={brackets_over(chapter.endings, at)}/>
           }
           if @block.kind is :verse(true) { <span class="repeat">"needs the music"</span> }
-          if asks_for_new_page(@song.blocks, at) { <span class="new-page">"new page"</span> }
+          if shows_tick(@song.blocks, at) { <span class="new-page">"new page"</span> }
         </small>
       </button>
       if can_be_marked(@song.blocks, at) { <NoTurnButton block={@block} name={@name}/> }
@@ -58,7 +58,7 @@ view LineFacts(line: Line, brackets: Brackets) {
   if line.starts_first_ending { <span class="repeat">"first ending"</span> }
   if line.opens_repeat { <span class="repeat">"‖: repeat"</span> }
   if line.closes_repeat { <span class="repeat">"repeat :‖"</span> }
-  if line.leap != :onward { <span class="repeat">{line.leap.mark}</span> }
+  if line.leap != :onward { <span class="repeat">{line.leap.sign}</span> }
 }
 
 view NoTurnButton(block: Block, name: Str) {

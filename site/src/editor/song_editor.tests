@@ -1,7 +1,7 @@
 import test_tabs { css, open_tab }
 import ../helpers { choose_song, enter, set_height, with_book, with_new_song }
 import ../rules/book { Line }
-import ../rules/examples { book_of, closing, music, note, plain, score, tall, tied, verse }
+import ../rules/examples { book_of, closing, marked, music, note, plain, score, tall, verse }
 
 with test_tabs
 
@@ -47,7 +47,7 @@ test "a mark on a last block shows and counts only if that's a line which sends 
     (note(), false),
   )
 
-  tab = with_book(book_of([List.filled(3, tall(150)) + [tied(last)]]))
+  tab = with_book(book_of([List.filled(3, tall(150)) + [marked(last)]]))
   tab.click("Turn the page")
   for sign in [".forbid[aria-pressed=true]", ".no-turn", ".misfit"] {
     expect tab.count(css(sign)) == if counts { 1 } else { 0 }

@@ -15,7 +15,7 @@ test "taking the advice does what it says" {
   expect tab.texts(css(".song .pages"))[2..] == ["pp. 10–11", "pp. 12–17"]
 }
 
-test "a repeat mark without its partner is pointed out until it has one" {
+test "a repeat sign without its partner is pointed out until it has one" {
   tab = with_new_song()
   tab.click("Edit Line 2")
   tab.click("Opens a repeat")

@@ -222,9 +222,9 @@ test "signs that are never obeyed are warned of, on the screen and in print" {
 
 test "a song's signs outlast a reload and a file, and Fine leaves its coda unsung" {
   tab = with_book(book_of([score("- |:+segno - - :| - - D.S. -")]))
-  for (line, tick) in [(4, "Starts a first ending"), (9, "Starts the coda")] {
+  for (line, box) in [(4, "Starts a first ending"), (9, "Starts the coda")] {
     tab.click("Edit Line {line}")
-    tab.click(tick)
+    tab.click(box)
   }
 
   tab.click("Edit Line 7")

@@ -1,5 +1,5 @@
 // Works out the shapes that stand in for a line of music. The notes are made up, and only the
-// height, the words and the marks are the editor's. Lengths are in millimeters.
+// height, the words and the signs are the editor's. Lengths are in millimeters.
 import random
 import ../rules/book { Line }
 import ../rules/lettering { width_of }
@@ -65,26 +65,26 @@ fn phrase(text: Str, start: F64, end: F64) -> Phrase {
   result
 }
 
-fn point(x: F64, y: F64) -> Text { "{x.to_fixed(2)} {y.to_fixed(2)}" }
+fn coordinates(x: F64, y: F64) -> Text { "{x.to_fixed(2)} {y.to_fixed(2)}" }
 
 fn Engraving.add_staff(edit self, top: F64, width: F64, bars: [F64]) {
   for rule in 0..5 {
-    @rules.add("M{point(0.0, top + F64(rule) * @space)}H{width}")
+    @rules.add("M{coordinates(0.0, top + F64(rule) * @space)}H{width}")
   }
 
-  for x in bars { @rules.add("M{point(x, top)}v{@space * 4.0}") }
+  for x in bars { @rules.add("M{coordinates(x, top)}v{@space * 4.0}") }
 }
 
 // A step is half a space, counted down from the staff's top line.
 fn Engraving.add_note(edit self, x: F64, top: F64, step: Int) {
   y = top + F64(step) * @space / 2.0
   (reach, rise) = (@space * 0.58, @space * 0.22)
-  arc = "a{point(@space * 0.62, @space * 0.42)} -22 0 1 "
-  @heads.add("M{point(x - reach, y + rise)}{arc}{point(2.0 * reach, -2.0 * rise)}")
-  @heads.add("{arc}{point(-2.0 * reach, 2.0 * rise)}z")
+  arc = "a{coordinates(@space * 0.62, @space * 0.42)} -22 0 1 "
+  @heads.add("M{coordinates(x - reach, y + rise)}{arc}{coordinates(2.0 * reach, -2.0 * rise)}")
+  @heads.add("{arc}{coordinates(-2.0 * reach, 2.0 * rise)}z")
   direction = if step > 3 { 1.0 } else { -1.0 }
   @stems.add(
-    "M{point(x + direction * (reach - 0.08), y - direction * rise)}v{-direction * 3.0 * @space}"
+    "M{coordinates(x + direction * (reach - 0.08), y - direction * rise)}v{-direction * 3.0 * @space}"
   )
 }
 

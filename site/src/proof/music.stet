@@ -40,7 +40,7 @@ pub view Music(line: Line, brackets: Brackets, text: Str, width: F64, seed: Int)
         }
       }
     }
-    <Marks line={line} drawn={@drawn} width={width}/>
+    <Signs line={line} drawn={@drawn} width={width}/>
     <EndingBrackets line={line} brackets={brackets} y={@drawn.top() - 5.6} width={width}/>
   </g>
 }
@@ -63,7 +63,7 @@ view ClosingRest(beats: Int, drawn: Engraving, width: F64) {
   </g>
 }
 
-view Marks(line: Line, drawn: Engraving, width: F64) {
+view Signs(line: Line, drawn: Engraving, width: F64) {
   above = drawn.top() - 1.4
   leap_width = if line.leap == :to_coda { 25.0 } else { 16.0 }
 
@@ -83,11 +83,11 @@ view Marks(line: Line, drawn: Engraving, width: F64) {
   }
   if line.leap == :to_coda {
     <g class="to-coda" transform="translate({width - rest_width - 3.0} {above})">
-      <text class="leap" x="-2.8">{line.leap.mark}</text>
+      <text class="leap" x="-2.8">{line.leap.sign}</text>
       <path class="sign" d={coda} transform="translate(0 -1.5)"/>
     </g>
   } else if line.leap != :onward {
-    <text class="leap" x={width - rest_width - 2.0} y={above}>{line.leap.mark}</text>
+    <text class="leap" x={width - rest_width - 2.0} y={above}>{line.leap.sign}</text>
   }
 }
 

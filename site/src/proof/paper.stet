@@ -74,7 +74,7 @@ view SongPage(chapter: Chapter, page: Page, chosen: Int?, on.choose: Place) {
         height={frame.height}
         paper={paper}
       />
-      <pencil.MarginMarks chapter={chapter} at={at}/>
+      <pencil.Margins chapter={chapter} at={at}/>
     </g>
   }
 }

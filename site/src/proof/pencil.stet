@@ -1,10 +1,10 @@
 // What a proofreader would add to a page in colored pencil.
-import ../rules/book { Paper, asks_for_new_page }
+import ../rules/book { Paper, shows_tick }
 import ../rules/edition { Chapter }
 import ../rules/measure { height_of, width_on }
 import ../rules/repeats { can_be_marked }
 import ../rules/report { Turn }
-import ../rules/rustle { is_forbidden_before }
+import ../rules/rustle { is_forward_turn_forbidden }
 import ../rules/wording
 
 const arrow_back = "M-1.5 3h2.5a2 2 0 0 0 0-4h-4m2-2l-2 2l2 2"
@@ -12,7 +12,7 @@ const arrow_ahead = "M-3 1h6m-2-2l2 2l-2 2"
 const folded_page = "M0 0h2.4l1.6 1.6v3.6h-4zM2.4 0v1.6h1.6"
 
 // These are drawn from the block's top left corner.
-pub view MarginMarks(chapter: Chapter, at: Size) {
+pub view Margins(chapter: Chapter, at: Size) {
   blocks = chapter.setting.song.blocks
   paper = chapter.setting.format.paper
   margin = width_on(paper) + 8
@@ -21,10 +21,10 @@ pub view MarginMarks(chapter: Chapter, at: Size) {
   if blocks[at].is_music() {
     <text class="line-number" x="-4" y="10">"{wording.number_of(blocks, at)}"</text>
   }
-  if asks_for_new_page(blocks, at) and not chapter.report.warnings.has(:gives_way(at)) {
+  if shows_tick(blocks, at) and not chapter.report.warnings.has(:gives_way(at)) {
     <path class="new-page" d={folded_page} transform="translate(-8 0.4)"/>
   }
-  if is_marked or (at + 1 < blocks.size and is_forbidden_before(blocks, at + 1)) {
+  if is_marked or (at + 1 < blocks.size and is_forward_turn_forbidden(blocks, at + 1)) {
     <g class="no-turn" transform="translate({margin} {height_of(blocks[at], paper) + 2})">
       <circle r="2.6"/>
       <path d="M-1.8-1.8l3.6 3.6"/>

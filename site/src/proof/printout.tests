@@ -2,8 +2,8 @@ import test_tabs { BrowserTab, css, open_tab }
 import ../helpers { listed_under, with_book }
 import ../rules/book { Block, Book, Format, Paper, Priority }
 import ../rules/drafts {
-  Met, book_from, drafts_from, jumps_ahead_in, lost_tick_warnings, names_in, reasons_against,
-  turns_back_in, warnings_for, with_new_pages,
+  Met, book_from, drafts_from, jumps_ahead_in, tick_warnings_for, names_in, reasons_against,
+  turns_back_in, warnings_for, with_ticks,
 }
 import ../rules/examples { book_of, note, tall, verse }
 
@@ -69,7 +69,7 @@ test "a printed book keeps the brief's three rules" {
   songs = [2 * seed, 2 * seed + 1].map(it => if seed < 16 {
     drafts_from(it)
   } else {
-    with_new_pages(drafts_from(it), it + 1)
+    with_ticks(drafts_from(it), it + 1)
   })
 
   format = Format { paper: Paper.all[seed % 4], priority: Priority.all[seed % 3] }
@@ -88,12 +88,12 @@ test "a printed book keeps the brief's three rules" {
     expect blocks.all(it => it.is_flagged == not reasons.is_empty())
     for next in 1..9 {
       is_turned = blocks[next].page / 2 != blocks[next - 1].page / 2
-      expect not (is_turned and song[next - 1].is_tied) or blocks[next].is_flagged
-      if song[next].starts_page and blocks[next].page > blocks[next - 1].page { signs += 1 }
+      expect not (is_turned and song[next - 1].is_marked) or blocks[next].is_flagged
+      if song[next].is_ticked and blocks[next].page > blocks[next - 1].page { signs += 1 }
     }
 
     flags.append(reasons.map(why => "Song {at + 1}. {why}"))
-    texts = warnings_for(song) + lost_tick_warnings(song, blocks.map(it => it.page))
+    texts = warnings_for(song) + tick_warnings_for(song, blocks.map(it => it.page))
     warnings.append(texts.map(text => "Song {at + 1}. {text}"))
     for back in turns_back_in(song, blocks.map(it => it.page)) {
       expect not back.is_forbidden() or blocks[0].is_flagged

@@ -2,7 +2,7 @@
 import test_tabs { BrowserTab, css }
 import ../helpers { drag_block, listed_under, save_and_reopen, with_book }
 import ../rules/book { Block }
-import ../rules/examples { book_of, new_page, note, resting, score, sung, verse }
+import ../rules/examples { book_of, note, resting, score, sung, ticked, verse }
 
 with test_tabs
 
@@ -90,7 +90,7 @@ test "ticked lyrics face their music, and the contents follow the song that they
 }
 
 test "a tick goes with its line, is hidden at the top of the song, and isn't given to a new line" {
-  tab = with_book(book_of([[resting(30), resting(30), new_page(resting(30)), resting(30)]]))
+  tab = with_book(book_of([[resting(30), resting(30), ticked(resting(30)), resting(30)]]))
   drag_block(tab, 3, 1)
   tab.click("Edit Line 1")
   expect printed_lines(tab) == ["1 2 3 4"]

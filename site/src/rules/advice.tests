@@ -1,4 +1,4 @@
-import ./examples { book_of, new_page, six_rows, sung, tall, verse }
+import ./examples { book_of, six_rows, sung, tall, ticked, verse }
 
 fn advice_for(height: LineHeight, lines: Size) -> Advice? {
   advise(Edition(book_of([List.filled(lines, tall(height))])), 0)
@@ -24,13 +24,13 @@ test "a trim is advised for a noisy turn before a verse" {
 
 test "the advice reckons with a tick for a new page, and leaves it on" {
   // Without the tick, the heading and Lines 1 and 2 would share a page, and nothing would be wrong.
-  var drawn = book_of([[tall(30), new_page(tall(110)), tall(110)]])
+  var drawn = book_of([[tall(30), ticked(tall(110)), tall(110)]])
   expect advise(Edition(drawn), 0) == Advice { trim: 4, problems_left: 0 }
   trim_lines(edit drawn.songs[0], 4)
-  expect drawn.songs[0].blocks == [tall(26), new_page(tall(106)), tall(106)]
+  expect drawn.songs[0].blocks == [tall(26), ticked(tall(106)), tall(106)]
 
   // Three pages need a turn, however short their lines are.
-  expect advise(Edition(book_of([List.filled(3, new_page(tall(99)))])), 0) is none
+  expect advise(Edition(book_of([List.filled(3, ticked(tall(99)))])), 0) is none
 }
 
 test "a line isn't trimmed below the least height" {

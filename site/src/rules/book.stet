@@ -17,7 +17,7 @@ pub table Dynamic | word: Str     | exposure: Int {
 }
 
 // Where the singers go at the end of a line, once any repeat has been sung.
-pub table Leap | label: Str  | mark: Str {
+pub table Leap | label: Str  | sign: Str {
   onward       | "Sing on"   | ""
   da_capo      | "Da capo"   | "D.C."
   dal_segno    | "Dal segno" | "D.S."
@@ -41,8 +41,9 @@ pub data Line {
 // A verse that `needs_music` is sung to the music above it, so both have to be in view.
 pub type Kind = music(Line) | verse(needs_music: Bool) | note
 
-// `forbids_turn` marks the point between this block and the next one. `starts_page` puts the
-// block at the top of a page if the marks allow, and a song's first block is there anyway.
+// `forbids_turn` is a mark, on the point between this block and the next one. `starts_page` is a
+// tick, which puts the block at the top of a page if the marks allow. Saved books have these names,
+// and all other code says "mark" and "tick".
 pub data Block {
   key id: Int,
   kind: Kind,
@@ -82,8 +83,8 @@ pub fn Block.line(self) -> Line? {
 pub fn Block.is_music(self) -> Bool { @kind is :music(_) }
 pub fn Block.is_sung(self) -> Bool { @kind is :music(_) | :verse(true) }
 
-// A tick on a song's first block is kept, but isn't shown.
-pub fn asks_for_new_page(blocks: [Block], at: Size) -> Bool { at > 0 and blocks[at].starts_page }
+// A song's first block is at the top of a page anyway, so its tick is kept, but isn't shown.
+pub fn shows_tick(blocks: [Block], at: Size) -> Bool { at > 0 and blocks[at].starts_page }
 
 pub fn Book.ids(self) -> List<Int> {
   @songs.flat_map(song => [song.id] + song.blocks.map(block => block.id))

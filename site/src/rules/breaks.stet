@@ -1,7 +1,7 @@
 // Finds the cheapest way to cut a song into pages. It works back from the song's end, and records
 // the best page to set from each block on each side.
 import ./galley {
-  Cost, Galley, Page, Side, side_of, total_cost, total_forbidden, total_lost, total_price,
+  Cost, Galley, Page, Side, side_of, total_cost, total_forbidden, total_giving_way, total_price,
 }
 
 // Where the best page ends, and what it and all of the pages after it cost.
@@ -22,7 +22,7 @@ fn cost_through(galley: Galley, side: Side, from: Size, to: Size, next: Choices)
   rest = next.on(side.other()).cost
   Cost {
     forbidden_turns: page.forbidden_turns + rest.forbidden_turns,
-    lost_ticks: page.lost_ticks + rest.lost_ticks,
+    ticks_giving_way: page.ticks_giving_way + rest.ticks_giving_way,
     price: page.price + rest.price,
   }
 }
@@ -39,7 +39,7 @@ spec fn rank_through(
   rest = next.on(side.other()).cost
   (
     page.forbidden_turns + rest.forbidden_turns,
-    page.lost_ticks + rest.lost_ticks,
+    page.ticks_giving_way + rest.ticks_giving_way,
     page.price + rest.price,
   )
 }
@@ -117,7 +117,8 @@ pub fn Breaks.pages(self, first: Size) -> List<Page> {
     invariant @galley.is_cut_up_to(from, pages, first)
     invariant total_forbidden(pages) + @least_cost(from, side_of(number)).forbidden_turns
       == least.forbidden_turns
-    invariant total_lost(pages) + @least_cost(from, side_of(number)).lost_ticks == least.lost_ticks
+    invariant total_giving_way(pages) + @least_cost(from, side_of(number)).ticks_giving_way
+      == least.ticks_giving_way
     invariant total_price(pages) + @least_cost(from, side_of(number)).price == least.price
     decreases (@galley.slugs.size - from, number % 2)
 

@@ -30,8 +30,8 @@ test "a song spreads out if the next one would rather start on the left" {
 }
 
 test "no price is too high for avoiding a forbidden turn" {
-  tied = slug(45, turn_price: 0, forbidden_turns: 1)
-  expect cut([slug(45), slug(45, turn_price: 1 << 40), tied, tied, tied])
+  forbidden = slug(45, turn_price: 0, forbidden_turns: 1)
+  expect cut([slug(45), slug(45, turn_price: 1 << 40), forbidden, forbidden, forbidden])
     == ["2: 0-1", "3: 1-1", "4: 1-3", "5: 3-5"]
 }
 

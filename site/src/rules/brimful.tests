@@ -1,5 +1,5 @@
 import ./book { Line }
-import ./examples { book_of, music, new_page, score, tall }
+import ./examples { book_of, music, score, tall, ticked }
 
 test "a song that follows a one-page song is turned in its repeat" {
   repeated = [tall(90), tall(90), music(Line { height: 90, closes_repeat: true })]
@@ -22,4 +22,4 @@ test "filled pages take no notice of a tick for a new page" (saved: book.Book) {
   expect tally(Edition(saved)) == tally(Edition(unticked))
 }
 
-expect tally(Edition(book_of([List.filled(4, new_page(tall(30)))]))) == Tally { pages: 2 }
+expect tally(Edition(book_of([List.filled(4, ticked(tall(30)))]))) == Tally { pages: 2 }

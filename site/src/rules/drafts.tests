@@ -15,16 +15,16 @@ data Signs {
   coda: Bool = false,
 }
 
-type Sort = line(Signs) | plain_line | lyrics(is_ticked: Bool) | remark
+type Sort = line(Signs) | plain_line | lyrics(is_sung: Bool) | remark
 type Rest = Int where 0 <= it <= 3
 
 pub data Draft {
   sort: Sort,
   bulk: Bulk,
-  is_tied: Bool,
+  is_marked: Bool,
   dynamic: Dynamic = :mf,
   rest: Rest = 0,
-  starts_page: Bool = false,
+  is_ticked: Bool = false,
 }
 
 pub type Drafts = [Draft; 9]
@@ -59,11 +59,11 @@ fn Draft.block(self, id: Int, name: Str) -> Block {
     id,
     kind: :note,
     text: List.filled(rows_in(@bulk), "{name}").join("\n"),
-    forbids_turn: @is_tied,
-    starts_page: @starts_page,
+    forbids_turn: @is_marked,
+    starts_page: @is_ticked,
   }
 
-  if @sort is :lyrics(is_ticked) { return Block { ..block, kind: :verse(is_ticked) } }
+  if @sort is :lyrics(is_sung) { return Block { ..block, kind: :verse(is_sung) } }
   signs = @signs() else return block
   line = Line {
     height: @height(),
@@ -84,7 +84,7 @@ fn Draft.block(self, id: Int, name: Str) -> Block {
 // aren't.
 pub fn drafts_from(seed: Int) -> Drafts {
   var dice = random.new(u64(seed))
-  var song = [Draft { sort: :plain_line, bulk: :small, is_tied: false }; 9]
+  var song = [Draft { sort: :plain_line, bulk: :small, is_marked: false }; 9]
   for edit draft in song {
     draft.sort = match dice.below(6) {
       0 => :lyrics(dice.below(2) == 0)
@@ -99,7 +99,7 @@ pub fn drafts_from(seed: Int) -> Drafts {
     }
 
     draft.bulk = if dice.below(6) == 0 { :huge } else { Bulk.all[dice.below(3)] }
-    draft.is_tied = dice.below(3) == 0
+    draft.is_marked = dice.below(3) == 0
   }
 
   for edit draft in song {
@@ -116,14 +116,14 @@ pub fn drafts_from(seed: Int) -> Drafts {
 }
 
 // The same song, with about a quarter of its blocks ticked for a new page.
-pub fn with_new_pages(take song: Drafts, seed: Int) -> Drafts {
+pub fn with_ticks(take song: Drafts, seed: Int) -> Drafts {
   var dice = random.new(u64(seed))
-  for edit draft in song { draft.starts_page = dice.below(4) == 0 }
+  for edit draft in song { draft.is_ticked = dice.below(4) == 0 }
   song
 }
 
-pub fn without_new_pages(take song: Drafts) -> Drafts {
-  for edit draft in song { draft.starts_page = false }
+pub fn without_ticks(take song: Drafts) -> Drafts {
+  for edit draft in song { draft.is_ticked = false }
   song
 }
 
@@ -305,7 +305,7 @@ pub fn turns_back_in(song: [Draft], pages: [Int]) -> List<Met> {
           route: "{label}: {names[at]} to {names[to]}",
           from: pages[at],
           to: pages[to],
-          verdict: song[last_line].verdict(draft.is_tied and label != "Lyrics"),
+          verdict: song[last_line].verdict(draft.is_marked and label != "Lyrics"),
           rustle: song[last_line].rustle(),
         })
       }
@@ -323,7 +323,7 @@ pub fn jumps_ahead_in(song: [Draft], pages: [Int]) -> List<Met> {
     route: "{jump.sign}: {names[jump.from]} to {names[jump.to]}",
     from: pages[jump.from],
     to: pages[jump.to],
-    verdict: song[jump.from].verdict(song[jump.from].is_tied),
+    verdict: song[jump.from].verdict(song[jump.from].is_marked),
     rustle: song[jump.from].rustle(),
   })
 }
@@ -333,23 +333,23 @@ fn all_met_in(song: [Draft], pages: [Int]) -> List<Met> {
 }
 
 // Whether a mark forbids turning forward after each block.
-fn ties_in(song: [Draft]) -> List<Bool> {
-  var ties = List<Bool>(), is_tied = false
+fn forbidden_points_in(song: [Draft]) -> List<Bool> {
+  var points = List<Bool>(), is_forbidden = false
   for at, draft in song {
     sings_on = song[at + 1..].any(later => later.sort is not :remark | :lyrics(false))
     is_skipped = draft.sort is :remark or (draft.sort is :lyrics(false) and sings_on)
-    is_tied = draft.is_tied or (is_tied and is_skipped)
-    ties.push(is_tied and at + 1 < song.size)
+    is_forbidden = draft.is_marked or (is_forbidden and is_skipped)
+    points.push(is_forbidden and at + 1 < song.size)
   }
 
-  ties
+  points
 }
 
 // Counts the leaves that a singer turns at a mark, whichever way they go.
 pub fn forbidden_turns_in(song: [Draft], pages: [Int]) -> Int {
   var leaves = 0
-  for at, is_tied in ties_in(song) {
-    if is_tied { leaves += pages[at + 1] / 2 - pages[at] / 2 }
+  for at, is_forbidden in forbidden_points_in(song) {
+    if is_forbidden { leaves += pages[at + 1] / 2 - pages[at] / 2 }
   }
 
   for met in all_met_in(song, pages) {
@@ -360,17 +360,17 @@ pub fn forbidden_turns_in(song: [Draft], pages: [Int]) -> Int {
 }
 
 // The names of the ticked blocks that have another above them on their page.
-pub fn lost_ticks_in(song: [Draft], pages: [Int]) -> List<Text> {
-  var lost = List<Text>()
+pub fn ticks_giving_way_in(song: [Draft], pages: [Int]) -> List<Text> {
+  var giving_way = List<Text>()
   for at in 1..song.size {
-    if song[at].starts_page and pages[at] == pages[at - 1] { lost.push(names_in(song)[at]) }
+    if song[at].is_ticked and pages[at] == pages[at - 1] { giving_way.push(names_in(song)[at]) }
   }
 
-  lost
+  giving_way
 }
 
-pub fn lost_tick_warnings(song: [Draft], pages: [Int]) -> List<Text> {
-  lost_ticks_in(song, pages).map(name => "{name}'s new page gives way to a no-turn mark.")
+pub fn tick_warnings_for(song: [Draft], pages: [Int]) -> List<Text> {
+  ticks_giving_way_in(song, pages).map(name => "{name}'s new page gives way to a no-turn mark.")
 }
 
 pub fn price_of_rustle(rustle: Int) -> Int {
@@ -423,16 +423,16 @@ pub fn reasons_against(song: [Draft], format: Format) -> List<Text> {
   }
 
   // With a spread for each block, a singer turns over all that a marked repeat or jump holds.
-  var ties = ties_in(song)
+  var passage_goes_on = forbidden_points_in(song)
   for met in all_met_in(song, List.filled_by(song.size, at => Int(2 * at))) {
     if met.is_forbidden() {
-      ties[min(met.from, met.to) / 2..max(met.from, met.to) / 2].fill(true)
+      passage_goes_on[min(met.from, met.to) / 2..max(met.from, met.to) / 2].fill(true)
     }
   }
 
   var from = 0
-  for at, is_tied in ties {
-    if is_tied { continue }
+  for at, goes_on in passage_goes_on {
+    if goes_on { continue }
     run = heights[from..at + 1]
     if folds_for(run, room, format.least_gap).is_empty() {
       height = run.sum() + (run.size - 1) * format.least_gap

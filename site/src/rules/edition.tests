@@ -1,7 +1,7 @@
-import ./examples { book_of, tall, tied }
+import ./examples { book_of, marked, tall }
 
 test "a page's number finds its song, and a blank page isn't where a song starts" {
-  edition = Edition(book_of([[tall(150)], [tied(tall(150)), tall(150)]]))
+  edition = Edition(book_of([[tall(150)], [marked(tall(150)), tall(150)]]))
   chapters = List.filled_by(8, number => edition.sheet(number)?.chapter)
   expect chapters == [none, none, 0, 1, 1, 1, none, none]
   expect edition.chapters.map(chapter => chapter.title_page()) == [2, 4]

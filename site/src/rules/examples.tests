@@ -7,8 +7,8 @@ pub fn note() -> Block { Block { id: 0, kind: :note, text: "Stand." } }
 pub fn verse(needs_music: Bool) -> Block { Block { id: 0, kind: :verse(needs_music), text: "La" } }
 
 pub fn tall(height: LineHeight) -> Block { music(Line { height }) }
-pub fn tied(block: Block) -> Block { Block { ..block, forbids_turn: true } }
-pub fn new_page(block: Block) -> Block { Block { ..block, starts_page: true } }
+pub fn marked(block: Block) -> Block { Block { ..block, forbids_turn: true } }
+pub fn ticked(block: Block) -> Block { Block { ..block, starts_page: true } }
 
 pub fn sung(height: LineHeight, dynamic: Dynamic, rest: Beats = 0) -> Block {
   music(Line { height, dynamic, closing_rest: rest })

@@ -1,11 +1,11 @@
 import ./book { Block, Blocks, Book, Dynamic, Format, Priority, Tempo }
 import ./drafts {
   Drafts, Met, book_from, drafts_from, forbidden_turns_in, jumps_ahead_in, leaf_prices_in,
-  lost_tick_warnings, lost_ticks_in, pagings_of, price_of_rustle, reasons_against, turns_back_in,
-  warnings_for, with_new_pages, without_new_pages,
+  tick_warnings_for, ticks_giving_way_in, pagings_of, price_of_rustle, reasons_against,
+  turns_back_in, warnings_for, with_ticks, without_ticks,
 }
 import ./examples {
-  book_of, closing, new_page, note, opening, resting, score, segno, six_rows, sung, then, tied,
+  book_of, closing, marked, note, opening, resting, score, segno, six_rows, sung, then, ticked,
   verse,
 }
 import ./rustle
@@ -69,12 +69,13 @@ test "the builder turns at a rest among the lines, and not softly into the verse
 }
 
 test "a mark isn't dodged by turning after the translation that's under its line" {
-  edition = edition_of([sung(150, :pp), tied(sung(150, :f)), verse(false), sung(150, :pp)])
+  edition = edition_of([sung(150, :pp), marked(sung(150, :f)), verse(false), sung(150, :pp)])
   expect turns(edition) == ["p. 3, Line 1: Awkward, 100%"]
   expect misfit_rows(edition).is_empty()
 
-  held = edition_of([tied(sung(150, :pp)), tied(sung(150, :f)), verse(false), sung(150, :pp)])
-  expect flags(held) == ["No turn is allowed from Line 1 to Line 3"]
+  both_marked =
+    edition_of([marked(sung(150, :pp)), marked(sung(150, :f)), verse(false), sung(150, :pp)])
+  expect flags(both_marked) == ["No turn is allowed from Line 1 to Line 3"]
 }
 
 // The page that each block is on.
@@ -112,8 +113,8 @@ test "a song that has to turn back at one mark still keeps its other" {
     opening(sung(90, :pp)),
     sung(90, :pp),
     sung(90, :f),
-    tied(resting(90)),
-    tied(closing(sung(90, :pp))),
+    marked(resting(90)),
+    marked(closing(sung(90, :pp))),
   ])
 
   expect turns(edition) == ["p. 3, Line 3: Covered by sound, 15%"]
@@ -122,7 +123,7 @@ test "a song that has to turn back at one mark still keeps its other" {
 }
 
 test "a marked repeat and the line after it are one passage" {
-  edition = edition_of([opening(resting(190)), tied(closing(resting(190))), resting(190)])
+  edition = edition_of([opening(resting(190)), marked(closing(resting(190))), resting(190)])
   expect pages_in(edition.chapters[0]) == [2, 3, 4]
   expect turns(edition) == ["p. 3, Line 2: Forbidden, 0%"]
   expect turn_backs(edition) == []
@@ -131,7 +132,7 @@ test "a marked repeat and the line after it are one passage" {
 
 test "a mark on lyrics forbids no turn back" {
   edition =
-    edition_of(List.filled(2, resting(190)) + [tied(verse(true)), verse(true)].map(six_rows))
+    edition_of(List.filled(2, resting(190)) + [marked(verse(true)), verse(true)].map(six_rows))
   expect turn_backs(edition)
     == ["Lyrics: Lyrics 1 to Line 1, p. 4 to 2", "Lyrics: Lyrics 2 to Line 1, p. 4 to 2"]
   expect flags(edition) == []
@@ -201,7 +202,7 @@ test "a repeat and a turn among lines that are never sung still count" {
 fn warnings(edition: Edition) -> List<Text> { warning_rows(edition).map(it => it.text) }
 
 test "of two ticks that would force a turn at a mark, one gives way" {
-  edition = edition_of([tied(resting(30)), new_page(tied(resting(30))), new_page(resting(30))])
+  edition = edition_of([marked(resting(30)), ticked(marked(resting(30))), ticked(resting(30))])
   expect pages_in(edition.chapters[0]) == [2, 2, 3]
   expect turns(edition) == [] and flags(edition) == []
   expect warnings(edition) == ["Line 2's new page gives way to a no-turn mark."]
@@ -223,19 +224,19 @@ test "a tick in a marked repeat is never blamed, whether or not the repeat fits"
 }
 
 type ShortRest = Int where 0 <= it <= 3
-type Sketch = line(Dynamic, ShortRest) | lyrics(is_ticked: Bool) | remark
-data Drawn { sketch: Sketch, is_tied: Bool }
+type Sketch = line(Dynamic, ShortRest) | lyrics(is_sung: Bool) | remark
+data Drawn { sketch: Sketch, is_marked: Bool }
 
 // Two of these fill a page, so that even a short song has turns.
 fn block_from(drawn: Drawn) -> Block {
   text = List.filled(15, "la").join("\n")
   block = match drawn.sketch {
     :line(dynamic, rest) => sung(90, dynamic, rest: rest)
-    :lyrics(is_ticked) => verse(is_ticked)
+    :lyrics(is_sung) => verse(is_sung)
     :remark => note()
   }
 
-  Block { ..block, text, forbids_turn: drawn.is_tied }
+  Block { ..block, text, forbids_turn: drawn.is_marked }
 }
 
 // Sings through a song, to find the rustle of a turn before one block. It's none in a pause.
@@ -266,7 +267,8 @@ test "the rows call just the noisy and forbidden turns trouble, and just the pau
     for page in chapter.setting.pages {
       if page.number % 2 == 1 or page.from == 0 { continue }
       heard = heard_before(songs[at], page.from, tempo)
-      if rustle.is_forbidden_before(drawn.songs[at].blocks, page.from) or (heard else 0) > 20 {
+      if rustle.is_forward_turn_forbidden(drawn.songs[at].blocks, page.from)
+          or (heard else 0) > 20 {
         troubles.push((page.number - 1, heard else 0))
       } else if heard is none {
         pauses.push(page.number - 1)
@@ -293,7 +295,7 @@ fn as_met(row: DetourRow) -> (Text, Met) {
 }
 
 // Half of a generated song's blocks start a new page, which leaves the builder little to choose.
-fn ticked_and_not(songs: [Drafts]) -> List<Drafts> { songs.map(without_new_pages) + songs }
+fn ticked_and_not(songs: [Drafts]) -> List<Drafts> { songs.map(without_ticks) + songs }
 
 test "the turns back are those that a singer meets, in that order" (
   drawn: [Drafts; 3],
@@ -311,7 +313,7 @@ test "the turns back are those that a singer meets, in that order" (
 
 // Generated songs seldom have a jump, and about a third of the seeded ones do.
 fn and_seeded(songs: [Drafts], seed: Int) -> List<Drafts> {
-  ticked_and_not(songs + [with_new_pages(drafts_from(seed), seed + 1)])
+  ticked_and_not(songs + [with_ticks(drafts_from(seed), seed + 1)])
 }
 
 test "the jumps are those that a singer turns ahead for, once each" (
@@ -363,17 +365,17 @@ test "ticks cause no forbidden turn and no flag, and no paging keeps more of the
   seed: u16,
   format: Format,
 ) {
-  songs = [drawn, with_new_pages(drafts_from(seed), seed + 1)]
-  unticked = Edition(book_from(songs.map(without_new_pages), format))
+  songs = [drawn, with_ticks(drafts_from(seed), seed + 1)]
+  unticked = Edition(book_from(songs.map(without_ticks), format))
   for at, chapter in Edition(book_from(songs, format)).chapters {
     (song, pages, plain) = (songs[at], pages_in(chapter), unticked.chapters[at])
     made = forbidden_turns_in(song, pages)
     expect made == forbidden_turns_in(song, pages_in(plain))
     expect chapter.report.misfits == plain.report.misfits
 
-    lost = lost_ticks_in(song, pages).size
-    if lost == 0 { continue }
-    better = pagings_of(song, format).filter(it => lost_ticks_in(song, it).size < lost)
+    giving_way = ticks_giving_way_in(song, pages).size
+    if giving_way == 0 { continue }
+    better = pagings_of(song, format).filter(it => ticks_giving_way_in(song, it).size < giving_way)
     expect better.all(it => forbidden_turns_in(song, it) > made)
   }
 }
@@ -387,7 +389,7 @@ test "a ticked block starts its page or has one warning, which opens it" (
   edition = Edition(book_from(songs, format))
   var warnings = List<Text>()
   for at, chapter in edition.chapters {
-    texts = warnings_for(songs[at]) + lost_tick_warnings(songs[at], pages_in(chapter))
+    texts = warnings_for(songs[at]) + tick_warnings_for(songs[at], pages_in(chapter))
     warnings.append(texts.map(text => "Song {at + 1}: {text}"))
   }
 

@@ -23,7 +23,7 @@ pub data Slug {
   height: Millimeters,
   forbidden_turns: Size,
   turn_price: Size,
-  starts_page: Bool = false,
+  is_ticked: Bool = false,
 }
 
 // The song's last page decides which side the next song starts on, so each side has a price.
@@ -38,12 +38,12 @@ pub data Galley {
   sequel: Sequel,
 } where slugs.size >= 1 and room >= 1
 
-// A tick for a new page is lost if its block has another above it. These are counted apart, so that
-// no tick can ever pay for a forbidden turn, and no saving for either.
-pub data Cost { forbidden_turns: Int = 0, lost_ticks: Int = 0, price: Int = 0 }
+// A tick for a new page gives way if its block has another above it. These are counted apart, so
+// that no tick can ever pay for a forbidden turn, and no saving for either.
+pub data Cost { forbidden_turns: Int = 0, ticks_giving_way: Int = 0, price: Int = 0 }
 
 // Ranks compare by their first parts, then by their second, and then by their third.
-pub fn Cost.rank(self) -> (Int, Int, Int) { (@forbidden_turns, @lost_ticks, @price) }
+pub fn Cost.rank(self) -> (Int, Int, Int) { (@forbidden_turns, @ticks_giving_way, @price) }
 
 pub fn side_of(page_number: Size) -> Side {
   // As in any book, the odd pages are on the right.
@@ -140,8 +140,8 @@ pub fn Galley.cost(self, side: Side, from: Size, to: Size) -> Cost {
   spec is_turn = side == :left and from != 0
   spec ends_song = to == @slugs.size
   claim result.forbidden_turns == if is_turn { @slugs[from].forbidden_turns } else { 0 }
-  claim result.lost_ticks
-    == if from == to { 0 } else { @slugs[from + 1..to].count(slug => slug.starts_page) }
+  claim result.ticks_giving_way
+    == if from == to { 0 } else { @slugs[from + 1..to].count(slug => slug.is_ticked) }
 
   // Each thing is paid for once. The next song starts on the other side from this one's last page.
   claim result.price
@@ -153,18 +153,18 @@ pub fn Galley.cost(self, side: Side, from: Size, to: Size) -> Cost {
   claim never panics
 
   price = @page_price + @spacing_price(from, to) + @sequel_price(side, to)
-  lost_ticks = @slugs[min(from + 1, to)..to].count(slug => slug.starts_page)
-  if not is_turned_to(side, from) { return Cost { lost_ticks, price } }
+  ticks_giving_way = @slugs[min(from + 1, to)..to].count(slug => slug.is_ticked)
+  if not is_turned_to(side, from) { return Cost { ticks_giving_way, price } }
   slug = @slugs[from]
-  Cost { forbidden_turns: slug.forbidden_turns, lost_ticks, price: price + slug.turn_price }
+  Cost { forbidden_turns: slug.forbidden_turns, ticks_giving_way, price: price + slug.turn_price }
 }
 
 pub spec fn total_forbidden(pages: [Page]) -> Int { pages.sum(page => page.cost.forbidden_turns) }
-pub spec fn total_lost(pages: [Page]) -> Int { pages.sum(page => page.cost.lost_ticks) }
+pub spec fn total_giving_way(pages: [Page]) -> Int { pages.sum(page => page.cost.ticks_giving_way) }
 pub spec fn total_price(pages: [Page]) -> Int { pages.sum(page => page.cost.price) }
 
 pub spec fn total_cost(pages: [Page]) -> (Int, Int, Int) {
-  (total_forbidden(pages), total_lost(pages), total_price(pages))
+  (total_forbidden(pages), total_giving_way(pages), total_price(pages))
 }
 
 // No other way to cut the song has fewer forbidden turns, or as few and keeps more ticks, or does

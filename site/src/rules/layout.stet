@@ -4,7 +4,7 @@ import ./breaks { Breaks }
 import ./detour { Detour }
 import ./galley { Galley, Page, Sequel, side_of, total_forbidden }
 import ./jumps { is_detour_in }
-import ./pricing { galley_of, is_galley_of, is_tied_before }
+import ./pricing { galley_of, is_galley_of, continues_passage }
 import ./rustle
 
 // Page 1 is the title page.
@@ -100,9 +100,9 @@ pub fn Setting.page_of(self, block: Size) -> Size {
 pub fn Setting.is_too_tall(self, block: Size) -> Bool { @galley.slugs[block].height > @galley.room }
 
 // Whether a turn just before this block would break a mark, singing on, going back or jumping.
-pub fn Setting.is_tied(self, block: Size) -> Bool {
+pub fn Setting.continues_passage(self, block: Size) -> Bool {
   require block < @song.blocks.size
-  claim result == is_tied_before(@song.blocks, block)
+  claim result == continues_passage(@song.blocks, block)
 
   @galley.slugs[block].forbidden_turns > 0
 }
@@ -120,8 +120,8 @@ pub proof fn only_flagged_songs_turn_at_a_mark(setting: Setting, page: Page) {
   require setting.pages.has(page) and not setting.is_impossible()
   claim if page.number % 2 == 0 and page.from > 0 {
     not setting.song.blocks[page.from - 1].forbids_turn
-      and not rustle.is_forbidden_before(setting.song.blocks, page.from)
-      and not rustle.is_held_by_a_mark(setting.song.blocks, page.from)
+      and not rustle.is_forward_turn_forbidden(setting.song.blocks, page.from)
+      and not rustle.is_between_mark_and_singing(setting.song.blocks, page.from)
   }
 }
 
@@ -142,7 +142,7 @@ pub proof fn only_flagged_songs_turn_on_a_detour_from_a_mark(setting: Setting, d
 
     // The turn that reaches the lower line's spread would be inside the detour.
     prove upper < page.from <= lower
-    prove not is_tied_before(setting.song.blocks, page.from)
+    prove not continues_passage(setting.song.blocks, page.from)
   }
 }
 
@@ -158,7 +158,7 @@ pub proof fn only_flagged_songs_overflow(setting: Setting, page: Page) {
 pub proof fn no_forbidden_turn_could_be_avoided(setting: Setting, rival: List<Page>) {
   require setting.has_forbidden_turn() and setting.galley.is_cut_into(rival, setting.first_page)
   claim any page in rival {
-    page.number % 2 == 0 and is_tied_before(setting.song.blocks, page.from)
+    page.number % 2 == 0 and continues_passage(setting.song.blocks, page.from)
   }
 
   prove every page in setting.pages { page.cost.forbidden_turns >= 0 }

@@ -1,5 +1,5 @@
 import ./book { Block, Blocks, Line }
-import ./examples { book_of, music, new_page, note, tall, tied }
+import ./examples { book_of, marked, music, note, tall, ticked }
 import ./measure
 
 fn pages_of(songs: [Blocks]) -> List<Text> {
@@ -51,8 +51,8 @@ test "a short song isn't spread very thin just to save a blank page" {
 }
 
 test "a song is flagged when a marked passage is longer than two pages" {
-  expect not lay_out(book_of([List.filled(4, tied(tall(90)))]))[0].is_impossible()
-  expect lay_out(book_of([List.filled(5, tied(tall(90)))]))[0].is_impossible()
+  expect not lay_out(book_of([List.filled(4, marked(tall(90)))]))[0].is_impossible()
+  expect lay_out(book_of([List.filled(5, marked(tall(90)))]))[0].is_impossible()
 }
 
 test "a song is flagged when a block is taller than a page" {
@@ -61,28 +61,28 @@ test "a song is flagged when a block is taller than a page" {
 }
 
 test "a ticked block starts a page, and a tick on a song's first changes nothing" {
-  expect pages_of([[tall(30), tall(30), new_page(note()), tall(30)]]) == ["2: 0-2", "3: 2-4"]
-  expect pages_of([[tall(30)], [new_page(tall(30)), tall(30)]]) == ["2: 0-1", "3: 0-2"]
+  expect pages_of([[tall(30), tall(30), ticked(note()), tall(30)]]) == ["2: 0-2", "3: 2-4"]
+  expect pages_of([[tall(30)], [ticked(tall(30)), tall(30)]]) == ["2: 0-1", "3: 0-2"]
 }
 
 test "a tick just after a mark is given the facing page, whatever that costs" {
-  var drawn = book_of([[tall(30)], [tied(tall(30)), new_page(tall(30))]])
+  var drawn = book_of([[tall(30)], [marked(tall(30)), ticked(tall(30))]])
   drawn.format.priority = :thrifty
   setting = lay_out(drawn)[1]
   expect (setting.page_of(0), setting.page_of(1)) == (4, 5) and not setting.is_impossible()
 }
 
-data Drawn { height: Height, is_tied: Bool }
+data Drawn { height: Height, is_marked: Bool }
 type Height = Int where 50 <= it <= 130
 
 fn fits_a_page(heights: [Size]) -> Bool { heights.sum() + 4 * (heights.size - 1) <= 216 }
 
-// Another way to say that a song can be set: each run of tied lines fits on two facing pages.
+// Another way to say that a song can be set: each passage of marked lines fits on two facing pages.
 fn every_run_fits(lines: [Drawn]) -> Bool {
   var run = List<Size>()
   for at, line in lines {
     run.push(if at == 0 { line.height + measure.heading_height } else { line.height })
-    if line.is_tied and at + 1 < lines.size { continue }
+    if line.is_marked and at + 1 < lines.size { continue }
     folds = List.filled_by(run.size + 1, fold => fold)
     if not folds.any(fold => fits_a_page(run[..fold]) and fits_a_page(run[fold..])) { return false }
     run.clear()
@@ -96,7 +96,7 @@ test "a song is flagged just when a run won't fit, whatever comes before it" (
   opener: Height,
 ) {
   if lines.is_empty() { return }
-  blocks = lines.map(line => Block { ..tall(line.height), forbids_turn: line.is_tied })
+  blocks = lines.map(line => Block { ..tall(line.height), forbids_turn: line.is_marked })
   settings = lay_out(book_of([[tall(opener), tall(opener)], blocks, [note()]]))
   expect settings[1].is_impossible() == not every_run_fits(lines)
 }
@@ -107,12 +107,12 @@ fn cheapest(galleys: [Galley], ticks: [List<Bool>], from: Size, number: Size) ->
   song = galleys.first() else return (0, 0, 0)
   if from == song.slugs.size { return cheapest(galleys[1..], ticks[1..], 0, number) }
   side = galley.side_of(number)
-  var costs = List<(Int, Int, Int)>(), lost = 0
+  var costs = List<(Int, Int, Int)>(), giving_way = 0
   for to in from..=song.slugs.size {
     if not song.can_hold(side, from, to) { continue }
     (page, rest) = (song.cost(side, from, to), cheapest(galleys, ticks, to, number + 1))
-    costs.push((page.forbidden_turns + rest.0, lost + rest.1, page.price + rest.2))
-    if from < to < song.slugs.size and ticks[0][to] { lost += 1 }
+    costs.push((page.forbidden_turns + rest.0, giving_way + rest.1, page.price + rest.2))
+    if from < to < song.slugs.size and ticks[0][to] { giving_way += 1 }
   }
 
   costs.min() else panic("any page can hold one block")
@@ -120,16 +120,16 @@ fn cheapest(galleys: [Galley], ticks: [List<Bool>], from: Size, number: Size) ->
 
 test "looking ahead finds the cheapest book, and not just the cheapest songs" (
   lines: [Drawn; 7],
-  ticked: [Bool; 7],
+  some_ticks: [Bool; 7],
   priority: book.Priority,
 ) {
-  blocks = lines.map(line => Block { ..tall(line.height), forbids_turn: line.is_tied })
+  blocks = lines.map(line => Block { ..tall(line.height), forbids_turn: line.is_marked })
   var drawn = book_of([blocks[..2], blocks[2..5], blocks[5..]])
   drawn.format.priority = priority
 
   // These are priced before anything is ticked, since a tick changes no price.
   galleys = drawn.songs.map(song => galley_of(song, drawn.format, Sequel {}))
-  for chosen in [[false; 7], ticked] {
+  for chosen in [[false; 7], some_ticks] {
     ticks: List<List<Bool>> = [chosen[..2], chosen[2..5], chosen[5..]]
     for at, song in ticks {
       for place, is_ticked in song { drawn.songs[at].blocks[place].starts_page = is_ticked }

@@ -4,7 +4,7 @@ import ./detour { Detour, forbids_turning_from }
 import ./galley { Galley, Sequel, Slug }
 import ./jumps { detours_in, is_detour_in }
 import ./measure
-import ./rustle { Rustle, tolerable_rustle, is_forbidden_before, point_before, point_leaving }
+import ./rustle { Rustle, tolerable_rustle, is_forward_turn_forbidden, point_before, point_leaving }
 
 const price_per_rustle = 20
 const awkward_price = 1000
@@ -79,12 +79,12 @@ spec fn has_fair_prices(slugs: [Slug], song: Song) -> Bool {
 // would turn the same leaf, back or ahead.
 fn forbidden_turns(blocks: [Block], detours: [Detour], at: Size) -> Size {
   proved require every detour: Detour { detours.has(detour) == is_detour_in(blocks, detour) }
-  spec forward = if is_forbidden_before(blocks, at) { 1 } else { 0 }
+  spec forward = if is_forward_turn_forbidden(blocks, at) { 1 } else { 0 }
   claim result == forward + detours.count(it => crosses_from_a_mark(blocks, it, at))
-  claim (result > 0) == is_tied_before(blocks, at)
+  claim (result > 0) == continues_passage(blocks, at)
 
   on_detours = detours.count(it => it.is_cut_at(at) and forbids_turning_from(blocks[it.from]))
-  on_detours + if is_forbidden_before(blocks, at) { 1 } else { 0 }
+  on_detours + if is_forward_turn_forbidden(blocks, at) { 1 } else { 0 }
 }
 
 // Whether a detour leaves a marked line, and goes over the point before this block.
@@ -95,9 +95,11 @@ spec fn crosses_from_a_mark(blocks: [Block], detour: Detour, at: Size) -> Bool {
     and lies_within(detour, at)
 }
 
-// Whether a mark, or a marked detour, holds this block to the one before it.
-pub spec fn is_tied_before(blocks: [Block], at: Size) -> Bool {
-  is_forbidden_before(blocks, at) or any detour: Detour { crosses_from_a_mark(blocks, detour, at) }
+// A passage is a run of blocks that marks and marked detours hold together. This says whether a
+// block is in the same one as the block before it, so that a turn between them breaks a mark.
+pub spec fn continues_passage(blocks: [Block], at: Size) -> Bool {
+  is_forward_turn_forbidden(blocks, at)
+    or any detour: Detour { crosses_from_a_mark(blocks, detour, at) }
 }
 
 // Whether a galley has the song's own no-turn points, new pages and heights, and fair prices, in
@@ -109,10 +111,10 @@ pub spec fn is_galley_of(galley: Galley, song: Song, format: Format) -> Bool {
     and galley.page_price == format.priority.page_price
     and has_fair_prices(galley.slugs, song)
     and every at, slug in galley.slugs {
-      (slug.forbidden_turns > 0) == is_tied_before(song.blocks, at)
+      (slug.forbidden_turns > 0) == continues_passage(song.blocks, at)
         and slug.forbidden_turns == forbidden_turns(song.blocks, detours_in(song.blocks), at)
         and slug.height == min(measure.room_taken(song, at, format.paper), galley.room + 1)
-        and slug.starts_page == song.blocks[at].starts_page
+        and slug.is_ticked == song.blocks[at].starts_page
     }
 }
 
@@ -129,7 +131,7 @@ pub fn galley_of(song: Song, format: Format, sequel: Sequel) -> Galley {
     height: min(heights[at], room + 1),
     forbidden_turns: forbidden_turns(song.blocks, detours, at),
     turn_price: turn_price(song, tolls, at),
-    starts_page: song.blocks[at].starts_page,
+    is_ticked: song.blocks[at].starts_page,
   })
 
   Galley {

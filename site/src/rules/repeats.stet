@@ -1,4 +1,4 @@
-// Reads a song's repeat marks, to find every place where the singers have to look back.
+// Reads a song's repeat signs, to find every place where the singers have to look back.
 import ./book { Block, Kind }
 import ./detour { Detour, Reason }
 import ./lists { has_each_once }
@@ -11,7 +11,7 @@ pub fn can_be_marked(blocks: [Block], at: Size) -> Bool {
 }
 
 fn sends_back(block: Block, reason: Reason) -> Bool {
-  claim result == is_marked_to_leave(block.kind, reason)
+  claim result == has_sign_to_leave_by(block.kind, reason)
 
   match block.kind {
     :music(line) => match reason {
@@ -27,14 +27,14 @@ fn sends_back(block: Block, reason: Reason) -> Bool {
 
 // Whether a block has the sign that such a repeat goes back to.
 pub fn has_sign(block: Block, reason: Reason) -> Bool {
-  claim result == is_marked_to_land(block.kind, reason)
+  claim result == has_sign_to_land_on(block.kind, reason)
 
   :music(line) = block.kind else return false
   (reason == :repeat and line.opens_repeat) or (reason == :dal_segno and line.has_segno)
 }
 
-// The claims read the marks for themselves, so that a slip in the code above can't change them too.
-spec fn is_marked_to_leave(kind: Kind, reason: Reason) -> Bool {
+// The claims read the signs for themselves, so a mistake in the code above can't change them too.
+spec fn has_sign_to_leave_by(kind: Kind, reason: Reason) -> Bool {
   match reason {
     :repeat => kind is :music(line) and line.closes_repeat
     :da_capo => kind is :music(line) and line.leap is :da_capo
@@ -44,7 +44,7 @@ spec fn is_marked_to_leave(kind: Kind, reason: Reason) -> Bool {
   }
 }
 
-spec fn is_marked_to_land(kind: Kind, reason: Reason) -> Bool {
+spec fn has_sign_to_land_on(kind: Kind, reason: Reason) -> Bool {
   match reason {
     :repeat => kind is :music(line) and line.opens_repeat
     :dal_segno => kind is :music(line) and line.has_segno
@@ -55,12 +55,12 @@ spec fn is_marked_to_land(kind: Kind, reason: Reason) -> Bool {
 // A repeat goes to the nearest sign for it. If there's none, it goes to the first line of music.
 pub spec fn is_called_for(blocks: [Block], repeat: Detour) -> Bool {
   repeat.from < blocks.size
-    and is_marked_to_leave(blocks[repeat.from].kind, repeat.reason)
+    and has_sign_to_leave_by(blocks[repeat.from].kind, repeat.reason)
     and blocks[repeat.to].kind is :music(_)
     and (every at in repeat.to + 1..repeat.from + 1 {
-      not is_marked_to_land(blocks[at].kind, repeat.reason)
+      not has_sign_to_land_on(blocks[at].kind, repeat.reason)
     })
-    and (is_marked_to_land(blocks[repeat.to].kind, repeat.reason)
+    and (has_sign_to_land_on(blocks[repeat.to].kind, repeat.reason)
       or every at in 0..repeat.to { blocks[at].kind is not :music(_) })
 }
 

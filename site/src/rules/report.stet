@@ -7,7 +7,7 @@ import ./jumps { detours_in, is_detour_in }
 import ./layout { Setting }
 import ./lists { has_each_once }
 import ./measure
-import ./pricing { is_tied_before }
+import ./pricing { continues_passage }
 import ./rustle { Point, is_amid_singing, point_before }
 import ./warnings { Warning, warnings_in }
 
@@ -117,9 +117,9 @@ fn detour_turns_in(setting: Setting) -> List<DetourTurn> {
 // Whether no turn is allowed inside `from..to`, and one is at each end that isn't the song's own.
 spec fn is_passage(blocks: [Block], from: Size, to: Size) -> Bool {
   from < to <= blocks.size
-    and not is_tied_before(blocks, from)
-    and (every inside in from + 1..to { is_tied_before(blocks, inside) })
-    and (to == blocks.size or not is_tied_before(blocks, to))
+    and not continues_passage(blocks, from)
+    and (every inside in from + 1..to { continues_passage(blocks, inside) })
+    and (to == blocks.size or not continues_passage(blocks, to))
 }
 
 // A song is flagged for a block that's taller than a page, or for a passage that has a turn in it.
@@ -138,24 +138,24 @@ pub spec fn is_reason_to_flag(setting: Setting, misfit: Misfit) -> Bool {
   }
 }
 
-// The whole run of tied blocks round a point that's inside it.
-fn passage_round(setting: Setting, heights: [Size], point: Size) -> Misfit {
-  proved require point < heights.size == setting.song.blocks.size
-    and is_tied_before(setting.song.blocks, point)
+// The whole passage that the block at `at` continues.
+fn passage_round(setting: Setting, heights: [Size], at: Size) -> Misfit {
+  proved require at < heights.size == setting.song.blocks.size
+    and continues_passage(setting.song.blocks, at)
   claim result is :too_long(start, end, height)
-    and start < point < end
+    and start < at < end
     and is_passage(setting.song.blocks, start, end)
     and height == heights[start..end].sum() + (end - start - 1) * setting.format.least_gap
   claim terminates
 
-  var from = point, to = point
-  while setting.is_tied(from) {
-    invariant every inside in from + 1..point + 1 { is_tied_before(setting.song.blocks, inside) }
+  var from = at, to = at
+  while setting.continues_passage(from) {
+    invariant every inside in from + 1..at + 1 { continues_passage(setting.song.blocks, inside) }
 
     from -= 1
   }
 
-  while to < heights.size and setting.is_tied(to) { to += 1 }
+  while to < heights.size and setting.continues_passage(to) { to += 1 }
 
   :too_long(from, to, heights[from..to].sum() + (to - from - 1) * setting.format.least_gap)
 }
@@ -182,19 +182,19 @@ fn misfits_in(setting: Setting, turns: [Turn]) -> List<Misfit> {
     invariant every misfit in misfits { is_reason_to_flag(setting, misfit) }
     invariant every misfit in too_tall { misfits.has(misfit) }
     invariant every done in turns[..at] {
-      if is_tied_before(setting.song.blocks, done.before) {
+      if continues_passage(setting.song.blocks, done.before) {
         any misfit in misfits { misfit is :too_long(from, to, _) and from < done.before < to }
       }
     }
 
     prove is_made(setting, turn)
-    if not setting.is_tied(turn.before) { continue }
+    if not setting.continues_passage(turn.before) { continue }
     passage = passage_round(setting, heights, turn.before)
     if not misfits.has(passage) { misfits.push(passage) }
   }
 
   prove every page in setting.pages {
-    if page.number % 2 == 0 and is_tied_before(setting.song.blocks, page.from) {
+    if page.number % 2 == 0 and continues_passage(setting.song.blocks, page.from) {
       any misfit in misfits { misfit is :too_long(from, to, _) and from < page.from < to }
     }
   } by {
@@ -215,7 +215,7 @@ spec fn is_giving_way(setting: Setting, at: Size) -> Bool {
   }
 }
 
-fn ticks_giving_way(setting: Setting) -> List<Warning> {
+fn tick_warnings(setting: Setting) -> List<Warning> {
   claim every warning: Warning {
     result.has(warning) == (warning is :gives_way(at) and is_giving_way(setting, at))
   }
@@ -246,7 +246,7 @@ pub spec fn is_report_of(report: Report, setting: Setting) -> Bool {
       report.misfits.has(misfit) == is_reason_to_flag(setting, misfit)
     })
     and report.misfits.is_empty() == not setting.is_impossible()
-    and report.warnings == warnings_in(setting.song.blocks) + ticks_giving_way(setting)
+    and report.warnings == warnings_in(setting.song.blocks) + tick_warnings(setting)
     and (every at: Size {
       report.warnings.has(:gives_way(at)) == is_giving_way(setting, at)
     })
@@ -268,7 +268,7 @@ pub fn report_on(setting: Setting) -> Report {
     turns,
     detours: detour_turns_in(setting),
     misfits: misfits_in(setting, turns),
-    warnings: warnings_in(setting.song.blocks) + ticks_giving_way(setting),
+    warnings: warnings_in(setting.song.blocks) + tick_warnings(setting),
   }
 }
 

@@ -1,5 +1,5 @@
 import ./book { Blocks, Line }
-import ./examples { book_of, music, tall, tied, verse }
+import ./examples { book_of, marked, music, tall, verse }
 import ./layout { lay_out }
 
 // A line of 150 fills a page, so block n of a song made of those is on page n + 2.
@@ -29,15 +29,15 @@ test "a verse that's overleaf from its music is listed" {
 }
 
 test "a passage that's too long is named once, with its height" {
-  blocks = [full()] + List.filled(4, tied(full())) + [full(), full()]
+  blocks = [full()] + List.filled(4, marked(full())) + [full(), full()]
   expect report(blocks).misfits == [:too_long(1, 6, 766)]
   expect report([tall(200)]).misfits == [:too_tall(0, 220)]
 }
 
 test "each reason for a flag is given, and a marked passage that fits isn't one" {
   long_verse = book.Block { ..verse(false), text: List.filled(36, "la").join("\n") }
-  too_long = [tied(full()), tied(full()), full()]
-  expect report(too_long + [tied(full()), full(), long_verse] + too_long).misfits
+  too_long = [marked(full()), marked(full()), full()]
+  expect report(too_long + [marked(full()), full(), long_verse] + too_long).misfits
     == [:too_tall(5, 218), :too_long(0, 3, 478), :too_long(6, 9, 458)]
 }
 

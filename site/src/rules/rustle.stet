@@ -62,21 +62,25 @@ pub fn Point.verdict(self) -> Verdict {
   if ending.rustle() > 0 and ending.dynamic is :f | :ff { :covered } else { :rest }
 }
 
-// Whether a turn here would come after a mark, and before the next thing that the choir sings.
-pub spec fn is_held_by_a_mark(blocks: [Block], at: Size) -> Bool {
+// Whether a turn here would come after a mark, and before the next thing that the choir sings. This
+// is the harm that a mark is for. The rule below forbids these turns, and a few more.
+pub spec fn is_between_mark_and_singing(blocks: [Block], at: Size) -> Bool {
   (any marked in 0..at {
     blocks[marked].forbids_turn
       and every between in marked + 1..at { blocks[between].kind is not :music(_) | :verse(true) }
   }) and any next in at..blocks.size { blocks[next].kind is :music(_) | :verse(true) }
 }
 
+// Whether a mark forbids turning forward just before this block. A marked detour that would turn
+// the same leaf doesn't count here, though it does in pricing.continues_passage.
+//
 // A note takes no time to sing, so the point after it is the same moment as the point before it.
 // A mark therefore reaches past the notes that follow it. It also reaches past lyrics that aren't
 // sung, such as a translation, if the choir has to get past them to go on singing.
-pub fn is_forbidden_before(blocks: [Block], at: Size) -> Bool {
+pub fn is_forward_turn_forbidden(blocks: [Block], at: Size) -> Bool {
   require at < blocks.size
-  claim if is_held_by_a_mark(blocks, at) { result }
-  claim if not is_held_by_a_mark(blocks, at) {
+  claim if is_between_mark_and_singing(blocks, at) { result }
+  claim if not is_between_mark_and_singing(blocks, at) {
     result == any marked in 0..at {
       blocks[marked].forbids_turn
         and every between in marked + 1..at { blocks[between].kind is :note }
@@ -122,9 +126,12 @@ pub fn point_before(song: Song, at: Size) -> Point {
   require at < song.blocks.size
   claim (result.ending is not none) == is_amid_singing(song.blocks, at)
   claim if result.ending is some(ending) { is_nearest_ending(song, at, ending) }
-  claim result.is_forbidden == is_forbidden_before(song.blocks, at)
+  claim result.is_forbidden == is_forward_turn_forbidden(song.blocks, at)
 
-  Point { ending: ending_before(song, at), is_forbidden: is_forbidden_before(song.blocks, at) }
+  Point {
+    ending: ending_before(song, at),
+    is_forbidden: is_forward_turn_forbidden(song.blocks, at),
+  }
 }
 
 // A detour always leads to more singing, even from a song's last block.
