@@ -1,9 +1,9 @@
 // What a proofreader would add to a page in colored pencil.
 import ../rules/book { Paper, shows_tick }
 import ../rules/edition { Chapter }
+import ../rules/forward_turns { Turn }
 import ../rules/measure { height_of, width_on }
 import ../rules/repeats { can_be_marked }
-import ../rules/report { Turn }
 import ../rules/rustle { is_forward_turn_forbidden }
 import ../rules/wording
 

@@ -1,9 +1,10 @@
 // A book that has been laid out and reported on, which is all that the views need.
 import ./book { Book }
 import ./endings { Endings, endings_in }
-import ./galley { Page }
+import ./forward_turns { Turn, is_made }
+import ./galley { Page, spread_of }
 import ./layout { Setting, lay_out }
-import ./report { Report, Turn, is_made, is_report_of, report_on, spread_of }
+import ./report { Report, is_report_of, report_on }
 
 pub type Chapter {
   pub readonly setting: Setting,

@@ -1,10 +1,12 @@
 // The reports on all of a book's songs, put into words and gathered into the rows that are shown.
 import fields
 import ./book { Song }
+import ./detour_turns { DetourTurn, is_real }
 import ./edition { Chapter, Edition }
+import ./forward_turns { Turn, is_made }
 import ./jumps { is_detour_in }
+import ./misfits { Misfit, is_reason_to_flag }
 import ./order { order_of }
-import ./report { Misfit, Turn, DetourTurn, is_made, is_real, is_reason_to_flag }
 import ./rustle { Verdict, point_leaving }
 import ./warnings { Warning }
 import ./wording { block_name, song_name }

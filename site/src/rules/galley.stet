@@ -52,6 +52,9 @@ pub fn side_of(page_number: Size) -> Side {
   if page_number % 2 == 0 { :left } else { :right }
 }
 
+// Pages 2 and 3 are the first spread, and the title page is spread 0.
+pub fn spread_of(page_number: Size) -> Size { page_number / 2 }
+
 pub fn Side.other(self) -> Side {
   if self == :left { :right } else { :left }
 }

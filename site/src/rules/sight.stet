@@ -1,7 +1,7 @@
 // Where the editor is looking: the chosen song and block, and the pages at which the book is open.
 import ./book { Book }
 import ./edition { Chapter, Edition }
-import ./report { spread_of }
+import ./galley { spread_of }
 
 // Which way the book was last turned, so that the proof can show the leaf falling.
 pub type Turning = still | onward | back
