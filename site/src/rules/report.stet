@@ -5,43 +5,13 @@ import ./layout { Setting }
 import ./lists { has_each_once }
 import ./misfits { Misfit, is_reason_to_flag, misfits_in }
 import ./rustle { is_amid_singing }
-import ./warnings { Warning, warnings_in }
+import ./warnings { Warning, is_giving_way, warnings_in }
 
 pub data Report {
   turns: List<Turn>,
   detours: List<DetourTurn>,
   misfits: List<Misfit>,
   warnings: List<Warning>,
-}
-
-// Whether this block is ticked for a new page, and has another above it on its page.
-spec fn is_giving_way(setting: Setting, at: Size) -> Bool {
-  any page in setting.pages {
-    page.from < at < page.to and setting.song.blocks[at].starts_page
-  }
-}
-
-fn tick_warnings(setting: Setting) -> List<Warning> {
-  claim every warning: Warning {
-    result.has(warning) == (warning is :gives_way(at) and is_giving_way(setting, at))
-  }
-
-  claim has_each_once(result)
-
-  var warnings = List<Warning>()
-  for place, page in setting.pages {
-    invariant every warning in warnings {
-      warning is :gives_way(above) and place > 0 and above < setting.pages[place - 1].to
-    }
-
-    for at in page.from + 1..page.to {
-      invariant every warning in warnings { warning is :gives_way(above) and above < at }
-
-      if setting.song.blocks[at].starts_page { warnings.push(:gives_way(at)) }
-    }
-  }
-
-  warnings
 }
 
 // Each of the report's lists has all that it should, once, and nothing else.
@@ -52,7 +22,7 @@ pub spec fn is_report_of(report: Report, setting: Setting) -> Bool {
       report.misfits.has(misfit) == is_reason_to_flag(setting, misfit)
     })
     and report.misfits.is_empty() == not setting.is_impossible()
-    and report.warnings == warnings_in(setting.song.blocks) + tick_warnings(setting)
+    and report.warnings == warnings_in(setting)
     and (every at: Size {
       report.warnings.has(:gives_way(at)) == is_giving_way(setting, at)
     })
@@ -74,7 +44,7 @@ pub fn report_on(setting: Setting) -> Report {
     turns,
     detours: detour_turns_in(setting),
     misfits: misfits_in(setting, turns),
-    warnings: warnings_in(setting.song.blocks) + tick_warnings(setting),
+    warnings: warnings_in(setting),
   }
 }
 

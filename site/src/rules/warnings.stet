@@ -1,6 +1,9 @@
-// Finds the signs that the choir never obeys, and the lines that it never sings.
+// Finds all of a song's warnings: the signs that the choir never obeys, the lines that it never
+// sings, and the ticks that give way. Unlike a tip (tips.stet), each is counted and printed.
 import ./book { Block }
 import ./endings { is_next_line, next_line }
+import ./layout { Setting }
+import ./lists { has_each_once }
 import ./order { Run, has_signs_to_skip_by, order_of }
 
 pub table Sign | label: Str {
@@ -10,8 +13,7 @@ pub table Sign | label: Str {
   fine         | "Fine"
 }
 
-// These give the positions of blocks. Lyrics and notes don't break a run of unsung lines. It takes
-// a layout to tell whether a tick for a new page gives way, so report.stet finds those.
+// These give the positions of blocks. Lyrics and notes don't break a run of unsung lines.
 pub type Warning =
   | unobeyed(sign: Sign, at: Size)
   | unsung(first: Size, last: Size)
@@ -158,7 +160,44 @@ fn unsung_lines(blocks: [Block], order: [Run]) -> List<Warning> {
   warnings
 }
 
-pub fn warnings_in(blocks: [Block]) -> List<Warning> {
+fn singing_warnings(blocks: [Block]) -> List<Warning> {
+  if not has_signs_to_skip_by(blocks) { return [] }
+  order = order_of(blocks)
+  unobeyed_signs(blocks, order) + unsung_lines(blocks, order)
+}
+
+// Whether this block is ticked for a new page, and has another above it on its page.
+pub spec fn is_giving_way(setting: Setting, at: Size) -> Bool {
+  any page in setting.pages {
+    page.from < at < page.to and setting.song.blocks[at].starts_page
+  }
+}
+
+fn tick_warnings(setting: Setting) -> List<Warning> {
+  claim every warning: Warning {
+    result.has(warning) == (warning is :gives_way(at) and is_giving_way(setting, at))
+  }
+
+  claim has_each_once(result)
+
+  var warnings = List<Warning>()
+  for place, page in setting.pages {
+    invariant every warning in warnings {
+      warning is :gives_way(above) and place > 0 and above < setting.pages[place - 1].to
+    }
+
+    for at in page.from + 1..page.to {
+      invariant every warning in warnings { warning is :gives_way(above) and above < at }
+
+      if setting.song.blocks[at].starts_page { warnings.push(:gives_way(at)) }
+    }
+  }
+
+  warnings
+}
+
+pub fn warnings_in(setting: Setting) -> List<Warning> {
+  spec blocks = setting.song.blocks
   claim every sign: Sign {
     every at: Size {
       result.has(:unobeyed(sign, at)) == is_idle(blocks, order_of(blocks), sign, at)
@@ -167,9 +206,14 @@ pub fn warnings_in(blocks: [Block]) -> List<Warning> {
 
   // No line drops out of the song without the editor being told.
   claim if order_of(blocks) returns sung { tells_of_unsung_lines(result, blocks, sung) }
-  claim every warning in result { warning is not :gives_way(_) }
+  claim every at: Size { result.has(:gives_way(at)) == is_giving_way(setting, at) }
 
-  if not has_signs_to_skip_by(blocks) { return [] }
-  order = order_of(blocks)
-  unobeyed_signs(blocks, order) + unsung_lines(blocks, order)
+  // Those about ticks come last, and once each.
+  claim every later in 0..result.size {
+    every earlier in 0..later {
+      if result[earlier] is :gives_way(one) { result[later] is :gives_way(other) and other != one }
+    }
+  }
+
+  singing_warnings(setting.song.blocks) + tick_warnings(setting)
 }

@@ -4,7 +4,7 @@ import ./examples { score }
 import ./wording { warning_text }
 
 fn texts_for(blocks: [Block]) -> List<Text> {
-  warnings_in(blocks).map(warning => warning_text(blocks, warning))
+  singing_warnings(blocks).map(warning => warning_text(blocks, warning))
 }
 
 fn warned(words: Str) -> Text { texts_for(score(words)).join(" ") }
