@@ -22,5 +22,5 @@ footer {
 .blocks :global(li:has(.page-start)) { margin-top: 1.6rem; }
 .blocks :global(li:has(.chosen)) { border-color: var(--primary); background: var(--chosen); }
 
-/* A line that's opened is scrolled clear of the footer, which tips make taller. */
-.song-editor:has(:global(.tips)) :global(.block-row) { scroll-margin-bottom: calc(20dvh + 9rem); }
+/* A line that's opened is scrolled clear of the footer, which remarks make taller. */
+.song-editor:has(:global(.remarks)) :global(.block-row) { scroll-margin-bottom: calc(20dvh + 9rem); }

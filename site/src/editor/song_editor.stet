@@ -9,7 +9,7 @@ import ../rules/wording
 import ../shown
 import ./block_row { BlockRow }
 import ./heading_fields { HeadingFields }
-import ./tips { Tips }
+import ./remarks { Remarks }
 
 pub view SongEditor() {
   <section class="song-editor" aria-label="Song">
@@ -32,7 +32,7 @@ pub view SongEditor() {
         }
       </Sortable>
       <footer>
-        <Tips chapter={chapter}/>
+        <Remarks chapter={chapter}/>
         <SingingOrder blocks={song.blocks}/>
         <AddButtons song={song}/>
       </footer>

@@ -158,6 +158,6 @@ test "a line opens clear of the warnings and the order, however many and long th
   tab.click("Pages 4–5")
   tab.click(css("[data-block='Line 15'] .outline"))
   row = tab.bounding_box(css(".block-row.chosen"))
-  expect tab.count(css(".slip")) == 40
+  expect tab.count(css(".remark[data-kind]")) == 40
   expect row.y > 0.0 and row.y + row.height <= tab.bounding_box(css(".song-editor footer")).y
 }

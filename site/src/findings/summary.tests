@@ -211,7 +211,7 @@ test "signs that are never obeyed are warned of, on the screen and in print" {
   tab = with_book(book_of([score("ToCoda - 1.+:|")]))
   texts = ["Line 1's To Coda is never obeyed.", "Line 3's first ending is never obeyed."]
   expect tab.texts(css(".order")) == ["Sung: 1–3, 1–3"]
-  expect tab.texts(css(".slip")) == texts.map(text => "{text}")
+  expect tab.texts(css(".remark[data-kind]")) == texts.map(text => "{text}")
   expect warnings(tab) == texts.map(text => "Untitled song: {text}")
   expect tab.texts(css(".song .badge")) == ["2 to check"]
   tab.click(css(".findings .warning:nth-of-type(2) .link"))
@@ -229,7 +229,7 @@ test "a song's signs outlast a reload and a file, and Fine leaves its coda unsun
 
   tab.click("Edit Line 7")
   tab.type("Then", "to_coda")
-  shown = css(".song .pages, .song .badge, .order, .slip")
+  shown = css(".song .pages, .song .badge, .order, .remark[data-kind]")
   expect tab.texts(shown) == ["pp. 2–3", "Sung: 1–5, 2–3, 6–8, 2–3, 6–7, 9"]
   tab.reload()
   expect tab.texts(shown) == ["pp. 2–3", "Sung: 1–5, 2–3, 6–8, 2–3, 6–7, 9"]
@@ -319,7 +319,7 @@ test "a jump from a marked line is forbidden, and flags its song for as long as 
   tab.click("Edit Line 2")
   tab.type("Then", "onward")
   expect tab.count(css(".misfit, .flag, .badge.danger, .jumps, .jump")) == 0
-  expect tab.texts(css(".slip"))
+  expect tab.texts(css(".remark[data-kind]"))
     == ["Line 1's To Coda is never obeyed.", "Line 3's coda is never obeyed."]
 }
 

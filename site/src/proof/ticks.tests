@@ -116,7 +116,7 @@ test "a note is ticked, and its tick is hidden while deleting leaves it first" {
 
 // The song's badge, and each flag and warning, in the editor, under the proof and in print.
 fn to_check(tab: BrowserTab) -> List<Text> {
-  shown = tab.texts(css(".song .badge, .slip, .findings .alert"))
+  shown = tab.texts(css(".song .badge, .remark[data-kind], .findings .alert"))
   tab.set_printing(true)
   printed = listed_under(tab, "Impossible to fit") + listed_under(tab, "Warnings")
   tab.set_printing(false)
@@ -163,7 +163,7 @@ test "ticks add no forbidden turn to a flagged song, and just one of them gives 
   expect tab.texts(css(".turns tr:has(.link) :is(td:nth-child(2), b)")) == ["3 → 4", "Forbidden"]
 
   // Lines 3 and 4 cost the same.
-  (pages, warnings) = (printed_lines(tab), tab.texts(css(".slip")))
+  (pages, warnings) = (printed_lines(tab), tab.texts(css(".remark[data-kind]")))
   line = if pages == ["1", "2 3", "4", "5"] { 3 } else { 4 }
   expect line == 3 or pages == ["1", "2", "3 4", "5"]
   expect warnings == ["Line {line}'s new page gives way to a no-turn mark."]

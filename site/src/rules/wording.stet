@@ -1,8 +1,9 @@
 // The names and sentences that the page uses for the parts of a book.
+import ./advice { Advice }
 import ./book { Block, Kind, Song }
 import ./order { Run }
-import ./repeats { has_sign, repeats_in }
 import ./rustle { Point }
+import ./tips { Tip }
 import ./warnings { Warning }
 
 pub fn noun_for(kind: Kind) -> Str {
@@ -65,6 +66,19 @@ pub fn warning_text(blocks: [Block], warning: Warning) -> Text {
   }
 }
 
+pub fn tip_text(blocks: [Block], tip: Tip) -> Text {
+  match tip {
+    :never_closed(at) => "{block_name(blocks, at)} opens a repeat that no line closes."
+    :no_segno(at) =>
+      "{block_name(blocks, at)} has no segno before it, so its D.S. goes back to Line 1."
+  }
+}
+
+pub fn advice_text(advice: Advice) -> Text {
+  left = if advice.problems_left == 0 { "nothing" } else { "only {advice.problems_left}" }
+  "With each line {advice.trim} mm shorter, this song has {left} to check."
+}
+
 // What the choir is doing at a point, as in "very soft, then 1 beat of rest (0.8 s)".
 pub fn circumstances(point: Point) -> Text {
   ending = point.ending else return "outside the music"
@@ -75,25 +89,4 @@ pub fn circumstances(point: Point) -> Text {
 
 pub fn spread_name(spread: Size) -> Text {
   if spread == 0 { "Title page" } else { "Pages {spread * 2}–{spread * 2 + 1}" }
-}
-
-// Repeat marks that are probably mistakes, and how they've been read.
-pub fn slips_in(blocks: [Block]) -> List<Text> {
-  repeats = repeats_in(blocks)
-  var slips = List<Text>()
-  for at, block in blocks {
-    if has_sign(block, :repeat) and not repeats.any(it => it.reason == :repeat and it.to == at) {
-      slips.push("{block_name(blocks, at)} opens a repeat that no line closes.")
-    }
-
-    if repeats.any(
-      it => it.reason == :dal_segno and it.from == at and not has_sign(blocks[it.to], :dal_segno)
-    ) {
-      slips.push(
-        "{block_name(blocks, at)} has no segno before it, so its D.S. goes back to Line 1."
-      )
-    }
-  }
-
-  slips
 }
