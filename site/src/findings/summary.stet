@@ -1,6 +1,7 @@
 // The list of what's still wrong with the book's turns.
 import ../rules/brimful
 import ../rules/findings
+import ../rules/wording
 import ../shown
 import ./tables { Detours, Turns }
 
@@ -24,7 +25,7 @@ pub view Findings(on.choose: findings.Place) {
       <div class="alert danger misfit">
         <p>
           <button class="link" on.click={on.choose(misfit.place)}>{misfit.song}</button>
-          " is impossible to fit. {misfit.why}"
+          {wording.misfit_after_link(misfit)}
         </p>
       </div>
     }
@@ -32,7 +33,7 @@ pub view Findings(on.choose: findings.Place) {
       <div class="alert warning">
         <p>
           <button class="link" on.click={on.choose(warning.place)}>{warning.song}</button>
-          ": {warning.text}"
+          {wording.warning_after_link(warning)}
         </p>
       </div>
     }

@@ -3,6 +3,7 @@
 import extra/data_table { column }
 import ../rules/findings { Place, DetourRow, TurnRow }
 import ../rules/rustle { Verdict }
+import ../rules/wording
 
 pub view Turns(rows: List<TurnRow>, on.choose: Place) {
   live columns = [
@@ -18,7 +19,7 @@ pub view Turns(rows: List<TurnRow>, on.choose: Place) {
       match field {
         "song" => {
           <button class="link" on.click={on.choose(row.place)}>{row.song}</button>
-          <small>" after {row.after}"</small>
+          <small>{wording.turn_after_link(row)}</small>
         }
         "from_page" => "{row.from_page} → {row.from_page + 1}"
         "verdict" => <Judgment verdict={row.verdict} choir={row.choir}/>
@@ -55,7 +56,7 @@ pub view Detours(rows: List<DetourRow>, label: Str, is_ahead: Bool, on.choose: P
       match field {
         "song" => {
           <button class="link" on.click={on.choose(row.place)}>{row.song}</button>
-          <small>" {row.route}"</small>
+          <small>{wording.detour_after_link(row)}</small>
         }
         "verdict" => <Judgment verdict={row.verdict} choir={row.choir}/>
         "rustle" => "{row.rustle}%"

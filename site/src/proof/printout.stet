@@ -3,6 +3,7 @@ import browser
 import ../desk
 import ../entry
 import ../rules/findings
+import ../rules/wording
 import ../shown
 import ./paper { PaperPage }
 
@@ -40,44 +41,33 @@ pub view Printout() {
       <h1>"Page turns in {desk.book.title}"</h1>
       <Listing
         title="Impossible to fit"
-        items={findings.misfit_rows(shown.edition).map(row => "{row.song}. {row.why}")}
+        items={findings.misfit_rows(shown.edition).map(wording.printed_misfit)}
       />
       <Listing
         title="Warnings"
-        items={findings.warning_rows(shown.edition).map(row => "{row.song}. {row.text}")}
+        items={findings.warning_rows(shown.edition).map(wording.printed_warning)}
       />
       <Listing
         title="Awkward turns"
         items={findings.turn_rows(shown.edition)
           .filter(row => row.verdict.is_trouble)
-          .map(turn_sentence)}
+          .map(wording.printed_turn)}
       />
       <Listing
         title="Repeats that turn back"
-        items={findings.turn_back_rows(shown.edition).map(detour_sentence)}
+        items={findings.turn_back_rows(shown.edition).map(wording.printed_detour)}
       />
       <Listing
         title="Jumps that turn ahead"
-        items={findings.jump_rows(shown.edition).map(detour_sentence)}
+        items={findings.jump_rows(shown.edition).map(wording.printed_detour)}
       />
       <Listing
         title="Singing order"
-        items={findings.order_rows(shown.edition).map(row => "{row.song}. Sung: {row.order}")}
+        items={findings.order_rows(shown.edition).map(wording.printed_order)}
         if_none="Every song runs straight through."
       />
     </section>
   </div>
-}
-
-fn turn_sentence(row: findings.TurnRow) -> Text {
-  "Page {row.from_page} to {row.from_page + 1}: {row.song}, after {row.after}. {row.verdict.label}: {row.choir}."
-}
-
-fn detour_sentence(row: findings.DetourRow) -> Text {
-  way = if row.is_jump { "on" } else { "back" }
-  leaves = row.leaves.with_noun("leaf", "leaves")
-  verdict = "{row.verdict.label}, {row.rustle}%: {row.choir}"
-  "Page {row.from_page} {way} to {row.to_page}, {leaves}: {row.song}. {row.route}. {verdict}."
 }
 
 view Listing(title: Str, items: List<Text>, if_none: Str = "None.") {

@@ -1,4 +1,5 @@
-// The reports on all of a book's songs, put into words and gathered into the rows that are shown.
+// The reports on all of a book's songs, gathered into the rows that are shown and printed. Their
+// words come from wording.stet.
 import fields
 import ./book { Song }
 import ./detour_turns { DetourTurn, is_real }
@@ -72,7 +73,7 @@ fn detour_row(song: Song, turn: DetourTurn) -> DetourRow {
   point = point_leaving(song, detour.from)
   DetourRow {
     song: song_name(song),
-    route: "{detour.reason.label}: {block_name(song.blocks, detour.from)} to {block_name(song.blocks, detour.to)}",
+    route: wording.route_text(song.blocks, detour),
     is_jump: detour.reason.is_jump,
     from_page: turn.from_page,
     to_page: turn.to_page,
@@ -87,24 +88,15 @@ fn detour_row(song: Song, turn: DetourTurn) -> DetourRow {
 fn misfit_row(song: Song, room: Int, misfit: Misfit) -> MisfitRow {
   claim tells_of_misfit(result, song, misfit)
 
-  (at, why) = match misfit {
-    :too_tall(block, height) => {
-      heading = if block == 0 { " with the song's heading" } else { "" }
-      (
-        block,
-        "{block_name(song.blocks, block)} is {height} mm tall{heading}, and a page holds {room} mm. Make it shorter, or choose larger paper.",
-      )
-    }
-    :too_long(from, to, height) => {
-      passage = "{block_name(song.blocks, from)} to {block_name(song.blocks, to - 1)}"
-      (
-        from,
-        "No turn is allowed from {passage}, but those {height} mm won't go on two pages of {room} mm without cutting a line. Lift a mark, or make them shorter.",
-      )
-    }
+  at = match misfit {
+    :too_tall(first, _) | :too_long(first, _, _) => first
   }
 
-  MisfitRow { song: song_name(song), why, place: place_of(song, at) }
+  MisfitRow {
+    song: song_name(song),
+    why: wording.misfit_text(song.blocks, room, misfit),
+    place: place_of(song, at),
+  }
 }
 
 fn warning_row(song: Song, warning: Warning) -> WarningRow {

@@ -1,6 +1,10 @@
-// The names and sentences that the page uses for the parts of a book.
+// The names for the parts of a book, and the words of each row and remark, on screen and in print.
+// A verdict, a detour's reason and a sign have their labels in their own tables.
 import ./advice { Advice }
 import ./book { Block, Kind, Song }
+import ./detour { Detour }
+import ./findings { DetourRow, MisfitRow, OrderRow, TurnRow, WarningRow }
+import ./misfits { Misfit }
 import ./order { Run }
 import ./rustle { Point }
 import ./tips { Tip }
@@ -56,6 +60,25 @@ fn number_range(first: Int, last: Int) -> Text {
   if first == last { "{first}" } else { "{first}–{last}" }
 }
 
+// The claim about a detour's row spells this out for itself (tells_of_detour, in findings.stet).
+pub fn route_text(blocks: [Block], detour: Detour) -> Text {
+  "{detour.reason.label}: {block_name(blocks, detour.from)} to {block_name(blocks, detour.to)}"
+}
+
+// `room` is the height that a page holds.
+pub fn misfit_text(blocks: [Block], room: Int, misfit: Misfit) -> Text {
+  match misfit {
+    :too_tall(block, height) => {
+      heading = if block == 0 { " with the song's heading" } else { "" }
+      "{block_name(blocks, block)} is {height} mm tall{heading}, and a page holds {room} mm. Make it shorter, or choose larger paper."
+    }
+    :too_long(from, to, height) => {
+      passage = "{block_name(blocks, from)} to {block_name(blocks, to - 1)}"
+      "No turn is allowed from {passage}, but those {height} mm won't go on two pages of {room} mm without cutting a line. Lift a mark, or make them shorter."
+    }
+  }
+}
+
 pub fn warning_text(blocks: [Block], warning: Warning) -> Text {
   match warning {
     :unobeyed(sign, at) => "{block_name(blocks, at)}'s {sign.label} is never obeyed."
@@ -89,4 +112,26 @@ pub fn circumstances(point: Point) -> Text {
 
 pub fn spread_name(spread: Size) -> Text {
   if spread == 0 { "Title page" } else { "Pages {spread * 2}–{spread * 2 + 1}" }
+}
+
+// On screen, a row begins with its song's name, which is a link, and goes on with one of these.
+pub fn misfit_after_link(row: MisfitRow) -> Text { " is impossible to fit. {row.why}" }
+pub fn warning_after_link(row: WarningRow) -> Text { ": {row.text}" }
+pub fn turn_after_link(row: TurnRow) -> Text { " after {row.after}" }
+pub fn detour_after_link(row: DetourRow) -> Text { " {row.route}" }
+
+// In print, a row is one of these.
+pub fn printed_misfit(row: MisfitRow) -> Text { "{row.song}. {row.why}" }
+pub fn printed_warning(row: WarningRow) -> Text { "{row.song}. {row.text}" }
+pub fn printed_order(row: OrderRow) -> Text { "{row.song}. Sung: {row.order}" }
+
+pub fn printed_turn(row: TurnRow) -> Text {
+  "Page {row.from_page} to {row.from_page + 1}: {row.song}, after {row.after}. {row.verdict.label}: {row.choir}."
+}
+
+pub fn printed_detour(row: DetourRow) -> Text {
+  way = if row.is_jump { "on" } else { "back" }
+  leaves = row.leaves.with_noun("leaf", "leaves")
+  verdict = "{row.verdict.label}, {row.rustle}%: {row.choir}"
+  "Page {row.from_page} {way} to {row.to_page}, {leaves}: {row.song}. {row.route}. {verdict}."
 }
