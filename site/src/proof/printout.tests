@@ -1,11 +1,10 @@
 import test_tabs { BrowserTab, css, open_tab }
 import ../helpers { listed_under, with_book }
 import ../rules/book { Block, Book, Format, Paper, Priority }
-import ../rules/drafts {
-  Met, book_from, drafts_from, jumps_ahead_in, tick_warnings_for, names_in, reasons_against,
-  turns_back_in, warnings_for, with_ticks,
-}
+import ../rules/drafts { book_from, drafts_from, names_in, with_ticks }
 import ../rules/examples { book_of, note, tall, verse }
+import ../rules/pagings { reasons_against }
+import ../rules/singer { Met, jumps_ahead_in, tick_warnings_for, turns_back_in, warnings_for }
 
 with test_tabs
 

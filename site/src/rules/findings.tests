@@ -1,12 +1,13 @@
 import ./book { Block, Blocks, Book, Dynamic, Format, Priority, Tempo }
-import ./drafts {
-  Drafts, Met, book_from, drafts_from, forbidden_turns_in, jumps_ahead_in, leaf_prices_in,
-  tick_warnings_for, ticks_giving_way_in, pagings_of, price_of_rustle, reasons_against,
-  turns_back_in, warnings_for, with_ticks, without_ticks,
-}
+import ./drafts { Drafts, book_from, drafts_from, with_ticks, without_ticks }
 import ./examples {
   book_of, closing, marked, note, opening, resting, score, segno, six_rows, sung, then, ticked,
   verse,
+}
+import ./pagings { leaf_prices_in, pagings_of, price_of_rustle, reasons_against }
+import ./singer {
+  Met, forbidden_turns_in, jumps_ahead_in, tick_warnings_for, ticks_giving_way_in, turns_back_in,
+  warnings_for,
 }
 import ./rustle
 

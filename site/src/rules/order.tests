@@ -1,6 +1,7 @@
-import ./drafts { Drafts, book_from, drafts_from, lines_sung_in }
+import ./drafts { Drafts, book_from, drafts_from }
 import ./book { Format }
 import ./examples { score }
+import ./singer { lines_sung_in }
 import ./wording { order_text }
 
 fn sung(words: Str) -> Text { order_text(score(words), order_of(score(words))) }

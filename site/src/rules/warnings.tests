@@ -1,6 +1,7 @@
 import ./book { Format }
-import ./drafts { Drafts, book_from, drafts_from, warnings_for }
+import ./drafts { Drafts, book_from, drafts_from }
 import ./examples { score }
+import ./singer { warnings_for }
 import ./wording { warning_text }
 
 fn texts_for(blocks: [Block]) -> List<Text> {
