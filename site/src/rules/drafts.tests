@@ -1,5 +1,6 @@
 // Draws songs of nine blocks, with every kind of block, sign, mark and tick, for generated tests.
-// singer.tests and pagings.tests say what should become of them.
+// singer.tests and pagings.tests say what should become of them. The only other drawn blocks are
+// layout.tests' PlainLines, which reach heights and lengths that these don't.
 import random
 import ./book { Block, Book, Dynamic, Format, Leap, Line, Song }
 
@@ -15,7 +16,7 @@ pub data Signs {
   coda: Bool = false,
 }
 
-pub type Sort = line(Signs) | plain_line | lyrics(is_sung: Bool) | remark
+pub type Sort = line(Signs) | plain_line | lyrics(is_sung: Bool) | note
 pub type Rest = Int where 0 <= it <= 3
 
 pub data Draft {
@@ -48,7 +49,7 @@ pub fn Draft.signs(self) -> Signs? {
 pub fn Draft.height(self) -> Int {
   match @sort {
     :lyrics(_) => rows_in(@bulk) * 6 + 2
-    :remark => rows_in(@bulk) * 5 + 4
+    :note => rows_in(@bulk) * 5 + 4
     else => rows_in(@bulk) * 6
   }
 }
@@ -88,7 +89,7 @@ pub fn drafts_from(seed: Int) -> Drafts {
   for edit draft in song {
     draft.sort = match dice.below(6) {
       0 => :lyrics(dice.below(2) == 0)
-      1 => :remark
+      1 => :note
       2 => :plain_line
       else => :line(Signs {
         opens: dice.below(3) == 0,
@@ -127,6 +128,12 @@ pub fn without_ticks(take song: Drafts) -> Drafts {
   song
 }
 
+// Two of these blocks fill a page of B5, so the song has turns, and only the builder places them.
+pub fn in_half_pages(take song: Drafts) -> Drafts {
+  for edit draft in song { (draft.bulk, draft.is_ticked) = (:large, false) }
+  song
+}
+
 // The songs are "Song 1", "Song 2" and so on.
 pub fn book_from(songs: [Drafts], format: Format) -> Book {
   Book {
@@ -148,7 +155,7 @@ pub fn names_in(song: [Draft]) -> List<Text> {
   for draft in song {
     noun = match draft.sort {
       :lyrics(_) => "Lyrics"
-      :remark => "Note"
+      :note => "Note"
       else => "Line"
     }
 

@@ -1,15 +1,14 @@
 import ./book { Block, Blocks, Book, Dynamic, Format, Priority, Tempo }
-import ./drafts { Drafts, book_from, drafts_from, with_ticks, without_ticks }
+import ./drafts { Drafts, book_from, drafts_from, in_half_pages, with_ticks, without_ticks }
 import ./examples {
   book_of, closing, marked, note, opening, resting, score, segno, six_rows, sung, then, ticked,
   verse,
 }
 import ./pagings { leaf_prices_in, pagings_of, price_of_rustle, reasons_against }
 import ./singer {
-  Met, forbidden_turns_in, jumps_ahead_in, tick_warnings_for, ticks_giving_way_in, turns_back_in,
-  warnings_for,
+  Met, forbidden_points_in, forbidden_turns_in, heard_before, jumps_ahead_in, tick_warnings_for,
+  ticks_giving_way_in, turns_back_in, warnings_for,
 }
-import ./rustle
 
 fn edition_of(blocks: Blocks, tempo: Tempo = 60) -> Edition {
   var drawn = book_of([blocks])
@@ -224,42 +223,13 @@ test "a tick in a marked repeat is never blamed, whether or not the repeat fits"
   expect warnings(edition_of(too_long)) == []
 }
 
-type ShortRest = Int where 0 <= it <= 3
-type Sketch = line(Dynamic, ShortRest) | lyrics(is_sung: Bool) | remark
-data Drawn { sketch: Sketch, is_marked: Bool }
-
-// Two of these fill a page, so that even a short song has turns.
-fn block_from(drawn: Drawn) -> Block {
-  text = List.filled(15, "la").join("\n")
-  block = match drawn.sketch {
-    :line(dynamic, rest) => sung(90, dynamic, rest: rest)
-    :lyrics(is_sung) => verse(is_sung)
-    :remark => note()
-  }
-
-  Block { ..block, text, forbids_turn: drawn.is_marked }
-}
-
-// Sings through a song, to find the rustle of a turn before one block. It's none in a pause.
-fn heard_before(song: [Drawn], turn_at: Size, tempo: Tempo) -> Int? {
-  var heard: Int? = none
-  for at, drawn in song {
-    if at >= turn_at and drawn.sketch is :line(_, _) | :lyrics(true) { return heard }
-    if drawn.sketch is :line(dynamic, rest) {
-      heard = dynamic.exposure * max(2000 - rest * 60_000 / tempo, 0) / 2000
-    }
-  }
-
-  none
-}
-
 test "the rows call just the noisy and forbidden turns trouble, and just the pauses silent" (
-  songs: [[Drawn; 8]; 2],
+  drafts: [Drafts; 2],
   tempo: Tempo,
   priority: Priority,
 ) {
-  var drawn = book_of(songs.map(song => song.map(block_from)))
-  drawn.format.priority = priority
+  songs = drafts.map(in_half_pages) + drafts
+  var drawn = book_from(songs, Format { priority })
   for edit song in drawn.songs { song.tempo = tempo }
   edition = Edition(drawn)
 
@@ -268,8 +238,7 @@ test "the rows call just the noisy and forbidden turns trouble, and just the pau
     for page in chapter.setting.pages {
       if page.number % 2 == 1 or page.from == 0 { continue }
       heard = heard_before(songs[at], page.from, tempo)
-      if rustle.is_forward_turn_forbidden(drawn.songs[at].blocks, page.from)
-          or (heard else 0) > 20 {
+      if forbidden_points_in(songs[at])[page.from - 1] or (heard else 0) > 20 {
         troubles.push((page.number - 1, heard else 0))
       } else if heard is none {
         pauses.push(page.number - 1)

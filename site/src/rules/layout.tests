@@ -72,13 +72,16 @@ test "a tick just after a mark is given the facing page, whatever that costs" {
   expect (setting.page_of(0), setting.page_of(1)) == (4, 5) and not setting.is_impossible()
 }
 
-data Drawn { height: Height, is_marked: Bool }
+// A Draft (drafts.tests) has one of four heights, in a song of nine blocks. These have any height
+// to the millimeter, so they reach pages that only just fit or only just don't. They also make
+// songs of any length, and ones short enough that every layout of a whole book can be tried.
+data PlainLine { height: Height, is_marked: Bool }
 type Height = Int where 50 <= it <= 130
 
 fn fits_a_page(heights: [Size]) -> Bool { heights.sum() + 4 * (heights.size - 1) <= 216 }
 
 // Another way to say that a song can be set: each passage of marked lines fits on two facing pages.
-fn every_run_fits(lines: [Drawn]) -> Bool {
+fn every_run_fits(lines: [PlainLine]) -> Bool {
   var run = List<Size>()
   for at, line in lines {
     run.push(if at == 0 { line.height + measure.heading_height } else { line.height })
@@ -92,7 +95,7 @@ fn every_run_fits(lines: [Drawn]) -> Bool {
 }
 
 test "a song is flagged just when a run won't fit, whatever comes before it" (
-  lines: List<Drawn>,
+  lines: List<PlainLine>,
   opener: Height,
 ) {
   if lines.is_empty() { return }
@@ -119,7 +122,7 @@ fn cheapest(galleys: [Galley], ticks: [List<Bool>], from: Size, number: Size) ->
 }
 
 test "looking ahead finds the cheapest book, and not just the cheapest songs" (
-  lines: [Drawn; 7],
+  lines: [PlainLine; 7],
   some_ticks: [Bool; 7],
   priority: book.Priority,
 ) {

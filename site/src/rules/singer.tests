@@ -114,9 +114,20 @@ pub data Met { route: Text, from: Int, to: Int, verdict: Text, rustle: Int }
 pub fn Met.is_forbidden(self) -> Bool { @verdict == "Forbidden" }
 pub fn Met.leaves(self) -> Int { (@from / 2 - @to / 2).abs() }
 
-// A beat lasts 750 ms at these songs' tempo.
-fn rustle_after(line: Draft) -> Int {
-  line.dynamic.exposure * max(2000 - line.rest * 750, 0) / 2000
+// A drawn song's tempo is 80, unless its test changes that.
+fn rustle_after(line: Draft, tempo: Int = 80) -> Int {
+  line.dynamic.exposure * max(2000 - line.rest * 60_000 / tempo, 0) / 2000
+}
+
+// Sings through a song, to find the rustle of a turn before one block. It's none in a pause.
+pub fn heard_before(song: [Draft], turn_at: Size, tempo: Int) -> Int? {
+  var heard: Int? = none
+  for at, draft in song {
+    if at >= turn_at and draft.sort is not :note | :lyrics(false) { return heard }
+    if draft.signs() is not none { heard = rustle_after(draft, tempo) }
+  }
+
+  none
 }
 
 fn verdict_after(line: Draft, is_forbidden: Bool) -> Str {
@@ -182,8 +193,8 @@ pub fn all_met_in(song: [Draft], pages: [Int]) -> List<Met> {
 pub fn forbidden_points_in(song: [Draft]) -> List<Bool> {
   var points = List<Bool>(), is_forbidden = false
   for at, draft in song {
-    sings_on = song[at + 1..].any(later => later.sort is not :remark | :lyrics(false))
-    is_skipped = draft.sort is :remark or (draft.sort is :lyrics(false) and sings_on)
+    sings_on = song[at + 1..].any(later => later.sort is not :note | :lyrics(false))
+    is_skipped = draft.sort is :note or (draft.sort is :lyrics(false) and sings_on)
     is_forbidden = draft.is_marked or (is_forbidden and is_skipped)
     points.push(is_forbidden and at + 1 < song.size)
   }
