@@ -128,6 +128,14 @@ pub fn without_ticks(take song: Drafts) -> Drafts {
   song
 }
 
+// Half of a generated song's blocks start a new page, which leaves the builder little to choose.
+pub fn ticked_and_not(songs: [Drafts]) -> List<Drafts> { songs.map(without_ticks) + songs }
+
+// Generated songs seldom have a jump, and about a third of the seeded ones do.
+pub fn and_seeded(songs: [Drafts], seed: Int) -> List<Drafts> {
+  ticked_and_not(songs + [with_ticks(drafts_from(seed), seed + 1)])
+}
+
 // Two of these blocks fill a page of B5, so the song has turns, and only the builder places them.
 pub fn in_half_pages(take song: Drafts) -> Drafts {
   for edit draft in song { (draft.bulk, draft.is_ticked) = (:large, false) }

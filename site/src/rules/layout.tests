@@ -1,6 +1,14 @@
 import ./book { Block, Blocks, Line }
-import ./examples { book_of, marked, music, note, tall, ticked }
+import ./drafts { Drafts, and_seeded, book_from, drafts_from, with_ticks, without_ticks }
+import ./edition { Edition }
+import ./examples {
+  book_of, closing, marked, music, note, opening, resting, six_rows, sung, tall, ticked, verse,
+}
+import ./findings { misfit_rows }
 import ./measure
+import ./pagings { pagings_of }
+import ./readings { edition_of, flags, pages_in, turn_backs, turns, warnings }
+import ./singer { forbidden_turns_in, ticks_giving_way_in }
 
 fn pages_of(songs: [Blocks]) -> List<Text> {
   pages = lay_out(book_of(songs)).flat_map(setting => setting.pages)
@@ -70,6 +78,103 @@ test "a tick just after a mark is given the facing page, whatever that costs" {
   drawn.format.priority = :thrifty
   setting = lay_out(drawn)[1]
   expect (setting.page_of(0), setting.page_of(1)) == (4, 5) and not setting.is_impossible()
+}
+
+test "the builder turns at a rest among the lines, and not softly into the verses" {
+  var blocks = List.filled(8, sung(46, :pp)) + List.filled(2, six_rows(verse(true)))
+  blocks[4] = sung(46, :pp, rest: 4)
+  edition = edition_of(blocks, tempo: 80)
+  expect turns(edition) == ["p. 3, Line 5: In a rest, 0%"]
+  expect turn_backs(edition)
+    == ["Lyrics: Lyrics 1 to Line 1, p. 4 to 2", "Lyrics: Lyrics 2 to Line 1, p. 5 to 2"]
+}
+
+test "a mark isn't dodged by turning after the translation that's under its line" {
+  edition = edition_of([sung(150, :pp), marked(sung(150, :f)), verse(false), sung(150, :pp)])
+  expect turns(edition) == ["p. 3, Line 1: Awkward, 100%"]
+  expect misfit_rows(edition).is_empty()
+
+  both_marked =
+    edition_of([marked(sung(150, :pp)), marked(sung(150, :f)), verse(false), sung(150, :pp)])
+  expect flags(both_marked) == ["No turn is allowed from Line 1 to Line 3"]
+}
+
+// Three pages hold these six lines, but only with a turn inside the repeat of Lines 3 to 5.
+fn thrifty_repeat(is_marked: Bool) -> Edition {
+  var drawn = book_of([List.filled(6, resting(90))])
+  drawn.format.priority = :thrifty
+  drawn.songs[0].blocks[2] = opening(resting(90))
+  drawn.songs[0].blocks[4] = Block { ..closing(sung(90, :pp)), forbids_turn: is_marked }
+  Edition(drawn)
+}
+
+test "a page isn't saved by turning back from a marked line" {
+  edition = thrifty_repeat(true)
+  expect turn_backs(edition) == []
+  expect pages_in(edition.chapters[0])[0] == 2
+    and pages_in(edition.chapters[0])[2..] == [4, 4, 5, 5]
+  expect edition.chapters[0].report.problems() == 0
+}
+
+test "with the mark lifted, the page is saved, and the turn back doesn't flag the song" {
+  edition = thrifty_repeat(false)
+  expect turn_backs(edition) == ["Repeat: Line 5 to Line 3, p. 4 to 3"]
+  expect edition.last_page() == 4 and edition.chapters[0].report.problems() == 1
+}
+
+test "a song that has to turn back at one mark still keeps its other" {
+  edition = edition_of([
+    opening(sung(90, :pp)),
+    sung(90, :pp),
+    sung(90, :f),
+    marked(resting(90)),
+    marked(closing(sung(90, :pp))),
+  ])
+
+  expect turns(edition) == ["p. 3, Line 3: Covered by sound, 15%"]
+  expect turn_backs(edition) == ["Repeat: Line 5 to Line 1, p. 4 to 2, forbidden"]
+  expect flags(edition) == ["No turn is allowed from Line 1 to Line 5"]
+}
+
+test "of two ticks that would force a turn at a mark, one gives way" {
+  edition = edition_of([marked(resting(30)), ticked(marked(resting(30))), ticked(resting(30))])
+  expect pages_in(edition.chapters[0]) == [2, 2, 3]
+  expect turns(edition) == [] and flags(edition) == []
+  expect warnings(edition) == ["Line 2's new page gives way to a no-turn mark."]
+}
+
+test "no paging has fewer forbidden turns, of any kind, and any that's left flags its song" (
+  drawn: [Drafts; 2],
+  seed: u16,
+  format: Format,
+) {
+  songs = and_seeded(drawn, seed)
+  for at, chapter in Edition(book_from(songs, format)).chapters {
+    made = forbidden_turns_in(songs[at], pages_in(chapter))
+    if made == 0 { continue }
+    expect chapter.setting.is_impossible()
+    expect pagings_of(songs[at], format).map(it => forbidden_turns_in(songs[at], it)).min() == made
+  }
+}
+
+test "ticks cause no forbidden turn and no flag, and no paging keeps more of them at that" (
+  drawn: Drafts,
+  seed: u16,
+  format: Format,
+) {
+  songs = [drawn, with_ticks(drafts_from(seed), seed + 1)]
+  unticked = Edition(book_from(songs.map(without_ticks), format))
+  for at, chapter in Edition(book_from(songs, format)).chapters {
+    (song, pages, plain) = (songs[at], pages_in(chapter), unticked.chapters[at])
+    made = forbidden_turns_in(song, pages)
+    expect made == forbidden_turns_in(song, pages_in(plain))
+    expect chapter.report.misfits == plain.report.misfits
+
+    giving_way = ticks_giving_way_in(song, pages).size
+    if giving_way == 0 { continue }
+    better = pagings_of(song, format).filter(it => ticks_giving_way_in(song, it).size < giving_way)
+    expect better.all(it => forbidden_turns_in(song, it) > made)
+  }
 }
 
 // A Draft (drafts.tests) has one of four heights, in a song of nine blocks. These have any height
