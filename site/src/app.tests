@@ -1,9 +1,24 @@
 import test_tabs { css, open_tab, role, wait }
-import ./helpers { figures, with_book }
+import ./helpers { enter, figures, set_height, with_book, with_new_book }
 import ./rules/book { Book }
 import ./rules/examples { book_of, sung }
 
 with test_tabs
+
+test "README.md's example runs as shown" {
+  tab = with_new_book()
+  for line in 1..=4 { set_height(tab, line, 110) }
+  expect tab.texts(css(".song .pages, .song .badge")) == ["pp. 2–5", "1 to check"]
+  expect tab.texts(css(".page-start")) == ["Page 2", "Page 3", "Turn to page 4 · Awkward", "Page 5"]
+  expect tab.texts(css(".turns tr:has(.link) td"))
+    == ["Untitled song after Line 2", "3 → 4", "Awkward fairly loud, with no rest", "45%"]
+
+  tab.click("Edit Line 2")
+  enter(tab, "Closing rest (beats)", "3")
+  expect tab.texts(css(".song .pages, .song .badge")) == ["pp. 2–5"]
+  expect tab.texts(css(".page-start"))
+    == ["Page 2", "Page 3", "Turn to page 4 · In a rest", "Page 5"]
+}
 
 test "the help opens by its key, and closes" {
   tab = open_tab("/")
