@@ -1,4 +1,5 @@
-// What's being typed or pressed. Other files ask this one, and don't listen for themselves.
+// What's being typed or pressed. Code that needs to know asks this file, and doesn't follow presses
+// for itself.
 //
 // A number takes effect when its field is left, so that 250 doesn't pass through 25. A key or the
 // browser can give a command without leaving the field. So if such a command uses the whole book,

@@ -137,6 +137,15 @@ test "the layout catches up if a menu or a key comes in place of the release" {
   expect tab.texts(css(".chosen .facts span"))[0] == "120 mm"
 }
 
+test "another tab's book is shown at once, even while the layout is waiting for a release" {
+  tab = with_typed(:height)
+  tab.hover("Opens a repeat")
+  tab.pointer_down()
+  tab.store(:local, "songbook", json.encode(book_of([score("- -", height: 50)])))
+  wait(50ms)
+  expect heights(tab) == ["50 mm", "50 mm"]
+}
+
 // The book and the screen as they are, and after each step that Undo can take back.
 fn history_of(tab: BrowserTab) -> List<(Text?, Text)> {
   var steps: List<(Text?, Text)> = [(tab.stored(:local, "songbook"), tab.screen())]
